@@ -1,0 +1,31 @@
+import test_tabs { BrowserTab, css }
+import server/scenarios
+import ./account { signed_in }
+import ./main { play }
+
+fn fill_in_highway(tab: BrowserTab, name: Str, first_km: Str, last_km: Str) {
+  tab.type("Name", name)
+  tab.type("First kilometer", first_km)
+  tab.type("Town at that end", "Ash")
+  tab.type("Last kilometer", last_km)
+  tab.type("Town at the far end", "Elm")
+  tab.click("Save highway")
+}
+
+test "a supervisor lists a highway, and is told of their mistakes" with scenarios, test_tabs {
+  play(() => {
+    tab = signed_in("admin").open_tab("/highways")
+    tab.click("Add a highway")
+    fill_in_highway(tab, "A1", "80", "20")
+    expect tab.has_text(css("dialog"), "The last kilometer has to be higher than the first.")
+    fill_in_highway(tab, "A1", "20", "80.5")
+
+    tab.visit("/highways")
+    expect tab.texts(css(".highway h2")) == ["Ash – Elm"]
+    expect tab.has_text(css(".highway"), "km 20.0 to 80.5")
+
+    tab.click("Add a highway")
+    fill_in_highway(tab, " a1", "0", "5")
+    expect tab.is_visible("A1 is already listed.")
+  })
+}
