@@ -10,11 +10,22 @@ pub type Name = Text
 // The kilometer posts count up on one side of a highway, and down on the other.
 pub type Direction = up | down
 
+// The sides of a highway that something is on.
+pub type Sides = both | up | down
+
+pub table Sides.serves(self, direction: Direction) -> Bool {
+  :both | _     => true
+  :up   | :up   => true
+  :down | :down => true
+  _     | _     => false
+}
+
 // The road between two positions, whichever way it's driven.
 pub data Stretch { low: Km, high: Km }
   where low < high, "The last kilometer has to be higher than the first."
 
 pub fn Stretch.length(self) -> Tenths { @high - @low }
+pub fn Stretch.reaches(self, km: Km) -> Bool { @low <= km <= @high }
 
 // Drivers know where they're heading, so each direction is named for the place that it leads to.
 pub data Route { name: Name, low_end: Name, high_end: Name, extent: Stretch }
@@ -23,4 +34,30 @@ pub fn Route.toward(self, direction: Direction) -> Text {
   if direction is :up { @high_end } else { @low_end }
 }
 
-pub data Highway { route: Route }
+pub type Kind = exit | bridge | service_area
+pub type Looks = Text where it.char_count() <= 200, "Describe it in up to 200 characters."
+
+// `entrance` has the sides that a patrol can join here. `looks` is what a driver would remember.
+// The server chooses the id.
+pub data Landmark {
+  key id: Text = "",
+  kind: Kind = :exit,
+  name: Name,
+  km: Km,
+  sides: Sides = :both,
+  entrance: Sides? = none,
+  looks: Looks = "",
+}
+  where sides is :both or entrance is none or entrance == sides,
+    "An entrance has to be on a side that the landmark is on."
+
+pub fn Landmark.has_entrance(self, direction: Direction) -> Bool {
+  @entrance is some(sides) and sides.serves(direction)
+}
+
+pub data Highway { route: Route, landmarks: List<Landmark> = [] }
+  where landmarks.all(landmark => route.extent.reaches(landmark.km))
+
+pub fn Highway.landmark(self, id: Str) -> Landmark? {
+  @landmarks.first_where(landmark => landmark.id == id)
+}

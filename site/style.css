@@ -48,3 +48,6 @@
 .sign-in-again > .row { order: -1 }
 .sign-in-again::backdrop { background: var(--background) }
 fieldset[name=code] { display: contents }
+
+.titled { display: flex; align-items: center; gap: 0.6rem }
+.aside { display: block; color: var(--muted-foreground); font-weight: 400 }

@@ -29,7 +29,7 @@ test "only a supervisor can tell what someone's email address is" with scenarios
 
 // Each list names what a role may use, so that a route that's added later is refused too.
 const for_everyone = "/_calls/account/* /_calls/reset/* /_calls/session /_calls/sign_out"
-const for_looking = "{for_everyone} /_calls/highways/list"
+const for_looking = "{for_everyone} /_calls/highways/list /_calls/highways/one"
 
 // This is called for each of two sets of users, on one server.
 fn set_up_users(name: Str) -> Customer {

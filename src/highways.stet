@@ -1,15 +1,24 @@
 // The highways that the desk covers, which supervisors list.
-import calls
+import calls { Edit, Seen }
 import unicode
 import server/backend { Tx, User }
-import ../share/road { Highway, Route }
+import ../share/road { Highway, Landmark, Route }
 import ./access
 import ./state { State }
 
-pub data ListedHighway { key id: Text, route: Route }
+// The landmarks are in the order of their kilometers.
+pub data ListedHighway { key id: Text, route: Route, landmarks: List<Landmark> }
+
+pub fn listed(id: Str, highway: Highway) -> ListedHighway {
+  ListedHighway { id, route: highway.route, landmarks: highway.landmarks.sorted_by(it => it.km) }
+}
 
 export query list(user: User, db: State) -> List<ListedHighway> {
-  access.highways(db, user.role).map(((id, highway)) => ListedHighway { id, route: highway.route })
+  access.highways(db, user.role).map(((id, highway)) => listed(id, highway))
+}
+
+export query one(user: User, db: State, id: Text) -> ListedHighway {
+  listed(id, access.highway(db, user.role, id, :look))
 }
 
 // Returns the new highway's id.
@@ -19,6 +28,24 @@ export mutation add(edit db: State, edit tx: Tx, route: Route) -> Text {
   check_names(db, id, route)
   db.highways.insert(id, Highway { route })
   id
+}
+
+export mutation change(edit db: State, edit tx: Tx, id: Text, change: Edit<Route>) -> Route {
+  saved = access.highway(db, tx.role, id, :supervise)
+  route = change.over(saved.route)
+  check_names(db, id, route)
+  if saved.landmarks.first_where(it => not route.extent.reaches(it.km)) is some(outside) {
+    fail calls.invalid("That would leave out {outside.name}, at km {outside.km}.")
+  }
+
+  db.highways.put(id, Highway { route, landmarks: saved.landmarks })
+  route
+}
+
+export mutation remove(edit db: State, edit tx: Tx, seen: Seen<ListedHighway>) {
+  id = seen.value.id
+  seen.check_unchanged(listed(id, access.highway(db, tx.role, id, :supervise)))
+  db.highways.remove(id)
 }
 
 // Call takers choose a highway and a direction by name, so no two may look alike.

@@ -1,6 +1,7 @@
 import test_tabs { BrowserTab, css }
 import server/scenarios
 import ./account { signed_in }
+import ./fixtures { add_a1 }
 import ./main { play }
 
 fn fill_in_highway(tab: BrowserTab, name: Str, first_km: Str, last_km: Str) {
@@ -27,5 +28,27 @@ test "a supervisor lists a highway, and is told of their mistakes" with scenario
     tab.click("Add a highway")
     fill_in_highway(tab, " a1", "0", "5")
     expect tab.is_visible("A1 is already listed.")
+  })
+}
+
+test "a highway can't be shortened past one of its landmarks" with scenarios, test_tabs {
+  play(() => {
+    admin = signed_in("admin")
+    tab = admin.open_tab("/highways/{add_a1(admin)}")
+    tab.click("Edit highway")
+    fill_in_highway(tab, "A1", "0", "47.9")
+    expect tab.is_visible("That would leave out Exit 4 Dale, at km 48.0.")
+    fill_in_highway(tab, "A1", "0", "48")
+    expect tab.is_visible("km 0.0 to 48.0 · 7 landmarks")
+  })
+}
+
+test "a supervisor removes a highway, once they've confirmed it" with scenarios, test_tabs {
+  play(() => {
+    admin = signed_in("admin")
+    tab = admin.open_tab("/highways/{add_a1(admin)}")
+    tab.click("Remove highway")
+    tab.click("Remove")
+    expect tab.address() == "/highways" and tab.is_visible("No highways are listed yet.")
   })
 }

@@ -1,15 +1,6 @@
 // These tests break each rule in `State.rules` on purpose. The mutations never do, so nothing else
 // would notice if a rule were weakened or removed.
-import ../share/road { Route, Stretch }
-
-const a1 = Highway {
-  route: Route {
-    name: "A1",
-    low_end: "Ash",
-    high_end: "Elm",
-    extent: Stretch { low: 0, high: 50 },
-  },
-}
+import ./fixtures { a1 }
 
 // Returns whether the rules let `user_id` make this edit.
 fn is_allowed(user_id: Str, role: Role, make_edit: fn(edit State)) -> Bool {

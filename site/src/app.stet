@@ -5,6 +5,7 @@ import site
 import ./layout { Doorway, Layout }
 import ./account_screen
 import ./board_screen
+import ./highway_screen
 import ./highways_screen
 import ./people_screen
 import ./reset_screens

@@ -1,8 +1,9 @@
 // The dialogs in which a supervisor describes a highway.
 import editing { Draft }
+import router
 import widgets/dialog
 import ../../share/road { Route }
-import ../../src/highways
+import ../../src/highways { ListedHighway }
 import ./layout { Field }
 
 pub view NewHighwayDialog(on.close) {
@@ -13,11 +14,29 @@ pub view NewHighwayDialog(on.close) {
       edits={edit @draft}
       key={1}
       on.submit={
-        _ = await Server.highways.add(form)
-        await on.close()
+        id = await Server.highways.add(form)
+        router.push("/highways/{id}")
       }
     >
       <h2>"Add a highway"</h2>
+      <RouteFields route={edit @draft} on.cancel={on.close()}/>
+    </form>
+  </dialog.Dialog>
+}
+
+pub view EditHighwayDialog(highway: ListedHighway, on.close) {
+  var draft = Draft.of(highway.route)
+
+  <dialog.Dialog aria-label="Edit the highway" on.close={on.close()}>
+    <form
+      edits={edit @draft}
+      key={highway.id}
+      on.submit={
+        await Server.highways.change(highway.id, form)
+        await on.close()
+      }
+    >
+      <h2>"Edit the highway"</h2>
       <RouteFields route={edit @draft} on.cancel={on.close()}/>
     </form>
   </dialog.Dialog>

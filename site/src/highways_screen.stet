@@ -4,6 +4,7 @@ import ../../src/account
 import ../../src/highways { ListedHighway }
 import ./highway_forms { NewHighwayDialog }
 import ./layout { Shell, Shield }
+import ./words
 
 view HighwaysScreen() at "/highways" in Shell {
   live me = await Server.account.me()
@@ -35,8 +36,8 @@ view HighwayCard(highway: ListedHighway) {
   <article class="card stack highway">
     <div class="row">
       <Shield name={route.name}/>
-      <h2>"{route.low_end} – {route.high_end}"</h2>
-      <span class="muted end">"km {route.extent.low} to {route.extent.high}"</span>
+      <h2><a href="/highways/{highway.id}">"{route.low_end} – {route.high_end}"</a></h2>
+      <span class="muted end">{words.summary(route, highway.landmarks)}</span>
     </div>
   </article>
 }

@@ -4,6 +4,7 @@ import icons { Icon }
 import router
 import widgets/dialog
 import widgets/toasts
+import ../../share/road { Kind }
 import ../../src/account
 import ./sign_in { SignInAgain }
 import ./words
@@ -78,3 +79,11 @@ pub view Field(label: Str, ...input) {<div><label>{label} <input .../></label></
 
 // A highway's name, as it looks on a road sign.
 pub view Shield(name: Str) { <span class="shield">{name}</span> }
+
+pub view KindIcon(kind: Kind) {
+  match kind {
+    :exit => <Icon name={icons.split}/>
+    :bridge => <Icon name={icons.rainbow}/>
+    :service_area => <Icon name={icons.fuel}/>
+  }
+}

@@ -1,4 +1,5 @@
 // What the page calls things.
+import ../../share/road { Kind, Landmark, Route, Sides }
 import ../../src/roles { Role }
 
 pub table role_title(role: Role) -> Str {
@@ -6,4 +7,24 @@ pub table role_title(role: Role) -> Str {
   :patrol     => "Patrol driver"
   :call_taker => "Call taker"
   :supervisor => "Supervisor"
+}
+
+pub table kind_title(kind: Kind) -> Str {
+  :exit         => "Exit"
+  :bridge       => "Bridge"
+  :service_area => "Service area"
+}
+
+pub fn sides_title(route: Route, sides: Sides?) -> Text {
+  match sides {
+    some(:both) => "Both ways"
+    some(:up) => "Toward {route.toward(:up)}"
+    some(:down) => "Toward {route.toward(:down)}"
+    none => "None"
+  }
+}
+
+pub fn summary(route: Route, landmarks: [Landmark]) -> Text {
+  count = landmarks.size.with_noun("landmark", "landmarks")
+  "km {route.extent.low} to {route.extent.high} · {count}"
 }

@@ -1,0 +1,102 @@
+// The dialogs in which a supervisor describes a landmark.
+import editing { Draft }
+import widgets/dialog
+import ../../share/road { Kind, Landmark, Route, Sides }
+import ../../src/highways { ListedHighway }
+import ../../src/landmarks
+import ./layout { Field }
+import ./words
+
+// This stays open after each save, since landmarks are usually entered in a run.
+pub view NewLandmarkDialog(highway: ListedHighway, on.close) {
+  var draft = Draft<Landmark>.blank().preset((edit new) => new.entrance.set(Sides.both))
+  var added_count = 0
+
+  <dialog.Dialog aria-label="Add a landmark" on.close={on.close()}>
+    <form
+      edits={edit @draft}
+      key={highway.id}
+      on.submit={
+        await Server.landmarks.add(highway.id, form)
+        form.reset()
+        @added_count += 1
+        Window.focus("landmark-name")
+      }
+    >
+      <h2>"Add a landmark"</h2>
+      <LandmarkFields route={highway.route} landmark={edit @draft}/>
+      <footer>
+        <button class="primary">"Save landmark"</button>
+        <button type="button" on.click={on.close()}>"Done"</button>
+        <span role="status" class="muted">
+          if @added_count > 0 { "{@added_count} added" }
+        </span>
+      </footer>
+    </form>
+  </dialog.Dialog>
+}
+
+pub view EditLandmarkDialog(highway: ListedHighway, landmark: Landmark, on.close) {
+  var draft = Draft.of(landmark)
+
+  <dialog.Dialog aria-label="Edit a landmark" on.close={on.close()}>
+    <form
+      edits={edit @draft}
+      key={landmark.id}
+      on.submit={
+        await Server.landmarks.change(highway.id, landmark.id, form)
+        await on.close()
+      }
+    >
+      <h2>"Edit a landmark"</h2>
+      <LandmarkFields route={highway.route} landmark={edit @draft}/>
+      <footer>
+        <button class="primary">"Save landmark"</button>
+        <button type="button" on.click={on.close()}>"Cancel"</button>
+      </footer>
+    </form>
+  </dialog.Dialog>
+}
+
+view LandmarkFields(route: Route, edit landmark: Draft<Landmark>) {
+  // Most exits can be joined on the sides that they're on, and little else can.
+  fn suggest_entrance() {
+    is_exit = @landmark.kind.value() is some(:exit)
+    @landmark.entrance.set(if is_exit { @landmark.sides.value() } else { none })
+  }
+
+  <Field id="landmark-name" label="Name" value={edit @landmark.name} required autofocus/>
+  <div class="pair">
+    <label>
+      "Kind"
+      <select class="kind" value={edit @landmark.kind} on.change={suggest_entrance()}>
+        for kind in Kind.all { <option value={kind}>{words.kind_title(kind)}</option> }
+      </select>
+    </label>
+    <Field label="Kilometer" value={edit @landmark.km} inputmode="decimal" required/>
+    <label>
+      "Direction"
+      <select value={edit @landmark.sides} on.change={suggest_entrance()}>
+        <SidesOptions route={route}/>
+      </select>
+    </label>
+    <label>
+      "Entrance for patrols"
+      <select value={edit @landmark.entrance}>
+        <SidesOptions route={route}/>
+        <option value="">"None"</option>
+      </select>
+    </label>
+  </div>
+  <Field
+    label="What a driver would remember"
+    value={edit @landmark.looks}
+    placeholder="Red steel arch over a river"
+  />
+}
+
+view SidesOptions(route: Route) {
+  for sides in Sides.all {
+    <option value={sides}>{words.sides_title(route, sides)}</option>
+  }
+}

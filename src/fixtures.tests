@@ -1,0 +1,38 @@
+// The highway that most tests use, and the steps that they share.
+import server/scenarios { TestClient }
+import ../share/road { Highway, Landmark, Route, Stretch }
+import ./highways
+import ./landmarks
+
+// The landmarks are out of order on purpose. Exit 3 can only be joined toward Ash, and the two
+// sides have their service areas in different places.
+pub const a1 = Highway {
+  route: Route {
+    name: "A1",
+    low_end: "Ash",
+    high_end: "Elm",
+    extent: Stretch { low: 0, high: 50 },
+  },
+  landmarks: [
+    Landmark { id: "exit-2", name: "Exit 2 Birch", km: 18, entrance: :both },
+    Landmark { id: "exit-1", name: "Exit 1 Alder", km: 4, entrance: :both },
+    Landmark { id: "exit-4", name: "Exit 4 Dale", km: 48, entrance: :both },
+    Landmark { id: "exit-3", name: "Exit 3 Cedar", km: 30, entrance: :down },
+    Landmark { id: "bridge", kind: :bridge, name: "Iron Bridge", km: 24.5, looks: "Red arch" },
+    Landmark { id: "north", kind: :service_area, name: "North Services", km: 36, sides: :up },
+    Landmark { id: "south", kind: :service_area, name: "South Services", km: 12, sides: :down },
+  ],
+}
+
+// Lists the A1 on the server, and returns its id.
+pub fn add_a1(supervisor: TestClient) -> Text {
+  id = supervisor.send(Server.highways.add(a1.route))
+  for landmark in a1.landmarks { supervisor.send(Server.landmarks.add(id, landmark)) }
+  id
+}
+
+// A landmark of the first highway as the server has it, with the id that it was given.
+pub fn landmark_named(client: TestClient, name: Str) -> Landmark {
+  listed = copy client.send(Server.highways.list())[0].landmarks
+  listed.first_where(it => it.name == name) else panic("{name} isn't listed")
+}

@@ -1,0 +1,59 @@
+// A highway's exits, bridges and service areas, which supervisors list.
+import calls { Edit, Seen }
+import unicode
+import server/backend { Tx }
+import ../share/road { Direction, Highway, Landmark }
+import ./access
+import ./state { State }
+
+export mutation add(edit db: State, edit tx: Tx, highway_id: Text, landmark: Landmark) {
+  highway = access.highway(db, tx.role, highway_id, :supervise)
+  db.highways.put(highway_id, with_landmark(highway, Landmark { ..landmark, id: tx.new_id() }))
+}
+
+export mutation change(
+  edit db: State,
+  edit tx: Tx,
+  highway_id: Text,
+  id: Text,
+  change: Edit<Landmark>,
+) -> Landmark {
+  highway = access.highway(db, tx.role, highway_id, :supervise)
+  changed = Landmark { ..change.over(find(highway, id)), id }
+  db.highways.put(highway_id, with_landmark(without_landmark(highway, id), changed))
+  changed
+}
+
+export mutation remove(edit db: State, edit tx: Tx, highway_id: Text, seen: Seen<Landmark>) {
+  highway = access.highway(db, tx.role, highway_id, :supervise)
+  id = seen.value.id
+  seen.check_unchanged(find(highway, id))
+  db.highways.put(highway_id, without_landmark(highway, id))
+}
+
+pub fn find(highway: Highway, id: Str) -> Landmark {
+  highway.landmark(id) else fail calls.not_found("That landmark isn't listed on this highway.")
+}
+
+fn with_landmark(highway: Highway, landmark: Landmark) -> Highway {
+  extent = highway.route.extent
+  if not extent.reaches(landmark.km) {
+    fail calls.invalid("This highway runs from km {extent.low} to {extent.high}.")
+  }
+
+  if highway.landmarks.first_where(other => are_confusable(other, landmark)) is some(twin) {
+    fail calls.invalid("{twin.name} is already listed on that side, at km {twin.km}.")
+  }
+
+  Highway { route: highway.route, landmarks: highway.landmarks + [landmark] }
+}
+
+fn without_landmark(highway: Highway, id: Str) -> Highway {
+  Highway { route: highway.route, landmarks: highway.landmarks.filter(it => it.id != id) }
+}
+
+// A clue goes by a landmark's name, so a driver mustn't pass two that share one.
+fn are_confusable(a: Landmark, b: Landmark) -> Bool {
+  Direction.all.any(direction => a.sides.serves(direction) and b.sides.serves(direction))
+    and unicode.name_key(a.name) == unicode.name_key(b.name)
+}

@@ -1,0 +1,70 @@
+import test_tabs { css }
+import server/scenarios
+import ./account { signed_in }
+import ./fixtures { add_a1, landmark_named }
+import ./main { play }
+import ./people { invited }
+
+with scenarios
+
+test "a highway's landmarks are shown in order, with their sides and entrances" with test_tabs {
+  play(() => {
+    id = add_a1(signed_in("admin"))
+    tab = invited("ann", :call_taker).0.open_tab("/highways/{id}")
+    expect tab.texts(css("td.km")) == ["4.0", "12.0", "18.0", "24.5", "30.0", "36.0", "48.0"]
+    both = "Both ways"
+    expect tab.texts(css("td.sides")) == [both, "Toward Ash", both, both, both, "Toward Elm", both]
+    expect tab.texts(css("td.entrance")) == [both, "None", both, "None", "Toward Ash", "None", both]
+    expect not tab.is_visible("Add a landmark") and not tab.is_visible("Edit Iron Bridge")
+  })
+}
+
+test "a supervisor adds, corrects and removes a landmark" with test_tabs {
+  play(() => {
+    admin = signed_in("admin")
+    tab = admin.open_tab("/highways/{add_a1(admin)}")
+    tab.click("Add a landmark")
+    tab.type(css("dialog select.kind"), "bridge")
+    tab.type("Name", "Mill Viaduct")
+    tab.type("Kilometer", "50.1")
+    tab.click("Save landmark")
+    expect tab.is_visible("This highway runs from km 0.0 to 50.0.")
+    tab.type("Kilometer", "41")
+    tab.click("Save landmark")
+    added = landmark_named(admin, "Mill Viaduct")
+    expect (added.kind, added.km, added.sides, added.entrance) == (:bridge, 41, :both, none)
+
+    tab.click("Done")
+    tab.click("Edit Mill Viaduct")
+    tab.type("Kilometer", "42.5")
+    tab.click("Save landmark")
+    expect landmark_named(admin, "Mill Viaduct") == Landmark { ..added, km: 42.5 }
+
+    tab.click("Remove Mill Viaduct")
+    tab.click("Remove")
+    expect tab.count(css("td.km")) == 7
+  })
+}
+
+test "two landmarks can share a name only if they're on opposite sides" {
+  play(() => {
+    admin = signed_in("admin")
+    id = add_a1(admin)
+    twin = Landmark { name: "north services", km: 35, sides: each(:up, :both) }
+    expect admin.send(Server.landmarks.add(id, twin)) fails e
+      and e.message == "North Services is already listed on that side, at km 36.0."
+    admin.send(Server.landmarks.add(id, Landmark { ..twin, sides: :down }))
+  })
+}
+
+test "a landmark isn't changed or removed from a screen that's out of date" {
+  play(() => {
+    admin = signed_in("admin")
+    (id, bridge) = (add_a1(admin), landmark_named(admin, "Iron Bridge"))
+    moving = Server.landmarks.change(id, bridge.id, Edit.of(bridge, Landmark { ..bridge, km: 25 }))
+    _ = admin.send(moving)
+    expect admin.send(moving) fails e and e.code == "changed_elsewhere"
+    expect admin.send(Server.landmarks.remove(id, Seen.of(bridge))) fails e
+      and e.code == "changed_elsewhere"
+  })
+}
