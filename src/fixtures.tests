@@ -1,5 +1,6 @@
 // The highway that most tests use, and the steps that they share.
 import server/scenarios { TestClient }
+import ../share/clues { Distance, Fact }
 import ../share/road { Highway, Landmark, Route, Stretch }
 import ./highways
 import ./landmarks
@@ -35,4 +36,14 @@ pub fn add_a1(supervisor: TestClient) -> Text {
 pub fn landmark_named(client: TestClient, name: Str) -> Landmark {
   listed = copy client.send(Server.highways.list())[0].landmarks
   listed.first_where(it => it.name == name) else panic("{name} isn't listed")
+}
+
+// ## Clues about the A1, for tests that need no server
+
+pub fn passed(id: Str, within: Distance? = none) -> Fact {
+  :landmark(a1.landmark(id) else panic("no such landmark"), :passed, within)
+}
+
+pub fn ahead(id: Str, within: Distance? = none) -> Fact {
+  :landmark(a1.landmark(id) else panic("no such landmark"), :ahead, within)
 }

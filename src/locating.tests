@@ -1,0 +1,52 @@
+import ../share/clues { Relation }
+import ./fixtures { a1, ahead, passed }
+
+fn on_a1(direction: Direction, facts: [Fact]) -> Text {
+  stretch = locate(a1.route.extent, direction, facts) else return "conflict"
+  "{stretch.low} to {stretch.high}"
+}
+
+expect on_a1(:up, []) == "0.0 to 50.0"
+expect on_a1(:up, [:remark("Cows")]) == "0.0 to 50.0"
+
+test "the same clues mean opposite things in the two directions" {
+  expect on_a1(:up, [passed("exit-2")]) == "18.0 to 50.0"
+  expect on_a1(:down, [passed("exit-2")]) == "0.0 to 18.0"
+  expect on_a1(:up, [passed("exit-2"), ahead("exit-3")]) == "18.0 to 30.0"
+  expect on_a1(:down, [passed("exit-2"), ahead("exit-3")]) == "conflict"
+}
+
+test "a distance or a post limits both ends, but not beyond the highway" {
+  expect on_a1(:up, [passed("bridge", 2)]) == "24.5 to 26.5"
+  expect on_a1(:down, [passed("bridge", 2)]) == "22.5 to 24.5"
+  expect on_a1(:up, [ahead("exit-1", 10)]) == "0.0 to 4.0"
+  expect on_a1(:down, [ahead("exit-4", 10)]) == "48.0 to 50.0"
+  expect on_a1(each(:up, :down), [:post(18.2)]) == "17.7 to 18.7"
+  expect on_a1(:up, [:post(18.2), passed("exit-2")]) == "18.0 to 18.7"
+  expect on_a1(:up, [:post(60)]) == "conflict"
+}
+
+test "a landmark can't be both passed and ahead, or on the other side" {
+  expect on_a1(each(:up, :down), [passed("bridge"), ahead("bridge")]) == "conflict"
+  expect on_a1(:up, [each(passed("south"), ahead("south"))]) == "conflict"
+}
+
+test "only the clues that clash are blamed" {
+  facts = [passed("exit-1"), passed("exit-3"), passed("south"), ahead("bridge"), ahead("exit-4")]
+  expect clashes(a1.route.extent, :up, facts) == [:alone(2), :pair(1, 3)]
+}
+
+test "something is blamed exactly when there's a conflict" (
+  direction: Direction,
+  picks: List<(u8, Relation, u8)>,
+) {
+  facts = picks.map(((which, relation, tenths)) => {
+    within = clues.Distance.of(Tenths.units(Int(tenths)))
+    Fact.landmark(a1.landmarks[Int(which) % 7], relation, within)
+  })
+
+  for count in 0..=min(facts.size, 6) {
+    expect clashes(a1.route.extent, direction, facts[..count]).is_empty()
+      == (on_a1(direction, facts[..count]) != "conflict")
+  }
+}

@@ -1,0 +1,39 @@
+// What the clues mean, for a car that's `spot` meters from kilometer 0. Only claims use these, and
+// they share no code with the functions that they judge.
+import ../share/clues { Fact }
+import ../share/road { Direction, Km, Landmark, Stretch }
+
+// How many meters the car has driven since `km`. It's negative if that's still ahead.
+pub spec fn meters_past(km: Km, direction: Direction, spot: Int) -> Int {
+  if direction is :up { spot - km.units * 100 } else { km.units * 100 - spot }
+}
+
+pub spec fn is_on_side(landmark: Landmark, direction: Direction) -> Bool {
+  landmark.sides != (if direction is :up { :down } else { :up })
+}
+
+pub spec fn can_join(landmark: Landmark, direction: Direction) -> Bool {
+  landmark.entrance is some(sides) and sides != (if direction is :up { :down } else { :up })
+}
+
+pub spec fn is_true_at(fact: Fact, direction: Direction, spot: Int) -> Bool {
+  match fact {
+    :landmark(landmark, relation, within) => {
+      past = meters_past(landmark.km, direction, spot)
+      gap = if relation is :passed { past } else { -past }
+      is_near = if within is some(limit) { gap < limit.units * 100 } else { true }
+      is_on_side(landmark, direction) and gap > 0 and is_near
+    }
+    :post(km) => -500 < meters_past(km, direction, spot) < 500
+    :remark(_) => true
+  }
+}
+
+pub spec fn is_inside(stretch: Stretch, spot: Int) -> Bool {
+  stretch.low.units * 100 < spot < stretch.high.units * 100
+}
+
+// Whether the car could be there: on the highway, with every clue true.
+pub spec fn is_possible(extent: Stretch, direction: Direction, facts: [Fact], spot: Int) -> Bool {
+  is_inside(extent, spot) and every fact in facts { is_true_at(fact, direction, spot) }
+}
