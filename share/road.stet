@@ -27,6 +27,15 @@ pub data Stretch { low: Km, high: Km }
 pub fn Stretch.length(self) -> Tenths { @high - @low }
 pub fn Stretch.reaches(self, km: Km) -> Bool { @low <= km <= @high }
 
+// The end that a driver comes to first, and the one that they come to last.
+pub fn Stretch.start(self, direction: Direction) -> Km { if direction is :up { @low } else { @high } }
+pub fn Stretch.end(self, direction: Direction) -> Km { if direction is :up { @high } else { @low } }
+
+// A number that grows as one drives, for putting places in the order that they're passed.
+pub fn progress(km: Km, direction: Direction) -> Int {
+  if direction is :up { km.units } else { -km.units }
+}
+
 // Drivers know where they're heading, so each direction is named for the place that it leads to.
 pub data Route { name: Name, low_end: Name, high_end: Name, extent: Stretch }
 

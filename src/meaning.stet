@@ -37,3 +37,19 @@ pub spec fn is_inside(stretch: Stretch, spot: Int) -> Bool {
 pub spec fn is_possible(extent: Stretch, direction: Direction, facts: [Fact], spot: Int) -> Bool {
   is_inside(extent, spot) and every fact in facts { is_true_at(fact, direction, spot) }
 }
+
+// Whether a patrol that joins here has the whole stretch in front of it.
+pub spec fn leads_into(landmark: Landmark, direction: Direction, stretch: Stretch) -> Bool {
+  can_join(landmark, direction)
+    and (if direction is :up { landmark.km <= stretch.low } else { landmark.km >= stretch.high })
+}
+
+// Whether the answer to "Have you passed it?" isn't known yet, and the caller could give one.
+pub spec fn is_open_question(landmark: Landmark, direction: Direction, stretch: Stretch) -> Bool {
+  is_on_side(landmark, direction) and is_inside(stretch, landmark.km.units * 100)
+}
+
+// How many tenths of a kilometer are left after the less helpful answer.
+pub spec fn worst_case(landmark: Landmark, stretch: Stretch) -> Int {
+  max(landmark.km.units - stretch.low.units, stretch.high.units - landmark.km.units)
+}

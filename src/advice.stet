@@ -1,0 +1,69 @@
+// What follows from a stretch: where the patrol should join, and what to ask the caller next.
+import ../share/clues { Fact, Relation }
+import ../share/road { Direction, Landmark, Stretch, progress }
+import ./locating { locate }
+import ./meaning { is_on_side, is_open_question, is_possible, leads_into, meters_past, worst_case }
+
+// Returns none if the driver's side has no entrance before the stretch.
+pub fn last_entrance(landmarks: [Landmark], direction: Direction, stretch: Stretch) -> Landmark? {
+  claim (result is none) == every it in landmarks { not leads_into(it, direction, stretch) }
+  claim if result is some(entrance) {
+    landmarks.has(entrance)
+      and leads_into(entrance, direction, stretch)
+      and every other in landmarks {
+        if leads_into(other, direction, stretch) {
+          meters_past(other.km, direction, entrance.km.units * 100) >= 0
+        }
+      }
+  }
+
+  start = progress(stretch.start(direction), direction)
+  usable =
+    landmarks.filter(it => it.has_entrance(direction) and progress(it.km, direction) <= start)
+  usable.max_by(it => progress(it.km, direction))
+}
+
+// The landmark that comes nearest to halving the stretch. `unsure_ids` has those that the caller
+// couldn't answer for.
+pub fn next_question(
+  landmarks: [Landmark],
+  direction: Direction,
+  stretch: Stretch,
+  unsure_ids: [Text],
+) -> Landmark? {
+  claim (result is none) == every it in landmarks {
+    unsure_ids.has(it.id) or not is_open_question(it, direction, stretch)
+  }
+
+  claim if result is some(chosen) {
+    landmarks.has(chosen)
+      and is_open_question(chosen, direction, stretch)
+      and not unsure_ids.has(chosen.id)
+      and every other in landmarks {
+        if is_open_question(other, direction, stretch) and not unsure_ids.has(other.id) {
+          worst_case(chosen, stretch) <= worst_case(other, stretch)
+        }
+      }
+  }
+
+  inside = landmarks.filter(it => {
+    it.sides.serves(direction) and stretch.low < it.km < stretch.high and not unsure_ids.has(it.id)
+  })
+
+  inside.min_by(it => max(it.km.units - stretch.low.units, stretch.high.units - it.km.units))
+}
+
+// A patrol can't turn round on a highway, so it must never join beyond the driver.
+pub proof fn patrol_never_overshoots(
+  extent: Stretch,
+  landmarks: [Landmark],
+  direction: Direction,
+  facts: [Fact],
+  spot: Int,
+) {
+  claim if is_possible(extent, direction, facts, spot)
+      and locate(extent, direction, facts) is some(stretch)
+      and last_entrance(landmarks, direction, stretch) is some(entrance) {
+    is_on_side(entrance, direction) and meters_past(entrance.km, direction, spot) > 0
+  }
+}
