@@ -11,7 +11,7 @@ pub type Remark = Text
 // the landmark itself. `within` is the farthest that the landmark can be from the driver.
 pub type Clue<L> =
   | landmark(landmark: L, relation: Relation, within: Distance?)
-  | post(km: Km)  // a kilometer post that's in sight
+  | post(km: Km)          // a kilometer post that's in sight
   | remark(text: Remark)  // anything else, which the patrol reads and which narrows nothing
 
 pub type SavedClue = Clue<Text>

@@ -28,8 +28,13 @@ pub fn Stretch.length(self) -> Tenths { @high - @low }
 pub fn Stretch.reaches(self, km: Km) -> Bool { @low <= km <= @high }
 
 // The end that a driver comes to first, and the one that they come to last.
-pub fn Stretch.start(self, direction: Direction) -> Km { if direction is :up { @low } else { @high } }
-pub fn Stretch.end(self, direction: Direction) -> Km { if direction is :up { @high } else { @low } }
+pub fn Stretch.start(self, direction: Direction) -> Km {
+  if direction is :up { @low } else { @high }
+}
+
+pub fn Stretch.end(self, direction: Direction) -> Km {
+  if direction is :up { @high } else { @low }
+}
 
 // A number that grows as one drives, for putting places in the order that they're passed.
 pub fn progress(km: Km, direction: Direction) -> Int {

@@ -1,7 +1,10 @@
 // Who may see and do what. Queries and mutations get their rows from these functions, and don't
 // test the user themselves. A mutation passes `tx.role`, which is the rank that `State.rules` sees.
 import calls
+import server/backend { User }
+import server/private_rows
 import ../share/road { Highway }
+import ./request { Caller, Request }
 import ./roles { Role }
 import ./state { State }
 
@@ -42,4 +45,24 @@ pub fn highways(db: State, rank: Int) -> List<(Text, Highway)> {
 pub fn highway(db: State, rank: Int, id: Str, duty: Duty) -> Highway {
   permit(rank, duty)
   db.highways.get(id) else fail calls.not_found("That highway isn't listed.")
+}
+
+// ## Requests
+
+// By number.
+pub fn open_requests(db: State, rank: Int) -> List<(Int, Request)> {
+  permit(rank, :look)
+  db.requests.all().to_list()
+}
+
+pub fn request(db: State, rank: Int, number: Int, duty: Duty) -> Request {
+  permit(rank, duty)
+  db.requests.get(number) else fail calls.not_found("There's no request {number}.")
+}
+
+// Returns none if the user may not know who is calling.
+pub fn caller(db: State, user: User, number: Int) -> Caller? {
+  if not may(roles.with_rank(user.role), :take_calls) { return none }
+  stored = try db.callers.get(number)
+  copy try stored.read(private_rows.read_as(state.desk))
 }

@@ -29,7 +29,7 @@ test "only a supervisor can tell what someone's email address is" with scenarios
 
 // Each list names what a role may use, so that a route that's added later is refused too.
 const for_everyone = "/_calls/account/* /_calls/reset/* /_calls/session /_calls/sign_out"
-const for_looking = "{for_everyone} /_calls/highways/list /_calls/highways/one"
+const for_looking = "{for_everyone} /_calls/highways/list /_calls/highways/one /_calls/requests/*"
 
 // This is called for each of two sets of users, on one server.
 fn set_up_users(name: Str) -> Customer {
@@ -42,7 +42,7 @@ fn set_up_users(name: Str) -> Customer {
       (signed_out, "/_calls/account/me"),
       (newcomer, "/_calls/* except {for_everyone}"),
       (patrol, "/_calls/* except {for_looking}"),
-      (call_taker, "/_calls/* except {for_looking}"),
+      (call_taker, "/_calls/* except {for_looking} /_calls/desk/*"),
     ],
   }
 }

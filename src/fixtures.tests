@@ -1,9 +1,14 @@
 // The highway that most tests use, and the steps that they share.
 import server/scenarios { TestClient }
 import ../share/clues { Distance, Fact }
-import ../share/road { Highway, Landmark, Route, Stretch }
+import ../share/road { Direction, Highway, Landmark, Route, Stretch }
+import ./account { signed_in }
+import ./desk { Details }
 import ./highways
 import ./landmarks
+import ./people { invited }
+import ./request { Breakdown, Caller }
+import ./requests { Detail }
 
 // The landmarks are out of order on purpose. Exit 3 can only be joined toward Ash, and the two
 // sides have their service areas in different places.
@@ -37,6 +42,32 @@ pub fn landmark_named(client: TestClient, name: Str) -> Landmark {
   listed = copy client.send(Server.highways.list())[0].landmarks
   listed.first_where(it => it.name == name) else panic("{name} isn't listed")
 }
+
+pub const maya = Details {
+  caller: Caller { name: "Maya Lind", phone: "555 0134", plate: "KX 4471" },
+  breakdown: Breakdown { vehicle: "Blue hatchback", trouble: :flat_tire },
+}
+
+// A server that has the A1, with a call taker whose name is cara, and a patrol driver, pat.
+pub data Shift { supervisor: TestClient, cara: TestClient, pat: TestClient, highway_id: Text }
+
+pub fn start_shift() -> Shift {
+  supervisor = signed_in("admin")
+  highway_id = add_a1(supervisor)
+  Shift {
+    supervisor,
+    cara: invited("cara", :call_taker).0,
+    pat: invited("pat", :patrol).0,
+    highway_id,
+  }
+}
+
+// Returns the request's number.
+pub fn Shift.open(self, direction: Direction = :up, details: Details = maya) -> Int {
+  @cara.send(Server.desk.open(details, @highway_id, direction))
+}
+
+pub fn Shift.detail(self, number: Int = 1) -> Detail { @cara.send(Server.requests.one(number)) }
 
 // ## Clues about the A1, for tests that need no server
 

@@ -45,6 +45,10 @@ export mutation change(edit db: State, edit tx: Tx, id: Text, change: Edit<Route
 export mutation remove(edit db: State, edit tx: Tx, seen: Seen<ListedHighway>) {
   id = seen.value.id
   seen.check_unchanged(listed(id, access.highway(db, tx.role, id, :supervise)))
+  if db.requests.count_by(it => it.highway, id) > 0 {
+    fail calls.invalid("This highway has had requests, so it has to stay listed.")
+  }
+
   db.highways.remove(id)
 }
 

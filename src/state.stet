@@ -1,9 +1,12 @@
 // What the server saves, and the rules that it follows. Rows are held in memory, and each change is
 // synced to a log on disk before the reply is sent.
 import server/members
+import server/private_rows { Private }
 import server/saved_state
 import server/store
 import ../share/road { Highway }
+import ./briefing { Briefing }
+import ./request { Caller, LogEntry, Request }
 import ./roles { Role }
 
 // A form shows the message that follows each `where`.
@@ -14,9 +17,35 @@ pub type State {
   // By user id. Show these to others, and not email addresses.
   pub names: store.Table<Text, UserName> = store.Table(),
   pub highways: store.Table<Text, Highway> = store.Table(),  // by id
+
+  // These are by the request's number.
+  pub requests: store.Table<Int, Request, store.InMemory, RequestIndexes> = store.Table(),
+  pub callers: store.Table<Int, Private<Caller>> = store.Table(),
+  pub log: store.Table<(Int, Text), LogEntry> = store.Table(),
 }
 
 pub State is store.Tables
+
+// The owner of every private row. access.caller says who reads for it.
+pub const desk = "desk"
+
+pub data RequestIndexes { highway: store.Index<Text> }
+
+pub RequestIndexes is store.Indexes<Int, Request> {
+  fn add_keys(edit self, _number: Int, saved: Request) { @highway.add(saved.highway_id) }
+}
+
+pub fn State.highway_of(self, saved: Request) -> Highway {
+  @highways.get(saved.highway_id) else panic("a highway stays listed while it has requests")
+}
+
+pub fn State.briefing_of(self, saved: Request) -> Briefing {
+  briefing.brief(@highway_of(saved), saved.direction, saved.clues)
+}
+
+pub fn State.record(edit self, edit tx: saved_state.Tx, number: Int, text: Str) {
+  @log.insert((number, tx.new_id()), LogEntry { at: tx.now, author_id: tx.user_id, text })
+}
 
 pub const database = saved_state.Database<State>.new()
 
@@ -38,8 +67,9 @@ pub State is saved_state.Stored {
   // This runs after every change, whichever mutation made it. If a rule is broken, nothing is
   // saved. Each `proved require` has `stet prove` show that no mutation ever breaks that rule.
   fn rules(before: State, after: State, edit tx: saved_state.Tx) {
-    State { names, highways } = after
+    State { names, highways, requests, callers, log } = after
     is_supervisor = tx.role == Role.supervisor.rank()
+    takes_calls = is_supervisor or tx.role == Role.call_taker.rank()
 
     only_own_name = names.all_changes(before.names, (member_id, _, _) => member_id == tx.user_id)
     tx.guard_rule("only a supervisor can set someone else's name", only_own_name or is_supervisor)
@@ -47,5 +77,34 @@ pub State is saved_state.Stored {
     by_supervisor = highways.all_changes(before.highways, (_, _, _) => is_supervisor)
     kept_highways = tx.keeps_rule("only a supervisor can change a highway", by_supervisor)
     proved require kept_highways
+
+    from_the_desk = callers.all_changes(before.callers, (_, _, _) => takes_calls)
+      and requests.all_new_values(
+        before.requests,
+        it => (it.breakdown, it.highway_id, it.direction, it.clues),
+        _ => takes_calls,
+      )
+    kept_desk = tx.keeps_rule("only the desk records what a caller says", from_the_desk)
+    proved require kept_desk
+
+    nothing_lost = requests.all_changes(before.requests, (_, _, now) => now is not none)
+      and log.all_old_rows(before.log, _ => false)
+    kept_record = tx.keeps_rule("no request is deleted, and its log is only added to", nothing_lost)
+    proved require kept_record
+  }
+
+  // A release also tests these on the rows that it starts with.
+  fn invariants(before: State, after: State, edit checks: saved_state.Checks) {
+    State { highways, requests, .. } = after
+    highway_exists = requests.all_new_values(
+      before.requests,
+      it => it.highway_id,
+      id => highways.has(id),
+    )
+      and highways.all_changes(before.highways, (id, _, now) => {
+        now is not none or requests.count_by(it => it.highway, id) == 0
+      })
+
+    checks.guard_rule("a request's highway is listed", highway_exists)
   }
 }

@@ -1,11 +1,25 @@
 // These tests break each rule in `State.rules` on purpose. The mutations never do, so nothing else
 // would notice if a rule were weakened or removed.
-import ./fixtures { a1 }
+import ./fixtures { a1, maya }
 
-// Returns whether the rules let `user_id` make this edit.
+const waiting = Request {
+  opened_at: Moment.epoch(),
+  breakdown: maya.breakdown,
+  highway_id: "a1",
+  direction: :up,
+  clues: [:landmark("bridge", :passed, none)],
+}
+
+const opening = LogEntry { at: Moment.epoch(), author_id: "cara", text: "opened the request" }
+
+// Returns whether the rules let `user_id` make this edit, to a State in which request 1 is on the
+// A1.
 fn is_allowed(user_id: Str, role: Role, make_edit: fn(edit State)) -> Bool {
   var before = State {}
   before.highways.insert("a1", a1)
+  before.highways.insert("unused", a1)
+  before.requests.insert(1, waiting)
+  before.log.insert((1, "a"), opening)
   var after = copy before, tx = saved_state.fake_tx(user_id, Moment.epoch(), role.rank())
   make_edit(edit after)
   saved_state.run_rules(before, after, edit tx)
@@ -21,5 +35,30 @@ test "only a supervisor can set someone else's name" {
 test "only a supervisor can change a highway" {
   role = each(Role.newcomer, Role.patrol, Role.call_taker, Role.supervisor)
   expect is_allowed("ann", role, db => db.highways.put("a2", a1)) == (role is :supervisor)
-  expect is_allowed("ann", role, db => db.highways.remove("a1")) == (role is :supervisor)
+  expect is_allowed("ann", role, db => db.highways.remove("unused")) == (role is :supervisor)
+}
+
+test "only the desk records what a caller says" {
+  role = each(Role.newcomer, Role.patrol, Role.call_taker, Role.supervisor)
+  is_desk = role is :call_taker | :supervisor
+  changed = each(Request { ..waiting, clues: [] }, Request { ..waiting, direction: :down })
+  expect is_allowed("ann", role, db => db.requests.put(each(1, 2), changed)) == is_desk
+  expect is_allowed("ann", role, db => db.callers.put(1, Private(desk, maya.caller))) == is_desk
+}
+
+test "no request is deleted, and its log is only added to" {
+  expect is_allowed("ann", :supervisor, db => db.log.put((1, "b"), opening))
+  expect not is_allowed("ann", :supervisor, db => db.log.remove((1, "a")))
+  expect not is_allowed("ann", :supervisor, db => db.log.put((1, "a"), LogEntry {
+    ..opening,
+    text: "",
+  }))
+
+  expect not is_allowed("ann", :supervisor, db => db.requests.remove(1))
+}
+
+test "a request's highway is listed" {
+  expect not is_allowed("ann", :supervisor, db => db.highways.remove("a1"))
+  lost = Request { ..waiting, highway_id: "a9", clues: [] }
+  expect not is_allowed("ann", :supervisor, db => db.requests.put(2, lost))
 }

@@ -1,0 +1,51 @@
+// All that a patrol is told about where to look. It's worked out afresh from the request and its
+// highway, so it follows a change to either.
+import ../share/clues { Fact, SavedClue }
+import ../share/road { Direction, Highway, Landmark, Stretch }
+import ./advice { last_entrance }
+import ./locating { Clash, clashes, locate }
+import ./meaning { is_inside, is_possible }
+
+// A conflict has no stretch and no entrance, so no screen can show a guess.
+pub type Finding = located(stretch: Stretch, entrance: Landmark?) | conflict(clashes: List<Clash>)
+
+pub data Briefing { direction: Direction, facts: List<Fact>, finding: Finding }
+
+pub fn brief(highway: Highway, direction: Direction, saved: [SavedClue]) -> Briefing {
+  // What `locate` proves is true of what's sent, for the clues and the direction sent with it.
+  claim result.direction == direction
+  claim every spot: Int {
+    (result.finding is :located(stretch, _) and is_inside(stretch, spot))
+      == is_possible(highway.route.extent, direction, result.facts, spot)
+  }
+
+  claim if result.finding is :located(stretch, entrance) {
+    identical(entrance, last_entrance(highway.landmarks, direction, stretch))
+  }
+
+  // No saved clue is left out or altered on the way.
+  claim result.facts.size == saved.size
+  claim every i in 0..saved.size { clues.saved(result.facts[i]) == saved[i] }
+
+  extent = highway.route.extent
+  facts = saved.map(clue => look_up(highway, clue))
+  finding: Finding = match locate(extent, direction, facts) {
+    some(stretch) => :located(stretch, last_entrance(highway.landmarks, direction, stretch))
+    none => :conflict(clashes(extent, direction, facts))
+  }
+
+  Briefing { direction, facts, finding }
+}
+
+fn look_up(highway: Highway, clue: SavedClue) -> Fact {
+  claim clues.saved(result) == clue
+
+  match clue {
+    :landmark(id, relation, within) => {
+      landmark = highway.landmark(id) else panic("a landmark stays listed while a clue names it")
+      :landmark(landmark, relation, within)
+    }
+    :post(km) => :post(km)
+    :remark(text) => :remark(text)
+  }
+}

@@ -1,0 +1,52 @@
+import calls { Seen }
+import server/scenarios { anonymous, kill, start }
+import ./fixtures { maya, start_shift }
+import ./highways
+import ./main { play }
+import ./requests
+
+with scenarios
+
+test "the board has urgent requests first, and then the oldest" {
+  play(() => {
+    shift = start_shift()
+    urgent = Details { ..maya, breakdown: Breakdown { ..maya.breakdown, is_urgent: true } }
+    expect [shift.open(), shift.open(details: urgent), shift.open()] == [1, 2, 3]
+    expect shift.pat.send(Server.requests.board()).map(it => it.number) == [2, 1, 3]
+  })
+}
+
+test "a request is opened once, even if it's sent again after the server is killed" {
+  play(() => {
+    shift = start_shift()
+    same_call = shift.cara.with_header("idempotency-key", "first-call")
+    opening = Server.desk.open(maya, shift.highway_id, :up)
+    expect same_call.send(opening) == 1
+    kill()
+    start([])
+    expect same_call.send(opening) == 1
+    expect shift.cara.send(Server.requests.board()).size == 1
+    expect shift.detail().caller == maya.caller
+  })
+}
+
+test "only the desk opens a request, and only on a listed highway" {
+  play(() => {
+    shift = start_shift()
+    opening = Server.desk.open(maya, shift.highway_id, :up)
+    expect shift.pat.send(opening) fails e
+      and e.message == "Only a call taker or a supervisor can do that."
+    expect anonymous().send(opening) fails e and e.kind is :signed_out
+    expect shift.cara.send(Server.desk.open(maya, "a9", :up)) fails e and e.kind is :not_found
+  })
+}
+
+test "a highway that has had a request can't be removed" {
+  play(() => {
+    shift = start_shift()
+    _ = shift.open()
+    seen = Seen.of(shift.supervisor.send(Server.highways.one(shift.highway_id)))
+    expect shift.supervisor.send(Server.highways.remove(seen)) fails e
+      and e.message == "This highway has had requests, so it has to stay listed."
+  })
+}

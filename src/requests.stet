@@ -1,0 +1,71 @@
+// What the screens show of requests.
+import server/backend { User }
+import ../share/road { Landmark, Route }
+import ./access
+import ./account
+import ./advice
+import ./briefing { Briefing }
+import ./highways
+import ./request { Breakdown, Caller, Request }
+import ./state { State }
+
+pub data Summary {
+  key number: Int,
+  opened_at: Moment,
+  breakdown: Breakdown,
+  route: Route,
+  briefing: Briefing,
+}
+
+pub data LogItem { key id: Text, at: Moment, author: Text, text: Text }
+
+pub data Detail {
+  summary: Summary,
+  caller: Caller?,  // This is none for someone who may not see it.
+  landmarks: List<Landmark>,
+  question: Landmark?,
+  log: List<LogItem>,  // The newest line is first.
+}
+
+// The open requests: the urgent ones, and then the rest, each with the oldest first.
+export query board(user: User, db: State) -> List<Summary> {
+  found = access.open_requests(db, user.role)
+  found
+    .map(((number, saved)) => summarize(db, number, saved))
+    .sorted_by(it => (not it.breakdown.is_urgent, it.number))
+}
+
+export query one(user: User, db: State, number: Int) -> Detail {
+  saved = access.request(db, user.role, number, :look)
+  summary = summarize(db, number, saved)
+  landmarks = highways.listed(saved.highway_id, db.highway_of(saved)).landmarks
+  question = match summary.briefing.finding {
+    :located(stretch, _) =>
+      advice.next_question(landmarks, saved.direction, stretch, saved.unsure_ids)
+    :conflict(_) => none
+  }
+
+  Detail {
+    summary,
+    caller: access.caller(db, user, number),
+    landmarks,
+    question,
+    log: log_of(db, number),
+  }
+}
+
+fn summarize(db: State, number: Int, saved: Request) -> Summary {
+  Summary {
+    number,
+    opened_at: saved.opened_at,
+    breakdown: saved.breakdown,
+    route: db.highway_of(saved).route,
+    briefing: db.briefing_of(saved),
+  }
+}
+
+fn log_of(db: State, number: Int) -> List<LogItem> {
+  db.log.all().under(number).reversed().to_list().map((((_, id), entry)) => {
+    LogItem { id, at: entry.at, author: account.name_of(db, entry.author_id), text: entry.text }
+  })
+}
