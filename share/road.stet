@@ -10,6 +10,10 @@ pub type Name = Text
 // The kilometer posts count up on one side of a highway, and down on the other.
 pub type Direction = up | down
 
+pub fn Direction.opposite(self) -> Direction {
+  if self is :up { :down } else { :up }
+}
+
 // The sides of a highway that something is on.
 pub type Sides = both | up | down
 

@@ -60,6 +60,11 @@ pub fn request(db: State, rank: Int, number: Int, duty: Duty) -> Request {
   db.requests.get(number) else fail calls.not_found("There's no request {number}.")
 }
 
+// A request that's about to be changed.
+pub fn open_request(db: State, rank: Int, number: Int, duty: Duty) -> Request {
+  request(db, rank, number, duty)
+}
+
 // Returns none if the user may not know who is calling.
 pub fn caller(db: State, user: User, number: Int) -> Caller? {
   if not may(roles.with_rank(user.role), :take_calls) { return none }

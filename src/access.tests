@@ -42,7 +42,7 @@ fn set_up_users(name: Str) -> Customer {
       (signed_out, "/_calls/account/me"),
       (newcomer, "/_calls/* except {for_everyone}"),
       (patrol, "/_calls/* except {for_looking}"),
-      (call_taker, "/_calls/* except {for_looking} /_calls/desk/*"),
+      (call_taker, "/_calls/* except {for_looking} /_calls/desk/* /_calls/interview/*"),
     ],
   }
 }

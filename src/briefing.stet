@@ -37,7 +37,7 @@ pub fn brief(highway: Highway, direction: Direction, saved: [SavedClue]) -> Brie
   Briefing { direction, facts, finding }
 }
 
-fn look_up(highway: Highway, clue: SavedClue) -> Fact {
+pub fn look_up(highway: Highway, clue: SavedClue) -> Fact {
   claim clues.saved(result) == clue
 
   match clue {

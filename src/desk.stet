@@ -1,5 +1,6 @@
 // What a call taker does to a request.
-import server/backend { Tx }
+import calls { Edit }
+import server/backend { Tx, User }
 import server/private_rows { Private }
 import ../share/road { Direction }
 import ./access
@@ -24,4 +25,25 @@ export mutation open(
   db.callers.insert(number, Private(state.desk, details.caller))
   db.record(edit tx, number, "opened the request")
   number
+}
+
+// allow(mass-assignment): as for `open`.
+export mutation correct(
+  user: User,
+  edit db: State,
+  edit tx: Tx,
+  number: Int,
+  change: Edit<Details>,
+) -> Details {
+  saved = access.open_request(db, tx.role, number, :take_calls)
+  caller = access.caller(db, user, number) else panic("the desk can see every caller")
+  earlier = Details { caller, breakdown: saved.breakdown }
+  details = change.over(earlier)
+  if details != earlier {
+    db.requests.put(number, Request { ..saved, breakdown: details.breakdown })
+    db.callers.put(number, Private(state.desk, details.caller))
+    db.record(edit tx, number, "corrected the member's details")
+  }
+
+  details
 }

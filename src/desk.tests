@@ -50,3 +50,15 @@ test "a highway that has had a request can't be removed" {
       and e.message == "This highway has had requests, so it has to stay listed."
   })
 }
+
+test "a correction doesn't overwrite one that was made meanwhile" {
+  play(() => {
+    shift = start_shift()
+    number = shift.open()
+    renamed = Details { ..maya, caller: Caller { ..maya.caller, name: "Maja Lind" } }
+    _ = shift.cara.send(Server.desk.correct(number, Edit.of(maya, renamed)))
+    expect shift.supervisor.send(Server.desk.correct(number, Edit.of(maya, maya))) fails e
+      and e.code == "changed_elsewhere"
+    expect shift.detail().caller?.name == "Maja Lind"
+  })
+}

@@ -1,10 +1,11 @@
 // The highway that most tests use, and the steps that they share.
 import server/scenarios { TestClient }
-import ../share/clues { Distance, Fact }
+import ../share/clues { Distance, Fact, Relation, SavedClue }
 import ../share/road { Direction, Highway, Landmark, Route, Stretch }
 import ./account { signed_in }
 import ./desk { Details }
 import ./highways
+import ./interview
 import ./landmarks
 import ./people { invited }
 import ./request { Breakdown, Caller }
@@ -68,6 +69,24 @@ pub fn Shift.open(self, direction: Direction = :up, details: Details = maya) -> 
 }
 
 pub fn Shift.detail(self, number: Int = 1) -> Detail { @cara.send(Server.requests.one(number)) }
+
+pub fn Shift.clue(self, relation: Relation, name: Str) -> SavedClue {
+  :landmark(landmark_named(@cara, name).id, relation, none)
+}
+
+// Adds a clue to the first request.
+pub fn Shift.add_clue(self, relation: Relation, name: Str) {
+  @cara.send(Server.interview.add_clue(1, @clue(relation, name)))
+}
+
+// What the server makes of the first request's clues.
+pub fn Shift.finding(self) -> Text {
+  match @detail().summary.briefing.finding {
+    :located(stretch, entrance) =>
+      "{stretch.low} to {stretch.high} from {entrance?.name else "nowhere"}"
+    :conflict(_) => "conflict"
+  }
+}
 
 // ## Clues about the A1, for tests that need no server
 

@@ -28,6 +28,10 @@ export mutation remove(edit db: State, edit tx: Tx, highway_id: Text, seen: Seen
   highway = access.highway(db, tx.role, highway_id, :supervise)
   id = seen.value.id
   seen.check_unchanged(find(highway, id))
+  if db.requests.all_with_key(it => it.landmark, id).keys().first() is some(number) {
+    fail calls.invalid("A clue in request {number} names it. Remove it once that's closed.")
+  }
+
   db.highways.put(highway_id, without_landmark(highway, id))
 }
 

@@ -26,5 +26,10 @@ pub data Request {
   unsure_ids: List<Text> = [],  // The landmarks that the caller couldn't answer for.
 }
 
+// The landmarks that its clues name.
+pub fn Request.landmark_ids(self) -> List<Text> {
+  @clues.filter_map(clue => if clue is :landmark(id, _, _) { some(copy id) } else { none })
+}
+
 // A line of a request's log. Its text follows the author's name, as in "opened the request".
 pub data LogEntry { at: Moment, author_id: Text, text: Text }

@@ -6,6 +6,7 @@ import ./account
 import ./advice
 import ./briefing { Briefing }
 import ./highways
+import ./locating { locate }
 import ./request { Breakdown, Caller, Request }
 import ./state { State }
 
@@ -24,6 +25,8 @@ pub data Detail {
   caller: Caller?,  // This is none for someone who may not see it.
   landmarks: List<Landmark>,
   question: Landmark?,
+  // Whether a conflict would go away if the driver were heading the other way.
+  fits_other_way: Bool,
   log: List<LogItem>,  // The newest line is first.
 }
 
@@ -50,6 +53,7 @@ export query one(user: User, db: State, number: Int) -> Detail {
     caller: access.caller(db, user, number),
     landmarks,
     question,
+    fits_other_way: fits_other_way(summary),
     log: log_of(db, number),
   }
 }
@@ -62,6 +66,11 @@ fn summarize(db: State, number: Int, saved: Request) -> Summary {
     route: db.highway_of(saved).route,
     briefing: db.briefing_of(saved),
   }
+}
+
+fn fits_other_way(summary: Summary) -> Bool {
+  Briefing { direction, facts, finding } = summary.briefing
+  finding is :conflict(_) and locate(summary.route.extent, direction.opposite(), facts) is not none
 }
 
 fn log_of(db: State, number: Int) -> List<LogItem> {

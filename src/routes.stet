@@ -5,6 +5,7 @@ import ./account
 import ./account_mail
 import ./desk
 import ./highways
+import ./interview
 import ./landmarks
 import ./people
 import ./requests
@@ -23,6 +24,7 @@ pub fn add(edit router: backend.Router) {
   account.add_routes(edit router)
   desk.add_routes(edit router)
   highways.add_routes(edit router)
+  interview.add_routes(edit router)
   landmarks.add_routes(edit router)
   people.add_routes(edit router)
   requests.add_routes(edit router)

@@ -29,10 +29,13 @@ pub State is store.Tables
 // The owner of every private row. access.caller says who reads for it.
 pub const desk = "desk"
 
-pub data RequestIndexes { highway: store.Index<Text> }
+pub data RequestIndexes { highway: store.Index<Text>, landmark: store.Index<Text> }
 
 pub RequestIndexes is store.Indexes<Int, Request> {
-  fn add_keys(edit self, _number: Int, saved: Request) { @highway.add(saved.highway_id) }
+  fn add_keys(edit self, _number: Int, saved: Request) {
+    @highway.add(saved.highway_id)
+    for id in Set.of(saved.landmark_ids()) { @landmark.add(id) }
+  }
 }
 
 pub fn State.highway_of(self, saved: Request) -> Highway {
@@ -106,5 +109,19 @@ pub State is saved_state.Stored {
       })
 
     checks.guard_rule("a request's highway is listed", highway_exists)
+
+    clues_name_landmarks = requests.all_changes(before.requests, (_, _, now) => {
+      saved = now else return true
+      saved.landmark_ids().all(id => highways.get(saved.highway_id)?.landmark(id) is not none)
+    })
+
+    named_landmarks_stay = highways.all_changes(before.highways, (_, earlier, now) => {
+      listed = earlier else return true
+      listed.landmarks.all(it => {
+        now?.landmark(it.id) is not none or requests.count_by(index => index.landmark, it.id) == 0
+      })
+    })
+
+    checks.guard_rule("a clue's landmark is listed", clues_name_landmarks and named_landmarks_stay)
   }
 }

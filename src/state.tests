@@ -17,7 +17,7 @@ const opening = LogEntry { at: Moment.epoch(), author_id: "cara", text: "opened 
 fn is_allowed(user_id: Str, role: Role, make_edit: fn(edit State)) -> Bool {
   var before = State {}
   before.highways.insert("a1", a1)
-  before.highways.insert("unused", a1)
+  before.highways.insert("unused", Highway { route: a1.route })
   before.requests.insert(1, waiting)
   before.log.insert((1, "a"), opening)
   var after = copy before, tx = saved_state.fake_tx(user_id, Moment.epoch(), role.rank())
@@ -61,4 +61,11 @@ test "a request's highway is listed" {
   expect not is_allowed("ann", :supervisor, db => db.highways.remove("a1"))
   lost = Request { ..waiting, highway_id: "a9", clues: [] }
   expect not is_allowed("ann", :supervisor, db => db.requests.put(2, lost))
+}
+
+test "a clue's landmark is listed" {
+  bare = Highway { ..a1, landmarks: [] }
+  expect not is_allowed("ann", :supervisor, db => db.highways.put("a1", bare))
+  unknown = Request { ..waiting, clues: [:landmark("tower", :ahead, none)] }
+  expect not is_allowed("ann", :supervisor, db => db.requests.put(1, unknown))
 }

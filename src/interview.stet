@@ -1,0 +1,53 @@
+// The clues that a call taker gathers. Each mutation says what should be true, and doesn't toggle
+// or count, so two call takers can work on one request at once.
+import calls
+import server/backend { Tx }
+import ../share/clues { SavedClue }
+import ../share/road { Direction }
+import ./access
+import ./briefing
+import ./landmarks
+import ./request { Request }
+import ./state { State }
+
+// This is far more than a call needs. It's here because a conflict is explained pair by pair.
+const max_clues = 40
+
+// A clue that contradicts the others is saved too, since nobody yet knows which of them is wrong.
+export mutation add_clue(edit db: State, edit tx: Tx, number: Int, clue: SavedClue) {
+  saved = access.open_request(db, tx.role, number, :take_calls)
+  highway = db.highway_of(saved)
+  if clue is :landmark(id, _, _) { _ = landmarks.find(highway, id) }
+  if saved.clues.has(clue) { fail calls.invalid("That clue is already recorded.") }
+  if saved.clues.size >= max_clues {
+    fail calls.invalid("A request can have {max_clues} clues. Withdraw one first.")
+  }
+
+  db.requests.put(number, Request { ..saved, clues: saved.clues + [clue] })
+  db.record(edit tx, number, "added a clue: {clues.wording(briefing.look_up(highway, clue))}")
+}
+
+export mutation withdraw_clue(edit db: State, edit tx: Tx, number: Int, clue: SavedClue) {
+  saved = access.open_request(db, tx.role, number, :take_calls)
+  if not saved.clues.has(clue) { return }
+  fact = briefing.look_up(db.highway_of(saved), clue)
+  db.requests.put(number, Request { ..saved, clues: saved.clues.filter(it => it != clue) })
+  db.record(edit tx, number, "withdrew a clue: {clues.wording(fact)}")
+}
+
+// The caller can't say whether they've passed this landmark, so it isn't suggested again.
+export mutation mark_unsure(edit db: State, edit tx: Tx, number: Int, landmark_id: Text) {
+  saved = access.open_request(db, tx.role, number, :take_calls)
+  landmark = landmarks.find(db.highway_of(saved), landmark_id)
+  if saved.unsure_ids.has(landmark_id) { return }
+  db.requests.put(number, Request { ..saved, unsure_ids: saved.unsure_ids + [landmark_id] })
+  db.record(edit tx, number, "asked about {landmark.name}, and the caller wasn't sure")
+}
+
+export mutation set_direction(edit db: State, edit tx: Tx, number: Int, direction: Direction) {
+  saved = access.open_request(db, tx.role, number, :take_calls)
+  if saved.direction == direction { return }
+  db.requests.put(number, Request { ..saved, direction })
+  toward = db.highway_of(saved).route.toward(direction)
+  db.record(edit tx, number, "changed the direction: toward {toward}")
+}

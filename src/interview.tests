@@ -1,0 +1,101 @@
+import calls { Edit, Seen }
+import tasks
+import server/scenarios
+import ../share/road { Landmark }
+import ./fixtures { a1, landmark_named, start_shift }
+import ./highways
+import ./main { play }
+import ./desk
+
+with scenarios
+
+test "each clue narrows the stretch, and withdrawing one widens it again" {
+  play(() => {
+    shift = start_shift()
+    number = shift.open()
+    expect shift.finding() == "0.0 to 50.0 from nowhere"
+    shift.add_clue(:passed, "Iron Bridge")
+    shift.add_clue(:ahead, "North Services")
+    expect shift.finding() == "24.5 to 36.0 from Exit 2 Birch"
+    shift.cara.send(Server.interview.withdraw_clue(number, shift.clue(:passed, "Iron Bridge")))
+    expect shift.finding() == "0.0 to 36.0 from nowhere"
+    expect shift.detail().log.map(it => "{it.author} {it.text}") == [
+      "cara withdrew a clue: Passed Iron Bridge",
+      "cara added a clue: North Services is still ahead",
+      "cara added a clue: Passed Iron Bridge",
+      "cara opened the request",
+    ]
+  })
+}
+
+test "a conflict has no question, and says whether the other direction would fit" {
+  play(() => {
+    shift = start_shift()
+    number = shift.open()
+    shift.add_clue(:passed, "Exit 3 Cedar")
+    expect not shift.detail().fits_other_way
+    shift.add_clue(:ahead, "Exit 2 Birch")
+    expect shift.finding() == "conflict" and shift.detail().question is none
+    expect shift.detail().fits_other_way
+
+    shift.cara.send(Server.interview.set_direction(number, :down))
+    expect shift.finding() == "18.0 to 30.0 from Exit 3 Cedar"
+    shift.add_clue(:ahead, "Exit 3 Cedar")
+    expect shift.finding() == "conflict" and not shift.detail().fits_other_way
+  })
+}
+
+test "two call takers who add clues at the same moment lose neither, and repeat neither" {
+  play(() => {
+    simulate(only: [], () => {
+      shift = start_shift()
+      number = shift.open()
+      (first, second) = (shift.clue(:passed, "Exit 2 Birch"), shift.clue(:ahead, "Iron Bridge"))
+      sends = [(shift.cara, first), (shift.supervisor, first), (shift.supervisor, second)]
+      replies =
+        tasks.map_index(3, i => sends[i].0.post_call(Server.interview.add_clue(number, sends[i].1)))
+      expect replies.count(reply => reply.status() == 200) == 2
+      expect shift.finding() == "18.0 to 24.5 from Exit 2 Birch"
+    })
+  })
+}
+
+test "a clue can't name another highway's landmark, or come from a patrol" {
+  play(() => {
+    shift = start_shift()
+    a2 = shift.supervisor.send(Server.highways.add(road.Route { ..a1.route, name: "A2" }))
+    number = shift.cara.send(Server.desk.open(fixtures.maya, a2, :up))
+    adding = Server.interview.add_clue(number, shift.clue(:passed, "Iron Bridge"))
+    expect shift.cara.send(adding) fails e
+      and e.message == "That landmark isn't listed on this highway."
+    expect shift.pat.send(Server.interview.add_clue(number, :post(3))) fails e
+      and e.kind is :forbidden
+  })
+}
+
+test "a request has room for 40 clues" {
+  play(() => {
+    shift = start_shift()
+    number = shift.open()
+    for count in 1..=40 {
+      shift.cara.send(Server.interview.add_clue(number, :remark("Cow {count}")))
+    }
+
+    expect shift.cara.send(Server.interview.add_clue(number, :post(3))) fails e
+      and e.message == "A request can have 40 clues. Withdraw one first."
+  })
+}
+
+test "a stretch follows a landmark that's corrected, which can't be removed meanwhile" {
+  play(() => {
+    shift = start_shift()
+    _ = shift.open()
+    shift.add_clue(:passed, "Iron Bridge")
+    bridge = landmark_named(shift.cara, "Iron Bridge")
+    change = Edit.of(bridge, Landmark { ..bridge, km: 17 })
+    moved = shift.supervisor.send(Server.landmarks.change(shift.highway_id, bridge.id, change))
+    expect shift.finding() == "17.0 to 50.0 from Exit 1 Alder"
+    expect shift.supervisor.send(Server.landmarks.remove(shift.highway_id, Seen.of(moved))) fails e
+      and e.message == "A clue in request 1 names it. Remove it once that's closed."
+  })
+}
