@@ -51,3 +51,8 @@ fieldset[name=code] { display: contents }
 
 .titled { display: flex; align-items: center; gap: 0.6rem }
 .aside { display: block; color: var(--muted-foreground); font-weight: 400 }
+
+.new-request { display: grid; grid-template-columns: repeat(auto-fit, minmax(min(100%, 22rem), 1fr)); align-items: start; max-width: none }
+.choices { display: grid; grid-template-columns: 1fr 1fr; gap: 0.5rem }
+.choices label { margin: 0; padding: 0.7rem; border: 1px solid var(--border); border-radius: var(--radius) }
+.choices label:has(:checked) { border-color: var(--ring); background: var(--selected) }

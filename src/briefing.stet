@@ -1,15 +1,11 @@
-// All that a patrol is told about where to look. It's worked out afresh from the request and its
-// highway, so it follows a change to either.
+// Works out a briefing from a request and its highway. That is done afresh each time, so it follows
+// a change to either.
 import ../share/clues { Fact, SavedClue }
-import ../share/road { Direction, Highway, Landmark, Stretch }
+import ../share/finding { Briefing, Finding }
+import ../share/road { Direction, Highway }
 import ./advice { last_entrance }
-import ./locating { Clash, clashes, locate }
+import ./locating { clashes, locate }
 import ./meaning { is_inside, is_possible }
-
-// A conflict has no stretch and no entrance, so no screen can show a guess.
-pub type Finding = located(stretch: Stretch, entrance: Landmark?) | conflict(clashes: List<Clash>)
-
-pub data Briefing { direction: Direction, facts: List<Fact>, finding: Finding }
 
 pub fn brief(highway: Highway, direction: Direction, saved: [SavedClue]) -> Briefing {
   // What `locate` proves is true of what's sent, for the clues and the direction sent with it.
@@ -29,12 +25,12 @@ pub fn brief(highway: Highway, direction: Direction, saved: [SavedClue]) -> Brie
 
   extent = highway.route.extent
   facts = saved.map(clue => look_up(highway, clue))
-  finding: Finding = match locate(extent, direction, facts) {
+  found: Finding = match locate(extent, direction, facts) {
     some(stretch) => :located(stretch, last_entrance(highway.landmarks, direction, stretch))
     none => :conflict(clashes(extent, direction, facts))
   }
 
-  Briefing { direction, facts, finding }
+  Briefing { direction, facts, finding: found }
 }
 
 pub fn look_up(highway: Highway, clue: SavedClue) -> Fact {

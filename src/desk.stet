@@ -14,8 +14,8 @@ pub data Details { caller: Caller, breakdown: Breakdown }
 export mutation open(
   edit db: State,
   edit tx: Tx,
-  details: Details,
   highway_id: Text,
+  details: Details,
   direction: Direction,
 ) -> Int {
   _ = access.highway(db, tx.role, highway_id, :take_calls)

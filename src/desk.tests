@@ -20,7 +20,7 @@ test "a request is opened once, even if it's sent again after the server is kill
   play(() => {
     shift = start_shift()
     same_call = shift.cara.with_header("idempotency-key", "first-call")
-    opening = Server.desk.open(maya, shift.highway_id, :up)
+    opening = Server.desk.open(shift.highway_id, maya, :up)
     expect same_call.send(opening) == 1
     kill()
     start([])
@@ -33,11 +33,11 @@ test "a request is opened once, even if it's sent again after the server is kill
 test "only the desk opens a request, and only on a listed highway" {
   play(() => {
     shift = start_shift()
-    opening = Server.desk.open(maya, shift.highway_id, :up)
+    opening = Server.desk.open(shift.highway_id, maya, :up)
     expect shift.pat.send(opening) fails e
       and e.message == "Only a call taker or a supervisor can do that."
     expect anonymous().send(opening) fails e and e.kind is :signed_out
-    expect shift.cara.send(Server.desk.open(maya, "a9", :up)) fails e and e.kind is :not_found
+    expect shift.cara.send(Server.desk.open("a9", maya, :up)) fails e and e.kind is :not_found
   })
 }
 

@@ -65,7 +65,7 @@ pub fn start_shift() -> Shift {
 
 // Returns the request's number.
 pub fn Shift.open(self, direction: Direction = :up, details: Details = maya) -> Int {
-  @cara.send(Server.desk.open(details, @highway_id, direction))
+  @cara.send(Server.desk.open(@highway_id, details, direction))
 }
 
 pub fn Shift.detail(self, number: Int = 1) -> Detail { @cara.send(Server.requests.one(number)) }

@@ -64,7 +64,7 @@ test "a clue can't name another highway's landmark, or come from a patrol" {
   play(() => {
     shift = start_shift()
     a2 = shift.supervisor.send(Server.highways.add(road.Route { ..a1.route, name: "A2" }))
-    number = shift.cara.send(Server.desk.open(fixtures.maya, a2, :up))
+    number = shift.cara.send(Server.desk.open(a2, fixtures.maya, :up))
     adding = Server.interview.add_clue(number, shift.clue(:passed, "Iron Bridge"))
     expect shift.cara.send(adding) fails e
       and e.message == "That landmark isn't listed on this highway."

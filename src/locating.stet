@@ -1,5 +1,6 @@
 // Narrows a highway down to the stretch that fits the clues.
 import ../share/clues { Fact, post_reach }
+import ../share/finding { Clash }
 import ../share/road { Direction, Km, Stretch, Tenths }
 import ./meaning { is_inside, is_possible }
 
@@ -42,9 +43,6 @@ fn limits(extent: Stretch, direction: Direction, fact: Fact) -> (Tenths, Tenths)
     :remark(_) => (extent.low, extent.high)
   }
 }
-
-// Clues that can't be true, by their positions in the list.
-pub type Clash = alone(Int) | pair(Int, Int)
 
 // Says which clues to ask about again. On a line, stretches that overlap two by two all share a
 // spot, so every conflict comes down to single clues and pairs.

@@ -1,10 +1,10 @@
 // What the screens show of requests.
 import server/backend { User }
+import ../share/finding { Briefing }
 import ../share/road { Landmark, Route }
 import ./access
 import ./account
 import ./advice
-import ./briefing { Briefing }
 import ./highways
 import ./locating { locate }
 import ./request { Breakdown, Caller, Request }
@@ -69,8 +69,9 @@ fn summarize(db: State, number: Int, saved: Request) -> Summary {
 }
 
 fn fits_other_way(summary: Summary) -> Bool {
-  Briefing { direction, facts, finding } = summary.briefing
-  finding is :conflict(_) and locate(summary.route.extent, direction.opposite(), facts) is not none
+  Briefing { direction, facts, .. } = summary.briefing
+  summary.briefing.finding is :conflict(_)
+    and locate(summary.route.extent, direction.opposite(), facts) is not none
 }
 
 fn log_of(db: State, number: Int) -> List<LogItem> {

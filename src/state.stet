@@ -4,8 +4,9 @@ import server/members
 import server/private_rows { Private }
 import server/saved_state
 import server/store
+import ../share/finding { Briefing }
 import ../share/road { Highway }
-import ./briefing { Briefing }
+import ./briefing
 import ./request { Caller, LogEntry, Request }
 import ./roles { Role }
 

@@ -1,7 +1,68 @@
-// The first screen, which will have the open requests.
-import ./layout { Shell }
+// The open requests.
+import icons { Icon }
+import widgets/relative_time { RelativeTime }
+import ../../src/account
+import ../../src/requests { Summary }
+import ./layout { Shell, Shield }
+import ./strip { Strip }
+import ./words
 
 view BoardScreen() at "/" in Shell {
+  live me = await Server.account.me()
+  live board = await Server.requests.board()
+
   <title>"Requests"</title>
-  <h1>"Requests"</h1>
+  <header>
+    <h1>"Requests"</h1>
+    if @me.duties.has(:take_calls) {
+      <a class="button primary" href="/new"><Icon name={icons.phone_incoming}/>"New request"</a>
+    }
+  </header>
+  <Group title="Waiting for a patrol" requests={@board} empty="Nobody is waiting."/>
+}
+
+view Group(title: Str, requests: [Summary], empty: Str) {
+  <section class="stack" aria-label={title}>
+    <h2>{title} <span class="count">{requests.size}</span></h2>
+    if requests.is_empty() { <p class="empty">{empty}</p> }
+    <div class="requests">
+      for summary in requests { <RequestCard summary={summary}/> }
+    </div>
+  </section>
+}
+
+view RequestCard(summary: Summary) {
+  (route, briefing, breakdown) = (summary.route, summary.briefing, summary.breakdown)
+  <article class="card request" class.urgent={breakdown.is_urgent}>
+    <h3>
+      <a href="/requests/{summary.number}">
+        "{breakdown.vehicle} · {words.trouble_title(breakdown.trouble)}"
+      </a>
+    </h3>
+    <div class="row muted">
+      <span>"No. {summary.number} · " <RelativeTime at={summary.opened_at} is_past={true}/></span>
+      if breakdown.is_urgent { <span class="badge danger">"In danger"</span> }
+    </div>
+    <p class="titled"><Shield name={route.name}/>"Toward {route.toward(briefing.direction)}"</p>
+    <Strip
+      route={route}
+      direction={briefing.direction}
+      stretch={briefing.finding.stretch()}
+      entrance={briefing.finding.entrance()}
+    />
+    <div class="where">
+      match briefing.finding {
+        :located(stretch, entrance) => {
+          <strong>"{words.span(stretch, briefing.direction)} · {stretch.length()} km to search"</strong>
+          <span class="aside">
+            if entrance is some(way_in) { "Enter at {way_in.name}" } else { "No entrance before it" }
+          </span>
+        }
+        :conflict(_) => {
+          <strong class="danger">"The clues conflict"</strong>
+          <span class="aside">"No position until that's settled"</span>
+        }
+      }
+    </div>
+  </article>
 }

@@ -10,6 +10,7 @@ import ../../src/account
 import ../../src/highways { ListedHighway }
 import ../../src/landmarks
 import ./highway_forms { EditHighwayDialog }
+import ./highways_screen { Strips }
 import ./landmark_forms { EditLandmarkDialog, NewLandmarkDialog }
 import ./layout { KindIcon, Shell, Shield }
 import ./words
@@ -29,6 +30,7 @@ view HighwayScreen(id: Text) at "/highways/{id}" in Shell {
     </hgroup>
     if @may_edit { <HighwayButtons highway={@highway} key={@highway.id}/> }
   </header>
+  <div class="card stack"><Strips highway={@highway}/></div>
   <LandmarkTable highway={@highway} may_edit={@may_edit}/>
 }
 

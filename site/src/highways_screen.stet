@@ -1,9 +1,11 @@
 // The highways that the desk covers.
 import icons { Icon }
+import ../../share/road { Direction }
 import ../../src/account
 import ../../src/highways { ListedHighway }
 import ./highway_forms { NewHighwayDialog }
 import ./layout { Shell, Shield }
+import ./strip { Strip }
 import ./words
 
 view HighwaysScreen() at "/highways" in Shell {
@@ -39,5 +41,12 @@ view HighwayCard(highway: ListedHighway) {
       <h2><a href="/highways/{highway.id}">"{route.low_end} – {route.high_end}"</a></h2>
       <span class="muted end">{words.summary(route, highway.landmarks)}</span>
     </div>
+    <Strips highway={highway}/>
   </article>
+}
+
+pub view Strips(highway: ListedHighway) {
+  for direction in Direction.all {
+    <Strip route={highway.route} direction={direction} landmarks={highway.landmarks}/>
+  }
 }

@@ -4,6 +4,7 @@ import icons { Icon }
 import router
 import widgets/dialog
 import widgets/toasts
+import widgets/tooltips
 import ../../share/road { Kind }
 import ../../src/account
 import ./sign_in { SignInAgain }
@@ -19,6 +20,7 @@ pub view Layout(children: view()) {
     children()
     <dialog.ConfirmDialog/>
     <toasts.ToastList/>
+    <tooltips.Tooltips/>
   </div>
 
   // The last title wins, and the screen's may be private.
@@ -35,6 +37,7 @@ pub view Shell(children: view()) in Layout {
     <header>
       <a class="brand" href="/"><Icon name={icons.signpost_big}/>"Last Exit"</a>
       <nav>
+        <a href="/" aria-current={current_in("requests")}><Icon name={icons.siren}/>"Requests"</a>
         <a href="/highways" aria-current={current_in("highways")}>
           <Icon name={icons.route}/>"Highways"
         </a>

@@ -1,5 +1,6 @@
 // What the page calls things.
-import ../../share/road { Kind, Landmark, Route, Sides }
+import ../../share/road { Direction, Kind, Landmark, Route, Sides, Stretch }
+import ../../src/request { Trouble }
 import ../../src/roles { Role }
 
 pub table role_title(role: Role) -> Str {
@@ -27,4 +28,18 @@ pub fn sides_title(route: Route, sides: Sides?) -> Text {
 pub fn summary(route: Route, landmarks: [Landmark]) -> Text {
   count = landmarks.size.with_noun("landmark", "landmarks")
   "km {route.extent.low} to {route.extent.high} · {count}"
+}
+
+// A stretch's kilometers, in the order that they're driven.
+pub fn span(stretch: Stretch, direction: Direction) -> Text {
+  "km {stretch.start(direction)} to {stretch.end(direction)}"
+}
+
+pub table trouble_title(trouble: Trouble) -> Str {
+  :wont_start  => "Won't start"
+  :flat_tire   => "Flat tire"
+  :overheating => "Overheating"
+  :out_of_fuel => "Out of fuel or charge"
+  :collision   => "Collision"
+  :other       => "Other trouble"
 }

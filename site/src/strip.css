@@ -1,0 +1,35 @@
+.strip { display: grid; gap: 0.3rem; direction: ltr }
+
+.marks { position: relative; height: 1.7rem; margin-bottom: -0.3rem; color: var(--muted-foreground) }
+.marks > span { position: absolute; top: 0; display: grid; translate: -50% }
+.marks > span::after { content: ""; justify-self: center; width: 1px; height: 0.55rem; margin-top: 0.15rem; background: currentColor }
+
+.asphalt {
+  position: relative;
+  height: var(--road-width, 0.8rem);
+  border-radius: 3px;
+  background: repeating-linear-gradient(90deg, #fff9 0 8px, transparent 8px 18px) center / 100% 1px no-repeat, var(--asphalt);
+}
+
+/* A stretch of a few hundred meters still has to show on a long highway. */
+.shade { position: absolute; inset-block: -2px; min-width: 4px; border-radius: 2px; background: var(--amber); transition: left 0.35s, right 0.35s }
+
+.way-in {
+  position: absolute;
+  top: 50%;
+  display: grid;
+  place-items: center;
+  width: 1.3rem;
+  height: 1.3rem;
+  border-radius: 0.3rem;
+  background: var(--sign);
+  box-shadow: 0 0 0 1.5px white;
+  color: white;
+  font-size: 0.8rem;
+  translate: -100% -50%;
+  transition: left 0.35s;
+}
+
+.ends { display: flex; justify-content: space-between; gap: 1rem; color: var(--muted-foreground); font-size: 0.8rem }
+
+@media (prefers-reduced-motion) { .shade, .way-in { transition: none } }
