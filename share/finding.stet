@@ -16,4 +16,13 @@ pub fn Finding.entrance(self) -> Landmark? {
   if self is :located(_, entrance) { entrance } else { none }
 }
 
+// Whether the clue at this position is part of a conflict.
+pub fn Finding.blames(self, at: Int) -> Bool {
+  :conflict(clashes) = self else return false
+  clashes.any(clash => match clash {
+    :alone(only) => only == at
+    :pair(first, second) => first == at or second == at
+  })
+}
+
 pub data Briefing { direction: Direction, facts: List<Fact>, finding: Finding }

@@ -56,3 +56,16 @@ fieldset[name=code] { display: contents }
 .choices { display: grid; grid-template-columns: 1fr 1fr; gap: 0.5rem }
 .choices label { margin: 0; padding: 0.7rem; border: 1px solid var(--border); border-radius: var(--radius) }
 .choices label:has(:checked) { border-color: var(--ring); background: var(--selected) }
+
+/* A request */
+.workspace { display: grid; grid-template-columns: repeat(auto-fit, minmax(min(100%, 19rem), 1fr)); align-items: start; gap: 1rem }
+.question { display: grid; gap: 0.4rem; border-color: var(--amber); background: var(--warning-soft) }
+.question > small { color: var(--warning); font-weight: 600 }
+.question h2 { font-size: 1.2rem }
+.question .row { --gap: 0.5rem; margin-top: 0.4rem }
+.clues:empty { display: none }
+.with-button { align-items: end }
+.with-button > div { flex: 1 }
+.plate { padding: 0.15em 0.6em; border: 1.5px solid; border-radius: 0.3em; font-family: ui-monospace, monospace; font-weight: 700 }
+.log { display: grid; gap: 0.6rem; max-height: 26rem; margin: 0; padding: 0; overflow-y: auto; list-style: none; overflow-wrap: anywhere }
+.log li { margin: 0 }

@@ -1,4 +1,5 @@
 import calls { Seen }
+import test_tabs
 import server/scenarios { anonymous, kill, start }
 import ./fixtures { maya, start_shift }
 import ./highways
@@ -60,5 +61,18 @@ test "a correction doesn't overwrite one that was made meanwhile" {
     expect shift.supervisor.send(Server.desk.correct(number, Edit.of(maya, maya))) fails e
       and e.code == "changed_elsewhere"
     expect shift.detail().caller?.name == "Maja Lind"
+  })
+}
+
+test "a call taker corrects the member's details" with test_tabs {
+  play(() => {
+    shift = start_shift()
+    tab = shift.cara.open_tab("/requests/{shift.open()}")
+    tab.click("Edit details")
+    tab.type("Phone", "+1 (555) 0199")
+    tab.click("In danger, such as in a live lane")
+    tab.click("Save details")
+    expect tab.attribute("+1 (555) 0199", "href") == "tel:+15550199"
+    expect tab.is_visible("In danger") and tab.is_visible("KX 4471")
   })
 }

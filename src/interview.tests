@@ -1,6 +1,7 @@
 import calls { Edit, Seen }
 import tasks
-import server/scenarios
+import test_tabs { BrowserTab, css }
+import server/scenarios { wait }
 import ../share/road { Landmark }
 import ./fixtures { a1, landmark_named, start_shift }
 import ./highways
@@ -97,5 +98,98 @@ test "a stretch follows a landmark that's corrected, which can't be removed mean
     expect shift.finding() == "17.0 to 50.0 from Exit 1 Alder"
     expect shift.supervisor.send(Server.landmarks.remove(shift.highway_id, Seen.of(moved))) fails e
       and e.message == "A clue in request 1 names it. Remove it once that's closed."
+  })
+}
+
+// ## Through the page
+
+// The stretch, its length and the three lines of the entrance's sign.
+fn finding_on(tab: BrowserTab) -> List<Text> {
+  tab.texts(css(".figure, .length mark, .entrance > *"))
+}
+
+test "a call taker narrows the stretch by the suggested questions" with test_tabs {
+  play(() => {
+    shift = start_shift()
+    tab = shift.cara.open_tab("/requests/{shift.open()}")
+    expect tab.is_visible("No entrance before it") and tab.is_visible("Red arch")
+    expect tab.is_visible("“Have you passed Iron Bridge?”")
+    tab.click("Yes, passed it")
+    expect tab.is_visible("“Have you passed North Services?”")
+    wait(1s)
+    tab.click("Not sure")
+    expect tab.is_visible("“Have you passed Exit 3 Cedar?”")
+    wait(1s)
+    tab.click("No, not yet")
+    expect finding_on(tab) == [
+      "km 24.5 to 30.0",
+      "5.5 km to search",
+      "Patrol enters at km 18.0",
+      "Exit 2 Birch",
+      "Toward Elm. Start looking after 6.5 km.",
+    ]
+    expect tab.is_visible("“Can you see a kilometer post?”")
+    expect tab.texts(css(".clue")) == ["Passed Iron Bridge", "Exit 3 Cedar is still ahead"]
+  })
+}
+
+test "a double click doesn't answer the next question too" with test_tabs {
+  play(() => {
+    shift = start_shift()
+    tab = shift.cara.open_tab("/requests/{shift.open()}")
+    tab.double_click("Yes, passed it")
+    expect tab.texts(css(".clue")) == ["Passed Iron Bridge"]
+  })
+}
+
+test "a landmark is found by its looks, and a post or a remark is added" with test_tabs {
+  play(() => {
+    shift = start_shift()
+    tab = shift.cara.open_tab("/requests/{shift.open(:down)}")
+    tab.type("Which landmark?", "red")
+    tab.press("enter")
+    tab.click("Still ahead")
+    tab.type("At most how many km away?", "3")
+    tab.click("Add clue")
+    expect finding_on(tab)[..2] == ["km 27.5 to 24.5", "3.0 km to search"]
+    expect finding_on(tab)[3..] == ["Exit 3 Cedar", "Toward Ash. Start looking after 2.5 km."]
+
+    tab.click("Kilometer post")
+    tab.type("Number on the post", "27.4")
+    tab.set_network(:lost_reply(1))
+    tab.click("Add clue")
+    wait(45s)
+    tab.click("Other")
+    tab.type("What else can they see?", "A red barn")
+    tab.click("Add clue")
+    expect finding_on(tab)[0] == "km 27.5 to 26.9"
+    expect tab.texts(css(".clue"))
+      == ["Iron Bridge is less than 3.0 km ahead", "Can see kilometer post 27.4", "“A red barn”"]
+  })
+}
+
+test "a conflict names its clues and shows no position, until it's settled" with test_tabs {
+  play(() => {
+    shift = start_shift()
+    number = shift.open()
+    shift.add_clue(:passed, "Exit 3 Cedar")
+    shift.add_clue(:ahead, "Exit 2 Birch")
+    shift.add_clue(:ahead, "South Services")
+    shift.cara.send(Server.interview.add_clue(number, :remark("Cows")))
+    tab = shift.cara.open_tab("/requests/{number}")
+    expect finding_on(tab) == ["The clues conflict"]
+    expect tab.count(css(".shade, .way-in, .question")) == 0
+    expect tab.count(css(".clues .badge", text: "In conflict")) == 3
+    expect tab.texts(css(".conflict li")) == [
+      "“Passed Exit 3 Cedar” and “Exit 2 Birch is still ahead” can't both be true.",
+      "South Services is only on the side toward Ash.",
+    ]
+    expect tab.has_text(css(".conflict"), "would all fit if the driver were heading toward Ash")
+
+    tab.click("Switch to Ash")
+    expect finding_on(tab)[0] == "km 30.0 to 18.0"
+    expect finding_on(tab)[4] == "Toward Ash. Start looking at once."
+    tab.click("Withdraw: Exit 2 Birch is still ahead")
+    expect finding_on(tab)[0] == "km 30.0 to 12.0"
   })
 }

@@ -9,6 +9,7 @@ import ./highway_screen
 import ./highways_screen
 import ./new_request_screen
 import ./people_screen
+import ./request_screen
 import ./reset_screens
 import ./sign_in { SignInForm }
 

@@ -33,6 +33,7 @@ view Group(title: Str, requests: [Summary], empty: Str) {
 
 view RequestCard(summary: Summary) {
   (route, briefing, breakdown) = (summary.route, summary.briefing, summary.breakdown)
+
   <article class="card request" class.urgent={breakdown.is_urgent}>
     <h3>
       <a href="/requests/{summary.number}">
@@ -53,9 +54,15 @@ view RequestCard(summary: Summary) {
     <div class="where">
       match briefing.finding {
         :located(stretch, entrance) => {
-          <strong>"{words.span(stretch, briefing.direction)} · {stretch.length()} km to search"</strong>
+          <strong>
+            "{words.span(stretch, briefing.direction)} · {stretch.length()} km to search"
+          </strong>
           <span class="aside">
-            if entrance is some(way_in) { "Enter at {way_in.name}" } else { "No entrance before it" }
+            if entrance is some(way_in) {
+              "Enter at {way_in.name}"
+            } else {
+              "No entrance before it"
+            }
           </span>
         }
         :conflict(_) => {

@@ -72,16 +72,29 @@ view DirectionChoice(highway: ListedHighway) {
 
 pub view DetailsFields(edit details: Draft<Details>) {
   <div class="pair">
-    <Field label="Member's name" value={edit @details.caller.name} autocomplete="off" required autofocus/>
+    <Field
+      label="Member's name"
+      value={edit @details.caller.name}
+      autocomplete="off"
+      required
+      autofocus
+    />
     <Field label="Phone" type="tel" value={edit @details.caller.phone} autocomplete="off" required/>
-    <Field label="Vehicle" value={edit @details.breakdown.vehicle} placeholder="Blue hatchback" required/>
+    <Field
+      label="Vehicle"
+      value={edit @details.breakdown.vehicle}
+      placeholder="Blue hatchback"
+      required
+    />
     <Field label="Plate, if they know it" value={edit @details.caller.plate} autocomplete="off"/>
   </div>
   <label>
     "What's wrong"
     <select value={edit @details.breakdown.trouble} required>
       <option value="">"Choose…"</option>
-      for trouble in Trouble.all { <option value={trouble}>{words.trouble_title(trouble)}</option> }
+      for trouble in Trouble.all {
+        <option value={trouble}>{words.trouble_title(trouble)}</option>
+      }
     </select>
   </label>
   <label>

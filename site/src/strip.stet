@@ -23,6 +23,7 @@ pub view Strip(
   entrance: Landmark? = none,
 ) {
   extent = route.extent
+
   <div class="strip">
     if not landmarks.is_empty() {
       <div class="marks" aria-hidden="true">

@@ -1,0 +1,169 @@
+// The two ways to add a clue: by answering the suggested question, or from what the caller offers.
+import text_search
+import widgets/combobox { Option, SearchableSelect }
+import widgets/tabs
+import ../../share/clues { Distance, Relation, Remark }
+import ../../share/road { Km, Landmark, progress }
+import ../../src/interview
+import ../../src/requests { Detail }
+import ./layout { Field }
+
+pub view Question(detail: Detail) {
+  if detail.question is some(landmark) {
+    // The key gives each question its own buttons, so that a double click can't answer the next.
+    <LandmarkQuestion number={detail.summary.number} landmark={landmark} key={landmark.id}/>
+  } else if detail.summary.briefing.finding is :located(_, _) {
+    <div class="card question">
+      <small>"Ask next"</small>
+      <h2>"“Can you see a kilometer post?”"</h2>
+      <p class="muted">"There's no landmark left to ask about in this stretch."</p>
+    </div>
+  }
+}
+
+view LandmarkQuestion(number: Int, landmark: Landmark) {
+  fn answer(relation: Relation) {
+    await Server.interview.add_clue(number, :landmark(landmark.id, relation, none))
+  }
+
+  <div class="card question">
+    <small>"Ask next"</small>
+    <h2>"“Have you passed {landmark.name}?”"</h2>
+    if not landmark.looks.is_blank() { <p class="muted">{landmark.looks}</p> }
+    <div class="row">
+      <button on.click={await answer(:passed)}>"Yes, passed it"</button>
+      <button on.click={await answer(:ahead)}>"No, not yet"</button>
+      <button class="ghost" on.click={await Server.interview.mark_unsure(number, landmark.id)}>
+        "Not sure"
+      </button>
+    </div>
+  </div>
+}
+
+table Source | title: Str {
+  landmark   | "Landmark"
+  post       | "Kilometer post"
+  remark     | "Other"
+}
+
+pub view ClueForm(detail: Detail) {
+  live number = detail.summary.number
+  var source = Source.landmark
+
+  <tabs.Tabs
+    id="source"
+    aria-label="Kind of clue"
+    items={Source.all}
+    selected={@source}
+    on.select={@source = value}
+  >
+    view label(tab) { "{tab.title}" }
+  </tabs.Tabs>
+  <tabs.Panel id="source">
+    match @source {
+      :landmark => <LandmarkForm detail={detail}/>
+      :post => <PostForm number={@number}/>
+      :remark => <RemarkForm number={@number}/>
+    }
+  </tabs.Panel>
+}
+
+view LandmarkForm(detail: Detail) {
+  var typed = ""
+  live options = landmark_options(detail).filter(option => matches(option, @typed))
+
+  fn add(landmark_id: Text, relation: Relation, within: Distance?) {
+    await Server.interview.add_clue(detail.summary.number, :landmark(landmark_id, relation, within))
+  }
+
+  <form
+    on.submit={
+      await add(form)
+      form.reset()
+      @typed = ""
+    }
+  >
+    <label>
+      "Which landmark?"
+      <SearchableSelect
+        name="landmark_id"
+        options={@options}
+        on.search={@typed = value}
+        no_options="No landmark fits that."
+        mode={:auto_highlight}
+        placeholder="A name, or what it looks like"
+        required
+      />
+    </label>
+    <fieldset class="choices" name="relation" aria-label="Where is it?">
+      <label><input type="radio" name="relation" value="passed" required/>"Already passed"</label>
+      <label><input type="radio" name="relation" value="ahead" required/>"Still ahead"</label>
+    </fieldset>
+    <div class="row with-button">
+      <Field
+        label="At most how many km away?"
+        name="within"
+        inputmode="decimal"
+        placeholder="If they know"
+      />
+      <button>"Add clue"</button>
+    </div>
+  </form>
+}
+
+// The other side's landmarks come last. They're offered because a caller who remembers one may be
+// wrong about their direction.
+fn landmark_options(detail: Detail) -> List<Option> {
+  direction = detail.summary.briefing.direction
+  in_order =
+    detail.landmarks.sorted_by(it => (not it.sides.serves(direction), progress(it.km, direction)))
+  in_order.map(landmark => {
+    var label: Text = landmark.name
+    if not landmark.sides.serves(direction) { label.add(" (other side)") }
+    if not landmark.looks.is_blank() { label.add(" · {landmark.looks}") }
+    Option { value: landmark.id, label }
+  })
+}
+
+fn matches(option: Option, typed: Str) -> Bool {
+  typed.split(' ').all(word => text_search.contains(option.label, word))
+}
+
+view PostForm(number: Int) {
+  fn add(km: Km) { await Server.interview.add_clue(number, :post(km)) }
+
+  <form
+    on.submit={
+      await add(form)
+      form.reset()
+    }
+  >
+    <div class="row with-button">
+      <Field label="Number on the post" name="km" inputmode="decimal" required/>
+      <button>"Add clue"</button>
+    </div>
+    <p class="muted">"This puts them within {clues.post_reach} km of it."</p>
+  </form>
+}
+
+view RemarkForm(number: Int) {
+  fn add(text: Remark) { await Server.interview.add_clue(number, :remark(text)) }
+
+  <form
+    on.submit={
+      await add(form)
+      form.reset()
+    }
+  >
+    <div class="row with-button">
+      <Field
+        label="What else can they see?"
+        name="text"
+        placeholder="A red barn on the right"
+        required
+      />
+      <button>"Add clue"</button>
+    </div>
+    <p class="muted">"This doesn't narrow the stretch, but the patrol has to read it."</p>
+  </form>
+}

@@ -1,0 +1,43 @@
+// The clues that stand, in the order that they were given.
+import icons { Icon }
+import ../../share/clues { Fact }
+import ../../src/interview
+import ../../src/requests { Detail }
+import ./layout { KindIcon }
+
+pub view ClueList(detail: Detail, may_edit: Bool) {
+  briefing = detail.summary.briefing
+
+  if briefing.facts.is_empty() { <p class="muted">"There are no clues yet."</p> }
+  <ul class="list clues" tabindex="-1">
+    for at, fact in briefing.facts key clues.wording(fact) {
+      <li>
+        <FactIcon fact={fact}/>
+        <div>
+          <span class="clue">{clues.wording(fact)}</span>
+          if fact is :landmark(landmark, _, _) { <small>"km {landmark.km}"</small> }
+        </div>
+        if briefing.finding.blames(at) { <span class="badge danger">"In conflict"</span> }
+        if may_edit {
+          <button
+            class="ghost small"
+            aria-label="Withdraw: {clues.wording(fact)}"
+            on.click={
+              await Server.interview.withdraw_clue(detail.summary.number, clues.saved(fact))
+            }
+          >
+            "Withdraw"
+          </button>
+        }
+      </li>
+    }
+  </ul>
+}
+
+view FactIcon(fact: Fact) {
+  match fact {
+    :landmark(landmark, _, _) => <KindIcon kind={landmark.kind}/>
+    :post(_) => <Icon name={icons.milestone}/>
+    :remark(_) => <Icon name={icons.message_square_quote}/>
+  }
+}
