@@ -1,7 +1,7 @@
 import calls { Edit, Seen }
 import tasks
 import test_tabs { BrowserTab, css }
-import server/scenarios { wait }
+import server/scenarios { becomes_true, wait }
 import ../share/road { Landmark }
 import ./fixtures { a1, landmark_named, start_shift }
 import ./highways
@@ -191,5 +191,30 @@ test "a conflict names its clues and shows no position, until it's settled" with
     expect finding_on(tab)[4] == "Toward Ash. Start looking at once."
     tab.click("Withdraw: Exit 2 Birch is still ahead")
     expect finding_on(tab)[0] == "km 30.0 to 12.0"
+  })
+}
+
+test "the road is listed as it's driven, and shaded only where the driver can be" with test_tabs {
+  play(() => {
+    shift = start_shift()
+    number = shift.open(:down)
+    tab = shift.cara.open_tab("/requests/{number}")
+    tab.click("Passed: Iron Bridge")
+    wait(1s)
+    tab.click("Ahead: South Services")
+    expect tab.texts(css(".road .km")) == ["30.0", "24.5", "18.0", "12.0", "4.0"]
+    expect tab.texts(css(".shaded-after .title")) == ["Iron Bridge", "Exit 2 Birch"]
+    expect tab.texts(css(".shaded-before .title")) == ["Exit 2 Birch", "South Services"]
+    expect tab.texts(css("li:has(.joins) .title")) == ["Exit 3 Cedar"]
+
+    shift.cara.send(Server.interview.add_clue(number, :post(24.3)))
+    expect becomes_true(5s, () => tab.texts(css(".shaded-before .km")) == ["23.8"])
+    wait(1s)
+    tab.click("Passed: Iron Bridge")
+    expect tab.texts(css(".shaded-after .km")) == ["24.8", "24.5"]
+
+    tab.click("Show it all")
+    expect tab.texts(css(".road .km"))
+      == ["50.0", "48.0", "30.0", "24.8", "24.5", "23.8", "18.0", "12.0", "4.0", "0.0"]
   })
 }

@@ -7,6 +7,7 @@ import ./clue_list { ClueList }
 import ./finding_card { FindingCard }
 import ./layout { Shell }
 import ./member_card { MemberCard }
+import ./road_list { RoadList }
 import ./words
 
 view RequestScreen(number: Int) at "/requests/{number}" in Shell {
@@ -26,6 +27,7 @@ view RequestScreen(number: Int) at "/requests/{number}" in Shell {
         if @may_edit { <ClueForm detail={@detail}/> }
       </div>
     </div>
+    <RoadList detail={@detail} may_edit={@may_edit}/>
     <div class="stack">
       <MemberCard detail={@detail} may_edit={@may_edit}/>
       <RequestLog detail={@detail}/>

@@ -1,0 +1,89 @@
+// The road from top to bottom as it's driven, with the stretch shaded. It isn't to scale, so that
+// every landmark has room for its name.
+import ../../share/clues { Relation }
+import ../../share/road { Landmark }
+import ../../src/interview
+import ../../src/requests { Detail }
+import ./layout { KindIcon }
+import ./stops { Stop, nearby, stops }
+
+pub view RoadList(detail: Detail, may_edit: Bool) {
+  live briefing = detail.summary.briefing
+  live all = stops(detail.summary.route, detail.landmarks, @briefing.direction, @briefing.finding.stretch())
+  live near = nearby(@all, @briefing.finding.entrance())
+  var shows_all = false
+
+  (first, last) = @near
+  <div class="card stack">
+    <div class="row">
+      <h2>"Along the road"</h2>
+      if last - first + 1 < @all.size {
+        <button class="ghost small end" on.click={@shows_all = not @shows_all}>
+          if @shows_all { "Show less" } else { "Show it all" }
+        </button>
+      }
+    </div>
+    <ol class="road">
+      for at, stop in @all if @shows_all or first <= at <= last key stop.id() {
+        <StopRow
+          detail={detail}
+          stop={stop}
+          is_shaded_before={at > 0 and @all[at - 1].is_shaded}
+          may_edit={may_edit}
+        />
+      }
+    </ol>
+  </div>
+}
+
+view StopRow(detail: Detail, stop: Stop, is_shaded_before: Bool, may_edit: Bool) {
+  entrance = detail.summary.briefing.finding.entrance()
+  <li class.shaded-before={is_shaded_before} class.shaded-after={stop.is_shaded}>
+    <span class="km">"{stop.km}"</span>
+    <span class="lane">
+      if stop.landmark is some(landmark) {
+        <span class="pin" class.joins={landmark == entrance}><KindIcon kind={landmark.kind}/></span>
+      }
+    </span>
+    <div class="about">
+      <span class="title" class.muted={stop.landmark is none}>{stop.title}</span>
+      if stop.landmark is some(landmark) {
+        if landmark == entrance { <span class="badge primary">"Enter here"</span> }
+        <small class="aside">{landmark.looks}</small>
+      }
+      if stop.is_shaded { <span class="sr-only">"The driver may be just after this."</span> }
+    </div>
+    if may_edit and stop.landmark is some(landmark) {
+      <div class="segmented">
+        for relation in Relation.all {
+          <ClueButton detail={detail} landmark={landmark} relation={relation}/>
+        }
+      </div>
+    }
+  </li>
+}
+
+// Pressing it again withdraws the clue.
+view ClueButton(detail: Detail, landmark: Landmark, relation: Relation) {
+  live given = detail.summary.briefing.facts.first_where(fact => {
+    fact is :landmark(named, said, _) and named.id == landmark.id and said == relation
+  })
+
+  fn toggle() {
+    number = detail.summary.number
+    match @given {
+      some(fact) => await Server.interview.withdraw_clue(number, clues.saved(fact))
+      none => await Server.interview.add_clue(number, :landmark(landmark.id, relation, none))
+    }
+  }
+
+  word = if relation is :passed { "Passed" } else { "Ahead" }
+  <button
+    class="small"
+    aria-label="{word}: {landmark.name}"
+    aria-pressed={@given is not none}
+    on.click={await toggle()}
+  >
+    {word}
+  </button>
+}
