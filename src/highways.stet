@@ -53,7 +53,7 @@ export mutation remove(edit db: State, edit tx: Tx, seen: Seen<ListedHighway>) {
 }
 
 // Call takers choose a highway and a direction by name, so no two may look alike.
-fn check_names(db: State, id: Str, route: Route) {
+pub fn check_names(db: State, id: Str, route: Route) {
   if unicode.name_key(route.low_end) == unicode.name_key(route.high_end) {
     fail calls.invalid("The two directions need different names.")
   }

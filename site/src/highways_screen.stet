@@ -3,6 +3,7 @@ import icons { Icon }
 import ../../share/road { Direction }
 import ../../src/account
 import ../../src/highways { ListedHighway }
+import ../../src/sample
 import ./highway_forms { NewHighwayDialog }
 import ./layout { Shell, Shield }
 import ./strip { Strip }
@@ -26,7 +27,12 @@ view HighwaysScreen() at "/highways" in Shell {
     }
   </header>
   if @listed.is_empty() {
-    <div class="empty"><p>"No highways are listed yet."</p></div>
+    <div class="empty">
+      <p>"No highways are listed yet."</p>
+      if @me.duties.has(:supervise) {
+        <button on.click={_ = await Server.sample.load()}>"Load a sample highway"</button>
+      }
+    </div>
   }
   for highway in @listed { <HighwayCard highway={highway}/> }
   if @is_adding { <NewHighwayDialog on.close={@is_adding = false}/> }
