@@ -1,7 +1,7 @@
 // Who may see and do what. Queries and mutations get their rows from these functions, and don't
 // test the user themselves. A mutation passes `tx.role`, which is the rank that `State.rules` sees.
 import calls
-import server/backend { User }
+import server/backend { Tx, User }
 import server/private_rows
 import ../share/road { Highway }
 import ./request { Caller, Request }
@@ -52,7 +52,7 @@ pub fn highway(db: State, rank: Int, id: Str, duty: Duty) -> Highway {
 // By number.
 pub fn open_requests(db: State, rank: Int) -> List<(Int, Request)> {
   permit(rank, :look)
-  db.requests.all().to_list()
+  db.requests.all_with_key(it => it.is_open, true).to_list()
 }
 
 pub fn request(db: State, rank: Int, number: Int, duty: Duty) -> Request {
@@ -62,12 +62,32 @@ pub fn request(db: State, rank: Int, number: Int, duty: Duty) -> Request {
 
 // A request that's about to be changed.
 pub fn open_request(db: State, rank: Int, number: Int, duty: Duty) -> Request {
-  request(db, rank, number, duty)
+  saved = request(db, rank, number, duty)
+  if saved.status is :closed(closing) {
+    how = if closing.outcome is :canceled { "canceled" } else { "closed" }
+    fail calls.invalid("This request has been {how}, so it can't be changed.")
+  }
+
+  saved
+}
+
+// An open request that the patrol who is making this change holds.
+pub fn held_request(db: State, tx: Tx, number: Int) -> Request {
+  saved = open_request(db, tx.role, number, :patrol)
+  if saved.holder() != tx.user_id { fail calls.forbidden("You don't hold this request.") }
+  saved
 }
 
 // Returns none if the user may not know who is calling.
 pub fn caller(db: State, user: User, number: Int) -> Caller? {
-  if not may(roles.with_rank(user.role), :take_calls) { return none }
+  claim if result is not none {
+    user.role == Role.call_taker.rank()
+      or user.role == Role.supervisor.rank()
+      or (db.requests.row(number)?.status is some(:held(hold)) and hold.patrol_id == user.id)
+  }
+
+  is_holder = db.requests.get(number)?.holder() == user.id
+  if not is_holder and not may(roles.with_rank(user.role), :take_calls) { return none }
   stored = try db.callers.get(number)
   copy try stored.read(private_rows.read_as(state.desk))
 }

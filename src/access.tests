@@ -31,18 +31,22 @@ test "only a supervisor can tell what someone's email address is" with scenarios
 const for_everyone = "/_calls/account/* /_calls/reset/* /_calls/session /_calls/sign_out"
 const for_looking = "{for_everyone} /_calls/highways/list /_calls/highways/one /_calls/requests/*"
 
+const for_taking_calls =
+  "/_calls/desk/open /_calls/desk/correct /_calls/desk/cancel /_calls/interview/*"
+
 // This is called for each of two sets of users, on one server.
 fn set_up_users(name: Str) -> Customer {
   (newcomer, signed_out, supervisor) = (joined(name), joined("old-{name}"), signed_in("admin"))
   expect signed_out.post("/_calls/sign_out", "").status() == 204
   (call_taker, patrol) = (invited("desk-{name}", :call_taker).0, invited("van-{name}", :patrol).0)
   Customer {
-    people: [supervisor, copy call_taker, copy patrol, copy newcomer],
+    people: [copy supervisor, copy call_taker, copy patrol, copy newcomer],
     refused: [
       (signed_out, "/_calls/account/me"),
       (newcomer, "/_calls/* except {for_everyone}"),
-      (patrol, "/_calls/* except {for_looking}"),
-      (call_taker, "/_calls/* except {for_looking} /_calls/desk/* /_calls/interview/*"),
+      (patrol, "/_calls/* except {for_looking} /_calls/patrol/*"),
+      (supervisor, "/_calls/patrol/*"),
+      (call_taker, "/_calls/* except {for_looking} {for_taking_calls}"),
     ],
   }
 }

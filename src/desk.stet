@@ -1,10 +1,12 @@
 // What a call taker does to a request.
-import calls { Edit }
+import calls { Edit, Seen }
 import server/backend { Tx, User }
 import server/private_rows { Private }
 import ../share/road { Direction }
 import ./access
-import ./request { Breakdown, Caller, Request }
+import ./account
+import ./request { Breakdown, Caller, Note, Request, with_note }
+import ./requests { Standing }
 import ./state { State }
 
 pub data Details { caller: Caller, breakdown: Breakdown }
@@ -46,4 +48,26 @@ export mutation correct(
   }
 
   details
+}
+
+// `seen` stops a call taker from standing down a patrol that they don't know has set off.
+export mutation cancel(edit db: State, edit tx: Tx, number: Int, seen: Seen<Standing>, note: Note) {
+  saved = access.open_request(db, tx.role, number, :take_calls)
+  seen.check_unchanged(requests.standing(db, saved))
+  db.close(tx, number, saved, :canceled)
+  db.record(edit tx, number, with_note("canceled the request", note))
+}
+
+// For a patrol that can't finish, and can't hand the request back itself.
+export mutation release(edit db: State, edit tx: Tx, number: Int, seen: Seen<Standing>) {
+  saved = access.open_request(db, tx.role, number, :supervise)
+  seen.check_unchanged(requests.standing(db, saved))
+  take_off_patrol(edit db, edit tx, number)
+}
+
+pub fn take_off_patrol(edit db: State, edit tx: Tx, number: Int) {
+  saved = access.open_request(db, tx.role, number, :supervise)
+  patrol_id = saved.holder() else return
+  db.requests.put(number, Request { ..saved, status: :waiting })
+  db.record(edit tx, number, "took the request off {account.name_of(db, patrol_id)}")
 }

@@ -9,6 +9,7 @@ import server/password_reset
 import ./account
 import ./account { UserName }
 import ./account_mail
+import ./desk
 import ./roles
 import ./roles { Role }
 import ./state { database, State }
@@ -71,21 +72,28 @@ export mutation withdraw(staff: Staff, edit db: State, edit tx: Tx, id: Text) {
   db.names.remove(id)
 }
 
-export mutation set_role(staff: Staff, edit _db: State, edit tx: Tx, id: Text, role: Role) {
+export mutation set_role(staff: Staff, edit db: State, edit tx: Tx, id: Text, role: Role) {
   members.set_role(edit tx, id, role.rank(), members.as_staff(staff), database)
+  if role is not :patrol { stand_down(edit db, edit tx, id) }
 }
 
 // For someone who has left. They're signed out and can't sign in, and their rows stay.
 export mutation set_disabled(
   staff: Staff,
-  edit _db: State,
+  edit db: State,
   edit tx: Tx,
   id: Text,
   is_disabled: Bool,
 ) {
   if is_disabled {
     members.disable(edit tx, id, members.as_staff(staff), database)
+    stand_down(edit db, edit tx, id)
   } else {
     members.enable(edit tx, id, members.as_staff(staff), database)
   }
+}
+
+// Otherwise a member would go on waiting for a patrol that can no longer come.
+fn stand_down(edit db: State, edit tx: Tx, id: Str) {
+  if db.held_by(id) is some((number, _)) { desk.take_off_patrol(edit db, edit tx, number) }
 }

@@ -1,6 +1,7 @@
 // A request for help, as it's saved.
 import json { Json }
 import ../share/clues { SavedClue }
+import ../share/finding { Briefing }
 import ../share/road { Direction, Name }
 
 pub type Phone = Text
@@ -17,6 +18,16 @@ pub Caller is Json
 pub type Trouble = wont_start | flat_tire | overheating | out_of_fuel | collision | other
 pub data Breakdown { vehicle: Name, trouble: Trouble, is_urgent: Bool = false }
 
+pub data Hold { patrol_id: Text, since: Moment }
+
+pub type Outcome = fixed | towed | canceled
+
+// This keeps the last briefing, so that later changes to the highway don't rewrite what happened.
+pub data Closing { outcome: Outcome, at: Moment, by_id: Text, briefing: Briefing }
+
+// There's room for only one Hold, so two patrols can't hold a request at once.
+pub type Status = waiting | held(Hold) | closed(Closing)
+
 pub data Request {
   opened_at: Moment,
   breakdown: Breakdown,
@@ -24,12 +35,24 @@ pub data Request {
   direction: Direction,
   clues: List<SavedClue> = [],
   unsure_ids: List<Text> = [],  // The landmarks that the caller couldn't answer for.
+  status: Status = :waiting,
 }
 
-// The landmarks that its clues name.
+pub fn Request.holder(self) -> Text? {
+  if @status is :held(hold) { hold.patrol_id } else { none }
+}
+
+// The landmarks that have to stay listed for its clues to be read.
 pub fn Request.landmark_ids(self) -> List<Text> {
+  if @status is :closed(_) { return [] }
   @clues.filter_map(clue => if clue is :landmark(id, _, _) { some(copy id) } else { none })
 }
 
 // A line of a request's log. Its text follows the author's name, as in "opened the request".
 pub data LogEntry { at: Moment, author_id: Text, text: Text }
+
+pub type Note = Text where it.char_count() <= 500, "Keep the note to 500 characters."
+
+pub fn with_note(deed: Str, note: Str) -> Text {
+  if note.is_blank() { deed } else { "{deed}: “{note.trim()}”" }
+}

@@ -7,8 +7,21 @@ import ./account
 import ./advice
 import ./highways
 import ./locating { locate }
-import ./request { Breakdown, Caller, Request }
+import ./request { Breakdown, Caller, Outcome, Request }
 import ./state { State }
+
+pub type Standing =
+  | waiting
+  | held(patrol: Text, since: Moment)
+  | closed(outcome: Outcome, by: Text, at: Moment)
+
+pub fn standing(db: State, saved: Request) -> Standing {
+  match saved.status {
+    :waiting => :waiting
+    :held(hold) => :held(account.name_of(db, hold.patrol_id), hold.since)
+    :closed(closing) => :closed(closing.outcome, account.name_of(db, closing.by_id), closing.at)
+  }
+}
 
 pub data Summary {
   key number: Int,
@@ -16,6 +29,8 @@ pub data Summary {
   breakdown: Breakdown,
   route: Route,
   briefing: Briefing,
+  standing: Standing,
+  is_mine: Bool,  // Whether the user is the patrol that holds it.
 }
 
 pub data LogItem { key id: Text, at: Moment, author: Text, text: Text }
@@ -34,13 +49,13 @@ pub data Detail {
 export query board(user: User, db: State) -> List<Summary> {
   found = access.open_requests(db, user.role)
   found
-    .map(((number, saved)) => summarize(db, number, saved))
+    .map(((number, saved)) => summarize(db, user, number, saved))
     .sorted_by(it => (not it.breakdown.is_urgent, it.number))
 }
 
 export query one(user: User, db: State, number: Int) -> Detail {
   saved = access.request(db, user.role, number, :look)
-  summary = summarize(db, number, saved)
+  summary = summarize(db, user, number, saved)
   landmarks = highways.listed(saved.highway_id, db.highway_of(saved)).landmarks
   question = match summary.briefing.finding {
     :located(stretch, _) =>
@@ -58,13 +73,15 @@ export query one(user: User, db: State, number: Int) -> Detail {
   }
 }
 
-fn summarize(db: State, number: Int, saved: Request) -> Summary {
+fn summarize(db: State, user: User, number: Int, saved: Request) -> Summary {
   Summary {
     number,
     opened_at: saved.opened_at,
     breakdown: saved.breakdown,
     route: db.highway_of(saved).route,
     briefing: db.briefing_of(saved),
+    standing: standing(db, saved),
+    is_mine: saved.holder() == user.id,
   }
 }
 

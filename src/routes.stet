@@ -7,6 +7,7 @@ import ./desk
 import ./highways
 import ./interview
 import ./landmarks
+import ./patrol
 import ./people
 import ./requests
 import ./reset
@@ -27,6 +28,7 @@ pub fn add(edit router: backend.Router) {
   highways.add_routes(edit router)
   interview.add_routes(edit router)
   landmarks.add_routes(edit router)
+  patrol.add_routes(edit router)
   people.add_routes(edit router)
   requests.add_routes(edit router)
   reset.add_routes(edit router)

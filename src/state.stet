@@ -7,7 +7,8 @@ import server/store
 import ../share/finding { Briefing }
 import ../share/road { Highway }
 import ./briefing
-import ./request { Caller, LogEntry, Request }
+import ./request { Caller, Closing, LogEntry, Outcome, Request }
+import ./request_rules
 import ./roles { Role }
 
 // A form shows the message that follows each `where`.
@@ -30,13 +31,25 @@ pub State is store.Tables
 // The owner of every private row. access.caller says who reads for it.
 pub const desk = "desk"
 
-pub data RequestIndexes { highway: store.Index<Text>, landmark: store.Index<Text> }
+pub data RequestIndexes {
+  highway: store.Index<Text>,
+  landmark: store.Index<Text>,
+  patrol: store.Index<Text>,
+  is_open: store.Index<Bool>,
+}
 
 pub RequestIndexes is store.Indexes<Int, Request> {
   fn add_keys(edit self, _number: Int, saved: Request) {
     @highway.add(saved.highway_id)
     for id in Set.of(saved.landmark_ids()) { @landmark.add(id) }
+    if saved.holder() is some(patrol_id) { @patrol.add_unique(patrol_id) }
+    @is_open.add(saved.status is not :closed(_))
   }
+}
+
+// The request that a patrol holds, and its number.
+pub fn State.held_by(self, patrol_id: Str) -> (Int, Request)? {
+  @requests.find(it => it.patrol, patrol_id)
 }
 
 pub fn State.highway_of(self, saved: Request) -> Highway {
@@ -44,7 +57,13 @@ pub fn State.highway_of(self, saved: Request) -> Highway {
 }
 
 pub fn State.briefing_of(self, saved: Request) -> Briefing {
+  if saved.status is :closed(closing) { return closing.briefing }
   briefing.brief(@highway_of(saved), saved.direction, saved.clues)
+}
+
+pub fn State.close(edit self, tx: saved_state.Tx, number: Int, saved: Request, outcome: Outcome) {
+  closing = Closing { outcome, at: tx.now, by_id: tx.user_id, briefing: @briefing_of(saved) }
+  @requests.put(number, Request { ..saved, status: :closed(closing) })
 }
 
 pub fn State.record(edit self, edit tx: saved_state.Tx, number: Int, text: Str) {
@@ -95,6 +114,19 @@ pub State is saved_state.Stored {
       and log.all_old_rows(before.log, _ => false)
     kept_record = tx.keeps_rule("no request is deleted, and its log is only added to", nothing_lost)
     proved require kept_record
+
+    actor = request_rules.Actor { id: tx.user_id, rank: tx.role }
+    fairly_held = requests.all_changes(before.requests, (_, was, now) => actor.may_take(was, now))
+    kept_holds = tx.keeps_rule("a patrol takes only a free request, and for itself", fairly_held)
+    proved require kept_holds
+
+    fairly_ended = requests.all_changes(before.requests, (_, was, now) => actor.may_end(was, now))
+    kept_endings = tx.keeps_rule("only the right person closes or frees a request", fairly_ended)
+    proved require kept_endings
+
+    stays_closed = requests.all_old_rows(before.requests, it => it.status is not :closed(_))
+    kept_closed = tx.keeps_rule("a closed request never changes", stays_closed)
+    proved require kept_closed
   }
 
   // A release also tests these on the rows that it starts with.

@@ -10,15 +10,29 @@ const waiting = Request {
   clues: [:landmark("bridge", :passed, none)],
 }
 
+fn held_by(patrol_id: Str) -> Request {
+  Request { ..waiting, status: :held(request.Hold { patrol_id, since: Moment.epoch() }) }
+}
+
+fn closed_as(outcome: Outcome) -> Request {
+  last = briefing.brief(a1, :up, waiting.clues)
+  Request {
+    ..waiting,
+    status: :closed(Closing { outcome, at: Moment.epoch(), by_id: "pat", briefing: last }),
+  }
+}
+
 const opening = LogEntry { at: Moment.epoch(), author_id: "cara", text: "opened the request" }
 
-// Returns whether the rules let `user_id` make this edit, to a State in which request 1 is on the
-// A1.
+// Returns whether the rules let `user_id` make this edit, when request 1 is waiting, Pat holds
+// request 2, and request 3 is closed.
 fn is_allowed(user_id: Str, role: Role, make_edit: fn(edit State)) -> Bool {
   var before = State {}
   before.highways.insert("a1", a1)
   before.highways.insert("unused", Highway { route: a1.route })
   before.requests.insert(1, waiting)
+  before.requests.insert(2, held_by("pat"))
+  before.requests.insert(3, closed_as(:fixed))
   before.log.insert((1, "a"), opening)
   var after = copy before, tx = saved_state.fake_tx(user_id, Moment.epoch(), role.rank())
   make_edit(edit after)
@@ -42,7 +56,7 @@ test "only the desk records what a caller says" {
   role = each(Role.newcomer, Role.patrol, Role.call_taker, Role.supervisor)
   is_desk = role is :call_taker | :supervisor
   changed = each(Request { ..waiting, clues: [] }, Request { ..waiting, direction: :down })
-  expect is_allowed("ann", role, db => db.requests.put(each(1, 2), changed)) == is_desk
+  expect is_allowed("ann", role, db => db.requests.put(each(1, 4), changed)) == is_desk
   expect is_allowed("ann", role, db => db.callers.put(1, Private(desk, maya.caller))) == is_desk
 }
 
@@ -60,7 +74,7 @@ test "no request is deleted, and its log is only added to" {
 test "a request's highway is listed" {
   expect not is_allowed("ann", :supervisor, db => db.highways.remove("a1"))
   lost = Request { ..waiting, highway_id: "a9", clues: [] }
-  expect not is_allowed("ann", :supervisor, db => db.requests.put(2, lost))
+  expect not is_allowed("ann", :supervisor, db => db.requests.put(4, lost))
 }
 
 test "a clue's landmark is listed" {
@@ -68,4 +82,30 @@ test "a clue's landmark is listed" {
   expect not is_allowed("ann", :supervisor, db => db.highways.put("a1", bare))
   unknown = Request { ..waiting, clues: [:landmark("tower", :ahead, none)] }
   expect not is_allowed("ann", :supervisor, db => db.requests.put(1, unknown))
+}
+
+test "a patrol takes only a free request, and for itself" {
+  expect is_allowed("quin", :patrol, db => db.requests.put(1, held_by("quin")))
+  expect not is_allowed("quin", :patrol, db => db.requests.put(2, held_by("quin")))
+  expect not is_allowed("quin", :patrol, db => db.requests.put(1, held_by("rae")))
+  expect not is_allowed("ann", :supervisor, db => db.requests.put(1, held_by("ann")))
+}
+
+test "only the right person closes or frees a request" {
+  ended = each(waiting, closed_as(:fixed), closed_as(:towed))
+  expect is_allowed("pat", :patrol, db => db.requests.put(2, ended))
+  expect not is_allowed("quin", :patrol, db => db.requests.put(2, ended))
+  expect not is_allowed("cara", :call_taker, db => db.requests.put(2, ended))
+  expect is_allowed("ann", :supervisor, db => db.requests.put(2, ended)) == (ended == waiting)
+  expect not is_allowed("pat", :patrol, db => db.requests.put(1, closed_as(:fixed)))
+  expect not is_allowed("pat", :patrol, db => db.requests.put(2, closed_as(:canceled)))
+  expect is_allowed("cara", :call_taker, db => db.requests.put(2, closed_as(:canceled)))
+}
+
+test "a closed request never changes" {
+  expect not is_allowed(
+    "ann",
+    :supervisor,
+    db => db.requests.put(3, each(waiting, closed_as(:canceled))),
+  )
 }

@@ -76,6 +76,7 @@ view LandmarkForm(detail: Detail) {
     await Server.interview.add_clue(detail.summary.number, :landmark(landmark_id, relation, within))
   }
 
+  // allow(unchecked-edit): this adds a clue, and the saved landmarks are only its choices.
   <form
     on.submit={
       await add(form)

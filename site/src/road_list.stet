@@ -9,11 +9,13 @@ import ./stops { Stop, nearby, stops }
 
 pub view RoadList(detail: Detail, may_edit: Bool) {
   live briefing = detail.summary.briefing
-  live all = stops(detail.summary.route, detail.landmarks, @briefing.direction, @briefing.finding.stretch())
+  live all =
+    stops(detail.summary.route, detail.landmarks, @briefing.direction, @briefing.finding.stretch())
   live near = nearby(@all, @briefing.finding.entrance())
   var shows_all = false
 
   (first, last) = @near
+
   <div class="card stack">
     <div class="row">
       <h2>"Along the road"</h2>
@@ -38,6 +40,7 @@ pub view RoadList(detail: Detail, may_edit: Bool) {
 
 view StopRow(detail: Detail, stop: Stop, is_shaded_before: Bool, may_edit: Bool) {
   entrance = detail.summary.briefing.finding.entrance()
+
   <li class.shaded-before={is_shaded_before} class.shaded-after={stop.is_shaded}>
     <span class="km">"{stop.km}"</span>
     <span class="lane">
@@ -51,7 +54,9 @@ view StopRow(detail: Detail, stop: Stop, is_shaded_before: Bool, may_edit: Bool)
         if landmark == entrance { <span class="badge primary">"Enter here"</span> }
         <small class="aside">{landmark.looks}</small>
       }
-      if stop.is_shaded { <span class="sr-only">"The driver may be just after this."</span> }
+      if stop.is_shaded {
+        <span class="sr-only">"The driver may be just after this."</span>
+      }
     </div>
     if may_edit and stop.landmark is some(landmark) {
       <div class="segmented">
@@ -78,6 +83,7 @@ view ClueButton(detail: Detail, landmark: Landmark, relation: Relation) {
   }
 
   word = if relation is :passed { "Passed" } else { "Ahead" }
+
   <button
     class="small"
     aria-label="{word}: {landmark.name}"

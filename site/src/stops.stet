@@ -7,7 +7,12 @@ pub data Stop { km: Km, title: Text, landmark: Landmark? = none, is_shaded: Bool
 
 pub fn Stop.id(self) -> Text { @landmark?.id else "{@km}" }
 
-pub fn stops(route: Route, landmarks: [Landmark], direction: Direction, stretch: Stretch?) -> List<Stop> {
+pub fn stops(
+  route: Route,
+  landmarks: [Landmark],
+  direction: Direction,
+  stretch: Stretch?,
+) -> List<Stop> {
   on_side = landmarks.filter(it => it.sides.serves(direction))
   var found = on_side.map(landmark => Stop { km: landmark.km, title: landmark.name, landmark })
   add_if_missing(edit found, route.extent.start(direction), route.toward(direction.opposite()))
@@ -20,7 +25,8 @@ pub fn stops(route: Route, landmarks: [Landmark], direction: Direction, stretch:
   found.sort_by(stop => progress(stop.km, direction))
   if stretch is some(shaded) {
     for next in 1..found.size {
-      found[next - 1].is_shaded = shaded.reaches(found[next - 1].km) and shaded.reaches(found[next].km)
+      found[next - 1].is_shaded =
+        shaded.reaches(found[next - 1].km) and shaded.reaches(found[next].km)
     }
   }
 
