@@ -40,6 +40,11 @@ pub fn Stretch.end(self, direction: Direction) -> Km {
   if direction is :up { @high } else { @low }
 }
 
+// Its kilometers, in the order that they're driven.
+pub fn Stretch.span(self, direction: Direction) -> Text {
+  "km {@start(direction)} to {@end(direction)}"
+}
+
 // A number that grows as one drives, for putting places in the order that they're passed.
 pub fn progress(km: Km, direction: Direction) -> Int {
   if direction is :up { km.units } else { -km.units }

@@ -1,9 +1,18 @@
+import calls { Edit, Seen }
 import server/access_test { Customer }
-import server/scenarios { anonymous }
+import server/scenarios { TestClient, anonymous }
 import server/two_worlds
+import ../share/road { Route }
 import ./account { joined, signed_in }
+import ./desk { Details }
+import ./fixtures { a1, maya, start_shift }
 import ./main { play }
 import ./people { invited }
+import ./request { Caller }
+import ./patrol
+import ./highways
+import ./landmarks
+import ./requests
 
 // The desk works on shared data, so this tests the roles. It finds each export by itself, and fails
 // if a role can use one that isn't listed for it below.
@@ -27,6 +36,28 @@ test "only a supervisor can tell what someone's email address is" with scenarios
   })
 }
 
+test "a patrol that doesn't hold a request can't tell who is calling" with scenarios {
+  set_time_limit(5m)
+  two_worlds.run(play, worlds => {
+    shift = start_shift()
+    other = Details {
+      ..maya,
+      caller: Caller { name: "Omar Reyes", phone: "555 0987", plate: "TT 90" },
+    }
+
+    _ = worlds.secretly_either(
+      owner: shift.cara,
+      outsiders: [shift.pat, joined("mal"), anonymous()],
+      () => shift.cara.post_call(Server.desk.open(shift.highway_id, maya, :up)),
+      () => shift.cara.post_call(Server.desk.open(shift.highway_id, other, :up)),
+    )
+
+    invited("quin", :patrol).0.send(Server.patrol.take_request(1))
+    expect shift.pat.send(Server.desk.correct(1, Edit.of(maya, maya))) fails e
+      and e.kind is :forbidden
+  })
+}
+
 // Each list names what a role may use, so that a route that's added later is refused too.
 const for_everyone = "/_calls/account/* /_calls/reset/* /_calls/session /_calls/sign_out"
 const for_looking = "{for_everyone} /_calls/highways/list /_calls/highways/one /_calls/requests/*"
@@ -39,6 +70,7 @@ fn set_up_users(name: Str) -> Customer {
   (newcomer, signed_out, supervisor) = (joined(name), joined("old-{name}"), signed_in("admin"))
   expect signed_out.post("/_calls/sign_out", "").status() == 204
   (call_taker, patrol) = (invited("desk-{name}", :call_taker).0, invited("van-{name}", :patrol).0)
+  pass_through_a_request(name, supervisor, patrol)
   Customer {
     people: [copy supervisor, copy call_taker, copy patrol, copy newcomer],
     refused: [
@@ -49,4 +81,15 @@ fn set_up_users(name: Str) -> Customer {
       (call_taker, "/_calls/* except {for_looking} {for_taking_calls}"),
     ],
   }
+}
+
+// The test copies these calls, which it couldn't make up.
+fn pass_through_a_request(name: Str, supervisor: TestClient, patrol: TestClient) {
+  highway_id = supervisor.send(Server.highways.add(Route { ..a1.route, name: "A1 {name}" }))
+  supervisor.send(Server.landmarks.add(highway_id, a1.landmarks[0]))
+  number = supervisor.send(Server.desk.open(highway_id, maya, :up))
+  _ = supervisor.send(Server.desk.correct(number, Edit.of(maya, maya)))
+  patrol.send(Server.patrol.take_request(number))
+  seen = Seen.of(patrol.send(Server.requests.one(number)).summary.briefing)
+  patrol.send(Server.patrol.confirm_read(number, seen))
 }

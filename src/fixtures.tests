@@ -1,12 +1,15 @@
 // The highway that most tests use, and the steps that they share.
+import calls { Seen }
 import server/scenarios { TestClient }
 import ../share/clues { Distance, Fact, Relation, SavedClue }
+import ../share/finding { Briefing }
 import ../share/road { Direction, Highway, Landmark, Route, Stretch }
 import ./account { signed_in }
 import ./desk { Details }
 import ./highways
 import ./interview
 import ./landmarks
+import ./patrol
 import ./people { invited }
 import ./request { Breakdown, Caller }
 import ./requests { Detail }
@@ -77,6 +80,20 @@ pub fn Shift.clue(self, relation: Relation, name: Str) -> SavedClue {
 // Adds a clue to the first request.
 pub fn Shift.add_clue(self, relation: Relation, name: Str) {
   @cara.send(Server.interview.add_clue(1, @clue(relation, name)))
+}
+
+// The first request's briefing, as it would be on Pat's screen now.
+pub fn Shift.briefing(self) -> Seen<Briefing> {
+  Seen.of(@pat.send(Server.requests.one(1)).summary.briefing)
+}
+
+// Opens the first request, between Exit 2 and North Services, and has Pat take it and read it.
+pub fn Shift.send_pat(self) {
+  number = @open()
+  @add_clue(:passed, "Exit 2 Birch")
+  @add_clue(:ahead, "North Services")
+  @pat.send(Server.patrol.take_request(number))
+  @pat.send(Server.patrol.confirm_read(number, @briefing()))
 }
 
 // What the server makes of the first request's clues.

@@ -1,9 +1,10 @@
 // What a patrol driver does to a request.
-import calls
+import calls { Seen }
 import server/backend { Tx }
+import ../share/finding { Briefing }
 import ./access
 import ./account
-import ./request { Hold, Note, Outcome, Request, with_note }
+import ./request { FailedSearch, Hold, Note, Outcome, Request, with_note }
 import ./state { State }
 
 // Changes are saved one at a time, so of two patrols that press at once, the second finds it held.
@@ -21,6 +22,51 @@ export mutation take_request(edit db: State, edit tx: Tx, number: Int) {
   hold = Hold { patrol_id: tx.user_id, since: tx.now }
   db.requests.put(number, Request { ..saved, status: :held(hold) })
   db.record(edit tx, number, "took the request")
+}
+
+const changed_since = "The clues have changed. Read the latest ones first."
+
+// `seen` is the briefing that was on the patrol's screen.
+export mutation confirm_read(edit db: State, edit tx: Tx, number: Int, seen: Seen<Briefing>) {
+  saved = access.held_request(db, tx, number)
+  :held(hold) = saved.status else panic("held_request has checked that")
+  latest = db.briefing_of(saved)
+  seen.check_unchanged(latest, changed_since)
+  if hold.read == latest { return }
+  db.requests.put(number, Request { ..saved, status: :held(Hold { ..hold, read: latest }) })
+  db.record(edit tx, number, "read the latest clues")
+}
+
+// This puts the request back in the queue, for the desk to call the member again.
+export mutation report_not_found(
+  edit db: State,
+  edit tx: Tx,
+  number: Int,
+  seen: Seen<Briefing>,
+  note: Note,
+) {
+  saved = access.held_request(db, tx, number)
+  latest = db.briefing_of(saved)
+
+  // The second test is for a report that was sent before the patrol read newer clues, and came
+  // late.
+  if saved.read_by_patrol() != latest { fail calls.invalid(changed_since) }
+  seen.check_unchanged(latest, changed_since)
+
+  search = FailedSearch { patrol_id: tx.user_id, at: tx.now, briefing: latest }
+  db.requests.put(number, Request {
+    ..saved,
+    status: :waiting,
+    searches: saved.searches + [search],
+  })
+
+  place = if latest.finding is :located(stretch, _) {
+    " {stretch.span(latest.direction)}"
+  } else {
+    ""
+  }
+
+  db.record(edit tx, number, with_note("searched{place} and found nobody", note))
 }
 
 export mutation hand_back(edit db: State, edit tx: Tx, number: Int, note: Note) {

@@ -1,8 +1,9 @@
-import calls { Seen }
+import calls { Edit, Seen }
 import tasks
 import server/scenarios { kill, start }
+import ../share/road { Landmark }
 import ./desk
-import ./fixtures { landmark_named, maya, start_shift }
+import ./fixtures { Shift, landmark_named, maya, start_shift }
 import ./interview
 import ./landmarks
 import ./main { play }
@@ -124,5 +125,104 @@ test "a request is freed if a supervisor releases it, or its patrol is disabled 
     shift.supervisor.send(freeing)
     expect shift.detail().log[0].text == "took the request off quin"
     shift.pat.send(Server.patrol.take_request(number))
+  })
+}
+
+// ## Failed searches
+
+test "a failed search puts the request back, for a call back until there's a new clue" {
+  play(() => {
+    shift = start_shift()
+    shift.send_pat()
+    shift.pat.send(Server.patrol.report_not_found(1, shift.briefing(), "Thick fog"))
+    detail = shift.detail()
+    expect detail.summary.standing is :waiting and detail.summary.needs_call_back
+    expect detail.log[0].text == "searched km 18.0 to 36.0 and found nobody: “Thick fog”"
+    expect shift.finding() == "18.0 to 36.0 from Exit 2 Birch"
+    shift.add_clue(:passed, "Iron Bridge")
+    expect not shift.detail().summary.needs_call_back
+  })
+}
+
+test "taking a request doesn't count as reading it, and nor does an earlier hold" {
+  play(() => {
+    shift = start_shift()
+    shift.send_pat()
+    shift.pat.send(Server.patrol.hand_back(1, ""))
+    shift.pat.send(Server.patrol.take_request(1))
+    expect shift.pat.send(Server.patrol.report_not_found(1, shift.briefing(), "")) fails e
+      and e.message == changed_since
+  })
+}
+
+type News = new_clue | remark | withdrawal | turned_round | landmark_moved | entrance_closed
+
+fn bring(shift: Shift, news: News) {
+  match news {
+    :new_clue => shift.add_clue(:passed, "Exit 1 Alder")  // This leaves the stretch as it was.
+    :remark => shift.cara.send(Server.interview.add_clue(1, :remark("Behind a hedge")))
+    :withdrawal =>
+      shift.cara.send(Server.interview.withdraw_clue(1, shift.clue(:ahead, "North Services")))
+    :turned_round => shift.cara.send(Server.interview.set_direction(1, :down))
+    :landmark_moved => correct(shift, "North Services", it => Landmark { ..it, km: 38 })
+    :entrance_closed => correct(shift, "Exit 2 Birch", it => Landmark { ..it, entrance: none })
+  }
+}
+
+fn correct(shift: Shift, name: Str, corrected: fn(Landmark) -> Landmark) {
+  listed = landmark_named(shift.cara, name)
+  change = Edit.of(listed, corrected(listed))
+  _ = shift.supervisor.send(Server.landmarks.change(shift.highway_id, listed.id, change))
+}
+
+test "after any news, a failed search is refused until the patrol has read it" {
+  play(() => {
+    shift = start_shift()
+    shift.send_pat()
+    stale = shift.briefing()
+    bring(
+      shift,
+      each(:new_clue, :remark, :withdrawal, :turned_round, :landmark_moved, :entrance_closed),
+    )
+    fresh = shift.briefing()
+    expect shift.detail().summary.has_unread
+    for refused in [
+      Server.patrol.report_not_found(1, stale, ""),
+      Server.patrol.report_not_found(1, fresh, ""),
+      Server.patrol.confirm_read(1, stale),
+    ] {
+      expect shift.pat.send(refused) fails e and e.message == changed_since
+    }
+
+    shift.pat.send(Server.patrol.confirm_read(1, fresh))
+    expect shift.pat.send(Server.patrol.report_not_found(1, stale, "")) fails e
+      and e.message == changed_since
+    shift.pat.send(Server.patrol.report_not_found(1, fresh, ""))
+  })
+}
+
+test "a change that doesn't bear on the search needs no reading, and nor does finding the driver" {
+  play(() => {
+    shift = start_shift()
+    shift.send_pat()
+    correct(shift, "Exit 4 Dale", it => Landmark { ..it, km: 47 })
+    expect not shift.detail().summary.has_unread
+    bring(shift, :remark)
+    shift.pat.send(Server.patrol.finish(1, :fixed, ""))
+  })
+}
+
+test "if a clue and a failed search race, the search is saved only if it came first" {
+  play(() => {
+    simulate(only: [], () => {
+      shift = start_shift()
+      shift.send_pat()
+      sends = [
+        (shift.cara, Server.interview.add_clue(1, :post(20))),
+        (shift.pat, Server.patrol.report_not_found(1, shift.briefing(), "")),
+      ]
+      _ = tasks.map_index(2, i => sends[i].0.post_call(sends[i].1))
+      expect shift.detail().log[0].text == "added a clue: Can see kilometer post 20.0"
+    })
   })
 }

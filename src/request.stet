@@ -18,7 +18,11 @@ pub Caller is Json
 pub type Trouble = wont_start | flat_tire | overheating | out_of_fuel | collision | other
 pub data Breakdown { vehicle: Name, trouble: Trouble, is_urgent: Bool = false }
 
-pub data Hold { patrol_id: Text, since: Moment }
+// `read` is the briefing that the patrol last said it had read. It's compared with the present one
+// as a whole, so there's no version number that a change could forget to raise.
+pub data Hold { patrol_id: Text, since: Moment, read: Briefing? = none }
+
+pub data FailedSearch { patrol_id: Text, at: Moment, briefing: Briefing }
 
 pub type Outcome = fixed | towed | canceled
 
@@ -36,10 +40,15 @@ pub data Request {
   clues: List<SavedClue> = [],
   unsure_ids: List<Text> = [],  // The landmarks that the caller couldn't answer for.
   status: Status = :waiting,
+  searches: List<FailedSearch> = [],
 }
 
 pub fn Request.holder(self) -> Text? {
   if @status is :held(hold) { hold.patrol_id } else { none }
+}
+
+pub fn Request.read_by_patrol(self) -> Briefing? {
+  if @status is :held(hold) { hold.read } else { none }
 }
 
 // The landmarks that have to stay listed for its clues to be read.

@@ -2,6 +2,7 @@
 // request as it was, which is none if it's new, and as it is now.
 import ./request { Request }
 import ./roles { Role }
+import ./state { State }
 
 // Whoever is making the change.
 pub data Actor { id: Text, rank: Int }
@@ -31,4 +32,20 @@ pub fn Actor.may_end(self, was: Request?, now: Request?) -> Bool {
     (some(:held(_)), some(:waiting)) => @holds(was) or @has_role(:supervisor)
     _ => true
   }
+}
+
+// A briefing is only marked as read by the patrol that holds the request, while it's the latest.
+pub fn Actor.may_mark_read(self, before: State, was: Request?, now: Request?) -> Bool {
+  marked = now?.read_by_patrol() else return true
+  earlier = was else return false
+  earlier.read_by_patrol() == marked or (@holds(was) and marked == before.briefing_of(earlier))
+}
+
+// A failed search is only reported by the patrol that holds the request and has read the latest
+// briefing.
+pub fn Actor.may_report(self, before: State, was: Request?, now: Request?) -> Bool {
+  saved = now else return true
+  earlier = was else return saved.searches.is_empty()
+  saved.searches == earlier.searches
+    or (@holds(was) and earlier.read_by_patrol() == before.briefing_of(earlier))
 }

@@ -1,7 +1,7 @@
 // What the screens show of requests.
 import server/backend { User }
 import ../share/finding { Briefing }
-import ../share/road { Landmark, Route }
+import ../share/road { Landmark, Route, Stretch }
 import ./access
 import ./account
 import ./advice
@@ -30,7 +30,9 @@ pub data Summary {
   route: Route,
   briefing: Briefing,
   standing: Standing,
-  is_mine: Bool,  // Whether the user is the patrol that holds it.
+  is_mine: Bool,          // Whether the user is the patrol that holds it.
+  has_unread: Bool,       // Whether the patrol that holds it has yet to read the briefing.
+  needs_call_back: Bool,  // Whether a search has failed, and the briefing is still the same.
 }
 
 pub data LogItem { key id: Text, at: Moment, author: Text, text: Text }
@@ -42,7 +44,9 @@ pub data Detail {
   question: Landmark?,
   // Whether a conflict would go away if the driver were heading the other way.
   fits_other_way: Bool,
-  log: List<LogItem>,  // The newest line is first.
+  read_by_patrol: Briefing?,
+  searched: List<Stretch>,  // Where searches have failed, on the side that the driver is on.
+  log: List<LogItem>,       // The newest line is first.
 }
 
 // The open requests: the urgent ones, and then the rest, each with the oldest first.
@@ -69,19 +73,26 @@ export query one(user: User, db: State, number: Int) -> Detail {
     landmarks,
     question,
     fits_other_way: fits_other_way(summary),
+    read_by_patrol: saved.read_by_patrol(),
+    searched: saved.searches
+      .filter(it => it.briefing.direction == saved.direction)
+      .filter_map(it => it.briefing.finding.stretch()),
     log: log_of(db, number),
   }
 }
 
 fn summarize(db: State, user: User, number: Int, saved: Request) -> Summary {
+  briefing = db.briefing_of(saved)
   Summary {
     number,
     opened_at: saved.opened_at,
     breakdown: saved.breakdown,
     route: db.highway_of(saved).route,
-    briefing: db.briefing_of(saved),
+    briefing,
     standing: standing(db, saved),
     is_mine: saved.holder() == user.id,
+    has_unread: saved.status is :held(hold) and hold.read != briefing,
+    needs_call_back: saved.status is :waiting and saved.searches.last()?.briefing == briefing,
   }
 }
 

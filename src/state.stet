@@ -124,6 +124,13 @@ pub State is saved_state.Stored {
     kept_endings = tx.keeps_rule("only the right person closes or frees a request", fairly_ended)
     proved require kept_endings
 
+    clues_were_seen = requests.all_changes(before.requests, (_, was, now) => {
+      actor.may_mark_read(before, was, now) and actor.may_report(before, was, now)
+    })
+
+    kept_searches = tx.keeps_rule("no failed search is reported on old clues", clues_were_seen)
+    proved require kept_searches
+
     stays_closed = requests.all_old_rows(before.requests, it => it.status is not :closed(_))
     kept_closed = tx.keeps_rule("a closed request never changes", stays_closed)
     proved require kept_closed

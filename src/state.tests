@@ -1,5 +1,6 @@
 // These tests break each rule in `State.rules` on purpose. The mutations never do, so nothing else
 // would notice if a rule were weakened or removed.
+import ../share/clues
 import ./fixtures { a1, maya }
 
 const waiting = Request {
@@ -26,12 +27,17 @@ const opening = LogEntry { at: Moment.epoch(), author_id: "cara", text: "opened 
 
 // Returns whether the rules let `user_id` make this edit, when request 1 is waiting, Pat holds
 // request 2, and request 3 is closed.
-fn is_allowed(user_id: Str, role: Role, make_edit: fn(edit State)) -> Bool {
+fn is_allowed(
+  user_id: Str,
+  role: Role,
+  second: Request = held_by("pat"),
+  make_edit: fn(edit State),
+) -> Bool {
   var before = State {}
   before.highways.insert("a1", a1)
   before.highways.insert("unused", Highway { route: a1.route })
   before.requests.insert(1, waiting)
-  before.requests.insert(2, held_by("pat"))
+  before.requests.insert(2, second)
   before.requests.insert(3, closed_as(:fixed))
   before.log.insert((1, "a"), opening)
   var after = copy before, tx = saved_state.fake_tx(user_id, Moment.epoch(), role.rank())
@@ -108,4 +114,33 @@ test "a closed request never changes" {
     :supervisor,
     db => db.requests.put(3, each(waiting, closed_as(:canceled))),
   )
+}
+
+fn having_read(saved_clues: [clues.SavedClue]) -> Request {
+  last_read = briefing.brief(a1, :up, saved_clues)
+  Request {
+    ..waiting,
+    status: :held(request.Hold { patrol_id: "pat", since: Moment.epoch(), read: last_read }),
+  }
+}
+
+test "only the patrol marks a briefing as read, and only the latest one" {
+  expect is_allowed("pat", :patrol, db => db.requests.put(2, having_read(waiting.clues)))
+  expect not is_allowed("pat", :patrol, db => db.requests.put(2, having_read([])))
+  expect not is_allowed("cara", :call_taker, db => db.requests.put(2, having_read(waiting.clues)))
+}
+
+test "no failed search is reported on old clues" {
+  search = request.FailedSearch {
+    patrol_id: "pat",
+    at: Moment.epoch(),
+    briefing: briefing.brief(a1, :up, []),
+  }
+
+  reported = Request { ..waiting, searches: [search] }
+  up_to_date = having_read(waiting.clues)
+  expect is_allowed("pat", :patrol, second: up_to_date, db => db.requests.put(2, reported))
+  expect not is_allowed("ann", :supervisor, second: up_to_date, db => db.requests.put(2, reported))
+  behind = each(held_by("pat"), having_read([]))
+  expect not is_allowed("pat", :patrol, second: behind, db => db.requests.put(2, reported))
 }

@@ -54,9 +54,7 @@ view RequestCard(summary: Summary) {
     <div class="where">
       match briefing.finding {
         :located(stretch, entrance) => {
-          <strong>
-            "{words.span(stretch, briefing.direction)} · {stretch.length()} km to search"
-          </strong>
+          <strong>"{stretch.span(briefing.direction)} · {stretch.length()} km to search"</strong>
           <span class="aside">
             if entrance is some(way_in) {
               "Enter at {way_in.name}"

@@ -7,7 +7,6 @@ import ../../src/interview
 import ../../src/requests { Detail }
 import ./layout { Shield }
 import ./strip { Strip }
-import ./words
 
 pub view FindingCard(detail: Detail, may_edit: Bool) {
   (route, briefing) = (detail.summary.route, detail.summary.briefing)
@@ -52,7 +51,7 @@ pub view FindingCard(detail: Detail, may_edit: Bool) {
 }
 
 view Figures(stretch: Stretch, briefing: Briefing, route: Route) {
-  <p class="figure">{words.span(stretch, briefing.direction)}</p>
+  <p class="figure">{stretch.span(briefing.direction)}</p>
   <p class="length">
     <mark>"{stretch.length()} km to search"</mark>
     if stretch == route.extent { <span class="muted">" That's the whole highway."</span> }

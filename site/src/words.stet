@@ -1,5 +1,5 @@
 // What the page calls things.
-import ../../share/road { Direction, Kind, Landmark, Route, Sides, Stretch }
+import ../../share/road { Kind, Landmark, Route, Sides }
 import ../../src/request { Trouble }
 import ../../src/roles { Role }
 
@@ -28,11 +28,6 @@ pub fn sides_title(route: Route, sides: Sides?) -> Text {
 pub fn summary(route: Route, landmarks: [Landmark]) -> Text {
   count = landmarks.size.with_noun("landmark", "landmarks")
   "km {route.extent.low} to {route.extent.high} · {count}"
-}
-
-// A stretch's kilometers, in the order that they're driven.
-pub fn span(stretch: Stretch, direction: Direction) -> Text {
-  "km {stretch.start(direction)} to {stretch.end(direction)}"
 }
 
 pub table trouble_title(trouble: Trouble) -> Str {
