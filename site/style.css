@@ -69,3 +69,9 @@ fieldset[name=code] { display: contents }
 .plate { padding: 0.15em 0.6em; border: 1.5px solid; border-radius: 0.3em; font-family: ui-monospace, monospace; font-weight: 700 }
 .log { display: grid; gap: 0.6rem; max-height: 26rem; margin: 0; padding: 0; overflow-y: auto; list-style: none; overflow-wrap: anywhere }
 .log li { margin: 0 }
+
+/* A patrol uses these on a phone, at the roadside. */
+button.big { min-height: 3rem; padding-inline: 1.25rem; font-size: 1rem; white-space: normal }
+.reports { display: grid; grid-template-columns: 1fr 1fr; gap: 0.5rem }
+.notice { display: grid; gap: 0.75rem; border: 2px solid var(--amber); background: var(--warning-soft) }
+.news { margin: 0; padding-inline-start: 1.2rem; font-size: 1.1rem; list-style: disc; overflow-wrap: anywhere }

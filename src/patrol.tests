@@ -1,6 +1,7 @@
 import calls { Edit, Seen }
 import tasks
-import server/scenarios { kill, start }
+import test_tabs { BrowserTab, css }
+import server/scenarios { becomes_true, kill, start, wait }
 import ../share/road { Landmark }
 import ./desk
 import ./fixtures { Shift, landmark_named, maya, start_shift }
@@ -224,5 +225,139 @@ test "if a clue and a failed search race, the search is saved only if it came fi
       _ = tasks.map_index(2, i => sends[i].0.post_call(sends[i].1))
       expect shift.detail().log[0].text == "added a clue: Can see kilometer post 20.0"
     })
+  })
+}
+
+// ## Through the page
+
+fn news_on(tab: BrowserTab) -> List<Text> { tab.texts(css(".news li")) }
+
+test "a patrol takes a request from the board, reads it and records the outcome" with test_tabs {
+  play(() => {
+    shift = start_shift()
+    _ = shift.open()
+    shift.add_clue(:passed, "Iron Bridge")
+    tab = shift.pat.open_tab("/")
+    tab.click("Blue hatchback · Flat tire")
+    expect not tab.received_text().contains("555 0134")
+    expect not tab.is_visible("Add clue") and not tab.is_visible("Cancel request")
+    tab.click("Take this request")
+    expect tab.is_visible("Maya Lind") and tab.is_disabled("Couldn't find them")
+    expect news_on(tab)
+      == ["Passed Iron Bridge", "Search km 24.5 to 50.0, entering at Exit 2 Birch."]
+    wait(1s)
+    tab.click("I've read this")
+    expect news_on(tab).is_empty() and tab.is_enabled("Couldn't find them")
+
+    tab.click("Towed")
+    tab.type("Note", "No spare")
+    tab.set_network(each(:ok, :lost_reply(1)))
+    tab.click("Send report")
+    expect becomes_true(45s, () => tab.is_visible("You're free. Open a request to take it."))
+    expect shift.detail().summary.standing is :closed(:towed, "pat", _)
+    expect shift.detail().log[0].text == "found the driver and towed them: “No spare”"
+  })
+}
+
+test "of two patrols that both see a request as free, the second is told who has it"
+    with test_tabs {
+  play(() => {
+    shift = start_shift()
+    address = "/requests/{shift.open()}"
+    (pat, quin) = (shift.pat.open_tab(address), invited("quin", :patrol).0.open_tab(address))
+    quin.set_network(:late_request(2s))
+    quin.click("Take this request")
+    pat.click("Take this request")
+    expect becomes_true(10s, () => quin.is_visible("pat has already taken this request."))
+    expect pat.is_visible("You have it") and not quin.is_visible("Towed")
+  })
+}
+
+test "a patrol is told just what has changed since it last read the clues" with test_tabs {
+  play(() => {
+    shift = start_shift()
+    shift.send_pat()
+    (news, expected) = each(
+      (News.new_clue, "New: Passed Exit 1 Alder"),
+      (
+        News.withdrawal,
+        "Withdrawn: North Services is still ahead|Search km 18.0 to 50.0, entering at Exit 2 Birch.",
+      ),
+      (
+        News.turned_round,
+        "The driver is on the other side, heading toward Ash.|The clues conflict, so there's no stretch to search.",
+      ),
+      (
+        News.landmark_moved,
+        "Corrected: North Services is still ahead (km 38.0)|Search km 18.0 to 38.0, entering at Exit 2 Birch.",
+      ),
+      (
+        News.entrance_closed,
+        "Corrected: Passed Exit 2 Birch (km 18.0)|Search km 18.0 to 36.0, entering at Exit 1 Alder.",
+      ),
+    )
+    tab = shift.pat.open_tab("/requests/1")
+    bring(shift, news)
+    expect becomes_true(5s, () => tab.is_visible("The clues have changed"))
+    expect news_on(tab).join("|") == expected
+    expect tab.title() == "New clues: Request 1"
+  })
+}
+
+test "a clue that comes while the report is being typed stops it" with test_tabs {
+  play(() => {
+    shift = start_shift()
+    shift.send_pat()
+    tab = shift.pat.open_tab("/requests/1")
+    tab.click("Couldn't find them")
+    shift.add_clue(:passed, "Iron Bridge")
+    wait(2s)
+    tab.click("Send report")
+    expect tab.has_text(css("dialog"), changed_since)
+    tab.click("Go back")
+    tab.click("I've read this")
+    wait(1s)
+    tab.click("Couldn't find them")
+    tab.click("Send report")
+
+    office = shift.cara.open_tab("/")
+    expect office.is_visible("Not found: call back")
+    office.click("Blue hatchback · Flat tire")
+    expect office.attribute(css(".searched"), "style") == "left: 49%; right: 28%;"
+  })
+}
+
+test "the desk sees who has each request, and a patrol sees that its own is canceled"
+    with test_tabs {
+  play(() => {
+    shift = start_shift()
+    shift.send_pat()
+    _ = shift.open()
+    shift.add_clue(:passed, "Iron Bridge")
+    (office, van) = (shift.cara.open_tab("/"), shift.pat.open_tab("/requests/1"))
+    expect office.texts(css(".count")) == ["1", "1"]
+    expect office.texts(css("[aria-label='Patrol on the way'] .badge"))
+      == ["pat has it", "Clues not read yet"]
+
+    office.visit("/requests/1")
+    expect not office.is_visible("Take it off pat")
+    office.click("Cancel request")
+    office.click("Cancel it")
+    expect becomes_true(
+      5s,
+      () => van.is_visible("cara canceled this request. No patrol is needed."),
+    )
+    expect not van.is_visible("Towed") and not office.is_visible("Add clue")
+  })
+}
+
+test "a supervisor takes a request off a patrol" with test_tabs {
+  play(() => {
+    shift = start_shift()
+    shift.send_pat()
+    tab = shift.supervisor.open_tab("/requests/1")
+    tab.click("Take it off pat")
+    tab.click("Take it off them")
+    expect shift.detail().summary.standing is :waiting
   })
 }

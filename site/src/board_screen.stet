@@ -4,6 +4,7 @@ import widgets/relative_time { RelativeTime }
 import ../../src/account
 import ../../src/requests { Summary }
 import ./layout { Shell, Shield }
+import ./standing { Badges }
 import ./strip { Strip }
 import ./words
 
@@ -18,7 +19,15 @@ view BoardScreen() at "/" in Shell {
       <a class="button primary" href="/new"><Icon name={icons.phone_incoming}/>"New request"</a>
     }
   </header>
-  <Group title="Waiting for a patrol" requests={@board} empty="Nobody is waiting."/>
+  if @me.duties.has(:patrol) {
+    <Group title="Your request" requests={@board.filter(it => it.is_mine)} empty="You're free. Open a request to take it."/>
+  }
+  <Group title="Waiting for a patrol" requests={@board.filter(it => it.standing is :waiting)} empty="Nobody is waiting."/>
+  <Group
+    title="Patrol on the way"
+    requests={@board.filter(it => it.standing is :held(_, _) and not it.is_mine)}
+    empty="There are none just now."
+  />
 }
 
 view Group(title: Str, requests: [Summary], empty: Str) {
@@ -42,7 +51,7 @@ view RequestCard(summary: Summary) {
     </h3>
     <div class="row muted">
       <span>"No. {summary.number} · " <RelativeTime at={summary.opened_at} is_past={true}/></span>
-      if breakdown.is_urgent { <span class="badge danger">"In danger"</span> }
+      <Badges summary={summary}/>
     </div>
     <p class="titled"><Shield name={route.name}/>"Toward {route.toward(briefing.direction)}"</p>
     <Strip

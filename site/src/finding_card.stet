@@ -46,6 +46,7 @@ pub view FindingCard(detail: Detail, may_edit: Bool) {
       landmarks={detail.landmarks}
       stretch={briefing.finding.stretch()}
       entrance={briefing.finding.entrance()}
+      searched={detail.searched}
     />
   </div>
 }

@@ -1,4 +1,4 @@
-// One request. The desk gathers clues here.
+// One request. The desk gathers clues here, and a patrol reads them and reports.
 import widgets/relative_time { RelativeTime }
 import ../../src/account
 import ../../src/requests { Detail, Summary }
@@ -7,20 +7,34 @@ import ./clue_list { ClueList }
 import ./finding_card { FindingCard }
 import ./layout { Shell }
 import ./member_card { MemberCard }
+import ./patrol_panel { ReportButtons, Unread }
 import ./road_list { RoadList }
+import ./standing { Badges, StandingAlert, StandingButtons }
 import ./words
 
 view RequestScreen(number: Int) at "/requests/{number}" in Shell {
   live me = await Server.account.me()
   live detail = await Server.requests.one(number)
-  live may_edit = @me.duties.has(:take_calls)
+  live summary = @detail.summary
+  live is_open = @summary.standing is not :closed(_, _, _)
+  live has_news = @summary.is_mine and @summary.has_unread
+  live may_edit = @is_open and @me.duties.has(:take_calls)
 
-  <title>"Request {number}"</title>
-  <header><Heading summary={@detail.summary}/></header>
+  <title>if @has_news { "New clues: Request {number}" } else { "Request {number}" }</title>
+  <header>
+    <Heading summary={@summary}/>
+    if @is_open { <StandingButtons summary={@summary} duties={@me.duties} key={number}/> }
+  </header>
+  <StandingAlert summary={@summary}/>
+  if @has_news { <Unread detail={@detail}/> }
   <FindingCard detail={@detail} may_edit={@may_edit}/>
   <div class="workspace">
     <div class="stack">
       if @may_edit { <Question detail={@detail}/> }
+      if @summary.is_mine {
+        <MemberCard detail={@detail} may_edit={false}/>
+        <ReportButtons summary={@summary} key={number}/>
+      }
       <div class="card stack">
         <h2>"Clues"</h2>
         <ClueList detail={@detail} may_edit={@may_edit}/>
@@ -29,7 +43,7 @@ view RequestScreen(number: Int) at "/requests/{number}" in Shell {
     </div>
     <RoadList detail={@detail} may_edit={@may_edit}/>
     <div class="stack">
-      <MemberCard detail={@detail} may_edit={@may_edit}/>
+      if not @summary.is_mine { <MemberCard detail={@detail} may_edit={@may_edit}/> }
       <RequestLog detail={@detail}/>
     </div>
   </div>
@@ -44,7 +58,7 @@ view Heading(summary: Summary) {
       <span>
         "No. {summary.number} · opened " <RelativeTime at={summary.opened_at} is_past={true}/>
       </span>
-      if breakdown.is_urgent { <span class="badge danger">"In danger"</span> }
+      <Badges summary={summary}/>
     </p>
   </hgroup>
 }

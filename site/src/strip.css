@@ -30,6 +30,9 @@
   transition: left 0.35s;
 }
 
+.searches { position: relative; height: 4px; margin-top: 2px }
+.searched { position: absolute; min-width: 4px; border-top: 4px dotted var(--destructive) }
+
 .ends { display: flex; justify-content: space-between; gap: 1rem; color: var(--muted-foreground); font-size: 0.8rem }
 
 @media (prefers-reduced-motion) { .shade, .way-in { transition: none } }

@@ -21,6 +21,7 @@ pub view Strip(
   landmarks: [Landmark] = [],
   stretch: Stretch? = none,
   entrance: Landmark? = none,
+  searched: [Stretch] = [],
 ) {
   extent = route.extent
 
@@ -39,9 +40,7 @@ pub view Strip(
     }
     <div class="asphalt" aria-hidden="true">
       if stretch is some(shaded) {
-        from = percent_along(extent, direction, shaded.start(direction))
-        to = percent_along(extent, direction, shaded.end(direction))
-        <span class="shade" style.left="{from}%" style.right="{(100.0 - to).round_to(1)}%"></span>
+        <Band class="shade" extent={extent} direction={direction} stretch={shaded}/>
       }
       if entrance is some(way_in) {
         <span class="way-in" style.left="{percent_along(extent, direction, way_in.km)}%">
@@ -49,9 +48,23 @@ pub view Strip(
         </span>
       }
     </div>
+    if not searched.is_empty() {
+      <div class="searches">
+        for i, covered in searched key i {
+          <Band class="searched" extent={extent} direction={direction} stretch={covered}/>
+        }
+      </div>
+    }
     <div class="ends">
       <span>"{route.toward(direction.opposite())} · km {extent.start(direction)}"</span>
+      if not searched.is_empty() { <span class="danger">"Dotted: searched without luck"</span> }
       <span>"km {extent.end(direction)} · {route.toward(direction)} →"</span>
     </div>
   </div>
+}
+
+view Band(extent: Stretch, direction: Direction, stretch: Stretch, ...span) {
+  from = percent_along(extent, direction, stretch.start(direction))
+  to = percent_along(extent, direction, stretch.end(direction))
+  <span style.left="{from}%" style.right="{(100.0 - to).round_to(1)}%" ...></span>
 }

@@ -1,6 +1,6 @@
 // What the page calls things.
 import ../../share/road { Kind, Landmark, Route, Sides }
-import ../../src/request { Trouble }
+import ../../src/request { Outcome, Trouble }
 import ../../src/roles { Role }
 
 pub table role_title(role: Role) -> Str {
@@ -37,4 +37,10 @@ pub table trouble_title(trouble: Trouble) -> Str {
   :out_of_fuel => "Out of fuel or charge"
   :collision   => "Collision"
   :other       => "Other trouble"
+}
+
+pub table outcome_title(outcome: Outcome) -> Str {
+  :fixed    => "Fixed"
+  :towed    => "Towed"
+  :canceled => "Canceled"
 }

@@ -1,0 +1,43 @@
+// What a patrol has yet to read.
+import ../../share/clues { Fact, saved, wording }
+import ../../share/finding { Briefing }
+import ../../share/road { Route }
+
+// A sentence for each way in which `latest` differs from what was read. If nothing has been read,
+// that's every clue.
+pub fn news(route: Route, read: Briefing?, latest: Briefing) -> List<Text> {
+  earlier = read else return latest.facts.map(wording) + [whereabouts(latest)]
+  var lines = List<Text>()
+  if earlier.direction != latest.direction {
+    lines.push("The driver is on the other side, heading toward {route.toward(latest.direction)}.")
+  }
+
+  for fact in latest.facts {
+    if earlier.facts.has(fact) { continue }
+    lines.push(if has_clue(earlier, fact) { correction(fact) } else { "New: {wording(fact)}" })
+  }
+
+  for fact in earlier.facts {
+    if not has_clue(latest, fact) { lines.push("Withdrawn: {wording(fact)}") }
+  }
+
+  if whereabouts(earlier) != whereabouts(latest) { lines.push(whereabouts(latest)) }
+  if lines.is_empty() { lines.push("The details have been corrected. {whereabouts(latest)}") }
+  lines
+}
+
+fn has_clue(briefing: Briefing, fact: Fact) -> Bool {
+  briefing.facts.any(other => saved(other) == saved(fact))
+}
+
+// Only a landmark can change under a clue that stands.
+fn correction(fact: Fact) -> Text {
+  place = if fact is :landmark(landmark, _, _) { " (km {landmark.km})" } else { "" }
+  "Corrected: {wording(fact)}{place}"
+}
+
+fn whereabouts(briefing: Briefing) -> Text {
+  :located(stretch, entrance) = briefing.finding else return "The clues conflict, so there's no stretch to search."
+  way_in = if entrance is some(landmark) { "entering at {landmark.name}" } else { "which has no entrance before it" }
+  "Search {stretch.span(briefing.direction)}, {way_in}."
+}

@@ -1,0 +1,80 @@
+// What the patrol that holds a request reads and reports.
+import calls { Seen }
+import icons { Icon }
+import router
+import widgets/toasts
+import ../../src/patrol
+import ../../src/request { Note }
+import ../../src/requests { Detail, Summary }
+import ./news { news }
+import ./note_dialog { NoteDialog }
+
+pub view Unread(detail: Detail) {
+  live summary = detail.summary
+
+  // If more news comes while this is showing, the next press is stopped, so that it's noticed.
+  live decision = calls.deciding_on(@summary.briefing)
+
+  <div class="card notice" role="alert">
+    <h2 class="titled">
+      <Icon name={icons.bell_ring}/>
+      if detail.read_by_patrol is none { "Read this before you set off" } else { "The clues have changed" }
+    </h2>
+    <ul class="news">
+      for i, line in news(@summary.route, detail.read_by_patrol, @summary.briefing) key i { <li>{line}</li> }
+    </ul>
+    <button class="primary big" on.click={await Server.patrol.confirm_read(@summary.number, @decision.seen)}>
+      "I've read this"
+    </button>
+  </div>
+}
+
+table Report | button: Str            | question: Str {
+  fixed      | "Fixed at the roadside" | "Close this request as fixed?"
+  towed      | "Towed"                 | "Close this request as towed?"
+  not_found  | "Couldn't find them"    | "Report a failed search? The desk will call the member again."
+  hand_back  | "Hand it back"          | "Hand this request back, for another patrol to take?"
+}
+
+pub view ReportButtons(summary: Summary) {
+  var chosen: Report? = none
+
+  fn send(report: Report, note: Note) {
+    number = summary.number
+    match report {
+      :fixed => await Server.patrol.finish(number, :fixed, note)
+      :towed => await Server.patrol.finish(number, :towed, note)
+      :not_found => await Server.patrol.report_not_found(number, Seen.of(summary.briefing), note)
+      :hand_back => await Server.patrol.hand_back(number, note)
+    }
+
+    toasts.show("Your report on request {number} is saved.", kind: :success)
+    router.push("/")
+  }
+
+  <div class="card stack">
+    <h2>"What came of it?"</h2>
+    <div class="reports">
+      for report in Report.all {
+        <button
+          class="big"
+          disabled={report is :not_found and summary.has_unread}
+          on.click={@chosen = report}
+        >
+          {report.button}
+        </button>
+      }
+    </div>
+    if summary.has_unread {
+      <p class="muted">"You can report a failed search once you've read the latest clues."</p>
+    }
+  </div>
+  if @chosen is some(report) {
+    <NoteDialog
+      question={report.question}
+      accept="Send report"
+      on.send={await send(report, value)}
+      on.close={@chosen = none}
+    />
+  }
+}
