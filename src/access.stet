@@ -55,6 +55,11 @@ pub fn open_requests(db: State, rank: Int) -> List<(Int, Request)> {
   db.requests.all_with_key(it => it.is_open, true).to_list()
 }
 
+pub fn closed_requests(db: State, rank: Int) -> List<(Int, Request)> {
+  permit(rank, :look)
+  db.requests.all_with_key(it => it.is_open, false).to_list()
+}
+
 pub fn request(db: State, rank: Int, number: Int, duty: Duty) -> Request {
   permit(rank, duty)
   db.requests.get(number) else fail calls.not_found("There's no request {number}.")

@@ -60,7 +60,7 @@ test "a patrol that doesn't hold a request can't tell who is calling" with scena
 
 // Each list names what a role may use, so that a route that's added later is refused too.
 const for_everyone = "/_calls/account/* /_calls/reset/* /_calls/session /_calls/sign_out"
-const for_looking = "{for_everyone} /_calls/highways/list /_calls/highways/one /_calls/requests/*"
+const for_looking = "{for_everyone} /_calls/highways/list /_calls/highways/one /_calls/requests/* /_calls/history/list"
 
 const for_taking_calls =
   "/_calls/desk/open /_calls/desk/correct /_calls/desk/cancel /_calls/interview/*"

@@ -5,6 +5,7 @@ import ./account
 import ./account_mail
 import ./desk
 import ./highways
+import ./history
 import ./interview
 import ./landmarks
 import ./patrol
@@ -26,6 +27,7 @@ pub fn add(edit router: backend.Router) {
   account.add_routes(edit router)
   desk.add_routes(edit router)
   highways.add_routes(edit router)
+  history.add_routes(edit router)
   interview.add_routes(edit router)
   landmarks.add_routes(edit router)
   patrol.add_routes(edit router)

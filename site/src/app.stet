@@ -7,6 +7,7 @@ import ./account_screen
 import ./board_screen
 import ./highway_screen
 import ./highways_screen
+import ./history_screen
 import ./new_request_screen
 import ./people_screen
 import ./request_screen
