@@ -10,6 +10,9 @@
   --amber-ink: #2b1d00;
 }
 
+.shell > main { max-width: 84rem }
+@media (width >= 78rem) { .shell > header { padding-inline: max(2.5rem, (100% - 79rem) / 2) } }
+
 .sign {
   display: grid;
   gap: 0.15rem;
@@ -24,7 +27,7 @@
 
 .shield {
   flex: none;
-  padding: 0.1em 0.6em;
+  padding: 0.2em 0.65em;
   border-radius: 0.4em;
   background: var(--sign);
   color: white;
@@ -50,20 +53,33 @@
 fieldset[name=code] { display: contents }
 
 .titled { display: flex; align-items: center; gap: 0.6rem }
+.people > li { align-items: center; gap: 0.75rem }
 .aside { display: block; color: var(--muted-foreground); font-weight: 400 }
 
-.new-request { display: grid; grid-template-columns: repeat(auto-fit, minmax(min(100%, 22rem), 1fr)); align-items: start; max-width: none }
+.new-request { display: grid; grid-template-columns: repeat(auto-fit, minmax(min(100%, 22rem), 1fr)); max-width: none }
 .choices { display: grid; grid-template-columns: 1fr 1fr; gap: 0.5rem }
 .choices label { margin: 0; padding: 0.7rem; border: 1px solid var(--border); border-radius: var(--radius) }
 .choices label:has(:checked) { border-color: var(--ring); background: var(--selected) }
 
 /* A request */
-.workspace { display: grid; grid-template-columns: repeat(auto-fit, minmax(min(100%, 19rem), 1fr)); align-items: start; gap: 1rem }
+.workspace { display: grid; grid-template-columns: minmax(0, 1fr); align-items: start; gap: 1rem }
+@media (width >= 50rem) {
+  .workspace { grid-template-columns: minmax(0, 4fr) minmax(0, 5fr) }
+  .workspace > :nth-child(2) { grid-row: span 2 }
+}
+@media (width >= 78rem) {
+  .workspace { grid-template-columns: minmax(0, 4fr) minmax(0, 5fr) minmax(0, 3fr) }
+  .workspace > :nth-child(2) { grid-row: auto }
+}
 .question { display: grid; gap: 0.4rem; border-color: var(--amber); background: var(--warning-soft) }
+.question > *, .notice > *, .log p { margin: 0 }
 .question > small { color: var(--warning); font-weight: 600 }
 .question h2 { font-size: 1.2rem }
 .question .row { --gap: 0.5rem; margin-top: 0.4rem }
+.question button:not(.ghost) { border: 1px solid var(--input); background: var(--card) }
+.question button:not(.ghost):hover { background: var(--selected) }
 .clues:empty { display: none }
+[role=combobox] { width: 100% }
 .with-button { align-items: end }
 .with-button > div { flex: 1 }
 .plate { padding: 0.15em 0.6em; border: 1.5px solid; border-radius: 0.3em; font-family: ui-monospace, monospace; font-weight: 700 }

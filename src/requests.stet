@@ -26,6 +26,7 @@ pub fn standing(db: State, saved: Request) -> Standing {
 pub data Summary {
   key number: Int,
   opened_at: Moment,
+  member: Text?,  // The caller's name, if the user may know it.
   breakdown: Breakdown,
   route: Route,
   briefing: Briefing,
@@ -86,6 +87,7 @@ fn summarize(db: State, user: User, number: Int, saved: Request) -> Summary {
   Summary {
     number,
     opened_at: saved.opened_at,
+    member: access.caller(db, user, number)?.name,
     breakdown: saved.breakdown,
     route: db.highway_of(saved).route,
     briefing,

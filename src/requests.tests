@@ -20,7 +20,7 @@ test "a call taker opens a request, and has to choose its direction" with test_t
     expect tab.is_visible("Enter a number that the patrol can call.")
     tab.type("Phone", "555 0134")
     tab.click("Open the request")
-    expect tab.address() == "/new"
+    expect tab.address() == "/requests/new"
 
     tab.click("Toward Ash")
     tab.click("Open the request")
@@ -38,7 +38,8 @@ test "a card shades its stretch from left to right as it's driven, and not a con
     shift.add_clue(:passed, "Iron Bridge")
     shift.add_clue(:ahead, "South Services")
     tab = shift.pat.open_tab("/")
-    expect not tab.is_visible("New request")
+    expect not tab.is_visible("New request") and not tab.has_text(css(".request"), "Maya Lind")
+    expect shift.cara.open_tab("/").has_text(css(".request"), "Maya Lind")
     expect tab.texts(css(".where > *"))
       == ["km 24.5 to 12.0 · 12.5 km to search", "Enter at Exit 3 Cedar"]
     expect tab.attribute(css(".shade"), "style") == "left: 51%; right: 24%;"

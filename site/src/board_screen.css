@@ -1,10 +1,13 @@
+section { margin-top: 1.5rem; padding-top: 0; border: 0 }
+.empty { min-height: 0; padding-block: 1rem }
 .requests { display: grid; grid-template-columns: repeat(auto-fill, minmax(min(100%, 20rem), 1fr)); gap: 1rem }
 .count { margin-inline-start: 0.5rem; color: var(--muted-foreground); font-weight: 400 }
 
 .request { position: relative; display: grid; align-content: start; gap: 0.7rem }
 .request:hover { border-color: var(--ring) }
-.request.urgent { box-shadow: inset 0 3px var(--destructive-fill) }
-.request > .row { --gap: 0.4rem; margin-top: -0.4rem; font-size: 0.9em }
+.request.urgent { border-color: var(--destructive) }
+.request > * { margin: 0 }
+.request > .row { --gap: 0.4rem; min-height: 1.5rem; margin-top: -0.4rem; font-size: 0.9em }
 
 /* The title's link covers the whole card. */
 h3 a { color: inherit; text-decoration: none }

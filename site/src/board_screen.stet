@@ -16,13 +16,23 @@ view BoardScreen() at "/" in Shell {
   <header>
     <h1>"Requests"</h1>
     if @me.duties.has(:take_calls) {
-      <a class="button primary" href="/new"><Icon name={icons.phone_incoming}/>"New request"</a>
+      <a class="button primary" href="/requests/new">
+        <Icon name={icons.phone_incoming}/>"New request"
+      </a>
     }
   </header>
   if @me.duties.has(:patrol) {
-    <Group title="Your request" requests={@board.filter(it => it.is_mine)} empty="You're free. Open a request to take it."/>
+    <Group
+      title="Your request"
+      requests={@board.filter(it => it.is_mine)}
+      empty="You're free. Open a request to take it."
+    />
   }
-  <Group title="Waiting for a patrol" requests={@board.filter(it => it.standing is :waiting)} empty="Nobody is waiting."/>
+  <Group
+    title="Waiting for a patrol"
+    requests={@board.filter(it => it.standing is :waiting)}
+    empty="Nobody is waiting."
+  />
   <Group
     title="Patrol on the way"
     requests={@board.filter(it => it.standing is :held(_, _) and not it.is_mine)}
@@ -51,6 +61,7 @@ view RequestCard(summary: Summary) {
     </h3>
     <div class="row muted">
       <span>"No. {summary.number} · " <RelativeTime at={summary.opened_at} is_past={true}/></span>
+      if summary.member is some(name) { <span>"· {name}"</span> }
       <Badges summary={summary}/>
     </div>
     <p class="titled"><Shield name={route.name}/>"Toward {route.toward(briefing.direction)}"</p>

@@ -10,7 +10,7 @@ pub view ClueList(detail: Detail, may_edit: Bool) {
 
   if briefing.facts.is_empty() { <p class="muted">"There are no clues yet."</p> }
   <ul class="list clues" tabindex="-1">
-    for at, fact in briefing.facts key clues.wording(fact) {
+    for at, fact in briefing.facts key clues.saved(fact) {
       <li>
         <FactIcon fact={fact}/>
         <div>

@@ -4,7 +4,8 @@
 .entrance.missing { background: var(--muted); color: var(--muted-foreground); outline-color: var(--border) }
 
 .figure { font-size: 2.1rem; font-weight: 700; font-variant-numeric: tabular-nums; letter-spacing: -0.02em; line-height: 1.2 }
-.length { margin-top: 0.3rem }
+p { margin: 0 }
+.length { margin-top: 0.4rem }
 .length mark { padding: 0.15em 0.5em; border-radius: 0.3em; background: var(--amber); color: var(--amber-ink); font-weight: 600 }
 
 .conflict { display: grid; gap: 0.5rem; padding: 1rem; border-radius: var(--radius); background: var(--destructive-soft) }

@@ -12,8 +12,22 @@ view HistoryScreen(
   edit page: Int = 1,
   edit page_size: Int = 25,
 ) at "/history" in Shell {
-  live query = Query { search: @search, filter: @filter, sort: @sort, page: @page, page_size: @page_size }
-  live found = await Server.history.list(Query { search: @search, filter: @filter, sort: @sort, page: @page, page_size: @page_size })
+  live query = Query {
+    search: @search,
+    filter: @filter,
+    sort: @sort,
+    page: @page,
+    page_size: @page_size,
+  }
+
+  live found = await Server.history.list(Query {
+    search: @search,
+    filter: @filter,
+    sort: @sort,
+    page: @page,
+    page_size: @page_size,
+  })
+
   live columns = [
     data_table.column("vehicle", "Vehicle", sortable: false),
     data_table.column("number", "No.", numeric: true),
@@ -47,7 +61,9 @@ view HistoryScreen(
     view cell(row, field) {
       match field {
         "vehicle" => <a class="row-link" href="/requests/{row.number}">{row.vehicle}</a>
-        "outcome" => <span class="badge" class.success={row.outcome is not :canceled}>{words.outcome_title(row.outcome)}</span>
+        "outcome" => <span class="badge" class.success={row.outcome is not :canceled}>
+          {words.outcome_title(row.outcome)}
+        </span>
         "closed_at" => "{locale.date_time(row.closed_at)}"
         else => "{@table.cell_text(row, field)}"
       }
@@ -60,7 +76,9 @@ view Figures(totals: Totals) {
     <div><dt>"Members helped"</dt><dd>{totals.helped}</dd></div>
     <div>
       <dt>"Median time to finish"</dt>
-      <dd>if totals.typical_minutes is some(minutes) { "{minutes} min" } else { "–" }</dd>
+      <dd>
+        if totals.typical_minutes is some(minutes) { "{minutes} min" } else { "–" }
+      </dd>
     </div>
     <div><dt>"Failed searches"</dt><dd>{totals.failed_searches}</dd></div>
     <div><dt>"Canceled"</dt><dd>{totals.canceled}</dd></div>

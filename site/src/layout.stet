@@ -38,7 +38,9 @@ pub view Shell(children: view()) in Layout {
       <a class="brand" href="/"><Icon name={icons.signpost_big}/>"Last Exit"</a>
       <nav>
         <a href="/" aria-current={current_in("requests")}><Icon name={icons.siren}/>"Requests"</a>
-        <a href="/history" aria-current={current_in("history")}><Icon name={icons.history}/>"History"</a>
+        <a href="/history" aria-current={current_in("history")}>
+          <Icon name={icons.history}/>"History"
+        </a>
         <a href="/highways" aria-current={current_in("highways")}>
           <Icon name={icons.route}/>"Highways"
         </a>

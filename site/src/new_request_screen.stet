@@ -8,7 +8,7 @@ import ../../src/request { Trouble }
 import ./layout { Field, Shell, Shield }
 import ./words
 
-view NewRequestScreen() at "/new" in Shell {
+view NewRequestScreen() at "/requests/new" in Shell {
   live listed = await Server.highways.list()
 
   <title>"New request"</title>
@@ -22,7 +22,7 @@ view NewRequestScreen() at "/new" in Shell {
 
 view NewRequestForm(listed: List<ListedHighway>) {
   var draft = Draft<Details>.blank()
-  var highway_id = listed.first()?.id else ""
+  var highway_id = if listed.size == 1 { listed[0].id } else { "" }
 
   <form
     class="new-request"
@@ -41,7 +41,8 @@ view NewRequestForm(listed: List<ListedHighway>) {
       <h2>"Which road were they on?"</h2>
       <label>
         "Highway"
-        <select value={edit @highway_id}>
+        <select value={edit @highway_id} required>
+          if listed.size > 1 { <option value="">"Choose…"</option> }
           for highway in listed {
             route = highway.route
             <option value={highway.id}>"{route.name}: {route.low_end} – {route.high_end}"</option>
@@ -51,7 +52,9 @@ view NewRequestForm(listed: List<ListedHighway>) {
       if listed.first_where(it => it.id == @highway_id) is some(highway) {
         <DirectionChoice highway={highway} key={highway.id}/>
       }
-      <p class="muted">"If they aren't sure, take their best guess. You can change it later."</p>
+      <p class="muted">
+        "If they aren't sure, take their best guess. You can switch the direction later."
+      </p>
       <button class="primary">"Open the request"</button>
     </div>
   </form>

@@ -22,7 +22,10 @@ pub fn news(route: Route, read: Briefing?, latest: Briefing) -> List<Text> {
   }
 
   if whereabouts(earlier) != whereabouts(latest) { lines.push(whereabouts(latest)) }
-  if lines.is_empty() { lines.push("The details have been corrected. {whereabouts(latest)}") }
+  if lines.is_empty() {
+    lines.push("The details have been corrected. {whereabouts(latest)}")
+  }
+
   lines
 }
 
@@ -37,7 +40,13 @@ fn correction(fact: Fact) -> Text {
 }
 
 fn whereabouts(briefing: Briefing) -> Text {
-  :located(stretch, entrance) = briefing.finding else return "The clues conflict, so there's no stretch to search."
-  way_in = if entrance is some(landmark) { "entering at {landmark.name}" } else { "which has no entrance before it" }
+  :located(stretch, entrance) =
+    briefing.finding else return "The clues conflict, so there's no stretch to search."
+  way_in = if entrance is some(landmark) {
+    "entering at {landmark.name}"
+  } else {
+    "which has no entrance before it"
+  }
+
   "Search {stretch.span(briefing.direction)}, {way_in}."
 }

@@ -18,18 +18,27 @@ pub view Unread(detail: Detail) {
   <div class="card notice" role="alert">
     <h2 class="titled">
       <Icon name={icons.bell_ring}/>
-      if detail.read_by_patrol is none { "Read this before you set off" } else { "The clues have changed" }
+      if detail.read_by_patrol is none {
+        "Read this before you set off"
+      } else {
+        "The clues have changed"
+      }
     </h2>
     <ul class="news">
-      for i, line in news(@summary.route, detail.read_by_patrol, @summary.briefing) key i { <li>{line}</li> }
+      for i, line in news(@summary.route, detail.read_by_patrol, @summary.briefing) key i {
+        <li>{line}</li>
+      }
     </ul>
-    <button class="primary big" on.click={await Server.patrol.confirm_read(@summary.number, @decision.seen)}>
+    <button
+      class="primary big"
+      on.click={await Server.patrol.confirm_read(@summary.number, @decision.seen)}
+    >
       "I've read this"
     </button>
   </div>
 }
 
-table Report | button: Str            | question: Str {
+table Report | button: Str             | question: Str {
   fixed      | "Fixed at the roadside" | "Close this request as fixed?"
   towed      | "Towed"                 | "Close this request as towed?"
   not_found  | "Couldn't find them"    | "Report a failed search? The desk will call the member again."

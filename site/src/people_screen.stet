@@ -17,7 +17,7 @@ view PeopleScreen() at "/people" in Shell {
     </hgroup>
   </header>
   <div class="columns">
-    <ul class="list wide">
+    <ul class="list wide people">
       for person in @everyone.sorted_by(it => (it.is_disabled, Int(it.role))) {
         <PersonRow person={person}/>
       }
@@ -32,9 +32,16 @@ view PersonRow(person: Person) {
     <div>{person.name}<small>{person.email}</small></div>
     if person.is_invited { <span class="badge">"Invited"</span> }
     if person.is_disabled { <span class="badge danger">"Disabled"</span> }
-    <span class="badge" class.warning={person.role is :newcomer}>{role_title(person.role)}</span>
+    <span class="badge {badge_color(person.role)}">{role_title(person.role)}</span>
     if person.may_change { <PersonMenu person={person}/> }
   </li>
+}
+
+table badge_color(role: Role) -> Literal {
+  :newcomer   => "warning"
+  :patrol     => "hue-2"
+  :call_taker => "hue-4"
+  :supervisor => "primary"
 }
 
 view PersonMenu(person: Person) {

@@ -20,10 +20,14 @@ view RequestScreen(number: Int) at "/requests/{number}" in Shell {
   live has_news = @summary.is_mine and @summary.has_unread
   live may_edit = @is_open and @me.duties.has(:take_calls)
 
-  <title>if @has_news { "New clues: Request {number}" } else { "Request {number}" }</title>
+  <title>
+    if @has_news { "New clues: Request {number}" } else { "Request {number}" }
+  </title>
   <header>
     <Heading summary={@summary}/>
-    if @is_open { <StandingButtons summary={@summary} duties={@me.duties} key={number}/> }
+    if @is_open {
+      <StandingButtons summary={@summary} duties={@me.duties} key={number}/>
+    }
   </header>
   <StandingAlert summary={@summary}/>
   if @has_news { <Unread detail={@detail}/> }

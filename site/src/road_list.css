@@ -21,6 +21,7 @@ li.shaded-after { --after: var(--amber) }
   align-self: stretch;
   width: 2rem;
   background: linear-gradient(var(--before) 50%, var(--after) 50%) center / 0.9rem 100% no-repeat;
+  margin-block: -0.5px;
 }
 
 .pin { display: grid; place-items: center; width: 1.9rem; height: 1.9rem; border: 1.5px solid var(--input); border-radius: 50%; background: var(--card) }
@@ -30,3 +31,4 @@ li.shaded-after { --after: var(--amber) }
 .title { margin-inline-end: 0.4rem }
 .shaded-before .title, .shaded-after .title { font-weight: 600 }
 .segmented { flex: none }
+.segmented [aria-pressed=true] { background: var(--primary); color: var(--primary-foreground) }

@@ -22,7 +22,9 @@ pub view Badges(summary: Summary) {
       if summary.has_unread { <span class="badge warning">"Clues not read yet"</span> }
     }
     :closed(outcome, by, _) => {
-      <span class="badge" class.success={outcome is not :canceled}>"{words.outcome_title(outcome)} by {by}"</span>
+      <span class="badge" class.success={outcome is not :canceled}>
+        "{words.outcome_title(outcome)} by {by}"
+      </span>
     }
   }
 }
@@ -35,7 +37,11 @@ pub view StandingButtons(summary: Summary, duties: [Duty]) {
     skip if running
 
     detail = "It goes back in the queue. Call them if they may be driving."
-    if await dialog.confirm("Take this request off {patrol_name}?", detail: detail, accept: "Take it off them") {
+    if await dialog.confirm(
+      "Take this request off {patrol_name}?",
+      detail: detail,
+      accept: "Take it off them",
+    ) {
       await Server.desk.release(summary.number, @decision.seen)
     }
   }
@@ -56,7 +62,11 @@ pub view StandingButtons(summary: Summary, duties: [Duty]) {
   if @is_canceling {
     <NoteDialog
       question={
-        if summary.standing is :held(patrol_name, _) { "Cancel this request, and stand {patrol_name} down?" } else { "Cancel this request?" }
+        if summary.standing is :held(patrol_name, _) {
+          "Cancel this request, and stand {patrol_name} down?"
+        } else {
+          "Cancel this request?"
+        }
       }
       accept="Cancel it"
       on.send={await Server.desk.cancel(summary.number, @decision.seen, value)}

@@ -4,6 +4,12 @@
 .marks > span { position: absolute; top: 0; display: grid; translate: -50% }
 .marks > span::after { content: ""; justify-self: center; width: 1px; height: 0.55rem; margin-top: 0.15rem; background: currentColor }
 
+/* A phone has no room for the icons, so only their ticks are left. */
+@media (width < 40rem) {
+  .marks { height: 0.7rem }
+  .marks > span > :global(*) { display: none }
+}
+
 .asphalt {
   position: relative;
   height: var(--road-width, 0.8rem);
