@@ -11,13 +11,15 @@ pub type UserName = state.UserName
 
 pub fn name_of(db: State, user_id: Str) -> Text { db.names.get(user_id) else "" }
 
-pub data Me { name: Text, role: Role, duties: List<Duty> }
+// `held_number` is the request that they hold as a patrol.
+pub data Me { name: Text, role: Role, duties: List<Duty>, held_number: Int? }
 
 export query me(user: User, db: State) -> Me {
   Me {
     name: name_of(db, user.id),
     role: roles.with_rank(user.role),
     duties: access.duties(user.role),
+    held_number: db.held_by(user.id).map(held => held.0),
   }
 }
 

@@ -254,6 +254,7 @@ test "a patrol takes a request from the board, reads it and records the outcome"
     tab.set_network(each(:ok, :lost_reply(1)))
     tab.click("Send report")
     expect becomes_true(45s, () => tab.is_visible("You're free. Open a request to take it."))
+    expect not tab.screen().contains("You no longer hold")
     expect shift.detail().summary.standing is :closed(:towed, "pat", _)
     expect shift.detail().log[0].text == "found the driver and towed them: “No spare”"
   })
@@ -351,13 +352,17 @@ test "the desk sees who has each request, and a patrol sees that its own is canc
   })
 }
 
-test "a supervisor takes a request off a patrol" with test_tabs {
+test "a supervisor takes a request off a patrol, who is told on whichever screen they're on"
+    with test_tabs {
   play(() => {
     shift = start_shift()
     shift.send_pat()
     tab = shift.supervisor.open_tab("/requests/1")
+    van = shift.pat.open_tab("/highways")
     tab.click("Take it off pat")
     tab.click("Take it off them")
+    wait(1m)
+    expect van.is_visible("You no longer hold request 1. Its log says why.")
     expect shift.detail().summary.standing is :waiting
   })
 }

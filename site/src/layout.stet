@@ -7,6 +7,7 @@ import widgets/toasts
 import widgets/tooltips
 import ../../share/road { Kind }
 import ../../src/account
+import ./hold_watch { HoldWatch }
 import ./sign_in { SignInAgain }
 import ./words
 
@@ -33,6 +34,7 @@ pub view Shell(children: view()) in Layout {
 
   task live { await Server.follow_changes() }
 
+  <HoldWatch held_number={@me.held_number}/>
   <div class="shell">
     <header>
       <a class="brand" href="/"><Icon name={icons.signpost_big}/>"Last Exit"</a>

@@ -6,6 +6,7 @@ import widgets/toasts
 import ../../src/patrol
 import ../../src/request { Note }
 import ../../src/requests { Detail, Summary }
+import ./hold_watch
 import ./news { news }
 import ./note_dialog { NoteDialog }
 
@@ -45,16 +46,25 @@ table Report | button: Str             | question: Str {
   hand_back  | "Hand it back"          | "Hand this request back, for another patrol to take?"
 }
 
+fn file(report: Report, summary: Summary, note: Note) {
+  number = summary.number
+  match report {
+    :fixed => await Server.patrol.finish(number, :fixed, note)
+    :towed => await Server.patrol.finish(number, :towed, note)
+    :not_found => await Server.patrol.report_not_found(number, Seen.of(summary.briefing), note)
+    :hand_back => await Server.patrol.hand_back(number, note)
+  }
+}
+
 pub view ReportButtons(summary: Summary) {
   var chosen: Report? = none
 
   fn send(report: Report, note: Note) {
     number = summary.number
-    match report {
-      :fixed => await Server.patrol.finish(number, :fixed, note)
-      :towed => await Server.patrol.finish(number, :towed, note)
-      :not_found => await Server.patrol.report_not_found(number, Seen.of(summary.briefing), note)
-      :hand_back => await Server.patrol.hand_back(number, note)
+    hold_watch.set_reporting(number)
+    await file(report, summary, note) catch refusal {
+      hold_watch.set_reporting(none)
+      fail refusal
     }
 
     toasts.show("Your report on request {number} is saved.", kind: :success)
