@@ -40,6 +40,7 @@
 .me small { display: block; color: var(--muted-foreground) }
 
 .pair { display: grid; grid-template-columns: 1fr 1fr; gap: 1rem }
+.pasted { min-height: 8rem; max-height: 40vh }
 .slim { max-width: 28rem }
 
 /* Signing in */

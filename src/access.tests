@@ -87,6 +87,7 @@ fn set_up_users(name: Str) -> Customer {
 fn pass_through_a_request(name: Str, supervisor: TestClient, patrol: TestClient) {
   highway_id = supervisor.send(Server.highways.add(Route { ..a1.route, name: "A1 {name}" }))
   supervisor.send(Server.landmarks.add(highway_id, a1.landmarks[0]))
+  _ = supervisor.send(Server.landmarks.paste(highway_id, "3,bridge,Mill"))
   number = supervisor.send(Server.desk.open(highway_id, maya, :up))
   _ = supervisor.send(Server.desk.correct(number, Edit.of(maya, maya)))
   patrol.send(Server.patrol.take_request(number))

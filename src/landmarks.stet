@@ -4,11 +4,24 @@ import unicode
 import server/backend { Tx }
 import ../share/road { Direction, Highway, Landmark }
 import ./access
+import ./pasting
 import ./state { State }
 
 export mutation add(edit db: State, edit tx: Tx, highway_id: Text, landmark: Landmark) {
   highway = access.highway(db, tx.role, highway_id, :supervise)
   db.highways.put(highway_id, with_landmark(highway, Landmark { ..landmark, id: tx.new_id() }))
+}
+
+// Adds a spreadsheet's rows, or none of them if one has a mistake. Returns how many there were.
+export mutation paste(edit db: State, edit tx: Tx, highway_id: Text, rows: Text) -> Int {
+  var highway = access.highway(db, tx.role, highway_id, :supervise)
+  pasted = pasting.read_landmarks(highway.route, rows)
+  for landmark in pasted {
+    highway = with_landmark(highway, Landmark { ..landmark, id: tx.new_id() })
+  }
+
+  db.highways.put(highway_id, highway)
+  pasted.size
 }
 
 export mutation change(
@@ -42,7 +55,9 @@ pub fn find(highway: Highway, id: Str) -> Landmark {
 fn with_landmark(highway: Highway, landmark: Landmark) -> Highway {
   extent = highway.route.extent
   if not extent.reaches(landmark.km) {
-    fail calls.invalid("This highway runs from km {extent.low} to {extent.high}.")
+    fail calls.invalid(
+      "Km {landmark.km} is off this highway, which runs from km {extent.low} to {extent.high}."
+    )
   }
 
   if highway.landmarks.first_where(other => are_confusable(other, landmark)) is some(twin) {

@@ -4,6 +4,7 @@ import ./account { signed_in }
 import ./fixtures { add_a1, landmark_named }
 import ./main { play }
 import ./people { invited }
+import ./highways
 
 with scenarios
 
@@ -28,7 +29,7 @@ test "a supervisor adds, corrects and removes a landmark" with test_tabs {
     tab.type("Name", "Mill Viaduct")
     tab.type("Kilometer", "50.1")
     tab.click("Save landmark")
-    expect tab.is_visible("This highway runs from km 0.0 to 50.0.")
+    expect tab.is_visible("Km 50.1 is off this highway, which runs from km 0.0 to 50.0.")
     tab.type("Kilometer", "41")
     tab.click("Save landmark")
     added = landmark_named(admin, "Mill Viaduct")
@@ -43,6 +44,22 @@ test "a supervisor adds, corrects and removes a landmark" with test_tabs {
     tab.click("Remove Mill Viaduct")
     tab.click("Remove")
     expect tab.count(css("td.km")) == 7
+  })
+}
+
+test "pasted rows are all added, or none are" with test_tabs {
+  play(() => {
+    admin = signed_in("admin")
+    tab = admin.open_tab("/highways/{add_a1(admin)}")
+    tab.click("Paste a list")
+    tab.type("Rows", "41,bridge,Mill Viaduct\n44,bridge,Iron Bridge")
+    tab.click("Add them")
+    expect tab.is_visible("Iron Bridge is already listed on that side, at km 24.5.")
+    expect admin.send(Server.highways.list())[0].landmarks.size == 7
+    tab.type("Rows", "41,bridge,Mill Viaduct\n44,bridge,Stone Bridge")
+    tab.click("Add them")
+    expect tab.is_visible("Added 2 landmarks.")
+    expect tab.texts(css("td.km"))[5..] == ["36.0", "41.0", "44.0", "48.0"]
   })
 }
 

@@ -11,7 +11,7 @@ import ../../src/highways { ListedHighway }
 import ../../src/landmarks
 import ./highway_forms { EditHighwayDialog }
 import ./highways_screen { Strips }
-import ./landmark_forms { EditLandmarkDialog, NewLandmarkDialog }
+import ./landmark_forms { EditLandmarkDialog, NewLandmarkDialog, PasteDialog }
 import ./layout { KindIcon, Shell, Shield }
 import ./words
 
@@ -38,6 +38,7 @@ view HighwayButtons(highway: ListedHighway) {
   live decision = calls.deciding_on(highway)
   var is_editing = false
   var is_adding = false
+  var is_pasting = false
 
   action remove() {
     skip if running
@@ -52,12 +53,16 @@ view HighwayButtons(highway: ListedHighway) {
   <div class="row">
     <button class="ghost" on.click={remove()}>"Remove highway"</button>
     <button class="ghost" on.click={@is_editing = true}>"Edit highway"</button>
+    <button class="ghost" on.click={@is_pasting = true}>"Paste a list"</button>
     <button class="primary" on.click={@is_adding = true}>
       <Icon name={icons.plus}/>"Add a landmark"
     </button>
   </div>
   if @is_editing {
     <EditHighwayDialog highway={highway} on.close={@is_editing = false}/>
+  }
+  if @is_pasting {
+    <PasteDialog highway={highway} on.close={@is_pasting = false}/>
   }
   if @is_adding {
     <NewLandmarkDialog highway={highway} on.close={@is_adding = false}/>

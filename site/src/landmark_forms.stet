@@ -1,6 +1,7 @@
 // The dialogs in which a supervisor describes a landmark.
 import editing { Draft }
 import widgets/dialog
+import widgets/toasts
 import ../../share/road { Kind, Landmark, Route, Sides }
 import ../../src/highways { ListedHighway }
 import ../../src/landmarks
@@ -52,6 +53,44 @@ pub view EditLandmarkDialog(highway: ListedHighway, landmark: Landmark, on.close
       <LandmarkFields route={highway.route} landmark={edit @draft}/>
       <footer>
         <button class="primary">"Save landmark"</button>
+        <button type="button" on.click={on.close()}>"Cancel"</button>
+      </footer>
+    </form>
+  </dialog.Dialog>
+}
+
+pub view PasteDialog(highway: ListedHighway, on.close) {
+  route = highway.route
+
+  <dialog.Dialog aria-label="Paste a list" on.close={on.close()}>
+    <form
+      on.submit={
+        count = await Server.landmarks.paste(highway.id, form)
+        toasts.show("Added {count.with_noun("landmark", "landmarks")}.", kind: :success)
+        await on.close()
+      }
+    >
+      <h2>"Paste a list"</h2>
+      <p>
+        "Copy rows from a spreadsheet, or type them with commas. Each has a "
+        <strong>"kilometer, kind and name"</strong>
+        ", and may go on to a direction, an entrance and what it looks like."
+      </p>
+      <label>
+        "Rows"
+        <textarea
+          class="pasted"
+          name="rows"
+          placeholder="12.5, exit, Exit 3 Mill Road\n18, service area, Oak Services, {route.high_end}\n21.4, bridge, Iron Bridge, both, none, Red arch"
+          required
+          autofocus
+        ></textarea>
+      </label>
+      <p class="muted">
+        "A direction is both, {route.high_end} or {route.low_end}. An entrance can also be none. If it's left out, exits have one and the rest don't."
+      </p>
+      <footer>
+        <button class="primary">"Add them"</button>
         <button type="button" on.click={on.close()}>"Cancel"</button>
       </footer>
     </form>

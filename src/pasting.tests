@@ -1,0 +1,35 @@
+import ./fixtures { a1 }
+
+fn refusal(text: Str) -> Text {
+  _ = read_landmarks(a1.route, text) catch e { return e.message }
+  "none"
+}
+
+test "an exit can be joined on its own sides unless the row says otherwise" {
+  text = "3,Exit,Mill\n7.5, exit ,Ford,elm\n\n9,exit,Weir,both,none\n12,Service area,Oaks,,Ash,\"Big, green\""
+  expect read_landmarks(a1.route, text) == [
+    Landmark { name: "Mill", km: 3, entrance: :both },
+    Landmark { name: "Ford", km: 7.5, sides: :up, entrance: :up },
+    Landmark { name: "Weir", km: 9 },
+    Landmark { kind: :service_area, name: "Oaks", km: 12, entrance: :down, looks: "Big, green" },
+  ]
+}
+
+test "a spreadsheet's tabs and decimal commas are read" {
+  expect read_landmarks(a1.route, "4,5\tbridge\tLow, old\r\n")
+    == [Landmark { kind: :bridge, name: "Low, old", km: 4.5 }]
+}
+
+test "a mistake is explained, with its line" {
+  expect refusal(" \n") == "Paste at least one row."
+  expect refusal("3,exit,Mill\n\n-1,exit,Ford") == "Line 3: Begin with a kilometer, such as 12.5."
+  expect refusal("3,tunnel,Mill") == "Line 1: The kind has to be exit, bridge or service area."
+  expect refusal("3,exit") == "Line 1: Give it a name of up to 60 characters."
+  expect refusal("3,exit,Mill,north") == "Line 1: “north” should be both, Elm or Ash."
+  expect refusal("3,exit,Mill,Ash,Elm")
+    == "Line 1: An entrance has to be on a side that the landmark is on."
+  expect refusal("3,exit,\"Mill") == "Line 1: Check its quotation marks."
+  expect refusal("3,exit,Mill,,,Big, green").starts_with("Line 1: It has over six cells.")
+}
+
+test "no text makes it panic" (text: Text) { _ = refusal(text) }
