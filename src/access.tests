@@ -33,13 +33,15 @@ test "only a supervisor can tell what someone's email address is" with scenarios
       () => admin.post_call(Server.people.invite("Ann", "ann@example.com", :patrol)),
       () => admin.post_call(Server.people.invite("Ann", "amy@example.com", :patrol)),
     )
+
+    try_edits([bo, anonymous()], "a1")
   })
 }
 
 test "a patrol that doesn't hold a request can't tell who is calling" with scenarios {
   set_time_limit(5m)
   two_worlds.run(play, worlds => {
-    shift = start_shift()
+    (shift, mal) = (start_shift(), joined("mal"))
     other = Details {
       ..maya,
       caller: Caller { name: "Omar Reyes", phone: "555 0987", plate: "TT 90" },
@@ -47,15 +49,23 @@ test "a patrol that doesn't hold a request can't tell who is calling" with scena
 
     _ = worlds.secretly_either(
       owner: shift.cara,
-      outsiders: [shift.pat, joined("mal"), anonymous()],
+      outsiders: [shift.pat, mal, anonymous()],
       () => shift.cara.post_call(Server.desk.open(shift.highway_id, maya, :up)),
       () => shift.cara.post_call(Server.desk.open(shift.highway_id, other, :up)),
     )
 
     invited("quin", :patrol).0.send(Server.patrol.take_request(1))
-    expect shift.pat.send(Server.desk.correct(1, Edit.of(maya, maya))) fails e
-      and e.kind is :forbidden
+    try_edits([shift.pat, mal, anonymous()], shift.highway_id)
   })
+}
+
+// two_worlds can't make up these calls by itself.
+fn try_edits(outsiders: [TestClient], highway_id: Str) {
+  for outsider in outsiders {
+    expect outsider.send(Server.desk.correct(1, Edit.of(maya, maya))) fails _
+    expect outsider.send(Server.highways.change(highway_id, Edit.of(a1.route, a1.route))) fails _
+    expect outsider.send(Server.landmarks.paste(highway_id, "3,bridge,Mill")) fails _
+  }
 }
 
 // Each list names what a role may use, so that a route that's added later is refused too.

@@ -2,7 +2,10 @@
 import ../share/clues { Fact, Relation }
 import ../share/road { Direction, Landmark, Stretch, progress }
 import ./locating { locate }
-import ./meaning { is_on_side, is_open_question, is_possible, leads_into, meters_past, worst_case }
+import ./meaning {
+  is_inside, is_true_at, is_on_side, is_open_question, is_possible, leads_into, meters_past,
+  worst_case,
+}
 
 // Returns none if the driver's side has no entrance before the stretch.
 pub fn last_entrance(landmarks: [Landmark], direction: Direction, stretch: Stretch) -> Landmark? {
@@ -65,5 +68,32 @@ pub proof fn patrol_never_overshoots(
       and locate(extent, direction, facts) is some(stretch)
       and last_entrance(landmarks, direction, stretch) is some(entrance) {
     is_on_side(entrance, direction) and meters_past(entrance.km, direction, spot) > 0
+  }
+}
+
+// Either answer to the suggested question fits part of the stretch, and rules out another part.
+pub proof fn answers_help(
+  landmarks: [Landmark],
+  direction: Direction,
+  stretch: Stretch,
+  unsure_ids: [Text],
+  relation: Relation,
+) {
+  claim if next_question(landmarks, direction, stretch, unsure_ids) is some(asked) {
+    answer = Fact.landmark(asked, relation, none)
+    (any spot: Int {
+      is_inside(stretch, spot) and is_true_at(answer, direction, spot)
+    })
+      and (any spot: Int {
+        is_inside(stretch, spot) and not is_true_at(answer, direction, spot)
+      })
+  }
+
+  // A meter to one side of the landmark fits the answer, and a meter to the other doesn't.
+  if next_question(landmarks, direction, stretch, unsure_ids) is some(asked) {
+    answer = Fact.landmark(asked, relation, none)
+    (below, above) = (asked.km.units * 100 - 1, asked.km.units * 100 + 1)
+    prove is_inside(stretch, below) and is_inside(stretch, above)
+    prove is_true_at(answer, direction, below) != is_true_at(answer, direction, above)
   }
 }

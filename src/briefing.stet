@@ -35,6 +35,7 @@ pub fn brief(highway: Highway, direction: Direction, saved: [SavedClue]) -> Brie
 
 pub fn look_up(highway: Highway, clue: SavedClue) -> Fact {
   claim clues.saved(result) == clue
+  claim if result is :landmark(landmark, _, _) { highway.landmarks.has(landmark) }
 
   match clue {
     :landmark(id, relation, within) => {

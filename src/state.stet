@@ -57,6 +57,12 @@ pub fn State.highway_of(self, saved: Request) -> Highway {
 }
 
 pub fn State.briefing_of(self, saved: Request) -> Briefing {
+  // The rules and the mutations both call this, so only this claim would notice a mistake in it.
+  claim if saved.status is not :closed(_) {
+    @highways.row(saved.highway_id) is some(highway)
+      and identical(result, briefing.brief(highway, saved.direction, saved.clues))
+  }
+
   if saved.status is :closed(closing) { return closing.briefing }
   briefing.brief(@highway_of(saved), saved.direction, saved.clues)
 }
@@ -104,7 +110,7 @@ pub State is saved_state.Stored {
     from_the_desk = callers.all_changes(before.callers, (_, _, _) => takes_calls)
       and requests.all_new_values(
         before.requests,
-        it => (it.breakdown, it.highway_id, it.direction, it.clues),
+        it => (it.breakdown, it.highway_id, it.direction, it.clues, it.unsure_ids),
         _ => takes_calls,
       )
     kept_desk = tx.keeps_rule("only the desk records what a caller says", from_the_desk)
@@ -132,6 +138,10 @@ pub State is saved_state.Stored {
     proved require kept_searches
 
     stays_closed = requests.all_old_rows(before.requests, it => it.status is not :closed(_))
+      and callers.all_changes(before.callers, (number, _, _) => {
+        before.requests.get(number)?.status is not some(:closed(_))
+      })
+
     kept_closed = tx.keeps_rule("a closed request never changes", stays_closed)
     proved require kept_closed
   }

@@ -109,6 +109,7 @@ test "only the right person closes or frees a request" {
 }
 
 test "a closed request never changes" {
+  expect not is_allowed("ann", :supervisor, db => db.callers.put(3, Private(desk, maya.caller)))
   expect not is_allowed(
     "ann",
     :supervisor,

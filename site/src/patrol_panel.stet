@@ -51,6 +51,7 @@ fn file(report: Report, summary: Summary, note: Note) {
   match report {
     :fixed => await Server.patrol.finish(number, :fixed, note)
     :towed => await Server.patrol.finish(number, :towed, note)
+    // allow(unchecked-edit): the server also wants this very briefing to have been marked as read.
     :not_found => await Server.patrol.report_not_found(number, Seen.of(summary.briefing), note)
     :hand_back => await Server.patrol.hand_back(number, note)
   }
