@@ -41,6 +41,7 @@
 
 .pair { display: grid; grid-template-columns: 1fr 1fr; gap: 1rem }
 .pasted { min-height: 8rem; max-height: 40vh }
+p.alert { max-width: none }
 .slim { max-width: 28rem }
 
 /* Signing in */

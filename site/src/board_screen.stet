@@ -60,8 +60,11 @@ view RequestCard(summary: Summary) {
       </a>
     </h3>
     <div class="row muted">
-      <span>"No. {summary.number} · " <RelativeTime at={summary.opened_at} is_past={true}/></span>
-      if summary.member is some(name) { <span>"· {name}"</span> }
+      <span>
+        if summary.member is some(name) { "{name} · " }
+        "No. {summary.number} · "
+        <RelativeTime at={summary.opened_at} is_past={true}/>
+      </span>
       <Badges summary={summary}/>
     </div>
     <p class="titled"><Shield name={route.name}/>"Toward {route.toward(briefing.direction)}"</p>

@@ -32,3 +32,5 @@ li.shaded-after { --after: var(--amber) }
 .shaded-before .title, .shaded-after .title { font-weight: 600 }
 .segmented { flex: none }
 .segmented [aria-pressed=true] { background: var(--primary); color: var(--primary-foreground) }
+
+@media (width < 30rem) { .segmented { flex-direction: column } }

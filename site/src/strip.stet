@@ -57,7 +57,7 @@ pub view Strip(
     }
     <div class="ends">
       <span>"{route.toward(direction.opposite())} · km {extent.start(direction)}"</span>
-      if not searched.is_empty() { <span class="danger">"Dotted: searched without luck"</span> }
+      if not searched.is_empty() { <span class="danger">"Searched in vain"</span> }
       <span>"km {extent.end(direction)} · {route.toward(direction)} →"</span>
     </div>
   </div>
