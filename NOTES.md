@@ -26,4 +26,21 @@
 - Only one patrol holds a request, and no patrol can take it from another.
 - Only the patrol that holds a request can record what came of it.
 - A patrol can't report a failed search without having seen the latest clues.
+- A patrol holds one request at a time.
 - A closed request never changes, no request is deleted, and a request's log is only added to.
+
+## Other rules
+- Kilometers go to a tenth, from 0 to 9999.9. A driver is taken to be between a highway's first and last.
+- "Passed" and "ahead" both rule out the landmark's own spot, so clues that only touch are a conflict.
+- A clue may limit the distance to its landmark. A kilometer post in sight puts the driver within 0.5 km. A remark narrows nothing, but counts as a clue that the patrol has to read.
+- A clue about a landmark that's only on the other side is a conflict. If the other direction would fit every clue, the desk is told, and nothing is switched for them.
+- A request has at most 40 clues, and none twice. Its direction can be switched. If its highway is wrong, it's canceled and opened again.
+- A landmark that the caller isn't sure of isn't suggested again, though it can still be given as a clue.
+- A patrol may take a request that has no clues or a conflict. Taking it doesn't count as reading it.
+- A patrol has to read again after any change to the clues, the direction, the stretch or the entrance, even one that comes from a supervisor's correction. Finding the driver or handing the request back needs no reading.
+- The mark for a call back lasts while the request is waiting and none of those has changed.
+- A request goes back in the queue if its patrol is disabled or given another role.
+- The board lists members who are in danger first, and then the oldest requests.
+- No two highways share a name, and nor do two landmarks on one side. A highway can't be shortened past a landmark, or removed once it has had a request. A landmark can't be removed while an open request's clue names it.
+- A pasted list is added whole, or not at all.
+- The history's median is of the whole minutes from opening to closing, and leaves out canceled requests.
