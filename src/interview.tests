@@ -218,3 +218,12 @@ test "the road is listed as it's driven, and shaded only where the driver can be
       == ["50.0", "48.0", "30.0", "24.8", "24.5", "23.8", "18.0", "12.0", "4.0", "0.0"]
   })
 }
+
+test "the drawing marks the landmarks on the driver's side, to scale" with test_tabs {
+  play(() => {
+    shift = start_shift()
+    tab = shift.cara.open_tab("/requests/{shift.open(:down)}")
+    expect tab.count(css(".marks > span")) == 6
+    expect tab.attribute(css("[data-tip='South Services, km 12.0']"), "style") == "left: 76%;"
+  })
+}

@@ -142,6 +142,11 @@ test "a failed search puts the request back, for a call back until there's a new
     expect shift.finding() == "18.0 to 36.0 from Exit 2 Birch"
     shift.add_clue(:passed, "Iron Bridge")
     expect not shift.detail().summary.needs_call_back
+
+    // The other side hasn't been searched.
+    expect shift.detail().searched.size == 1
+    shift.cara.send(Server.interview.set_direction(1, :down))
+    expect shift.detail().searched.is_empty()
   })
 }
 
@@ -364,5 +369,15 @@ test "a supervisor takes a request off a patrol, who is told on whichever screen
     wait(1m)
     expect van.is_visible("You no longer hold request 1. Its log says why.")
     expect shift.detail().summary.standing is :waiting
+  })
+}
+
+test "a patrol's board has its own request apart from the others" with test_tabs {
+  play(() => {
+    shift = start_shift()
+    shift.send_pat()
+    _ = (shift.open(), shift.open())
+    expect shift.pat.open_tab("/").texts(css(".count")) == ["1", "2", "0"]
+    expect invited("quin", :patrol).0.open_tab("/").texts(css(".count")) == ["0", "2", "1"]
   })
 }
