@@ -1,11 +1,11 @@
 // Who may change a request, and how. `State.rules` applies these to every change. Each takes the
 // request as it was, which is none if it's new, and as it is now.
-import ./request { Request }
+import ./request { FailedSearch, Request }
 import ./roles { Role }
 import ./state { State }
 
-// Whoever is making the change.
-pub data Actor { id: Text, rank: Int }
+// Whoever is making the change, and when.
+pub data Actor { id: Text, rank: Int, at: Moment }
 
 fn Actor.has_role(self, role: Role) -> Bool { @rank == role.rank() }
 
@@ -48,4 +48,13 @@ pub fn Actor.may_report(self, before: State, was: Request?, now: Request?) -> Bo
   earlier = was else return saved.searches.is_empty()
   saved.searches == earlier.searches
     or (@holds(was) and earlier.read_by_patrol() == before.briefing_of(earlier))
+}
+
+// The earlier searches stay as they were. A new one says who searched, when and on which briefing,
+// and puts the request back in the queue.
+pub fn Actor.keeps_searches(self, before: State, was: Request?, now: Request?) -> Bool {
+  (some(earlier), some(saved)) = (was, now) else return true
+  if saved.searches == earlier.searches { return true }
+  search = FailedSearch { patrol_id: @id, at: @at, briefing: before.briefing_of(earlier) }
+  saved.searches == earlier.searches + [search] and saved.status is :waiting
 }

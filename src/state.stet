@@ -121,7 +121,7 @@ pub State is saved_state.Stored {
     kept_record = tx.keeps_rule("no request is deleted, and its log is only added to", nothing_lost)
     proved require kept_record
 
-    actor = request_rules.Actor { id: tx.user_id, rank: tx.role }
+    actor = request_rules.Actor { id: tx.user_id, rank: tx.role, at: tx.now }
     fairly_held = requests.all_changes(before.requests, (_, was, now) => actor.may_take(was, now))
     kept_holds = tx.keeps_rule("a patrol takes only a free request, and for itself", fairly_held)
     proved require kept_holds
@@ -136,6 +136,12 @@ pub State is saved_state.Stored {
 
     kept_searches = tx.keeps_rule("no failed search is reported on old clues", clues_were_seen)
     proved require kept_searches
+
+    searches_are_true =
+      requests.all_changes(before.requests, (_, was, now) => actor.keeps_searches(before, was, now))
+    kept_search_record =
+      tx.keeps_rule("a failed search is saved as it happened, and stays", searches_are_true)
+    proved require kept_search_record
 
     stays_closed = requests.all_old_rows(before.requests, it => it.status is not :closed(_))
       and callers.all_changes(before.callers, (number, _, _) => {

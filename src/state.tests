@@ -2,6 +2,7 @@
 // would notice if a rule were weakened or removed.
 import ../share/clues
 import ./fixtures { a1, maya }
+import ./request { FailedSearch }
 
 const waiting = Request {
   opened_at: Moment.epoch(),
@@ -131,17 +132,49 @@ test "only the patrol marks a briefing as read, and only the latest one" {
   expect not is_allowed("cara", :call_taker, db => db.requests.put(2, having_read(waiting.clues)))
 }
 
-test "no failed search is reported on old clues" {
-  search = request.FailedSearch {
-    patrol_id: "pat",
-    at: Moment.epoch(),
-    briefing: briefing.brief(a1, :up, []),
-  }
+// Pat's search of the second request, on the clues that it has now.
+const search = FailedSearch {
+  patrol_id: "pat",
+  at: Moment.epoch(),
+  briefing: briefing.brief(a1, :up, waiting.clues),
+}
 
+test "no failed search is reported on old clues" {
   reported = Request { ..waiting, searches: [search] }
   up_to_date = having_read(waiting.clues)
   expect is_allowed("pat", :patrol, second: up_to_date, db => db.requests.put(2, reported))
-  expect not is_allowed("ann", :supervisor, second: up_to_date, db => db.requests.put(2, reported))
   behind = each(held_by("pat"), having_read([]))
   expect not is_allowed("pat", :patrol, second: behind, db => db.requests.put(2, reported))
+
+  by_ann = Request { ..waiting, searches: [FailedSearch { ..search, patrol_id: "ann" }] }
+  for theirs in [reported, by_ann] {
+    expect not is_allowed("ann", :supervisor, second: up_to_date, db => db.requests.put(2, theirs))
+  }
+
+  expect not is_allowed("ann", :supervisor, db => db.requests.put(4, by_ann))
+}
+
+test "a failed search is saved as it happened, and stays" {
+  first = FailedSearch { ..search, patrol_id: "quin", briefing: briefing.brief(a1, :up, []) }
+  held = Request { ..having_read(waiting.clues), searches: [first] }
+  reported = Request { ..waiting, searches: [first, search] }
+  expect is_allowed("pat", :patrol, second: held, db => db.requests.put(2, reported))
+
+  wrong_lists: List<List<FailedSearch>> = [
+    [],
+    [search],
+    [search, first],
+    [search, search],
+    [first, search, search],
+    [first, FailedSearch { ..search, patrol_id: "quin" }],
+    [first, FailedSearch { ..search, at: Moment.epoch() + 1m }],
+    [first, FailedSearch { ..search, briefing: first.briefing }],
+  ]
+  for searches in wrong_lists {
+    wrong = Request { ..waiting, searches }
+    expect not is_allowed("pat", :patrol, second: held, db => db.requests.put(2, wrong))
+  }
+
+  still_held = Request { ..reported, status: held.status }
+  expect not is_allowed("pat", :patrol, second: held, db => db.requests.put(2, still_held))
 }
