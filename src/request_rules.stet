@@ -34,6 +34,17 @@ pub fn Actor.may_end(self, was: Request?, now: Request?) -> Bool {
   }
 }
 
+// A closing says who closed the request and when. It keeps the briefing that stood, and the clues
+// that this came from.
+pub fn Actor.signs_closing(self, before: State, was: Request?, now: Request?) -> Bool {
+  saved = now else return true
+  :closed(closing) = saved.status else return true
+  earlier = was else return false
+  (closing.by_id, closing.at) == (@id, @at)
+    and closing.briefing == before.briefing_of(earlier)
+    and (saved.direction, saved.clues) == (earlier.direction, earlier.clues)
+}
+
 // A briefing is only marked as read by the patrol that holds the request, while it's the latest.
 pub fn Actor.may_mark_read(self, before: State, was: Request?, now: Request?) -> Bool {
   marked = now?.read_by_patrol() else return true

@@ -58,7 +58,9 @@ pub fn State.highway_of(self, saved: Request) -> Highway {
 
 pub fn State.briefing_of(self, saved: Request) -> Briefing {
   // The rules and the mutations both call this, so only this claim would notice a mistake in it.
-  claim if saved.status is not :closed(_) {
+  claim if saved.status is :closed(closing) {
+    identical(result, closing.briefing)
+  } else {
     @highways.row(saved.highway_id) is some(highway)
       and identical(result, briefing.brief(highway, saved.direction, saved.clues))
   }
@@ -129,6 +131,11 @@ pub State is saved_state.Stored {
     fairly_ended = requests.all_changes(before.requests, (_, was, now) => actor.may_end(was, now))
     kept_endings = tx.keeps_rule("only the right person closes or frees a request", fairly_ended)
     proved require kept_endings
+
+    closings_are_true =
+      requests.all_changes(before.requests, (_, was, now) => actor.signs_closing(before, was, now))
+    kept_closings = tx.keeps_rule("a closing is saved as it happened", closings_are_true)
+    proved require kept_closings
 
     clues_were_seen = requests.all_changes(before.requests, (_, was, now) => {
       actor.may_mark_read(before, was, now) and actor.may_report(before, was, now)

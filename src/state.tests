@@ -16,12 +16,12 @@ fn held_by(patrol_id: Str) -> Request {
   Request { ..waiting, status: :held(request.Hold { patrol_id, since: Moment.epoch() }) }
 }
 
-fn closed_as(outcome: Outcome) -> Request {
-  last = briefing.brief(a1, :up, waiting.clues)
-  Request {
-    ..waiting,
-    status: :closed(Closing { outcome, at: Moment.epoch(), by_id: "pat", briefing: last }),
-  }
+fn closing(outcome: Outcome, by_id: Str) -> Closing {
+  Closing { outcome, at: Moment.epoch(), by_id, briefing: briefing.brief(a1, :up, waiting.clues) }
+}
+
+fn closed_as(outcome: Outcome, by_id: Str = "pat") -> Request {
+  Request { ..waiting, status: :closed(closing(outcome, by_id)) }
 }
 
 const opening = LogEntry { at: Moment.epoch(), author_id: "cara", text: "opened the request" }
@@ -98,15 +98,40 @@ test "a patrol takes only a free request, and for itself" {
   expect not is_allowed("ann", :supervisor, db => db.requests.put(1, held_by("ann")))
 }
 
+// The request after `by_id` has closed it, or has freed it if there's no outcome.
+fn ended(outcome: Outcome?, by_id: Str) -> Request {
+  if outcome is some(how) { closed_as(how, by_id: by_id) } else { waiting }
+}
+
 test "only the right person closes or frees a request" {
-  ended = each(waiting, closed_as(:fixed), closed_as(:towed))
-  expect is_allowed("pat", :patrol, db => db.requests.put(2, ended))
-  expect not is_allowed("quin", :patrol, db => db.requests.put(2, ended))
-  expect not is_allowed("cara", :call_taker, db => db.requests.put(2, ended))
-  expect is_allowed("ann", :supervisor, db => db.requests.put(2, ended)) == (ended == waiting)
+  how: Outcome? = each(none, some(Outcome.fixed), some(Outcome.towed))
+  expect is_allowed("pat", :patrol, db => db.requests.put(2, ended(how, "pat")))
+  expect not is_allowed("quin", :patrol, db => db.requests.put(2, ended(how, "quin")))
+  expect not is_allowed("cara", :call_taker, db => db.requests.put(2, ended(how, "cara")))
+  expect is_allowed("ann", :supervisor, db => db.requests.put(2, ended(how, "ann")))
+    == (how is none)
   expect not is_allowed("pat", :patrol, db => db.requests.put(1, closed_as(:fixed)))
   expect not is_allowed("pat", :patrol, db => db.requests.put(2, closed_as(:canceled)))
-  expect is_allowed("cara", :call_taker, db => db.requests.put(2, closed_as(:canceled)))
+  expect is_allowed("cara", :call_taker, db => db.requests.put(2, ended(:canceled, "cara")))
+}
+
+test "a closing is saved as it happened" {
+  right = closing(:canceled, "cara")
+  closed = Request { ..waiting, status: :closed(right) }
+  expect is_allowed("cara", :call_taker, db => db.requests.put(1, closed))
+  expect not is_allowed("cara", :call_taker, db => db.requests.put(4, closed))
+  for wrong in [
+    Request { ..closed, status: :closed(Closing { ..right, by_id: "ann" }) },
+    Request { ..closed, status: :closed(Closing { ..right, at: Moment.epoch() + 1m }) },
+    Request {
+      ..closed,
+      status: :closed(Closing { ..right, briefing: briefing.brief(a1, :up, []) }),
+    },
+    Request { ..closed, clues: [] },
+    Request { ..closed, direction: :down },
+  ] {
+    expect not is_allowed("cara", :call_taker, db => db.requests.put(1, wrong))
+  }
 }
 
 test "a closed request never changes" {
@@ -114,7 +139,7 @@ test "a closed request never changes" {
   expect not is_allowed(
     "ann",
     :supervisor,
-    db => db.requests.put(3, each(waiting, closed_as(:canceled))),
+    db => db.requests.put(3, each(waiting, closed_as(:canceled, by_id: "ann"))),
   )
 }
 
