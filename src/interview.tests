@@ -180,6 +180,7 @@ test "a conflict names its clues and shows no position, until it's settled" with
     expect finding_on(tab) == ["The clues conflict"]
     expect tab.count(css(".shade, .way-in, .question")) == 0
     expect tab.count(css(".clues .badge", text: "In conflict")) == 3
+    expect tab.texts(css(".clues li:not(:has(.badge)) .clue")) == ["“Cows”"]
     expect tab.texts(css(".conflict li")) == [
       "“Passed Exit 3 Cedar” and “Exit 2 Birch is still ahead” can't both be true.",
       "South Services is only on the side toward Ash.",

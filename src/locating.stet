@@ -2,7 +2,7 @@
 import ../share/clues { Fact, post_reach }
 import ../share/finding { Clash }
 import ../share/road { Direction, Km, Stretch, Tenths }
-import ./meaning { is_inside, is_possible }
+import ./meaning { can_agree, is_inside, is_plausible, is_possible, is_real_clash, is_true_at }
 
 // Returns none if the clues contradict each other.
 pub fn locate(extent: Stretch, direction: Direction, facts: [Fact]) -> Stretch? {
@@ -44,18 +44,41 @@ fn limits(extent: Stretch, direction: Direction, fact: Fact) -> (Tenths, Tenths)
   }
 }
 
-// Says which clues to ask about again. On a line, stretches that overlap two by two all share a
-// spot, so every conflict comes down to single clues and pairs.
+// Says which clues to ask about again.
 pub fn clashes(extent: Stretch, direction: Direction, facts: [Fact]) -> List<Clash> {
+  claim every clash: Clash {
+    result.has(clash) == is_real_clash(extent, direction, facts, clash)
+  }
+
+  // A call taker is never left with a conflict and nothing to ask about.
+  claim result.is_empty() == any spot: Int { is_possible(extent, direction, facts, spot) }
+
   var found = List<Clash>(), plausible = List<Int>()
   for at, fact in facts {
-    if locate(extent, direction, [fact]) is none {
+    invariant every i: Int {
+      plausible.has(i) == (0 <= i < at and is_plausible(extent, direction, facts[i]))
+    }
+
+    invariant every clash: Clash {
+      found.has(clash) == is_real_clash(extent, direction, facts[..at], clash)
+    }
+
+    if not fit_together(extent, direction, fact, fact) {
       found.push(:alone(at))
       continue
     }
 
-    for earlier in plausible {
-      if locate(extent, direction, [facts[earlier], fact]) is none {
+    for done, earlier in plausible {
+      invariant every clash: Clash {
+        found.has(clash)
+          == (is_real_clash(extent, direction, facts[..at], clash)
+            or (clash is :pair(first, second)
+              and second == at
+              and plausible[..done].has(first)
+              and not can_agree(extent, direction, facts[first], fact)))
+      }
+
+      if not fit_together(extent, direction, facts[earlier], fact) {
         found.push(:pair(earlier, at))
       }
     }
@@ -63,5 +86,45 @@ pub fn clashes(extent: Stretch, direction: Direction, facts: [Fact]) -> List<Cla
     plausible.push(at)
   }
 
+  proof pairs_decide(extent, direction, facts)
   found
+}
+
+fn fit_together(extent: Stretch, direction: Direction, first: Fact, second: Fact) -> Bool {
+  claim result == can_agree(extent, direction, first, second)
+
+  both = locate(extent, direction, [first, second])
+  prove if both is some(stretch) {
+    is_possible(extent, direction, [first, second], stretch.low.units * 100 + 1)
+  }
+
+  both is not none
+}
+
+// On a line, stretches that overlap two by two all share a spot, so every conflict comes down to
+// single clues and pairs.
+proof fn pairs_decide(extent: Stretch, direction: Direction, facts: [Fact]) {
+  claim (any spot: Int { is_possible(extent, direction, facts, spot) })
+    == every clash: Clash { not is_real_clash(extent, direction, facts, clash) }
+
+  // Only two clues matter: the one that puts the car highest, and the one that puts it lowest.
+  if facts.max_by(it => limits(extent, direction, it).0) is some(highest)
+      and facts.min_by(it => limits(extent, direction, it).1) is some(lowest)
+      and facts.find(highest) is some(i)
+      and facts.find(lowest) is some(j) {
+    prove every spot: Int {
+      if is_inside(extent, spot)
+          and is_true_at(highest, direction, spot)
+          and is_true_at(lowest, direction, spot) {
+        is_possible(extent, direction, facts, spot)
+      }
+    }
+
+    prove can_agree(extent, direction, highest, lowest)
+      or is_real_clash(extent, direction, facts, :alone(i))
+      or is_real_clash(extent, direction, facts, :alone(j))
+      or is_real_clash(extent, direction, facts, :pair(min(i, j), max(i, j)))
+  } else {
+    prove is_possible(extent, direction, facts, extent.low.units * 100 + 1)
+  }
 }

@@ -36,6 +36,11 @@ test "only the clues that clash are blamed" {
   expect clashes(a1.route.extent, :up, facts) == [:alone(2), :pair(1, 3)]
 }
 
+test "clues that only touch are blamed, and so is each pair that a clue is in" {
+  facts = [:post(17.5), ahead("exit-1"), passed("exit-2"), :post(60), :remark("Cows")]
+  expect clashes(a1.route.extent, :up, facts) == [:pair(0, 1), :pair(0, 2), :pair(1, 2), :alone(3)]
+}
+
 test "something is blamed exactly when there's a conflict" (
   direction: Direction,
   picks: List<(u8, Relation, u8)>,

@@ -1,6 +1,7 @@
 // What the clues mean, for a car that's `spot` meters from kilometer 0. Only claims use these, and
 // they share no code with the functions that they judge.
 import ../share/clues { Fact }
+import ../share/finding { Clash }
 import ../share/road { Direction, Km, Landmark, Stretch }
 
 // How many meters the car has driven since `km`. It's negative if that's still ahead.
@@ -36,6 +37,35 @@ pub spec fn is_inside(stretch: Stretch, spot: Int) -> Bool {
 // Whether the car could be there: on the highway, with every clue true.
 pub spec fn is_possible(extent: Stretch, direction: Direction, facts: [Fact], spot: Int) -> Bool {
   is_inside(extent, spot) and every fact in facts { is_true_at(fact, direction, spot) }
+}
+
+// Whether both clues are true at some spot on the highway.
+pub spec fn can_agree(extent: Stretch, direction: Direction, first: Fact, second: Fact) -> Bool {
+  any spot: Int {
+    is_inside(extent, spot)
+      and is_true_at(first, direction, spot)
+      and is_true_at(second, direction, spot)
+  }
+}
+
+pub spec fn is_plausible(extent: Stretch, direction: Direction, fact: Fact) -> Bool {
+  can_agree(extent, direction, fact, fact)
+}
+
+// A clue that's true nowhere is blamed alone, so that it doesn't cast doubt on every other clue.
+pub spec fn is_real_clash(
+  extent: Stretch,
+  direction: Direction,
+  facts: [Fact],
+  clash: Clash,
+) -> Bool {
+  match clash {
+    :alone(at) => 0 <= at < facts.size and not is_plausible(extent, direction, facts[at])
+    :pair(first, second) => 0 <= first < second < facts.size
+      and is_plausible(extent, direction, facts[first])
+      and is_plausible(extent, direction, facts[second])
+      and not can_agree(extent, direction, facts[first], facts[second])
+  }
 }
 
 // Whether a patrol that joins here has the whole stretch in front of it.
