@@ -29,6 +29,15 @@ pub fn locate(extent: Stretch, direction: Direction, facts: [Fact]) -> Stretch? 
   if low < high { Stretch { low, high } } else { none }
 }
 
+// Whether the clues can all be true at once.
+pub fn have_place(extent: Stretch, direction: Direction, facts: [Fact]) -> Bool {
+  claim result == any spot: Int { is_possible(extent, direction, facts, spot) }
+
+  stretch = locate(extent, direction, facts) else return false
+  prove is_possible(extent, direction, facts, stretch.low.units * 100 + 1)
+  true
+}
+
 // The kilometers between which one clue puts the car. They may lie beyond the highway's ends.
 fn limits(extent: Stretch, direction: Direction, fact: Fact) -> (Tenths, Tenths) {
   match fact {
@@ -93,12 +102,7 @@ pub fn clashes(extent: Stretch, direction: Direction, facts: [Fact]) -> List<Cla
 fn fit_together(extent: Stretch, direction: Direction, first: Fact, second: Fact) -> Bool {
   claim result == can_agree(extent, direction, first, second)
 
-  both = locate(extent, direction, [first, second])
-  prove if both is some(stretch) {
-    is_possible(extent, direction, [first, second], stretch.low.units * 100 + 1)
-  }
-
-  both is not none
+  have_place(extent, direction, [first, second])
 }
 
 // On a line, stretches that overlap two by two all share a spot, so every conflict comes down to

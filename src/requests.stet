@@ -6,9 +6,12 @@ import ./access
 import ./account
 import ./advice
 import ./highways
-import ./locating { locate }
+import ./locating { have_place }
 import ./request { Breakdown, Caller, Outcome, Request }
 import ./state { State }
+import ./truthful {
+  has_its_briefing, has_its_hint, has_its_question, has_its_searches, has_its_status,
+}
 
 pub type Standing =
   | waiting
@@ -52,6 +55,10 @@ pub data Detail {
 
 // The open requests: the urgent ones, and then the rest, each with the oldest first.
 export query board(user: User, db: State) -> List<Summary> {
+  claim if succeeds {
+    every it in result { has_its_briefing(db, it) and has_its_status(db, user.id, it) }
+  }
+
   found = access.open_requests(db, user.role)
   found
     .map(((number, saved)) => summarize(db, user, number, saved))
@@ -59,6 +66,21 @@ export query board(user: User, db: State) -> List<Summary> {
 }
 
 export query one(user: User, db: State, number: Int) -> Detail {
+  claim if succeeds {
+    result.summary.number == number and has_its_briefing(db, result.summary)
+  }
+
+  claim if succeeds { has_its_status(db, user.id, result.summary) }
+  claim if succeeds { has_its_question(db, result) }
+  claim if succeeds { has_its_hint(result) }
+  claim if succeeds { has_its_searches(db, result) }
+
+  // The page tells a patrol what's new by comparing the briefing with this.
+  claim if succeeds {
+    result.read_by_patrol
+      == if db.requests.row(number)?.status is some(:held(hold)) { hold.read } else { none }
+  }
+
   saved = access.request(db, user.role, number, :look)
   summary = summarize(db, user, number, saved)
   landmarks = highways.listed(saved.highway_id, db.highway_of(saved)).landmarks
@@ -101,7 +123,7 @@ fn summarize(db: State, user: User, number: Int, saved: Request) -> Summary {
 fn fits_other_way(summary: Summary) -> Bool {
   Briefing { direction, facts, .. } = summary.briefing
   summary.briefing.finding is :conflict(_)
-    and locate(summary.route.extent, direction.opposite(), facts) is not none
+    and have_place(summary.route.extent, direction.opposite(), facts)
 }
 
 fn log_of(db: State, number: Int) -> List<LogItem> {
