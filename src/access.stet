@@ -51,6 +51,29 @@ pub fn highway(db: State, rank: Int, id: Str, duty: Duty) -> Highway {
 
 // By number.
 pub fn open_requests(db: State, rank: Int) -> List<(Int, Request)> {
+  // It has only open requests, all of them, and each once.
+  claim if succeeds {
+    every (number, saved) in result {
+      db.requests.row(number) is some(row)
+        and identical(row, saved)
+        and saved.status is not :closed(_)
+    }
+  }
+
+  claim if succeeds {
+    every number: Int {
+      if db.requests.row(number) is some(saved) and saved.status is not :closed(_) {
+        any it in result { it.0 == number }
+      }
+    }
+  }
+
+  claim if succeeds {
+    every i in 0..result.size {
+      every j in 0..i { result[j].0 != result[i].0 }
+    }
+  }
+
   permit(rank, :look)
   db.requests.all_with_key(it => it.is_open, true).to_list()
 }

@@ -59,6 +59,26 @@ export query board(user: User, db: State) -> List<Summary> {
     every it in result { has_its_briefing(db, it) and has_its_status(db, user.id, it) }
   }
 
+  // No member who is waiting is left off it.
+  claim if succeeds {
+    every number: Int {
+      (any it in result { it.number == number })
+        == (db.requests.row(number) is some(saved) and saved.status is not :closed(_))
+    }
+  }
+
+  // The order is strict, so none is on it twice.
+  claim if succeeds {
+    every i in 1..result.size {
+      (above, below) = (result[i - 1], result[i])
+      if above.breakdown.is_urgent == below.breakdown.is_urgent {
+        above.number < below.number
+      } else {
+        above.breakdown.is_urgent
+      }
+    }
+  }
+
   found = access.open_requests(db, user.role)
   found
     .map(((number, saved)) => summarize(db, user, number, saved))

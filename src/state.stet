@@ -40,6 +40,15 @@ pub data RequestIndexes {
 
 pub RequestIndexes is store.Indexes<Int, Request> {
   fn add_keys(edit self, _number: Int, saved: Request) {
+    // A proof can't see past the loop, so these say which keys are added.
+    claim every key: Bool {
+      @is_open.has(key) == ((old @is_open).has(key) or key == (saved.status is not :closed(_)))
+    }
+
+    claim every id: Text {
+      @patrol.has(id) == ((old @patrol).has(id) or saved.holder() == id)
+    }
+
     @highway.add(saved.highway_id)
     for id in Set.of(saved.landmark_ids()) { @landmark.add(id) }
     if saved.holder() is some(patrol_id) { @patrol.add_unique(patrol_id) }
