@@ -27,6 +27,12 @@
 - Only the patrol that holds a request can record what came of it.
 - A patrol can't report a failed search without having seen the latest clues.
 - A patrol holds one request at a time.
+
+### The record
+- A failed search is saved with its patrol, its time and the briefing that stood, and is never changed or dropped.
+- A closing names who closed the request and when, and keeps the briefing that stood.
+- A request keeps its opening time and its highway.
+- Each change to a request adds a line to its log, which says who made it and when.
 - A closed request never changes, no request is deleted, and a request's log is only added to.
 
 ## Other rules

@@ -13,6 +13,14 @@ fn Actor.holds(self, saved: Request?) -> Bool {
   saved?.status is some(:held(hold)) and hold.patrol_id == @id
 }
 
+// A request is dated when it's opened, and keeps that date and its highway. The board and the
+// history count its minutes from the one, and its clues and searches are places on the other.
+pub fn Actor.keeps_origin(self, was: Request?, now: Request?) -> Bool {
+  saved = now else return true
+  earlier = was else return saved.opened_at == @at
+  (saved.opened_at, saved.highway_id) == (earlier.opened_at, earlier.highway_id)
+}
+
 // If it's held now, either the same patrol held it before, or it was free and they took it.
 pub fn Actor.may_take(self, was: Request?, now: Request?) -> Bool {
   match (was?.status, now?.status) {

@@ -87,6 +87,11 @@ pub fn State.record(edit self, edit tx: saved_state.Tx, number: Int, text: Str) 
   @log.insert((number, tx.new_id()), LogEntry { at: tx.now, author_id: tx.user_id, text })
 }
 
+// Whether a change adds to this request's log.
+fn logs(before: State, after: State, number: Int) -> Bool {
+  after.log.count_under(number) > before.log.count_under(number)
+}
+
 pub const database = saved_state.Database<State>.new()
 
 // Users sign in with an email address that they've shown is theirs. Their session is in a cookie.
@@ -128,14 +133,38 @@ pub State is saved_state.Stored {
     proved require kept_desk
 
     nothing_lost = requests.all_changes(before.requests, (_, _, now) => now is not none)
+      and callers.all_changes(before.callers, (_, _, now) => now is not none)
       and log.all_old_rows(before.log, _ => false)
     kept_record = tx.keeps_rule("no request is deleted, and its log is only added to", nothing_lost)
     proved require kept_record
 
+    is_logged = requests.all_changes(before.requests, (number, _, _) => logs(before, after, number))
+      and callers.all_changes(before.callers, (number, _, _) => logs(before, after, number))
+    is_signed = log.all_new_values(before.log, it => it.author_id, id => id == tx.user_id)
+      and log.all_new_values(before.log, it => it.at, at => at == tx.now)
+    kept_log =
+      tx.keeps_rule("a request's log says who made each change, and when", is_logged and is_signed)
+    proved require kept_log
+
     actor = request_rules.Actor { id: tx.user_id, rank: tx.role, at: tx.now }
+    same_origin =
+      requests.all_changes(before.requests, (_, was, now) => actor.keeps_origin(was, now))
+    kept_origin = tx.keeps_rule("a request keeps its opening time and its highway", same_origin)
+    proved require kept_origin
+
     fairly_held = requests.all_changes(before.requests, (_, was, now) => actor.may_take(was, now))
     kept_holds = tx.keeps_rule("a patrol takes only a free request, and for itself", fairly_held)
     proved require kept_holds
+
+    one_each = requests.all_new_values(
+      before.requests,
+      it => it.holder(),
+      holder => {
+        holder is not some(id) or requests.count_by(it => it.patrol, id) <= 1
+      },
+    )
+    kept_one_each = tx.keeps_rule("a patrol holds one request at a time", one_each)
+    proved require kept_one_each
 
     fairly_ended = requests.all_changes(before.requests, (_, was, now) => actor.may_end(was, now))
     kept_endings = tx.keeps_rule("only the right person closes or frees a request", fairly_ended)

@@ -27,11 +27,12 @@ fn closed_as(outcome: Outcome, by_id: Str = "pat") -> Request {
 const opening = LogEntry { at: Moment.epoch(), author_id: "cara", text: "opened the request" }
 
 // Returns whether the rules let `user_id` make this edit, when request 1 is waiting, Pat holds
-// request 2, and request 3 is closed.
+// request 2, and request 3 is closed. The requests in `logged` each get a line in their log.
 fn is_allowed(
   user_id: Str,
   role: Role,
   second: Request = held_by("pat"),
+  logged: List<Int> = [1, 2, 3, 4],
   make_edit: fn(edit State),
 ) -> Bool {
   var before = State {}
@@ -40,9 +41,11 @@ fn is_allowed(
   before.requests.insert(1, waiting)
   before.requests.insert(2, second)
   before.requests.insert(3, closed_as(:fixed))
+  before.callers.insert(2, Private(desk, maya.caller))
   before.log.insert((1, "a"), opening)
   var after = copy before, tx = saved_state.fake_tx(user_id, Moment.epoch(), role.rank())
   make_edit(edit after)
+  for number in logged { after.record(edit tx, number, "made a change") }
   saved_state.run_rules(before, after, edit tx)
   tx.broken_rule is none
 }
@@ -68,7 +71,7 @@ test "only the desk records what a caller says" {
 }
 
 test "no request is deleted, and its log is only added to" {
-  expect is_allowed("ann", :supervisor, db => db.log.put((1, "b"), opening))
+  expect is_allowed("cara", :call_taker, db => db.log.put((1, "b"), opening))
   expect not is_allowed("ann", :supervisor, db => db.log.remove((1, "a")))
   expect not is_allowed("ann", :supervisor, db => db.log.put((1, "a"), LogEntry {
     ..opening,
@@ -76,6 +79,29 @@ test "no request is deleted, and its log is only added to" {
   }))
 
   expect not is_allowed("ann", :supervisor, db => db.requests.remove(1))
+  expect not is_allowed("ann", :supervisor, db => db.callers.remove(2))
+}
+
+test "a request's log says who made each change, and when" {
+  logged: List<Int> = each([1], [2], [])
+  turned = Request { ..waiting, direction: :down }
+  caller = Private(desk, maya.caller)
+  expect is_allowed("ann", :supervisor, logged: logged, db => db.requests.put(1, turned))
+    == logged.has(1)
+  expect is_allowed("ann", :supervisor, logged: logged, db => db.callers.put(1, caller))
+    == logged.has(1)
+
+  expect not is_allowed("ann", :supervisor, db => db.log.put((1, "b"), opening))
+  misdated = LogEntry { ..opening, at: Moment.epoch() + 1m }
+  expect not is_allowed("cara", :call_taker, db => db.log.put((1, "b"), misdated))
+}
+
+test "a request keeps its opening time and its highway" {
+  misdated = Request { ..waiting, opened_at: Moment.epoch() + 1m }
+  expect not is_allowed("ann", :supervisor, db => db.requests.put(each(1, 4), misdated))
+  moved = Request { ..waiting, highway_id: "unused", clues: [] }
+  expect not is_allowed("ann", :supervisor, db => db.requests.put(1, moved))
+  expect is_allowed("ann", :supervisor, db => db.requests.put(4, moved))
 }
 
 test "a request's highway is listed" {
@@ -96,6 +122,11 @@ test "a patrol takes only a free request, and for itself" {
   expect not is_allowed("quin", :patrol, db => db.requests.put(2, held_by("quin")))
   expect not is_allowed("quin", :patrol, db => db.requests.put(1, held_by("rae")))
   expect not is_allowed("ann", :supervisor, db => db.requests.put(1, held_by("ann")))
+}
+
+test "a patrol holds one request at a time" {
+  expect not is_allowed("pat", :patrol, db => db.requests.put(1, held_by("pat")))
+  expect is_allowed("pat", :patrol, second: waiting, db => db.requests.put(1, held_by("pat")))
 }
 
 // The request after `by_id` has closed it, or has freed it if there's no outcome.
