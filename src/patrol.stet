@@ -5,10 +5,40 @@ import ../share/finding { Briefing }
 import ./access
 import ./account
 import ./request { FailedSearch, Hold, Note, Outcome, Request, with_note }
+import ./roles { Role }
 import ./state { State }
+
+// `State.rules` would hold if these refused everything, and it can't see what was asked for. So
+// each claims just when it succeeds, and what it saves.
+
+// The request's hold, if the patrol that's making this change has it.
+spec fn own_hold(db: State, tx: Tx, number: Int) -> Hold? {
+  :held(hold) = (try db.requests.row(number)).status else return none
+  if tx.role == Role.patrol.rank() and hold.patrol_id == tx.user_id { hold } else { none }
+}
+
+// Whether the request is waiting, and this change is made by a patrol that holds no other.
+spec fn is_free_to_take(db: State, tx: Tx, number: Int) -> Bool {
+  tx.role == Role.patrol.rank()
+    and db.requests.row(number)?.status is some(:waiting)
+    and every other: Int { db.requests.row(other)?.holder() != tx.user_id }
+}
+
+spec fn is_latest(db: State, number: Int, briefing: Briefing?) -> Bool {
+  db.requests.row(number) is some(saved) and briefing == db.briefing_of(saved)
+}
 
 // Changes are saved one at a time, so of two patrols that press at once, the second finds it held.
 export mutation take_request(edit db: State, edit tx: Tx, number: Int) {
+  spec is_free = is_free_to_take(old db, old tx, number)
+  claim succeeds == (is_free or own_hold(old db, old tx, number) is not none)
+  claim if succeeds { own_hold(db, tx, number) is not none }
+
+  // Taking it doesn't count as reading it.
+  claim if is_free {
+    own_hold(db, tx, number) == Hold { patrol_id: tx.user_id, since: tx.now, read: none }
+  }
+
   saved = access.open_request(db, tx.role, number, :patrol)
   if saved.holder() is some(holder_id) {
     if holder_id == tx.user_id { return }
@@ -28,6 +58,12 @@ const changed_since = "The clues have changed. Read the latest ones first."
 
 // `seen` is the briefing that was on the patrol's screen.
 export mutation confirm_read(edit db: State, edit tx: Tx, number: Int, seen: Seen<Briefing>) {
+  claim succeeds
+    == (own_hold(old db, old tx, number) is not none and is_latest(old db, number, seen.value))
+  claim if succeeds {
+    own_hold(db, tx, number) is some(hold) and hold.read == seen.value
+  }
+
   saved = access.held_request(db, tx, number)
   :held(hold) = saved.status else panic("held_request has checked that")
   latest = db.briefing_of(saved)
@@ -45,6 +81,16 @@ export mutation report_not_found(
   seen: Seen<Briefing>,
   note: Note,
 ) {
+  claim succeeds
+    == (own_hold(old db, old tx, number) is some(hold)
+      and hold.read == seen.value
+      and is_latest(old db, number, seen.value))
+  claim if succeeds {
+    (old db).requests.row(number) is some(was)
+      and db.requests.row(number) is some(now)
+      and now.searches.size == was.searches.size + 1
+  }
+
   saved = access.held_request(db, tx, number)
   latest = db.briefing_of(saved)
 
@@ -70,6 +116,12 @@ export mutation report_not_found(
 }
 
 export mutation hand_back(edit db: State, edit tx: Tx, number: Int, note: Note) {
+  claim succeeds == (own_hold(old db, old tx, number) is not none)
+  claim if succeeds {
+    (old db).requests.row(number) is some(was)
+      and db.requests.row(number) == Request { ..was, status: :waiting }
+  }
+
   saved = access.held_request(db, tx, number)
   db.requests.put(number, Request { ..saved, status: :waiting })
   db.record(edit tx, number, with_note("handed the request back", note))
@@ -79,6 +131,12 @@ pub type Help = fixed | towed
 
 // Once the driver is found the clues no longer matter, so this doesn't ask whether they were read.
 export mutation finish(edit db: State, edit tx: Tx, number: Int, help: Help, note: Note) {
+  claim succeeds == (own_hold(old db, old tx, number) is not none)
+  claim if succeeds {
+    db.requests.row(number)?.status is some(:closed(closing))
+      and closing.outcome == if help is :fixed { :fixed } else { :towed }
+  }
+
   saved = access.held_request(db, tx, number)
   (outcome, deed) = match help {
     :fixed => (Outcome.fixed, "found the driver and got them going")
