@@ -34,6 +34,11 @@ pub fn permit(rank: Int, duty: Duty) {
   if not may(roles.with_rank(rank), duty) { fail calls.forbidden(refusal(duty)) }
 }
 
+// For claims, which don't call `may`, so that they'd notice a mistake in it.
+pub spec fn is_desk(rank: Int) -> Bool {
+  rank == Role.call_taker.rank() or rank == Role.supervisor.rank()
+}
+
 // ## Highways
 
 // By id.
@@ -97,6 +102,12 @@ pub fn open_request(db: State, rank: Int, number: Int, duty: Duty) -> Request {
   }
 
   saved
+}
+
+// For claims: the request that someone of this rank may edit for a caller, if there is one.
+pub spec fn editable(db: State, rank: Int, number: Int) -> Request? {
+  saved = try db.requests.row(number)
+  if is_desk(rank) and saved.status is not :closed(_) { saved } else { none }
 }
 
 // An open request that the patrol who is making this change holds.

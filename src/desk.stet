@@ -3,7 +3,7 @@ import calls { Edit, Seen }
 import server/backend { Tx, User }
 import server/private_rows { Private }
 import ../share/road { Direction }
-import ./access
+import ./access { is_desk }
 import ./account
 import ./request { Breakdown, Caller, Note, Request, with_note }
 import ./requests { Standing }
@@ -20,6 +20,13 @@ export mutation open(
   details: Details,
   direction: Direction,
 ) -> Int {
+  claim succeeds == (is_desk(tx.role) and db.highways.row(highway_id) is not none)
+  claim if succeeds {
+    (old db).requests.row(result) is none
+      and db.requests.row(result)
+        == Request { opened_at: tx.now, breakdown: details.breakdown, highway_id, direction }
+  }
+
   _ = access.highway(db, tx.role, highway_id, :take_calls)
   number = db.requests.size() + 1
   opened = Request { opened_at: tx.now, breakdown: details.breakdown, highway_id, direction }
@@ -52,6 +59,10 @@ export mutation correct(
 
 // `seen` stops a call taker from standing down a patrol that they don't know has set off.
 export mutation cancel(edit db: State, edit tx: Tx, number: Int, seen: Seen<Standing>, note: Note) {
+  claim if succeeds {
+    db.requests.row(number)?.status is some(:closed(closing)) and closing.outcome is :canceled
+  }
+
   saved = access.open_request(db, tx.role, number, :take_calls)
   seen.check_unchanged(requests.standing(db, saved))
   db.close(tx, number, saved, :canceled)

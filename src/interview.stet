@@ -4,7 +4,7 @@ import calls
 import server/backend { Tx }
 import ../share/clues { SavedClue }
 import ../share/road { Direction }
-import ./access
+import ./access { editable }
 import ./briefing
 import ./landmarks
 import ./request { Request }
@@ -13,8 +13,25 @@ import ./state { State }
 // This is far more than a call needs. It's here because a conflict is explained pair by pair.
 const max_clues = 40
 
+spec fn is_listed(db: State, saved: Request, landmark_id: Str) -> Bool {
+  db.highways.row(saved.highway_id) is some(highway)
+    and any it in highway.landmarks { it.id == landmark_id }
+}
+
 // A clue that contradicts the others is saved too, since nobody yet knows which of them is wrong.
 export mutation add_clue(edit db: State, edit tx: Tx, number: Int, clue: SavedClue) {
+  spec found = editable(old db, (old tx).role, number)
+  claim succeeds
+    == (found is some(was)
+      and not was.clues.has(clue)
+      and was.clues.size < 40
+      and if clue is :landmark(id, _, _) { is_listed(old db, was, id) })
+  claim if succeeds and found is some(was) {
+    db.requests.row(number) is some(now)
+      and now.clues == was.clues + [clue]
+      and now == Request { ..was, clues: now.clues }
+  }
+
   saved = access.open_request(db, tx.role, number, :take_calls)
   highway = db.highway_of(saved)
   if clue is :landmark(id, _, _) { _ = landmarks.find(highway, id) }
@@ -28,6 +45,14 @@ export mutation add_clue(edit db: State, edit tx: Tx, number: Int, clue: SavedCl
 }
 
 export mutation withdraw_clue(edit db: State, edit tx: Tx, number: Int, clue: SavedClue) {
+  spec found = editable(old db, (old tx).role, number)
+  claim succeeds == (found is not none)
+  claim if found is some(was) {
+    db.requests.row(number) is some(now)
+      and now == Request { ..was, clues: now.clues }
+      and every it: SavedClue { now.clues.has(it) == (was.clues.has(it) and it != clue) }
+  }
+
   saved = access.open_request(db, tx.role, number, :take_calls)
   if not saved.clues.has(clue) { return }
   fact = briefing.look_up(db.highway_of(saved), clue)
@@ -37,6 +62,16 @@ export mutation withdraw_clue(edit db: State, edit tx: Tx, number: Int, clue: Sa
 
 // The caller can't say whether they've passed this landmark, so it isn't suggested again.
 export mutation mark_unsure(edit db: State, edit tx: Tx, number: Int, landmark_id: Text) {
+  spec found = editable(old db, (old tx).role, number)
+  claim succeeds == (found is some(was) and is_listed(old db, was, landmark_id))
+  claim if succeeds and found is some(was) {
+    db.requests.row(number) is some(now)
+      and now == Request { ..was, unsure_ids: now.unsure_ids }
+      and every id: Text {
+        now.unsure_ids.has(id) == (was.unsure_ids.has(id) or id == landmark_id)
+      }
+  }
+
   saved = access.open_request(db, tx.role, number, :take_calls)
   landmark = landmarks.find(db.highway_of(saved), landmark_id)
   if saved.unsure_ids.has(landmark_id) { return }
@@ -45,6 +80,10 @@ export mutation mark_unsure(edit db: State, edit tx: Tx, number: Int, landmark_i
 }
 
 export mutation set_direction(edit db: State, edit tx: Tx, number: Int, direction: Direction) {
+  spec found = editable(old db, (old tx).role, number)
+  claim succeeds == (found is not none)
+  claim if found is some(was) { db.requests.row(number) == Request { ..was, direction } }
+
   saved = access.open_request(db, tx.role, number, :take_calls)
   if saved.direction == direction { return }
   db.requests.put(number, Request { ..saved, direction })
