@@ -5,7 +5,7 @@ import server/two_worlds
 import ../share/road { Route }
 import ./account { joined, signed_in }
 import ./desk { Details }
-import ./fixtures { a1, maya, start_shift }
+import ./fixtures { Shift, a1, maya, start_shift }
 import ./main { play }
 import ./people { invited }
 import ./request { Caller }
@@ -50,13 +50,19 @@ test "a patrol that doesn't hold a request can't tell who is calling" with scena
     _ = worlds.secretly_either(
       owner: shift.cara,
       outsiders: [shift.pat, mal, anonymous()],
-      () => shift.cara.post_call(Server.desk.open(shift.highway_id, maya, :up)),
-      () => shift.cara.post_call(Server.desk.open(shift.highway_id, other, :up)),
+      () => open_and_correct(shift, maya, other),
+      () => open_and_correct(shift, other, maya),
     )
 
     invited("quin", :patrol).0.send(Server.patrol.take_request(1))
     try_edits([shift.pat, mal, anonymous()], shift.highway_id)
   })
+}
+
+// These are the two mutations that are given a member's details, and so could copy them elsewhere.
+fn open_and_correct(shift: Shift, first: Details, corrected: Details) -> scenarios.Reply {
+  number = shift.open(details: first)
+  shift.cara.post_call(Server.desk.correct(number, Edit.of(first, corrected)))
 }
 
 // two_worlds can't make up these calls by itself.

@@ -79,10 +79,12 @@ export query board(user: User, db: State) -> List<Summary> {
     }
   }
 
+  open_summaries(db, user).sorted_by(it => (not it.breakdown.is_urgent, it.number))
+}
+
+pub fn open_summaries(db: State, user: User) -> List<Summary> {
   found = access.open_requests(db, user.role)
-  found
-    .map(((number, saved)) => summarize(db, user, number, saved))
-    .sorted_by(it => (not it.breakdown.is_urgent, it.number))
+  found.map(((number, saved)) => summarize(db, user, number, saved))
 }
 
 export query one(user: User, db: State, number: Int) -> Detail {
