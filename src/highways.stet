@@ -3,7 +3,7 @@ import calls { Edit, Seen }
 import unicode
 import server/backend { Tx, User }
 import ../share/road { Highway, Landmark, Route }
-import ./access
+import ./access { has_role }
 import ./state { State }
 
 // The landmarks are in the order of their kilometers.
@@ -14,10 +14,14 @@ pub fn listed(id: Str, highway: Highway) -> ListedHighway {
 }
 
 export query list(user: User, db: State) -> List<ListedHighway> {
+  claim succeeds == has_role(user.role)
+
   access.highways(db, user.role).map(((id, highway)) => listed(id, highway))
 }
 
 export query one(user: User, db: State, id: Text) -> ListedHighway {
+  claim succeeds == (has_role(user.role) and db.highways.row(id) is not none)
+
   listed(id, access.highway(db, user.role, id, :look))
 }
 

@@ -3,7 +3,7 @@ import fields
 import text_search
 import extra/data_table { Query, ServerPage }
 import server/backend { User }
-import ./access
+import ./access { has_role }
 import ./account
 import ./request { Outcome, Request }
 import ./state { State }
@@ -28,6 +28,8 @@ pub data Totals { helped: Int, canceled: Int, failed_searches: Int, typical_minu
 pub data History { page: ServerPage<Closed>, totals: Totals }
 
 export query list(user: User, db: State, query: Query) -> History {
+  claim if succeeds { has_role(user.role) }
+
   words = query.search_words()
   var found = access.closed_requests(db, user.role).map(((number, saved)) => row(db, number, saved))
   found.retain(it => words.all(word => text_search.contains(it.searchable(), word)))

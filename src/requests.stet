@@ -2,7 +2,7 @@
 import server/backend { User }
 import ../share/finding { Briefing }
 import ../share/road { Landmark, Route, Stretch }
-import ./access
+import ./access { has_role }
 import ./account
 import ./advice
 import ./highways
@@ -55,6 +55,7 @@ pub data Detail {
 
 // The open requests: the urgent ones, and then the rest, each with the oldest first.
 export query board(user: User, db: State) -> List<Summary> {
+  claim succeeds == has_role(user.role)
   claim if succeeds {
     every it in result { has_its_briefing(db, it) and has_its_status(db, user.id, it) }
   }
@@ -88,6 +89,7 @@ pub fn open_summaries(db: State, user: User) -> List<Summary> {
 }
 
 export query one(user: User, db: State, number: Int) -> Detail {
+  claim succeeds == (has_role(user.role) and db.requests.row(number) is not none)
   claim if succeeds {
     result.summary.number == number and has_its_briefing(db, result.summary)
   }
