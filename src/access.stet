@@ -112,6 +112,15 @@ pub spec fn editable(db: State, rank: Int, number: Int) -> Request? {
   if is_desk(rank) and saved.status is not :closed(_) { saved } else { none }
 }
 
+// An open request, for a patrol that wants to take it. `tx.role` is the rank that they had when the
+// call began, and the library only stops the call if that's lowered. Someone who has been promoted
+// since could neither finish the request nor hand it back, so this looks at their account too.
+pub fn request_to_take(db: State, tx: Tx, number: Int) -> Request {
+  account = tx.members.get(tx.user_id) else fail calls.forbidden(refusal(:patrol))
+  permit(account.role, :patrol)
+  open_request(db, tx.role, number, :patrol)
+}
+
 // An open request that the patrol who is making this change holds.
 pub fn held_request(db: State, tx: Tx, number: Int) -> Request {
   saved = open_request(db, tx.role, number, :patrol)

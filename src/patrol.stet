@@ -31,15 +31,16 @@ spec fn is_latest(db: State, number: Int, briefing: Briefing?) -> Bool {
 // Changes are saved one at a time, so of two patrols that press at once, the second finds it held.
 export mutation take_request(edit db: State, edit tx: Tx, number: Int) {
   spec is_free = is_free_to_take(old db, old tx, number)
-  claim succeeds == (is_free or own_hold(old db, old tx, number) is not none)
+  spec is_patrol = (old tx).members.get((old tx).user_id)?.role == Role.patrol.rank()
+  claim succeeds == (is_patrol and (is_free or own_hold(old db, old tx, number) is not none))
   claim if succeeds { own_hold(db, tx, number) is not none }
 
   // Taking it doesn't count as reading it.
-  claim if is_free {
+  claim if succeeds and is_free {
     own_hold(db, tx, number) == Hold { patrol_id: tx.user_id, since: tx.now, read: none }
   }
 
-  saved = access.open_request(db, tx.role, number, :patrol)
+  saved = access.request_to_take(db, tx, number)
   if saved.holder() is some(holder_id) {
     if holder_id == tx.user_id { return }
     fail calls.invalid("{account.name_of(db, holder_id)} has already taken this request.")

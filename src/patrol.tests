@@ -129,6 +129,22 @@ test "a request is freed if a supervisor releases it, or its patrol is disabled 
   })
 }
 
+test "a patrol that's moved or disabled just as it takes a request isn't left holding it" {
+  play(() => {
+    shift = start_shift()
+    (number, (quin, quin_id)) = (shift.open(), invited("quin", :patrol))
+    moving = each(
+      Server.people.set_role(quin_id, :call_taker),
+      Server.people.set_role(quin_id, :newcomer),
+      Server.people.set_disabled(quin_id, true),
+    )
+    sends = [(shift.supervisor, moving), (quin, Server.patrol.take_request(number))]
+    replies = simulate(only: [], () => tasks.map_index(2, i => sends[i].0.post_call(sends[i].1)))
+    expect replies[0].status() == 200
+    expect shift.detail().summary.standing is :waiting
+  })
+}
+
 // ## Failed searches
 
 test "a failed search puts the request back, for a call back until there's a new clue" {
