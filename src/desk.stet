@@ -3,7 +3,7 @@ import calls { Edit, Seen }
 import server/backend { Tx, User }
 import server/private_rows { Private }
 import ../share/road { Direction }
-import ./access { is_desk }
+import ./access { editable, is_desk }
 import ./account
 import ./request { Breakdown, Caller, Note, Request, with_note }
 import ./requests { Standing }
@@ -44,6 +44,11 @@ export mutation correct(
   number: Int,
   change: Edit<Details>,
 ) -> Details {
+  claim if succeeds {
+    editable(old db, tx.role, number) is some(was)
+      and db.requests.row(number) == Request { ..was, breakdown: result.breakdown }
+  }
+
   saved = access.open_request(db, tx.role, number, :take_calls)
   caller = access.caller(db, user, number) else panic("the desk can see every caller")
   earlier = Details { caller, breakdown: saved.breakdown }
@@ -71,6 +76,11 @@ export mutation cancel(edit db: State, edit tx: Tx, number: Int, seen: Seen<Stan
 
 // For a patrol that can't finish, and can't hand the request back itself.
 export mutation release(edit db: State, edit tx: Tx, number: Int, seen: Seen<Standing>) {
+  claim if succeeds {
+    (old db).requests.row(number) is some(was)
+      and db.requests.row(number) == Request { ..was, status: :waiting }
+  }
+
   saved = access.open_request(db, tx.role, number, :supervise)
   seen.check_unchanged(requests.standing(db, saved))
   take_off_patrol(edit db, edit tx, number)

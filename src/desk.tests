@@ -17,6 +17,19 @@ test "the board has urgent requests first, and then the oldest" {
   })
 }
 
+test "each request has its own log" {
+  play(() => {
+    shift = start_shift()
+    _ = (shift.open(), shift.open(), shift.open())
+    shift.supervisor.send(
+      Server.desk.cancel(2, Seen.of(requests.Standing.waiting), "A friend came")
+    )
+    expect shift.detail(2).log.map(it => "{it.author} {it.text}")
+      == ["Supervisor canceled the request: “A friend came”", "cara opened the request"]
+    expect shift.detail(each(1, 3)).log.map(it => it.text) == ["opened the request"]
+  })
+}
+
 test "a request is opened once, even if it's sent again after the server is killed" {
   play(() => {
     shift = start_shift()

@@ -112,6 +112,19 @@ test "a call taker can't cancel without knowing that a patrol has set off" {
   })
 }
 
+test "a supervisor can't take a request off a patrol that they don't know has it" {
+  play(() => {
+    shift = start_shift()
+    shift.send_pat()
+    stale = Seen.of(shift.detail().summary.standing)
+    shift.pat.send(Server.patrol.hand_back(1, ""))
+    invited("quin", :patrol).0.send(Server.patrol.take_request(1))
+    expect shift.supervisor.send(Server.desk.release(1, stale)) fails e
+      and e.code == "changed_elsewhere"
+    expect shift.detail().summary.standing is :held("quin", _)
+  })
+}
+
 test "a request is freed if a supervisor releases it, or its patrol is disabled or moved" {
   play(() => {
     shift = start_shift()

@@ -73,6 +73,9 @@ export mutation withdraw(staff: Staff, edit db: State, edit tx: Tx, id: Text) {
 }
 
 export mutation set_role(staff: Staff, edit db: State, edit tx: Tx, id: Text, role: Role) {
+  claim if succeeds and role is not :patrol { holds_nothing(db, id) }
+  claim if role is :patrol { identical(db.requests, old db.requests) }
+
   members.set_role(edit tx, id, role.rank(), members.as_staff(staff), database)
   if role is not :patrol { stand_down(edit db, edit tx, id) }
 }
@@ -85,12 +88,19 @@ export mutation set_disabled(
   id: Text,
   is_disabled: Bool,
 ) {
+  claim if succeeds and is_disabled { holds_nothing(db, id) }
+  claim if not is_disabled { identical(db.requests, old db.requests) }
+
   if is_disabled {
     members.disable(edit tx, id, members.as_staff(staff), database)
     stand_down(edit db, edit tx, id)
   } else {
     members.enable(edit tx, id, members.as_staff(staff), database)
   }
+}
+
+spec fn holds_nothing(db: State, id: Str) -> Bool {
+  every number: Int { db.requests.row(number)?.holder() != id }
 }
 
 // Otherwise a member would go on waiting for a patrol that can no longer come.
