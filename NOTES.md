@@ -19,6 +19,8 @@
 ### Finding the driver
 - The shaded stretch is every place on the highway that fits all the clues in the direction of travel, and no other place.
 - If no place fits, the clues are shown as a conflict, with no stretch, no entrance and no suggested landmark.
+- A conflict names every clue that can't be true anywhere, and every pair of the others that can't both be true. It names at least one, and nothing else.
+- A clue's landmark stays listed while its request is open, and no other landmark on that highway has its id.
 - The named entrance is the last one that joins the driver's side at or before the start of the stretch. A patrol that uses it is never already past the driver.
 - The suggested landmark is inside the stretch and on the driver's side, so either answer narrows the stretch, and neither causes a conflict.
 

@@ -1,7 +1,7 @@
 import test_tabs { BrowserTab, css }
 import server/scenarios
 import ./account { signed_in }
-import ./fixtures { add_a1 }
+import ./fixtures { a1, add_a1 }
 import ./main { play }
 
 fn fill_in_highway(tab: BrowserTab, name: Str, first_km: Str, last_km: Str) {
@@ -28,6 +28,21 @@ test "a supervisor lists a highway, and is told of their mistakes" with scenario
     tab.click("Add a highway")
     fill_in_highway(tab, " a1", "0", "5")
     expect tab.is_visible("A1 is already listed.")
+  })
+}
+
+test "a correction can't give a highway another's name, or its two directions the same one"
+    with scenarios {
+  play(() => {
+    admin = signed_in("admin")
+    a2 = Route { ..a1.route, name: "A2" }
+    (_, id) = (add_a1(admin), admin.send(Server.highways.add(a2)))
+    (wrong, message) = each(
+      (Route { ..a2, name: "a1" }, "A1 is already listed."),
+      (Route { ..a2, high_end: "ash " }, "The two directions need different names."),
+    )
+    expect admin.send(Server.highways.change(id, Edit.of(a2, wrong))) fails e
+      and e.message == message
   })
 }
 

@@ -7,6 +7,7 @@ import ./fixtures { a1, landmark_named, start_shift }
 import ./highways
 import ./main { play }
 import ./desk
+import ./patrol
 
 with scenarios
 
@@ -92,6 +93,7 @@ test "a stretch follows a landmark that's corrected, which can't be removed mean
     shift = start_shift()
     _ = shift.open()
     shift.add_clue(:passed, "Iron Bridge")
+    if each(false, true) { shift.pat.send(Server.patrol.take_request(1)) }
     bridge = landmark_named(shift.cara, "Iron Bridge")
     change = Edit.of(bridge, Landmark { ..bridge, km: 17 })
     moved = shift.supervisor.send(Server.landmarks.change(shift.highway_id, bridge.id, change))

@@ -74,6 +74,41 @@ test "two landmarks can share a name only if they're on opposite sides" {
   })
 }
 
+test "a correction can't give a landmark another's name, or move it off the highway" {
+  play(() => {
+    admin = signed_in("admin")
+    (id, bridge) = (add_a1(admin), landmark_named(admin, "Iron Bridge"))
+    (wrong, message) = each(
+      (
+        Landmark { ..bridge, name: "EXIT 2 birch" },
+        "Exit 2 Birch is already listed on that side, at km 18.0.",
+      ),
+      (
+        Landmark { ..bridge, km: 50.1 },
+        "Km 50.1 is off this highway, which runs from km 0.0 to 50.0.",
+      ),
+    )
+    expect admin.send(Server.landmarks.change(id, bridge.id, Edit.of(bridge, wrong))) fails e
+      and e.message == message
+  })
+}
+
+test "the server gives each landmark its own id, whatever it's sent" {
+  play(() => {
+    admin = signed_in("admin")
+    (id, bridge) = (add_a1(admin), landmark_named(admin, "Iron Bridge"))
+    admin.send(Server.landmarks.add(id, Landmark { ..bridge, name: "Tin Bridge" }))
+    _ = admin.send(Server.landmarks.paste(id, "41,bridge,Mill Viaduct\n44,bridge,Stone Bridge"))
+    _ = admin.send(Server.landmarks.change(id, bridge.id, Edit.of(bridge, Landmark {
+      ..bridge,
+      id: "other",
+    })))
+
+    expect landmark_named(admin, "Iron Bridge") == bridge
+    expect Set.of(admin.send(Server.highways.one(id)).landmarks.map(it => copy it.id)).size == 10
+  })
+}
+
 test "a landmark isn't changed or removed from a screen that's out of date" {
   play(() => {
     admin = signed_in("admin")

@@ -53,6 +53,14 @@ pub fn Request.read_by_patrol(self) -> Briefing? {
 
 // The landmarks that have to stay listed for its clues to be read.
 pub fn Request.landmark_ids(self) -> List<Text> {
+  // The check on every save and the refusal both go by this, so only this claim would notice a
+  // slip.
+  claim every id: Text {
+    result.has(id)
+      == (@status is not :closed(_)
+        and any clue in @clues { clue is :landmark(named, _, _) and named == id })
+  }
+
   if @status is :closed(_) { return [] }
   @clues.filter_map(clue => if clue is :landmark(id, _, _) { some(copy id) } else { none })
 }

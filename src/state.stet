@@ -224,5 +224,13 @@ pub State is saved_state.Stored {
     })
 
     checks.guard_rule("a clue's landmark is listed", clues_name_landmarks and named_landmarks_stay)
+
+    // Otherwise a clue about one landmark could be read as a clue about another.
+    ids_differ = highways.all_new_values(
+      before.highways,
+      it => it.landmarks.map(landmark => copy landmark.id),
+      ids => Set.of(ids).size == ids.size,
+    )
+    checks.guard_rule("no two of a highway's landmarks share an id", ids_differ)
   }
 }

@@ -1,6 +1,7 @@
 // These tests break each rule in `State.rules` on purpose. The mutations never do, so nothing else
 // would notice if a rule were weakened or removed.
 import ../share/clues
+import ../share/road
 import ./fixtures { a1, maya }
 import ./request { FailedSearch }
 
@@ -115,6 +116,16 @@ test "a clue's landmark is listed" {
   expect not is_allowed("ann", :supervisor, db => db.highways.put("a1", bare))
   unknown = Request { ..waiting, clues: [:landmark("tower", :ahead, none)] }
   expect not is_allowed("ann", :supervisor, db => db.requests.put(1, unknown))
+}
+
+test "no two of a highway's landmarks share an id" {
+  id = each("tower", "bridge")
+  longer = Highway {
+    route: a1.route,
+    landmarks: a1.landmarks + [road.Landmark { id, name: "Tower", km: 40 }],
+  }
+
+  expect is_allowed("ann", :supervisor, db => db.highways.put("a1", longer)) == (id == "tower")
 }
 
 test "a patrol takes only a free request, and for itself" {
