@@ -1,10 +1,11 @@
 import calls { Seen }
 import test_tabs { css }
-import server/scenarios { wait }
+import server/scenarios { TestClient, wait }
 import ./desk
 import ./fixtures { start_shift }
 import ./main { play }
 import ./patrol
+import ./people { invited }
 import ./requests
 
 test "the history lists closed requests, and its figures follow the search"
@@ -40,5 +41,45 @@ test "the history lists closed requests, and its figures follow the search"
     expect later.texts(css(".stats dd")) == ["1", "10 min", "0", "0"]
     later.click("Blue hatchback")
     expect later.address() == "/requests/2" and later.is_visible("Fixed by pat")
+  })
+}
+
+fn search_in_vain(van: TestClient, number: Int) {
+  van.send(Server.patrol.take_request(number))
+  seen = Seen.of(van.send(Server.requests.one(number)).summary.briefing)
+  van.send(Server.patrol.confirm_read(number, seen))
+  van.send(Server.patrol.report_not_found(number, seen, ""))
+}
+
+fn help_after(delay: Duration, van: TestClient, number: Int) {
+  van.send(Server.patrol.take_request(number))
+  wait(delay)
+  van.send(Server.patrol.finish(number, :fixed, ""))
+}
+
+// Each order of these three requests is different, and the median isn't the middle one to close.
+test "the history counts every failed search, and names the patrol that finished" with scenarios {
+  play(() => {
+    (shift, (quin, _)) = (start_shift(), invited("quin", :patrol))
+    _ = (shift.open(), shift.open())
+    search_in_vain(quin, 1)
+    search_in_vain(shift.pat, 1)
+    help_after(20m + 50s, shift.pat, 2)
+    help_after(30m, quin, 1)
+    search_in_vain(quin, shift.open())
+    help_after(7m, shift.pat, 3)
+
+    History { page, totals } = shift.cara.send(Server.history.list(Query {}))
+    expect page.rows.map(it => (it.number, copy it.by, it.minutes, it.failed_searches))
+      == [(3, "pat", 7, 1), (1, "quin", 50, 2), (2, "pat", 20, 0)]
+    expect totals == Totals { helped: 3, canceled: 0, failed_searches: 3, typical_minutes: 20 }
+
+    (sort, numbers) =
+      each(("number", [1, 2, 3]), ("minutes", [3, 2, 1]), ("failed_searches", [2, 3, 1]))
+    sorted = shift.cara.send(Server.history.list(Query { sort }))
+    expect sorted.page.rows.map(it => it.number) == numbers
+
+    // The figures are for every page.
+    expect shift.cara.send(Server.history.list(Query { page_size: 1 })).totals == totals
   })
 }
