@@ -38,3 +38,14 @@ pub fn wording(fact: Fact) -> Text {
     :remark(text) => "“{text}”"
   }
 }
+
+const mill = Landmark { name: "Mill", km: 7 }
+
+test wording {
+  :landmark(mill, :passed, none) => "Passed Mill"
+  :landmark(mill, :passed, 2.5)  => "Passed Mill, less than 2.5 km back"
+  :landmark(mill, :ahead, none)  => "Mill is still ahead"
+  :landmark(mill, :ahead, 2.5)   => "Mill is less than 2.5 km ahead"
+  :post(12)                      => "Can see kilometer post 12.0"
+  :remark("Cows")                => "“Cows”"
+}

@@ -314,6 +314,7 @@ test "a patrol is told just what has changed since it last read the clues" with 
     shift.send_pat()
     (news, expected) = each(
       (News.new_clue, "New: Passed Exit 1 Alder"),
+      (News.remark, "New: “Behind a hedge”"),
       (
         News.withdrawal,
         "Withdrawn: North Services is still ahead|Search km 18.0 to 50.0, entering at Exit 2 Birch.",
@@ -336,6 +337,22 @@ test "a patrol is told just what has changed since it last read the clues" with 
     expect becomes_true(5s, () => tab.is_visible("The clues have changed"))
     expect news_on(tab).join("|") == expected
     expect tab.title() == "New clues: Request 1"
+  })
+}
+
+test "a press on I've read this doesn't cover a clue that wasn't on the screen" with test_tabs {
+  play(() => {
+    shift = start_shift()
+    shift.send_pat()
+    bring(shift, :remark)
+    tab = shift.pat.open_tab("/requests/1")
+    tab.set_network(:late_request(2s))
+    tab.click("I've read this")
+    bring(shift, :new_clue)
+    tab.set_network(:ok)
+    wait(10s)
+    expect news_on(tab) == ["New: “Behind a hedge”", "New: Passed Exit 1 Alder"]
+    expect tab.is_disabled("Couldn't find them") and shift.detail().summary.has_unread
   })
 }
 

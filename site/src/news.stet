@@ -6,6 +6,23 @@ import ../../share/road { Route }
 // A sentence for each way in which `latest` differs from what was read. If nothing has been read,
 // that's every clue.
 pub fn news(route: Route, read: Briefing?, latest: Briefing) -> List<Text> {
+  // A patrol is never asked to confirm an empty list, or a clue that isn't on the list.
+  claim not result.is_empty()
+  claim every fact in latest.facts {
+    if read is some(earlier) {
+      earlier.facts.has(fact) or result.has("New: {wording(fact)}") or result.has(correction(fact))
+    } else {
+      result.has(wording(fact))
+    }
+  }
+
+  claim if read is some(earlier) {
+    every fact in earlier.facts {
+      (any other in latest.facts { saved(other) == saved(fact) })
+        or result.has("Withdrawn: {wording(fact)}")
+    }
+  }
+
   earlier = read else return latest.facts.map(wording) + [whereabouts(latest)]
   var lines = List<Text>()
   if earlier.direction != latest.direction {
