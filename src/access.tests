@@ -8,7 +8,7 @@ import ./desk { Details }
 import ./fixtures { Shift, a1, maya, start_shift }
 import ./main { play }
 import ./people { invited }
-import ./request { Caller }
+import ./request { Breakdown, Caller, Trouble }
 import ./patrol
 import ./highways
 import ./landmarks
@@ -105,7 +105,12 @@ fn pass_through_a_request(name: Str, supervisor: TestClient, patrol: TestClient)
   supervisor.send(Server.landmarks.add(highway_id, a1.landmarks[0]))
   _ = supervisor.send(Server.landmarks.paste(highway_id, "3,bridge,Mill"))
   number = supervisor.send(Server.desk.open(highway_id, maya, :up))
-  _ = supervisor.send(Server.desk.correct(number, Edit.of(maya, maya)))
+  var details = maya
+  for trouble in Trouble.all {
+    corrected = Details { ..maya, breakdown: Breakdown { ..maya.breakdown, trouble } }
+    details = supervisor.send(Server.desk.correct(number, Edit.of(details, corrected)))
+  }
+
   patrol.send(Server.patrol.take_request(number))
   seen = Seen.of(patrol.send(Server.requests.one(number)).summary.briefing)
   patrol.send(Server.patrol.confirm_read(number, seen))

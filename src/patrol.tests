@@ -67,6 +67,17 @@ test "a patrol holds one request at a time" {
   })
 }
 
+test "a patrol that takes two requests at the same moment gets just one" {
+  play(() => {
+    shift = start_shift()
+    takings = [shift.open(), shift.open()].map(number => Server.patrol.take_request(number))
+    replies = simulate(only: [], () => tasks.map_index(2, i => shift.pat.post_call(takings[i])))
+    board = shift.pat.send(Server.requests.board())
+    expect board.count(it => it.is_mine) == 1
+    expect board.map(it => it.is_mine) == replies.map(reply => reply.status() == 200)
+  })
+}
+
 test "a patrol sees who is calling only while it holds the request" {
   play(() => {
     shift = start_shift()
@@ -236,6 +247,22 @@ test "after any news, a failed search is refused until the patrol has read it" {
   })
 }
 
+test "a change that's undone needs no reading, and leaves the mark for a call back" {
+  play(() => {
+    shift = start_shift()
+    shift.send_pat()
+    add_and_withdraw(shift)
+    shift.pat.send(Server.patrol.report_not_found(1, shift.briefing(), ""))
+    add_and_withdraw(shift)
+    expect shift.detail().summary.needs_call_back
+  })
+}
+
+fn add_and_withdraw(shift: Shift) {
+  shift.cara.send(Server.interview.add_clue(1, :post(20)))
+  shift.cara.send(Server.interview.withdraw_clue(1, :post(20)))
+}
+
 test "a change that doesn't bear on the search needs no reading, and nor does finding the driver" {
   play(() => {
     shift = start_shift()
@@ -256,8 +283,9 @@ test "if a clue and a failed search race, the search is saved only if it came fi
         (shift.cara, Server.interview.add_clue(1, :post(20))),
         (shift.pat, Server.patrol.report_not_found(1, shift.briefing(), "")),
       ]
-      _ = tasks.map_index(2, i => sends[i].0.post_call(sends[i].1))
+      replies = tasks.map_index(2, i => sends[i].0.post_call(sends[i].1))
       expect shift.detail().log[0].text == "added a clue: Can see kilometer post 20.0"
+      expect shift.detail().searched.size == if replies[1].status() == 200 { 1 } else { 0 }
     })
   })
 }
