@@ -29,6 +29,7 @@
 - Only the patrol that holds a request can record what came of it.
 - A patrol can't report a failed search without having seen the latest clues.
 - A patrol holds one request at a time.
+- Only a patrol driver holds a request. It goes back in the queue if they're disabled or given another role.
 
 ### The record
 - A failed search is saved with its patrol, its time and the briefing that stood, and is never changed or dropped.
@@ -47,7 +48,6 @@
 - A patrol may take a request that has no clues or a conflict. Taking it doesn't count as reading it.
 - A patrol has to read again after any change to the clues, the direction, the stretch or the entrance, even one that comes from a supervisor's correction. A change that has been undone needs no reading, and nor does finding the driver or handing the request back.
 - The mark for a call back shows whenever the request is waiting, and all of those are as they were at its last failed search.
-- A request goes back in the queue if its patrol is disabled or given another role.
 - The board lists members who are in danger first, and then the oldest requests.
 - No two highways share a name, and nor do two landmarks on one side. A highway can't be shortened past a landmark, or removed once it has had a request. A landmark can't be removed while an open request's clue names it.
 - A pasted list is added whole, or not at all.

@@ -11,30 +11,57 @@ Open http://127.0.0.1:8081 and sign in with those, as the first supervisor. Unde
 ## What's proved
 For every highway and every list of clues:
 - The stretch has each place that fits all the saved clues in the direction of travel, and no other. If there's no such place, the answer is a conflict, which has no stretch and no entrance.
+- A conflict blames each clue that's true nowhere, and each pair of the others that can't both be true. It always blames at least one, and blames nothing else.
 - The entrance is the last one on the driver's side that's at or before the stretch, so it's behind every place where the driver could be. None is named only if there's none.
 - Given a stretch, the suggested landmark is the one that best halves it, of those on the driver's side that the caller hasn't been unsure of. Either answer fits part of the stretch and rules out another part.
 
+What the server sends, whatever is saved:
+- The board and a request's screen are sent that stretch and entrance, or that conflict, for the request's saved clues and its highway as it's listed now. A closed request is sent the briefing that it closed with.
+- The board has every open request once, and no other. Members in danger come first, and then the lowest numbers.
+- Both say truly who has the request, whether its patrol has news to read, and whether it needs a call back.
+- A request's screen is sent the suggested landmark for its own stretch, and none in a conflict. It's told that the other direction would fit just when that would settle a conflict. It's sent each stretch that was searched in vain on the driver's side, and no other.
+- A newcomer is refused the board, the requests, the history and the highways.
+- A member's saved name, phone and plate make no difference to the board, any request's screen or the history, refusals included, except for the desk and the patrol that holds their request. One function can read them, and gives them to nobody else.
+
 For every mutation, and checked again as each is saved:
-- A patrol can only take a request that nobody holds, and only for itself. Only that patrol can close it as fixed or towed, and only it or a supervisor can put it back in the queue.
+- A patrol can only take a request that nobody holds, only for itself, and only one at a time. Only that patrol can close it as fixed or towed, and only it or a supervisor can put it back in the queue.
 - A failed search is only saved for the patrol that holds the request, and only if it has marked as read the very clues, direction, stretch and entrance that stand at that moment.
+- A failed search is saved with that patrol, the time and that briefing, and puts the request back in the queue. No earlier search is changed or dropped.
+- A closing names who closed the request and when, and keeps the briefing that stood then.
 - Only call takers and supervisors change clues or cancel, and only supervisors change highways.
+- A request keeps its opening time and its highway. Each change to it adds a line to its log, with who made it and when.
 - A closed request never changes, no request is deleted, and no line of a log is changed or removed.
 
-The one function that can read a member's saved name, phone and plate gives them only to the desk, or to the patrol that holds the request.
+For these mutations:
+- A patrol's steps succeed just when the rules allow them: taking a request, marking it as read, reporting a failed search, handing it back and finishing. What's marked as read is the briefing that the page sent.
+- So do the desk's: opening a request, adding or withdrawing a clue, switching the direction and noting that the caller is unsure. Each saves the clue or the direction that it was given, and loses no other clue. Nor is one lost when a request is corrected, handed back or released.
+- A patrol that's disabled or given another role holds no request afterward. Only an account that's a patrol's at that moment can take one.
 
-The proofs take Stet's store on trust, and say nothing of a call that panics.
+On the page:
+- The list of the road is worked out in driving order, with shading along the whole stretch and nowhere else. Its short form hides none of the shading, and doesn't begin after the entrance.
+- A patrol's news is never empty, and has a line for each clue that's new, corrected or withdrawn since it last read them.
+
+### Where the proofs stop
+- They take Stet's store and its sign-in on trust. They end at what a query returns, and on the page at the two lists above, before anything is drawn.
+- They say nothing of a call that panics, as the board would if a clue's landmark were missing. The checks below are there to stop that.
+- The rules about changes don't cover rows that an earlier release saved.
+- The proof about a member's details doesn't cover timing, or a mutation that copies them elsewhere. What's typed in a note or a clue isn't private.
+
+## What's checked on every save, but not proved
+- A request's highway stays listed, and so does a landmark while an open request's clue names it.
+- No two of a highway's landmarks share an id.
+- Only a supervisor sets someone else's name.
 
 ## What's only tested
-- All that the page draws, including the shading, and that it shows a patrol the clues that it then marks as read. Nothing can show that a person really read them.
-- Which clues a conflict blames, the hint that the other direction would fit, and that a request's screen is sent the suggested landmark for its own stretch.
-- That the right people succeed, since a server that refused everything would keep the rules above. The tests include races, lost replies and crashes.
-- That newcomers and visitors see nothing, and that no reply gives away a member's details. What's typed in a note or a clue isn't private.
-- That a patrol holds one request at a time, and that a landmark stays listed while an open request's clue names it. These two are also checked on every save.
-- The history's figures, pasted lists and accounts.
+- All that the page draws, including the shading on the drawing, the wording of each clue, and that it shows a patrol the clues that it then marks as read. Nothing can show that a person really read them.
+- That the right people succeed in correcting, canceling or releasing a request, and in changing highways and accounts. The tests include races, lost replies and crashes.
+- That visitors see nothing, and that only supervisors see accounts. That the desk and the holder are sent the member's details as they were typed, and that opening or correcting a request copies them nowhere else.
+- That highways and landmarks have names of their own, and what each line of a log says.
+- The history's rows and figures, pasted lists and accounts.
 
 ## The code
 - share/ has the highways, clues and findings, which both sides use.
-- src/ is the server. Start with meaning.stet, which says what a clue means, and locating.stet and advice.stet, which are proved against it. state.stet and request_rules.stet have the rules about saved data, and access.stet says who may do what.
+- src/ is the server. Start with meaning.stet, which says what a clue means, and locating.stet and advice.stet, which are proved against it. state.stet and request_rules.stet have the rules about saved data, and access.stet says who may do what. truthful.stet says what the screens have to be sent, and privacy.stet proves what they aren't.
 - site/ is the page. It uses Stet's look, data tables, dialogs, tabs, menus, combobox, toasts and tooltips. It leaves out extra/zoomable, since the list under the drawing already shows the stretch close up and needs no pinching in a van; extra/panes, since the columns have to stack on a phone; and shortcuts, since a call taker's focus is nearly always in a text field.
 
 ## Putting it online
