@@ -1,8 +1,9 @@
 import test_tabs { BrowserTab, css }
 import server/scenarios
 import ./account { signed_in }
-import ./fixtures { a1, add_a1 }
+import ./fixtures { a1, add_a1, start_shift }
 import ./main { play }
+import ./patrol
 
 fn fill_in_highway(tab: BrowserTab, name: Str, first_km: Str, last_km: Str) {
   tab.type("Name", name)
@@ -43,6 +44,19 @@ test "a correction can't give a highway another's name, or its two directions th
     )
     expect admin.send(Server.highways.change(id, Edit.of(a2, wrong))) fails e
       and e.message == message
+  })
+}
+
+test "a highway's towns can't be swapped while a patrol is on its way toward one" with scenarios {
+  play(() => {
+    shift = start_shift()
+    shift.send_pat()
+    swapped = Route { ..a1.route, low_end: "Elm", high_end: "Ash" }
+    swapping = Server.highways.change(shift.highway_id, Edit.of(a1.route, swapped))
+    expect shift.supervisor.send(swapping) fails e
+      and e.message == "Request 1 is heading toward Elm. Change that town once it's closed."
+    shift.pat.send(Server.patrol.finish(1, :fixed, ""))
+    expect shift.supervisor.send(swapping) == swapped
   })
 }
 
