@@ -123,6 +123,19 @@ pub State is saved_state.Stored {
     kept_highways = tx.keeps_rule("only a supervisor can change a highway", by_supervisor)
     proved require kept_highways
 
+    // Callers and patrols know a direction only by its town, so changing that would turn them
+    // round.
+    same_towns = highways.all_changes(before.highways, (id, was, now) => {
+      (some(earlier), some(listed)) = (was, now) else return true
+      requests.all_with_key(it => it.is_open, true).values().all(saved => {
+        saved.highway_id != id
+          or listed.route.toward(saved.direction) == earlier.route.toward(saved.direction)
+      })
+    })
+
+    kept_towns = tx.keeps_rule("a town stays while a request is heading toward it", same_towns)
+    proved require kept_towns
+
     from_the_desk = callers.all_changes(before.callers, (_, _, _) => takes_calls)
       and requests.all_new_values(
         before.requests,

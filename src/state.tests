@@ -63,6 +63,17 @@ test "only a supervisor can change a highway" {
   expect is_allowed("ann", role, db => db.highways.remove("unused")) == (role is :supervisor)
 }
 
+test "a town stays while a request is heading toward it" {
+  (id, low_end, high_end) = (each("a1", "unused"), each("Ash", "Oak"), each("Elm", "Yew"))
+  renamed = Highway { ..a1, route: road.Route { ..a1.route, low_end, high_end } }
+  expect is_allowed("ann", :supervisor, db => db.highways.put(id, renamed))
+    == (id == "unused" or high_end == "Elm")
+
+  turned = Request { ..waiting, direction: :down }
+  expect is_allowed("ann", :supervisor, second: turned, db => db.highways.put(id, renamed))
+    == (id == "unused" or (low_end, high_end) == ("Ash", "Elm"))
+}
+
 test "only the desk records what a caller says" {
   role = each(Role.newcomer, Role.patrol, Role.call_taker, Role.supervisor)
   is_desk = role is :call_taker | :supervisor
