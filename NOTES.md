@@ -34,7 +34,7 @@
 ### The record
 - A failed search is saved with its patrol, its time and the briefing that stood, and is never changed or dropped.
 - A closing names who closed the request and when, and keeps the briefing that stood.
-- A request keeps its opening time and its highway.
+- A request keeps its opening time and its highway. While it's open, the town that it's heading toward can't be renamed or swapped.
 - Each change to a request adds a line to its log, which says who made it and when.
 - A closed request never changes, no request is deleted, and a request's log is only added to.
 

@@ -30,6 +30,7 @@ For every mutation, and checked again as each is saved:
 - A closing names who closed the request and when, and keeps the briefing that stood then.
 - Only call takers and supervisors change clues or cancel, and only supervisors change highways.
 - A request keeps its opening time and its highway. Each change to it adds a line to its log, with who made it and when.
+- No change to a highway alters the town that an open request is heading toward.
 - A closed request never changes, no request is deleted, and no line of a log is changed or removed.
 
 For these mutations:

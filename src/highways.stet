@@ -42,6 +42,15 @@ export mutation change(edit db: State, edit tx: Tx, id: Text, change: Edit<Route
     fail calls.invalid("That would leave out {outside.name}, at km {outside.km}.")
   }
 
+  for (number, open) in access.open_requests(db, tx.role) {
+    town = saved.route.toward(open.direction)
+    if open.highway_id == id and route.toward(open.direction) != town {
+      fail calls.invalid(
+        "Request {number} is heading toward {town}. Change that town once it's closed."
+      )
+    }
+  }
+
   db.highways.put(id, Highway { route, landmarks: saved.landmarks })
   route
 }

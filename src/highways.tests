@@ -60,6 +60,24 @@ test "a highway's towns can't be swapped while a patrol is on its way toward one
   })
 }
 
+test "all else about a highway can be corrected while a request is open" with scenarios {
+  play(() => {
+    shift = start_shift()
+    a2 = Route { ..a1.route, name: "A2" }
+    (a2_id, _) = (shift.supervisor.send(Server.highways.add(a2)), shift.open(:down))
+    longer = Route {
+      ..a1.route,
+      name: "M1",
+      high_end: "Yew",
+      extent: road.Stretch { low: 0, high: 70 },
+    }
+
+    (id, was, now) =
+      each((shift.highway_id, a1.route, longer), (a2_id, a2, Route { ..a2, low_end: "Oak" }))
+    expect shift.supervisor.send(Server.highways.change(id, Edit.of(was, now))) == now
+  })
+}
+
 test "a highway can't be shortened past one of its landmarks" with scenarios, test_tabs {
   play(() => {
     admin = signed_in("admin")

@@ -15,8 +15,11 @@ export mutation add(edit db: State, edit tx: Tx, highway_id: Text, landmark: Lan
 // Adds a spreadsheet's rows, or none of them if one has a mistake. Returns how many there were.
 export mutation paste(edit db: State, edit tx: Tx, highway_id: Text, rows: Text) -> Int {
   var highway = access.highway(db, tx.role, highway_id, :supervise)
+  spec route = highway.route
   pasted = pasting.read_landmarks(highway.route, rows)
   for landmark in pasted {
+    invariant highway.route == route
+
     highway = with_landmark(highway, Landmark { ..landmark, id: tx.new_id() })
   }
 
