@@ -258,6 +258,22 @@ test "a change that's undone needs no reading, and leaves the mark for a call ba
   })
 }
 
+test "the mark for a call back stays when a landmark is reworded, or a clue is given again" {
+  play(() => {
+    shift = start_shift()
+    shift.send_pat()
+    shift.pat.send(Server.patrol.report_not_found(1, shift.briefing(), ""))
+    if each(true, false) {
+      correct(shift, "Exit 2 Birch", it => Landmark { ..it, looks: "Water tower" })
+    } else {
+      shift.cara.send(Server.interview.withdraw_clue(1, shift.clue(:passed, "Exit 2 Birch")))
+      shift.add_clue(:passed, "Exit 2 Birch")
+    }
+
+    expect shift.detail().summary.needs_call_back
+  })
+}
+
 fn add_and_withdraw(shift: Shift) {
   shift.cara.send(Server.interview.add_clue(1, :post(20)))
   shift.cara.send(Server.interview.withdraw_clue(1, :post(20)))
