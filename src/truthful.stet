@@ -1,4 +1,6 @@
 // What the screens have to be sent, for the rows that are saved. Only claims use these.
+import ../share/clues { SavedClue }
+import ../share/finding { Briefing }
 import ../share/road { Stretch }
 import ./advice { next_question }
 import ./meaning { is_possible }
@@ -20,7 +22,8 @@ pub spec fn has_its_status(db: State, user_id: Str, summary: Summary) -> Bool {
   (summary.opened_at, summary.breakdown) == (saved.opened_at, saved.breakdown)
     and match saved.status {
       :waiting => {
-        was_searched = saved.searches.last() is some(last) and last.briefing == summary.briefing
+        was_searched =
+          saved.searches.last() is some(last) and is_same_search(last.briefing, summary.briefing)
         summary.standing is :waiting and flags == (false, false, was_searched)
       }
       :held(hold) => summary.standing == :held(db.names.row(hold.patrol_id) else "", hold.since)
@@ -29,6 +32,23 @@ pub spec fn has_its_status(db: State, user_id: Str, summary: Summary) -> Bool {
           == :closed(closing.outcome, db.names.row(closing.by_id) else "", closing.at)
         and flags == (false, false, false)
     }
+}
+
+// The caller has said nothing more or less, and a patrol would be sent the same way to the same
+// place. How a landmark is worded, and the order of the clues, give nobody more to go on.
+spec fn is_same_search(failed: Briefing, next: Briefing) -> Bool {
+  failed.direction == next.direction
+    and (every clue: SavedClue { rests_on(failed, clue) == rests_on(next, clue) })
+    and match (failed.finding, next.finding) {
+      (:located(searched, entered), :located(stretch, entrance)) =>
+        searched == stretch and entered?.id == entrance?.id
+      (:conflict(_), :conflict(_)) => true
+      _ => false
+    }
+}
+
+spec fn rests_on(briefing: Briefing, clue: SavedClue) -> Bool {
+  any fact in briefing.facts { clues.saved(fact) == clue }
 }
 
 // The suggested landmark is one of this highway's, and is chosen for the stretch that's sent with
