@@ -46,8 +46,8 @@
 - A request has at most 40 clues, and none twice. Its direction can be switched. If its highway is wrong, it's canceled and opened again.
 - A landmark that the caller isn't sure of isn't suggested again, though it can still be given as a clue.
 - A patrol may take a request that has no clues or a conflict. Taking it doesn't count as reading it.
-- A patrol has to read again after any change to the clues, the direction, the stretch or the entrance, even one that comes from a supervisor's correction. A change that has been undone needs no reading, and nor does finding the driver or handing the request back.
-- The mark for a call back shows whenever the request is waiting, and all of those are as they were at its last failed search.
+- A patrol has to read again after any change to the clues, the direction, the stretch or the entrance, even one that comes from a supervisor's correction. A change that has been undone needs no reading, unless it left the clues in another order. Nor does finding the driver or handing the request back.
+- The mark for a call back shows whenever the request is waiting, and all of those are as they were at its last failed search. Rewording a landmark doesn't clear it, and nor does giving the same clues in another order.
 - The board lists members who are in danger first, and then the oldest requests.
 - No two highways share a name, and nor do two landmarks on one side. A highway can't be shortened past a landmark, or removed once it has had a request. A landmark can't be removed while an open request's clue names it.
 - A pasted list is added whole, or not at all.

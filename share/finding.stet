@@ -1,5 +1,5 @@
 // All that a patrol is told about where to look.
-import ./clues { Fact }
+import ./clues { Fact, saved }
 import ./road { Direction, Landmark, Stretch }
 
 // Clues that can't be true, by their positions in the list.
@@ -26,3 +26,8 @@ pub fn Finding.blames(self, at: Int) -> Bool {
 }
 
 pub data Briefing { direction: Direction, facts: List<Fact>, finding: Finding }
+
+// Whether it has this clue, however its landmark was listed at the time.
+pub fn Briefing.has_clue(self, fact: Fact) -> Bool {
+  @facts.any(other => saved(other) == saved(fact))
+}

@@ -10,7 +10,7 @@ import ./locating { have_place }
 import ./request { Breakdown, Caller, Outcome, Request }
 import ./state { State }
 import ./truthful {
-  has_its_briefing, has_its_hint, has_its_question, has_its_searches, has_its_status,
+  has_its_briefing, has_its_hint, has_its_question, has_its_searches, has_its_status, is_same_search,
 }
 
 pub type Standing =
@@ -36,7 +36,7 @@ pub data Summary {
   standing: Standing,
   is_mine: Bool,          // Whether the user is the patrol that holds it.
   has_unread: Bool,       // Whether the patrol that holds it has yet to read the briefing.
-  needs_call_back: Bool,  // Whether a search has failed, and the briefing is still the same.
+  needs_call_back: Bool,  // Whether a search has failed, and there's no more to go on.
 }
 
 pub data LogItem { key id: Text, at: Moment, author: Text, text: Text }
@@ -140,8 +140,18 @@ fn summarize(db: State, user: User, number: Int, saved: Request) -> Summary {
     standing: standing(db, saved),
     is_mine: saved.holder() == user.id,
     has_unread: saved.status is :held(hold) and hold.read != briefing,
-    needs_call_back: saved.status is :waiting and saved.searches.last()?.briefing == briefing,
+    needs_call_back: saved.status is :waiting and saved.searches.last() is some(last) and adds_nothing(briefing, last.briefing),
   }
+}
+
+fn adds_nothing(latest: Briefing, searched: Briefing) -> Bool {
+  claim result == is_same_search(searched, latest)
+
+  latest.direction == searched.direction
+    and latest.finding.stretch() == searched.finding.stretch()
+    and latest.finding.entrance()?.id == searched.finding.entrance()?.id
+    and latest.facts.all(fact => searched.has_clue(fact))
+    and searched.facts.all(fact => latest.has_clue(fact))
 }
 
 fn fits_other_way(summary: Summary) -> Bool {

@@ -36,7 +36,7 @@ pub spec fn has_its_status(db: State, user_id: Str, summary: Summary) -> Bool {
 
 // The caller has said nothing more or less, and a patrol would be sent the same way to the same
 // place. How a landmark is worded, and the order of the clues, give nobody more to go on.
-spec fn is_same_search(failed: Briefing, next: Briefing) -> Bool {
+pub spec fn is_same_search(failed: Briefing, next: Briefing) -> Bool {
   failed.direction == next.direction
     and (every clue: SavedClue { rests_on(failed, clue) == rests_on(next, clue) })
     and match (failed.finding, next.finding) {

@@ -31,11 +31,11 @@ pub fn news(route: Route, read: Briefing?, latest: Briefing) -> List<Text> {
 
   for fact in latest.facts {
     if earlier.facts.has(fact) { continue }
-    lines.push(if has_clue(earlier, fact) { correction(fact) } else { "New: {wording(fact)}" })
+    lines.push(if earlier.has_clue(fact) { correction(fact) } else { "New: {wording(fact)}" })
   }
 
   for fact in earlier.facts {
-    if not has_clue(latest, fact) { lines.push("Withdrawn: {wording(fact)}") }
+    if not latest.has_clue(fact) { lines.push("Withdrawn: {wording(fact)}") }
   }
 
   if whereabouts(earlier) != whereabouts(latest) { lines.push(whereabouts(latest)) }
@@ -44,10 +44,6 @@ pub fn news(route: Route, read: Briefing?, latest: Briefing) -> List<Text> {
   }
 
   lines
-}
-
-fn has_clue(briefing: Briefing, fact: Fact) -> Bool {
-  briefing.facts.any(other => saved(other) == saved(fact))
 }
 
 // Only a landmark can change under a clue that stands.
