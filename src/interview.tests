@@ -144,6 +144,31 @@ test "a double click doesn't answer the next question too" with test_tabs {
   })
 }
 
+test "an answer isn't recorded for a question that came while the caller was thinking"
+    with test_tabs {
+  play(() => {
+    shift = start_shift()
+    tab = shift.cara.open_tab("/requests/{shift.open()}")
+    expect tab.is_visible("“Have you passed Iron Bridge?”")
+    shift.supervisor.send(Server.interview.add_clue(1, shift.clue(:passed, "Exit 2 Birch")))
+    wait(3s)
+    expect tab.is_visible("“Have you passed North Services?”")
+
+    (button, logged) = each(
+      ("Yes, passed it", "added a clue: Passed North Services"),
+      ("No, not yet", "added a clue: North Services is still ahead"),
+      ("Not sure", "asked about North Services, and the caller wasn't sure"),
+    )
+    tab.click(button)
+    expect shift.detail().log[0].text == "added a clue: Passed Exit 2 Birch"
+    expect tab.screen().contains("this has changed")
+
+    wait(1s)
+    tab.click(button)
+    expect shift.detail().log[0].text == logged
+  })
+}
+
 test "a landmark is found by its looks, and a post or a remark is added" with test_tabs {
   play(() => {
     shift = start_shift()
