@@ -44,6 +44,7 @@
 - A clue may limit the distance to its landmark. A kilometer post in sight puts the driver within 0.5 km. A remark narrows nothing, but counts as a clue that the patrol has to read.
 - A clue about a landmark that's only on the other side is a conflict. If the other direction would fit every clue, the desk is told, and nothing is switched for them.
 - A request has at most 40 clues, and none twice. Its direction can be switched. If its highway is wrong, it's canceled and opened again.
+- If someone else's change brings another suggested question, the next press on an answer is stopped, and the call taker is told.
 - A landmark that the caller isn't sure of isn't suggested again, though it can still be given as a clue.
 - A patrol may take a request that has no clues or a conflict. Taking it doesn't count as reading it.
 - A patrol has to read again after any change to the clues, the direction, the stretch or the entrance, even one that comes from a supervisor's correction. A change that has been undone needs no reading, unless it left the clues in another order. Nor does finding the driver or handing the request back.

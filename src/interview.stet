@@ -1,9 +1,9 @@
 // The clues that a call taker gathers. Each mutation says what should be true, and doesn't toggle
 // or count, so two call takers can work on one request at once.
-import calls
+import calls { Seen }
 import server/backend { Tx }
 import ../share/clues { SavedClue }
-import ../share/road { Direction }
+import ../share/road { Direction, Landmark }
 import ./access { editable }
 import ./briefing
 import ./landmarks
@@ -60,8 +60,36 @@ export mutation withdraw_clue(edit db: State, edit tx: Tx, number: Int, clue: Sa
   db.record(edit tx, number, "withdrew a clue: {clues.wording(fact)}")
 }
 
+pub type Answer = passed | ahead | unsure
+
+// The caller's answer to "Have you passed it?" `asked` is the landmark that the question named.
+export mutation answer(
+  edit db: State,
+  edit tx: Tx,
+  number: Int,
+  asked: Seen<Landmark>,
+  said: Answer,
+) {
+  claim if succeeds {
+    db.requests.row(number) is some(now) and match said {
+      :passed => now.clues.has(:landmark(asked.value.id, :passed, none))
+      :ahead => now.clues.has(:landmark(asked.value.id, :ahead, none))
+      :unsure => now.unsure_ids.has(asked.value.id)
+    }
+  }
+
+  saved = access.open_request(db, tx.role, number, :take_calls)
+  id = asked.value.id
+  asked.check_unchanged(landmarks.find(db.highway_of(saved), id))
+  match said {
+    :passed => add_clue(edit db, edit tx, number, :landmark(id, :passed, none))
+    :ahead => add_clue(edit db, edit tx, number, :landmark(id, :ahead, none))
+    :unsure => mark_unsure(edit db, edit tx, number, id)
+  }
+}
+
 // The caller can't say whether they've passed this landmark, so it isn't suggested again.
-export mutation mark_unsure(edit db: State, edit tx: Tx, number: Int, landmark_id: Text) {
+fn mark_unsure(edit db: State, edit tx: Tx, number: Int, landmark_id: Text) {
   spec found = editable(old db, (old tx).role, number)
   claim succeeds == (found is some(was) and is_listed(old db, was, landmark_id))
   claim if succeeds and found is some(was) {

@@ -1,17 +1,17 @@
 // The two ways to add a clue: by answering the suggested question, or from what the caller offers.
+import calls
 import text_search
 import widgets/combobox { Option, SearchableSelect }
 import widgets/tabs
 import ../../share/clues { Distance, Relation, Remark }
 import ../../share/road { Km, Landmark, progress }
-import ../../src/interview
+import ../../src/interview { Answer }
 import ../../src/requests { Detail }
 import ./layout { Field }
 
 pub view Question(detail: Detail) {
   if detail.question is some(landmark) {
-    // The key gives each question its own buttons, so that a double click can't answer the next.
-    <LandmarkQuestion number={detail.summary.number} landmark={landmark} key={landmark.id}/>
+    <LandmarkQuestion number={detail.summary.number} landmark={landmark}/>
   } else if detail.summary.briefing.finding is :located(_, _) {
     <div class="card question">
       <small>"Ask next"</small>
@@ -22,18 +22,21 @@ pub view Question(detail: Detail) {
 }
 
 view LandmarkQuestion(number: Int, landmark: Landmark) {
-  fn answer(relation: Relation) {
-    await Server.interview.add_clue(number, :landmark(landmark.id, relation, none))
-  }
+  // Someone else's change can bring another question while the caller is thinking about this one.
+  // The next press is then stopped.
+  live decision = calls.deciding_on(landmark)
 
-  <div class="card question">
+  fn answer(said: Answer) { await Server.interview.answer(number, @decision.seen, said) }
+
+  // The key gives each question its own buttons, so that a double click can't answer the next.
+  <div class="card question" key={landmark.id}>
     <small>"Ask next"</small>
     <h2>"“Have you passed {landmark.name}?”"</h2>
     if not landmark.looks.is_blank() { <p class="muted">{landmark.looks}</p> }
     <div class="row">
       <button on.click={await answer(:passed)}>"Yes, passed it"</button>
       <button on.click={await answer(:ahead)}>"No, not yet"</button>
-      <button class="ghost" on.click={await Server.interview.mark_unsure(number, landmark.id)}>
+      <button class="ghost" on.click={await answer(:unsure)}>
         "Not sure"
       </button>
     </div>
