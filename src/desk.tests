@@ -1,5 +1,5 @@
 import calls { Seen }
-import test_tabs
+import test_tabs { css }
 import server/scenarios { anonymous, kill, start }
 import ./fixtures { maya, start_shift }
 import ./highways
@@ -87,5 +87,16 @@ test "a call taker corrects the member's details" with test_tabs {
     tab.click("Save details")
     expect tab.attribute("+1 (555) 0199", "href") == "tel:+15550199"
     expect tab.is_visible("In danger") and tab.is_visible("KX 4471")
+  })
+}
+
+test "a phone with an extension is shown as it was typed, and isn't dialed as one number"
+    with test_tabs {
+  play(() => {
+    shift = start_shift()
+    caller = Caller { ..maya.caller, phone: "555 0134 ext 12" }
+    tab = shift.cara.open_tab("/requests/{shift.open(details: Details { ..maya, caller })}")
+    expect tab.has_text(css(".member"), "555 0134 ext 12")
+    expect tab.count(css(".member a")) == 0
   })
 }
