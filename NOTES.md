@@ -49,6 +49,7 @@
 - A patrol may take a request that has no clues or a conflict. Taking it doesn't count as reading it.
 - A patrol has to read again after any change to the clues, the direction, the stretch or the entrance, even one that comes from a supervisor's correction. A change that has been undone needs no reading, unless it left the clues in another order. Nor does finding the driver or handing the request back.
 - The mark for a call back shows whenever the request is waiting, and all of those are as they were at its last failed search. Rewording a landmark doesn't clear it, and nor does giving the same clues in another order.
+- A member's phone is a link only if it's one plain number. With an extension or a word, it's shown as it was typed.
 - The board lists members who are in danger first, and then the oldest requests.
 - No two highways share a name, and nor do two landmarks on one side. A highway can't be shortened past a landmark, or removed once it has had a request. A landmark can't be removed while an open request's clue names it.
 - A pasted list is added whole, or not at all.

@@ -18,9 +18,11 @@ pub view MemberCard(detail: Detail, may_edit: Bool) {
         }
       </div>
       <div class="row">
-        <a class="button" href={call_link(caller.phone)}>
-          <Icon name={icons.phone}/>{caller.phone}
-        </a>
+        if Href.tel(caller.phone) is some(link) {
+          <a class="button" href={link}><Icon name={icons.phone}/>{caller.phone}</a>
+        } else {
+          <span class="titled"><Icon name={icons.phone}/>{caller.phone}</span>
+        }
         if not caller.plate.is_blank() { <span class="plate">{caller.plate}</span> }
       </div>
       if @is_editing and may_edit {
@@ -36,11 +38,6 @@ pub view MemberCard(detail: Detail, may_edit: Bool) {
       </p>
     }
   </div>
-}
-
-fn call_link(phone: Str) -> Href {
-  digits = phone.bytes.filter(byte => byte.is_digit()).utf8_lossy()
-  if phone.trim().starts_with("+") { "tel:+{digits}" } else { "tel:{digits}" }
 }
 
 view DetailsDialog(number: Int, details: Details, on.close) {
