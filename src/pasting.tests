@@ -20,6 +20,13 @@ test "a spreadsheet's tabs and decimal commas are read" {
     == [Landmark { kind: :bridge, name: "Low, old", km: 4.5 }]
 }
 
+const long_road = Route { ..a1.route, extent: road.Stretch { low: 0, high: 9999.9 } }
+
+test "a kilometer with a thousands separator isn't read as a decimal" {
+  expect read_landmarks(long_road, "1,200\texit\tMill") fails e
+    and e.message == "Line 1: “1,200” could be km 1.2 or km 1200.0. Write the one that you mean."
+}
+
 test "a mistake is explained, with its line" {
   expect refusal(" \n") == "Paste at least one row."
   expect refusal("3,exit,Mill\n\n-1,exit,Ford") == "Line 3: Begin with a kilometer, such as 12.5."
