@@ -27,6 +27,27 @@ test "a kilometer with a thousands separator isn't read as a decimal" {
     and e.message == "Line 1: “1,200” could be km 1.2 or km 1200.0. Write the one that you mean."
 }
 
+// Returns none if the row is refused.
+fn km_read(route: Route, written: Str) -> Km? {
+  (read_landmarks(route, "{written}\texit\tMill") catch _ { return none })[0].km
+}
+
+test "however a spreadsheet writes a kilometer, it's read as that one or refused" {
+  ((point, grouping), tenth) = (each((".", ","), (",", "."), (",", " ")), each(0, 5))
+  for whole in 0..=9999 {
+    km = road.Tenths.units(whole * 10 + tenth)
+    grouped = whole.with_commas().replace(",", grouping)
+    expect km_read(long_road, "{whole}{point}{tenth}") == Km.of(km)
+    for written in ["{whole}{point}{tenth}00", "{grouped}{point}{tenth}"] {
+      expect km_read(long_road, written) is not some(found) or found == km
+    }
+
+    if tenth == 0 {
+      expect km_read(long_road, grouped) is not some(found) or found == km
+    }
+  }
+}
+
 test "a mistake is explained, with its line" {
   expect refusal(" \n") == "Paste at least one row."
   expect refusal("3,exit,Mill\n\n-1,exit,Ford") == "Line 3: Begin with a kilometer, such as 12.5."
