@@ -24,7 +24,12 @@ fn read_row(route: Route, row: [Text]) -> Landmark {
     fail calls.invalid("It has over six cells. Put a cell that has a comma in quotes.")
   }
 
-  km = read_km(cell(row, 0)) else fail calls.invalid("Begin with a kilometer, such as 12.5.")
+  written = cell(row, 0)
+  km = read_km(written) else fail calls.invalid("Begin with a kilometer, such as 12.5.")
+  if read_as_thousands(written) is some(other) and route.extent.reaches(other) {
+    fail calls.invalid("“{written}” could be km {km} or km {other}. Write the one that you mean.")
+  }
+
   kind = Kind.from_name(cell(row, 1).lower_ascii().replace(" ", "_"))
     else fail calls.invalid("The kind has to be exit, bridge or service area.")
   name = Name.of(cell(row, 2)) else fail calls.invalid("Give it a name of up to 60 characters.")
@@ -47,6 +52,12 @@ fn cell(row: [Text], column: Size) -> Text { (row.get(column) else "").trim() }
 
 // Some spreadsheets write a decimal comma.
 fn read_km(text: Str) -> Km? { Km.of(try road.Tenths.read(text.replace(",", "."))) }
+
+// Others group thousands with a comma or a point, as in 1,200.
+fn read_as_thousands(text: Str) -> Km? {
+  if text.bytes is not ['1'..='9', ',' | '.', _, _, _] { return none }
+  read_km(text.replace(",", "").replace(".", ""))
+}
 
 fn read_sides(route: Route, text: Str) -> Sides {
   if text.is_empty() or text_search.equals_no_case(text, "both") { return :both }

@@ -25,6 +25,9 @@ const long_road = Route { ..a1.route, extent: road.Stretch { low: 0, high: 9999.
 test "a kilometer with a thousands separator isn't read as a decimal" {
   expect read_landmarks(long_road, "1,200\texit\tMill") fails e
     and e.message == "Line 1: “1,200” could be km 1.2 or km 1200.0. Write the one that you mean."
+
+  // Neither of these can mean a thousand on its highway.
+  expect km_read(a1.route, "1,200") == 1.2 and km_read(long_road, "0.500") == 0.5
 }
 
 // Returns none if the row is refused.
