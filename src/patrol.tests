@@ -384,6 +384,20 @@ test "a patrol is told just what has changed since it last read the clues" with 
   })
 }
 
+test "a patrol is told that its entrance has moved, even if a clue came too" with test_tabs {
+  play(() => {
+    shift = start_shift()
+    number = shift.open()
+    shift.add_clue(:passed, "Iron Bridge")
+    shift.pat.send(Server.patrol.take_request(number))
+    shift.pat.send(Server.patrol.confirm_read(number, shift.briefing()))
+    correct(shift, "Exit 2 Birch", it => Landmark { ..it, km: 8 })
+    bring(shift, :remark)
+    expect news_on(shift.pat.open_tab("/requests/1"))
+      == ["New: “Behind a hedge”", "Search km 24.5 to 50.0, entering at Exit 2 Birch (km 8.0)."]
+  })
+}
+
 test "a press on I've read this doesn't cover a clue that wasn't on the screen" with test_tabs {
   play(() => {
     shift = start_shift()
