@@ -10,7 +10,8 @@ import ./locating { have_place }
 import ./request { Breakdown, Caller, Outcome, Request }
 import ./state { State }
 import ./truthful {
-  has_its_briefing, has_its_hint, has_its_question, has_its_searches, has_its_status, is_same_search,
+  has_its_briefing, has_its_hint, has_its_question, has_its_searches, has_its_status,
+  is_same_search,
 }
 
 pub type Standing =
@@ -140,7 +141,9 @@ fn summarize(db: State, user: User, number: Int, saved: Request) -> Summary {
     standing: standing(db, saved),
     is_mine: saved.holder() == user.id,
     has_unread: saved.status is :held(hold) and hold.read != briefing,
-    needs_call_back: saved.status is :waiting and saved.searches.last() is some(last) and adds_nothing(briefing, last.briefing),
+    needs_call_back: saved.status is :waiting
+      and saved.searches.last() is some(last)
+      and adds_nothing(briefing, last.briefing),
   }
 }
 

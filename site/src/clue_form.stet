@@ -36,9 +36,7 @@ view LandmarkQuestion(number: Int, landmark: Landmark) {
     <div class="row">
       <button on.click={await answer(:passed)}>"Yes, passed it"</button>
       <button on.click={await answer(:ahead)}>"No, not yet"</button>
-      <button class="ghost" on.click={await answer(:unsure)}>
-        "Not sure"
-      </button>
+      <button class="ghost" on.click={await answer(:unsure)}>"Not sure"</button>
     </div>
   </div>
 }
