@@ -23,6 +23,16 @@ pub fn news(route: Route, read: Briefing?, latest: Briefing) -> List<Text> {
     }
   }
 
+  // Nor is it left to notice for itself that it has to go somewhere else.
+  claim result.has(whereabouts(latest))
+    or (read is some(earlier)
+      and earlier.direction == latest.direction
+      and earlier.finding.stretch() == latest.finding.stretch()
+      and earlier.finding.entrance() == latest.finding.entrance())
+  claim if read is some(earlier) and earlier.direction != latest.direction {
+    result.has("The driver is on the other side, heading toward {route.toward(latest.direction)}.")
+  }
+
   earlier = read else return latest.facts.map(wording) + [whereabouts(latest)]
   var lines = List<Text>()
   if earlier.direction != latest.direction {
