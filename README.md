@@ -40,7 +40,7 @@ For these mutations:
 
 On the page:
 - The list of the road is worked out in driving order, with shading along the whole stretch and nowhere else. Its short form hides none of the shading, and doesn't begin after the entrance.
-- A patrol's news is never empty, and has a line for each clue that's new, corrected or withdrawn since it last read them.
+- A patrol's news is never empty, and has a line for each clue that's new, corrected or withdrawn since it last read them. It also has one if the direction has changed, and one if the stretch or the entrance has. What those lines say is only tested.
 
 ### Where the proofs stop
 - They take Stet's store and its sign-in on trust. They end at what a query returns, and on the page at the two lists above, before anything is drawn.

@@ -322,7 +322,7 @@ test "a patrol takes a request from the board, reads it and records the outcome"
     tab.click("Take this request")
     expect tab.is_visible("Maya Lind") and tab.is_disabled("Couldn't find them")
     expect news_on(tab)
-      == ["Passed Iron Bridge", "Search km 24.5 to 50.0, entering at Exit 2 Birch."]
+      == ["Passed Iron Bridge", "Search km 24.5 to 50.0, entering at Exit 2 Birch (km 18.0)."]
     wait(1s)
     tab.click("I've read this")
     expect news_on(tab).is_empty() and tab.is_enabled("Couldn't find them")
@@ -361,7 +361,7 @@ test "a patrol is told just what has changed since it last read the clues" with 
       (News.remark, "New: “Behind a hedge”"),
       (
         News.withdrawal,
-        "Withdrawn: North Services is still ahead|Search km 18.0 to 50.0, entering at Exit 2 Birch.",
+        "Withdrawn: North Services is still ahead|Search km 18.0 to 50.0, entering at Exit 2 Birch (km 18.0).",
       ),
       (
         News.turned_round,
@@ -369,11 +369,11 @@ test "a patrol is told just what has changed since it last read the clues" with 
       ),
       (
         News.landmark_moved,
-        "Corrected: North Services is still ahead (km 38.0)|Search km 18.0 to 38.0, entering at Exit 2 Birch.",
+        "Corrected: North Services is still ahead (km 38.0)|Search km 18.0 to 38.0, entering at Exit 2 Birch (km 18.0).",
       ),
       (
         News.entrance_closed,
-        "Corrected: Passed Exit 2 Birch (km 18.0)|Search km 18.0 to 36.0, entering at Exit 1 Alder.",
+        "Corrected: Passed Exit 2 Birch (km 18.0)|Search km 18.0 to 36.0, entering at Exit 1 Alder (km 4.0).",
       ),
     )
     tab = shift.pat.open_tab("/requests/1")

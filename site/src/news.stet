@@ -48,7 +48,10 @@ pub fn news(route: Route, read: Briefing?, latest: Briefing) -> List<Text> {
     if not latest.has_clue(fact) { lines.push("Withdrawn: {wording(fact)}") }
   }
 
-  if whereabouts(earlier) != whereabouts(latest) { lines.push(whereabouts(latest)) }
+  if earlier.direction != latest.direction or earlier.finding != latest.finding {
+    lines.push(whereabouts(latest))
+  }
+
   if lines.is_empty() {
     lines.push("The details have been corrected. {whereabouts(latest)}")
   }
@@ -66,7 +69,7 @@ fn whereabouts(briefing: Briefing) -> Text {
   :located(stretch, entrance) =
     briefing.finding else return "The clues conflict, so there's no stretch to search."
   way_in = if entrance is some(landmark) {
-    "entering at {landmark.name}"
+    "entering at {landmark.name} (km {landmark.km})"
   } else {
     "which has no entrance before it"
   }
