@@ -47,6 +47,20 @@ test "a supervisor adds, corrects and removes a landmark" with test_tabs {
   })
 }
 
+test "correcting an exit's direction doesn't give it an entrance" with test_tabs {
+  play(() => {
+    admin = signed_in("admin")
+    id = add_a1(admin)
+    admin.send(Server.landmarks.add(id, Landmark { name: "Mill Road", km: 41, entrance: none }))
+    tab = admin.open_tab("/highways/{id}")
+    tab.click("Edit Mill Road")
+    tab.type("Direction", "up")
+    tab.click("Save landmark")
+    saved = landmark_named(admin, "Mill Road")
+    expect (saved.sides, saved.entrance) == (:up, none)
+  })
+}
+
 test "pasted rows are all added, or none are" with test_tabs {
   play(() => {
     admin = signed_in("admin")
