@@ -1,5 +1,5 @@
 import test_tabs { css }
-import server/scenarios
+import server/scenarios { wait }
 import ./account { signed_in }
 import ./fixtures { add_a1, landmark_named }
 import ./main { play }
@@ -58,6 +58,51 @@ test "correcting an exit's direction doesn't give it an entrance" with test_tabs
     tab.click("Save landmark")
     saved = landmark_named(admin, "Mill Road")
     expect (saved.sides, saved.entrance) == (:up, none)
+  })
+}
+
+test "an entrance that was saved or chosen stays, whichever other field is changed" with test_tabs {
+  play(() => {
+    admin = signed_in("admin")
+    id = add_a1(admin)
+    tab = admin.open_tab("/highways/{id}")
+    entrance: road.Sides? = each(none, some(road.Sides.up))
+    if each(true, false) {
+      admin.send(Server.landmarks.add(id, Landmark { name: "Mill", km: 41, entrance }))
+      tab.reload()
+      tab.click("Edit Mill")
+    } else {
+      tab.click("Add a landmark")
+      tab.type("Name", "Mill")
+      tab.type("Entrance for patrols", entrance?.name else "")
+    }
+
+    for (field, typed) in [
+      ("Kind", "bridge"), ("Direction", "up"), ("Kind", "exit"), ("Kilometer", "42"),
+    ] {
+      tab.type(field, typed)
+      expect tab.value("Entrance for patrols") == (entrance?.name else "")
+    }
+
+    tab.click("Save landmark")
+    expect landmark_named(admin, "Mill").entrance == entrance
+  })
+}
+
+test "each new landmark is given the usual entrance until one is chosen" with test_tabs {
+  play(() => {
+    admin = signed_in("admin")
+    tab = admin.open_tab("/highways/{add_a1(admin)}")
+    tab.click("Add a landmark")
+    for name in ["Mill", "Ford"] {
+      tab.type("Direction", "down")
+      expect tab.value("Entrance for patrols") == "down"
+      tab.type("Name", name)
+      tab.type("Kilometer", "41")
+      tab.type("Entrance for patrols", "")
+      tab.click("Save landmark")
+      wait(1s)
+    }
   })
 }
 
