@@ -52,5 +52,6 @@
 - A member's phone is a link only if it's one plain number. With an extension or a word, it's shown as it was typed.
 - The board lists members who are in danger first, and then the oldest requests.
 - No two highways share a name, and nor do two landmarks on one side. A highway can't be shortened past a landmark, or removed once it has had a request. A landmark can't be removed while an open request's clue names it.
+- The form for a new landmark suggests an entrance until one is chosen: an exit's own sides, and none for the rest. Editing a landmark never changes its entrance unasked.
 - A pasted list is added whole, or not at all. A kilometer such as 1,200 or 1.200 is read as 1.2, unless the highway has a km 1200, and then it's refused.
 - The history's median is of the whole minutes from opening to closing, and leaves out canceled requests.

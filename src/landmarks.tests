@@ -89,6 +89,17 @@ test "an entrance that was saved or chosen stays, whichever other field is chang
   })
 }
 
+test "a supervisor is told if a landmark's new direction leaves out its entrance" with test_tabs {
+  play(() => {
+    admin = signed_in("admin")
+    tab = admin.open_tab("/highways/{add_a1(admin)}")
+    tab.click("Edit Exit 3 Cedar")
+    tab.type("Direction", "up")
+    tab.click("Save landmark")
+    expect tab.has_text(css("dialog"), "An entrance has to be on a side that the landmark is on.")
+  })
+}
+
 test "each new landmark is given the usual entrance until one is chosen" with test_tabs {
   play(() => {
     admin = signed_in("admin")

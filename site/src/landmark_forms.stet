@@ -11,7 +11,15 @@ import ./words
 // This stays open after each save, since landmarks are usually entered in a run.
 pub view NewLandmarkDialog(highway: ListedHighway, on.close) {
   var draft = Draft<Landmark>.blank().preset((edit new) => new.entrance.set(Sides.both))
+  var is_entrance_chosen = false
   var added_count = 0
+
+  // Most exits can be joined on the sides that they're on, and little else can.
+  fn suggest_entrance() {
+    if @is_entrance_chosen { return }
+    is_exit = @draft.kind.value() is some(:exit)
+    @draft.entrance.set(if is_exit { @draft.sides.value() } else { none })
+  }
 
   <dialog.Dialog aria-label="Add a landmark" on.close={on.close()}>
     <form
@@ -20,12 +28,18 @@ pub view NewLandmarkDialog(highway: ListedHighway, on.close) {
       on.submit={
         await Server.landmarks.add(highway.id, form)
         form.reset()
+        @is_entrance_chosen = false
         @added_count += 1
         Window.focus("landmark-name")
       }
     >
       <h2>"Add a landmark"</h2>
-      <LandmarkFields route={highway.route} landmark={edit @draft}/>
+      <LandmarkFields
+        route={highway.route}
+        landmark={edit @draft}
+        on.kind_or_sides={suggest_entrance()}
+        on.entrance={@is_entrance_chosen = true}
+      />
       <footer>
         <button class="primary">"Save landmark"</button>
         <button type="button" on.click={on.close()}>"Done"</button>
@@ -97,31 +111,25 @@ pub view PasteDialog(highway: ListedHighway, on.close) {
   </dialog.Dialog>
 }
 
-view LandmarkFields(route: Route, edit landmark: Draft<Landmark>) {
-  // Most exits can be joined on the sides that they're on, and little else can.
-  fn suggest_entrance() {
-    is_exit = @landmark.kind.value() is some(:exit)
-    @landmark.entrance.set(if is_exit { @landmark.sides.value() } else { none })
-  }
-
+view LandmarkFields(route: Route, edit landmark: Draft<Landmark>, on.kind_or_sides, on.entrance) {
   <Field id="landmark-name" label="Name" value={edit @landmark.name} required autofocus/>
   <div class="pair">
     <label>
       "Kind"
-      <select class="kind" value={edit @landmark.kind} on.change={suggest_entrance()}>
+      <select class="kind" value={edit @landmark.kind} on.change={on.kind_or_sides()}>
         for kind in Kind.all { <option value={kind}>{words.kind_title(kind)}</option> }
       </select>
     </label>
     <Field label="Kilometer" value={edit @landmark.km} inputmode="decimal" required/>
     <label>
       "Direction"
-      <select value={edit @landmark.sides} on.change={suggest_entrance()}>
+      <select value={edit @landmark.sides} on.change={on.kind_or_sides()}>
         <SidesOptions route={route}/>
       </select>
     </label>
     <label>
       "Entrance for patrols"
-      <select value={edit @landmark.entrance}>
+      <select value={edit @landmark.entrance} on.change={on.entrance()}>
         <SidesOptions route={route}/>
         <option value="">"None"</option>
       </select>
