@@ -476,6 +476,20 @@ test "a supervisor takes a request off a patrol, who is told on whichever screen
   })
 }
 
+test "a patrol that takes a request again is no longer told that it has lost it" with test_tabs {
+  play(() => {
+    shift = start_shift()
+    shift.send_pat()
+    van = shift.pat.open_tab("/requests/1")
+    shift.supervisor.send(Server.desk.release(1, Seen.of(shift.detail().summary.standing)))
+    wait(1m)
+    expect van.screen().contains("You no longer hold request 1.")
+    van.click("Take this request")
+    wait(1s)
+    expect van.is_visible("You have it") and not van.screen().contains("You no longer hold")
+  })
+}
+
 test "a patrol's board has its own request apart from the others" with test_tabs {
   play(() => {
     shift = start_shift()
