@@ -473,6 +473,8 @@ test "a supervisor takes a request off a patrol, who is told on whichever screen
     wait(1m)
     expect van.is_visible("You no longer hold request 1. Its log says why.")
     expect shift.detail().summary.standing is :waiting
+    van.click("Open it")
+    expect van.address() == "/requests/1"
   })
 }
 
