@@ -35,7 +35,7 @@ For every mutation, and checked again as each is saved:
 
 For these mutations:
 - A patrol's steps succeed just when the rules allow them: taking a request, marking it as read, reporting a failed search, handing it back and finishing. What's marked as read is the briefing that the page sent.
-- So do the desk's: opening a request, adding or withdrawing a clue, switching the direction and noting that the caller is unsure. Each saves the clue or the direction that it was given, and loses no other clue. Nor is one lost when a request is corrected, handed back or released.
+- So do the desk's: opening a request, adding or withdrawing a clue, switching the direction and answering the suggested question. Each saves the clue or the direction that it was given, and loses no other clue. Nor is one lost when a request is corrected, handed back or released.
 - A patrol that's disabled or given another role holds no request afterward. Only an account that's a patrol's at that moment can take one.
 
 On the page:

@@ -70,12 +70,20 @@ export mutation answer(
   asked: Seen<Landmark>,
   said: Answer,
 ) {
-  claim if succeeds {
-    db.requests.row(number) is some(now) and match said {
-      :passed => now.clues.has(:landmark(asked.value.id, :passed, none))
-      :ahead => now.clues.has(:landmark(asked.value.id, :ahead, none))
-      :unsure => now.unsure_ids.has(asked.value.id)
-    }
+  spec found = editable(old db, (old tx).role, number)
+  spec clue =
+    SavedClue.landmark(asked.value.id, if said is :passed { :passed } else { :ahead }, none)
+  claim succeeds
+    == (found is some(was)
+      and (old db).highways.row(was.highway_id)?.landmark(asked.value.id) == asked.value
+      and (said is :unsure or (not was.clues.has(clue) and was.clues.size < 40)))
+  claim if succeeds and found is some(was) {
+    db.requests.row(number) is some(now)
+      and if said is :unsure {
+        now == Request { ..was, unsure_ids: now.unsure_ids } and now.unsure_ids.has(asked.value.id)
+      } else {
+        now == Request { ..was, clues: now.clues } and now.clues == was.clues + [clue]
+      }
   }
 
   saved = access.open_request(db, tx.role, number, :take_calls)
