@@ -1,8 +1,9 @@
 import calls { Seen }
 import test_tabs { css }
 import server/scenarios { TestClient, wait }
+import ./briefing { brief }
 import ./desk
-import ./fixtures { start_shift }
+import ./fixtures { a1, maya, start_shift }
 import ./main { play }
 import ./patrol
 import ./people { invited }
@@ -82,4 +83,25 @@ test "the history counts every failed search, and names the patrol that finished
     // The figures are for every page.
     expect shift.cara.send(Server.history.list(Query { page_size: 1 })).totals == totals
   })
+}
+
+test "a request's minutes are whole ones, and turn at the minute exactly" {
+  (taken, minutes) = each((1m - 1ms, 0), (1m, 1), (24h - 1ms, 1439), (24h, 1440))
+  opened = Request {
+    opened_at: Moment.epoch(),
+    breakdown: maya.breakdown,
+    highway_id: "a1",
+    direction: :up,
+  }
+
+  closing = request.Closing {
+    outcome: :fixed,
+    at: opened.opened_at + taken,
+    by_id: "pat",
+    briefing: brief(a1, :up, []),
+  }
+
+  var db = State {}
+  db.highways.insert("a1", a1)
+  expect row(db, 1, Request { ..opened, status: :closed(closing) }).minutes == minutes
 }
