@@ -5,6 +5,11 @@
 - **What counts as seeing the latest clues?** We take it to mean that the patrol has pressed a button with those very clues on its screen. A screen that updates by itself in a moving van isn't enough.
 - **What follows a failed search?** We put the request back in the queue, marked for a call back. The search doesn't count as a clue, since a patrol can miss a car.
 - **May a patrol hold several requests?** We say no, so that no member is told that help is coming while it's busy elsewhere.
+- **Must a patrol read a corrected vehicle or plate?** We say no, since those aren't clues. So if "Blue hatchback" becomes "Red van", its screen changes with no notice, and it can report a failed search for the wrong car. The alternative is to treat the correction as news.
+- **Must a patrol read a clue that was withdrawn before it pressed the button?** We say no, since the latest clues are ones that it has read. But its screen showed the narrower stretch meanwhile, and if it searched only that, the wider one is recorded as searched. The alternative is to ask for a new reading after every change.
+- **Does "No, not yet" mean that the landmark is ahead?** We take it to. A driver who joined the highway after that landmark would also say no, and the stretch would then leave them out. The alternative is to ask first where they joined.
+- **Should a closed request keep its highway's names?** It keeps its kilometers, but is shown with the name and the towns as they're listed now. So swapping the towns turns round the old requests, and the landmarks' sides too. The alternative is to save the names with each closing.
+- **May a town be renamed while a request is heading toward it?** We say no, even for its spelling, since a swap would send the patrol down the other side. The alternative is to allow it, and have the desk and the patrol confirm the direction again.
 
 ## Rules that must always hold
 

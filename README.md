@@ -45,6 +45,8 @@ On the page:
 ### Where the proofs stop
 - They take Stet's store and its sign-in on trust. They end at what a query returns, and on the page at the two lists above, before anything is drawn.
 - They say nothing of a call that panics, as the board would if a clue's landmark were missing. The checks below are there to stop that.
+- A closed request is shown with its highway's name, towns and landmarks as they're listed now. Only its briefing is kept.
+- A patrol has to read the clues, the direction, the stretch and the entrance. A corrected vehicle, plate or phone isn't among them.
 - The rules about changes don't cover rows that an earlier release saved.
 - The proof about a member's details doesn't cover timing, or a mutation that copies them elsewhere. What's typed in a note or a clue isn't private.
 
@@ -55,6 +57,7 @@ On the page:
 
 ## What's only tested
 - All that the page draws, including the shading on the drawing, the wording of each clue, and that it shows a patrol the clues that it then marks as read. Nothing can show that a person really read them.
+- That an answer is stopped if someone else has changed the question, and that the landmark form saves the entrance that was chosen.
 - That the right people succeed in correcting, canceling or releasing a request, and in changing highways and accounts. The tests include races, lost replies and crashes.
 - That visitors see nothing, and that only supervisors see accounts. That the desk and the holder are sent the member's details as they were typed, and that opening or correcting a request copies them nowhere else.
 - That highways and landmarks have names of their own, and what each line of a log says.
