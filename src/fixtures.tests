@@ -13,6 +13,7 @@ import ./patrol
 import ./people { invited }
 import ./request { Breakdown, Caller }
 import ./requests { Detail }
+import ./sample
 
 // The landmarks are out of order on purpose. Exit 3 can only be joined toward Ash, and the two
 // sides have their service areas in different places.
@@ -52,12 +53,20 @@ pub const maya = Details {
   breakdown: Breakdown { vehicle: "Blue hatchback", trouble: :flat_tire },
 }
 
-// A server that has the A1, with a call taker whose name is cara, and a patrol driver, pat.
+// A server that has one highway, with a call taker whose name is cara, and a patrol driver, pat.
 pub data Shift { supervisor: TestClient, cara: TestClient, pat: TestClient, highway_id: Text }
 
-pub fn start_shift() -> Shift {
+// The R7 is the sample highway, which goes up toward Highmoor.
+pub type Road = a1 | r7
+
+pub fn start_shift(highway: Road = :a1) -> Shift {
   supervisor = signed_in("admin")
-  highway_id = add_a1(supervisor)
+  highway_id = if highway is :a1 {
+    add_a1(supervisor)
+  } else {
+    supervisor.send(Server.sample.load())
+  }
+
   Shift {
     supervisor,
     cara: invited("cara", :call_taker).0,

@@ -255,3 +255,25 @@ test "the drawing marks the landmarks on the driver's side, to scale" with test_
     expect tab.attribute(css("[data-tip='South Services, km 12.0']"), "style") == "left: 76%;"
   })
 }
+
+// ## Where they joined
+
+test "a caller who joined at Exit 6, and is at km 72.5, is found by truthful answers"
+    with test_tabs {
+  play(() => {
+    shift = start_shift(:r7)
+    tab = shift.cara.open_tab("/requests/{shift.open()}")
+    loop {
+      tab.click(match tab.texts(css(".question h2"))[0] {
+        "“Can you see a kilometer post?”" => break
+        "“Where did you join the highway?”" => "Exit 6 Quarry Road"
+        "“Have you passed Blackwater Viaduct?”" => "Yes, passed it"
+        else => "No, not yet"
+      })
+
+      wait(1s)
+    }
+
+    expect shift.finding() == "70.9 to 77.4 from Exit 6 Quarry Road"
+  })
+}
