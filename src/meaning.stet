@@ -79,6 +79,16 @@ pub spec fn is_open_question(landmark: Landmark, direction: Direction, stretch: 
   is_on_side(landmark, direction) and is_inside(stretch, landmark.km.units * 100)
 }
 
+// Whether a clue has the driver on the highway before this landmark. If none does, they may have
+// joined after it, and then they haven't passed it, though it isn't ahead of them.
+pub spec fn joined_before(landmark: Landmark, direction: Direction, facts: [Fact]) -> Bool {
+  any fact in facts {
+    fact is :landmark(earlier, relation, _)
+      and relation is not :ahead
+      and meters_past(earlier.km, direction, landmark.km.units * 100) > 0
+  }
+}
+
 // How many tenths of a kilometer are left after the less helpful answer.
 pub spec fn worst_case(landmark: Landmark, stretch: Stretch) -> Int {
   max(landmark.km.units - stretch.low.units, stretch.high.units - landmark.km.units)

@@ -11,7 +11,7 @@ import ./request { Breakdown, Caller, Outcome, Request }
 import ./state { State }
 import ./truthful {
   has_its_briefing, has_its_hint, has_its_question, has_its_searches, has_its_status,
-  is_same_search,
+  is_same_search, no_means_ahead,
 }
 
 pub type Standing =
@@ -97,6 +97,7 @@ export query one(user: User, db: State, number: Int) -> Detail {
 
   claim if succeeds { has_its_status(db, user.id, result.summary) }
   claim if succeeds { has_its_question(db, result) }
+  claim if succeeds { no_means_ahead(result) }
   claim if succeeds { has_its_hint(result) }
   claim if succeeds { has_its_searches(db, result) }
 

@@ -3,7 +3,7 @@ import ../share/clues { SavedClue }
 import ../share/finding { Briefing }
 import ../share/road { Stretch }
 import ./advice { next_question }
-import ./meaning { is_possible }
+import ./meaning { is_possible, joined_before }
 import ./requests { Detail, Standing, Summary }
 import ./state { State }
 
@@ -65,6 +65,14 @@ pub spec fn has_its_question(db: State, detail: Detail) -> Bool {
       )
       :conflict(_) => detail.question is none
     }
+}
+
+// A no to "Have you passed it?" is saved as "still ahead", so it has to mean that.
+pub spec fn no_means_ahead(detail: Detail) -> Bool {
+  briefing = detail.summary.briefing
+  if detail.question is some(landmark) {
+    joined_before(landmark, briefing.direction, briefing.facts)
+  }
 }
 
 // The hint to turn round is given just when that would settle a conflict.
