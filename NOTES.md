@@ -47,6 +47,7 @@
 - Kilometers go to a tenth, from 0 to 9999.9. A driver is taken to be between a highway's first and last.
 - "Passed" and "ahead" both rule out the landmark's own spot, so clues that only touch are a conflict.
 - A clue may limit the distance to its landmark. A kilometer post in sight puts the driver within 0.5 km. A remark narrows nothing, but counts as a clue that the patrol has to read.
+- "Joined at" narrows as "Passed" does, and may limit the distance too. It's true nowhere if the landmark has no entrance on the driver's side.
 - A clue about a landmark that's only on the other side is a conflict. If the other direction would fit every clue, the desk is told, and nothing is switched for them.
 - A request has at most 40 clues, and none twice. Its direction can be switched. If its highway is wrong, it's canceled and opened again.
 - If someone else's change brings another suggested question, the next press on an answer is stopped, and the call taker is told.

@@ -1,7 +1,8 @@
 // What a caller remembers or can see.
 import ./road { Km, Landmark, Tenths }
 
-pub type Relation = passed | ahead
+// `joined` says that they came onto the highway at the landmark.
+pub type Relation = passed | ahead | joined
 pub type Distance = Tenths where 0 < it <= 999.9, "Enter a distance from 0.1 to 999.9 km."
 
 pub type Remark = Text
@@ -34,6 +35,8 @@ pub fn wording(fact: Fact) -> Text {
     :landmark(landmark, :passed, some(km)) => "Passed {landmark.name}, less than {km} km back"
     :landmark(landmark, :ahead, none) => "{landmark.name} is still ahead"
     :landmark(landmark, :ahead, some(km)) => "{landmark.name} is less than {km} km ahead"
+    :landmark(landmark, :joined, none) => "Joined at {landmark.name}"
+    :landmark(landmark, :joined, some(km)) => "Joined at {landmark.name}, less than {km} km back"
     :post(km) => "Can see kilometer post {km}"
     :remark(text) => "“{text}”"
   }
@@ -46,6 +49,8 @@ test wording {
   :landmark(mill, :passed, 2.5)  => "Passed Mill, less than 2.5 km back"
   :landmark(mill, :ahead, none)  => "Mill is still ahead"
   :landmark(mill, :ahead, 2.5)   => "Mill is less than 2.5 km ahead"
+  :landmark(mill, :joined, none) => "Joined at Mill"
+  :landmark(mill, :joined, 2.5)  => "Joined at Mill, less than 2.5 km back"
   :post(12)                      => "Can see kilometer post 12.0"
   :remark("Cows")                => "“Cows”"
 }

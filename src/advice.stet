@@ -1,5 +1,5 @@
 // What follows from a stretch: where the patrol should join, and what to ask the caller next.
-import ../share/clues { Fact, Relation }
+import ../share/clues { Fact }
 import ../share/road { Direction, Landmark, Stretch, progress }
 import ./locating { locate }
 import ./meaning {
@@ -77,10 +77,10 @@ pub proof fn answers_help(
   direction: Direction,
   stretch: Stretch,
   unsure_ids: [Text],
-  relation: Relation,
+  is_yes: Bool,
 ) {
   claim if next_question(landmarks, direction, stretch, unsure_ids) is some(asked) {
-    answer = Fact.landmark(asked, relation, none)
+    answer = Fact.landmark(asked, if is_yes { :passed } else { :ahead }, none)
     (any spot: Int {
       is_inside(stretch, spot) and is_true_at(answer, direction, spot)
     })
@@ -91,7 +91,7 @@ pub proof fn answers_help(
 
   // A meter to one side of the landmark fits the answer, and a meter to the other doesn't.
   if next_question(landmarks, direction, stretch, unsure_ids) is some(asked) {
-    answer = Fact.landmark(asked, relation, none)
+    answer = Fact.landmark(asked, if is_yes { :passed } else { :ahead }, none)
     (below, above) = (asked.km.units * 100 - 1, asked.km.units * 100 + 1)
     prove is_inside(stretch, below) and is_inside(stretch, above)
     prove is_true_at(answer, direction, below) != is_true_at(answer, direction, above)

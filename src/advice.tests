@@ -42,12 +42,12 @@ test "the question is about the landmark nearest the middle that the caller coul
 
 test "either answer to a question shortens the stretch, and causes no conflict" (
   direction: Direction,
-  answers: List<Relation>,
+  answers: List<Bool>,
 ) {
   var facts = List<Fact>(), stretch = a1.route.extent
-  for answer in answers {
+  for is_yes in answers {
     landmark = next_question(a1.landmarks, direction, stretch, []) else return
-    facts.push(:landmark(landmark, answer, none))
+    facts.push(:landmark(landmark, if is_yes { :passed } else { :ahead }, none))
     narrower = locate(a1.route.extent, direction, facts) else panic("that's a conflict")
     expect narrower.length() < stretch.length()
     stretch = narrower

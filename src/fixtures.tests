@@ -123,3 +123,7 @@ pub fn passed(id: Str, within: Distance? = none) -> Fact {
 pub fn ahead(id: Str, within: Distance? = none) -> Fact {
   :landmark(a1.landmark(id) else panic("no such landmark"), :ahead, within)
 }
+
+pub fn joined_at(id: Str, within: Distance? = none) -> Fact {
+  :landmark(a1.landmark(id) else panic("no such landmark"), :joined, within)
+}

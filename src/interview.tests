@@ -277,3 +277,22 @@ test "a caller who joined at Exit 6, and is at km 72.5, is found by truthful ans
     expect shift.finding() == "70.9 to 77.4 from Exit 6 Quarry Road"
   })
 }
+
+test "the clue form gives where they joined, which conflicts if that side has no entrance"
+    with test_tabs {
+  play(() => {
+    shift = start_shift(:r7)
+    tab = shift.cara.open_tab("/requests/{shift.open()}")
+    tab.type("Which landmark?", "coldwell")
+    tab.press("enter")
+    tab.click("Joined there")
+    tab.click("Add clue")
+    expect tab.texts(css(".clue")) == ["Joined at Exit 7 Coldwell"]
+    expect finding_on(tab)[0] == "km 83.0 to 96.0"
+    expect shift.detail().log[0].text == "added a clue: Joined at Exit 7 Coldwell"
+
+    tab.click("Switch to Saltmouth")
+    expect tab.texts(css(".conflict li"))
+      == ["“Joined at Exit 7 Coldwell” can't be true, since it has no entrance toward Saltmouth."]
+  })
+}

@@ -45,7 +45,8 @@ fn limits(extent: Stretch, direction: Direction, fact: Fact) -> (Tenths, Tenths)
       km: Tenths = landmark.km
       reach: Tenths = within else 9999.9
       if not landmark.sides.serves(direction) { return (km, km) }
-      is_higher = (relation is :passed) == (direction is :up)
+      if relation is :joined and not landmark.has_entrance(direction) { return (km, km) }
+      is_higher = (relation is :passed | :joined) == (direction is :up)
       if is_higher { (km, km + reach) } else { (km - reach, km) }
     }
     :post(km) => (Tenths(km) - post_reach, Tenths(km) + post_reach)

@@ -1,5 +1,5 @@
 import ../share/clues { Relation }
-import ./fixtures { a1, ahead, passed }
+import ./fixtures { a1, ahead, joined_at, passed }
 
 fn on_a1(direction: Direction, facts: [Fact]) -> Text {
   stretch = locate(a1.route.extent, direction, facts) else return "conflict"
@@ -29,6 +29,14 @@ test "a distance or a post limits both ends, but not beyond the highway" {
 test "a landmark can't be both passed and ahead, or on the other side" {
   expect on_a1(each(:up, :down), [passed("bridge"), ahead("bridge")]) == "conflict"
   expect on_a1(:up, [each(passed("south"), ahead("south"))]) == "conflict"
+}
+
+test "joining narrows as passing does, but only where the driver's side has an entrance" {
+  expect on_a1(:up, [joined_at("exit-2")]) == "18.0 to 50.0"
+  expect on_a1(:up, [joined_at("exit-2", 2)]) == "18.0 to 20.0"
+  expect on_a1(:down, [joined_at("exit-3")]) == "0.0 to 30.0"
+  expect on_a1(:up, [joined_at(each("exit-3", "bridge"))]) == "conflict"
+  expect clashes(a1.route.extent, :up, [passed("exit-1"), joined_at("exit-3")]) == [:alone(1)]
 }
 
 test "only the clues that clash are blamed" {

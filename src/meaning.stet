@@ -21,9 +21,10 @@ pub spec fn is_true_at(fact: Fact, direction: Direction, spot: Int) -> Bool {
   match fact {
     :landmark(landmark, relation, within) => {
       past = meters_past(landmark.km, direction, spot)
-      gap = if relation is :passed { past } else { -past }
+      gap = if relation is :ahead { -past } else { past }
       is_near = if within is some(limit) { gap < limit.units * 100 } else { true }
-      is_on_side(landmark, direction) and gap > 0 and is_near
+      is_way_in = relation is not :joined or can_join(landmark, direction)
+      is_on_side(landmark, direction) and is_way_in and gap > 0 and is_near
     }
     :post(km) => -500 < meters_past(km, direction, spot) < 500
     :remark(_) => true

@@ -100,6 +100,7 @@ view LandmarkForm(detail: Detail) {
     <fieldset class="choices" name="relation" aria-label="Where is it?">
       <label><input type="radio" name="relation" value="passed" required/>"Already passed"</label>
       <label><input type="radio" name="relation" value="ahead" required/>"Still ahead"</label>
+      <label><input type="radio" name="relation" value="joined" required/>"Joined there"</label>
     </fieldset>
     <div class="row with-button">
       <Field

@@ -109,6 +109,11 @@ fn explain(clash: Clash, briefing: Briefing, route: Route) -> Text {
         return "{landmark.name} is only on the side toward {route.toward(briefing.direction.opposite())}."
       }
 
+      if facts[at] is :landmark(landmark, :joined, _)
+          and not landmark.has_entrance(briefing.direction) {
+        return "“{clues.wording(facts[at])}” can't be true, since it has no entrance toward {route.toward(briefing.direction)}."
+      }
+
       "“{clues.wording(facts[at])}” would put the driver beyond the end of the {route.name}."
     }
   }

@@ -60,7 +60,7 @@ view StopRow(detail: Detail, stop: Stop, is_shaded_before: Bool, may_edit: Bool)
     </div>
     if may_edit and stop.landmark is some(landmark) {
       <div class="segmented">
-        for relation in Relation.all {
+        for relation in [Relation.passed, Relation.ahead] {
           <ClueButton detail={detail} landmark={landmark} relation={relation}/>
         }
       </div>
