@@ -7,7 +7,6 @@
 - **May a patrol hold several requests?** We say no, so that no member is told that help is coming while it's busy elsewhere.
 - **Must a patrol read a corrected vehicle or plate?** We say no, since those aren't clues. So if "Blue hatchback" becomes "Red van", its screen changes with no notice, and it can report a failed search for the wrong car. The alternative is to treat the correction as news.
 - **Must a patrol read a clue that was withdrawn before it pressed the button?** We say no, since the latest clues are ones that it has read. But its screen showed the narrower stretch meanwhile, and if it searched only that, the wider one is recorded as searched. The alternative is to ask for a new reading after every change.
-- **Does "No, not yet" mean that the landmark is ahead?** We take it to. A driver who joined the highway after that landmark would also say no, and the stretch would then leave them out. The alternative is to ask first where they joined.
 - **Should a closed request keep its highway's names?** It keeps its kilometers, but is shown with the name and the towns as they're listed now. So swapping the towns turns round the old requests, and the landmarks' sides too. The alternative is to save the names with each closing.
 - **May a town be renamed while a request is heading toward it?** We say no, even for its spelling, since a swap would send the patrol down the other side. The alternative is to allow it, and have the desk and the patrol confirm the direction again.
 
@@ -28,6 +27,7 @@
 - A clue's landmark stays listed while its request is open, and no other landmark on that highway has its id.
 - The named entrance is the last one that joins the driver's side at or before the start of the stretch. A patrol that uses it is never already past the driver.
 - The suggested landmark is inside the stretch and on the driver's side, so either answer narrows the stretch, and neither causes a conflict.
+- No entrance that's offered as the place where they joined causes a conflict.
 
 ### Sending a patrol
 - Only one patrol holds a request, and no patrol can take it from another.
@@ -50,7 +50,10 @@
 - "Joined at" narrows as "Passed" does, and may limit the distance too. It's true nowhere if the landmark has no entrance on the driver's side.
 - A clue about a landmark that's only on the other side is a conflict. If the other direction would fit every clue, the desk is told, and nothing is switched for them.
 - A request has at most 40 clues, and none twice. Its direction can be switched. If its highway is wrong, it's canceled and opened again.
-- If someone else's change brings another suggested question, the next press on an answer is stopped, and the call taker is told.
+- Where a landmark would be suggested, and no clue says that they joined at or passed one, the desk is asked "Where did you join the highway?" It offers, in driving order, each entrance on their side that fits the clues, and is skipped if there's none.
+- "Not sure, or none of these" is logged, and that question isn't asked again, even if the direction is switched.
+- Until a clue says that they joined at or passed a landmark, a suggested one comes with a warning that someone who joined after it will also say no.
+- If someone else's change brings another suggested landmark, or other entrances to offer, the next press on an answer is stopped, and the call taker is told.
 - A landmark that the caller isn't sure of isn't suggested again, though it can still be given as a clue.
 - A patrol may take a request that has no clues or a conflict. Taking it doesn't count as reading it.
 - A patrol has to read again after any change to the clues, the direction, the stretch or the entrance, even one that comes from a supervisor's correction. A change that has been undone needs no reading, unless it left the clues in another order. Nor does finding the driver or handing the request back.

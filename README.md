@@ -6,6 +6,8 @@ A roadside assistance desk. A call taker records what a stranded driver remember
 
 Open http://127.0.0.1:8081 and sign in with those, as the first supervisor. Under Highways, list your own or load the sample. Under People, invite call takers and patrol drivers, or give a role to those who have joined. With no mail settings, the mail is printed. A supervisor can take calls, but only a patrol driver can take a request. Supervisors can demote or disable each other.
 
+The desk first asks where the driver joined the highway. If they can't say, a "no" to "Have you passed it?" is still saved as "still ahead". That's wrong for someone who joined after the landmark, and the stretch then leaves them out. The question's card warns of this until a clue says that they joined at or passed one.
+
 `stet prove` and `stet test --scripts` check it, and need Node 22.15 or later. NOTES.md has the rules, and the questions that the brief left open.
 
 ## What's proved
@@ -14,12 +16,15 @@ For every highway and every list of clues:
 - A conflict blames each clue that's true nowhere, and each pair of the others that can't both be true. It always blames at least one, and blames nothing else.
 - The entrance is the last one on the driver's side that's at or before the stretch, so it's behind every place where the driver could be. None is named only if there's none.
 - Given a stretch, the suggested landmark is the one that best halves it, of those on the driver's side that the caller hasn't been unsure of. Either answer fits part of the stretch and rules out another part.
+- The entrances that are offered for "Where did you join the highway?" are just those on the driver's side that fit part of the stretch, so none causes a conflict. They come in driving order.
 
 What the server sends, whatever is saved:
 - The board and a request's screen are sent that stretch and entrance, or that conflict, for the request's saved clues and its highway as it's listed now. A closed request is sent the briefing that it closed with.
 - The board has every open request once, and no other. Members in danger come first, and then the lowest numbers.
 - Both say truly who has the request, whether its patrol has news to read, and whether it needs a call back.
-- A request's screen is sent the suggested landmark for its own stretch, and none in a conflict. It's told that the other direction would fit just when that would settle a conflict. It's sent each stretch that was searched in vain on the driver's side, and no other.
+- A request's screen is sent the question for its own stretch, and none in a conflict. That's where they joined, in place of a landmark, just when no clue has them joining at or passing one, they haven't said that they're unsure, and there's an entrance to offer.
+- An open request's suggested landmark comes with the warning, unless a clue has the driver on the highway before it.
+- A request's screen is told that the other direction would fit just when that would settle a conflict. It's sent each stretch that was searched in vain on the driver's side, and no other.
 - A newcomer is refused the board, the requests, the history and the highways.
 - A member's saved name, phone and plate make no difference to the board, any request's screen or the history, refusals included, except for the desk and the patrol that holds their request. One function can read them, and gives them to nobody else.
 
@@ -35,7 +40,7 @@ For every mutation, and checked again as each is saved:
 
 For these mutations:
 - A patrol's steps succeed just when the rules allow them: taking a request, marking it as read, reporting a failed search, handing it back and finishing. What's marked as read is the briefing that the page sent.
-- So do the desk's: opening a request, adding or withdrawing a clue, switching the direction and answering the suggested question. Each saves the clue or the direction that it was given, and loses no other clue. Nor is one lost when a request is corrected, handed back or released.
+- So do the desk's: opening a request, adding or withdrawing a clue, switching the direction and answering either kind of question. An entrance is only taken as the answer if it's offered for the clues that stand. Each saves the clue or the direction that it was given, and loses no other clue. Nor is one lost when a request is corrected, handed back or released.
 - A patrol that's disabled or given another role holds no request afterward. Only an account that's a patrol's at that moment can take one.
 
 On the page:

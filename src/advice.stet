@@ -1,10 +1,12 @@
 // What follows from a stretch: where the patrol should join, and what to ask the caller next.
 import ../share/clues { Fact }
+import ../share/finding { Briefing }
 import ../share/road { Direction, Landmark, Stretch, progress }
-import ./locating { locate }
+import ./locating { have_place, locate }
+import ./request { Request }
 import ./meaning {
-  is_inside, is_true_at, is_on_side, is_open_question, is_possible, leads_into, meters_past,
-  worst_case,
+  could_have_joined, is_inside, is_true_at, is_on_side, is_open_question, is_possible, leads_into,
+  meters_past, worst_case,
 }
 
 // Returns none if the driver's side has no entrance before the stretch.
@@ -54,6 +56,46 @@ pub fn next_question(
   })
 
   inside.min_by(it => max(it.km.units - stretch.low.units, stretch.high.units - it.km.units))
+}
+
+// The entrances where the driver could have joined, in driving order.
+pub fn ways_in(landmarks: [Landmark], direction: Direction, stretch: Stretch) -> List<Landmark> {
+  claim every it: Landmark {
+    result.has(it) == (landmarks.has(it) and could_have_joined(it, direction, stretch))
+  }
+
+  claim every i in 1..result.size {
+    meters_past(result[i - 1].km, direction, result[i].km.units * 100) >= 0
+  }
+
+  landmarks
+    .filter(it => is_way_in(it, direction, stretch))
+    .sorted_by(it => progress(it.km, direction))
+}
+
+fn is_way_in(landmark: Landmark, direction: Direction, stretch: Stretch) -> Bool {
+  claim result == could_have_joined(landmark, direction, stretch)
+
+  have_place(stretch, direction, [Fact.landmark(landmark, :joined, none)])
+}
+
+// A driver who joined after a landmark also says that they haven't passed it. So the desk asks
+// where they joined, and is warned for as long as that's still possible.
+pub type Question =
+  | where_joined(entrances: List<Landmark>)
+  | whether_passed(landmark: Landmark, may_have_joined_after: Bool)
+
+// What to ask the caller next, given the request's briefing.
+pub fn suggest(landmarks: [Landmark], saved: Request, briefing: Briefing) -> Question? {
+  stretch = try briefing.finding.stretch()
+  landmark = try next_question(landmarks, saved.direction, stretch, saved.unsure_ids)
+  may_have_joined_after = not briefing.facts.any(fact => fact is :landmark(_, :joined | :passed, _))
+  if may_have_joined_after and not saved.is_unsure_where_joined {
+    entrances = ways_in(landmarks, saved.direction, stretch)
+    if not entrances.is_empty() { return :where_joined(entrances) }
+  }
+
+  :whether_passed(landmark, may_have_joined_after)
 }
 
 // A patrol can't turn round on a highway, so it must never join beyond the driver.

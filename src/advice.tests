@@ -1,4 +1,6 @@
-import ./fixtures { a1 }
+import ../share/clues { SavedClue }
+import ./briefing { brief }
+import ./fixtures { a1, maya }
 
 fn entrance(direction: Direction, low: road.Km, high: road.Km) -> Text {
   last_entrance(a1.landmarks, direction, Stretch { low, high })?.id else "none"
@@ -51,5 +53,53 @@ test "either answer to a question shortens the stretch, and causes no conflict" 
     narrower = locate(a1.route.extent, direction, facts) else panic("that's a conflict")
     expect narrower.length() < stretch.length()
     stretch = narrower
+  }
+}
+
+fn asked(direction: Direction, said: List<SavedClue>, highway: road.Highway = a1) -> Question? {
+  saved = Request {
+    opened_at: Moment.epoch(),
+    breakdown: maya.breakdown,
+    highway_id: "a1",
+    direction,
+    clues: said,
+  }
+
+  suggest(highway.landmarks, saved, brief(highway, direction, said))
+}
+
+test "where they joined isn't asked with no entrance to offer, or no landmark to ask about" {
+  expect asked(:up, [:post(4)]) is some(:where_joined([only])) and only.id == "exit-1"
+  expect asked(:up, [:post(20)]) is none
+
+  no_way_in = road.Highway { ..a1, landmarks: a1.landmarks.filter(it => it.entrance is none) }
+  expect asked(:up, [], highway: no_way_in) is some(:whether_passed(_, true))
+}
+
+// The caller knows only their own trip. `joined` and `car` count tenths of a kilometer as it's
+// driven.
+test "a caller who answers truthfully is inside the stretch, wherever they joined" {
+  direction = each(Direction.up, Direction.down)
+  for way_in in a1.landmarks.filter(it => it.has_entrance(direction)) {
+    joined = progress(way_in.km, direction)
+    for car in joined + 1..progress(a1.route.extent.end(direction), direction) {
+      if a1.landmarks.any(it => progress(it.km, direction) == car) { continue }
+      var said = List<SavedClue>()
+      while asked(direction, said) is some(next) {
+        said.push(match next {
+          :where_joined(entrances) => {
+            expect entrances.has(way_in)
+            :landmark(way_in.id, :joined, none)
+          }
+          :whether_passed(landmark, _) => {
+            has_passed = joined <= progress(landmark.km, direction) < car
+            :landmark(landmark.id, if has_passed { :passed } else { :ahead }, none)
+          }
+        })
+      }
+
+      stretch = brief(a1, direction, said).finding.stretch() else panic("that's a conflict")
+      expect stretch.low.units < car.abs() < stretch.high.units
+    }
   }
 }

@@ -5,8 +5,11 @@ import server/backend { Tx }
 import ../share/clues { SavedClue }
 import ../share/road { Direction, Landmark }
 import ./access { editable }
+import ./advice
 import ./briefing
+import ./highways
 import ./landmarks
+import ./meaning { could_have_joined }
 import ./request { Request }
 import ./state { State }
 
@@ -113,6 +116,61 @@ fn mark_unsure(edit db: State, edit tx: Tx, number: Int, landmark_id: Text) {
   if saved.unsure_ids.has(landmark_id) { return }
   db.requests.put(number, Request { ..saved, unsure_ids: saved.unsure_ids + [landmark_id] })
   db.record(edit tx, number, "asked about {landmark.name}, and the caller wasn't sure")
+}
+
+// The caller's answer to "Where did you join the highway?" `offered` has the entrances that the
+// question listed, and `chosen_id` is none if they aren't sure, or it was none of those.
+export mutation answer_where_joined(
+  edit db: State,
+  edit tx: Tx,
+  number: Int,
+  offered: Seen<List<Landmark>>,
+  chosen_id: Text?,
+) {
+  spec found = editable(old db, (old tx).role, number)
+  claim succeeds
+    == (found is some(was)
+      and offered.value == entrances_to_offer(old db, was)
+      and if chosen_id is some(id) {
+        (any it in offered.value { it.id == id }) and was.clues.size < 40
+      })
+
+  claim if succeeds {
+    found is some(was) and db.requests.row(number) is some(now) and match chosen_id {
+      some(id) => now == Request { ..was, clues: now.clues }
+        and now.clues == was.clues + [SavedClue.landmark(id, :joined, none)]
+      none => now == Request { ..was, is_unsure_where_joined: true }
+    }
+  }
+
+  saved = access.open_request(db, tx.role, number, :take_calls)
+  entrances = entrances_to_offer(db, saved)
+  offered.check_unchanged(entrances)
+  if chosen_id is some(id) {
+    if not entrances.any(it => it.id == id) { fail calls.invalid("That entrance wasn't offered.") }
+    add_clue(edit db, edit tx, number, :landmark(id, :joined, none))
+  } else if not saved.is_unsure_where_joined {
+    db.requests.put(number, Request { ..saved, is_unsure_where_joined: true })
+    db.record(edit tx, number, "asked where they joined, and the caller wasn't sure")
+  }
+}
+
+// It's empty if that isn't the question now.
+fn entrances_to_offer(db: State, saved: Request) -> List<Landmark> {
+  // Each fits the clues that stand now, whatever was on the screen.
+  claim every it in result {
+    db.briefing_of(saved).finding is :located(stretch, _)
+      and could_have_joined(it, saved.direction, stretch)
+  }
+
+  claim every it in result { is_listed(db, saved, it.id) }
+  claim if saved.status is not :closed(_) and not result.is_empty() {
+    every clue in saved.clues { clue is not :landmark(_, :joined, _) }
+  }
+
+  listed = highways.listed(saved.highway_id, db.highway_of(saved))
+  question = advice.suggest(listed.landmarks, saved, db.briefing_of(saved))
+  if question is some(:where_joined(entrances)) { entrances } else { [] }
 }
 
 export mutation set_direction(edit db: State, edit tx: Tx, number: Int, direction: Direction) {

@@ -114,6 +114,8 @@ test "a call taker narrows the stretch by the suggested questions" with test_tab
   play(() => {
     shift = start_shift()
     tab = shift.cara.open_tab("/requests/{shift.open()}")
+    tab.click("Not sure, or none of these")
+    wait(1s)
     expect tab.is_visible("No entrance before it") and tab.is_visible("Red arch")
     expect tab.is_visible("“Have you passed Iron Bridge?”")
     tab.click("Yes, passed it")
@@ -139,8 +141,10 @@ test "a double click doesn't answer the next question too" with test_tabs {
   play(() => {
     shift = start_shift()
     tab = shift.cara.open_tab("/requests/{shift.open()}")
+    tab.double_click("Exit 1 Alder")
+    wait(1s)
     tab.double_click("Yes, passed it")
-    expect tab.texts(css(".clue")) == ["Passed Iron Bridge"]
+    expect tab.texts(css(".clue")) == ["Joined at Exit 1 Alder", "Passed Iron Bridge"]
   })
 }
 
@@ -149,6 +153,7 @@ test "an answer isn't recorded for a question that came while the caller was thi
   play(() => {
     shift = start_shift()
     tab = shift.cara.open_tab("/requests/{shift.open()}")
+    tab.click("Not sure, or none of these")
     expect tab.is_visible("“Have you passed Iron Bridge?”")
     shift.supervisor.send(Server.interview.add_clue(1, shift.clue(:passed, "Exit 2 Birch")))
     wait(3s)
@@ -292,7 +297,116 @@ test "the clue form gives where they joined, which conflicts if that side has no
     expect shift.detail().log[0].text == "added a clue: Joined at Exit 7 Coldwell"
 
     tab.click("Switch to Saltmouth")
+    expect finding_on(tab) == ["The clues conflict"]
+  })
+}
+
+const where_joined = "“Where did you join the highway?”"
+
+fn question_on(tab: BrowserTab) -> List<Text> { tab.texts(css(".question h2, .question .warning")) }
+
+// The first two words of each entrance that's offered.
+fn offers_on(tab: BrowserTab) -> Text {
+  names = tab.texts(css(".question button:not(.ghost)"))
+  names.map(name => name.split(' ').list()[..2].join(" ")).join(", ")
+}
+
+test "the desk first asks where they joined, and goes on from there" with test_tabs {
+  play(() => {
+    shift = start_shift(:r7)
+    tab = shift.cara.open_tab("/requests/{shift.open()}")
+    expect question_on(tab) == [where_joined]
+    expect offers_on(tab) == "Exit 1, Exit 2, Exit 3, Exit 5, Exit 6, Summit Services, Exit 7"
+    tab.click("Exit 6 Quarry Road")
+    expect tab.texts(css(".clue")) == ["Joined at Exit 6 Quarry Road"]
+    expect finding_on(tab)[0] == "km 63.2 to 96.0"
+    expect question_on(tab) == ["“Have you passed Summit Services?”"]
+  })
+}
+
+test "the entrances come in driving order, and none would cause a conflict" with test_tabs {
+  play(() => {
+    shift = start_shift(:r7)
+    tab = shift.cara.open_tab("/requests/{shift.open()}")
+    tab.click("Ahead: Windmill Services")
+    expect offers_on(tab) == "Exit 1, Exit 2, Exit 3"
+    tab.visit("/requests/{shift.open(:down)}")
+    expect offers_on(tab) == "Exit 8, Summit Services, Exit 6, Exit 5, Exit 4, Exit 3, Exit 2"
+  })
+}
+
+test "if they aren't sure where they joined, the desk is warned until they've passed a landmark"
+    with test_tabs {
+  play(() => {
+    shift = start_shift(:r7)
+    tab = shift.cara.open_tab("/requests/{shift.open()}")
+    tab.click("Not sure, or none of these")
+    expect shift.detail().log[0].text == "asked where they joined, and the caller wasn't sure"
+    expect tab.texts(css(".clue")).is_empty() and finding_on(tab)[0] == "km 0.0 to 96.0"
+    warned: List<Text> = [
+      "“Have you passed Exit 5 Thornbury?”",
+      "Someone who joined after Exit 5 Thornbury will also say no.",
+    ]
+    expect question_on(tab) == warned
+    tab.click("Passed: Exit 3 Reedham")
+    expect question_on(tab) == ["“Have you passed Exit 6 Quarry Road?”"]
+    wait(1s)
+    tab.click("Withdraw: Passed Exit 3 Reedham")
+    expect question_on(tab) == warned
+  })
+}
+
+test "an entrance that the other side lacks is blamed alone, and withdrawing it asks again"
+    with test_tabs {
+  play(() => {
+    shift = start_shift(:r7)
+    tab = shift.cara.open_tab("/requests/{shift.open()}")
+    tab.click("Exit 7 Coldwell")
+    expect finding_on(tab)[0] == "km 83.0 to 96.0"
+    wait(1s)
+    tab.click("Switch to Saltmouth")
     expect tab.texts(css(".conflict li"))
       == ["“Joined at Exit 7 Coldwell” can't be true, since it has no entrance toward Saltmouth."]
+    expect tab.has_text(
+      css(".conflict"),
+      "would all fit if the driver were heading toward Highmoor",
+    )
+    expect question_on(tab).is_empty()
+    tab.click("Withdraw: Joined at Exit 7 Coldwell")
+    expect question_on(tab) == [where_joined]
+  })
+}
+
+test "an entrance isn't saved if someone else's clue has just ruled it out" with test_tabs {
+  play(() => {
+    shift = start_shift(:r7)
+    tab = shift.cara.open_tab("/requests/{shift.open()}")
+    tab.set_network(:late_request(2s))
+    tab.click("Exit 6 Quarry Road")
+    shift.supervisor.send(Server.interview.add_clue(1, shift.clue(:ahead, "Windmill Services")))
+    tab.set_network(:ok)
+    wait(10s)
+    expect tab.texts(css(".clue")) == ["Windmill Services is still ahead"]
+    expect tab.screen().contains("changed")
+  })
+}
+
+test "of two answers at the same moment one is saved, and only an offered entrance is" {
+  play(() => {
+    shift = start_shift()
+    number = shift.open()
+    some(:where_joined(entrances)) = shift.detail().question else panic("it's the first question")
+    offered = Seen.of(entrances)
+    bridge_id = landmark_named(shift.cara, "Iron Bridge").id
+    expect shift.cara.send(Server.interview.answer_where_joined(number, offered, bridge_id)) fails e
+      and e.message == "That entrance wasn't offered."
+
+    takers = [shift.cara, shift.supervisor]
+    replies = simulate(only: [], () => tasks.map_index(2, i => {
+      takers[i].post_call(Server.interview.answer_where_joined(number, offered, entrances[i].id))
+    }))
+
+    expect replies.count(reply => reply.status() == 200) == 1
+    expect shift.detail().summary.briefing.facts.size == 1
   })
 }

@@ -80,6 +80,18 @@ pub spec fn is_open_question(landmark: Landmark, direction: Direction, stretch: 
   is_on_side(landmark, direction) and is_inside(stretch, landmark.km.units * 100)
 }
 
+// Whether the driver could have joined here, and now be somewhere in the stretch.
+pub spec fn could_have_joined(landmark: Landmark, direction: Direction, stretch: Stretch) -> Bool {
+  any spot: Int {
+    is_inside(stretch, spot) and is_true_at(Fact.landmark(landmark, :joined, none), direction, spot)
+  }
+}
+
+// Whether a clue says that they joined at or passed a landmark.
+pub spec fn has_one_behind(facts: [Fact]) -> Bool {
+  any fact in facts { fact is :landmark(_, :joined | :passed, _) }
+}
+
 // Whether a clue has the driver on the highway before this landmark. If none does, they may have
 // joined after it, and then they haven't passed it, though it isn't ahead of them.
 pub spec fn joined_before(landmark: Landmark, direction: Direction, facts: [Fact]) -> Bool {

@@ -39,6 +39,7 @@ pub data Request {
   direction: Direction,
   clues: List<SavedClue> = [],
   unsure_ids: List<Text> = [],  // The landmarks that the caller couldn't answer for.
+  is_unsure_where_joined: Bool = false,
   status: Status = :waiting,
   searches: List<FailedSearch> = [],
 }

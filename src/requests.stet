@@ -4,7 +4,7 @@ import ../share/finding { Briefing }
 import ../share/road { Landmark, Route, Stretch }
 import ./access { has_role }
 import ./account
-import ./advice
+import ./advice { Question }
 import ./highways
 import ./locating { have_place }
 import ./request { Breakdown, Caller, Outcome, Request }
@@ -46,7 +46,7 @@ pub data Detail {
   summary: Summary,
   caller: Caller?,  // This is none for someone who may not see it.
   landmarks: List<Landmark>,
-  question: Landmark?,
+  question: Question?,
   // Whether a conflict would go away if the driver were heading the other way.
   fits_other_way: Bool,
   read_by_patrol: Briefing?,
@@ -110,17 +110,11 @@ export query one(user: User, db: State, number: Int) -> Detail {
   saved = access.request(db, user.role, number, :look)
   summary = summarize(db, user, number, saved)
   landmarks = highways.listed(saved.highway_id, db.highway_of(saved)).landmarks
-  question = match summary.briefing.finding {
-    :located(stretch, _) =>
-      advice.next_question(landmarks, saved.direction, stretch, saved.unsure_ids)
-    :conflict(_) => none
-  }
-
   Detail {
     summary,
     caller: access.caller(db, user, number),
+    question: advice.suggest(landmarks, saved, summary.briefing),
     landmarks,
-    question,
     fits_other_way: fits_other_way(summary),
     read_by_patrol: saved.read_by_patrol(),
     searched: saved.searches

@@ -139,7 +139,14 @@ pub State is saved_state.Stored {
     from_the_desk = callers.all_changes(before.callers, (_, _, _) => takes_calls)
       and requests.all_new_values(
         before.requests,
-        it => (it.breakdown, it.highway_id, it.direction, it.clues, it.unsure_ids),
+        it => (
+          it.breakdown,
+          it.highway_id,
+          it.direction,
+          it.clues,
+          it.unsure_ids,
+          it.is_unsure_where_joined,
+        ),
         _ => takes_calls,
       )
     kept_desk = tx.keeps_rule("only the desk records what a caller says", from_the_desk)

@@ -77,7 +77,11 @@ test "a town stays while a request is heading toward it" {
 test "only the desk records what a caller says" {
   role = each(Role.newcomer, Role.patrol, Role.call_taker, Role.supervisor)
   is_desk = role is :call_taker | :supervisor
-  changed = each(Request { ..waiting, clues: [] }, Request { ..waiting, direction: :down })
+  changed = each(
+    Request { ..waiting, clues: [] },
+    Request { ..waiting, direction: :down },
+    Request { ..waiting, is_unsure_where_joined: true },
+  )
   expect is_allowed("ann", role, db => db.requests.put(each(1, 4), changed)) == is_desk
   expect is_allowed("ann", role, db => db.callers.put(1, Private(desk, maya.caller))) == is_desk
 }

@@ -2,8 +2,8 @@
 import ../share/clues { SavedClue }
 import ../share/finding { Briefing }
 import ../share/road { Stretch }
-import ./advice { next_question }
-import ./meaning { is_possible, joined_before }
+import ./advice { next_question, ways_in }
+import ./meaning { has_one_behind, is_possible, joined_before }
 import ./requests { Detail, Standing, Summary }
 import ./state { State }
 
@@ -51,27 +51,34 @@ spec fn rests_on(briefing: Briefing, clue: SavedClue) -> Bool {
   any fact in briefing.facts { clues.saved(fact) == clue }
 }
 
-// The suggested landmark is one of this highway's, and is chosen for the stretch that's sent with
-// it.
+// The question is about this highway's landmarks, and is chosen for the stretch that's sent with
+// it. Where they joined is asked in place of a landmark, until a clue or a "Not sure" settles that.
 pub spec fn has_its_question(db: State, detail: Detail) -> Bool {
   briefing = detail.summary.briefing
-  db.requests.row(detail.summary.number) is some(saved)
-    and db.highways.row(saved.highway_id) is some(highway)
-    and is_permutation(detail.landmarks, highway.landmarks)
-    and match briefing.finding {
-      :located(stretch, _) => identical(
-        detail.question,
-        next_question(detail.landmarks, saved.direction, stretch, saved.unsure_ids),
-      )
-      :conflict(_) => detail.question is none
-    }
+  saved = db.requests.row(detail.summary.number) else return false
+  highway = db.highways.row(saved.highway_id) else return false
+  if not is_permutation(detail.landmarks, highway.landmarks) { return false }
+  stretch = briefing.finding.stretch() else return detail.question is none
+  best = next_question(detail.landmarks, saved.direction, stretch, saved.unsure_ids)
+  entrances = ways_in(detail.landmarks, saved.direction, stretch)
+  is_unsettled = not has_one_behind(briefing.facts)
+  asks_where = is_unsettled and not saved.is_unsure_where_joined and not entrances.is_empty()
+  match detail.question {
+    some(:where_joined(offered)) =>
+      best is not none and asks_where and identical(offered, entrances)
+    some(:whether_passed(landmark, is_warned)) =>
+      best == landmark and not asks_where and is_warned == is_unsettled
+    none => best is none
+  }
 }
 
-// A no to "Have you passed it?" is saved as "still ahead", so it has to mean that.
+// A no to "Have you passed it?" is saved as "still ahead". So it has to mean that, unless the desk
+// is warned that it may not. A closed request takes no answer.
 pub spec fn no_means_ahead(detail: Detail) -> Bool {
   briefing = detail.summary.briefing
-  if detail.question is some(landmark) {
-    joined_before(landmark, briefing.direction, briefing.facts)
+  if detail.summary.standing is not :closed(_, _, _)
+      and detail.question is some(:whether_passed(landmark, is_warned)) {
+    is_warned or joined_before(landmark, briefing.direction, briefing.facts)
   }
 }
 

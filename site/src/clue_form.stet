@@ -10,8 +10,16 @@ import ../../src/requests { Detail }
 import ./layout { Field }
 
 pub view Question(detail: Detail) {
-  if detail.question is some(landmark) {
-    <LandmarkQuestion number={detail.summary.number} landmark={landmark}/>
+  number = detail.summary.number
+
+  if detail.question is some(:where_joined(entrances)) {
+    <JoiningQuestion number={number} entrances={entrances}/>
+  } else if detail.question is some(:whether_passed(landmark, may_have_joined_after)) {
+    <LandmarkQuestion
+      number={number}
+      landmark={landmark}
+      may_have_joined_after={may_have_joined_after}
+    />
   } else if detail.summary.briefing.finding is :located(_, _) {
     <div class="card question">
       <small>"Ask next"</small>
@@ -21,7 +29,26 @@ pub view Question(detail: Detail) {
   }
 }
 
-view LandmarkQuestion(number: Int, landmark: Landmark) {
+view JoiningQuestion(number: Int, entrances: List<Landmark>) {
+  live decision = calls.deciding_on(entrances)
+
+  fn answer(chosen_id: Text?) {
+    await Server.interview.answer_where_joined(number, @decision.seen, chosen_id)
+  }
+
+  <div class="card question">
+    <small>"Ask next"</small>
+    <h2>"“Where did you join the highway?”"</h2>
+    <div class="row">
+      for entrance in entrances {
+        <button on.click={await answer(entrance.id)}>{entrance.name}</button>
+      }
+      <button class="ghost" on.click={await answer(none)}>"Not sure, or none of these"</button>
+    </div>
+  </div>
+}
+
+view LandmarkQuestion(number: Int, landmark: Landmark, may_have_joined_after: Bool) {
   // Someone else's change can bring another question while the caller is thinking about this one.
   // The next press is then stopped.
   live decision = calls.deciding_on(landmark)
@@ -33,6 +60,9 @@ view LandmarkQuestion(number: Int, landmark: Landmark) {
     <small>"Ask next"</small>
     <h2>"“Have you passed {landmark.name}?”"</h2>
     if not landmark.looks.is_blank() { <p class="muted">{landmark.looks}</p> }
+    if may_have_joined_after {
+      <p class="warning">"Someone who joined after {landmark.name} will also say no."</p>
+    }
     <div class="row">
       <button on.click={await answer(:passed)}>"Yes, passed it"</button>
       <button on.click={await answer(:ahead)}>"No, not yet"</button>
