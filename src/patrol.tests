@@ -2,7 +2,7 @@ import calls { Edit, Seen }
 import tasks
 import test_tabs { BrowserTab, css }
 import server/scenarios { becomes_true, kill, start, wait }
-import ../share/road { Landmark }
+import ../share/road { Km, Landmark }
 import ./desk
 import ./fixtures { Shift, landmark_named, maya, start_shift }
 import ./interview
@@ -247,13 +247,12 @@ test "after any news, a failed search is refused until the patrol has read it" {
   })
 }
 
-test "a change that's undone needs no reading, and leaves the mark for a call back" {
+test "a change that's undone leaves the mark for a call back" {
   play(() => {
     shift = start_shift()
     shift.send_pat()
-    add_and_withdraw(shift)
     shift.pat.send(Server.patrol.report_not_found(1, shift.briefing(), ""))
-    add_and_withdraw(shift)
+    add_and_withdraw(shift, 20)
     expect shift.detail().summary.needs_call_back
   })
 }
@@ -274,9 +273,9 @@ test "the mark for a call back stays when a landmark is reworded, or a clue is g
   })
 }
 
-fn add_and_withdraw(shift: Shift) {
-  shift.cara.send(Server.interview.add_clue(1, :post(20)))
-  shift.cara.send(Server.interview.withdraw_clue(1, :post(20)))
+fn add_and_withdraw(shift: Shift, km: Km) {
+  shift.cara.send(Server.interview.add_clue(1, :post(km)))
+  shift.cara.send(Server.interview.withdraw_clue(1, :post(km)))
 }
 
 test "a change that doesn't bear on the search needs no reading, and nor does finding the driver" {
@@ -499,5 +498,59 @@ test "a patrol's board has its own request apart from the others" with test_tabs
     _ = (shift.open(), shift.open())
     expect shift.pat.open_tab("/").texts(css(".count")) == ["1", "2", "0"]
     expect invited("quin", :patrol).0.open_tab("/").texts(css(".count")) == ["0", "2", "1"]
+  })
+}
+
+// ## News that's undone
+
+// Pat holds a request on the R7, between Exit 3 and Windmill Services, and has read it.
+fn pat_on_r7() -> Shift {
+  shift = start_shift(:r7)
+  number = shift.open()
+  shift.add_clue(:passed, "Exit 3 Reedham")
+  shift.add_clue(:ahead, "Windmill Services")
+  shift.pat.send(Server.patrol.take_request(number))
+  shift.pat.send(Server.patrol.confirm_read(number, shift.briefing()))
+  shift
+}
+
+const changed_back = "Something was changed and changed back."
+const from_exit_3 = "Search km 23.0 to 40.3, entering at Exit 3 Reedham (km 23.0)."
+
+// Pat's failed search is refused, and is saved once Pat has read this notice.
+fn expect_notice(shift: Shift, lines: List<Text>) {
+  expect shift.pat.send(Server.patrol.report_not_found(1, shift.briefing(), "")) fails e
+    and e.message == changed_since
+  tab = shift.pat.open_tab("/requests/1")
+  expect news_on(tab) == lines and tab.is_disabled("Couldn't find them")
+  tab.click("I've read this")
+  wait(1s)
+  tab.click("Couldn't find them")
+  tab.click("Send report")
+  expect shift.detail().log[0].text == "searched km 23.0 to 40.3 and found nobody"
+}
+
+test "a post that's added and withdrawn has to be read, even after a restart" with test_tabs {
+  play(() => {
+    shift = pat_on_r7()
+    add_and_withdraw(shift, 33)
+    if each(false, true) {
+      kill()
+      start([])
+    }
+
+    expect_notice(shift, [changed_back, from_exit_3])
+  })
+}
+
+test "a landmark that's moved and moved back has to be read, if it bore on the search"
+    with test_tabs {
+  play(() => {
+    shift = pat_on_r7()
+    correct(shift, "Deer Crossing", it => Landmark { ..it, km: 90 })
+    expect not shift.detail().summary.has_unread
+    correct(shift, "Windmill Services", it => Landmark { ..it, km: 30 })
+    correct(shift, "Windmill Services", it => Landmark { ..it, km: 40.3 })
+    expect_notice(shift, [changed_back, from_exit_3])
   })
 }
