@@ -60,13 +60,25 @@ pub fn Actor.may_mark_read(self, before: State, was: Request?, now: Request?) ->
   earlier.read_by_patrol() == marked or (@holds(was) and marked == before.briefing_of(earlier))
 }
 
-// A failed search is only reported by the patrol that holds the request and has read the latest
-// briefing.
+// After any change to what a patrol goes by, it has news, whatever it last read. Nothing else
+// brings news, and only that patrol can be done with it.
+pub fn Actor.keeps_news(self, before: State, after: State, number: Int) -> Bool {
+  (some(was), some(now)) =
+    (before.requests.get(number), after.requests.get(number)) else return true
+  if was.holder() is none or now.holder() is none { return true }
+  if after.briefing_of(now) != before.briefing_of(was) { return after.has_news(now) }
+  after.has_news(now) == before.has_news(was) or @holds(was)
+}
+
+// A failed search is only reported by the patrol that holds the request, has read the latest
+// briefing, and has had no news since.
 pub fn Actor.may_report(self, before: State, was: Request?, now: Request?) -> Bool {
   saved = now else return true
   earlier = was else return saved.searches.is_empty()
   saved.searches == earlier.searches
-    or (@holds(was) and earlier.read_by_patrol() == before.briefing_of(earlier))
+    or (@holds(was)
+      and earlier.read_by_patrol() == before.briefing_of(earlier)
+      and not before.has_news(earlier))
 }
 
 // The earlier searches stay as they were. A new one says who searched, when and on which briefing,

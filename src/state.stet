@@ -78,6 +78,11 @@ pub fn State.briefing_of(self, saved: Request) -> Briefing {
   briefing.brief(@highway_of(saved), saved.direction, saved.clues)
 }
 
+// Whether the patrol that holds it has something to read.
+pub fn State.has_news(self, saved: Request) -> Bool {
+  saved.status is :held(hold) and hold.read != @briefing_of(saved)
+}
+
 pub fn State.close(edit self, tx: saved_state.Tx, number: Int, saved: Request, outcome: Outcome) {
   closing = Closing { outcome, at: tx.now, by_id: tx.user_id, briefing: @briefing_of(saved) }
   @requests.put(number, Request { ..saved, status: :closed(closing) })
@@ -201,6 +206,23 @@ pub State is saved_state.Stored {
 
     kept_searches = tx.keeps_rule("no failed search is reported on old clues", clues_were_seen)
     proved require kept_searches
+
+    // A change to a highway can be news for a request whose own row it leaves alone.
+    news_stays = requests.all_changes(
+      before.requests,
+      (number, _, _) => actor.keeps_news(before, after, number),
+    )
+      and highways.all_changes(before.highways, (_, was, now) => {
+        was is none
+          or now is none
+          or requests
+            .all_with_key(it => it.is_open, true)
+            .keys()
+            .all(number => actor.keeps_news(before, after, number))
+      })
+
+    kept_news = tx.keeps_rule("a change is news until the patrol has read it", news_stays)
+    proved require kept_news
 
     searches_are_true =
       requests.all_changes(before.requests, (_, was, now) => actor.keeps_searches(before, was, now))
