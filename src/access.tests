@@ -112,6 +112,6 @@ fn pass_through_a_request(name: Str, supervisor: TestClient, patrol: TestClient)
   }
 
   patrol.send(Server.patrol.take_request(number))
-  seen = Seen.of(patrol.send(Server.requests.one(number)).summary.briefing)
+  seen = Seen.of(patrol.send(Server.requests.one(number)).edition)
   patrol.send(Server.patrol.confirm_read(number, seen))
 }

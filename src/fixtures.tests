@@ -2,7 +2,6 @@
 import calls { Seen }
 import server/scenarios { TestClient }
 import ../share/clues { Distance, Fact, Relation, SavedClue }
-import ../share/finding { Briefing }
 import ../share/road { Direction, Highway, Landmark, Route, Stretch }
 import ./account { signed_in }
 import ./desk { Details }
@@ -12,7 +11,7 @@ import ./landmarks
 import ./patrol
 import ./people { invited }
 import ./request { Breakdown, Caller }
-import ./requests { Detail }
+import ./requests { Detail, Edition }
 import ./sample
 
 // The landmarks are out of order on purpose. Exit 3 can only be joined toward Ash, and the two
@@ -92,9 +91,7 @@ pub fn Shift.add_clue(self, relation: Relation, name: Str) {
 }
 
 // The first request's briefing, as it would be on Pat's screen now.
-pub fn Shift.briefing(self) -> Seen<Briefing> {
-  Seen.of(@pat.send(Server.requests.one(1)).summary.briefing)
-}
+pub fn Shift.briefing(self) -> Seen<Edition> { Seen.of(@pat.send(Server.requests.one(1)).edition) }
 
 // Opens the first request, between Exit 2 and North Services, and has Pat take it and read it.
 pub fn Shift.send_pat(self) {

@@ -51,7 +51,7 @@ export mutation change(edit db: State, edit tx: Tx, id: Text, change: Edit<Route
     }
   }
 
-  db.highways.put(id, Highway { route, landmarks: saved.landmarks })
+  db.relist(edit tx, id, Highway { route, landmarks: saved.landmarks })
   route
 }
 

@@ -47,7 +47,7 @@ test "the history lists closed requests, and its figures follow the search"
 
 fn search_in_vain(van: TestClient, number: Int) {
   van.send(Server.patrol.take_request(number))
-  seen = Seen.of(van.send(Server.requests.one(number)).summary.briefing)
+  seen = Seen.of(van.send(Server.requests.one(number)).edition)
   van.send(Server.patrol.confirm_read(number, seen))
   van.send(Server.patrol.report_not_found(number, seen, ""))
 }

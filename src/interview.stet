@@ -32,7 +32,7 @@ export mutation add_clue(edit db: State, edit tx: Tx, number: Int, clue: SavedCl
   claim if succeeds and found is some(was) {
     db.requests.row(number) is some(now)
       and now.clues == was.clues + [clue]
-      and now == Request { ..was, clues: now.clues }
+      and now.is_same_but_for_news(Request { ..was, clues: now.clues })
   }
 
   saved = access.open_request(db, tx.role, number, :take_calls)
@@ -43,7 +43,7 @@ export mutation add_clue(edit db: State, edit tx: Tx, number: Int, clue: SavedCl
     fail calls.invalid("A request can have {max_clues} clues. Withdraw one first.")
   }
 
-  db.requests.put(number, Request { ..saved, clues: saved.clues + [clue] })
+  db.revise(number, saved, Request { ..saved, clues: saved.clues + [clue] })
   db.record(edit tx, number, "added a clue: {clues.wording(briefing.look_up(highway, clue))}")
 }
 
@@ -52,14 +52,14 @@ export mutation withdraw_clue(edit db: State, edit tx: Tx, number: Int, clue: Sa
   claim succeeds == (found is not none)
   claim if found is some(was) {
     db.requests.row(number) is some(now)
-      and now == Request { ..was, clues: now.clues }
+      and now.is_same_but_for_news(Request { ..was, clues: now.clues })
       and every it: SavedClue { now.clues.has(it) == (was.clues.has(it) and it != clue) }
   }
 
   saved = access.open_request(db, tx.role, number, :take_calls)
   if not saved.clues.has(clue) { return }
   fact = briefing.look_up(db.highway_of(saved), clue)
-  db.requests.put(number, Request { ..saved, clues: saved.clues.filter(it => it != clue) })
+  db.revise(number, saved, Request { ..saved, clues: saved.clues.filter(it => it != clue) })
   db.record(edit tx, number, "withdrew a clue: {clues.wording(fact)}")
 }
 
@@ -85,7 +85,8 @@ export mutation answer(
       and if said is :unsure {
         now == Request { ..was, unsure_ids: now.unsure_ids } and now.unsure_ids.has(asked.value.id)
       } else {
-        now == Request { ..was, clues: now.clues } and now.clues == was.clues + [clue]
+        now.is_same_but_for_news(Request { ..was, clues: now.clues })
+          and now.clues == was.clues + [clue]
       }
   }
 
@@ -137,7 +138,7 @@ export mutation answer_where_joined(
 
   claim if succeeds {
     found is some(was) and db.requests.row(number) is some(now) and match chosen_id {
-      some(id) => now == Request { ..was, clues: now.clues }
+      some(id) => now.is_same_but_for_news(Request { ..was, clues: now.clues })
         and now.clues == was.clues + [SavedClue.landmark(id, :joined, none)]
       none => now == Request { ..was, is_unsure_where_joined: true }
     }
@@ -176,11 +177,13 @@ fn entrances_to_offer(db: State, saved: Request) -> List<Landmark> {
 export mutation set_direction(edit db: State, edit tx: Tx, number: Int, direction: Direction) {
   spec found = editable(old db, (old tx).role, number)
   claim succeeds == (found is not none)
-  claim if found is some(was) { db.requests.row(number) == Request { ..was, direction } }
+  claim if found is some(was) {
+    db.requests.row(number) is some(now) and now.is_same_but_for_news(Request { ..was, direction })
+  }
 
   saved = access.open_request(db, tx.role, number, :take_calls)
   if saved.direction == direction { return }
-  db.requests.put(number, Request { ..saved, direction })
+  db.revise(number, saved, Request { ..saved, direction })
   toward = db.highway_of(saved).route.toward(direction)
   db.record(edit tx, number, "changed the direction: toward {toward}")
 }

@@ -9,7 +9,8 @@ import ./state { State }
 
 export mutation add(edit db: State, edit tx: Tx, highway_id: Text, landmark: Landmark) {
   highway = access.highway(db, tx.role, highway_id, :supervise)
-  db.highways.put(highway_id, with_landmark(highway, Landmark { ..landmark, id: tx.new_id() }))
+  added = Landmark { ..landmark, id: tx.new_id() }
+  db.relist(edit tx, highway_id, with_landmark(highway, added))
 }
 
 // Adds a spreadsheet's rows, or none of them if one has a mistake. Returns how many there were.
@@ -23,7 +24,7 @@ export mutation paste(edit db: State, edit tx: Tx, highway_id: Text, rows: Text)
     highway = with_landmark(highway, Landmark { ..landmark, id: tx.new_id() })
   }
 
-  db.highways.put(highway_id, highway)
+  db.relist(edit tx, highway_id, highway)
   pasted.size
 }
 
@@ -36,7 +37,7 @@ export mutation change(
 ) -> Landmark {
   highway = access.highway(db, tx.role, highway_id, :supervise)
   changed = Landmark { ..change.over(find(highway, id)), id }
-  db.highways.put(highway_id, with_landmark(without_landmark(highway, id), changed))
+  db.relist(edit tx, highway_id, with_landmark(without_landmark(highway, id), changed))
   changed
 }
 
@@ -48,7 +49,7 @@ export mutation remove(edit db: State, edit tx: Tx, highway_id: Text, seen: Seen
     fail calls.invalid("A clue in request {number} names it. Remove it once that's closed.")
   }
 
-  db.highways.put(highway_id, without_landmark(highway, id))
+  db.relist(edit tx, highway_id, without_landmark(highway, id))
 }
 
 pub fn find(highway: Highway, id: Str) -> Landmark {

@@ -1,10 +1,10 @@
 // What a patrol driver does to a request.
 import calls { Seen }
 import server/backend { Tx }
-import ../share/finding { Briefing }
 import ./access
 import ./account
 import ./request { FailedSearch, Hold, Note, Outcome, Request, with_note }
+import ./requests { Edition }
 import ./roles { Role }
 import ./state { State }
 
@@ -24,8 +24,13 @@ spec fn is_free_to_take(db: State, tx: Tx, number: Int) -> Bool {
     and every other: Int { db.requests.row(other)?.holder() != tx.user_id }
 }
 
-spec fn is_latest(db: State, number: Int, briefing: Briefing?) -> Bool {
-  db.requests.row(number) is some(saved) and briefing == db.briefing_of(saved)
+// Whether it has the briefing that stands, and is from this hold, with no change since.
+spec fn is_latest(db: State, number: Int, seen: Edition) -> Bool {
+  db.requests.row(number) is some(saved)
+    and saved.status is :held(hold)
+    and seen.briefing == db.briefing_of(saved)
+    and seen.held_since == hold.since
+    and seen.changes == hold.changes
 }
 
 // Changes are saved one at a time, so of two patrols that press at once, the second finds it held.
@@ -57,20 +62,26 @@ export mutation take_request(edit db: State, edit tx: Tx, number: Int) {
 
 const changed_since = "The clues have changed. Read the latest ones first."
 
-// `seen` is the briefing that was on the patrol's screen.
-export mutation confirm_read(edit db: State, edit tx: Tx, number: Int, seen: Seen<Briefing>) {
+// `seen` is what was on the patrol's screen.
+export mutation confirm_read(edit db: State, edit tx: Tx, number: Int, seen: Seen<Edition>) {
   claim succeeds
     == (own_hold(old db, old tx, number) is not none and is_latest(old db, number, seen.value))
   claim if succeeds {
-    own_hold(db, tx, number) is some(hold) and hold.read == seen.value
+    own_hold(db, tx, number) is some(hold)
+      and hold.read == seen.value.briefing
+      and hold.news is none
   }
 
   saved = access.held_request(db, tx, number)
   :held(hold) = saved.status else panic("held_request has checked that")
   latest = db.briefing_of(saved)
-  seen.check_unchanged(latest, changed_since)
-  if hold.read == latest { return }
-  db.requests.put(number, Request { ..saved, status: :held(Hold { ..hold, read: latest }) })
+  seen.check_unchanged(requests.edition(saved, latest), changed_since)
+  if not db.has_news(saved) { return }
+  db.requests.put(number, Request {
+    ..saved,
+    status: :held(Hold { ..hold, read: latest, news: none }),
+  })
+
   db.record(edit tx, number, "read the latest clues")
 }
 
@@ -79,12 +90,13 @@ export mutation report_not_found(
   edit db: State,
   edit tx: Tx,
   number: Int,
-  seen: Seen<Briefing>,
+  seen: Seen<Edition>,
   note: Note,
 ) {
   claim succeeds
     == (own_hold(old db, old tx, number) is some(hold)
-      and hold.read == seen.value
+      and hold.read == seen.value.briefing
+      and hold.news is none
       and is_latest(old db, number, seen.value))
   claim if succeeds {
     (old db).requests.row(number) is some(was)
@@ -97,8 +109,8 @@ export mutation report_not_found(
 
   // The second test is for a report that was sent before the patrol read newer clues, and came
   // late.
-  if saved.read_by_patrol() != latest { fail calls.invalid(changed_since) }
-  seen.check_unchanged(latest, changed_since)
+  if db.has_news(saved) { fail calls.invalid(changed_since) }
+  seen.check_unchanged(requests.edition(saved, latest), changed_since)
 
   search = FailedSearch { patrol_id: tx.user_id, at: tx.now, briefing: latest }
   db.requests.put(number, Request {

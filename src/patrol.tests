@@ -554,3 +554,87 @@ test "a landmark that's moved and moved back has to be read, if it bore on the s
     expect_notice(shift, [changed_back, from_exit_3])
   })
 }
+
+test "a patrol is told that its stretch has moved and moved back, even if a clue came too"
+    with test_tabs {
+  play(() => {
+    shift = pat_on_r7()
+    add_and_withdraw(shift, 33)
+    bring(shift, :remark)
+    expect_notice(shift, ["New: “Behind a hedge”", changed_back, from_exit_3])
+  })
+}
+
+test "every way of undoing news leaves it to be read, and the log says who made it" with test_tabs {
+  play(() => {
+    shift = pat_on_r7()
+    match each("remark", "direction", "looks", "entrance") {
+      "remark" => {
+        bring(shift, :remark)
+        shift.cara.send(Server.interview.withdraw_clue(1, :remark("Behind a hedge")))
+      }
+      "direction" => {
+        bring(shift, :turned_round)
+        shift.cara.send(Server.interview.set_direction(1, :up))
+      }
+      "looks" => {
+        looks = landmark_named(shift.cara, "Windmill Services").looks
+        correct(shift, "Windmill Services", it => Landmark { ..it, looks: "No sails" })
+        correct(shift, "Windmill Services", it => Landmark { ..it, looks })
+      }
+      else => {
+        correct(shift, "Exit 3 Reedham", it => Landmark { ..it, entrance: none })
+        correct(shift, "Exit 3 Reedham", it => Landmark { ..it, entrance: :both })
+        line = copy shift.detail().log[0]
+        expect "{line.author} {line.text}"
+          == "Supervisor corrected the highway, so the patrol has to read again"
+      }
+    }
+
+    expect_notice(shift, [changed_back, from_exit_3])
+  })
+}
+
+test "an entrance that's listed and removed is news, for just the patrols that it would serve" {
+  play(() => {
+    shift = start_shift()
+    (served, other) = (shift.open(:up), shift.open(:down))
+    for (number, van) in [(served, shift.pat), (other, invited("quin", :patrol).0)] {
+      van.send(Server.patrol.take_request(number))
+      van.send(Server.patrol.confirm_read(number, Seen.of(shift.detail(number).edition)))
+    }
+
+    gate = Landmark { name: "Gate", km: 0, entrance: :up }
+    shift.supervisor.send(Server.landmarks.add(shift.highway_id, gate))
+    listed = Seen.of(landmark_named(shift.cara, "Gate"))
+    shift.supervisor.send(Server.landmarks.remove(shift.highway_id, listed))
+    expect shift.cara.send(Server.requests.board()).map(it => it.has_unread) == [true, false]
+    expect shift.detail(other).log[0].text == "read the latest clues"
+  })
+}
+
+test "a press that comes late doesn't cover a change that was undone meanwhile" {
+  play(() => {
+    shift = pat_on_r7()
+    bring(shift, :remark)
+    stale = shift.briefing()
+    add_and_withdraw(shift, 33)
+    expect shift.pat.send(Server.patrol.confirm_read(1, stale)) fails e
+      and e.message == changed_since
+    shift.pat.send(Server.patrol.confirm_read(1, shift.briefing()))
+    expect shift.pat.send(Server.patrol.report_not_found(1, stale, "")) fails e
+      and e.message == changed_since
+  })
+}
+
+test "a press from an earlier hold doesn't count as reading" {
+  play(() => {
+    shift = pat_on_r7()
+    stale = shift.briefing()
+    shift.pat.send(Server.patrol.hand_back(1, ""))
+    wait(1s)
+    shift.pat.send(Server.patrol.take_request(1))
+    expect shift.pat.send(Server.patrol.confirm_read(1, stale)) fails e
+      and e.message == changed_since
+  })
+}

@@ -18,9 +18,20 @@ pub Caller is Json
 pub type Trouble = wont_start | flat_tire | overheating | out_of_fuel | collision | other
 pub data Breakdown { vehicle: Name, trouble: Trouble, is_urgent: Bool = false }
 
-// `read` is the briefing that the patrol last said it had read. It's compared with the present one
-// as a whole, so there's no version number that a change could forget to raise.
-pub data Hold { patrol_id: Text, since: Moment, read: Briefing? = none }
+// What has happened since a patrol last read its request, and may no longer show.
+pub data News {
+  has_moved: Bool = false,  // Whether it has been told to search elsewhere, even for a moment.
+}
+
+// `read` is the briefing that the patrol last said it had read, and `news` is none until something
+// changes after that. `changes` counts them all, from when it took the request.
+pub data Hold {
+  patrol_id: Text,
+  since: Moment,
+  read: Briefing? = none,
+  news: News? = none,
+  changes: Int = 0,
+}
 
 pub data FailedSearch { patrol_id: Text, at: Moment, briefing: Briefing }
 
@@ -50,6 +61,44 @@ pub fn Request.holder(self) -> Text? {
 
 pub fn Request.read_by_patrol(self) -> Briefing? {
   if @status is :held(hold) { hold.read } else { none }
+}
+
+pub fn Request.news(self) -> News? {
+  if @status is :held(hold) { hold.news } else { none }
+}
+
+// With one more change for its patrol to read, if it has one.
+pub fn Request.with_news(self, news: News) -> Request {
+  :held(hold) = @status else return self
+  Request { ..self, status: :held(Hold { ..hold, news, changes: hold.changes + 1 }) }
+}
+
+// With the news that its briefing has gone from `was` to `now`.
+pub fn Request.rebriefed(self, was: Briefing, now: Briefing) -> Request {
+  var news = @news() else News {}
+  if (was.direction, was.finding) != (now.direction, now.finding) { news.has_moved = true }
+  @with_news(news)
+}
+
+// For claims: whether they're the same, apart from the news that their patrol has to read.
+pub spec fn Request.is_same_but_for_news(self, other: Request) -> Bool {
+  if @status is :held(mine) and other.status is :held(theirs) {
+    self == Request {
+      ..other,
+      status: :held(Hold { ..theirs, news: mine.news, changes: mine.changes }),
+    }
+  } else {
+    self == other
+  }
+}
+
+// For claims: whether it's `earlier` with more for its patrol to read.
+pub spec fn Request.has_more_news_than(self, earlier: Request) -> Bool {
+  (:held(hold), :held(was)) = (@status, earlier.status) else return false
+  hold.news is not none and hold.changes > was.changes and identical(self, Request {
+    ..earlier,
+    status: :held(Hold { ..was, news: hold.news, changes: hold.changes }),
+  })
 }
 
 // The landmarks that have to stay listed for its clues to be read.

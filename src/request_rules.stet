@@ -1,5 +1,7 @@
 // Who may change a request, and how. `State.rules` applies these to every change. Each takes the
 // request as it was, which is none if it's new, and as it is now.
+import ../share/road { Highway }
+import ./briefing { brief }
 import ./request { FailedSearch, Request }
 import ./roles { Role }
 import ./state { State }
@@ -65,9 +67,31 @@ pub fn Actor.may_mark_read(self, before: State, was: Request?, now: Request?) ->
 pub fn Actor.keeps_news(self, before: State, after: State, number: Int) -> Bool {
   (some(was), some(now)) =
     (before.requests.get(number), after.requests.get(number)) else return true
-  if was.holder() is none or now.holder() is none { return true }
-  if after.briefing_of(now) != before.briefing_of(was) { return after.has_news(now) }
-  after.has_news(now) == before.has_news(was) or @holds(was)
+  (:held(earlier), :held(hold)) = (was.status, now.status) else return true
+  if after.briefing_of(now) != before.briefing_of(was) {
+    return after.has_news(now) and hold.changes > earlier.changes
+  }
+
+  hold == earlier or (@holds(was) and hold.changes == earlier.changes)
+}
+
+// That only sees the requests that are edited. So a change to a highway has to edit each held
+// request whose briefing it alters.
+pub fn leaves_no_patrol_out(
+  before: State,
+  after: State,
+  highway_id: Str,
+  earlier: Highway,
+  listed: Highway,
+) -> Bool {
+  for (number, saved) in after.requests.all_with_key(it => it.is_open, true).to_list() {
+    if saved.highway_id != highway_id or saved.holder() is none { continue }
+    if before.requests.get(number) != saved { continue }
+    was = brief(earlier, saved.direction, saved.clues)
+    if was != brief(listed, saved.direction, saved.clues) { return false }
+  }
+
+  true
 }
 
 // A failed search is only reported by the patrol that holds the request, has read the latest

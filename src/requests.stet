@@ -42,6 +42,18 @@ pub data Summary {
 
 pub data LogItem { key id: Text, at: Moment, author: Text, text: Text }
 
+// What a patrol marks as read, and reports on. It differs after every change, so a press that comes
+// late can't cover one that was undone meanwhile.
+pub data Edition { briefing: Briefing, held_since: Moment? = none, changes: Int = 0 }
+
+pub fn edition(saved: Request, briefing: Briefing) -> Edition {
+  :held(hold) = saved.status else return Edition { briefing }
+  Edition { briefing, held_since: hold.since, changes: hold.changes }
+}
+
+// What a patrol's notice needs, besides the briefing that it read and the one that stands.
+pub data Changes { has_moved: Bool = false }
+
 pub data Detail {
   summary: Summary,
   caller: Caller?,  // This is none for someone who may not see it.
@@ -50,6 +62,8 @@ pub data Detail {
   // Whether a conflict would go away if the driver were heading the other way.
   fits_other_way: Bool,
   read_by_patrol: Briefing?,
+  changes: Changes,
+  edition: Edition,
   searched: List<Stretch>,  // Where searches have failed, on the side that the driver is on.
   log: List<LogItem>,       // The newest line is first.
 }
@@ -101,6 +115,8 @@ export query one(user: User, db: State, number: Int) -> Detail {
   claim if succeeds { has_its_hint(result) }
   claim if succeeds { has_its_searches(db, result) }
 
+  claim if succeeds { result.edition.briefing == result.summary.briefing }
+
   // The page tells a patrol what's new by comparing the briefing with this.
   claim if succeeds {
     result.read_by_patrol
@@ -117,6 +133,8 @@ export query one(user: User, db: State, number: Int) -> Detail {
     landmarks,
     fits_other_way: fits_other_way(summary),
     read_by_patrol: saved.read_by_patrol(),
+    changes: Changes { has_moved: saved.news()?.has_moved == true },
+    edition: edition(saved, summary.briefing),
     searched: saved.searches
       .filter(it => it.briefing.direction == saved.direction)
       .filter_map(it => it.briefing.finding.stretch()),
@@ -135,7 +153,7 @@ fn summarize(db: State, user: User, number: Int, saved: Request) -> Summary {
     briefing,
     standing: standing(db, saved),
     is_mine: saved.holder() == user.id,
-    has_unread: saved.status is :held(hold) and hold.read != briefing,
+    has_unread: saved.status is :held(hold) and (hold.news is not none or hold.read != briefing),
     needs_call_back: saved.status is :waiting
       and saved.searches.last() is some(last)
       and adds_nothing(briefing, last.briefing),

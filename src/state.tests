@@ -128,7 +128,7 @@ test "a request's highway is listed" {
 
 test "a clue's landmark is listed" {
   bare = Highway { ..a1, landmarks: [] }
-  expect not is_allowed("ann", :supervisor, db => db.highways.put("a1", bare))
+  expect not is_allowed("ann", :supervisor, second: waiting, db => db.highways.put("a1", bare))
   unknown = Request { ..waiting, clues: [:landmark("tower", :ahead, none)] }
   expect not is_allowed("ann", :supervisor, db => db.requests.put(1, unknown))
 }
@@ -214,6 +214,42 @@ test "only the patrol marks a briefing as read, and only the latest one" {
   expect not is_allowed("cara", :call_taker, db => db.requests.put(2, having_read(waiting.clues)))
 }
 
+test "a change is news until the patrol has read it" {
+  up_to_date = having_read(waiting.clues)
+  told = up_to_date.with_news(request.News {})
+  turned = Request { ..up_to_date, direction: :down }
+  expect is_allowed("ann", :supervisor, second: up_to_date, db => db.revise(2, up_to_date, turned))
+  expect not is_allowed("ann", :supervisor, second: up_to_date, db => db.requests.put(2, turned))
+  expect not is_allowed("ann", :supervisor, second: turned, db => db.requests.put(2, up_to_date))
+
+  // Nobody else reads it for the patrol, and nothing else is news.
+  done = Request {
+    ..told,
+    status: :held(request.Hold {
+      patrol_id: "pat",
+      since: Moment.epoch(),
+      read: told.read_by_patrol(),
+      changes: 1,
+    }),
+  }
+
+  expect is_allowed("pat", :patrol, second: told, db => db.requests.put(2, done))
+  expect not is_allowed("ann", :supervisor, second: told, db => db.requests.put(2, done))
+  expect not is_allowed("pat", :patrol, second: told, db => db.requests.put(2, up_to_date))
+  expect not is_allowed("ann", :supervisor, second: up_to_date, db => db.requests.put(2, told))
+
+  longer = Highway {
+    ..a1,
+    route: road.Route { ..a1.route, extent: road.Stretch { low: 0, high: 60 } },
+  }
+
+  expect not is_allowed("ann", :supervisor, second: up_to_date, db => db.highways.put("a1", longer))
+  expect is_allowed("ann", :supervisor, second: up_to_date, db => {
+    db.highways.put("a1", longer)
+    db.requests.put(2, told)
+  })
+}
+
 // Pat's search of the second request, on the clues that it has now.
 const search = FailedSearch {
   patrol_id: "pat",
@@ -225,7 +261,7 @@ test "no failed search is reported on old clues" {
   reported = Request { ..waiting, searches: [search] }
   up_to_date = having_read(waiting.clues)
   expect is_allowed("pat", :patrol, second: up_to_date, db => db.requests.put(2, reported))
-  behind = each(held_by("pat"), having_read([]))
+  behind = each(held_by("pat"), having_read([]), up_to_date.with_news(request.News {}))
   expect not is_allowed("pat", :patrol, second: behind, db => db.requests.put(2, reported))
 
   by_ann = Request { ..waiting, searches: [FailedSearch { ..search, patrol_id: "ann" }] }

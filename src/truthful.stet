@@ -27,7 +27,7 @@ pub spec fn has_its_status(db: State, user_id: Str, summary: Summary) -> Bool {
         summary.standing is :waiting and flags == (false, false, was_searched)
       }
       :held(hold) => summary.standing == :held(db.names.row(hold.patrol_id) else "", hold.since)
-        and flags == (hold.patrol_id == user_id, hold.read != summary.briefing, false)
+        and flags == (hold.patrol_id == user_id, db.has_news(saved), false)
       :closed(closing) => summary.standing
           == :closed(closing.outcome, db.names.row(closing.by_id) else "", closing.at)
         and flags == (false, false, false)

@@ -2,10 +2,13 @@
 import ../../share/clues { Fact, saved, wording }
 import ../../share/finding { Briefing }
 import ../../share/road { Route }
+import ../../src/requests { Changes }
+
+const changed_back = "Something was changed and changed back."
 
 // A sentence for each way in which `latest` differs from what was read. If nothing has been read,
 // that's every clue.
-pub fn news(route: Route, read: Briefing?, latest: Briefing) -> List<Text> {
+pub fn news(route: Route, read: Briefing?, latest: Briefing, changes: Changes) -> List<Text> {
   // A patrol is never asked to confirm an empty list, or a clue that isn't on the list.
   claim not result.is_empty()
   claim every fact in latest.facts {
@@ -23,15 +26,18 @@ pub fn news(route: Route, read: Briefing?, latest: Briefing) -> List<Text> {
     }
   }
 
-  // Nor is it left to notice for itself that it has to go somewhere else.
+  // Nor is it left to notice for itself that it has to go somewhere else, or back again.
   claim result.has(whereabouts(latest))
     or (read is some(earlier)
+      and not changes.has_moved
       and earlier.direction == latest.direction
       and earlier.finding.stretch() == latest.finding.stretch()
       and earlier.finding.entrance() == latest.finding.entrance())
   claim if read is some(earlier) and earlier.direction != latest.direction {
     result.has("The driver is on the other side, heading toward {route.toward(latest.direction)}.")
   }
+
+  claim if read == latest { result.has(changed_back) and result.has(whereabouts(latest)) }
 
   earlier = read else return latest.facts.map(wording) + [whereabouts(latest)]
   var lines = List<Text>()
@@ -50,10 +56,9 @@ pub fn news(route: Route, read: Briefing?, latest: Briefing) -> List<Text> {
 
   if earlier.direction != latest.direction or earlier.finding != latest.finding {
     lines.push(whereabouts(latest))
-  }
-
-  if lines.is_empty() {
-    lines.push("The details have been corrected. {whereabouts(latest)}")
+  } else if changes.has_moved or lines.is_empty() {
+    lines.push(changed_back)
+    lines.push(whereabouts(latest))
   }
 
   lines

@@ -5,7 +5,7 @@ import router
 import widgets/toasts
 import ../../src/patrol
 import ../../src/request { Note }
-import ../../src/requests { Detail, Summary }
+import ../../src/requests { Detail }
 import ./hold_watch
 import ./news { news }
 import ./note_dialog { NoteDialog }
@@ -14,7 +14,7 @@ pub view Unread(detail: Detail) {
   live summary = detail.summary
 
   // If more news comes while this is showing, the next press is stopped, so that it's noticed.
-  live decision = calls.deciding_on(@summary.briefing)
+  live decision = calls.deciding_on(detail.edition)
 
   <div class="card notice" role="alert">
     <h2 class="titled">
@@ -26,7 +26,8 @@ pub view Unread(detail: Detail) {
       }
     </h2>
     <ul class="news">
-      for i, line in news(@summary.route, detail.read_by_patrol, @summary.briefing) key i {
+      for i, line in news(@summary.route, detail.read_by_patrol, @summary.briefing, detail.changes)
+          key i {
         <li>{line}</li>
       }
     </ul>
@@ -46,24 +47,25 @@ table Report | button: Str             | question: Str {
   hand_back  | "Hand it back"          | "Hand this request back, for another patrol to take?"
 }
 
-fn file(report: Report, summary: Summary, note: Note) {
-  number = summary.number
+fn file(report: Report, detail: Detail, note: Note) {
+  number = detail.summary.number
   match report {
     :fixed => await Server.patrol.finish(number, :fixed, note)
     :towed => await Server.patrol.finish(number, :towed, note)
     // allow(unchecked-edit): the server also wants this very briefing to have been marked as read.
-    :not_found => await Server.patrol.report_not_found(number, Seen.of(summary.briefing), note)
+    :not_found => await Server.patrol.report_not_found(number, Seen.of(detail.edition), note)
     :hand_back => await Server.patrol.hand_back(number, note)
   }
 }
 
-pub view ReportButtons(summary: Summary) {
+pub view ReportButtons(detail: Detail) {
+  live has_unread = detail.summary.has_unread
   var chosen: Report? = none
 
   fn send(report: Report, note: Note) {
-    number = summary.number
+    number = detail.summary.number
     hold_watch.set_reporting(number)
-    await file(report, summary, note) catch refusal {
+    await file(report, detail, note) catch refusal {
       hold_watch.set_reporting(none)
       fail refusal
     }
@@ -78,14 +80,14 @@ pub view ReportButtons(summary: Summary) {
       for report in Report.all {
         <button
           class="big"
-          disabled={report is :not_found and summary.has_unread}
+          disabled={report is :not_found and @has_unread}
           on.click={@chosen = report}
         >
           {report.button}
         </button>
       }
     </div>
-    if summary.has_unread {
+    if @has_unread {
       <p class="muted">"You can report a failed search once you've read the latest clues."</p>
     }
   </div>

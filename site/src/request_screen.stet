@@ -37,7 +37,7 @@ view RequestScreen(number: Int) at "/requests/{number}" in Shell {
       if @may_edit { <Question detail={@detail}/> }
       if @summary.is_mine {
         <MemberCard detail={@detail} may_edit={false}/>
-        <ReportButtons summary={@summary} key={number}/>
+        <ReportButtons detail={@detail} key={number}/>
       }
       <div class="card stack">
         <h2>"Clues"</h2>
