@@ -3,12 +3,13 @@ import tasks
 import test_tabs { BrowserTab, css }
 import server/scenarios { becomes_true, kill, start, wait }
 import ../share/road { Km, Landmark }
-import ./desk
+import ./desk { Details }
 import ./fixtures { Shift, landmark_named, maya, start_shift }
 import ./interview
 import ./landmarks
 import ./main { play }
 import ./people { invited }
+import ./request { Caller }
 import ./requests
 
 with scenarios
@@ -506,7 +507,8 @@ test "a patrol's board has its own request apart from the others" with test_tabs
 // Pat holds a request on the R7, between Exit 3 and Windmill Services, and has read it.
 fn pat_on_r7() -> Shift {
   shift = start_shift(:r7)
-  number = shift.open()
+  number =
+    shift.open(details: Details { ..maya, caller: Caller { ..maya.caller, plate: "AB 123" } })
   shift.add_clue(:passed, "Exit 3 Reedham")
   shift.add_clue(:ahead, "Windmill Services")
   shift.pat.send(Server.patrol.take_request(number))
@@ -636,5 +638,42 @@ test "a press from an earlier hold doesn't count as reading" {
     shift.pat.send(Server.patrol.take_request(1))
     expect shift.pat.send(Server.patrol.confirm_read(1, stale)) fails e
       and e.message == changed_since
+  })
+}
+
+// ## Corrected details
+
+fn correct_details(shift: Shift, corrected: fn(edit Details)) {
+  detail = shift.detail()
+  caller = detail.caller else panic("the desk can see every caller")
+  earlier = Details { caller, breakdown: detail.summary.breakdown }
+  var details = copy earlier
+  corrected(edit details)
+  _ = shift.cara.send(Server.desk.correct(1, Edit.of(earlier, details)))
+}
+
+test "a corrected vehicle has to be read before a failed search, and the log names both"
+    with test_tabs {
+  play(() => {
+    shift = pat_on_r7()
+    correct_details(shift, it => { it.breakdown.vehicle = "Red van" })
+    expect_notice(shift, ["The vehicle has been corrected. It's now Red van."])
+    expect shift.detail().log[2].text == "corrected the vehicle from “Blue hatchback” to “Red van”"
+  })
+}
+
+test "a corrected plate has to be read, and no patrol is sent either one afterward" with test_tabs {
+  play(() => {
+    shift = pat_on_r7()
+    correct_details(shift, it => { it.caller.plate = "XY 987" })
+    expect_notice(shift, ["The plate has been corrected. It's now XY 987."])
+    expect shift.detail().log[2].text == "corrected the plate"
+    for van in [shift.pat, invited("quin", :patrol).0] {
+      tab = van.open_tab("/")
+      tab.visit("/requests/1")
+      expect tab.received_text().contains("corrected the plate")
+      expect not tab.received_text().contains("AB 123")
+        and not tab.received_text().contains("XY 987")
+    }
   })
 }
