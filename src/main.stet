@@ -18,8 +18,9 @@ import ./privacy  // so that it's proved
 import ./routes
 import ./state { database }
 
-// Only access.caller can read a member's name, phone number and plate.
-claim never uses private_rows.read_as except [access.caller]
+// Only access.caller can give out a member's name, phone number and plate. The rules, which return
+// nothing, look at whether a plate has changed.
+claim never uses private_rows.read_as except [access.caller, state.State.rules]
 
 fn main() {
   system.private_file_modes()  // so that this machine's other users can't read what it saves

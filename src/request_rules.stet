@@ -1,5 +1,6 @@
 // Who may change a request, and how. `State.rules` applies these to every change. Each takes the
 // request as it was, which is none if it's new, and as it is now.
+import server/private_rows { Reader }
 import ../share/road { Highway }
 import ./briefing { brief }
 import ./request { FailedSearch, Request }
@@ -64,19 +65,27 @@ pub fn Actor.may_mark_read(self, before: State, was: Request?, now: Request?) ->
 
 // After any change to what a patrol goes by, it has news, whatever it last read. Nothing else
 // brings news, and only that patrol can be done with it.
-pub fn Actor.keeps_news(self, before: State, after: State, number: Int) -> Bool {
+pub fn Actor.keeps_news(self, before: State, after: State, number: Int, reader: Reader) -> Bool {
   (some(was), some(now)) =
     (before.requests.get(number), after.requests.get(number)) else return true
   (:held(earlier), :held(hold)) = (was.status, now.status) else return true
-  if after.briefing_of(now) != before.briefing_of(was) {
+  is_changed = after.briefing_of(now) != before.briefing_of(was)
+    or now.breakdown.vehicle != was.breakdown.vehicle
+    or plate_of(after, number, reader) != plate_of(before, number, reader)
+  if is_changed {
     return after.has_news(now) and hold.changes > earlier.changes
   }
 
   hold == earlier or (@holds(was) and hold.changes == earlier.changes)
 }
 
-// That only sees the requests that are edited. So a change to a highway has to edit each held
-// request whose briefing it alters.
+fn plate_of(db: State, number: Int, reader: Reader) -> Text? {
+  stored = try db.callers.get(number)
+  copy (try stored.read(reader)).plate
+}
+
+// `keeps_news` only sees the requests that are edited. So a change to a highway has to edit each
+// held request whose briefing it alters.
 pub fn leaves_no_patrol_out(
   before: State,
   after: State,

@@ -277,10 +277,15 @@ pub State is saved_state.Stored {
     kept_searches = tx.keeps_rule("no failed search is reported on old clues", clues_were_seen)
     proved require kept_searches
 
+    reader = private_rows.read_as(desk)
     edits_are_news = requests.all_changes(
       before.requests,
-      (number, _, _) => actor.keeps_news(before, after, number),
+      (number, _, _) => actor.keeps_news(before, after, number, reader),
     )
+      and callers.all_changes(
+        before.callers,
+        (number, _, _) => actor.keeps_news(before, after, number, reader),
+      )
 
     listings_are_news = highways.all_changes(before.highways, (id, was, now) => {
       (some(earlier), some(listed)) = (was, now) else return true
