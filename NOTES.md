@@ -5,7 +5,6 @@
 - **What counts as seeing the latest clues?** We take it to mean that the patrol has pressed a button with those very clues on its screen. A screen that updates by itself in a moving van isn't enough.
 - **What follows a failed search?** We put the request back in the queue, marked for a call back. The search doesn't count as a clue, since a patrol can miss a car.
 - **May a patrol hold several requests?** We say no, so that no member is told that help is coming while it's busy elsewhere.
-- **Must a patrol read a corrected vehicle or plate?** We say no, since those aren't clues. So if "Blue hatchback" becomes "Red van", its screen changes with no notice, and it can report a failed search for the wrong car. The alternative is to treat the correction as news.
 - **Should a closed request keep its highway's names?** It keeps its kilometers, but is shown with the name and the towns as they're listed now. So swapping the towns turns round the old requests, and the landmarks' sides too. The alternative is to save the names with each closing.
 - **May a town be renamed while a request is heading toward it?** We say no, even for its spelling, since a swap would send the patrol down the other side. The alternative is to allow it, and have the desk and the patrol confirm the direction again.
 
@@ -31,7 +30,7 @@
 ### Sending a patrol
 - Only one patrol holds a request, and no patrol can take it from another.
 - Only the patrol that holds a request can record what came of it.
-- A patrol can't report a failed search if its clues, direction, stretch or entrance have changed since it last read them, even if they've changed back.
+- A patrol can't report a failed search if its clues, direction, stretch, entrance, vehicle or plate have changed since it last read them, even if they've changed back.
 - A patrol holds one request at a time.
 - Only a patrol driver holds a request. It goes back in the queue if they're disabled or given another role.
 
@@ -56,9 +55,11 @@
 - A landmark that the caller isn't sure of isn't suggested again, though it can still be given as a clue.
 - A patrol may take a request that has no clues or a conflict. Taking it doesn't count as reading it.
 - A patrol has to read again after any change to the clues, the direction, the stretch or the entrance, even one that comes from a supervisor's correction. That correction then gets a line in the request's log. Finding the driver or handing the request back needs no reading.
+- A corrected vehicle or plate is news too, and the notice says what it is now. Correcting any other detail isn't.
+- The log names the details that were corrected. It gives the old and the new vehicle, and never a name, a phone or a plate.
 - If nothing differs any longer, the notice says that something was changed and changed back, and gives the stretch and the entrance. It says so beside other news too, if the place to search has moved and moved back.
 - A press on "I've read this" covers only what was on the screen. If any news came while it was on its way, it's refused.
-- The mark for a call back shows whenever the request is waiting, and all of those are as they were at its last failed search. Rewording a landmark doesn't clear it, and nor does giving the same clues in another order.
+- The mark for a call back shows whenever the request is waiting, and its clues, direction, stretch and entrance are as they were at its last failed search. Rewording a landmark doesn't clear it, and nor does correcting a detail or giving the same clues in another order.
 - A member's phone is a link only if it's one plain number. With an extension or a word, it's shown as it was typed.
 - The board lists members who are in danger first, and then the oldest requests.
 - No two highways share a name, and nor do two landmarks on one side. A highway can't be shortened past a landmark, or removed once it has had a request. A landmark can't be removed while an open request's clue names it.

@@ -26,11 +26,13 @@ What the server sends, whatever is saved:
 - An open request's suggested landmark comes with the warning, unless a clue has the driver on the highway before it.
 - A request's screen is told that the other direction would fit just when that would settle a conflict. It's sent each stretch that was searched in vain on the driver's side, and no other.
 - A newcomer is refused the board, the requests, the history and the highways.
-- A member's saved name, phone and plate make no difference to the board, any request's screen or the history, refusals included, except for the desk and the patrol that holds their request. One function can read them, and gives them to nobody else.
+- A member's saved name, phone and plate make no difference to the board, any request's screen or the history, refusals included, except for the desk and the patrol that holds their request. One function can give them out, and gives them to nobody else. The only other code that can read them is the check on each save, which returns nothing.
+- A corrected plate is kept as it was until the patrol has read the news. That makes no difference to any request's screen either, except for the same people.
 
 For every mutation, and checked again as each is saved:
 - A patrol can only take a request that nobody holds, only for itself, and only one at a time. Only that patrol can close it as fixed or towed, and only it or a supervisor can put it back in the queue.
-- A failed search is only saved for the patrol that holds the request, and only if it has marked as read the very clues, direction, stretch and entrance that stand at that moment.
+- A failed search is only saved for the patrol that holds the request, and only if it has marked as read the very clues, direction, stretch and entrance that stand at that moment, and has no news.
+- Any change to a held request's clues, direction, stretch, entrance, vehicle or plate is news, even one that comes from a highway's listing or undoes another. Nothing else is, and only that patrol can clear it.
 - A failed search is saved with that patrol, the time and that briefing, and puts the request back in the queue. No earlier search is changed or dropped.
 - A closing names who closed the request and when, and keeps the briefing that stood then.
 - Only call takers and supervisors change clues or cancel, and only supervisors change highways.
@@ -39,19 +41,19 @@ For every mutation, and checked again as each is saved:
 - A closed request never changes, no request is deleted, and no line of a log is changed or removed.
 
 For these mutations:
-- A patrol's steps succeed just when the rules allow them: taking a request, marking it as read, reporting a failed search, handing it back and finishing. What's marked as read is the briefing that the page sent.
+- A patrol's steps succeed just when the rules allow them: taking a request, marking it as read, reporting a failed search, handing it back and finishing. What's marked as read is the briefing that the page sent, and a reading or a failed search is refused if there has been news since the page got that.
 - So do the desk's: opening a request, adding or withdrawing a clue, switching the direction and answering either kind of question. An entrance is only taken as the answer if it's offered for the clues that stand. Each saves the clue or the direction that it was given, and loses no other clue. Nor is one lost when a request is corrected, handed back or released.
 - A patrol that's disabled or given another role holds no request afterward. Only an account that's a patrol's at that moment can take one.
 
 On the page:
 - The list of the road is worked out in driving order, with shading along the whole stretch and nowhere else. Its short form hides none of the shading, and doesn't begin after the entrance.
-- A patrol's news is never empty, and has a line for each clue that's new, corrected or withdrawn since it last read them. It also has one if the direction has changed, and one if the stretch or the entrance has. What those lines say is only tested.
+- A patrol's news is never empty, and has a line for each clue that's new, corrected or withdrawn since it last read them. It also has one if the direction has changed, and one if the stretch or the entrance has. It has a line for each corrected vehicle or plate that the page is sent. If nothing differs any longer, it says that something was changed and changed back, and has the line for the stretch and the entrance. What the other lines say is only tested.
 
 ### Where the proofs stop
 - They take Stet's store and its sign-in on trust. They end at what a query returns, and on the page at the two lists above, before anything is drawn.
 - They say nothing of a call that panics, as the board would if a clue's landmark were missing. The checks below are there to stop that.
 - A closed request is shown with its highway's name, towns and landmarks as they're listed now. Only its briefing is kept.
-- A patrol has to read the clues, the direction, the stretch and the entrance. A corrected vehicle, plate or phone isn't among them.
+- They take each saved clue to be true. They can't tell that a caller who was asked about a landmark, in spite of the warning, had joined after it.
 - The rules about changes don't cover rows that an earlier release saved.
 - The proof about a member's details doesn't cover timing, or a mutation that copies them elsewhere. What's typed in a note or a clue isn't private.
 
@@ -62,9 +64,11 @@ On the page:
 
 ## What's only tested
 - All that the page draws, including the shading on the drawing, the wording of each clue, and that it shows a patrol the clues that it then marks as read. Nothing can show that a person really read them.
+- Which kinds of change a patrol's page is told of: that the vehicle or the plate was corrected, that it was changed back, or that the place to search moved meanwhile. That the board and the history don't give away a plate as it was before a correction.
+- That a caller who answers truthfully ends up inside the stretch, for every entrance and spot of one highway.
 - That an answer is stopped if someone else has changed the question, and that the landmark form saves the entrance that was chosen.
 - That the right people succeed in correcting, canceling or releasing a request, and in changing highways and accounts. The tests include races, lost replies and crashes.
-- That visitors see nothing, and that only supervisors see accounts. That the desk and the holder are sent the member's details as they were typed, and that opening or correcting a request copies them nowhere else.
+- That visitors see nothing, and that only supervisors see accounts. That the desk and the holder are sent the member's details as they were typed, and that opening or correcting a request copies them nowhere that others can see.
 - That highways and landmarks have names of their own, and what each line of a log says.
 - The history's rows and figures, pasted lists and accounts.
 

@@ -8,7 +8,7 @@ import ./desk { Details }
 import ./fixtures { Shift, a1, maya, start_shift }
 import ./main { play }
 import ./people { invited }
-import ./request { Breakdown, Caller, Trouble }
+import ./request { Breakdown, Caller, Plate, Trouble }
 import ./patrol
 import ./highways
 import ./landmarks
@@ -57,6 +57,31 @@ test "a patrol that doesn't hold a request can't tell who is calling" with scena
     invited("quin", :patrol).0.send(Server.patrol.take_request(1))
     try_edits([shift.pat, mal, anonymous()], shift.highway_id)
   })
+}
+
+test "another patrol can't tell what a plate was corrected to, or whether it was changed back"
+    with scenarios {
+  set_time_limit(5m)
+  two_worlds.run(play, worlds => {
+    shift = start_shift()
+    number = shift.open()
+    invited("quin", :patrol).0.send(Server.patrol.take_request(number))
+    mistyped = shift.cara.send(Server.desk.correct(number, Edit.of(maya, with_plate("AB 123"))))
+    _ = worlds.secretly_either(
+      owner: shift.cara,
+      outsiders: [shift.pat, anonymous()],
+      () => shift.cara.post_call(Server.desk.correct(number, Edit.of(mistyped, maya))),
+      () => shift.cara.post_call(
+        Server.desk.correct(number, Edit.of(mistyped, with_plate("XY 987")))
+      ),
+    )
+
+    try_edits([shift.pat, anonymous()], shift.highway_id)
+  })
+}
+
+fn with_plate(plate: Plate) -> Details {
+  Details { ..maya, caller: Caller { ..maya.caller, plate } }
 }
 
 // These are the two mutations that are given a member's details, and so could copy them elsewhere.

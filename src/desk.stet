@@ -5,7 +5,7 @@ import server/private_rows { Private }
 import ../share/road { Direction }
 import ./access { editable, is_desk }
 import ./account
-import ./request { Breakdown, Caller, Note, Request, with_note }
+import ./request { Breakdown, Caller, News, Note, Request, with_note }
 import ./requests { Standing }
 import ./state { State }
 
@@ -46,7 +46,8 @@ export mutation correct(
 ) -> Details {
   claim if succeeds {
     editable(old db, tx.role, number) is some(was)
-      and db.requests.row(number) == Request { ..was, breakdown: result.breakdown }
+      and db.requests.row(number) is some(now)
+      and now.is_same_but_for_news(Request { ..was, breakdown: result.breakdown })
   }
 
   saved = access.open_request(db, tx.role, number, :take_calls)
@@ -54,12 +55,44 @@ export mutation correct(
   earlier = Details { caller, breakdown: saved.breakdown }
   details = change.over(earlier)
   if details != earlier {
-    db.requests.put(number, Request { ..saved, breakdown: details.breakdown })
+    db.requests.put(number, corrected(saved, earlier, details))
     db.callers.put(number, Private(state.desk, details.caller))
-    db.record(edit tx, number, "corrected the member's details")
+    db.record(edit tx, number, "corrected {corrections(earlier, details)}")
   }
 
   details
+}
+
+// A patrol looks for the vehicle and the plate, so a change to either is news for it.
+fn corrected(saved: Request, earlier: Details, details: Details) -> Request {
+  revised = Request { ..saved, breakdown: details.breakdown }
+  is_other_vehicle = details.breakdown.vehicle != earlier.breakdown.vehicle
+  is_other_plate = details.caller.plate != earlier.caller.plate
+  if not is_other_vehicle and not is_other_plate { return revised }
+  var news = saved.news() else News {}
+  if is_other_vehicle and news.vehicle is none { news.vehicle = earlier.breakdown.vehicle }
+  if is_other_plate and news.plate is none {
+    news.plate = Private(state.desk, earlier.caller.plate)
+  }
+
+  revised.with_news(news)
+}
+
+// Every patrol can read the log, so this gives no name, phone or plate.
+fn corrections(was: Details, now: Details) -> Text {
+  (old_vehicle, new_vehicle) = (was.breakdown.vehicle, now.breakdown.vehicle)
+  var fields = List<Text>()
+  if was.caller.name != now.caller.name { fields.push("the member's name") }
+  if was.caller.phone != now.caller.phone { fields.push("the phone") }
+  if was.caller.plate != now.caller.plate { fields.push("the plate") }
+  if old_vehicle != new_vehicle {
+    fields.push("the vehicle from “{old_vehicle}” to “{new_vehicle}”")
+  }
+
+  if was.breakdown.trouble != now.breakdown.trouble { fields.push("what's wrong") }
+  if was.breakdown.is_urgent != now.breakdown.is_urgent { fields.push("whether they're in danger") }
+  last = fields.pop() else panic("every field of Details is compared above")
+  if fields.is_empty() { last } else { "{fields.join(", ")} and {last}" }
 }
 
 // `seen` stops a call taker from standing down a patrol that they don't know has set off.

@@ -60,7 +60,7 @@ export mutation take_request(edit db: State, edit tx: Tx, number: Int) {
   db.record(edit tx, number, "took the request")
 }
 
-const changed_since = "The clues have changed. Read the latest ones first."
+const changed_since = "Something has changed. Read the latest news first."
 
 // `seen` is what was on the patrol's screen.
 export mutation confirm_read(edit db: State, edit tx: Tx, number: Int, seen: Seen<Edition>) {

@@ -668,12 +668,96 @@ test "a corrected plate has to be read, and no patrol is sent either one afterwa
     correct_details(shift, it => { it.caller.plate = "XY 987" })
     expect_notice(shift, ["The plate has been corrected. It's now XY 987."])
     expect shift.detail().log[2].text == "corrected the plate"
-    for van in [shift.pat, invited("quin", :patrol).0] {
-      tab = van.open_tab("/")
+    for i, van in [shift.pat, invited("quin", :patrol).0] {
+      // This leaves out what Pat was sent as the holder.
+      tab = van.open_tab("/", browser: "later-{i}")
       tab.visit("/requests/1")
       expect tab.received_text().contains("corrected the plate")
       expect not tab.received_text().contains("AB 123")
         and not tab.received_text().contains("XY 987")
     }
+  })
+}
+
+test "correcting any other detail isn't news" {
+  play(() => {
+    shift = pat_on_r7()
+    seen = shift.briefing()
+    correct_details(shift, it => { it.caller.phone = "555 0199" })
+    correct_details(shift, it => {
+      it.caller.name = "Maja Lind"
+      it.breakdown.trouble = :collision
+      it.breakdown.is_urgent = true
+    })
+
+    expect not shift.detail().summary.has_unread
+    expect shift.detail().log[..2].map(it => it.text) == [
+      "corrected the member's name, what's wrong and whether they're in danger",
+      "corrected the phone",
+    ]
+    shift.pat.send(Server.patrol.report_not_found(1, seen, ""))
+  })
+}
+
+test "a vehicle or a plate that's changed and changed back has to be read" with test_tabs {
+  play(() => {
+    shift = pat_on_r7()
+    line = if each(true, false) {
+      for vehicle in ["Red van", "Red bus", "Blue hatchback"] {
+        correct_details(shift, it => { it.breakdown.vehicle = vehicle })
+      }
+
+      "The vehicle is Blue hatchback again."
+    } else {
+      for plate in ["XY 987", "", "AB 123"] {
+        correct_details(shift, it => { it.caller.plate = plate })
+      }
+
+      "The plate is AB 123 again."
+    }
+
+    expect_notice(shift, [line, changed_back, from_exit_3])
+  })
+}
+
+test "corrections come with the other news, and each is measured from the last reading"
+    with test_tabs {
+  play(() => {
+    shift = pat_on_r7()
+    correct_details(shift, it => { it.breakdown.vehicle = "Red van" })
+    shift.pat.send(Server.patrol.confirm_read(1, shift.briefing()))
+    correct_details(shift, it => { it.caller.plate = "" })
+    bring(shift, :remark)
+    correct_details(shift, it => { it.breakdown.vehicle = "Blue hatchback" })
+    expect_notice(shift, [
+      "The vehicle has been corrected. It's now Blue hatchback.",
+      "The plate has been corrected. It's now unknown.",
+      "New: “Behind a hedge”",
+    ])
+  })
+}
+
+test "a press on I've read this doesn't cover a plate that wasn't on the screen" with test_tabs {
+  play(() => {
+    shift = pat_on_r7()
+    correct_details(shift, it => { it.caller.plate = "XY 987" })
+    tab = shift.pat.open_tab("/requests/1")
+    tab.set_network(:late_request(2s))
+    tab.click("I've read this")
+    correct_details(shift, it => { it.caller.plate = "XY 978" })
+    tab.set_network(:ok)
+    wait(10s)
+    expect tab.is_visible("Check which vehicle to look for")
+    expect news_on(tab) == ["The plate has been corrected. It's now XY 978."]
+    expect tab.is_disabled("Couldn't find them")
+  })
+}
+
+test "a corrected vehicle leaves the mark for a call back" {
+  play(() => {
+    shift = pat_on_r7()
+    shift.pat.send(Server.patrol.report_not_found(1, shift.briefing(), ""))
+    correct_details(shift, it => { it.breakdown.vehicle = "Red van" })
+    expect shift.detail().summary.needs_call_back
   })
 }

@@ -5,7 +5,7 @@ import extra/data_table { Query }
 import server/backend { User }
 import server/private_rows { Private }
 import ./history
-import ./request { Caller }
+import ./request { Caller, Hold, News, Plate, Request }
 import ./requests
 import ./roles { Role }
 import ./state { State }
@@ -56,6 +56,27 @@ pub fn request_hides_caller(
   if may_know(user, db, number) { return proof_only(true) }
   before = reply(() => requests.one(user, db, asked))
   db.callers.put(number, other)
+  after = reply(() => requests.one(user, db, asked))
+  proof_only(identical(before, after))
+}
+
+// A corrected plate is also kept as it was, until the patrol has read the news.
+pub fn request_hides_earlier_plate(
+  user: User,
+  edit db: State,
+  asked: Int,
+  number: Int,
+  other: Private<Plate>?,
+) -> ProofOnly<Bool> fails nothing {
+  claim result
+
+  if may_know(user, db, number) { return proof_only(true) }
+  saved = db.requests.get(number) else return proof_only(true)
+  :held(hold) = saved.status else return proof_only(true)
+  news = hold.news else return proof_only(true)
+  before = reply(() => requests.one(user, db, asked))
+  swapped = Hold { ..hold, news: News { ..news, plate: other } }
+  db.requests.put(number, Request { ..saved, status: :held(swapped) })
   after = reply(() => requests.one(user, db, asked))
   proof_only(identical(before, after))
 }

@@ -1,5 +1,6 @@
 // A request for help, as it's saved.
 import json { Json }
+import server/private_rows { Private }
 import ../share/clues { SavedClue }
 import ../share/finding { Briefing }
 import ../share/road { Direction, Name }
@@ -21,6 +22,10 @@ pub data Breakdown { vehicle: Name, trouble: Trouble, is_urgent: Bool = false }
 // What has happened since a patrol last read its request, and may no longer show.
 pub data News {
   has_moved: Bool = false,  // Whether it has been told to search elsewhere, even for a moment.
+
+  // What each was before it was corrected, which tells whether it has been changed back.
+  vehicle: Name? = none,
+  plate: Private<Plate>? = none,
 }
 
 // `read` is the briefing that the patrol last said it had read, and `news` is none until something

@@ -1,5 +1,6 @@
 // What the screens show of requests.
 import server/backend { User }
+import server/private_rows { Private }
 import ../share/finding { Briefing }
 import ../share/road { Landmark, Route, Stretch }
 import ./access { has_role }
@@ -52,7 +53,26 @@ pub fn edition(saved: Request, briefing: Briefing) -> Edition {
 }
 
 // What a patrol's notice needs, besides the briefing that it read and the one that stands.
-pub data Changes { has_moved: Bool = false }
+pub data Changes { has_moved: Bool = false, vehicle: Correction? = none, plate: Correction? = none }
+pub data Correction { now: Text, is_undone: Bool }
+
+// `caller` is none for someone who may not see the plate.
+fn changes(saved: Request, caller: Caller?) -> Changes {
+  news = saved.news() else return Changes {}
+  var found = Changes { has_moved: news.has_moved }
+  if news.vehicle is some(was) {
+    found.vehicle = Correction {
+      now: saved.breakdown.vehicle,
+      is_undone: was == saved.breakdown.vehicle,
+    }
+  }
+
+  if news.plate is some(was) and caller?.plate is some(now) {
+    found.plate = Correction { now, is_undone: was == Private(state.desk, now) }
+  }
+
+  found
+}
 
 pub data Detail {
   summary: Summary,
@@ -117,6 +137,13 @@ export query one(user: User, db: State, number: Int) -> Detail {
 
   claim if succeeds { result.edition.briefing == result.summary.briefing }
 
+  // A correction is sent with the vehicle or the plate that stands.
+  claim if succeeds and result.changes.vehicle is some(it) {
+    it.now == result.summary.breakdown.vehicle
+  }
+
+  claim if succeeds and result.changes.plate is some(it) { result.caller?.plate == it.now }
+
   // The page tells a patrol what's new by comparing the briefing with this.
   claim if succeeds {
     result.read_by_patrol
@@ -126,15 +153,16 @@ export query one(user: User, db: State, number: Int) -> Detail {
   saved = access.request(db, user.role, number, :look)
   summary = summarize(db, user, number, saved)
   landmarks = highways.listed(saved.highway_id, db.highway_of(saved)).landmarks
+  caller = access.caller(db, user, number)
   Detail {
     summary,
-    caller: access.caller(db, user, number),
     question: advice.suggest(landmarks, saved, summary.briefing),
     landmarks,
     fits_other_way: fits_other_way(summary),
     read_by_patrol: saved.read_by_patrol(),
-    changes: Changes { has_moved: saved.news()?.has_moved == true },
+    changes: changes(saved, caller),
     edition: edition(saved, summary.briefing),
+    caller,
     searched: saved.searches
       .filter(it => it.briefing.direction == saved.direction)
       .filter_map(it => it.briefing.finding.stretch()),

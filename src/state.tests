@@ -250,6 +250,19 @@ test "a change is news until the patrol has read it" {
   })
 }
 
+test "a changed vehicle or plate is news, and a changed phone isn't" {
+  up_to_date = having_read(waiting.clues)
+  (vehicle, plate) = (each("Blue hatchback", "Red van"), each("KX 4471", "XY 987"))
+  corrected = Request { ..up_to_date, breakdown: request.Breakdown { ..maya.breakdown, vehicle } }
+  is_told = each(true, false)
+  is_kept = is_allowed("cara", :call_taker, second: up_to_date, db => {
+    db.requests.put(2, if is_told { corrected.with_news(request.News {}) } else { corrected })
+    db.callers.put(2, Private(desk, Caller { ..maya.caller, phone: "555 0199", plate }))
+  })
+
+  expect is_kept == (is_told == (vehicle == "Red van" or plate == "XY 987"))
+}
+
 // Pat's search of the second request, on the clues that it has now.
 const search = FailedSearch {
   patrol_id: "pat",

@@ -2,7 +2,7 @@
 import ../../share/clues { Fact, saved, wording }
 import ../../share/finding { Briefing }
 import ../../share/road { Route }
-import ../../src/requests { Changes }
+import ../../src/requests { Changes, Correction }
 
 const changed_back = "Something was changed and changed back."
 
@@ -37,10 +37,20 @@ pub fn news(route: Route, read: Briefing?, latest: Briefing, changes: Changes) -
     result.has("The driver is on the other side, heading toward {route.toward(latest.direction)}.")
   }
 
-  claim if read == latest { result.has(changed_back) and result.has(whereabouts(latest)) }
+  // It's told what the vehicle and the plate are now, and where to go if nothing differs any
+  // longer.
+  claim if changes.vehicle is some(it) { result.has(detail_line("vehicle", it)) }
+  claim if changes.plate is some(it) { result.has(detail_line("plate", it)) }
+  claim if read == latest
+      and changes.vehicle?.is_undone != false
+      and changes.plate?.is_undone != false {
+    result.has(changed_back) and result.has(whereabouts(latest))
+  }
 
-  earlier = read else return latest.facts.map(wording) + [whereabouts(latest)]
   var lines = List<Text>()
+  if changes.vehicle is some(it) { lines.push(detail_line("vehicle", it)) }
+  if changes.plate is some(it) { lines.push(detail_line("plate", it)) }
+  earlier = read else return lines + latest.facts.map(wording) + [whereabouts(latest)]
   if earlier.direction != latest.direction {
     lines.push("The driver is on the other side, heading toward {route.toward(latest.direction)}.")
   }
@@ -56,12 +66,25 @@ pub fn news(route: Route, read: Briefing?, latest: Briefing, changes: Changes) -
 
   if earlier.direction != latest.direction or earlier.finding != latest.finding {
     lines.push(whereabouts(latest))
-  } else if changes.has_moved or lines.is_empty() {
+  } else if changes.has_moved or lines.is_empty() or is_any_undone(changes) {
     lines.push(changed_back)
     lines.push(whereabouts(latest))
   }
 
   lines
+}
+
+fn is_any_undone(changes: Changes) -> Bool {
+  changes.vehicle?.is_undone == true or changes.plate?.is_undone == true
+}
+
+fn detail_line(field: Str, change: Correction) -> Text {
+  now = if change.now.is_blank() { "unknown" } else { change.now[..] }
+  if change.is_undone {
+    "The {field} is {now} again."
+  } else {
+    "The {field} has been corrected. It's now {now}."
+  }
 }
 
 // Only a landmark can change under a clue that stands.

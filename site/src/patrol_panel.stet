@@ -21,6 +21,8 @@ pub view Unread(detail: Detail) {
       <Icon name={icons.bell_ring}/>
       if detail.read_by_patrol is none {
         "Read this before you set off"
+      } else if detail.changes.vehicle is not none or detail.changes.plate is not none {
+        "Check which vehicle to look for"
       } else {
         "The clues have changed"
       }
