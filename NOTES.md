@@ -1,12 +1,7 @@
 # Notes
 
 ## Open questions
-- **Is an exit's entrance at the same kilometer as the exit?** We take it to be, so a driver who has passed an exit is reached from that exit. Where the on-ramp is well past the off-ramp, a supervisor can list it as a landmark of its own.
-- **What counts as seeing the latest clues?** We take it to mean that the patrol has pressed a button with those very clues on its screen. A screen that updates by itself in a moving van isn't enough.
-- **What follows a failed search?** We put the request back in the queue, marked for a call back. The search doesn't count as a clue, since a patrol can miss a car.
-- **May a patrol hold several requests?** We say no, so that no member is told that help is coming while it's busy elsewhere.
-- **Should a closed request keep its highway's names?** It keeps its kilometers, but is shown with the name and the towns as they're listed now. So swapping the towns turns round the old requests, and the landmarks' sides too. The alternative is to save the names with each closing.
-- **May a town be renamed while a request is heading toward it?** We say no, even for its spelling, since a swap would send the patrol down the other side. The alternative is to allow it, and have the desk and the patrol confirm the direction again.
+There are none.
 
 ## Rules that must always hold
 
@@ -43,6 +38,7 @@
 
 ## Other rules
 - Kilometers go to a tenth, from 0 to 9999.9. A driver is taken to be between a highway's first and last.
+- An exit's entrance is at the exit's kilometer. Where the on-ramp is well past the off-ramp, a supervisor can list it as a landmark of its own.
 - "Passed" and "ahead" both rule out the landmark's own spot, so clues that only touch are a conflict.
 - A clue may limit the distance to its landmark. A kilometer post in sight puts the driver within 0.5 km. A remark narrows nothing, but counts as a clue that the patrol has to read.
 - "Joined at" narrows as "Passed" does, and may limit the distance too. It's true nowhere if the landmark has no entrance on the driver's side.
@@ -58,8 +54,10 @@
 - A corrected vehicle or plate is news too, and the notice says what it is now. Correcting any other detail isn't.
 - The log names the details that were corrected. It gives the old and the new vehicle, and never a name, a phone or a plate.
 - If nothing differs any longer, the notice says that something was changed and changed back, and gives the stretch and the entrance. It says so beside other news too, if the place to search has moved and moved back.
-- A press on "I've read this" covers only what was on the screen. If any news came while it was on its way, it's refused.
+- Reading means pressing "I've read this", which covers only what was on the screen. If any news came while it was on its way, it's refused.
+- A failed search puts the request back in the queue, marked for a call back. It isn't a clue, since a patrol can miss a car.
 - The mark for a call back shows whenever the request is waiting, and its clues, direction, stretch and entrance are as they were at its last failed search. Rewording a landmark doesn't clear it, and nor does correcting a detail or giving the same clues in another order.
+- A closed request keeps its kilometers, and is shown with its highway's name and towns as they're listed now.
 - A member's phone is a link only if it's one plain number. With an extension or a word, it's shown as it was typed.
 - The board lists members who are in danger first, and then the oldest requests.
 - No two highways share a name, and nor do two landmarks on one side. A highway can't be shortened past a landmark, or removed once it has had a request. A landmark can't be removed while an open request's clue names it.

@@ -8,7 +8,7 @@ Open http://127.0.0.1:8081 and sign in with those, as the first supervisor. Unde
 
 The desk first asks where the driver joined the highway. If they can't say, a "no" to "Have you passed it?" is still saved as "still ahead". That's wrong for someone who joined after the landmark, and the stretch then leaves them out. The question's card warns of this until a clue says that they joined at or passed one.
 
-`stet prove` and `stet test --scripts` check it, and need Node 22.15 or later. NOTES.md has the rules, and the questions that the brief left open.
+`stet prove` and `stet test --scripts` check it, and need Node 22.15 or later. NOTES.md has the rules.
 
 ## What's proved
 For every highway and every list of clues:
