@@ -66,6 +66,7 @@ On the page:
 - All that the page draws, including the shading on the drawing, the wording of each clue, and that it shows a patrol the clues that it then marks as read. Nothing can show that a person really read them.
 - Which kinds of change a patrol's page is told of: that the vehicle or the plate was corrected, that it was changed back, or that the place to search moved meanwhile. That the board and the history don't give away a plate as it was before a correction.
 - That a caller who answers truthfully ends up inside the stretch, for every entrance and spot of one highway.
+- That each entrance on the screen is accepted as an answer.
 - That an answer is stopped if someone else has changed the question, and that the landmark form saves the entrance that was chosen.
 - That the right people succeed in correcting, canceling or releasing a request, and in changing highways and accounts. The tests include races, lost replies and crashes.
 - That visitors see nothing, and that only supervisors see accounts. That the desk and the holder are sent the member's details as they were typed, and that opening or correcting a request copies them nowhere that others can see.

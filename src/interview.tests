@@ -391,6 +391,21 @@ test "an entrance isn't saved if someone else's clue has just ruled it out" with
   })
 }
 
+test "a press is stopped once if someone else's clue has changed the entrances on offer"
+    with test_tabs {
+  play(() => {
+    shift = start_shift(:r7)
+    tab = shift.cara.open_tab("/requests/{shift.open()}")
+    shift.supervisor.send(Server.interview.add_clue(1, shift.clue(:ahead, "Windmill Services")))
+    wait(3s)
+    tab.click("Exit 2 Airport")
+    expect tab.screen().contains("this has changed") and tab.count(css(".clue")) == 1
+    wait(1s)
+    tab.click("Exit 2 Airport")
+    expect finding_on(tab)[0] == "km 11.4 to 40.3"
+  })
+}
+
 test "of two answers at the same moment one is saved, and only an offered entrance is" {
   play(() => {
     shift = start_shift()
