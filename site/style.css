@@ -78,7 +78,7 @@ fieldset[name=code] { display: contents }
 .question > small { color: var(--warning); font-weight: 600 }
 .question h2 { font-size: 1.2rem }
 .question .row { --gap: 0.5rem; margin-top: 0.4rem }
-.question button:not(.ghost) { border: 1px solid var(--input); background: var(--card) }
+.question button:not(.ghost) { max-width: 100%; white-space: normal; overflow-wrap: anywhere; border: 1px solid var(--input); background: var(--card) }
 .question button:not(.ghost):hover { background: var(--selected) }
 .clues:empty { display: none }
 [role=combobox] { width: 100% }
