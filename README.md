@@ -47,7 +47,7 @@ For these mutations:
 
 On the page:
 - The list of the road is worked out in driving order, with shading along the whole stretch and nowhere else. Its short form hides none of the shading, and doesn't begin after the entrance.
-- A patrol's news is never empty, and has a line for each clue that's new, corrected or withdrawn since it last read them. It also has one if the direction has changed, and one if the stretch or the entrance has. It has a line for each corrected vehicle or plate that the page is sent. If nothing differs any longer, it says that something was changed and changed back, and has the line for the stretch and the entrance. What the other lines say is only tested.
+- A patrol's news is never empty, and has a line for each clue that's new, corrected or withdrawn since it last read them. It also has one if the direction has changed, and one if the stretch or the entrance has. It has a line for each corrected vehicle or plate that the page is sent. If all is as it was when it was read, it says that something was changed and changed back, and has the line for the stretch and the entrance. The rest of the wording is only tested.
 
 ### Where the proofs stop
 - They take Stet's store and its sign-in on trust. They end at what a query returns, and on the page at the two lists above, before anything is drawn.
@@ -65,9 +65,9 @@ On the page:
 ## What's only tested
 - All that the page draws, including the shading on the drawing, the wording of each clue, and that it shows a patrol the clues that it then marks as read. Nothing can show that a person really read them.
 - Which kinds of change a patrol's page is told of: that the vehicle or the plate was corrected, that it was changed back, or that the place to search moved meanwhile. That the board and the history don't give away a plate as it was before a correction.
-- That a caller who answers truthfully ends up inside the stretch, for every entrance and spot of one highway.
+- That a caller who answers truthfully ends up inside the stretch, from every entrance of one highway to every tenth of a kilometer between its landmarks.
 - That each entrance on the screen is accepted as an answer.
-- That an answer is stopped if someone else has changed the question, and that the landmark form saves the entrance that was chosen.
+- That an answer is stopped if someone else has changed the suggested landmark or the entrances on offer, and that the landmark form saves the entrance that was chosen.
 - That the right people succeed in correcting, canceling or releasing a request, and in changing highways and accounts. The tests include races, lost replies and crashes.
 - That visitors see nothing, and that only supervisors see accounts. That the desk and the holder are sent the member's details as they were typed, and that opening or correcting a request copies them nowhere that others can see.
 - That highways and landmarks have names of their own, and what each line of a log says.
