@@ -1,7 +1,9 @@
 # Notes
 
 ## Open questions
-There are none.
+- Does "Joined at" also conflict with a clue about order that has them passing a landmark before they joined? The ticket names only "Passed Y". For now it does, since both new clues say that their X was passed.
+- Should two "Joined at" clues for different landmarks conflict? The ticket changes only one old rule, so for now they don't.
+- Does a side that was searched still count after the desk changes its choice, or after only the other side's stretch or entrance changes? For now it does, as long as the clues and that side's own stretch and entrance stand.
 
 ## Rules that must always hold
 
@@ -15,24 +17,27 @@ There are none.
 
 ### Finding the driver
 - The shaded stretch is every place on the highway that fits all the clues in the direction of travel, and no other place.
+- While the direction is "Not sure", every place on either side that fits all the clues is shaded, and no other. It's a conflict only if neither side has one, and is then explained for each.
 - If no place fits, the clues are shown as a conflict, with no stretch, no entrance and no suggested landmark.
 - A conflict names every clue that can't be true anywhere, and every pair of the others that can't both be true. It names at least one, and nothing else.
 - A clue's landmark stays listed while its request is open, and no other landmark on that highway has its id.
 - The named entrance is the last one that joins the driver's side at or before the start of the stretch. A patrol that uses it is never already past the driver.
 - The suggested landmark is inside the stretch and on the driver's side, so either answer narrows the stretch, and neither causes a conflict.
 - No entrance that's offered as the place where they joined causes a conflict.
+- While the direction is "Not sure", no offered answer causes a conflict, and a truthful one never rules out where the driver really is.
 
 ### Sending a patrol
 - Only one patrol holds a request, and no patrol can take it from another.
 - Only the patrol that holds a request can record what came of it.
-- A patrol can't report a failed search if its clues, direction, stretch, entrance, vehicle or plate have changed since it last read them, even if they've changed back.
+- A patrol can't report a failed search if its clues, the desk's choice of direction, either stretch or entrance, the vehicle or the plate have changed since it last read them, even if they've changed back.
+- A side counts as searched only if a patrol reported searching it.
 - A patrol holds one request at a time.
 - Only a patrol driver holds a request. It goes back in the queue if they're disabled or given another role.
 
 ### The record
-- A failed search is saved with its patrol, its time and the briefing that stood, and is never changed or dropped.
-- A closing names who closed the request and when, and keeps the briefing that stood.
-- A request keeps its opening time and its highway. While it's open, the town that it's heading toward can't be renamed or swapped.
+- A failed search is saved with its patrol, its time, the side that it named and the briefing that stood, and is never changed or dropped.
+- A closing names who closed the request and when, and keeps the briefing that stood, with both stretches if there were two.
+- A request keeps its opening time and its highway. While it's open, the town that it's heading toward can't be renamed or swapped, and nor can either town if its direction is "Not sure".
 - Each change to a request adds a line to its log, which says who made it and when.
 - A closed request never changes, no request is deleted, and a request's log is only added to.
 
@@ -42,11 +47,17 @@ There are none.
 - "Passed" and "ahead" both rule out the landmark's own spot, so clues that only touch are a conflict.
 - A clue may limit the distance to its landmark. A kilometer post in sight puts the driver within 0.5 km. A remark narrows nothing, but counts as a clue that the patrol has to read.
 - "Joined at" narrows as "Passed" does, and may limit the distance too. It's true nowhere if the landmark has no entrance on the driver's side.
-- A clue about a landmark that's only on the other side is a conflict. If the other direction would fit every clue, the desk is told, and nothing is switched for them.
-- A request has at most 40 clues, and none twice. Its direction can be switched. If its highway is wrong, it's canceled and opened again.
-- Where a landmark would be suggested, and no clue says that they joined at or passed one, the desk is asked "Where did you join the highway?" It offers, in driving order, each entrance on their side that fits the clues, and is skipped if there's none.
+- "Passed Y after X" is true where both have been passed, in a direction where X comes before Y. "Hasn't passed Y since X" is true where X has been passed and that is false, which includes Y's own spot, at the very end of the stretch. Each names two different landmarks, and the clue form gives only the first.
+- "Joined at X" and "Passed Y" conflict in a direction where Y comes before X. A clue about order counts as passing its X, unless a clue says that they joined there, and "Passed Y after X" counts as passing Y.
+- A clue about a landmark that's only on the other side is a conflict, unless it's the Y of "Hasn't passed Y since X". If the other direction would fit every clue, the desk is told, and nothing is switched for them.
+- A request has at most 40 clues, and none twice. Its direction can be switched among the two towns and "Not sure", and its clues are kept. If its highway is wrong, it's canceled and opened again.
+- If the direction is "Not sure" and both sides fit, they're shown alike, each with its town and entrance. If only one fits, it's marked "Worked out from the clues", and the choice stays "Not sure".
+- With a chosen direction, where a landmark would be suggested, and no clue says that they joined at or passed one, the desk is asked "Where did you join the highway?" It offers, in driving order, each entrance on their side that fits the clues, and is skipped if there's none.
 - "Not sure, or none of these" is logged, and that question isn't asked again, even if the direction is switched.
-- Until a clue says that they joined at or passed a landmark, a suggested one comes with a warning that someone who joined after it will also say no.
+- With a chosen direction, until a clue says that they joined at or passed a landmark, a suggested one comes with a warning that someone who joined after it will also say no. Both clues about order say that they passed one.
+- With "Not sure", until a clue says that, the desk is asked where they joined, even if no landmark is inside a stretch. It offers each entrance that fits either direction, lowest kilometer first. If they aren't sure, or there's none, it asks "What do you remember passing?", and suggests no landmark.
+- Then it asks "Since X, have you passed Y?", whether one side fits or two. X is from the oldest such clue, and is its X if that's a clue about order. Y is the landmark, inside a stretch and on its side, whose worse answer leaves the fewest kilometers on both sides together. Yes and no save the two clues about order. With no landmark left, it asks for a kilometer post.
+- An answer to "Since X, have you passed Y?" is refused if that's no longer the question. One to "Have you passed Y?" is refused if the direction has become "Not sure".
 - If someone else's change brings another suggested landmark, or other entrances to offer, the next press on an answer is stopped, and the call taker is told.
 - A landmark that the caller isn't sure of isn't suggested again, though it can still be given as a clue.
 - A patrol may take a request that has no clues or a conflict. Taking it doesn't count as reading it.
@@ -55,9 +66,11 @@ There are none.
 - The log names the details that were corrected. It gives the old and the new vehicle, and never a name, a phone or a plate.
 - If nothing differs any longer, the notice says that something was changed and changed back, and gives the stretch and the entrance. It says so beside other news too, if the place to search has moved and moved back.
 - Reading means pressing "I've read this", which covers only what was on the screen. If any news came while it was on its way, it's refused.
-- A failed search puts the request back in the queue, marked for a call back. It isn't a clue, since a patrol can miss a car.
-- The mark for a call back shows whenever the request is waiting, and its clues, direction, stretch and entrance are as they were at its last failed search. Rewording a landmark doesn't clear it, and nor does correcting a detail or giving the same clues in another order.
+- A failed search puts the request back in the queue. It isn't a clue, since a patrol can miss a car. With two stretches it has to say which side was searched, or both, and only that is logged and marked. It can't name a side that has no stretch.
+- The mark for a call back shows whenever the request is waiting, and each side that has a stretch has been searched on the clues, the stretch and the entrance that stand. In a conflict, it takes a search on that conflict. If the direction is chosen, and was at the last failed search too, only that search counts. Rewording a landmark doesn't clear the mark, and nor does correcting a detail or giving the same clues in another order.
+- When just one of two sides has been searched, the board and the request say which is left, even once another patrol has taken it.
 - A closed request keeps its kilometers, and is shown with its highway's name and towns as they're listed now.
+- The history names a direction only if it was chosen, or worked out from the clues, when the request was closed.
 - A member's phone is a link only if it's one plain number. With an extension or a word, it's shown as it was typed.
 - The board lists members who are in danger first, and then the oldest requests.
 - No two highways share a name, and nor do two landmarks on one side. A highway can't be shortened past a landmark, or removed once it has had a request. A landmark can't be removed while an open request's clue names it.
