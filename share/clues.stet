@@ -9,11 +9,13 @@ pub type Remark = Text
   where not it.is_blank() and it.char_count() <= 300, "Enter up to 300 characters."
 
 // A saved clue has its landmark's id, so that it follows a supervisor's corrections. A `Fact` has
-// the landmark itself. `within` is the farthest that the landmark can be from the driver.
+// the landmark itself. `within` is the farthest that the landmark can be from the driver. `order`
+// says whether they've passed `next` since they were at `since`, which can tell their direction.
 pub type Clue<L> =
   | landmark(landmark: L, relation: Relation, within: Distance?)
   | post(km: Km)          // a kilometer post that's in sight
   | remark(text: Remark)  // anything else, which the patrol reads and which narrows nothing
+  | order(since: L, next: L, has_passed: Bool)
 
 pub type SavedClue = Clue<Text>
 pub type Fact = Clue<Landmark>
@@ -26,8 +28,30 @@ pub fn saved(fact: Fact) -> SavedClue {
     :landmark(landmark, relation, within) => :landmark(landmark.id, relation, within)
     :post(km) => :post(km)
     :remark(text) => :remark(text)
+    :order(since, next, has_passed) => :order(since.id, next.id, has_passed)
   }
 }
+
+// The landmarks that a clue names, in the order of its wording.
+pub fn named<L: Copy>(clue: Clue<L>) -> List<L> {
+  match clue {
+    :landmark(landmark, _, _) => [landmark]
+    :order(since, next, _) => [next, since]
+    :post(_) | :remark(_) => []
+  }
+}
+
+// The landmark that a clue says they joined at or passed. If it has two, this is the earlier.
+pub fn behind(fact: Fact) -> Landmark? {
+  match fact {
+    :landmark(landmark, :joined | :passed, _) => landmark
+    :order(since, _, _) => since
+    _ => none
+  }
+}
+
+// The kilometers of the landmarks that a clue names.
+pub fn places(fact: Fact) -> Text { named(fact).map(it => "km {it.km}").join(", ") }
 
 pub fn wording(fact: Fact) -> Text {
   match fact {
@@ -39,10 +63,13 @@ pub fn wording(fact: Fact) -> Text {
     :landmark(landmark, :joined, some(km)) => "Joined at {landmark.name}, less than {km} km back"
     :post(km) => "Can see kilometer post {km}"
     :remark(text) => "“{text}”"
+    :order(since, next, true) => "Passed {next.name} after {since.name}"
+    :order(since, next, false) => "Hasn't passed {next.name} since {since.name}"
   }
 }
 
 const mill = Landmark { name: "Mill", km: 7 }
+const ford = Landmark { name: "Ford", km: 9 }
 
 test wording {
   :landmark(mill, :passed, none) => "Passed Mill"
@@ -53,4 +80,6 @@ test wording {
   :landmark(mill, :joined, 2.5)  => "Joined at Mill, less than 2.5 km back"
   :post(12)                      => "Can see kilometer post 12.0"
   :remark("Cows")                => "“Cows”"
+  :order(mill, ford, true)       => "Passed Ford after Mill"
+  :order(mill, ford, false)      => "Hasn't passed Ford since Mill"
 }

@@ -11,6 +11,7 @@ import ./people { invited }
 import ./request { Breakdown, Caller, Plate, Trouble }
 import ./patrol
 import ./highways
+import ./interview
 import ./landmarks
 import ./requests
 
@@ -130,6 +131,8 @@ fn pass_through_a_request(name: Str, supervisor: TestClient, patrol: TestClient)
   supervisor.send(Server.landmarks.add(highway_id, a1.landmarks[0]))
   _ = supervisor.send(Server.landmarks.paste(highway_id, "3,bridge,Mill"))
   number = supervisor.send(Server.desk.open(highway_id, maya, :up))
+  listed = supervisor.send(Server.highways.one(highway_id)).landmarks
+  supervisor.send(Server.interview.add_clue(number, :order(listed[0].id, listed[1].id, true)))
   var details = maya
   for trouble in Trouble.all {
     corrected = Details { ..maya, breakdown: Breakdown { ..maya.breakdown, trouble } }

@@ -89,7 +89,7 @@ pub type Question =
 pub fn suggest(landmarks: [Landmark], saved: Request, briefing: Briefing) -> Question? {
   stretch = try briefing.finding.stretch()
   landmark = try next_question(landmarks, saved.direction, stretch, saved.unsure_ids)
-  may_have_joined_after = not briefing.facts.any(fact => fact is :landmark(_, :joined | :passed, _))
+  may_have_joined_after = briefing.facts.all(fact => clues.behind(fact) is none)
   if may_have_joined_after and not saved.is_unsure_where_joined {
     entrances = ways_in(landmarks, saved.direction, stretch)
     if not entrances.is_empty() { return :where_joined(entrances) }

@@ -2,18 +2,15 @@
 // a change to either.
 import ../share/clues { Fact, SavedClue }
 import ../share/finding { Briefing, Clash, Finding }
-import ../share/road { Direction, Highway }
+import ../share/road { Direction, Highway, Landmark }
 import ./advice { last_entrance }
 import ./locating { clashes, locate }
-import ./meaning { is_inside, is_possible, is_real_clash }
+import ./meaning { is_real_clash, is_shading, names }
 
 pub fn brief(highway: Highway, direction: Direction, saved: [SavedClue]) -> Briefing {
   // What `locate` proves is true of what's sent, for the clues and the direction sent with it.
   claim result.direction == direction
-  claim every spot: Int {
-    (result.finding is :located(stretch, _) and is_inside(stretch, spot))
-      == is_possible(highway.route.extent, direction, result.facts, spot)
-  }
+  claim is_shading(result.finding.stretch(), highway.route.extent, direction, result.facts)
 
   claim if result.finding is :located(stretch, entrance) {
     identical(entrance, last_entrance(highway.landmarks, direction, stretch))
@@ -30,7 +27,9 @@ pub fn brief(highway: Highway, direction: Direction, saved: [SavedClue]) -> Brie
   claim result.facts.size == saved.size
   claim every i in 0..saved.size { clues.saved(result.facts[i]) == saved[i] }
   claim every fact in result.facts {
-    if fact is :landmark(landmark, _, _) { highway.landmarks.has(landmark) }
+    every it: Landmark {
+      if names(fact, it) { highway.landmarks.has(it) }
+    }
   }
 
   extent = highway.route.extent
@@ -45,14 +44,19 @@ pub fn brief(highway: Highway, direction: Direction, saved: [SavedClue]) -> Brie
 
 pub fn look_up(highway: Highway, clue: SavedClue) -> Fact {
   claim clues.saved(result) == clue
-  claim if result is :landmark(landmark, _, _) { highway.landmarks.has(landmark) }
+  claim every it: Landmark {
+    if names(result, it) { highway.landmarks.has(it) }
+  }
 
   match clue {
-    :landmark(id, relation, within) => {
-      landmark = highway.landmark(id) else panic("a landmark stays listed while a clue names it")
-      :landmark(landmark, relation, within)
-    }
+    :landmark(id, relation, within) => :landmark(listed(highway, id), relation, within)
     :post(km) => :post(km)
     :remark(text) => :remark(text)
+    :order(since_id, next_id, has_passed) =>
+      :order(listed(highway, since_id), listed(highway, next_id), has_passed)
   }
+}
+
+fn listed(highway: Highway, id: Str) -> Landmark {
+  highway.landmark(id) else panic("a landmark stays listed while a clue names it")
 }

@@ -4,6 +4,7 @@ import server/scenarios { TestClient }
 import ../share/clues { Distance, Fact, Relation, SavedClue }
 import ../share/road { Direction, Highway, Landmark, Route, Stretch }
 import ./account { signed_in }
+import ./briefing
 import ./desk { Details }
 import ./highways
 import ./interview
@@ -90,6 +91,11 @@ pub fn Shift.add_clue(self, relation: Relation, name: Str) {
   @cara.send(Server.interview.add_clue(1, @clue(relation, name)))
 }
 
+// The clue "Passed `next` after `since`".
+pub fn Shift.passed_after(self, next: Str, since: Str) -> SavedClue {
+  :order(landmark_named(@cara, since).id, landmark_named(@cara, next).id, true)
+}
+
 // The first request's briefing, as it would be on Pat's screen now.
 pub fn Shift.briefing(self) -> Seen<Edition> { Seen.of(@pat.send(Server.requests.one(1)).edition) }
 
@@ -123,4 +129,8 @@ pub fn ahead(id: Str, within: Distance? = none) -> Fact {
 
 pub fn joined_at(id: Str, within: Distance? = none) -> Fact {
   :landmark(a1.landmark(id) else panic("no such landmark"), :joined, within)
+}
+
+pub fn in_order(since_id: Str, next_id: Str, has_passed: Bool) -> Fact {
+  briefing.look_up(a1, :order(since_id, next_id, has_passed))
 }

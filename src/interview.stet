@@ -28,7 +28,11 @@ export mutation add_clue(edit db: State, edit tx: Tx, number: Int, clue: SavedCl
     == (found is some(was)
       and not was.clues.has(clue)
       and was.clues.size < 40
-      and if clue is :landmark(id, _, _) { is_listed(old db, was, id) })
+      and (if clue is :landmark(id, _, _) { is_listed(old db, was, id) })
+      and if clue is :order(since_id, next_id, _) {
+        since_id != next_id and is_listed(old db, was, since_id) and is_listed(old db, was, next_id)
+      })
+
   claim if succeeds and found is some(was) {
     db.requests.row(number) is some(now)
       and now.clues == was.clues + [clue]
@@ -37,7 +41,11 @@ export mutation add_clue(edit db: State, edit tx: Tx, number: Int, clue: SavedCl
 
   saved = access.open_request(db, tx.role, number, :take_calls)
   highway = db.highway_of(saved)
-  if clue is :landmark(id, _, _) { _ = landmarks.find(highway, id) }
+  for id in clues.named(clue) { _ = landmarks.find(highway, id) }
+  if clue is :order(since_id, next_id, _) and since_id == next_id {
+    fail calls.invalid("Choose two different landmarks.")
+  }
+
   if saved.clues.has(clue) { fail calls.invalid("That clue is already recorded.") }
   if saved.clues.size >= max_clues {
     fail calls.invalid("A request can have {max_clues} clues. Withdraw one first.")

@@ -425,3 +425,55 @@ test "of two answers at the same moment one is saved, and only an offered entran
     expect shift.detail().summary.briefing.facts.size == 1
   })
 }
+
+// ## Clues about order
+
+test "the clue form gives an order, which narrows a chosen direction and conflicts in the other"
+    with test_tabs {
+  play(() => {
+    shift = start_shift()
+    tab = shift.cara.open_tab("/requests/{shift.open()}")
+    tab.click("Order")
+    tab.type("First they passed", "birch")
+    tab.press("enter")
+    tab.type("And after that", "red")
+    tab.press("enter")
+    tab.click("Add clue")
+    expect tab.texts(css(".clue, .clues small"))
+      == ["Passed Iron Bridge after Exit 2 Birch", "km 24.5, km 18.0"]
+    expect finding_on(tab)[0] == "km 24.5 to 50.0"
+    expect question_on(tab) == ["“Have you passed North Services?”"]
+
+    tab.click("Switch to Ash")
+    expect tab.texts(css(".conflict li")) == [
+      "“Passed Iron Bridge after Exit 2 Birch” can't be true, since Exit 2 Birch doesn't come first toward Ash.",
+    ]
+    tab.click("Withdraw: Passed Iron Bridge after Exit 2 Birch")
+    expect finding_on(tab)[0] == "km 50.0 to 0.0"
+  })
+}
+
+test "an order names two different landmarks that are listed, and neither can then be removed" {
+  play(() => {
+    shift = start_shift()
+    number = shift.open()
+    (birch, bridge) =
+      (landmark_named(shift.cara, "Exit 2 Birch"), landmark_named(shift.cara, "Iron Bridge"))
+    has_passed = each(true, false)
+    expect shift.cara.send(
+      Server.interview.add_clue(number, :order(birch.id, birch.id, has_passed))
+    ) fails e and e.message == "Choose two different landmarks."
+    for (since_id, next_id) in [(birch.id, "tower"), ("tower", birch.id)] {
+      expect shift.cara.send(
+        Server.interview.add_clue(number, :order(since_id, next_id, has_passed))
+      ) fails e and e.kind is :not_found
+    }
+
+    shift.cara.send(Server.interview.add_clue(number, :order(birch.id, bridge.id, has_passed)))
+    for named in [birch, bridge] {
+      expect shift.supervisor.send(
+        Server.landmarks.remove(shift.highway_id, Seen.of(named))
+      ) fails e and e.message == "A clue in request 1 names it. Remove it once that's closed."
+    }
+  })
+}

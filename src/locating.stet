@@ -1,24 +1,27 @@
 // Narrows a highway down to the stretch that fits the clues.
 import ../share/clues { Fact, post_reach }
 import ../share/finding { Clash }
-import ../share/road { Direction, Km, Stretch, Tenths }
-import ./meaning { can_agree, is_inside, is_plausible, is_possible, is_real_clash, is_true_at }
+import ../share/road { Direction, Km, Stretch, Tenths, progress }
+import ./meaning {
+  can_agree, is_inside, is_level_with_next, is_plausible, is_possible, is_real_clash, is_shading,
+  is_true_at,
+}
 
 // Returns none if the clues contradict each other.
 pub fn locate(extent: Stretch, direction: Direction, facts: [Fact]) -> Stretch? {
-  // The stretch has every spot where the car could be, and no other. A Stretch is never empty, so
-  // there's a conflict exactly when there's no such spot.
-  claim every spot: Int {
-    (result is some(stretch) and is_inside(stretch, spot))
-      == is_possible(extent, direction, facts, spot)
-  }
+  claim is_shading(result, extent, direction, facts)
 
   var low: Tenths = extent.low, high: Tenths = extent.high
   for done, fact in facts {
     invariant extent.low <= low and high <= extent.high
     invariant every spot: Int {
-      (low.units * 100 < spot < high.units * 100)
-        == is_possible(extent, direction, facts[..done], spot)
+      if low.units * 100 < spot < high.units * 100 {
+        is_possible(extent, direction, facts[..done], spot)
+      } else if is_possible(extent, direction, facts[..done], spot) {
+        low < high
+          and spot == (if direction is :up { high } else { low }).units * 100
+          and any it in facts[..done] { is_level_with_next(it, spot) }
+      }
     }
 
     (least, most) = limits(extent, direction, fact)
@@ -51,6 +54,19 @@ fn limits(extent: Stretch, direction: Direction, fact: Fact) -> (Tenths, Tenths)
     }
     :post(km) => (Tenths(km) - post_reach, Tenths(km) + post_reach)
     :remark(_) => (extent.low, extent.high)
+    :order(since, next, has_passed) => {
+      (first, second): (Tenths, Tenths) = (since.km, next.km)
+      last: Tenths = extent.end(direction)
+      is_on_the_way = next.sides.serves(direction)
+        and progress(since.km, direction) < progress(next.km, direction)
+      if not since.sides.serves(direction) or (has_passed and not is_on_the_way) {
+        return (first, first)
+      }
+
+      start = if has_passed { second } else { first }
+      end = if is_on_the_way and not has_passed { second } else { last }
+      if direction is :up { (start, end) } else { (end, start) }
+    }
   }
 }
 

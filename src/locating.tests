@@ -1,5 +1,5 @@
 import ../share/clues { Relation }
-import ./fixtures { a1, ahead, joined_at, passed }
+import ./fixtures { a1, ahead, in_order, joined_at, passed }
 
 fn on_a1(direction: Direction, facts: [Fact]) -> Text {
   stretch = locate(a1.route.extent, direction, facts) else return "conflict"
@@ -37,6 +37,29 @@ test "joining narrows as passing does, but only where the driver's side has an e
   expect on_a1(:down, [joined_at("exit-3")]) == "0.0 to 30.0"
   expect on_a1(:up, [joined_at(each("exit-3", "bridge"))]) == "conflict"
   expect clashes(a1.route.extent, :up, [passed("exit-1"), joined_at("exit-3")]) == [:alone(1)]
+}
+
+test "passing one landmark after another is true only in the direction that has them in that order" {
+  expect on_a1(:up, [in_order("exit-2", "bridge", true)]) == "24.5 to 50.0"
+  expect on_a1(:down, [in_order("exit-2", "bridge", true)]) == "conflict"
+  expect on_a1(:down, [in_order("bridge", "exit-2", true)]) == "0.0 to 18.0"
+  expect on_a1(:up, [each(in_order("exit-1", "south", true), in_order("south", "bridge", true))])
+    == "conflict"
+}
+
+test "not passing a landmark since another only limits a driver who would come to it" {
+  expect on_a1(:up, [in_order("exit-2", "bridge", false)]) == "18.0 to 24.5"
+  expect on_a1(:down, [in_order("exit-2", "bridge", false)]) == "0.0 to 18.0"
+  expect on_a1(:down, [in_order("exit-2", "south", false)]) == "12.0 to 18.0"
+  expect on_a1(:up, [in_order("exit-1", "south", false)]) == "4.0 to 50.0"
+  expect on_a1(:up, [in_order("south", "bridge", false)]) == "conflict"
+  expect on_a1(:up, [in_order("exit-2", "bridge", false), passed("bridge")]) == "conflict"
+}
+
+test "of two landmarks at one kilometer, neither comes after the other" {
+  (mill, ford) = (road.Landmark { name: "Mill", km: 7 }, road.Landmark { name: "Ford", km: 7 })
+  expect on_a1(each(:up, :down), [:order(mill, ford, true)]) == "conflict"
+  expect on_a1(:up, [:order(mill, ford, false)]) == "7.0 to 50.0"
 }
 
 test "only the clues that clash are blamed" {

@@ -1,6 +1,6 @@
 // What the clues mean, for a car that's `spot` meters from kilometer 0. Only claims use these, and
 // they share no code with the functions that they judge.
-import ../share/clues { Fact }
+import ../share/clues { Clue, Fact }
 import ../share/finding { Clash }
 import ../share/road { Direction, Km, Landmark, Stretch }
 
@@ -17,6 +17,14 @@ pub spec fn can_join(landmark: Landmark, direction: Direction) -> Bool {
   landmark.entrance is some(sides) and sides != (if direction is :up { :down } else { :up })
 }
 
+pub spec fn comes_before(first: Landmark, second: Landmark, direction: Direction) -> Bool {
+  meters_past(first.km, direction, second.km.units * 100) > 0
+}
+
+pub spec fn is_passed(landmark: Landmark, direction: Direction, spot: Int) -> Bool {
+  is_on_side(landmark, direction) and meters_past(landmark.km, direction, spot) > 0
+}
+
 pub spec fn is_true_at(fact: Fact, direction: Direction, spot: Int) -> Bool {
   match fact {
     :landmark(landmark, relation, within) => {
@@ -28,6 +36,25 @@ pub spec fn is_true_at(fact: Fact, direction: Direction, spot: Int) -> Bool {
     }
     :post(km) => -500 < meters_past(km, direction, spot) < 500
     :remark(_) => true
+    :order(since, next, has_passed) => {
+      is_passed_after = is_passed(since, direction, spot)
+        and is_passed(next, direction, spot)
+        and comes_before(since, next, direction)
+      if has_passed {
+        is_passed_after
+      } else {
+        is_passed(since, direction, spot) and not is_passed_after
+      }
+    }
+  }
+}
+
+// Whether a clue names this landmark, or for a saved clue, this id.
+pub spec fn names<L: Equal>(clue: Clue<L>, landmark: L) -> Bool {
+  match clue {
+    :landmark(named, _, _) => named == landmark
+    :order(since, next, _) => since == landmark or next == landmark
+    _ => false
   }
 }
 
@@ -38,6 +65,30 @@ pub spec fn is_inside(stretch: Stretch, spot: Int) -> Bool {
 // Whether the car could be there: on the highway, with every clue true.
 pub spec fn is_possible(extent: Stretch, direction: Direction, facts: [Fact], spot: Int) -> Bool {
   is_inside(extent, spot) and every fact in facts { is_true_at(fact, direction, spot) }
+}
+
+// Whether this has every spot where the car could be, and no other. A Stretch is never empty, so
+// it's none exactly when there's no such spot. Its ends are ruled out, with one exception: a car
+// that's level with a landmark hasn't passed it, and is then at the very end of the stretch.
+pub spec fn is_shading(
+  shaded: Stretch?,
+  extent: Stretch,
+  direction: Direction,
+  facts: [Fact],
+) -> Bool {
+  every spot: Int {
+    if shaded is some(stretch) and is_inside(stretch, spot) {
+      is_possible(extent, direction, facts, spot)
+    } else if is_possible(extent, direction, facts, spot) {
+      shaded is some(stretch)
+        and spot == (if direction is :up { stretch.high } else { stretch.low }).units * 100
+        and any fact in facts { is_level_with_next(fact, spot) }
+    }
+  }
+}
+
+pub spec fn is_level_with_next(fact: Fact, spot: Int) -> Bool {
+  fact is :order(_, next, false) and spot == next.km.units * 100
 }
 
 // Whether both clues are true at some spot on the highway.
@@ -89,16 +140,15 @@ pub spec fn could_have_joined(landmark: Landmark, direction: Direction, stretch:
 
 // Whether a clue says that they joined at or passed a landmark.
 pub spec fn has_one_behind(facts: [Fact]) -> Bool {
-  any fact in facts { fact is :landmark(_, :joined | :passed, _) }
+  any fact in facts { fact is :landmark(_, :joined | :passed, _) | :order(_, _, _) }
 }
 
 // Whether a clue has the driver on the highway before this landmark. If none does, they may have
 // joined after it, and then they haven't passed it, though it isn't ahead of them.
 pub spec fn joined_before(landmark: Landmark, direction: Direction, facts: [Fact]) -> Bool {
   any fact in facts {
-    fact is :landmark(earlier, relation, _)
-      and relation is not :ahead
-      and meters_past(earlier.km, direction, landmark.km.units * 100) > 0
+    fact is :landmark(earlier, :joined | :passed, _) | :order(earlier, _, _)
+      and comes_before(earlier, landmark, direction)
   }
 }
 

@@ -398,6 +398,23 @@ test "a patrol is told that its entrance has moved, even if a clue came too" wit
   })
 }
 
+test "a clue about order has to be read, and so does a correction to either of its landmarks"
+    with test_tabs {
+  play(() => {
+    shift = start_shift()
+    shift.send_pat()
+    shift.cara.send(
+      Server.interview.add_clue(1, shift.passed_after("Exit 2 Birch", "Exit 1 Alder"))
+    )
+    tab = shift.pat.open_tab("/requests/1")
+    expect news_on(tab) == ["New: Passed Exit 2 Birch after Exit 1 Alder"]
+    tab.click("I've read this")
+    correct(shift, "Exit 1 Alder", it => Landmark { ..it, km: 5 })
+    wait(3s)
+    expect news_on(tab) == ["Corrected: Passed Exit 2 Birch after Exit 1 Alder (km 18.0, km 5.0)"]
+  })
+}
+
 test "a press on I've read this doesn't cover a clue that wasn't on the screen" with test_tabs {
   play(() => {
     shift = start_shift()

@@ -4,6 +4,7 @@ import server/private_rows { Private }
 import ../share/clues { SavedClue }
 import ../share/finding { Briefing }
 import ../share/road { Direction, Name }
+import ./meaning { names }
 
 pub type Phone = Text
   where 3 <= it.bytes.count(byte => byte.is_digit()) and it.char_count() <= 30,
@@ -111,13 +112,11 @@ pub fn Request.landmark_ids(self) -> List<Text> {
   // The check on every save and the refusal both go by this, so only this claim would notice a
   // slip.
   claim every id: Text {
-    result.has(id)
-      == (@status is not :closed(_)
-        and any clue in @clues { clue is :landmark(named, _, _) and named == id })
+    result.has(id) == (@status is not :closed(_) and any clue in @clues { names(clue, id) })
   }
 
   if @status is :closed(_) { return [] }
-  @clues.filter_map(clue => if clue is :landmark(id, _, _) { some(copy id) } else { none })
+  @clues.flat_map(clue => clues.named(clue))
 }
 
 // A line of a request's log. Its text follows the author's name, as in "opened the request".

@@ -73,6 +73,7 @@ view LandmarkQuestion(number: Int, landmark: Landmark, may_have_joined_after: Bo
 
 table Source | title: Str {
   landmark   | "Landmark"
+  order      | "Order"
   post       | "Kilometer post"
   remark     | "Other"
 }
@@ -93,6 +94,7 @@ pub view ClueForm(detail: Detail) {
   <tabs.Panel id="source">
     match @source {
       :landmark => <LandmarkForm detail={detail}/>
+      :order => <OrderForm detail={detail}/>
       :post => <PostForm number={@number}/>
       :remark => <RemarkForm number={@number}/>
     }
@@ -101,7 +103,6 @@ pub view ClueForm(detail: Detail) {
 
 view LandmarkForm(detail: Detail) {
   var typed = ""
-  live options = landmark_options(detail).filter(option => matches(option, @typed))
 
   fn add(landmark_id: Text, relation: Relation, within: Distance?) {
     await Server.interview.add_clue(detail.summary.number, :landmark(landmark_id, relation, within))
@@ -115,18 +116,7 @@ view LandmarkForm(detail: Detail) {
       @typed = ""
     }
   >
-    <label>
-      "Which landmark?"
-      <SearchableSelect
-        name="landmark_id"
-        options={@options}
-        on.search={@typed = value}
-        no_options="No landmark fits that."
-        mode={:auto_highlight}
-        placeholder="A name, or what it looks like"
-        required
-      />
-    </label>
+    <LandmarkChoice detail={detail} label="Which landmark?" name="landmark_id" typed={edit @typed}/>
     <fieldset class="choices" name="relation" aria-label="Where is it?">
       <label><input type="radio" name="relation" value="passed" required/>"Already passed"</label>
       <label><input type="radio" name="relation" value="ahead" required/>"Still ahead"</label>
@@ -142,6 +132,51 @@ view LandmarkForm(detail: Detail) {
       <button>"Add clue"</button>
     </div>
   </form>
+}
+
+view OrderForm(detail: Detail) {
+  var typed_since = ""
+  var typed_next = ""
+
+  fn add(since_id: Text, next_id: Text) {
+    await Server.interview.add_clue(detail.summary.number, :order(since_id, next_id, true))
+  }
+
+  // allow(unchecked-edit): as for LandmarkForm.
+  <form
+    on.submit={
+      await add(form)
+      form.reset()
+      (@typed_since, @typed_next) = ("", "")
+    }
+  >
+    <LandmarkChoice
+      detail={detail}
+      label="First they passed"
+      name="since_id"
+      typed={edit @typed_since}
+    />
+    <LandmarkChoice detail={detail} label="And after that" name="next_id" typed={edit @typed_next}/>
+    <p class="muted">"The order tells which way they were heading."</p>
+    <button>"Add clue"</button>
+  </form>
+}
+
+view LandmarkChoice(detail: Detail, label: Str, name: Literal, edit typed: Text) {
+  live options = landmark_options(detail).filter(option => matches(option, @typed))
+
+  <label>
+    {label}
+    <SearchableSelect
+      name={"{name}"}
+      options={@options}
+      on.search={@typed = value}
+      no_options="No landmark fits that."
+      mode={:auto_highlight}
+      placeholder="A name, or what it looks like"
+      required
+    />
+  </label>
 }
 
 // The other side's landmarks come last. They're offered because a caller who remembers one may be

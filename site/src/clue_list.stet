@@ -15,7 +15,7 @@ pub view ClueList(detail: Detail, may_edit: Bool) {
         <FactIcon fact={fact}/>
         <div>
           <span class="clue">{clues.wording(fact)}</span>
-          if fact is :landmark(landmark, _, _) { <small>"km {landmark.km}"</small> }
+          if not clues.named(fact).is_empty() { <small>{clues.places(fact)}</small> }
         </div>
         if briefing.finding.blames(at) { <span class="badge danger">"In conflict"</span> }
         if may_edit {
@@ -39,5 +39,6 @@ view FactIcon(fact: Fact) {
     :landmark(landmark, _, _) => <KindIcon kind={landmark.kind}/>
     :post(_) => <Icon name={icons.milestone}/>
     :remark(_) => <Icon name={icons.message_square_quote}/>
+    :order(_, _, _) => <Icon name={icons.route}/>
   }
 }

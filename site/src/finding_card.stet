@@ -2,7 +2,7 @@
 import icons { Icon }
 import ../../share/clues
 import ../../share/finding { Briefing, Clash }
-import ../../share/road { Direction, Landmark, Route, Stretch }
+import ../../share/road { Direction, Landmark, Route, Stretch, progress }
 import ../../src/interview
 import ../../src/requests { Detail }
 import ./layout { Shield }
@@ -105,8 +105,15 @@ fn explain(clash: Clash, briefing: Briefing, route: Route) -> Text {
     :pair(first, second) =>
       "“{clues.wording(facts[first])}” and “{clues.wording(facts[second])}” can't both be true."
     :alone(at) => {
-      if facts[at] is :landmark(landmark, _, _) and not landmark.sides.serves(briefing.direction) {
+      // They may truly not have passed a landmark that's on the other side.
+      needed = if facts[at] is :order(since, _, false) { [since] } else { clues.named(facts[at]) }
+      if needed.first_where(it => not it.sides.serves(briefing.direction)) is some(landmark) {
         return "{landmark.name} is only on the side toward {route.toward(briefing.direction.opposite())}."
+      }
+
+      if facts[at] is :order(since, next, true)
+          and progress(next.km, briefing.direction) <= progress(since.km, briefing.direction) {
+        return "“{clues.wording(facts[at])}” can't be true, since {since.name} doesn't come first toward {route.toward(briefing.direction)}."
       }
 
       if facts[at] is :landmark(landmark, :joined, _)

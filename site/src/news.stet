@@ -88,10 +88,7 @@ fn detail_line(field: Str, change: Correction) -> Text {
 }
 
 // Only a landmark can change under a clue that stands.
-fn correction(fact: Fact) -> Text {
-  place = if fact is :landmark(landmark, _, _) { " (km {landmark.km})" } else { "" }
-  "Corrected: {wording(fact)}{place}"
-}
+fn correction(fact: Fact) -> Text { "Corrected: {wording(fact)} ({clues.places(fact)})" }
 
 fn whereabouts(briefing: Briefing) -> Text {
   :located(stretch, entrance) =
