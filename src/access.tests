@@ -2,6 +2,7 @@ import calls { Edit, Seen }
 import server/access_test { Customer }
 import server/scenarios { TestClient, anonymous }
 import server/two_worlds
+import ../share/clues
 import ../share/road { Route }
 import ./account { joined, signed_in }
 import ./desk { Details }
@@ -132,14 +133,21 @@ fn pass_through_a_request(name: Str, supervisor: TestClient, patrol: TestClient)
   _ = supervisor.send(Server.landmarks.paste(highway_id, "3,bridge,Mill"))
   number = supervisor.send(Server.desk.open(highway_id, maya, :up))
   listed = supervisor.send(Server.highways.one(highway_id)).landmarks
-  supervisor.send(Server.interview.add_clue(number, :order(listed[0].id, listed[1].id, true)))
+  in_order = clues.SavedClue.order(listed[0].id, listed[1].id, true)
+  supervisor.send(Server.interview.add_clue(number, in_order))
+  supervisor.send(Server.interview.withdraw_clue(number, in_order))
   var details = maya
   for trouble in Trouble.all {
     corrected = Details { ..maya, breakdown: Breakdown { ..maya.breakdown, trouble } }
     details = supervisor.send(Server.desk.correct(number, Edit.of(details, corrected)))
   }
 
-  patrol.send(Server.patrol.take_request(number))
-  seen = Seen.of(patrol.send(Server.requests.one(number)).edition)
-  patrol.send(Server.patrol.confirm_read(number, seen))
+  for is_reported in [true, false] {
+    patrol.send(Server.patrol.take_request(number))
+    seen = Seen.of(patrol.send(Server.requests.one(number)).edition)
+    patrol.send(Server.patrol.confirm_read(number, seen))
+    if is_reported {
+      patrol.send(Server.patrol.report_not_found(number, seen, ""))
+    }
+  }
 }

@@ -477,3 +477,19 @@ test "an order names two different landmarks that are listed, and neither can th
     }
   })
 }
+
+test "passing a landmark before the one where they joined is a conflict" with test_tabs {
+  play(() => {
+    shift = start_shift(:r7)
+    number = shift.open()
+    shift.add_clue(:joined, "Exit 6 Quarry Road")
+    shift.add_clue(:passed, "Exit 5 Thornbury")
+    tab = shift.cara.open_tab("/requests/{number}")
+    expect tab.texts(css(".conflict li"))
+      == ["“Joined at Exit 6 Quarry Road” and “Passed Exit 5 Thornbury” can't both be true."]
+    expect tab.has_text(
+      css(".conflict"),
+      "would all fit if the driver were heading toward Saltmouth",
+    )
+  })
+}

@@ -3,21 +3,25 @@ import ../share/clues { Fact, post_reach }
 import ../share/finding { Clash }
 import ../share/road { Direction, Km, Stretch, Tenths, progress }
 import ./meaning {
-  can_agree, is_inside, is_level_with_next, is_plausible, is_possible, is_real_clash, is_shading,
-  is_true_at,
+  are_at_odds, can_agree, fits_each, is_inside, is_one_trip, passes_before_joining,
+  is_level_with_next, is_plausible, is_possible, is_real_clash, is_shading, is_true_at,
 }
 
 // Returns none if the clues contradict each other.
 pub fn locate(extent: Stretch, direction: Direction, facts: [Fact]) -> Stretch? {
   claim is_shading(result, extent, direction, facts)
 
+  if facts.any(joining => facts.any(passing => is_too_early(direction, facts, joining, passing))) {
+    return none
+  }
+
   var low: Tenths = extent.low, high: Tenths = extent.high
   for done, fact in facts {
     invariant extent.low <= low and high <= extent.high
     invariant every spot: Int {
       if low.units * 100 < spot < high.units * 100 {
-        is_possible(extent, direction, facts[..done], spot)
-      } else if is_possible(extent, direction, facts[..done], spot) {
+        fits_each(extent, direction, facts[..done], spot)
+      } else if fits_each(extent, direction, facts[..done], spot) {
         low < high
           and spot == (if direction is :up { high } else { low }).units * 100
           and any it in facts[..done] { is_level_with_next(it, spot) }
@@ -39,6 +43,21 @@ pub fn have_place(extent: Stretch, direction: Direction, facts: [Fact]) -> Bool 
   stretch = locate(extent, direction, facts) else return false
   prove is_possible(extent, direction, facts, stretch.low.units * 100 + 1)
   true
+}
+
+// Nobody passes a landmark before the one where they joined.
+fn is_too_early(direction: Direction, facts: [Fact], joining: Fact, passing: Fact) -> Bool {
+  claim result == passes_before_joining(direction, facts, joining, passing)
+
+  :landmark(way_in, :joined, _) = joining else return false
+  start = progress(way_in.km, direction)
+  match passing {
+    :landmark(landmark, :passed, _) => progress(landmark.km, direction) < start
+    :order(_, next, true) if progress(next.km, direction) < start => true
+    :order(since, _, _) => progress(since.km, direction) < start
+      and not facts.any(fact => fact is :landmark(other, :joined, _) and other == since)
+    _ => false
+  }
 }
 
 // The kilometers between which one clue puts the car. They may lie beyond the highway's ends.
@@ -86,7 +105,7 @@ pub fn clashes(extent: Stretch, direction: Direction, facts: [Fact]) -> List<Cla
     }
 
     invariant every clash: Clash {
-      found.has(clash) == is_real_clash(extent, direction, facts[..at], clash)
+      found.has(clash) == (last_of(clash) < at and is_real_clash(extent, direction, facts, clash))
     }
 
     if not fit_together(extent, direction, fact, fact) {
@@ -97,14 +116,16 @@ pub fn clashes(extent: Stretch, direction: Direction, facts: [Fact]) -> List<Cla
     for done, earlier in plausible {
       invariant every clash: Clash {
         found.has(clash)
-          == (is_real_clash(extent, direction, facts[..at], clash)
+          == ((last_of(clash) < at and is_real_clash(extent, direction, facts, clash))
             or (clash is :pair(first, second)
               and second == at
               and plausible[..done].has(first)
-              and not can_agree(extent, direction, facts[first], fact)))
+              and are_at_odds(extent, direction, facts, facts[first], fact)))
       }
 
-      if not fit_together(extent, direction, facts[earlier], fact) {
+      if not fit_together(extent, direction, facts[earlier], fact)
+          or is_too_early(direction, facts, facts[earlier], fact)
+          or is_too_early(direction, facts, fact, facts[earlier]) {
         found.push(:pair(earlier, at))
       }
     }
@@ -116,10 +137,19 @@ pub fn clashes(extent: Stretch, direction: Direction, facts: [Fact]) -> List<Cla
   found
 }
 
+spec fn last_of(clash: Clash) -> Int {
+  match clash {
+    :alone(at) | :pair(_, at) => at
+  }
+}
+
+// Whether some spot fits both.
 fn fit_together(extent: Stretch, direction: Direction, first: Fact, second: Fact) -> Bool {
   claim result == can_agree(extent, direction, first, second)
 
-  have_place(extent, direction, [first, second])
+  (one, other) = (limits(extent, direction, first), limits(extent, direction, second))
+  low = max(Tenths(extent.low), max(one.0, other.0))
+  low < min(Tenths(extent.high), min(one.1, other.1))
 }
 
 // On a line, stretches that overlap two by two all share a spot, so every conflict comes down to

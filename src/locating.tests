@@ -62,6 +62,22 @@ test "of two landmarks at one kilometer, neither comes after the other" {
   expect on_a1(:up, [:order(mill, ford, false)]) == "7.0 to 50.0"
 }
 
+test "nobody has passed a landmark before the one where they joined" {
+  facts = [joined_at("exit-2"), :remark("Cows"), passed("exit-1")]
+  expect on_a1(:up, facts) == "conflict" and on_a1(:down, facts) == "0.0 to 4.0"
+  expect clashes(a1.route.extent, :up, each(facts, facts.reversed())) == [:pair(0, 2)]
+  expect on_a1(:up, [joined_at("exit-2"), passed("exit-2")]) == "18.0 to 50.0"
+}
+
+test "a clue about order has them passing its first landmark, unless they joined there" {
+  since_exit_1 = in_order("exit-1", "bridge", each(true, false))
+  expect clashes(a1.route.extent, :up, [joined_at("exit-2"), since_exit_1]) == [:pair(0, 1)]
+  expect on_a1(:up, [joined_at("exit-1"), joined_at("exit-2"), since_exit_1]) != "conflict"
+
+  too_early = [joined_at("exit-1"), joined_at("exit-4"), in_order("exit-1", "bridge", true)]
+  expect clashes(a1.route.extent, :up, too_early) == [:pair(1, 2)]
+}
+
 test "only the clues that clash are blamed" {
   facts = [passed("exit-1"), passed("exit-3"), passed("south"), ahead("bridge"), ahead("exit-4")]
   expect clashes(a1.route.extent, :up, facts) == [:alone(2), :pair(1, 3)]

@@ -62,9 +62,43 @@ pub spec fn is_inside(stretch: Stretch, spot: Int) -> Bool {
   stretch.low.units * 100 < spot < stretch.high.units * 100
 }
 
-// Whether the car could be there: on the highway, with every clue true.
-pub spec fn is_possible(extent: Stretch, direction: Direction, facts: [Fact], spot: Int) -> Bool {
+// Whether one clue says where they joined, and the other has them passing a landmark before that.
+// "Since X" only says that they passed X if no clue says that they joined there.
+pub spec fn passes_before_joining(
+  direction: Direction,
+  facts: [Fact],
+  joining: Fact,
+  passing: Fact,
+) -> Bool {
+  joining is :landmark(way_in, :joined, _) and match passing {
+    :landmark(landmark, :passed, _) => comes_before(landmark, way_in, direction)
+    :order(since, next, has_passed) => (has_passed and comes_before(next, way_in, direction))
+      or (comes_before(since, way_in, direction) and not says_joined_at(facts, since))
+    _ => false
+  }
+}
+
+spec fn says_joined_at(facts: [Fact], landmark: Landmark) -> Bool {
+  any fact in facts { fact is :landmark(way_in, :joined, _) and way_in == landmark }
+}
+
+// Whether one trip in this direction could have joined and passed all that the clues say.
+pub spec fn is_one_trip(direction: Direction, facts: [Fact]) -> Bool {
+  every joining in facts {
+    every passing in facts {
+      not passes_before_joining(direction, facts, joining, passing)
+    }
+  }
+}
+
+// Whether the spot is on the highway, with every clue true there.
+pub spec fn fits_each(extent: Stretch, direction: Direction, facts: [Fact], spot: Int) -> Bool {
   is_inside(extent, spot) and every fact in facts { is_true_at(fact, direction, spot) }
+}
+
+// Whether the car could be there.
+pub spec fn is_possible(extent: Stretch, direction: Direction, facts: [Fact], spot: Int) -> Bool {
+  is_one_trip(direction, facts) and fits_each(extent, direction, facts, spot)
 }
 
 // Whether this has every spot where the car could be, and no other. A Stretch is never empty, so
@@ -116,8 +150,20 @@ pub spec fn is_real_clash(
     :pair(first, second) => 0 <= first < second < facts.size
       and is_plausible(extent, direction, facts[first])
       and is_plausible(extent, direction, facts[second])
-      and not can_agree(extent, direction, facts[first], facts[second])
+      and are_at_odds(extent, direction, facts, facts[first], facts[second])
   }
+}
+
+pub spec fn are_at_odds(
+  extent: Stretch,
+  direction: Direction,
+  facts: [Fact],
+  first: Fact,
+  second: Fact,
+) -> Bool {
+  not can_agree(extent, direction, first, second)
+    or passes_before_joining(direction, facts, first, second)
+    or passes_before_joining(direction, facts, second, first)
 }
 
 // Whether a patrol that joins here has the whole stretch in front of it.
