@@ -1,4 +1,5 @@
 // All that a patrol is told about where to look.
+import bytes { Bytes }
 import ./clues { Fact, saved }
 import ./road { Direction, Landmark, Stretch }
 
@@ -25,7 +26,60 @@ pub fn Finding.blames(self, at: Int) -> Bool {
   })
 }
 
-pub data Briefing { direction: Direction, facts: List<Fact>, finding: Finding }
+// If the desk isn't sure of the direction, each is worked out from the same clues. `either` is for
+// clues that don't tell them apart, since both fit or neither does.
+pub type Findings =
+  | chosen(side: Direction, finding: Finding)
+  | worked_out(side: Direction, finding: Finding)
+  | either(up: Finding, down: Finding)
+
+pub data Briefing { facts: List<Fact>, findings: Findings }
+
+pub Briefing is Bytes {
+  version = 2
+
+  fn upgrade(take old: BriefingV1) -> Briefing {
+    Briefing { facts: old.facts, findings: :chosen(old.direction, old.finding) }
+  }
+}
+
+// A briefing as it was saved when every request had a direction.
+data BriefingV1 { direction: Direction, facts: List<Fact>, finding: Finding }
+
+pub BriefingV1 is Bytes
+
+// The desk's choice, which is none for "Not sure".
+pub fn Briefing.direction(self) -> Direction? {
+  if @findings is :chosen(side, _) { side } else { none }
+}
+
+pub fn Briefing.known_direction(self) -> Direction? {
+  if @findings is :chosen(side, _) | :worked_out(side, _) { side } else { none }
+}
+
+// The sides that have a finding.
+pub fn Briefing.sides(self) -> List<Direction> {
+  if @known_direction() is some(side) { [side] } else { [:up, :down] }
+}
+
+pub fn Briefing.finding(self, side: Direction) -> Finding? {
+  match @findings {
+    :chosen(only, found) | :worked_out(only, found) => if only == side { found } else { none }
+    :either(up, down) => if side is :up { up } else { down }
+  }
+}
+
+pub fn Briefing.stretch(self, side: Direction) -> Stretch? { (try @finding(side)).stretch() }
+pub fn Briefing.entrance(self, side: Direction) -> Landmark? { (try @finding(side)).entrance() }
+pub fn Briefing.is_conflict(self) -> Bool { @stretch(:up) is none and @stretch(:down) is none }
+
+pub fn Briefing.has_two_stretches(self) -> Bool {
+  @stretch(:up) is not none and @stretch(:down) is not none
+}
+
+pub fn Briefing.blames(self, at: Int) -> Bool {
+  Direction.all.any(side => @finding(side)?.blames(at) == true)
+}
 
 // Whether it has this clue, however its landmark was listed at the time.
 pub fn Briefing.has_clue(self, fact: Fact) -> Bool {

@@ -98,7 +98,7 @@ test "a caller who answers truthfully is inside the stretch, wherever they joine
         })
       }
 
-      stretch = brief(a1, direction, said).finding.stretch() else panic("that's a conflict")
+      stretch = brief(a1, direction, said).stretch(direction) else panic("that's a conflict")
       expect stretch.low.units < car.abs() < stretch.high.units
     }
   }

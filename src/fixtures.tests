@@ -108,13 +108,15 @@ pub fn Shift.send_pat(self) {
   @pat.send(Server.patrol.confirm_read(number, @briefing()))
 }
 
-// What the server makes of the first request's clues.
+// What the server makes of the first request's clues, for each side that's shown.
 pub fn Shift.finding(self) -> Text {
-  match @detail().summary.briefing.finding {
-    :located(stretch, entrance) =>
-      "{stretch.low} to {stretch.high} from {entrance?.name else "nowhere"}"
-    :conflict(_) => "conflict"
-  }
+  shown = @detail().summary.briefing
+  shown.sides()
+    .map(side => {
+      stretch = shown.stretch(side) else return "conflict"
+      "{stretch.low} to {stretch.high} from {shown.entrance(side)?.name else "nowhere"}"
+    })
+    .join(" or ")
 }
 
 // ## Clues about the A1, for tests that need no server

@@ -168,7 +168,7 @@ export mutation answer_where_joined(
 fn entrances_to_offer(db: State, saved: Request) -> List<Landmark> {
   // Each fits the clues that stand now, whatever was on the screen.
   claim every it in result {
-    db.briefing_of(saved).finding is :located(stretch, _)
+    db.briefing_of(saved).stretch(saved.direction) is some(stretch)
       and could_have_joined(it, saved.direction, stretch)
   }
 

@@ -119,8 +119,8 @@ export mutation report_not_found(
     searches: saved.searches + [search],
   })
 
-  place = if latest.finding is :located(stretch, _) {
-    " {stretch.span(latest.direction)}"
+  place = if latest.stretch(saved.direction) is some(stretch) {
+    " {stretch.span(saved.direction)}"
   } else {
     ""
   }

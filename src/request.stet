@@ -82,7 +82,7 @@ pub fn Request.with_news(self, news: News) -> Request {
 // With the news that its briefing has gone from `was` to `now`.
 pub fn Request.rebriefed(self, was: Briefing, now: Briefing) -> Request {
   var news = @news() else News {}
-  if (was.direction, was.finding) != (now.direction, now.finding) { news.has_moved = true }
+  if was.findings != now.findings { news.has_moved = true }
   @with_news(news)
 }
 

@@ -2,7 +2,7 @@
 import server/backend { User }
 import server/private_rows { Private }
 import ../share/finding { Briefing }
-import ../share/road { Landmark, Route, Stretch }
+import ../share/road { Direction, Landmark, Route, Stretch }
 import ./access { has_role }
 import ./account
 import ./advice { Question }
@@ -74,6 +74,8 @@ fn changes(saved: Request, caller: Caller?) -> Changes {
   found
 }
 
+pub data Covered { side: Direction, stretch: Stretch }
+
 pub data Detail {
   summary: Summary,
   caller: Caller?,  // This is none for someone who may not see it.
@@ -84,7 +86,7 @@ pub data Detail {
   read_by_patrol: Briefing?,
   changes: Changes,
   edition: Edition,
-  searched: List<Stretch>,  // Where searches have failed, on the side that the driver is on.
+  searched: List<Covered>,  // Where searches have failed, on the sides that the driver may be on.
   log: List<LogItem>,       // The newest line is first.
 }
 
@@ -163,9 +165,8 @@ export query one(user: User, db: State, number: Int) -> Detail {
     changes: changes(saved, caller),
     edition: edition(saved, summary.briefing),
     caller,
-    searched: saved.searches
-      .filter(it => it.briefing.direction == saved.direction)
-      .filter_map(it => it.briefing.finding.stretch()),
+    searched: searched_on(saved, summary.briefing, :up)
+      + searched_on(saved, summary.briefing, :down),
     log: log_of(db, number),
   }
 }
@@ -191,17 +192,23 @@ fn summarize(db: State, user: User, number: Int, saved: Request) -> Summary {
 fn adds_nothing(latest: Briefing, searched: Briefing) -> Bool {
   claim result == is_same_search(searched, latest)
 
-  latest.direction == searched.direction
-    and latest.finding.stretch() == searched.finding.stretch()
-    and latest.finding.entrance()?.id == searched.finding.entrance()?.id
+  latest.direction() == searched.direction()
+    and Direction.all.all(side => {
+      latest.stretch(side) == searched.stretch(side)
+        and latest.entrance(side)?.id == searched.entrance(side)?.id
+    })
     and latest.facts.all(fact => searched.has_clue(fact))
     and searched.facts.all(fact => latest.has_clue(fact))
 }
 
+fn searched_on(saved: Request, briefing: Briefing, side: Direction) -> List<Covered> {
+  if briefing.finding(side) is none { return [] }
+  saved.searches.filter_map(it => some(Covered { side, stretch: try it.briefing.stretch(side) }))
+}
+
 fn fits_other_way(summary: Summary) -> Bool {
-  Briefing { direction, facts, .. } = summary.briefing
-  summary.briefing.finding is :conflict(_)
-    and have_place(summary.route.extent, direction.opposite(), facts)
+  summary.briefing.findings is :chosen(side, :conflict(_))
+    and have_place(summary.route.extent, side.opposite(), summary.briefing.facts)
 }
 
 fn log_of(db: State, number: Int) -> List<LogItem> {

@@ -25,7 +25,7 @@ test "a call taker opens a request, and has to choose its direction" with test_t
     tab.click("Toward Ash")
     tab.click("Open the request")
     expect tab.address() == "/requests/1"
-    expect shift.detail().summary.briefing.direction is :down
+    expect shift.detail().summary.briefing.direction() is some(:down)
     expect shift.detail().caller?.phone == "555 0134"
   })
 }

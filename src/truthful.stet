@@ -1,10 +1,10 @@
 // What the screens have to be sent, for the rows that are saved. Only claims use these.
 import ../share/clues { SavedClue }
 import ../share/finding { Briefing }
-import ../share/road { Stretch }
+import ../share/road { Direction }
 import ./advice { next_question, ways_in }
 import ./meaning { has_one_behind, is_possible, joined_before }
-import ./requests { Detail, Standing, Summary }
+import ./requests { Covered, Detail, Standing, Summary }
 import ./state { State }
 
 // A summary has the briefing of the request that it names, and the road to draw that on.
@@ -37,13 +37,11 @@ pub spec fn has_its_status(db: State, user_id: Str, summary: Summary) -> Bool {
 // The caller has said nothing more or less, and a patrol would be sent the same way to the same
 // place. How a landmark is worded, and the order of the clues, give nobody more to go on.
 pub spec fn is_same_search(failed: Briefing, next: Briefing) -> Bool {
-  failed.direction == next.direction
+  failed.direction() == next.direction()
     and (every clue: SavedClue { rests_on(failed, clue) == rests_on(next, clue) })
-    and match (failed.finding, next.finding) {
-      (:located(searched, entered), :located(stretch, entrance)) =>
-        searched == stretch and entered?.id == entrance?.id
-      (:conflict(_), :conflict(_)) => true
-      _ => false
+    and every side: Direction {
+      failed.stretch(side) == next.stretch(side)
+        and failed.entrance(side)?.id == next.entrance(side)?.id
     }
 }
 
@@ -58,7 +56,7 @@ pub spec fn has_its_question(db: State, detail: Detail) -> Bool {
   saved = db.requests.row(detail.summary.number) else return false
   highway = db.highways.row(saved.highway_id) else return false
   if not is_permutation(detail.landmarks, highway.landmarks) { return false }
-  stretch = briefing.finding.stretch() else return detail.question is none
+  stretch = briefing.stretch(saved.direction) else return detail.question is none
   best = next_question(detail.landmarks, saved.direction, stretch, saved.unsure_ids)
   entrances = ways_in(detail.landmarks, saved.direction, stretch)
   is_unsettled = not has_one_behind(briefing.facts)
@@ -78,7 +76,8 @@ pub spec fn no_means_ahead(detail: Detail) -> Bool {
   briefing = detail.summary.briefing
   if detail.summary.standing is not :closed(_, _, _)
       and detail.question is some(:whether_passed(landmark, is_warned)) {
-    is_warned or joined_before(landmark, briefing.direction, briefing.facts)
+    briefing.direction() is some(chosen)
+      and (is_warned or joined_before(landmark, chosen, briefing.facts))
   }
 }
 
@@ -86,18 +85,17 @@ pub spec fn no_means_ahead(detail: Detail) -> Bool {
 pub spec fn has_its_hint(detail: Detail) -> Bool {
   (extent, briefing) = (detail.summary.route.extent, detail.summary.briefing)
   detail.fits_other_way
-    == (briefing.finding is :conflict(_) and any spot: Int {
-      is_possible(extent, if briefing.direction is :up { :down } else { :up }, briefing.facts, spot)
+    == (briefing.is_conflict() and briefing.direction() is some(chosen) and any spot: Int {
+      is_possible(extent, if chosen is :up { :down } else { :up }, briefing.facts, spot)
     })
 }
 
-// A stretch is marked as searched in vain just if a search of it has failed, on the driver's side.
+// A stretch is marked as searched in vain just if a search of it has failed, on a side that's
+// shown.
 pub spec fn has_its_searches(db: State, detail: Detail) -> Bool {
-  db.requests.row(detail.summary.number) is some(saved) and every stretch: Stretch {
-    detail.searched.has(stretch) == any search in saved.searches {
-      search.briefing.direction == saved.direction
-        and search.briefing.finding is :located(covered, _)
-        and covered == stretch
-    }
+  db.requests.row(detail.summary.number) is some(saved) and every it: Covered {
+    detail.searched.has(it)
+      == (detail.summary.briefing.finding(it.side) is not none
+        and any search in saved.searches { search.briefing.stretch(it.side) == it.stretch })
   }
 }

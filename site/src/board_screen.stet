@@ -1,6 +1,8 @@
 // The open requests.
 import icons { Icon }
 import widgets/relative_time { RelativeTime }
+import ../../share/finding { Briefing }
+import ../../share/road { Direction, Route }
 import ../../src/account
 import ../../src/requests { Summary }
 import ./layout { Shell, Shield }
@@ -67,30 +69,33 @@ view RequestCard(summary: Summary) {
       </span>
       <Badges summary={summary}/>
     </div>
-    <p class="titled"><Shield name={route.name}/>"Toward {route.toward(briefing.direction)}"</p>
-    <Strip
-      route={route}
-      direction={briefing.direction}
-      stretch={briefing.finding.stretch()}
-      entrance={briefing.finding.entrance()}
-    />
-    <div class="where">
-      match briefing.finding {
-        :located(stretch, entrance) => {
-          <strong>"{stretch.span(briefing.direction)} · {stretch.length()} km to search"</strong>
-          <span class="aside">
-            if entrance is some(way_in) {
-              "Enter at {way_in.name}"
-            } else {
-              "No entrance before it"
-            }
-          </span>
-        }
-        :conflict(_) => {
-          <strong class="danger">"The clues conflict"</strong>
-          <span class="aside">"No position until that's settled"</span>
-        }
-      }
-    </div>
+    for side in briefing.sides() {
+      <Whereabouts route={route} briefing={briefing} side={side}/>
+    }
   </article>
+}
+
+view Whereabouts(route: Route, briefing: Briefing, side: Direction) {
+  <p class="titled"><Shield name={route.name}/>"Toward {route.toward(side)}"</p>
+  <Strip
+    route={route}
+    direction={side}
+    stretch={briefing.stretch(side)}
+    entrance={briefing.entrance(side)}
+  />
+  <div class="where">
+    if briefing.stretch(side) is some(stretch) {
+      <strong>"{stretch.span(side)} · {stretch.length()} km to search"</strong>
+      <span class="aside">
+        if briefing.entrance(side) is some(way_in) {
+          "Enter at {way_in.name}"
+        } else {
+          "No entrance before it"
+        }
+      </span>
+    } else {
+      <strong class="danger">"The clues conflict"</strong>
+      <span class="aside">"No position until that's settled"</span>
+    }
+  </div>
 }

@@ -20,7 +20,7 @@ pub view Question(detail: Detail) {
       landmark={landmark}
       may_have_joined_after={may_have_joined_after}
     />
-  } else if detail.summary.briefing.finding is :located(_, _) {
+  } else if not detail.summary.briefing.is_conflict() {
     <div class="card question">
       <small>"Ask next"</small>
       <h2>"“Can you see a kilometer post?”"</h2>
@@ -182,7 +182,7 @@ view LandmarkChoice(detail: Detail, label: Str, name: Literal, edit typed: Text)
 // The other side's landmarks come last. They're offered because a caller who remembers one may be
 // wrong about their direction.
 fn landmark_options(detail: Detail) -> List<Option> {
-  direction = detail.summary.briefing.direction
+  direction = detail.summary.briefing.sides()[0]
   in_order =
     detail.landmarks.sorted_by(it => (not it.sides.serves(direction), progress(it.km, direction)))
   in_order.map(landmark => {

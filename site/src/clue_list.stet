@@ -17,7 +17,7 @@ pub view ClueList(detail: Detail, may_edit: Bool) {
           <span class="clue">{clues.wording(fact)}</span>
           if not clues.named(fact).is_empty() { <small>{clues.places(fact)}</small> }
         </div>
-        if briefing.finding.blames(at) { <span class="badge danger">"In conflict"</span> }
+        if briefing.blames(at) { <span class="badge danger">"In conflict"</span> }
         if may_edit {
           <button
             class="ghost small"

@@ -1,10 +1,11 @@
 // What a patrol has yet to read.
 import ../../share/clues { Fact, saved, wording }
 import ../../share/finding { Briefing }
-import ../../share/road { Route }
+import ../../share/road { Direction, Route, Stretch }
 import ../../src/requests { Changes, Correction }
 
 const changed_back = "Something was changed and changed back."
+const no_stretch = "The clues conflict, so there's no stretch to search."
 
 // A sentence for each way in which `latest` differs from what was read. If nothing has been read,
 // that's every clue.
@@ -27,14 +28,10 @@ pub fn news(route: Route, read: Briefing?, latest: Briefing, changes: Changes) -
   }
 
   // Nor is it left to notice for itself that it has to go somewhere else, or back again.
-  claim result.has(whereabouts(latest))
-    or (read is some(earlier)
-      and not changes.has_moved
-      and earlier.direction == latest.direction
-      and earlier.finding.stretch() == latest.finding.stretch()
-      and earlier.finding.entrance() == latest.finding.entrance())
-  claim if read is some(earlier) and earlier.direction != latest.direction {
-    result.has("The driver is on the other side, heading toward {route.toward(latest.direction)}.")
+  claim says_where(result, route, latest)
+    or (read is some(earlier) and not changes.has_moved and earlier.findings == latest.findings)
+  claim if read is some(earlier) and earlier.direction() != latest.direction() {
+    result.has(turn(route, earlier.direction(), latest.direction()))
   }
 
   // It's told what the vehicle and the plate are now, and where to go if nothing differs any
@@ -44,15 +41,15 @@ pub fn news(route: Route, read: Briefing?, latest: Briefing, changes: Changes) -
   claim if read == latest
       and changes.vehicle?.is_undone != false
       and changes.plate?.is_undone != false {
-    result.has(changed_back) and result.has(whereabouts(latest))
+    result.has(changed_back) and says_where(result, route, latest)
   }
 
   var lines = List<Text>()
   if changes.vehicle is some(it) { lines.push(detail_line("vehicle", it)) }
   if changes.plate is some(it) { lines.push(detail_line("plate", it)) }
-  earlier = read else return lines + latest.facts.map(wording) + [whereabouts(latest)]
-  if earlier.direction != latest.direction {
-    lines.push("The driver is on the other side, heading toward {route.toward(latest.direction)}.")
+  earlier = read else return lines + latest.facts.map(wording) + whereabouts(route, latest)
+  if earlier.direction() != latest.direction() {
+    lines.push(turn(route, earlier.direction(), latest.direction()))
   }
 
   for fact in latest.facts {
@@ -64,14 +61,32 @@ pub fn news(route: Route, read: Briefing?, latest: Briefing, changes: Changes) -
     if not latest.has_clue(fact) { lines.push("Withdrawn: {wording(fact)}") }
   }
 
-  if earlier.direction != latest.direction or earlier.finding != latest.finding {
-    lines.push(whereabouts(latest))
+  if earlier.findings != latest.findings {
+    lines.append(whereabouts(route, latest))
   } else if changes.has_moved or lines.is_empty() or is_any_undone(changes) {
     lines.push(changed_back)
-    lines.push(whereabouts(latest))
+    lines.append(whereabouts(route, latest))
   }
 
   lines
+}
+
+// Whether there's a line for each stretch, or else one for the conflict.
+spec fn says_where(lines: [Text], route: Route, briefing: Briefing) -> Bool {
+  (if briefing.is_conflict() { lines.has(no_stretch) }) and every side: Direction {
+    if briefing.stretch(side) is some(stretch) {
+      lines.has(search_line(route, briefing, side, stretch))
+    }
+  }
+}
+
+fn turn(route: Route, was: Direction?, now: Direction?) -> Text {
+  side = now else return "The desk is no longer sure which way the driver was heading."
+  if was is none {
+    return "The desk now says that the driver was heading toward {route.toward(side)}."
+  }
+
+  "The driver is on the other side, heading toward {route.toward(side)}."
 }
 
 fn is_any_undone(changes: Changes) -> Bool {
@@ -90,14 +105,26 @@ fn detail_line(field: Str, change: Correction) -> Text {
 // Only a landmark can change under a clue that stands.
 fn correction(fact: Fact) -> Text { "Corrected: {wording(fact)} ({clues.places(fact)})" }
 
-fn whereabouts(briefing: Briefing) -> Text {
-  :located(stretch, entrance) =
-    briefing.finding else return "The clues conflict, so there's no stretch to search."
-  way_in = if entrance is some(landmark) {
+fn whereabouts(route: Route, briefing: Briefing) -> List<Text> {
+  claim says_where(result, route, briefing) and not result.is_empty()
+
+  var lines = List<Text>()
+  if briefing.stretch(:up) is some(it) { lines.push(search_line(route, briefing, :up, it)) }
+  if briefing.stretch(:down) is some(it) { lines.push(search_line(route, briefing, :down, it)) }
+  if lines.is_empty() { [no_stretch] } else { lines }
+}
+
+fn search_line(route: Route, briefing: Briefing, side: Direction, stretch: Stretch) -> Text {
+  way_in = if briefing.entrance(side) is some(landmark) {
     "entering at {landmark.name} (km {landmark.km})"
   } else {
     "which has no entrance before it"
   }
 
-  "Search {stretch.span(briefing.direction)}, {way_in}."
+  (town, place) = (route.toward(side), "{stretch.span(side)}, {way_in}")
+  match briefing.findings {
+    :chosen(_, _) => "Search {place}."
+    :worked_out(_, _) => "Worked out from the clues: toward {town}. Search {place}."
+    :either(_, _) => "If toward {town}: search {place}."
+  }
 }

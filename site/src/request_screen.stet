@@ -45,7 +45,11 @@ view RequestScreen(number: Int) at "/requests/{number}" in Shell {
         if @may_edit { <ClueForm detail={@detail}/> }
       </div>
     </div>
-    <RoadList detail={@detail} may_edit={@may_edit}/>
+    <div class="stack">
+      for side in @summary.briefing.sides() {
+        <RoadList detail={@detail} side={side} may_edit={@may_edit}/>
+      }
+    </div>
     <div class="stack">
       if not @summary.is_mine { <MemberCard detail={@detail} may_edit={@may_edit}/> }
       <RequestLog detail={@detail}/>

@@ -1,17 +1,16 @@
 // The road from top to bottom as it's driven, with the stretch shaded. It isn't to scale, so that
 // every landmark has room for its name.
 import ../../share/clues { Relation }
-import ../../share/road { Landmark }
+import ../../share/road { Direction, Landmark }
 import ../../src/interview
 import ../../src/requests { Detail }
 import ./layout { KindIcon }
 import ./stops { Stop, nearby, stops }
 
-pub view RoadList(detail: Detail, may_edit: Bool) {
+pub view RoadList(detail: Detail, side: Direction, may_edit: Bool) {
   live briefing = detail.summary.briefing
-  live all =
-    stops(detail.summary.route, detail.landmarks, @briefing.direction, @briefing.finding.stretch())
-  live near = nearby(@all, @briefing.finding.entrance())
+  live all = stops(detail.summary.route, detail.landmarks, side, @briefing.stretch(side))
+  live near = nearby(@all, @briefing.entrance(side))
   var shows_all = false
 
   (first, last) = @near
@@ -30,6 +29,7 @@ pub view RoadList(detail: Detail, may_edit: Bool) {
         <StopRow
           detail={detail}
           stop={stop}
+          entrance={@briefing.entrance(side)}
           is_shaded_before={at > 0 and @all[at - 1].is_shaded}
           may_edit={may_edit}
         />
@@ -38,9 +38,13 @@ pub view RoadList(detail: Detail, may_edit: Bool) {
   </div>
 }
 
-view StopRow(detail: Detail, stop: Stop, is_shaded_before: Bool, may_edit: Bool) {
-  entrance = detail.summary.briefing.finding.entrance()
-
+view StopRow(
+  detail: Detail,
+  stop: Stop,
+  entrance: Landmark?,
+  is_shaded_before: Bool,
+  may_edit: Bool,
+) {
   <li class.shaded-before={is_shaded_before} class.shaded-after={stop.is_shaded}>
     <span class="km">"{stop.km}"</span>
     <span class="lane">
