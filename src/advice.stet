@@ -87,11 +87,12 @@ pub type Question =
 
 // What to ask the caller next, given the request's briefing.
 pub fn suggest(landmarks: [Landmark], saved: Request, briefing: Briefing) -> Question? {
-  stretch = try briefing.stretch(saved.direction)
-  landmark = try next_question(landmarks, saved.direction, stretch, saved.unsure_ids)
+  direction = try saved.direction
+  stretch = try briefing.stretch(direction)
+  landmark = try next_question(landmarks, direction, stretch, saved.unsure_ids)
   may_have_joined_after = briefing.facts.all(fact => clues.behind(fact) is none)
   if may_have_joined_after and not saved.is_unsure_where_joined {
-    entrances = ways_in(landmarks, saved.direction, stretch)
+    entrances = ways_in(landmarks, direction, stretch)
     if not entrances.is_empty() { return :where_joined(entrances) }
   }
 

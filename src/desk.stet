@@ -18,7 +18,7 @@ export mutation open(
   edit tx: Tx,
   highway_id: Text,
   details: Details,
-  direction: Direction,
+  direction: Direction?,
 ) -> Int {
   claim succeeds == (is_desk(tx.role) and db.highways.row(highway_id) is not none)
   claim if succeeds {

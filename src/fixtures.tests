@@ -76,7 +76,7 @@ pub fn start_shift(highway: Road = :a1) -> Shift {
 }
 
 // Returns the request's number.
-pub fn Shift.open(self, direction: Direction = :up, details: Details = maya) -> Int {
+pub fn Shift.open(self, direction: Direction? = some(:up), details: Details = maya) -> Int {
   @cara.send(Server.desk.open(@highway_id, details, direction))
 }
 

@@ -4,6 +4,7 @@ import unicode
 import server/backend { Tx, User }
 import ../share/road { Highway, Landmark, Route }
 import ./access { has_role }
+import ./request { Request }
 import ./state { State }
 
 // The landmarks are in the order of their kilometers.
@@ -43,16 +44,23 @@ export mutation change(edit db: State, edit tx: Tx, id: Text, change: Edit<Route
   }
 
   for (number, open) in access.open_requests(db, tx.role) {
-    town = saved.route.toward(open.direction)
-    if open.highway_id == id and route.toward(open.direction) != town {
-      fail calls.invalid(
-        "Request {number} is heading toward {town}. Change that town once it's closed."
-      )
+    if open.highway_id != id { continue }
+    if open.direction is not some(:down) and route.high_end != saved.route.high_end {
+      fail town_in_use(number, open, saved.route.high_end)
+    }
+
+    if open.direction is not some(:up) and route.low_end != saved.route.low_end {
+      fail town_in_use(number, open, saved.route.low_end)
     }
   }
 
   db.relist(edit tx, id, Highway { route, landmarks: saved.landmarks })
   route
+}
+
+fn town_in_use(number: Int, open: Request, town: Str) -> calls.CallError {
+  verb = if open.direction is none { "may be" } else { "is" }
+  calls.invalid("Request {number} {verb} heading toward {town}. Change that town once it's closed.")
 }
 
 export mutation remove(edit db: State, edit tx: Tx, seen: Seen<ListedHighway>) {

@@ -60,6 +60,26 @@ test "a highway's towns can't be swapped while a patrol is on its way toward one
   })
 }
 
+test "neither town can be renamed while a request's direction isn't sure" with scenarios {
+  play(() => {
+    shift = start_shift()
+    number = shift.open(none)
+
+    // This holds even if the clues fit only one way, since they can be withdrawn.
+    if each(false, true) { shift.add_clue(:passed, "North Services") }
+    (renamed, town) = each(
+      (Route { ..a1.route, low_end: "Oak" }, "Ash"),
+      (Route { ..a1.route, high_end: "Yew" }, "Elm"),
+    )
+    renaming = Server.highways.change(shift.highway_id, Edit.of(a1.route, renamed))
+    expect shift.supervisor.send(renaming) fails e
+      and e.message == "Request 1 may be heading toward {town}. Change that town once it's closed."
+    shift.pat.send(Server.patrol.take_request(number))
+    shift.pat.send(Server.patrol.finish(number, :fixed, ""))
+    expect shift.supervisor.send(renaming) == renamed
+  })
+}
+
 test "all else about a highway can be corrected while a request is open" with scenarios {
   play(() => {
     shift = start_shift()

@@ -54,7 +54,11 @@ fn row(db: State, number: Int, saved: Request) -> Closed {
     number,
     closed_at: closing.at,
     vehicle: saved.breakdown.vehicle,
-    place: "{route.name} toward {route.toward(saved.direction)}",
+    place: match closing.briefing.findings {
+      :chosen(side, _) => "{route.name} toward {route.toward(side)}"
+      :worked_out(side, _) => "{route.name} toward {route.toward(side)}, worked out from the clues"
+      :either(_, _) => "{route.name}, direction not known"
+    },
     outcome: closing.outcome,
     by: account.name_of(db, closing.by_id),
     minutes: (closing.at - saved.opened_at).ms() / 60_000,

@@ -4,6 +4,7 @@ import server/scenarios { TestClient, wait }
 import ./briefing { brief }
 import ./desk
 import ./fixtures { a1, maya, start_shift }
+import ./interview
 import ./main { play }
 import ./patrol
 import ./people { invited }
@@ -104,4 +105,22 @@ test "a request's minutes are whole ones, and turn at the minute exactly" {
   var db = State {}
   db.highways.insert("a1", a1)
   expect row(db, 1, Request { ..opened, status: :closed(closing) }).minutes == minutes
+}
+
+test "the history names a direction only if it was chosen or worked out" with scenarios {
+  play(() => {
+    shift = start_shift()
+    _ = (shift.open(none), shift.open(none), shift.open(none), shift.open(:down))
+    shift.add_clue(:passed, "North Services")
+    shift.cara.send(Server.interview.add_clue(3, :post(60)))
+    for number in 1..=4 { help_after(1m, shift.pat, number) }
+    expect shift.cara.send(Server.history.list(Query { sort: "number" })).page.rows
+        .map(it => it.place)
+      == [
+        "A1 toward Elm, worked out from the clues",
+        "A1, direction not known",
+        "A1, direction not known",
+        "A1 toward Ash",
+      ]
+  })
 }

@@ -168,8 +168,9 @@ export mutation answer_where_joined(
 fn entrances_to_offer(db: State, saved: Request) -> List<Landmark> {
   // Each fits the clues that stand now, whatever was on the screen.
   claim every it in result {
-    db.briefing_of(saved).stretch(saved.direction) is some(stretch)
-      and could_have_joined(it, saved.direction, stretch)
+    any side: Direction {
+      db.briefing_of(saved).stretch(side) is some(stretch) and could_have_joined(it, side, stretch)
+    }
   }
 
   claim every it in result { is_listed(db, saved, it.id) }
@@ -182,7 +183,7 @@ fn entrances_to_offer(db: State, saved: Request) -> List<Landmark> {
   if question is some(:where_joined(entrances)) { entrances } else { [] }
 }
 
-export mutation set_direction(edit db: State, edit tx: Tx, number: Int, direction: Direction) {
+export mutation set_direction(edit db: State, edit tx: Tx, number: Int, direction: Direction?) {
   spec found = editable(old db, (old tx).role, number)
   claim succeeds == (found is not none)
   claim if found is some(was) {
@@ -192,6 +193,7 @@ export mutation set_direction(edit db: State, edit tx: Tx, number: Int, directio
   saved = access.open_request(db, tx.role, number, :take_calls)
   if saved.direction == direction { return }
   db.revise(number, saved, Request { ..saved, direction })
-  toward = db.highway_of(saved).route.toward(direction)
-  db.record(edit tx, number, "changed the direction: toward {toward}")
+  route = db.highway_of(saved).route
+  choice = if direction is some(side) { "toward {route.toward(side)}" } else { "not sure" }
+  db.record(edit tx, number, "changed the direction: {choice}")
 }

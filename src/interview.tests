@@ -493,3 +493,81 @@ test "passing a landmark before the one where they joined is a conflict" with te
     )
   })
 }
+
+// ## A direction that isn't sure
+
+// Each side's town, its stretch and its entrance, or else why its clues conflict.
+fn sides_on(tab: BrowserTab) -> List<Text> {
+  tab.texts(css(".side h3, .finding .badge, .figure, .entrance strong, .conflict li"))
+}
+
+const worked_out = "Worked out from the clues"
+
+test "passing a landmark after joining tells the direction, and choosing the other is a conflict"
+    with test_tabs {
+  play(() => {
+    shift = start_shift(:r7)
+    number = shift.open(none)
+    shift.add_clue(:joined, "Exit 6 Quarry Road")
+    shift.add_clue(:passed, "Exit 5 Thornbury")
+    tab = shift.cara.open_tab("/requests/{number}")
+    only_down: List<Text> = [worked_out, "km 46.8 to 0.0", "Exit 5 Thornbury"]
+    expect sides_on(tab) == only_down and tab.has_text(css(".finding h2"), "Toward Saltmouth")
+
+    tab.click("Choose Highmoor")
+    expect sides_on(tab) == [
+      "The clues conflict",
+      "“Joined at Exit 6 Quarry Road” and “Passed Exit 5 Thornbury” can't both be true.",
+    ]
+    expect tab.has_text(
+      css(".conflict"),
+      "would all fit if the driver were heading toward Saltmouth",
+    )
+
+    wait(1s)
+    tab.click("Switch to “Not sure”")
+    expect sides_on(tab) == only_down
+    expect shift.detail().log[..2].map(it => it.text)
+      == ["changed the direction: not sure", "changed the direction: toward Highmoor"]
+  })
+}
+
+test "if neither direction fits, the conflict is explained for each" with test_tabs {
+  play(() => {
+    shift = start_shift(:r7)
+    number = shift.open(none)
+    shift.add_clue(:passed, "Marsh Lane Services")
+    shift.add_clue(:passed, "Pinewood Rest Area")
+    tab = shift.cara.open_tab("/requests/{number}")
+    expect sides_on(tab) == [
+      "Toward Highmoor",
+      "The clues conflict",
+      "Pinewood Rest Area is only on the side toward Saltmouth.",
+      "Toward Saltmouth",
+      "The clues conflict",
+      "Marsh Lane Services is only on the side toward Highmoor.",
+    ]
+    expect tab.count(css(".shade, .way-in, .shaded-after, .question")) == 0
+    expect tab.count(css(".clues .badge", text: "In conflict")) == 2
+    expect not tab.screen().contains("would all fit")
+  })
+}
+
+test "each side has its own drawing and list, and a clue isn't blamed while either side fits"
+    with test_tabs {
+  play(() => {
+    shift = start_shift()
+    number = shift.open(none)
+    shift.cara.send(Server.interview.add_clue(number, :post(20)))
+    tab = shift.cara.open_tab("/requests/{number}")
+    expect tab.attribute(css(".side:first-child .shade"), "style") == "left: 39%; right: 59%;"
+    expect tab.attribute(css(".side:last-child .shade"), "style") == "left: 59%; right: 39%;"
+    expect tab.texts(css(".shaded-after .km")) == ["19.5", "20.5"]
+    expect tab.texts(css("li:has(.joins) .title")) == ["Exit 2 Birch", "Exit 3 Cedar"]
+
+    shift.add_clue(:passed, "Iron Bridge")
+    wait(3s)
+    expect tab.texts(css(".shaded-after .km")) == ["20.5"] and tab.count(css(".shade")) == 1
+    expect tab.count(css(".clues .badge")) == 0
+  })
+}

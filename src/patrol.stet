@@ -119,8 +119,8 @@ export mutation report_not_found(
     searches: saved.searches + [search],
   })
 
-  place = if latest.stretch(saved.direction) is some(stretch) {
-    " {stretch.span(saved.direction)}"
+  place = if latest.known_direction() is some(side) and latest.stretch(side) is some(stretch) {
+    " {stretch.span(side)}"
   } else {
     ""
   }

@@ -53,7 +53,7 @@ pub data Request {
   opened_at: Moment,
   breakdown: Breakdown,
   highway_id: Text,
-  direction: Direction,
+  direction: Direction?,  // This is none if the desk isn't sure.
   clues: List<SavedClue> = [],
   unsure_ids: List<Text> = [],  // The landmarks that the caller couldn't answer for.
   is_unsure_where_joined: Bool = false,

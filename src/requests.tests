@@ -1,6 +1,7 @@
 // The board, as the page shows it.
 import test_tabs { css }
-import server/scenarios { becomes_true }
+import server/scenarios { becomes_true, wait }
+import ../share/road
 import ./fixtures { start_shift }
 import ./main { play }
 
@@ -22,10 +23,11 @@ test "a call taker opens a request, and has to choose its direction" with test_t
     tab.click("Open the request")
     expect tab.address() == "/requests/new"
 
-    tab.click("Toward Ash")
+    (label, direction) = each(("Toward Ash", some(road.Direction.down)), ("Not sure", none))
+    tab.click(label)
     tab.click("Open the request")
     expect tab.address() == "/requests/1"
-    expect shift.detail().summary.briefing.direction() is some(:down)
+    expect shift.detail().summary.briefing.direction() == direction
     expect shift.detail().caller?.phone == "555 0134"
   })
 }
@@ -48,5 +50,33 @@ test "a card shades its stretch from left to right as it's driven, and not a con
     shift.add_clue(:passed, "Exit 1 Alder")
     expect becomes_true(5s, () => tab.is_visible("The clues conflict"))
     expect tab.count(css(".shade, .way-in")) == 0
+  })
+}
+
+test "a card has both sides until the clues tell them apart" with test_tabs {
+  play(() => {
+    shift = start_shift()
+    _ = shift.open(none)
+    shift.add_clue(:passed, "Iron Bridge")
+    tab = shift.pat.open_tab("/")
+    shown = css(".request :is(.badge, h4, .where > *)")
+    expect tab.has_text(css(".request"), "Direction not sure")
+    expect tab.texts(shown) == [
+      "Toward Elm", "km 24.5 to 50.0 · 25.5 km to search", "Enter at Exit 2 Birch",
+      "Toward Ash", "km 24.5 to 0.0 · 24.5 km to search", "Enter at Exit 3 Cedar",
+    ]
+
+    shift.add_clue(:ahead, "South Services")
+    wait(3s)
+    expect tab.has_text(css(".heading"), "Toward Ash")
+    expect tab.texts(shown) == [
+      "Worked out from the clues",
+      "km 24.5 to 12.0 · 12.5 km to search",
+      "Enter at Exit 3 Cedar",
+    ]
+
+    shift.add_clue(:ahead, "North Services")
+    wait(3s)
+    expect tab.is_visible("The clues conflict") and tab.count(css(".shade, .way-in")) == 0
   })
 }

@@ -199,12 +199,13 @@ pub State is saved_state.Stored {
     proved require kept_highways
 
     // Callers and patrols know a direction only by its town, so changing that would turn them
-    // round.
+    // round. A request with no direction may be heading toward either.
     same_towns = highways.all_changes(before.highways, (id, was, now) => {
       (some(earlier), some(listed)) = (was, now) else return true
       requests.all_with_key(it => it.is_open, true).values().all(saved => {
         saved.highway_id != id
-          or listed.route.toward(saved.direction) == earlier.route.toward(saved.direction)
+          or ((saved.direction is some(:up) or listed.route.low_end == earlier.route.low_end)
+            and (saved.direction is some(:down) or listed.route.high_end == earlier.route.high_end))
       })
     })
 

@@ -69,7 +69,7 @@ test "a town stays while a request is heading toward it" {
   expect is_allowed("ann", :supervisor, db => db.highways.put(id, renamed))
     == (id == "unused" or high_end == "Elm")
 
-  turned = Request { ..waiting, direction: :down }
+  turned = Request { ..waiting, direction: each(some(road.Direction.down), none) }
   expect is_allowed("ann", :supervisor, second: turned, db => db.highways.put(id, renamed))
     == (id == "unused" or (low_end, high_end) == ("Ash", "Elm"))
 }
@@ -80,6 +80,7 @@ test "only the desk records what a caller says" {
   changed = each(
     Request { ..waiting, clues: [] },
     Request { ..waiting, direction: :down },
+    Request { ..waiting, direction: none },
     Request { ..waiting, is_unsure_where_joined: true },
   )
   expect is_allowed("ann", role, db => db.requests.put(each(1, 4), changed)) == is_desk

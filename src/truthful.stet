@@ -56,9 +56,10 @@ pub spec fn has_its_question(db: State, detail: Detail) -> Bool {
   saved = db.requests.row(detail.summary.number) else return false
   highway = db.highways.row(saved.highway_id) else return false
   if not is_permutation(detail.landmarks, highway.landmarks) { return false }
-  stretch = briefing.stretch(saved.direction) else return detail.question is none
-  best = next_question(detail.landmarks, saved.direction, stretch, saved.unsure_ids)
-  entrances = ways_in(detail.landmarks, saved.direction, stretch)
+  direction = saved.direction else return detail.question is none
+  stretch = briefing.stretch(direction) else return detail.question is none
+  best = next_question(detail.landmarks, direction, stretch, saved.unsure_ids)
+  entrances = ways_in(detail.landmarks, direction, stretch)
   is_unsettled = not has_one_behind(briefing.facts)
   asks_where = is_unsettled and not saved.is_unsure_where_joined and not entrances.is_empty()
   match detail.question {

@@ -8,6 +8,9 @@ section { margin-top: 1.5rem; padding-top: 0; border: 0 }
 .request.urgent { border-color: var(--destructive) }
 .request > * { margin: 0 }
 .request > .row { --gap: 0.4rem; min-height: 1.5rem; margin-top: -0.4rem; font-size: 0.9em }
+.heading { display: flex; flex-wrap: wrap; align-items: center; gap: 0.4rem 0.6rem }
+.heading p { margin: 0 }
+.request > h4 { padding-top: 0.6rem; border-top: 1px solid var(--border); font-size: 1em }
 
 /* The title's link covers the whole card. */
 h3 a { color: inherit; text-decoration: none }

@@ -5,6 +5,7 @@ import ../../share/finding { Briefing }
 import ../../share/road { Direction, Route }
 import ../../src/account
 import ../../src/requests { Summary }
+import ./finding_card { WorkedOut }
 import ./layout { Shell, Shield }
 import ./standing { Badges }
 import ./strip { Strip }
@@ -69,14 +70,18 @@ view RequestCard(summary: Summary) {
       </span>
       <Badges summary={summary}/>
     </div>
+    <div class="heading">
+      <p class="titled"><Shield name={route.name}/>{words.heading(route, briefing)}</p>
+      <WorkedOut briefing={briefing}/>
+    </div>
     for side in briefing.sides() {
+      if briefing.known_direction() is none { <h4>"Toward {route.toward(side)}"</h4> }
       <Whereabouts route={route} briefing={briefing} side={side}/>
     }
   </article>
 }
 
 view Whereabouts(route: Route, briefing: Briefing, side: Direction) {
-  <p class="titled"><Shield name={route.name}/>"Toward {route.toward(side)}"</p>
   <Strip
     route={route}
     direction={side}

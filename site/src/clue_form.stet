@@ -8,6 +8,7 @@ import ../../share/road { Km, Landmark, progress }
 import ../../src/interview { Answer }
 import ../../src/requests { Detail }
 import ./layout { Field }
+import ./words
 
 pub view Question(detail: Detail) {
   number = detail.summary.number
@@ -180,17 +181,27 @@ view LandmarkChoice(detail: Detail, label: Str, name: Literal, edit typed: Text)
 }
 
 // The other side's landmarks come last. They're offered because a caller who remembers one may be
-// wrong about their direction.
+// wrong about their direction. If that isn't known, they all go by their kilometers.
 fn landmark_options(detail: Detail) -> List<Option> {
-  direction = detail.summary.briefing.sides()[0]
+  direction = detail.summary.briefing.known_direction() else return detail.landmarks.map(it => {
+    option_for(
+      it,
+      if it.sides is :both {
+        ""
+      } else {
+        " ({words.sides_title(detail.summary.route, it.sides)} only)"
+      },
+    )
+  })
+
   in_order =
     detail.landmarks.sorted_by(it => (not it.sides.serves(direction), progress(it.km, direction)))
-  in_order.map(landmark => {
-    var label: Text = landmark.name
-    if not landmark.sides.serves(direction) { label.add(" (other side)") }
-    if not landmark.looks.is_blank() { label.add(" · {landmark.looks}") }
-    Option { value: landmark.id, label }
-  })
+  in_order.map(it => option_for(it, if it.sides.serves(direction) { "" } else { " (other side)" }))
+}
+
+fn option_for(landmark: Landmark, side_note: Str) -> Option {
+  looks = if landmark.looks.is_blank() { "" } else { " · {landmark.looks}" }
+  Option { value: landmark.id, label: "{landmark.name}{side_note}{looks}" }
 }
 
 fn matches(option: Option, typed: Str) -> Bool {

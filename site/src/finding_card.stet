@@ -1,38 +1,69 @@
 // Where the driver is and how to get there, or why that can't be said.
 import icons { Icon }
 import ../../share/clues { Fact }
-import ../../share/finding { Clash }
+import ../../share/finding { Briefing, Clash }
 import ../../share/road { Direction, Landmark, Route, Stretch, progress }
 import ../../src/interview
 import ../../src/requests { Detail }
 import ./layout { Shield }
 import ./strip { Strip }
+import ./words
 
 pub view FindingCard(detail: Detail, may_edit: Bool) {
   <div class="card stack">
     if detail.summary.briefing.known_direction() is some(side) {
       <SideFinding detail={detail} side={side}>
-        <Heading detail={detail} direction={side} may_edit={may_edit}/>
+        <Heading detail={detail} may_edit={may_edit}/>
       </SideFinding>
+    } else {
+      <Heading detail={detail} may_edit={may_edit}/>
+      <div class="sides">
+        for side in Direction.all {
+          <div class="side stack">
+            <SideFinding detail={detail} side={side}>
+              <h3>"Toward {detail.summary.route.toward(side)}"</h3>
+            </SideFinding>
+          </div>
+        }
+      </div>
     }
   </div>
 }
 
-view Heading(detail: Detail, direction: Direction, may_edit: Bool) {
-  route = detail.summary.route
+view Heading(detail: Detail, may_edit: Bool) {
+  (route, briefing) = (detail.summary.route, detail.summary.briefing)
+  choices: List<Direction?> = [some(:up), some(:down), none]
 
   <div class="row">
-    <h2 class="titled"><Shield name={route.name}/>"Toward {route.toward(direction)}"</h2>
+    <h2 class="titled"><Shield name={route.name}/>{words.heading(route, briefing)}</h2>
+    <WorkedOut briefing={briefing}/>
     if may_edit {
-      <button
-        class="small"
-        class.ghost={not detail.fits_other_way}
-        on.click={await Server.interview.set_direction(detail.summary.number, direction.opposite())}
-      >
-        <Icon name={icons.arrow_left_right}/>"Switch to {route.toward(direction.opposite())}"
-      </button>
+      for i, choice in choices if choice != briefing.direction() key i {
+        <button
+          class="small"
+          class.ghost={choice is none or not detail.fits_other_way}
+          on.click={await Server.interview.set_direction(detail.summary.number, choice)}
+        >
+          if choice is some(side) {
+            <Icon name={icons.arrow_left_right}/>
+            if briefing.direction() is none {
+              "Choose {route.toward(side)}"
+            } else {
+              "Switch to {route.toward(side)}"
+            }
+          } else {
+            "Switch to “Not sure”"
+          }
+        </button>
+      }
     }
   </div>
+}
+
+pub view WorkedOut(briefing: Briefing) {
+  if briefing.findings is :worked_out(_, _) {
+    <span class="badge">"Worked out from the clues"</span>
+  }
 }
 
 // What the clues say of one side, under the heading that it's given.

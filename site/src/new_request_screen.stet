@@ -53,14 +53,14 @@ view NewRequestForm(listed: List<ListedHighway>) {
         <DirectionChoice highway={highway} key={highway.id}/>
       }
       <p class="muted">
-        "If they aren't sure, take their best guess. You can switch the direction later."
+        "If they aren't sure, don't guess. The clues can tell, and you can change this later."
       </p>
       <button class="primary">"Open the request"</button>
     </div>
   </form>
 }
 
-// Neither is chosen at first, since a wrong default would send a patrol down the other side.
+// None is chosen at first, since a wrong default would send a patrol down the other side.
 view DirectionChoice(highway: ListedHighway) {
   <fieldset class="choices" name="direction">
     <legend>"Where were they heading?"</legend>
@@ -70,6 +70,7 @@ view DirectionChoice(highway: ListedHighway) {
         "Toward {highway.route.toward(direction)}"
       </label>
     }
+    <label><input type="radio" name="direction" value="" required/>"Not sure"</label>
   </fieldset>
 }
 

@@ -17,7 +17,10 @@ pub view RoadList(detail: Detail, side: Direction, may_edit: Bool) {
 
   <div class="card stack">
     <div class="row">
-      <h2>"Along the road"</h2>
+      <h2>
+        "Along the road"
+        if @briefing.known_direction() is none { " toward {detail.summary.route.toward(side)}" }
+      </h2>
       if last - first + 1 < @all.size {
         <button class="ghost small end" on.click={@shows_all = not @shows_all}>
           if @shows_all { "Show less" } else { "Show it all" }

@@ -1,4 +1,5 @@
 // What the page calls things.
+import ../../share/finding { Briefing }
 import ../../share/road { Kind, Landmark, Route, Sides }
 import ../../src/request { Outcome, Trouble }
 import ../../src/roles { Role }
@@ -23,6 +24,11 @@ pub fn sides_title(route: Route, sides: Sides?) -> Text {
     some(:down) => "Toward {route.toward(:down)}"
     none => "None"
   }
+}
+
+pub fn heading(route: Route, briefing: Briefing) -> Text {
+  side = briefing.known_direction() else return "Direction not sure"
+  "Toward {route.toward(side)}"
 }
 
 pub fn summary(route: Route, landmarks: [Landmark]) -> Text {
