@@ -41,15 +41,6 @@ pub fn named<L: Copy>(clue: Clue<L>) -> List<L> {
   }
 }
 
-// The landmark that a clue says they joined at or passed. If it has two, this is the earlier.
-pub fn behind(fact: Fact) -> Landmark? {
-  match fact {
-    :landmark(landmark, :joined | :passed, _) => landmark
-    :order(since, _, _) => since
-    _ => none
-  }
-}
-
 // The kilometers of the landmarks that a clue names.
 pub fn places(fact: Fact) -> Text { named(fact).map(it => "km {it.km}").join(", ") }
 

@@ -5,7 +5,8 @@ import ../share/road { Direction, Landmark, Stretch, progress }
 import ./locating { have_place, locate }
 import ./request { Request }
 import ./meaning {
-  could_have_joined, is_inside, is_true_at, is_on_side, is_open_question, is_possible, leads_into,
+  could_have_joined, could_have_joined_either, has_one_behind, is_oldest_behind, is_open_on_either,
+  worst_case_of_both, is_inside, is_true_at, is_on_side, is_open_question, is_possible, leads_into,
   meters_past, worst_case,
 }
 
@@ -79,24 +80,111 @@ fn is_way_in(landmark: Landmark, direction: Direction, stretch: Stretch) -> Bool
   have_place(stretch, direction, [Fact.landmark(landmark, :joined, none)])
 }
 
+// The same for a driver who may be on either side, with the lowest kilometer first.
+pub fn ways_into_either(landmarks: [Landmark], up: Stretch?, down: Stretch?) -> List<Landmark> {
+  claim every it: Landmark {
+    result.has(it) == (landmarks.has(it) and could_have_joined_either(it, up, down))
+  }
+
+  claim every i in 1..result.size { result[i - 1].km <= result[i].km }
+
+  landmarks
+    .filter(
+      it => (up is some(stretch) and is_way_in(it, :up, stretch))
+        or (down is some(other) and is_way_in(it, :down, other))
+    )
+    .sorted_by(it => it.km)
+}
+
+// The landmark whose worse answer leaves the least to search, on both sides together.
+pub fn next_on_either(
+  landmarks: [Landmark],
+  up: Stretch?,
+  down: Stretch?,
+  unsure_ids: [Text],
+) -> Landmark? {
+  claim (result is none)
+    == every it in landmarks { unsure_ids.has(it.id) or not is_open_on_either(it, up, down) }
+
+  claim if result is some(chosen) {
+    landmarks.has(chosen)
+      and is_open_on_either(chosen, up, down)
+      and not unsure_ids.has(chosen.id)
+      and every other in landmarks {
+        if is_open_on_either(other, up, down) and not unsure_ids.has(other.id) {
+          worst_case_of_both(chosen, up, down) <= worst_case_of_both(other, up, down)
+        }
+      }
+  }
+
+  total = (up?.length().units else 0) + (down?.length().units else 0)
+  inside = landmarks.filter(it => left_by_yes(it, up, down) > 0 and not unsure_ids.has(it.id))
+  inside.min_by(it => max(left_by_yes(it, up, down), total - left_by_yes(it, up, down)))
+}
+
+// How many tenths of a kilometer lie beyond a landmark, in a stretch that it's inside.
+fn left_by_yes(landmark: Landmark, up: Stretch?, down: Stretch?) -> Int {
+  km = landmark.km
+  var left = 0
+  if up is some(it) and landmark.sides.serves(:up) and it.low < km < it.high {
+    left += it.high.units - km.units
+  }
+
+  if down is some(it) and landmark.sides.serves(:down) and it.low < km < it.high {
+    left += km.units - it.low.units
+  }
+
+  left
+}
+
 // A driver who joined after a landmark also says that they haven't passed it. So the desk asks
-// where they joined, and is warned for as long as that's still possible.
+// where they joined, and is warned for as long as that's still possible. So does one who is heading
+// away from it, so the last two are asked in place of `whether_passed` if the direction isn't sure.
 pub type Question =
   | where_joined(entrances: List<Landmark>)
   | whether_passed(landmark: Landmark, may_have_joined_after: Bool)
+  | what_passed
+  | whether_passed_since(since: Landmark, next: Landmark)
 
 // What to ask the caller next, given the request's briefing.
 pub fn suggest(landmarks: [Landmark], saved: Request, briefing: Briefing) -> Question? {
-  direction = try saved.direction
+  direction = saved.direction else return suggest_for_either(landmarks, saved, briefing)
   stretch = try briefing.stretch(direction)
   landmark = try next_question(landmarks, direction, stretch, saved.unsure_ids)
-  may_have_joined_after = briefing.facts.all(fact => clues.behind(fact) is none)
+  may_have_joined_after = oldest_behind(briefing.facts) is none
   if may_have_joined_after and not saved.is_unsure_where_joined {
     entrances = ways_in(landmarks, direction, stretch)
     if not entrances.is_empty() { return :where_joined(entrances) }
   }
 
   :whether_passed(landmark, may_have_joined_after)
+}
+
+fn suggest_for_either(landmarks: [Landmark], saved: Request, briefing: Briefing) -> Question? {
+  if briefing.is_conflict() { return none }
+  (up, down) = (briefing.stretch(:up), briefing.stretch(:down))
+  if oldest_behind(briefing.facts) is some(since) {
+    return :whether_passed_since(since, try next_on_either(landmarks, up, down, saved.unsure_ids))
+  }
+
+  if saved.is_unsure_where_joined { return :what_passed }
+  entrances = ways_into_either(landmarks, up, down)
+  if entrances.is_empty() { :what_passed } else { :where_joined(entrances) }
+}
+
+// The landmark from the oldest clue that says they joined at or passed one.
+fn oldest_behind(facts: [Fact]) -> Landmark? {
+  claim if result is some(it) { is_oldest_behind(it, facts) } else { not has_one_behind(facts) }
+
+  for at, fact in facts {
+    invariant not has_one_behind(facts[..at])
+
+    if fact is :landmark(landmark, :joined | :passed, _) | :order(landmark, _, _) {
+      return landmark
+    }
+  }
+
+  none
 }
 
 // A patrol can't turn round on a highway, so it must never join beyond the driver.

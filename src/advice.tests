@@ -1,6 +1,7 @@
 import ../share/clues { SavedClue }
 import ./briefing { brief }
 import ./fixtures { a1, maya }
+import ./sample { r7 }
 
 fn entrance(direction: Direction, low: road.Km, high: road.Km) -> Text {
   last_entrance(a1.landmarks, direction, Stretch { low, high })?.id else "none"
@@ -56,7 +57,7 @@ test "either answer to a question shortens the stretch, and causes no conflict" 
   }
 }
 
-fn asked(direction: Direction, said: List<SavedClue>, highway: road.Highway = a1) -> Question? {
+fn asked(direction: Direction?, said: List<SavedClue>, highway: road.Highway = a1) -> Question? {
   saved = Request {
     opened_at: Moment.epoch(),
     breakdown: maya.breakdown,
@@ -95,11 +96,117 @@ test "a caller who answers truthfully is inside the stretch, wherever they joine
             has_passed = joined <= progress(landmark.km, direction) < car
             :landmark(landmark.id, if has_passed { :passed } else { :ahead }, none)
           }
+          :what_passed | :whether_passed_since(_, _) => panic("the direction is chosen")
         })
       }
 
       stretch = brief(a1, direction, said).stretch(direction) else panic("that's a conflict")
       expect stretch.low.units < car.abs() < stretch.high.units
+    }
+  }
+}
+
+// ## A direction that isn't sure
+
+test "where they joined is asked with no landmark inside a stretch, unless no entrance fits" {
+  expect asked(none, [:post(20)]) is some(:where_joined(offered))
+    and offered.map(it => it.id) == ["exit-1", "exit-2", "exit-3", "exit-4"]
+  expect asked(none, [:landmark("north", :ahead, none)]) is some(:where_joined(offered))
+    and offered.map(it => it.id) == ["exit-1", "exit-2"]
+
+  no_way_in = road.Highway { ..a1, landmarks: a1.landmarks.filter(it => it.entrance is none) }
+  expect asked(none, [], highway: no_way_in) is some(:what_passed)
+}
+
+test "the question is since the oldest clue that has a landmark behind them" {
+  said: List<SavedClue> = [
+    :landmark("exit-4", :ahead, none), :landmark("exit-2", :passed, none),
+    :landmark("exit-1", :joined, none),
+  ]
+  expect asked(none, said) is some(:whether_passed_since(since, _)) and since.id == "exit-2"
+}
+
+test "neither answer causes a conflict, even if two clues say where they joined" {
+  said: List<SavedClue> = [:landmark("exit-1", :joined, none), :landmark("exit-2", :joined, none)]
+  some(:whether_passed_since(since, next)) = asked(none, said) else panic("there's a question")
+  expect brief(a1, none, said + [:order(since.id, next.id, each(true, false))]).stretch(:up)
+    is not none
+}
+
+// The kilometers that would be left on both sides after the worse answer, found by giving each.
+fn left_by_worse_answer(
+  highway: road.Highway,
+  said: List<SavedClue>,
+  since: Landmark,
+  next: Landmark,
+) -> Int {
+  left = [true, false].map(has_passed => {
+    briefing = brief(highway, none, said + [:order(since.id, next.id, has_passed)])
+    Direction.all.sum(side => briefing.stretch(side)?.length().units else 0)
+  })
+
+  max(left[0], left[1])
+}
+
+test "no landmark would leave less to search than the one that's asked about" (
+  start: u8,
+  answers: List<Bool>,
+) {
+  highway = r7()
+  var said: List<SavedClue> = [:landmark(highway.landmarks[Int(start) % 17].id, :passed, none)]
+  for has_passed in answers {
+    some(:whether_passed_since(since, next)) = asked(none, said, highway: highway) else return
+    least = highway.landmarks.map(it => left_by_worse_answer(highway, said, since, it)).min()
+    expect left_by_worse_answer(highway, said, since, next) == least
+    said.push(:order(since.id, next.id, has_passed))
+    expect not brief(highway, none, said).is_conflict()
+  }
+}
+
+// A trip as the caller knows it. `joined` and `car` count tenths of a kilometer as it's driven.
+data Trip { direction: Direction, joined: Int, car: Int }
+
+fn Trip.has_passed(self, landmark: Landmark) -> Bool {
+  landmark.sides.serves(@direction) and @joined <= progress(landmark.km, @direction) < @car
+}
+
+// Answers each question truthfully after the first clue, and checks the stretch after each.
+fn follow(highway: road.Highway, trip: Trip, first: SavedClue) {
+  var said: List<SavedClue> = [first]
+  loop {
+    stretch =
+      brief(highway, none, said).stretch(trip.direction) else panic("their side is ruled out")
+    (start, end) = (stretch.start(trip.direction), stretch.end(trip.direction))
+    expect progress(start, trip.direction) < trip.car <= progress(end, trip.direction)
+    question_now = asked(none, said, highway: highway) else return
+    :whether_passed_since(since, next) = question_now else panic("a landmark is behind them")
+    is_later = progress(next.km, trip.direction) > progress(since.km, trip.direction)
+    said.push(:order(since.id, next.id, is_later and trip.has_passed(next)))
+  }
+}
+
+// The answers only change at a landmark, so the car stops level with each, and just to either side.
+test "a truthful caller who doesn't know their direction is always inside their side's stretch" {
+  (highway, direction) = (r7(), each(Direction.up, Direction.down))
+  some(:where_joined(offered)) =
+    asked(none, [], highway: highway) else panic("it's the first question")
+  places = highway.landmarks.map(it => progress(it.km, direction))
+  last = progress(highway.route.extent.end(direction), direction)
+  for way_in in highway.landmarks.filter(it => it.has_entrance(direction)) {
+    joined = progress(way_in.km, direction)
+    for car in places.flat_map(at => [at - 1, at, at + 1]).filter(at => joined < at < last) {
+      trip = Trip { direction, joined, car }
+      expect offered.has(way_in)
+      follow(highway, trip, :landmark(way_in.id, :joined, none))
+
+      // They may not know where they joined, and only remember the last landmark.
+      latest =
+        highway.landmarks.filter(it => trip.has_passed(it)).max_by(it => progress(it.km, direction))
+      follow(
+        highway,
+        trip,
+        :landmark(latest?.id else panic("they've passed their entrance"), :passed, none),
+      )
     }
   }
 }

@@ -5,7 +5,7 @@ import server/backend { Tx }
 import ../share/clues { SavedClue }
 import ../share/road { Direction, Landmark }
 import ./access { editable }
-import ./advice
+import ./advice { Question }
 import ./briefing
 import ./highways
 import ./landmarks
@@ -71,27 +71,40 @@ export mutation withdraw_clue(edit db: State, edit tx: Tx, number: Int, clue: Sa
   db.record(edit tx, number, "withdrew a clue: {clues.wording(fact)}")
 }
 
-pub type Answer = passed | ahead | unsure
+pub type Answer = passed | not_passed | unsure
 
-// The caller's answer to "Have you passed it?" `asked` is the landmark that the question named.
-export mutation answer(
-  edit db: State,
-  edit tx: Tx,
-  number: Int,
-  asked: Seen<Landmark>,
-  said: Answer,
-) {
+// The landmarks that a question named: "Have you passed it?", or "Since then, have you passed it?"
+pub data Asked { landmark: Landmark, since: Landmark? = none }
+
+// Without a direction, a no doesn't mean that the landmark is ahead. So a question with no `since`
+// needs one, and a question that has one must still be the one to ask.
+spec fn can_be_answered(db: State, saved: Request, asked: Asked) -> Bool {
+  if asked.since is some(since) {
+    question_for(db, saved) == Question.whether_passed_since(since, asked.landmark)
+  } else {
+    saved.direction is not none
+      and db.highways.row(saved.highway_id)?.landmark(asked.landmark.id) == asked.landmark
+  }
+}
+
+// The caller's answer to whether they've passed a landmark.
+export mutation answer(edit db: State, edit tx: Tx, number: Int, asked: Seen<Asked>, said: Answer) {
   spec found = editable(old db, (old tx).role, number)
-  spec clue =
-    SavedClue.landmark(asked.value.id, if said is :passed { :passed } else { :ahead }, none)
+  spec next_id = asked.value.landmark.id
+  spec clue = if asked.value.since is some(it) {
+    SavedClue.order(it.id, next_id, said is :passed)
+  } else {
+    SavedClue.landmark(next_id, if said is :passed { :passed } else { :ahead }, none)
+  }
+
   claim succeeds
     == (found is some(was)
-      and (old db).highways.row(was.highway_id)?.landmark(asked.value.id) == asked.value
+      and can_be_answered(old db, was, asked.value)
       and (said is :unsure or (not was.clues.has(clue) and was.clues.size < 40)))
   claim if succeeds and found is some(was) {
     db.requests.row(number) is some(now)
       and if said is :unsure {
-        now == Request { ..was, unsure_ids: now.unsure_ids } and now.unsure_ids.has(asked.value.id)
+        now == Request { ..was, unsure_ids: now.unsure_ids } and now.unsure_ids.has(next_id)
       } else {
         now.is_same_but_for_news(Request { ..was, clues: now.clues })
           and now.clues == was.clues + [clue]
@@ -99,13 +112,26 @@ export mutation answer(
   }
 
   saved = access.open_request(db, tx.role, number, :take_calls)
-  id = asked.value.id
-  asked.check_unchanged(landmarks.find(db.highway_of(saved), id))
-  match said {
-    :passed => add_clue(edit db, edit tx, number, :landmark(id, :passed, none))
-    :ahead => add_clue(edit db, edit tx, number, :landmark(id, :ahead, none))
-    :unsure => mark_unsure(edit db, edit tx, number, id)
+  id = asked.value.landmark.id
+  if saved.direction is not none {
+    asked.check_unchanged(Asked { landmark: landmarks.find(db.highway_of(saved), id) })
+  } else if question_for(db, saved) is some(:whether_passed_since(since, next)) {
+    asked.check_unchanged(Asked { landmark: next, since })
+  } else {
+    fail calls.invalid("That's no longer the question, so the answer wasn't saved.")
   }
+
+  match (said, asked.value.since) {
+    (:unsure, _) => mark_unsure(edit db, edit tx, number, id)
+    (_, some(since)) => add_clue(edit db, edit tx, number, :order(since.id, id, said is :passed))
+    (:passed, none) => add_clue(edit db, edit tx, number, :landmark(id, :passed, none))
+    (:not_passed, none) => add_clue(edit db, edit tx, number, :landmark(id, :ahead, none))
+  }
+}
+
+fn question_for(db: State, saved: Request) -> Question? {
+  listed = highways.listed(saved.highway_id, db.highway_of(saved))
+  advice.suggest(listed.landmarks, saved, db.briefing_of(saved))
 }
 
 // The caller can't say whether they've passed this landmark, so it isn't suggested again.
@@ -178,9 +204,7 @@ fn entrances_to_offer(db: State, saved: Request) -> List<Landmark> {
     every clue in saved.clues { clue is not :landmark(_, :joined, _) }
   }
 
-  listed = highways.listed(saved.highway_id, db.highway_of(saved))
-  question = advice.suggest(listed.landmarks, saved, db.briefing_of(saved))
-  if question is some(:where_joined(entrances)) { entrances } else { [] }
+  if question_for(db, saved) is some(:where_joined(entrances)) { entrances } else { [] }
 }
 
 export mutation set_direction(edit db: State, edit tx: Tx, number: Int, direction: Direction?) {

@@ -571,3 +571,177 @@ test "each side has its own drawing and list, and a clue isn't blamed while eith
     expect tab.count(css(".clues .badge")) == 0
   })
 }
+
+const yes = "Yes, passed it"
+const no = "No, haven't passed it"
+
+// Presses a button, and waits until the next press wouldn't be taken for a double click.
+fn press(tab: BrowserTab, button: Str) {
+  tab.click(button)
+  wait(1s)
+}
+
+test "the desk asks where they joined on either side, which can tell the direction" with test_tabs {
+  play(() => {
+    shift = start_shift(:r7)
+    tab = shift.cara.open_tab("/requests/{shift.open(none)}")
+    expect sides_on(tab) == [
+      "Toward Highmoor", "km 0.0 to 96.0", "Exit 1 Saltmouth Docks",
+      "Toward Saltmouth", "km 96.0 to 0.0", "Exit 8 Highmoor",
+    ]
+    expect question_on(tab) == [where_joined]
+    expect offers_on(tab)
+      == "Exit 1, Exit 2, Exit 3, Exit 4, Exit 5, Exit 6, Summit Services, Exit 7, Exit 8"
+    press(tab, "Exit 4 Oxley")
+    expect sides_on(tab) == [worked_out, "km 34.5 to 0.0", "Exit 4 Oxley"]
+    expect question_on(tab) == ["“Since Exit 4 Oxley, have you passed Exit 3 Reedham?”"]
+    press(tab, "Not sure")
+    expect question_on(tab) == ["“Since Exit 4 Oxley, have you passed Exit 2 Airport?”"]
+    expect tab.texts(css(".clue")) == ["Joined at Exit 4 Oxley"]
+  })
+}
+
+test "answers narrow both sides, and withdrawing one brings a side back" with test_tabs {
+  play(() => {
+    shift = start_shift(:r7)
+    tab = shift.cara.open_tab("/requests/{shift.open(none)}")
+    exit_6 = "Exit 6 Quarry Road"
+    press(tab, exit_6)
+    expect sides_on(tab) == [
+      "Toward Highmoor",
+      "km 63.2 to 96.0",
+      exit_6,
+      "Toward Saltmouth",
+      "km 63.2 to 0.0",
+      exit_6,
+    ]
+    expect question_on(tab) == ["“Since {exit_6}, have you passed Exit 5 Thornbury?”"]
+    press(tab, no)
+    both: List<Text> = [
+      "Toward Highmoor",
+      "km 63.2 to 96.0",
+      exit_6,
+      "Toward Saltmouth",
+      "km 63.2 to 46.8",
+      exit_6,
+    ]
+    expect sides_on(tab) == both
+    expect question_on(tab) == ["“Since {exit_6}, have you passed Blackwater Viaduct?”"]
+    press(tab, yes)
+    expect sides_on(tab) == [worked_out, "km 70.9 to 96.0", exit_6]
+    expect question_on(tab) == ["“Since {exit_6}, have you passed Exit 7 Coldwell?”"]
+    press(tab, "Withdraw: Passed Blackwater Viaduct after {exit_6}")
+    expect sides_on(tab) == both
+    expect tab.texts(css(".clue"))
+      == ["Joined at {exit_6}", "Hasn't passed Exit 5 Thornbury since {exit_6}"]
+  })
+}
+
+test "a caller who isn't sure where they joined is asked what they remember passing"
+    with test_tabs {
+  play(() => {
+    shift = start_shift(:r7)
+    tab = shift.cara.open_tab("/requests/{shift.open(none)}")
+    press(tab, "Not sure, or none of these")
+    expect question_on(tab) == ["“What do you remember passing?”"]
+      and tab.count(css(".question button")) == 0
+    tab.type("Which landmark?", "windmill")
+    tab.press("enter")
+    tab.click("Already passed")
+    press(tab, "Add clue")
+    expect sides_on(tab) == [
+      "Toward Highmoor", "km 40.3 to 96.0", "Exit 3 Reedham",
+      "Toward Saltmouth", "km 40.3 to 0.0", "Exit 5 Thornbury",
+    ]
+
+    tab.click("Order")
+    tab.type("First they passed", "windmill")
+    tab.press("enter")
+    tab.type("And after that", "canal")
+    tab.press("enter")
+    press(tab, "Add clue")
+    only_down: List<Text> = [worked_out, "km 28.6 to 0.0", "Exit 4 Oxley"]
+    expect sides_on(tab) == only_down
+    press(tab, "Withdraw: Passed Windmill Services")
+    expect sides_on(tab) == only_down
+    expect question_on(tab) == ["“Since Windmill Services, have you passed Exit 2 Airport?”"]
+    for name in ["Windmill Services", "Canal Aqueduct"] {
+      named = Seen.of(landmark_named(shift.cara, name))
+      expect shift.supervisor.send(Server.landmarks.remove(shift.highway_id, named)) fails e
+        and e.message == "A clue in request 1 names it. Remove it once that's closed."
+    }
+
+    press(tab, "Choose Highmoor")
+    expect sides_on(tab) == [
+      "The clues conflict",
+      "“Passed Canal Aqueduct after Windmill Services” can't be true, since Windmill Services doesn't come first toward Highmoor.",
+    ]
+    expect tab.has_text(
+      css(".conflict"),
+      "would all fit if the driver were heading toward Saltmouth",
+    )
+  })
+}
+
+test "a caller who joined at Exit 6, and is at km 65, ends with two stretches" with test_tabs {
+  play(() => {
+    shift = start_shift(:r7)
+    tab = shift.cara.open_tab("/requests/{shift.open(none)}")
+    press(tab, "Exit 6 Quarry Road")
+    while tab.is_visible(no) { press(tab, no) }
+    expect tab.texts(css(".figure")) == ["km 63.2 to 70.9", "km 63.2 to 57.7"]
+    expect question_on(tab) == ["“Can you see a kilometer post?”"]
+  })
+}
+
+test "a press is stopped once if someone else's choice of direction has changed the question"
+    with test_tabs {
+  play(() => {
+    shift = start_shift(:r7)
+    (first, second) = each<(Direction?, Direction?)>((some(:up), none), (none, some(:up)))
+    number = shift.open(first)
+    shift.add_clue(:joined, "Exit 7 Coldwell")
+    tab = shift.cara.open_tab("/requests/{number}")
+    shift.supervisor.send(Server.interview.set_direction(number, second))
+    wait(3s)
+    press(tab, yes)
+    expect tab.screen().contains("this has changed") and tab.count(css(".clue")) == 1
+    press(tab, yes)
+    expect tab.texts(css(".clue"))[1]
+      == if second is none {
+        "Passed Deer Crossing after Exit 7 Coldwell"
+      } else {
+        "Passed Deer Crossing"
+      }
+  })
+}
+
+test "a no that comes late isn't saved as still ahead, once the direction isn't sure" {
+  play(() => {
+    shift = start_shift(:r7)
+    number = shift.open()
+    if each(true, false) { shift.add_clue(:joined, "Exit 6 Quarry Road") }
+    asked = Seen.of(Asked { landmark: landmark_named(shift.cara, "Exit 5 Thornbury") })
+    shift.supervisor.send(Server.interview.set_direction(number, none))
+    expect shift.cara.send(Server.interview.answer(number, asked, :not_passed)) fails _
+    expect shift.detail().log[0].text == "changed the direction: not sure"
+  })
+}
+
+test "of a yes and a no at the same moment one is saved, so they cause no conflict" {
+  play(() => {
+    shift = start_shift(:r7)
+    number = shift.open(none)
+    shift.add_clue(:joined, "Exit 6 Quarry Road")
+    some(:whether_passed_since(since, next)) =
+      shift.detail().question else panic("it's the next question")
+    asked = Seen.of(Asked { landmark: next, since })
+    sends = [(shift.cara, Answer.passed), (shift.supervisor, Answer.not_passed)]
+    replies = simulate(only: [], () => tasks.map_index(2, i => {
+      sends[i].0.post_call(Server.interview.answer(number, asked, sends[i].1))
+    }))
+
+    expect replies.count(reply => reply.status() == 200) == 1
+    expect not shift.detail().summary.briefing.is_conflict()
+  })
+}

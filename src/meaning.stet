@@ -202,3 +202,38 @@ pub spec fn joined_before(landmark: Landmark, direction: Direction, facts: [Fact
 pub spec fn worst_case(landmark: Landmark, stretch: Stretch) -> Int {
   max(landmark.km.units - stretch.low.units, stretch.high.units - landmark.km.units)
 }
+
+// The same for "Since X, have you passed it?", on both sides together. X is behind both stretches.
+// A yes leaves just what's beyond the landmark, on the side where it's an open question, and a no
+// leaves all the rest.
+pub spec fn worst_case_of_both(landmark: Landmark, up: Stretch?, down: Stretch?) -> Int {
+  (after_yes_up, after_no_up) = split_at(landmark, :up, up)
+  (after_yes_down, after_no_down) = split_at(landmark, :down, down)
+  max(after_yes_up + after_yes_down, after_no_up + after_no_down)
+}
+
+spec fn split_at(landmark: Landmark, direction: Direction, shaded: Stretch?) -> (Int, Int) {
+  stretch = shaded else return (0, 0)
+  (low, km, high) = (stretch.low.units, landmark.km.units, stretch.high.units)
+  if not is_open_question(landmark, direction, stretch) { return (0, high - low) }
+  if direction is :up { (high - km, km - low) } else { (km - low, high - km) }
+}
+
+pub spec fn is_open_on_either(landmark: Landmark, up: Stretch?, down: Stretch?) -> Bool {
+  (up is some(stretch) and is_open_question(landmark, :up, stretch))
+    or (down is some(other) and is_open_question(landmark, :down, other))
+}
+
+pub spec fn could_have_joined_either(landmark: Landmark, up: Stretch?, down: Stretch?) -> Bool {
+  (up is some(stretch) and could_have_joined(landmark, :up, stretch))
+    or (down is some(other) and could_have_joined(landmark, :down, other))
+}
+
+// Whether it's from the oldest clue that says they joined at or passed a landmark.
+pub spec fn is_oldest_behind(landmark: Landmark, facts: [Fact]) -> Bool {
+  any at in 0..facts.size {
+    facts[at] is :landmark(named, :joined | :passed, _) | :order(named, _, _)
+      and named == landmark
+      and not has_one_behind(facts[..at])
+  }
+}

@@ -12,3 +12,12 @@ test "a supervisor loads the sample highway, but not twice" with scenarios, test
     expect admin.send(Server.sample.load()) fails e and e.message == "R7 is already listed."
   })
 }
+
+// The sample, for tests that need no server. Each landmark's id is its name.
+pub fn r7() -> Highway {
+  landmarks = rows.map(((kind, name, km, sides, entrance, looks)) => {
+    Landmark { id: name, kind, name, km, sides, entrance, looks }
+  })
+
+  Highway { route, landmarks }
+}

@@ -2,8 +2,9 @@
 import ../share/clues { SavedClue }
 import ../share/finding { Briefing }
 import ../share/road { Direction }
-import ./advice { next_question, ways_in }
-import ./meaning { has_one_behind, is_possible, joined_before }
+import ./advice { next_on_either, next_question, ways_in, ways_into_either }
+import ./meaning { has_one_behind, is_oldest_behind, is_possible, joined_before }
+import ./request { Request }
 import ./requests { Covered, Detail, Standing, Summary }
 import ./state { State }
 
@@ -56,7 +57,7 @@ pub spec fn has_its_question(db: State, detail: Detail) -> Bool {
   saved = db.requests.row(detail.summary.number) else return false
   highway = db.highways.row(saved.highway_id) else return false
   if not is_permutation(detail.landmarks, highway.landmarks) { return false }
-  direction = saved.direction else return detail.question is none
+  direction = saved.direction else return has_question_for_either(saved, detail)
   stretch = briefing.stretch(direction) else return detail.question is none
   best = next_question(detail.landmarks, direction, stretch, saved.unsure_ids)
   entrances = ways_in(detail.landmarks, direction, stretch)
@@ -67,7 +68,27 @@ pub spec fn has_its_question(db: State, detail: Detail) -> Bool {
       best is not none and asks_where and identical(offered, entrances)
     some(:whether_passed(landmark, is_warned)) =>
       best == landmark and not asks_where and is_warned == is_unsettled
+    some(:what_passed | :whether_passed_since(_, _)) => false
     none => best is none
+  }
+}
+
+// If the direction isn't sure, no landmark is suggested until there's one to ask "since".
+spec fn has_question_for_either(saved: Request, detail: Detail) -> Bool {
+  briefing = detail.summary.briefing
+  (up, down) = (briefing.stretch(:up), briefing.stretch(:down))
+  if up is none and down is none { return detail.question is none }
+  best = next_on_either(detail.landmarks, up, down, saved.unsure_ids)
+  entrances = ways_into_either(detail.landmarks, up, down)
+  is_unsettled = not has_one_behind(briefing.facts)
+  asks_where = is_unsettled and not saved.is_unsure_where_joined and not entrances.is_empty()
+  match detail.question {
+    some(:where_joined(offered)) => asks_where and identical(offered, entrances)
+    some(:what_passed) => is_unsettled and not asks_where
+    some(:whether_passed_since(since, next)) =>
+      is_oldest_behind(since, briefing.facts) and best == next
+    some(:whether_passed(_, _)) => false
+    none => not is_unsettled and best is none
   }
 }
 

@@ -5,7 +5,7 @@ import widgets/combobox { Option, SearchableSelect }
 import widgets/tabs
 import ../../share/clues { Distance, Relation, Remark }
 import ../../share/road { Km, Landmark, progress }
-import ../../src/interview { Answer }
+import ../../src/interview { Answer, Asked }
 import ../../src/requests { Detail }
 import ./layout { Field }
 import ./words
@@ -15,18 +15,40 @@ pub view Question(detail: Detail) {
 
   if detail.question is some(:where_joined(entrances)) {
     <JoiningQuestion number={number} entrances={entrances}/>
-  } else if detail.question is some(:whether_passed(landmark, may_have_joined_after)) {
+  } else if asked_in(detail) is some(asked) {
+    // One view asks both kinds, so that a press is stopped when one takes the other's place.
     <LandmarkQuestion
       number={number}
-      landmark={landmark}
-      may_have_joined_after={may_have_joined_after}
+      asked={asked}
+      may_have_joined_after={detail.question is some(:whether_passed(_, true))}
     />
+  } else if detail.question is some(:what_passed) {
+    <div class="card question">
+      <small>"Ask next"</small>
+      <h2>"“What do you remember passing?”"</h2>
+      <p class="muted">
+        "Let them name it, and add it as a clue. Two in order tell the direction."
+      </p>
+    </div>
   } else if not detail.summary.briefing.is_conflict() {
     <div class="card question">
       <small>"Ask next"</small>
       <h2>"“Can you see a kilometer post?”"</h2>
-      <p class="muted">"There's no landmark left to ask about in this stretch."</p>
+      where_left = if detail.summary.briefing.has_two_stretches() {
+        "either stretch"
+      } else {
+        "this stretch"
+      }
+      <p class="muted">"There's no landmark left to ask about in {where_left}."</p>
     </div>
+  }
+}
+
+fn asked_in(detail: Detail) -> Asked? {
+  match detail.question {
+    some(:whether_passed(landmark, _)) => Asked { landmark }
+    some(:whether_passed_since(since, next)) => Asked { landmark: next, since }
+    _ => none
   }
 }
 
@@ -49,24 +71,32 @@ view JoiningQuestion(number: Int, entrances: List<Landmark>) {
   </div>
 }
 
-view LandmarkQuestion(number: Int, landmark: Landmark, may_have_joined_after: Bool) {
+view LandmarkQuestion(number: Int, asked: Asked, may_have_joined_after: Bool) {
   // Someone else's change can bring another question while the caller is thinking about this one.
   // The next press is then stopped.
-  live decision = calls.deciding_on(landmark)
+  live decision = calls.deciding_on(asked)
 
   fn answer(said: Answer) { await Server.interview.answer(number, @decision.seen, said) }
+
+  landmark = asked.landmark
 
   // The key gives each question its own buttons, so that a double click can't answer the next.
   <div class="card question" key={landmark.id}>
     <small>"Ask next"</small>
-    <h2>"“Have you passed {landmark.name}?”"</h2>
+    if asked.since is some(since) {
+      <h2>"“Since {since.name}, have you passed {landmark.name}?”"</h2>
+    } else {
+      <h2>"“Have you passed {landmark.name}?”"</h2>
+    }
     if not landmark.looks.is_blank() { <p class="muted">{landmark.looks}</p> }
     if may_have_joined_after {
       <p class="warning">"Someone who joined after {landmark.name} will also say no."</p>
     }
     <div class="row">
       <button on.click={await answer(:passed)}>"Yes, passed it"</button>
-      <button on.click={await answer(:ahead)}>"No, not yet"</button>
+      <button on.click={await answer(:not_passed)}>
+        if asked.since is none { "No, not yet" } else { "No, haven't passed it" }
+      </button>
       <button class="ghost" on.click={await answer(:unsure)}>"Not sure"</button>
     </div>
   </div>
