@@ -1,7 +1,7 @@
 // All that a patrol is told about where to look.
 import bytes { Bytes }
 import ./clues { Fact, saved }
-import ./road { Direction, Landmark, Stretch }
+import ./road { Direction, Landmark, Sides, Stretch }
 
 // Clues that can't be true, by their positions in the list.
 pub type Clash = alone(Int) | pair(Int, Int)
@@ -75,6 +75,13 @@ pub fn Briefing.is_conflict(self) -> Bool { @stretch(:up) is none and @stretch(:
 
 pub fn Briefing.has_two_stretches(self) -> Bool {
   @stretch(:up) is not none and @stretch(:down) is not none
+}
+
+// Whether a failed search may name these sides. It has to if there are two, and each needs a
+// stretch.
+pub fn Briefing.allows_search(self, sides: Sides?) -> Bool {
+  named = sides else return not @has_two_stretches()
+  (named is :down or @stretch(:up) is not none) and (named is :up or @stretch(:down) is not none)
 }
 
 pub fn Briefing.blames(self, at: Int) -> Bool {

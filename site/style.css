@@ -41,6 +41,7 @@
 
 .pair { display: grid; grid-template-columns: 1fr 1fr; gap: 1rem }
 .pasted { min-height: 8rem; max-height: 40vh }
+.badge.side-left { max-width: 100%; height: auto; white-space: normal; overflow-wrap: anywhere }
 p.alert { max-width: none }
 .slim { max-width: 28rem }
 
@@ -60,6 +61,7 @@ fieldset[name=code] { display: contents }
 
 .new-request { display: grid; grid-template-columns: repeat(auto-fit, minmax(min(100%, 22rem), 1fr)); max-width: none }
 .choices { display: grid; grid-template-columns: 1fr 1fr; gap: 0.5rem }
+.choices.one-column { grid-template-columns: 1fr }
 .choices label { margin: 0; padding: 0.7rem; border: 1px solid var(--border); border-radius: var(--radius) }
 .choices label:has(:checked) { border-color: var(--ring); background: var(--selected) }
 

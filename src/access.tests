@@ -154,7 +154,7 @@ fn pass_through_a_request(name: Str, supervisor: TestClient, patrol: TestClient)
     seen = Seen.of(patrol.send(Server.requests.one(number)).edition)
     patrol.send(Server.patrol.confirm_read(number, seen))
     if is_reported {
-      patrol.send(Server.patrol.report_not_found(number, seen, ""))
+      patrol.send(Server.patrol.report_not_found(number, seen, none, ""))
     }
   }
 }

@@ -22,7 +22,7 @@ test "the history lists closed requests, and its figures follow the search"
     // canceled, and 4 stays open.
     shift.send_pat()
     _ = (shift.open(:down), shift.open(), shift.open())
-    shift.pat.send(Server.patrol.report_not_found(1, shift.briefing(), ""))
+    shift.pat.send(Server.patrol.report_not_found(1, shift.briefing(), none, ""))
     for step in [(2, 10m, patrol.Help.fixed), (1, 30m, patrol.Help.towed)] {
       (number, delay, help) = step
       wait(delay)
@@ -50,7 +50,7 @@ fn search_in_vain(van: TestClient, number: Int) {
   van.send(Server.patrol.take_request(number))
   seen = Seen.of(van.send(Server.requests.one(number)).edition)
   van.send(Server.patrol.confirm_read(number, seen))
-  van.send(Server.patrol.report_not_found(number, seen, ""))
+  van.send(Server.patrol.report_not_found(number, seen, none, ""))
 }
 
 fn help_after(delay: Duration, van: TestClient, number: Int) {

@@ -1,6 +1,7 @@
 // What a patrol driver does to a request.
 import calls { Seen }
 import server/backend { Tx }
+import ../share/road { Direction, Route, Sides }
 import ./access
 import ./account
 import ./request { FailedSearch, Hold, Note, Outcome, Request, with_note }
@@ -85,23 +86,39 @@ export mutation confirm_read(edit db: State, edit tx: Tx, number: Int, seen: See
   db.record(edit tx, number, "read the latest clues")
 }
 
-// This puts the request back in the queue, for the desk to call the member again.
+// Whether a report names a side when there are two, and names none that has no stretch.
+spec fn names_its_sides(seen: Edition, sides: Sides?) -> Bool {
+  (has_up, has_down) =
+    (seen.briefing.stretch(:up) is not none, seen.briefing.stretch(:down) is not none)
+  match sides {
+    none => not (has_up and has_down)
+    some(:up) => has_up
+    some(:down) => has_down
+    some(:both) => has_up and has_down
+  }
+}
+
+// This puts the request back in the queue, for the desk to call the member again, or for a patrol
+// to search the side that's left.
 export mutation report_not_found(
   edit db: State,
   edit tx: Tx,
   number: Int,
   seen: Seen<Edition>,
+  sides: Sides?,
   note: Note,
 ) {
   claim succeeds
     == (own_hold(old db, old tx, number) is some(hold)
       and hold.read == seen.value.briefing
       and hold.news is none
-      and is_latest(old db, number, seen.value))
+      and is_latest(old db, number, seen.value)
+      and names_its_sides(seen.value, sides))
   claim if succeeds {
     (old db).requests.row(number) is some(was)
       and db.requests.row(number) is some(now)
       and now.searches.size == was.searches.size + 1
+      and now.searches[was.searches.size].sides == sides
   }
 
   saved = access.held_request(db, tx, number)
@@ -112,20 +129,41 @@ export mutation report_not_found(
   if db.has_news(saved) { fail calls.invalid(changed_since) }
   seen.check_unchanged(requests.edition(saved, latest), changed_since)
 
-  search = FailedSearch { patrol_id: tx.user_id, at: tx.now, briefing: latest }
+  if not latest.allows_search(sides) {
+    why = if sides is none {
+      "Say which side you searched."
+    } else {
+      "That side has no stretch to search."
+    }
+
+    fail calls.invalid(why)
+  }
+
+  search = FailedSearch { patrol_id: tx.user_id, at: tx.now, briefing: latest, sides }
   db.requests.put(number, Request {
     ..saved,
     status: :waiting,
     searches: saved.searches + [search],
   })
 
-  place = if latest.known_direction() is some(side) and latest.stretch(side) is some(stretch) {
-    " {stretch.span(side)}"
-  } else {
-    ""
-  }
-
+  place = place_of(search, db.highway_of(saved).route)
   db.record(edit tx, number, with_note("searched{place} and found nobody", note))
+}
+
+// It's empty for a conflict, and otherwise begins with a space.
+fn place_of(search: FailedSearch, route: Route) -> Text {
+  spans = Direction.all.filter_map(side => {
+    span = (try search.covered(side)).span(side)
+    some(
+      if search.briefing.direction() is none {
+        " {span} toward {route.toward(side)}"
+      } else {
+        " {span}"
+      }
+    )
+  })
+
+  spans.join(" and")
 }
 
 export mutation hand_back(edit db: State, edit tx: Tx, number: Int, note: Note) {

@@ -176,7 +176,7 @@ test "a failed search puts the request back, for a call back until there's a new
   play(() => {
     shift = start_shift()
     shift.send_pat()
-    shift.pat.send(Server.patrol.report_not_found(1, shift.briefing(), "Thick fog"))
+    shift.pat.send(Server.patrol.report_not_found(1, shift.briefing(), none, "Thick fog"))
     detail = shift.detail()
     expect detail.summary.standing is :waiting and detail.summary.needs_call_back
     expect detail.log[0].text == "searched km 18.0 to 36.0 and found nobody: “Thick fog”"
@@ -197,7 +197,7 @@ test "taking a request doesn't count as reading it, and nor does an earlier hold
     shift.send_pat()
     shift.pat.send(Server.patrol.hand_back(1, ""))
     shift.pat.send(Server.patrol.take_request(1))
-    expect shift.pat.send(Server.patrol.report_not_found(1, shift.briefing(), "")) fails e
+    expect shift.pat.send(Server.patrol.report_not_found(1, shift.briefing(), none, "")) fails e
       and e.message == changed_since
   })
 }
@@ -234,17 +234,17 @@ test "after any news, a failed search is refused until the patrol has read it" {
     fresh = shift.briefing()
     expect shift.detail().summary.has_unread
     for refused in [
-      Server.patrol.report_not_found(1, stale, ""),
-      Server.patrol.report_not_found(1, fresh, ""),
+      Server.patrol.report_not_found(1, stale, none, ""),
+      Server.patrol.report_not_found(1, fresh, none, ""),
       Server.patrol.confirm_read(1, stale),
     ] {
       expect shift.pat.send(refused) fails e and e.message == changed_since
     }
 
     shift.pat.send(Server.patrol.confirm_read(1, fresh))
-    expect shift.pat.send(Server.patrol.report_not_found(1, stale, "")) fails e
+    expect shift.pat.send(Server.patrol.report_not_found(1, stale, none, "")) fails e
       and e.message == changed_since
-    shift.pat.send(Server.patrol.report_not_found(1, fresh, ""))
+    shift.pat.send(Server.patrol.report_not_found(1, fresh, none, ""))
   })
 }
 
@@ -252,7 +252,7 @@ test "a change that's undone leaves the mark for a call back" {
   play(() => {
     shift = start_shift()
     shift.send_pat()
-    shift.pat.send(Server.patrol.report_not_found(1, shift.briefing(), ""))
+    shift.pat.send(Server.patrol.report_not_found(1, shift.briefing(), none, ""))
     add_and_withdraw(shift, 20)
     expect shift.detail().summary.needs_call_back
   })
@@ -262,7 +262,7 @@ test "the mark for a call back stays when a landmark is reworded, or a clue is g
   play(() => {
     shift = start_shift()
     shift.send_pat()
-    shift.pat.send(Server.patrol.report_not_found(1, shift.briefing(), ""))
+    shift.pat.send(Server.patrol.report_not_found(1, shift.briefing(), none, ""))
     if each(true, false) {
       correct(shift, "Exit 2 Birch", it => Landmark { ..it, looks: "Water tower" })
     } else {
@@ -297,7 +297,7 @@ test "if a clue and a failed search race, the search is saved only if it came fi
       shift.send_pat()
       sends = [
         (shift.cara, Server.interview.add_clue(1, :post(20))),
-        (shift.pat, Server.patrol.report_not_found(1, shift.briefing(), "")),
+        (shift.pat, Server.patrol.report_not_found(1, shift.briefing(), none, "")),
       ]
       replies = tasks.map_index(2, i => sends[i].0.post_call(sends[i].1))
       expect shift.detail().log[0].text == "added a clue: Can see kilometer post 20.0"
@@ -538,7 +538,7 @@ const from_exit_3 = "Search km 23.0 to 40.3, entering at Exit 3 Reedham (km 23.0
 
 // Pat's failed search is refused, and is saved once Pat has read this notice.
 fn expect_notice(shift: Shift, lines: List<Text>) {
-  expect shift.pat.send(Server.patrol.report_not_found(1, shift.briefing(), "")) fails e
+  expect shift.pat.send(Server.patrol.report_not_found(1, shift.briefing(), none, "")) fails e
     and e.message == changed_since
   tab = shift.pat.open_tab("/requests/1")
   expect news_on(tab) == lines and tab.is_disabled("Couldn't find them")
@@ -641,7 +641,7 @@ test "a press that comes late doesn't cover a change that was undone meanwhile" 
     expect shift.pat.send(Server.patrol.confirm_read(1, stale)) fails e
       and e.message == changed_since
     shift.pat.send(Server.patrol.confirm_read(1, shift.briefing()))
-    expect shift.pat.send(Server.patrol.report_not_found(1, stale, "")) fails e
+    expect shift.pat.send(Server.patrol.report_not_found(1, stale, none, "")) fails e
       and e.message == changed_since
   })
 }
@@ -712,7 +712,7 @@ test "correcting any other detail isn't news" {
       "corrected the member's name, what's wrong and whether they're in danger",
       "corrected the phone",
     ]
-    shift.pat.send(Server.patrol.report_not_found(1, seen, ""))
+    shift.pat.send(Server.patrol.report_not_found(1, seen, none, ""))
   })
 }
 
@@ -773,7 +773,7 @@ test "a press on I've read this doesn't cover a plate that wasn't on the screen"
 test "a corrected vehicle leaves the mark for a call back" {
   play(() => {
     shift = pat_on_r7()
-    shift.pat.send(Server.patrol.report_not_found(1, shift.briefing(), ""))
+    shift.pat.send(Server.patrol.report_not_found(1, shift.briefing(), none, ""))
     correct_details(shift, it => { it.breakdown.vehicle = "Red van" })
     expect shift.detail().summary.needs_call_back
   })

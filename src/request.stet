@@ -3,7 +3,7 @@ import json { Json }
 import server/private_rows { Private }
 import ../share/clues { SavedClue }
 import ../share/finding { Briefing }
-import ../share/road { Direction, Name }
+import ../share/road { Direction, Name, Sides, Stretch }
 import ./meaning { names }
 
 pub type Phone = Text
@@ -39,7 +39,19 @@ pub data Hold {
   changes: Int = 0,
 }
 
-pub data FailedSearch { patrol_id: Text, at: Moment, briefing: Briefing }
+// `sides` is what the patrol said it had searched. It needn't say if there was only one stretch.
+pub data FailedSearch { patrol_id: Text, at: Moment, briefing: Briefing, sides: Sides? = none }
+
+// The stretch that was searched on this side, if one was.
+pub fn FailedSearch.covered(self, side: Direction) -> Stretch? {
+  is_reported = if @sides is some(named) {
+    named.serves(side)
+  } else {
+    not @briefing.has_two_stretches()
+  }
+
+  if is_reported { @briefing.stretch(side) } else { none }
+}
 
 pub type Outcome = fixed | towed | canceled
 

@@ -115,10 +115,13 @@ pub fn Actor.may_report(self, before: State, was: Request?, now: Request?) -> Bo
 }
 
 // The earlier searches stay as they were. A new one says who searched, when and on which briefing,
-// and puts the request back in the queue.
+// and which side if that had two. It puts the request back in the queue.
 pub fn Actor.keeps_searches(self, before: State, was: Request?, now: Request?) -> Bool {
   (some(earlier), some(saved)) = (was, now) else return true
   if saved.searches == earlier.searches { return true }
-  search = FailedSearch { patrol_id: @id, at: @at, briefing: before.briefing_of(earlier) }
-  saved.searches == earlier.searches + [search] and saved.status is :waiting
+  sides = (saved.searches.last() else return false).sides
+  search = FailedSearch { patrol_id: @id, at: @at, briefing: before.briefing_of(earlier), sides }
+  saved.searches == earlier.searches + [search]
+    and search.briefing.allows_search(sides)
+    and saved.status is :waiting
 }

@@ -9,10 +9,11 @@ import ./advice { Question }
 import ./highways
 import ./locating { have_place }
 import ./request { Breakdown, Caller, Outcome, Request }
+import ./searches
 import ./state { State }
 import ./truthful {
   has_its_briefing, has_its_hint, has_its_question, has_its_searches, has_its_status,
-  is_same_search, no_means_ahead,
+  no_means_ahead,
 }
 
 pub type Standing =
@@ -39,6 +40,7 @@ pub data Summary {
   is_mine: Bool,          // Whether the user is the patrol that holds it.
   has_unread: Bool,       // Whether the patrol that holds it has yet to read the briefing.
   needs_call_back: Bool,  // Whether a search has failed, and there's no more to go on.
+  side_left: Direction?,  // The side that's still to be searched, if the other has been.
 }
 
 pub data LogItem { key id: Text, at: Moment, author: Text, text: Text }
@@ -183,27 +185,18 @@ fn summarize(db: State, user: User, number: Int, saved: Request) -> Summary {
     standing: standing(db, saved),
     is_mine: saved.holder() == user.id,
     has_unread: saved.status is :held(hold) and (hold.news is not none or hold.read != briefing),
-    needs_call_back: saved.status is :waiting
-      and saved.searches.last() is some(last)
-      and adds_nothing(briefing, last.briefing),
+    needs_call_back: saved.status is :waiting and searches.leave_nothing(saved.searches, briefing),
+    side_left: if saved.status is :closed(_) {
+      none
+    } else {
+      searches.side_left(saved.searches, briefing)
+    },
   }
-}
-
-fn adds_nothing(latest: Briefing, searched: Briefing) -> Bool {
-  claim result == is_same_search(searched, latest)
-
-  latest.direction() == searched.direction()
-    and Direction.all.all(side => {
-      latest.stretch(side) == searched.stretch(side)
-        and latest.entrance(side)?.id == searched.entrance(side)?.id
-    })
-    and latest.facts.all(fact => searched.has_clue(fact))
-    and searched.facts.all(fact => latest.has_clue(fact))
 }
 
 fn searched_on(saved: Request, briefing: Briefing, side: Direction) -> List<Covered> {
   if briefing.finding(side) is none { return [] }
-  saved.searches.filter_map(it => some(Covered { side, stretch: try it.briefing.stretch(side) }))
+  saved.searches.filter_map(it => some(Covered { side, stretch: try it.covered(side) }))
 }
 
 fn fits_other_way(summary: Summary) -> Bool {

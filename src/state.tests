@@ -310,3 +310,19 @@ test "a failed search is saved as it happened, and stays" {
   still_held = Request { ..reported, status: held.status }
   expect not is_allowed("pat", :patrol, second: held, db => db.requests.put(2, still_held))
 }
+
+test "a failed search names a side if there were two, and none that had no stretch" {
+  direction = each(some(road.Direction.up), none)
+  stood = briefing.brief(a1, direction, waiting.clues)
+  hold = request.Hold { patrol_id: "pat", since: Moment.epoch(), read: stood }
+  held = Request { ..waiting, direction, status: :held(hold) }
+  sides = each<road.Sides?>(none, some(:up), some(:down), some(:both))
+  reported = Request {
+    ..waiting,
+    direction,
+    searches: [FailedSearch { ..search, briefing: stood, sides }],
+  }
+
+  expect is_allowed("pat", :patrol, second: held, db => db.requests.put(2, reported))
+    == if direction is none { sides is not none } else { sides is none | some(:up) }
+}

@@ -4,7 +4,7 @@ import ../share/finding { Briefing }
 import ../share/road { Direction }
 import ./advice { next_on_either, next_question, ways_in, ways_into_either }
 import ./meaning { has_one_behind, is_oldest_behind, is_possible, joined_before }
-import ./request { Request }
+import ./request { FailedSearch, Request }
 import ./requests { Covered, Detail, Standing, Summary }
 import ./state { State }
 
@@ -21,12 +21,13 @@ pub spec fn has_its_status(db: State, user_id: Str, summary: Summary) -> Bool {
   saved = db.requests.row(summary.number) else return false
   flags = (summary.is_mine, summary.has_unread, summary.needs_call_back)
   (summary.opened_at, summary.breakdown) == (saved.opened_at, saved.breakdown)
+    and (every side: Direction {
+      (summary.side_left == side)
+        == (saved.status is not :closed(_) and is_left(saved.searches, summary.briefing, side))
+    })
     and match saved.status {
-      :waiting => {
-        was_searched =
-          saved.searches.last() is some(last) and is_same_search(last.briefing, summary.briefing)
-        summary.standing is :waiting and flags == (false, false, was_searched)
-      }
+      :waiting => summary.standing is :waiting
+        and flags == (false, false, is_all_searched(saved.searches, summary.briefing))
       :held(hold) => summary.standing == :held(db.names.row(hold.patrol_id) else "", hold.since)
         and flags == (hold.patrol_id == user_id, db.has_news(saved), false)
       :closed(closing) => summary.standing
@@ -35,15 +36,64 @@ pub spec fn has_its_status(db: State, user_id: Str, summary: Summary) -> Bool {
     }
 }
 
-// The caller has said nothing more or less, and a patrol would be sent the same way to the same
-// place. How a landmark is worded, and the order of the clues, give nobody more to go on.
-pub spec fn is_same_search(failed: Briefing, next: Briefing) -> Bool {
-  failed.direction() == next.direction()
-    and (every clue: SavedClue { rests_on(failed, clue) == rests_on(next, clue) })
-    and every side: Direction {
-      failed.stretch(side) == next.stretch(side)
-        and failed.entrance(side)?.id == next.entrance(side)?.id
+// Whether the patrol said that it had searched this side. With one stretch that goes without
+// saying.
+spec fn reports(search: FailedSearch, side: Direction) -> Bool {
+  other = if side is :up { Direction.down } else { Direction.up }
+  match search.sides {
+    some(:both) => true
+    some(:up) => side is :up
+    some(:down) => side is :down
+    none => search.briefing.stretch(other) is none
+  }
+}
+
+// Whether this search counts. Only the last does, if the direction was chosen then and is now.
+spec fn counts(searches: [FailedSearch], at: Int, next: Briefing) -> Bool {
+  at == searches.size - 1
+    or next.direction() is none
+    or searches.last()?.briefing.direction() is none
+}
+
+// A patrol has reported searching this side, the caller has said nothing more or less since, and
+// another would be sent the same way to the same place.
+pub spec fn is_searched(searches: [FailedSearch], next: Briefing, side: Direction) -> Bool {
+  next.stretch(side) is not none and any at in 0..searches.size {
+    failed = searches[at].briefing
+    counts(searches, at, next)
+      and reports(searches[at], side)
+      and rest_on_same_clues(failed, next)
+      and failed.stretch(side) == next.stretch(side)
+      and failed.entrance(side)?.id == next.entrance(side)?.id
+  }
+}
+
+// Each side that has a stretch has been searched. If none has one, the same conflict has been.
+pub spec fn is_all_searched(searches: [FailedSearch], next: Briefing) -> Bool {
+  if not next.is_conflict() {
+    return every side: Direction {
+      next.stretch(side) is none or is_searched(searches, next, side)
     }
+  }
+
+  any at in 0..searches.size {
+    failed = searches[at].briefing
+    counts(searches, at, next)
+      and failed.is_conflict()
+      and failed.direction() == next.direction()
+      and rest_on_same_clues(failed, next)
+  }
+}
+
+pub spec fn is_left(searches: [FailedSearch], next: Briefing, side: Direction) -> Bool {
+  next.stretch(side) is not none
+    and not is_searched(searches, next, side)
+    and is_searched(searches, next, if side is :up { :down } else { :up })
+}
+
+// How a landmark is worded, and the order of the clues, give nobody more to go on.
+pub spec fn rest_on_same_clues(failed: Briefing, next: Briefing) -> Bool {
+  every clue: SavedClue { rests_on(failed, clue) == rests_on(next, clue) }
 }
 
 spec fn rests_on(briefing: Briefing, clue: SavedClue) -> Bool {
@@ -112,12 +162,13 @@ pub spec fn has_its_hint(detail: Detail) -> Bool {
     })
 }
 
-// A stretch is marked as searched in vain just if a search of it has failed, on a side that's
+// A stretch is marked as searched in vain just if a patrol has reported that, on a side that's
 // shown.
 pub spec fn has_its_searches(db: State, detail: Detail) -> Bool {
   db.requests.row(detail.summary.number) is some(saved) and every it: Covered {
     detail.searched.has(it)
-      == (detail.summary.briefing.finding(it.side) is not none
-        and any search in saved.searches { search.briefing.stretch(it.side) == it.stretch })
+      == (detail.summary.briefing.finding(it.side) is not none and any search in saved.searches {
+        reports(search, it.side) and search.briefing.stretch(it.side) == it.stretch
+      })
   }
 }

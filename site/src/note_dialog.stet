@@ -2,12 +2,13 @@
 import widgets/dialog
 import ../../src/request { Note }
 
-pub view NoteDialog(question: Str, accept: Str, on.send: Note, on.close) {
+pub view NoteDialog(question: Str, accept: Str, children: view(), on.send: Note, on.close) {
   fn send(note: Note) { await on.send(note) }
 
   <dialog.Dialog aria-label={question} on.close={on.close()}>
     <form on.submit={await send(form)}>
       <h2>{question}</h2>
+      children()
       <label>
         "Note"
         <textarea name="note"></textarea>

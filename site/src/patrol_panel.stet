@@ -3,6 +3,7 @@ import calls { Seen }
 import icons { Icon }
 import router
 import widgets/toasts
+import ../../share/road { Direction, Sides }
 import ../../src/patrol
 import ../../src/request { Note }
 import ../../src/requests { Detail }
@@ -49,25 +50,27 @@ table Report | button: Str             | question: Str {
   hand_back  | "Hand it back"          | "Hand this request back, for another patrol to take?"
 }
 
-fn file(report: Report, detail: Detail, note: Note) {
+fn file(report: Report, detail: Detail, sides: Sides?, note: Note) {
   number = detail.summary.number
   match report {
     :fixed => await Server.patrol.finish(number, :fixed, note)
     :towed => await Server.patrol.finish(number, :towed, note)
     // allow(unchecked-edit): the server also wants this very briefing to have been marked as read.
-    :not_found => await Server.patrol.report_not_found(number, Seen.of(detail.edition), note)
+    :not_found => await Server.patrol.report_not_found(number, Seen.of(detail.edition), sides, note)
     :hand_back => await Server.patrol.hand_back(number, note)
   }
 }
 
 pub view ReportButtons(detail: Detail) {
   live has_unread = detail.summary.has_unread
+  live has_two = detail.summary.briefing.has_two_stretches()
   var chosen: Report? = none
+  var sides: Sides? = none
 
   fn send(report: Report, note: Note) {
     number = detail.summary.number
     hold_watch.set_reporting(number)
-    await file(report, detail, note) catch refusal {
+    await file(report, detail, if @has_two { @sides } else { none }, note) catch refusal {
       hold_watch.set_reporting(none)
       fail refusal
     }
@@ -83,7 +86,7 @@ pub view ReportButtons(detail: Detail) {
         <button
           class="big"
           disabled={report is :not_found and @has_unread}
-          on.click={@chosen = report}
+          on.click={(@chosen, @sides) = (report, none)}
         >
           {report.button}
         </button>
@@ -94,11 +97,47 @@ pub view ReportButtons(detail: Detail) {
     }
   </div>
   if @chosen is some(report) {
+    asks_side = report is :not_found and @has_two
     <NoteDialog
-      question={report.question}
+      question={if asks_side { "Report a failed search?" } else { report.question }}
       accept="Send report"
       on.send={await send(report, value)}
       on.close={@chosen = none}
-    />
+    >
+      if asks_side { <SideChoice detail={detail} sides={edit @sides}/> }
+    </NoteDialog>
   }
+}
+
+// None is chosen at first, since a side that's marked by mistake wouldn't be searched.
+view SideChoice(detail: Detail, edit sides: Sides?) {
+  (route, briefing) = (detail.summary.route, detail.summary.briefing)
+
+  <fieldset class="choices one-column">
+    <legend>"Which side did you search?"</legend>
+    for side in Direction.all {
+      stretch = briefing.stretch(side) else continue
+      only = if side is :up { Sides.up } else { Sides.down }
+      <label>
+        <input
+          type="radio"
+          name="sides"
+          checked={@sides == only}
+          on.change={@sides = only}
+          required
+        />
+        "Toward {route.toward(side)}, {stretch.span(side)}"
+      </label>
+    }
+    <label>
+      <input
+        type="radio"
+        name="sides"
+        checked={@sides == Sides.both}
+        on.change={@sides = Sides.both}
+        required
+      />
+      "Both sides"
+    </label>
+  </fieldset>
 }

@@ -27,6 +27,11 @@ pub view Badges(summary: Summary) {
       </span>
     }
   }
+  if summary.side_left is some(side) {
+    <span class="badge warning side-left">
+      "Left to search: toward {summary.route.toward(side)}"
+    </span>
+  }
 }
 
 pub view StandingButtons(summary: Summary, duties: [Duty]) {
@@ -82,6 +87,11 @@ pub view StandingAlert(summary: Summary) {
   } else if summary.needs_call_back {
     <p class="alert warning" role="alert">
       "A patrol has searched on these clues and found nobody. The member needs a call back, to check them."
+    </p>
+  } else if summary.side_left is some(side) {
+    <p class="alert warning" role="alert">
+      "A patrol has searched the side toward {summary.route.toward(side.opposite())} and found nobody. "
+      "The side toward {summary.route.toward(side)} is left."
     </p>
   }
 }

@@ -1,0 +1,57 @@
+// What the failed searches add up to, for the briefing that stands.
+import ../share/finding { Briefing }
+import ../share/road { Direction }
+import ./request { FailedSearch }
+import ./truthful { is_all_searched, is_left, is_searched }
+
+// Whether a patrol could only repeat a search that has failed.
+pub fn leave_nothing(searches: [FailedSearch], latest: Briefing) -> Bool {
+  claim result == is_all_searched(searches, latest)
+
+  if latest.is_conflict() {
+    return counted(searches, latest).any(it => {
+      it.briefing.is_conflict()
+        and it.briefing.direction() == latest.direction()
+        and has_same_clues(it.briefing, latest)
+    })
+  }
+
+  (latest.stretch(:up) is none or cover(searches, latest, :up))
+    and (latest.stretch(:down) is none or cover(searches, latest, :down))
+}
+
+// Of two sides, the one that's still to be searched when the other has been.
+pub fn side_left(searches: [FailedSearch], latest: Briefing) -> Direction? {
+  claim every side: Direction { (result == side) == is_left(searches, latest, side) }
+
+  if not latest.has_two_stretches() { return none }
+  match (cover(searches, latest, :up), cover(searches, latest, :down)) {
+    (true, false) => :down
+    (false, true) => :up
+    _ => none
+  }
+}
+
+fn cover(searches: [FailedSearch], latest: Briefing, side: Direction) -> Bool {
+  claim result == is_searched(searches, latest, side)
+
+  stretch = latest.stretch(side) else return false
+  counted(searches, latest).any(it => {
+    it.covered(side) == stretch
+      and it.briefing.entrance(side)?.id == latest.entrance(side)?.id
+      and has_same_clues(it.briefing, latest)
+  })
+}
+
+// With a chosen direction only the last search counts. Without one, it can take several.
+fn counted(searches: [FailedSearch], latest: Briefing) -> [FailedSearch] {
+  is_chosen = latest.direction() is not none and searches.last()?.briefing.direction() is not none
+  if is_chosen { searches[searches.size - 1..] } else { searches }
+}
+
+fn has_same_clues(searched: Briefing, latest: Briefing) -> Bool {
+  claim result == truthful.rest_on_same_clues(searched, latest)
+
+  latest.facts.all(fact => searched.has_clue(fact))
+    and searched.facts.all(fact => latest.has_clue(fact))
+}
