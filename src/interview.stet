@@ -100,7 +100,8 @@ export mutation answer(edit db: State, edit tx: Tx, number: Int, asked: Seen<Ask
   claim succeeds
     == (found is some(was)
       and can_be_answered(old db, was, asked.value)
-      and (said is :unsure or (not was.clues.has(clue) and was.clues.size < 40)))
+      and (said is :unsure
+        or (not was.clues.has(clue) and was.clues.size < 40 and asked.value.since?.id != next_id)))
   claim if succeeds and found is some(was) {
     db.requests.row(number) is some(now)
       and if said is :unsure {
@@ -130,6 +131,10 @@ export mutation answer(edit db: State, edit tx: Tx, number: Int, asked: Seen<Ask
 }
 
 fn question_for(db: State, saved: Request) -> Question? {
+  claim if saved.status is not :closed(_) and result is some(:whether_passed_since(since, next)) {
+    saved.direction is none and is_listed(db, saved, since.id) and is_listed(db, saved, next.id)
+  }
+
   listed = highways.listed(saved.highway_id, db.highway_of(saved))
   advice.suggest(listed.landmarks, saved, db.briefing_of(saved))
 }

@@ -149,26 +149,39 @@ fn fit_together(extent: Stretch, direction: Direction, first: Fact, second: Fact
 
   (one, other) = (limits(extent, direction, first), limits(extent, direction, second))
   low = max(Tenths(extent.low), max(one.0, other.0))
-  low < min(Tenths(extent.high), min(one.1, other.1))
+  if low >= min(Tenths(extent.high), min(one.1, other.1)) { return false }
+  spec spot = low.units * 100 + 1
+  prove is_inside(extent, spot)
+    and is_true_at(first, direction, spot)
+    and is_true_at(second, direction, spot)
+  true
 }
 
 // On a line, stretches that overlap two by two all share a spot, so every conflict comes down to
-// single clues and pairs.
+// single clues and pairs. Passing a landmark before joining takes just two clues as well.
 proof fn pairs_decide(extent: Stretch, direction: Direction, facts: [Fact]) {
+  require facts.size <= Size.max_items()
   claim (any spot: Int { is_possible(extent, direction, facts, spot) })
     == every clash: Clash { not is_real_clash(extent, direction, facts, clash) }
+
+  prove every i in 0..facts.size {
+    every j in 0..facts.size {
+      if passes_before_joining(direction, facts, facts[i], facts[j]) {
+        is_real_clash(extent, direction, facts, :alone(i))
+          or is_real_clash(extent, direction, facts, :alone(j))
+          or is_real_clash(extent, direction, facts, :pair(min(i, j), max(i, j)))
+      }
+    }
+  }
 
   // Only two clues matter: the one that puts the car highest, and the one that puts it lowest.
   if facts.max_by(it => limits(extent, direction, it).0) is some(highest)
       and facts.min_by(it => limits(extent, direction, it).1) is some(lowest)
       and facts.find(highest) is some(i)
       and facts.find(lowest) is some(j) {
-    prove every spot: Int {
-      if is_inside(extent, spot)
-          and is_true_at(highest, direction, spot)
-          and is_true_at(lowest, direction, spot) {
-        is_possible(extent, direction, facts, spot)
-      }
+    spot = max(extent.low.units, limits(extent, direction, highest).0.units) * 100 + 1
+    prove if can_agree(extent, direction, highest, lowest) {
+      fits_each(extent, direction, facts, spot)
     }
 
     prove can_agree(extent, direction, highest, lowest)
