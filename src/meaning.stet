@@ -237,3 +237,48 @@ pub spec fn is_oldest_behind(landmark: Landmark, facts: [Fact]) -> Bool {
       and not has_one_behind(facts[..at])
   }
 }
+
+// Whether some spot, on either side, would still fit if this answer were added to the clues.
+pub spec fn leaves_a_place(extent: Stretch, facts: [Fact], answer: Fact) -> Bool {
+  any side: Direction {
+    any spot: Int { is_possible(extent, side, facts + [answer], spot) }
+  }
+}
+
+// Whether this answer keeps every spot, on either side, from which it would be given truthfully.
+pub spec fn loses_no_driver(extent: Stretch, facts: [Fact], answer: Fact) -> Bool {
+  every side: Direction {
+    every spot: Int {
+      if is_possible(extent, side, facts, spot) and is_true_at(answer, side, spot) {
+        is_possible(extent, side, facts + [answer], spot)
+      }
+    }
+  }
+}
+
+// Wherever the driver is, just one of yes and no is true, and giving it keeps them shaded. Neither
+// causes a conflict.
+pub spec fn is_safe_to_ask(
+  extent: Stretch,
+  facts: [Fact],
+  since: Landmark,
+  next: Landmark,
+) -> Bool {
+  (yes, no) = (Fact.order(since, next, true), Fact.order(since, next, false))
+  (every side: Direction {
+    every spot: Int {
+      if is_possible(extent, side, facts, spot) {
+        is_true_at(yes, side, spot) != is_true_at(no, side, spot)
+      }
+    }
+  })
+    and loses_no_driver(extent, facts, yes)
+    and loses_no_driver(extent, facts, no)
+    and leaves_a_place(extent, facts, yes)
+    and leaves_a_place(extent, facts, no)
+}
+
+pub spec fn is_safe_to_offer(extent: Stretch, facts: [Fact], entrance: Landmark) -> Bool {
+  answer = Fact.landmark(entrance, :joined, none)
+  loses_no_driver(extent, facts, answer) and leaves_a_place(extent, facts, answer)
+}

@@ -8,12 +8,14 @@ import ./account
 import ./advice { Question }
 import ./highways
 import ./locating { have_place }
+import ./meaning
 import ./request { Breakdown, Caller, Outcome, Request }
+import ./safe_answers
 import ./searches
 import ./state { State }
 import ./truthful {
   has_its_briefing, has_its_hint, has_its_question, has_its_searches, has_its_status,
-  no_means_ahead,
+  has_safe_answers, no_means_ahead,
 }
 
 pub type Standing =
@@ -136,6 +138,7 @@ export query one(user: User, db: State, number: Int) -> Detail {
   claim if succeeds { has_its_status(db, user.id, result.summary) }
   claim if succeeds { has_its_question(db, result) }
   claim if succeeds { no_means_ahead(result) }
+  claim if succeeds { has_safe_answers(result) }
   claim if succeeds { has_its_hint(result) }
   claim if succeeds { has_its_searches(db, result) }
 
@@ -158,9 +161,22 @@ export query one(user: User, db: State, number: Int) -> Detail {
   summary = summarize(db, user, number, saved)
   landmarks = highways.listed(saved.highway_id, db.highway_of(saved)).landmarks
   caller = access.caller(db, user, number)
+  question = advice.suggest(landmarks, saved, summary.briefing)
+  proof if saved.direction is none and saved.status is not :closed(_) {
+    (extent, facts) = (summary.route.extent, summary.briefing.facts)
+    (up, down) = (summary.briefing.stretch(:up), summary.briefing.stretch(:down))
+    if question is some(:whether_passed_since(since, next)) {
+      safe_answers.since_is_safe(extent, facts, up, down, since, next)
+    } else if question is some(:where_joined(offered)) {
+      prove every it in offered { meaning.is_safe_to_offer(extent, facts, it) } by {
+        safe_answers.entrance_is_safe(extent, facts, up, down, it)
+      }
+    }
+  }
+
   Detail {
     summary,
-    question: advice.suggest(landmarks, saved, summary.briefing),
+    question,
     landmarks,
     fits_other_way: fits_other_way(summary),
     read_by_patrol: saved.read_by_patrol(),

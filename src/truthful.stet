@@ -3,7 +3,9 @@ import ../share/clues { SavedClue }
 import ../share/finding { Briefing }
 import ../share/road { Direction }
 import ./advice { next_on_either, next_question, ways_in, ways_into_either }
-import ./meaning { has_one_behind, is_oldest_behind, is_possible, joined_before }
+import ./meaning {
+  has_one_behind, is_oldest_behind, is_possible, is_safe_to_ask, is_safe_to_offer, joined_before,
+}
 import ./request { FailedSearch, Request }
 import ./requests { Covered, Detail, Standing, Summary }
 import ./state { State }
@@ -150,6 +152,23 @@ pub spec fn no_means_ahead(detail: Detail) -> Bool {
       and detail.question is some(:whether_passed(landmark, is_warned)) {
     briefing.direction() is some(chosen)
       and (is_warned or joined_before(landmark, chosen, briefing.facts))
+  }
+}
+
+// While the direction isn't sure, no answer on offer causes a conflict, and a truthful one never
+// rules out where the driver really is.
+pub spec fn has_safe_answers(detail: Detail) -> Bool {
+  (extent, briefing) = (detail.summary.route.extent, detail.summary.briefing)
+  if detail.summary.standing is not :closed(_, _, _) and briefing.direction() is none {
+    match detail.question {
+      some(:where_joined(offered)) => every it in offered {
+        is_safe_to_offer(extent, briefing.facts, it)
+      }
+      some(:whether_passed_since(since, next)) =>
+        is_safe_to_ask(extent, briefing.facts, since, next)
+      some(:whether_passed(_, _)) => false
+      some(:what_passed) | none => true
+    }
   }
 }
 

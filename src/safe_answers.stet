@@ -1,0 +1,66 @@
+// Proves that the questions for a driver who may be on either side can do no harm. `up` and `down`
+// are the stretches that fit the clues.
+import ../share/clues { Fact }
+import ../share/road { Direction, Landmark, Stretch }
+import ./meaning {
+  could_have_joined_either, has_one_behind, is_inside, is_oldest_behind, is_one_trip,
+  is_open_on_either, is_open_question, is_passed, is_possible, is_safe_to_ask, is_safe_to_offer,
+  is_shading, is_true_at, loses_no_driver, comes_before,
+}
+
+pub proof fn since_is_safe(
+  extent: Stretch,
+  facts: [Fact],
+  up: Stretch?,
+  down: Stretch?,
+  since: Landmark,
+  next: Landmark,
+) {
+  require is_shading(up, extent, :up, facts) and is_shading(down, extent, :down, facts)
+  require is_oldest_behind(since, facts) and is_open_on_either(next, up, down)
+  claim is_safe_to_ask(extent, facts, since, next)
+
+  (yes, no) = (Fact.order(since, next, true), Fact.order(since, next, false))
+  prove every side: Direction {
+    every spot: Int {
+      if is_possible(extent, side, facts, spot) { is_passed(since, side, spot) }
+    }
+  }
+
+  // The landmark is beyond every place where they joined, or else on the side that a yes rules out.
+  side = if up is some(stretch) and is_open_question(next, :up, stretch) {
+    Direction.up
+  } else {
+    Direction.down
+  }
+
+  (level, beyond) = (next.km.units * 100, if side is :up { 1 } else { -1 })
+  prove is_possible(extent, side, facts, level)
+  prove is_possible(extent, side, facts, level + beyond)
+  prove comes_before(since, next, side)
+  prove is_one_trip(side, facts + [yes])
+  prove every other: Direction {
+    if is_one_trip(other, facts) { is_one_trip(other, facts + [no]) }
+  }
+
+  prove loses_no_driver(extent, facts, yes)
+  prove loses_no_driver(extent, facts, no)
+  prove is_possible(extent, side, facts + [yes], level + beyond)
+  prove is_possible(extent, side, facts + [no], level)
+}
+
+pub proof fn entrance_is_safe(
+  extent: Stretch,
+  facts: [Fact],
+  up: Stretch?,
+  down: Stretch?,
+  entrance: Landmark,
+) {
+  require is_shading(up, extent, :up, facts) and is_shading(down, extent, :down, facts)
+  require not has_one_behind(facts) and could_have_joined_either(entrance, up, down)
+  claim is_safe_to_offer(extent, facts, entrance)
+
+  answer = Fact.landmark(entrance, :joined, none)
+  prove every side: Direction { is_one_trip(side, facts + [answer]) }
+  prove loses_no_driver(extent, facts, answer)
+}
