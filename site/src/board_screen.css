@@ -10,7 +10,10 @@ section { margin-top: 1.5rem; padding-top: 0; border: 0 }
 .request > .row { --gap: 0.4rem; min-height: 1.5rem; margin-top: -0.4rem; font-size: 0.9em }
 .heading { display: flex; flex-wrap: wrap; align-items: center; gap: 0.4rem 0.6rem }
 .heading p { margin: 0 }
-.request > h4 { padding-top: 0.6rem; border-top: 1px solid var(--border); font-size: 1em }
+
+/* With two sides, each stretch has to be nearer its own town than the other's. */
+.request > h4 { margin-top: 0.4rem; padding-top: 0.9rem; border-top: 1px solid var(--border); font-size: 1em }
+.request > h4 + :global(*) { margin-bottom: -0.3rem }
 
 /* The title's link covers the whole card. */
 h3 a { color: inherit; text-decoration: none }

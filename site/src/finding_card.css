@@ -11,8 +11,10 @@ p { margin: 0 }
 .conflict { display: grid; gap: 0.5rem; padding: 1rem; border-radius: var(--radius); background: var(--destructive-soft) }
 .conflict .figure { font-size: 1.5rem }
 .conflict ul { margin: 0; padding-inline-start: 1.2rem; list-style: disc }
+.directions { --gap: 0.25rem }
+.directions button { max-width: 100%; white-space: normal }
 
 /* The two sides get the same room, so that neither looks likelier. */
 .sides { display: grid; grid-template-columns: repeat(auto-fit, minmax(min(100%, 22rem), 1fr)); gap: 1.25rem 2rem }
 .side { padding-top: 1rem; border-top: 1px solid var(--border) }
-.side h3 { margin: 0 }
+.side h3 { margin: 0; font-size: 1.15rem; overflow-wrap: anywhere }

@@ -32,30 +32,37 @@ pub view FindingCard(detail: Detail, may_edit: Bool) {
 
 view Heading(detail: Detail, may_edit: Bool) {
   (route, briefing) = (detail.summary.route, detail.summary.briefing)
-  choices: List<Direction?> = [some(:up), some(:down), none]
 
   <div class="row">
     <h2 class="titled"><Shield name={route.name}/>{words.heading(route, briefing)}</h2>
     <WorkedOut briefing={briefing}/>
-    if may_edit {
-      for i, choice in choices if choice != briefing.direction() key i {
-        <button
-          class="small"
-          class.ghost={choice is none or not detail.fits_other_way}
-          on.click={await Server.interview.set_direction(detail.summary.number, choice)}
-        >
-          if choice is some(side) {
-            <Icon name={icons.arrow_left_right}/>
-            if briefing.direction() is none {
-              "Choose {route.toward(side)}"
-            } else {
-              "Switch to {route.toward(side)}"
-            }
+    if may_edit { <DirectionButtons detail={detail}/> }
+  </div>
+}
+
+// These wrap together, so that neither town is left beside the heading as if it were likelier.
+view DirectionButtons(detail: Detail) {
+  (route, chosen) = (detail.summary.route, detail.summary.briefing.direction())
+  choices: List<Direction?> = [some(:up), some(:down), none]
+
+  <div class="row directions">
+    for i, choice in choices if choice != chosen key i {
+      <button
+        class="small"
+        class.ghost={choice is none or not detail.fits_other_way}
+        on.click={await Server.interview.set_direction(detail.summary.number, choice)}
+      >
+        if choice is some(side) {
+          <Icon name={icons.arrow_left_right}/>
+          if chosen is none {
+            "Choose {route.toward(side)}"
           } else {
-            "Switch to “Not sure”"
+            "Switch to {route.toward(side)}"
           }
-        </button>
-      }
+        } else {
+          "Switch to “Not sure”"
+        }
+      </button>
     }
   </div>
 }
