@@ -238,11 +238,13 @@ pub spec fn is_oldest_behind(landmark: Landmark, facts: [Fact]) -> Bool {
   }
 }
 
-// Whether some spot, on either side, would still fit if this answer were added to the clues.
+// Whether some spot on this side would still fit, if this answer were added to the clues.
+pub spec fn still_fits(extent: Stretch, side: Direction, facts: [Fact], answer: Fact) -> Bool {
+  any spot: Int { is_possible(extent, side, facts + [answer], spot) }
+}
+
 pub spec fn leaves_a_place(extent: Stretch, facts: [Fact], answer: Fact) -> Bool {
-  any side: Direction {
-    any spot: Int { is_possible(extent, side, facts + [answer], spot) }
-  }
+  still_fits(extent, :up, facts, answer) or still_fits(extent, :down, facts, answer)
 }
 
 // Whether this answer keeps every spot, on either side, from which it would be given truthfully.

@@ -14,8 +14,8 @@ import ./safe_answers
 import ./searches
 import ./state { State }
 import ./truthful {
-  has_its_briefing, has_its_hint, has_its_question, has_its_searches, has_its_status,
-  has_safe_answers, no_means_ahead,
+  has_answers_that_fit, has_its_briefing, has_its_hint, has_its_question, has_its_searches,
+  has_its_status, has_safe_answers, no_means_ahead,
 }
 
 pub type Standing =
@@ -138,7 +138,7 @@ export query one(user: User, db: State, number: Int) -> Detail {
   claim if succeeds { has_its_status(db, user.id, result.summary) }
   claim if succeeds { has_its_question(db, result) }
   claim if succeeds { no_means_ahead(result) }
-  claim if succeeds { has_safe_answers(result) }
+  claim if succeeds { has_safe_answers(result) and has_answers_that_fit(result) }
   claim if succeeds { has_its_hint(result) }
   claim if succeeds { has_its_searches(db, result) }
 
@@ -162,10 +162,20 @@ export query one(user: User, db: State, number: Int) -> Detail {
   landmarks = highways.listed(saved.highway_id, db.highway_of(saved)).landmarks
   caller = access.caller(db, user, number)
   question = advice.suggest(landmarks, saved, summary.briefing)
-  proof if saved.direction is none and saved.status is not :closed(_) {
+  proof if saved.status is not :closed(_) {
     (extent, facts) = (summary.route.extent, summary.briefing.facts)
     (up, down) = (summary.briefing.stretch(:up), summary.briefing.stretch(:down))
-    if question is some(:whether_passed_since(since, next)) {
+    if saved.direction is some(side) and summary.briefing.stretch(side) is some(stretch) {
+      if question is some(:whether_passed(landmark, _)) {
+        safe_answers.yes_and_no_fit(extent, facts, side, stretch, landmark)
+      } else if question is some(:where_joined(offered)) {
+        prove every it in offered {
+          meaning.still_fits(extent, side, facts, :landmark(it, :joined, none))
+        } by {
+          safe_answers.entrance_fits(extent, facts, side, stretch, it)
+        }
+      }
+    } else if question is some(:whether_passed_since(since, next)) {
       safe_answers.since_is_safe(extent, facts, up, down, since, next)
     } else if question is some(:where_joined(offered)) {
       prove every it in offered { meaning.is_safe_to_offer(extent, facts, it) } by {

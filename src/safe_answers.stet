@@ -1,11 +1,11 @@
-// Proves that the questions for a driver who may be on either side can do no harm. `up` and `down`
-// are the stretches that fit the clues.
+// Lemmas for the claims that no answer on offer does any harm. `up`, `down` and `stretch` are the
+// stretches that fit the clues.
 import ../share/clues { Fact }
 import ../share/road { Direction, Landmark, Stretch }
 import ./meaning {
-  could_have_joined_either, has_one_behind, is_inside, is_oldest_behind, is_one_trip,
-  is_open_on_either, is_open_question, is_passed, is_possible, is_safe_to_ask, is_safe_to_offer,
-  is_shading, is_true_at, loses_no_driver, comes_before,
+  could_have_joined, still_fits, could_have_joined_either, has_one_behind, is_inside,
+  is_oldest_behind, is_one_trip, is_open_on_either, is_open_question, is_passed, is_possible,
+  is_safe_to_ask, is_safe_to_offer, is_shading, is_true_at, loses_no_driver, comes_before,
 }
 
 pub proof fn since_is_safe(
@@ -63,4 +63,38 @@ pub proof fn entrance_is_safe(
   answer = Fact.landmark(entrance, :joined, none)
   prove every side: Direction { is_one_trip(side, facts + [answer]) }
   prove loses_no_driver(extent, facts, answer)
+}
+
+// ## With a chosen direction
+
+pub proof fn yes_and_no_fit(
+  extent: Stretch,
+  facts: [Fact],
+  side: Direction,
+  stretch: Stretch,
+  landmark: Landmark,
+) {
+  require is_shading(stretch, extent, side, facts) and is_open_question(landmark, side, stretch)
+  claim still_fits(extent, side, facts, :landmark(landmark, :passed, none))
+  claim still_fits(extent, side, facts, :landmark(landmark, :ahead, none))
+
+  (level, beyond) = (landmark.km.units * 100, if side is :up { 1 } else { -1 })
+  prove is_possible(extent, side, facts, level - beyond)
+    and is_possible(extent, side, facts, level + beyond)
+  prove is_possible(extent, side, facts + [Fact.landmark(landmark, :passed, none)], level + beyond)
+  prove is_possible(extent, side, facts + [Fact.landmark(landmark, :ahead, none)], level - beyond)
+}
+
+pub proof fn entrance_fits(
+  extent: Stretch,
+  facts: [Fact],
+  side: Direction,
+  stretch: Stretch,
+  entrance: Landmark,
+) {
+  require is_shading(stretch, extent, side, facts)
+  require not has_one_behind(facts) and could_have_joined(entrance, side, stretch)
+  claim still_fits(extent, side, facts, :landmark(entrance, :joined, none))
+
+  prove is_one_trip(side, facts + [Fact.landmark(entrance, :joined, none)])
 }

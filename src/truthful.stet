@@ -5,6 +5,7 @@ import ../share/road { Direction }
 import ./advice { next_on_either, next_question, ways_in, ways_into_either }
 import ./meaning {
   has_one_behind, is_oldest_behind, is_possible, is_safe_to_ask, is_safe_to_offer, joined_before,
+  still_fits,
 }
 import ./request { FailedSearch, Request }
 import ./requests { Covered, Detail, Standing, Summary }
@@ -168,6 +169,25 @@ pub spec fn has_safe_answers(detail: Detail) -> Bool {
         is_safe_to_ask(extent, briefing.facts, since, next)
       some(:whether_passed(_, _)) => false
       some(:what_passed) | none => true
+    }
+  }
+}
+
+// Nor does one cause a conflict in a chosen direction.
+pub spec fn has_answers_that_fit(detail: Detail) -> Bool {
+  (extent, briefing) = (detail.summary.route.extent, detail.summary.briefing)
+  if detail.summary.standing is not :closed(_, _, _) and briefing.direction() is some(side) {
+    match detail.question {
+      some(:where_joined(offered)) => every it in offered {
+        still_fits(extent, side, briefing.facts, :landmark(it, :joined, none))
+      }
+      some(:whether_passed(it, _)) => still_fits(
+        extent,
+        side,
+        briefing.facts,
+        :landmark(it, :passed, none),
+      ) and still_fits(extent, side, briefing.facts, :landmark(it, :ahead, none))
+      _ => true
     }
   }
 }
