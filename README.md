@@ -6,48 +6,54 @@ A roadside assistance desk. A call taker records what a stranded driver remember
 
 Open http://127.0.0.1:8081 and sign in with those, as the first supervisor. Under Highways, list your own or load the sample. Under People, invite call takers and patrol drivers, or give a role to those who have joined. With no mail settings, the mail is printed. A supervisor can take calls, but only a patrol driver can take a request. Supervisors can demote or disable each other.
 
-The desk first asks where the driver joined the highway. If they can't say, a "no" to "Have you passed it?" is still saved as "still ahead". That's wrong for someone who joined after the landmark, and the stretch then leaves them out. The question's card warns of this until a clue says that they joined at or passed one.
+The desk first asks where the driver joined the highway. If they can't say, and the direction is chosen, a "no" to "Have you passed it?" is still saved as "still ahead". That's wrong for someone who joined after the landmark, and the stretch then leaves them out. The question's card warns of this until a clue says that they joined at or passed one.
+
+If the caller doesn't know which way they were heading, choose "Not sure". Both sides are then worked out from the same clues, and the questions go by the order in which landmarks were passed. **Two stretches may remain at the end.** A driver who has passed nothing since joining can be on either side of that entrance, and a kilometer post narrows both without telling them apart. A patrol then searches one side or both, and says which.
 
 `stet prove` and `stet test --scripts` check it, and need Node 22.15 or later. NOTES.md has the rules.
 
 ## What's proved
 For every highway and every list of clues:
-- The stretch has each place that fits all the saved clues in the direction of travel, and no other. If there's no such place, the answer is a conflict, which has no stretch and no entrance.
-- A conflict blames each clue that's true nowhere, and each pair of the others that can't both be true. It always blames at least one, and blames nothing else.
+- The stretch has each place that fits all the saved clues in the direction of travel, and no other. If there's no such place, the answer is a conflict, which has no stretch and no entrance. No place fits if the clues have them passing a landmark before they joined. A car that's exactly level with the Y of "Hasn't passed Y since X" is at the very end of its stretch.
+- While the direction is "Not sure", that holds for each side. It's marked as worked out just when one side fits and the other doesn't, and is a conflict just when neither does.
+- A conflict blames each clue that's true nowhere, and each pair of the others that can't both be true, for each direction that it could be. It always blames at least one, and blames nothing else.
 - The entrance is the last one on the driver's side that's at or before the stretch, so it's behind every place where the driver could be. None is named only if there's none.
-- Given a stretch, the suggested landmark is the one that best halves it, of those on the driver's side that the caller hasn't been unsure of. Either answer fits part of the stretch and rules out another part.
-- The entrances that are offered for "Where did you join the highway?" are just those on the driver's side that fit part of the stretch, so none causes a conflict. They come in driving order.
+- With a chosen direction, the suggested landmark is the one that best halves it, of those on the driver's side that the caller hasn't been unsure of. Either answer fits part of the stretch and rules out another part.
+- The entrances that are offered for "Where did you join the highway?" are just those on the driver's side that fit part of the stretch, so none causes a conflict. They come in driving order. While it's "Not sure", they're just those that fit either side, lowest kilometer first.
+- In "Since X, have you passed Y?", Y is inside a stretch and on its side, and isn't one that they've been unsure of. Of those, its worse answer leaves the fewest kilometers on both sides, by a formula for what each answer leaves. That the formula agrees with saving each answer is only tested.
 
 What the server sends, whatever is saved:
-- The board and a request's screen are sent that stretch and entrance, or that conflict, for the request's saved clues and its highway as it's listed now. A closed request is sent the briefing that it closed with.
+- The board and a request's screen are sent those stretches and entrances, or that conflict, for the request's saved clues and its highway as it's listed now. A closed request is sent the briefing that it closed with.
 - The board has every open request once, and no other. Members in danger come first, and then the lowest numbers.
-- Both say truly who has the request, whether its patrol has news to read, and whether it needs a call back.
-- A request's screen is sent the question for its own stretch, and none in a conflict. That's where they joined, in place of a landmark, just when no clue has them joining at or passing one, they haven't said that they're unsure, and there's an entrance to offer.
-- An open request's suggested landmark comes with the warning, unless a clue has the driver on the highway before it.
-- A request's screen is told that the other direction would fit just when that would settle a conflict. It's sent each stretch that was searched in vain on the driver's side, and no other.
+- Both say truly who has the request, whether its patrol has news to read, whether it needs a call back, and which side is left to search. A side only counts as searched if a patrol's report named it, or it had the only stretch.
+- A request's screen is sent the question for its own stretches, and none in a conflict. With a chosen direction, that's where they joined, in place of a landmark, just when no clue has them joining at or passing one, they haven't said that they're unsure, and there's an entrance to offer.
+- With a chosen direction, an open request's suggested landmark comes with the warning, unless a clue has the driver on the highway before it.
+- While it's "Not sure", they're asked where they joined or what they remember passing, until a clue has them joining at or passing a landmark. From then on they're asked "Since X, have you passed Y?", with X from the oldest such clue, for as long as there's a Y.
+- No answer that an open request's screen is sent causes a conflict. While it's "Not sure", a truthful one keeps every place where the driver could be, on either side, and one of yes and no is always truthful.
+- A request's screen is told that the other direction would fit just when that would settle a conflict. It's sent each stretch that was reported as searched in vain on a side that it shows, and no other.
 - A newcomer is refused the board, the requests, the history and the highways.
 - A member's saved name, phone and plate make no difference to the board, any request's screen or the history, refusals included, except for the desk and the patrol that holds their request. One function can give them out, and gives them to nobody else. The only other code that can read them is the check on each save, which returns nothing.
 - A corrected plate is kept as it was until the patrol has read the news. That makes no difference to any request's screen either, except for the same people.
 
 For every mutation, and checked again as each is saved:
 - A patrol can only take a request that nobody holds, only for itself, and only one at a time. Only that patrol can close it as fixed or towed, and only it or a supervisor can put it back in the queue.
-- A failed search is only saved for the patrol that holds the request, and only if it has marked as read the very clues, direction, stretch and entrance that stand at that moment, and has no news.
-- Any change to a held request's clues, direction, stretch, entrance, vehicle or plate is news, even one that comes from a highway's listing or undoes another. Nothing else is, and only that patrol can clear it.
-- A failed search is saved with that patrol, the time and that briefing, and puts the request back in the queue. No earlier search is changed or dropped.
+- A failed search is only saved for the patrol that holds the request, and only if it has marked as read the very clues, choice of direction, stretches and entrances that stand at that moment, and has no news.
+- Any change to a held request's clues, choice of direction, stretches, entrances, vehicle or plate is news, even one that comes from a highway's listing or undoes another. Nothing else is, and only that patrol can clear it.
+- A failed search is saved with that patrol, the time and that briefing, and puts the request back in the queue. It names one side or both if there were two stretches, and never a side that had none. No earlier search is changed or dropped.
 - A closing names who closed the request and when, and keeps the briefing that stood then.
 - Only call takers and supervisors change clues or cancel, and only supervisors change highways.
 - A request keeps its opening time and its highway. Each change to it adds a line to its log, with who made it and when.
-- No change to a highway alters the town that an open request is heading toward.
+- No change to a highway alters the town that an open request is heading toward, or either town if its direction is "Not sure".
 - A closed request never changes, no request is deleted, and no line of a log is changed or removed.
 
 For these mutations:
-- A patrol's steps succeed just when the rules allow them: taking a request, marking it as read, reporting a failed search, handing it back and finishing. What's marked as read is the briefing that the page sent, and a reading or a failed search is refused if there has been news since the page got that.
-- So do the desk's: opening a request, adding or withdrawing a clue, switching the direction and answering either kind of question. An entrance is only taken as the answer if it's offered for the clues that stand. Each saves the clue or the direction that it was given, and loses no other clue. Nor is one lost when a request is corrected, handed back or released.
+- A patrol's steps succeed just when the rules allow them: taking a request, marking it as read, reporting a failed search, handing it back and finishing. What's marked as read is the briefing that the page sent, the sides that are saved are those that it named, and a reading or a failed search is refused if there has been news since the page got that.
+- So do the desk's: opening a request, adding or withdrawing a clue, switching the direction and answering each kind of question. An entrance is only taken as the answer if it's offered for the clues that stand, and an answer to "Since X, have you passed Y?" only while that's the question. While it's "Not sure", no answer saves "still ahead". Each saves the clue or the direction that it was given, and loses no other clue. Nor is one lost when a request is corrected, handed back or released.
 - A patrol that's disabled or given another role holds no request afterward. Only an account that's a patrol's at that moment can take one.
 
 On the page:
 - The list of the road is worked out in driving order, with shading along the whole stretch and nowhere else. Its short form hides none of the shading, and doesn't begin after the entrance.
-- A patrol's news is never empty, and has a line for each clue that's new, corrected or withdrawn since it last read them. It also has one if the direction has changed, and one if the stretch or the entrance has. It has a line for each corrected vehicle or plate that the page is sent. If all is as it was when it was read, it says that something was changed and changed back, and has the line for the stretch and the entrance. The rest of the wording is only tested.
+- A patrol's news is never empty, and has a line for each clue that's new, corrected or withdrawn since it last read them. It also has one if the desk's choice of direction has changed, and one for each stretch if a stretch or an entrance has. It has a line for each corrected vehicle or plate that the page is sent. If all is as it was when it was read, it says that something was changed and changed back, and has the line for each stretch and its entrance. The rest of the wording is only tested.
 
 ### Where the proofs stop
 - They take Stet's store and its sign-in on trust. They end at what a query returns, and on the page at the two lists above, before anything is drawn.
@@ -65,17 +71,18 @@ On the page:
 ## What's only tested
 - All that the page draws, including the shading on the drawing, the wording of each clue, and that it shows a patrol the clues that it then marks as read. Nothing can show that a person really read them.
 - Which kinds of change a patrol's page is told of: that the vehicle or the plate was corrected, that it was changed back, or that the place to search moved meanwhile. That the board and the history don't give away a plate as it was before a correction.
-- That a caller who answers truthfully ends up inside the stretch, from every entrance of one highway to every tenth of a kilometer between its landmarks.
-- That each entrance on the screen is accepted as an answer.
+- That a caller who answers truthfully ends up inside the stretch, from every entrance of one highway to every tenth of a kilometer between its landmarks. With "Not sure", that whole calls do too, from every entrance of the sample highway to just before, level with and just after each landmark.
+- That a briefing which an earlier release saved is read with its direction as the desk's choice.
+- That each entrance on the screen is accepted as an answer, and that a saved answer is read back with the landmarks that were asked about.
 - That an answer is stopped if someone else has changed the suggested landmark or the entrances on offer, and that the landmark form saves the entrance that was chosen.
 - That the right people succeed in correcting, canceling or releasing a request, and in changing highways and accounts. The tests include races, lost replies and crashes.
 - That visitors see nothing, and that only supervisors see accounts. That the desk and the holder are sent the member's details as they were typed, and that opening or correcting a request copies them nowhere that others can see.
 - That highways and landmarks have names of their own, and what each line of a log says.
-- The history's rows and figures, pasted lists and accounts.
+- The history's rows and figures, including the direction that each names, pasted lists and accounts.
 
 ## The code
 - share/ has the highways, clues and findings, which both sides use.
-- src/ is the server. Start with meaning.stet, which says what a clue means, and locating.stet and advice.stet, which are proved against it. state.stet and request_rules.stet have the rules about saved data, and access.stet says who may do what. truthful.stet says what the screens have to be sent, and privacy.stet proves what they aren't.
+- src/ is the server. Start with meaning.stet, which says what a clue means, and locating.stet and advice.stet, which are proved against it. safe_answers.stet has the lemmas about the questions, and searches.stet works out what's left to search. state.stet and request_rules.stet have the rules about saved data, and access.stet says who may do what. truthful.stet says what the screens have to be sent, and privacy.stet proves what they aren't.
 - site/ is the page. It uses Stet's look, data tables, dialogs, tabs, menus, combobox, toasts and tooltips. It leaves out extra/zoomable, since the list under the drawing already shows the stretch close up and needs no pinching in a van; extra/panes, since the columns have to stack on a phone; and shortcuts, since a call taker's focus is nearly always in a text field.
 
 ## Putting it online
@@ -87,3 +94,5 @@ For a hosting service, run `stet release --verify --target x86_64-linux-gnu` and
 - DATA is the folder that it saves in, which has to be on a disk that lasts. After the first start, set DATA_THERE=1, so that it won't start empty if that disk is missing. Back it up with `out/backup --from FOLDER --to NEW_FOLDER`, and never with cp.
 - ADMIN_EMAIL and ADMIN_PASSWORD add the first supervisor. Use an address that's yours, since its mail can reset the password. If no supervisor can sign in, a new address adds another.
 - SMTP is the mail relay's HOST:PORT, and SMTP_LOGIN is user:password@HOST if it needs a login. MAIL_FROM is the sender's address, and SITE_URL is where a mail's links lead.
+
+A release from before the direction could be "Not sure" won't start on data that this one has opened, so take a backup before you upgrade.
