@@ -1,9 +1,8 @@
 # Notes
 
 ## Open questions
-- Does "Joined at" also conflict with a clue about order that has them passing a landmark before they joined? The ticket names only "Passed Y". For now it does, since both new clues say that their X was passed.
-- Should two "Joined at" clues for different landmarks conflict? The ticket changes only one old rule, so for now they don't.
-- Does a side that was searched still count after the desk changes its choice, or after only the other side's stretch or entrance changes? For now it does, as long as the clues and that side's own stretch and entrance stand.
+- Should a failed search still count while a closure gives its side another entrance? A side counts as searched only while its entrance stands, so for now it doesn't. The mark for a call back, or for the side that's left, goes when that entrance closes and comes back when it reopens.
+- Should "Where did you join the highway?" offer an entrance that's closed? The driver may have joined before it closed, so for now it does, and "Joined at" it is no conflict. A closure only bears on where the patrol enters.
 
 ## Rules that must always hold
 
@@ -13,7 +12,9 @@
 | A newcomer, who has joined and has no role yet | Only their own account | Waits for a supervisor |
 | A patrol driver | Highways, requests and their clues. A member's name, phone and plate only while holding their request | Takes a request, reads new clues, records the outcome or hands it back |
 | A call taker | Highways, requests and members' details | Opens, corrects and cancels requests, and adds and withdraws clues |
-| A supervisor | What a call taker does, and everyone's account | What a call taker does. Also lists highways and landmarks, gives out roles, and takes a request off a patrol |
+| A supervisor | What a call taker does, and everyone's account | What a call taker does. Also lists highways and landmarks, closes and reopens entrances, gives out roles, and takes a request off a patrol |
+
+- Only a supervisor can close an entrance, or reopen one early.
 
 ### Finding the driver
 - The shaded stretch is every place on the highway that fits all the clues in the direction of travel, and no other place.
@@ -21,7 +22,8 @@
 - If no place fits, the clues are shown as a conflict, with no stretch, no entrance and no suggested landmark.
 - A conflict names every clue that can't be true anywhere, and every pair of the others that can't both be true. It names at least one, and nothing else.
 - A clue's landmark stays listed while its request is open, and no other landmark on that highway has its id.
-- The named entrance is the last one that joins the driver's side at or before the start of the stretch. A patrol that uses it is never already past the driver.
+- An open request never names an entrance that's closed on that side.
+- The named entrance is the last open one that joins the driver's side at or before the start of the stretch. A patrol that uses it is never already past the driver.
 - The suggested landmark is inside the stretch and on the driver's side, so either answer narrows the stretch, and neither causes a conflict.
 - No entrance that's offered as the place where they joined causes a conflict.
 - While the direction is "Not sure", no offered answer causes a conflict, and a truthful one never rules out where the driver really is.
@@ -47,6 +49,7 @@
 - "Passed" and "ahead" both rule out the landmark's own spot, so clues that only touch are a conflict.
 - A clue may limit the distance to its landmark. A kilometer post in sight puts the driver within 0.5 km. A remark narrows nothing, but counts as a clue that the patrol has to read.
 - "Joined at" narrows as "Passed" does, and may limit the distance too. It's true nowhere if the landmark has no entrance on the driver's side.
+- Two "Joined at" clues for different landmarks conflict in either direction, even at one kilometer. They're blamed as a pair, unless one is true nowhere and so is blamed alone.
 - "Passed Y after X" is true where both have been passed, in a direction where X comes before Y. "Hasn't passed Y since X" is true where X has been passed and that is false, which includes Y's own spot, at the very end of the stretch. Each names two different landmarks, and the clue form gives only the first.
 - "Joined at X" and "Passed Y" conflict in a direction where Y comes before X. A clue about order counts as passing its X, unless a clue says that they joined there, and "Passed Y after X" counts as passing Y.
 - A clue about a landmark that's only on the other side is a conflict, unless it's the Y of "Hasn't passed Y since X". If the other direction would fit every clue, the desk is told, and nothing is switched for them.
@@ -61,7 +64,7 @@
 - If someone else's change brings another suggested landmark, or other entrances to offer, the next press on an answer is stopped, and the call taker is told.
 - A landmark that the caller isn't sure of isn't suggested again, though it can still be given as a clue.
 - A patrol may take a request that has no clues or a conflict. Taking it doesn't count as reading it.
-- A patrol has to read again after any change to the clues, the direction, the stretch or the entrance, even one that comes from a supervisor's correction. That correction then gets a line in the request's log. Finding the driver or handing the request back needs no reading.
+- A patrol has to read again after any change to the clues, the direction, the stretch or the entrance, even one that comes from a supervisor's correction, or from an entrance that closes or reopens. That then gets a line in the request's log, which names "The app" if a closure's time was up. Finding the driver or handing the request back needs no reading.
 - A corrected vehicle or plate is news too, and the notice says what it is now. Correcting any other detail isn't.
 - The log names the details that were corrected. It gives the old and the new vehicle, and never a name, a phone or a plate.
 - If nothing differs any longer, the notice says that something was changed and changed back, and gives the stretch and the entrance. It says so beside other news too, if the place to search has moved and moved back.
@@ -75,5 +78,10 @@
 - The board lists members who are in danger first, and then the oldest requests.
 - No two highways share a name, and nor do two landmarks on one side. A highway can't be shortened past a landmark, or removed once it has had a request. A landmark can't be removed while an open request's clue names it.
 - The form for a new landmark suggests an entrance until one is chosen: an exit's own sides, and none for the rest. Editing a landmark never changes its entrance unasked.
+- An entrance is closed toward either town or both, for a whole number of hours from 1 to 168. If a side that's asked for has no entrance, nothing is closed. Each side has its own time, which closing it again replaces, counting from now.
+- A side reopens when its time is up, or as soon as the server starts if it was down then. Reopening one early is refused if its time has changed since the supervisor saw it.
+- A closure outlasts a restart, and any edit to its highway or its landmark that leaves that side's entrance. If the entrance is taken away and put back, it's open.
+- The highway's page shows each closed side to everyone who can see it, with its time in the reader's own zone. An open request's list of the road marks the entrances that are closed on its side. A closed request marks none, and keeps the entrance that it closed with.
+- With no open entrance at or before a stretch, the stretch is still shown, with "No open entrance before it". That's said too where none is listed.
 - A pasted list is added whole, or not at all. A kilometer such as 1,200 or 1.200 is read as 1.2, unless the highway has a km 1200, and then it's refused.
 - The history's median is of the whole minutes from opening to closing, and leaves out canceled requests.
