@@ -127,10 +127,15 @@ test "the question is since the oldest clue that has a landmark behind them" {
 }
 
 test "neither answer causes a conflict, even if two clues say where they joined" {
-  said: List<SavedClue> = [:landmark("exit-1", :joined, none), :landmark("exit-2", :joined, none)]
+  said: List<SavedClue> = [:landmark("exit-1", :joined, none), :landmark("exit-1", :joined, 30)]
   some(:whether_passed_since(since, next)) = asked(none, said) else panic("there's a question")
   expect brief(a1, none, said + [:order(since.id, next.id, each(true, false))]).stretch(:up)
     is not none
+}
+
+test "nothing is asked while two clues have them joining at different landmarks" {
+  said: List<SavedClue> = [:landmark("exit-1", :joined, none), :landmark("exit-2", :joined, none)]
+  expect asked(each(none, some(Direction.up), some(Direction.down)), said) is none
 }
 
 // The kilometers that would be left on both sides after the worse answer, found by giving each.

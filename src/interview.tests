@@ -553,6 +553,32 @@ test "if neither direction fits, the conflict is explained for each" with test_t
   })
 }
 
+test "joining at two landmarks is a conflict in each direction, until one is withdrawn"
+    with test_tabs {
+  play(() => {
+    shift = start_shift(:r7)
+    number = shift.open()
+    shift.add_clue(:joined, "Exit 3 Reedham")
+    shift.add_clue(:joined, "Exit 6 Quarry Road")
+    tab = shift.cara.open_tab("/requests/{number}")
+    conflict: List<Text> = [
+      "The clues conflict",
+      "“Joined at Exit 3 Reedham” and “Joined at Exit 6 Quarry Road” can't both be true.",
+    ]
+    expect sides_on(tab) == conflict and not tab.screen().contains("would all fit")
+
+    tab.click("Switch to “Not sure”")
+    expect sides_on(tab) == ["Toward Highmoor"] + conflict + ["Toward Saltmouth"] + conflict
+
+    wait(1s)
+    tab.click("Withdraw: Joined at Exit 6 Quarry Road")
+    expect sides_on(tab) == [
+      "Toward Highmoor", "km 23.0 to 96.0", "Exit 3 Reedham",
+      "Toward Saltmouth", "km 23.0 to 0.0", "Exit 3 Reedham",
+    ]
+  })
+}
+
 test "each side has its own drawing and list, and a clue isn't blamed while either side fits"
     with test_tabs {
   play(() => {

@@ -3,7 +3,7 @@ import ../share/clues { Fact, post_reach }
 import ../share/finding { Clash }
 import ../share/road { Direction, Km, Stretch, Tenths, progress }
 import ./meaning {
-  are_at_odds, can_agree, fits_each, is_inside, is_one_trip, passes_before_joining,
+  are_at_odds, can_agree, fits_each, is_inside, is_one_trip, contradicts_joining,
   is_level_with_next, is_plausible, is_possible, is_real_clash, is_shading, is_true_at,
 }
 
@@ -11,7 +11,7 @@ import ./meaning {
 pub fn locate(extent: Stretch, direction: Direction, facts: [Fact]) -> Stretch? {
   claim is_shading(result, extent, direction, facts)
 
-  if facts.any(joining => facts.any(passing => is_too_early(direction, facts, joining, passing))) {
+  if facts.any(joining => facts.any(other => is_another_trip(direction, facts, joining, other))) {
     return none
   }
 
@@ -45,17 +45,18 @@ pub fn have_place(extent: Stretch, direction: Direction, facts: [Fact]) -> Bool 
   true
 }
 
-// Nobody passes a landmark before the one where they joined.
-fn is_too_early(direction: Direction, facts: [Fact], joining: Fact, passing: Fact) -> Bool {
-  claim result == passes_before_joining(direction, facts, joining, passing)
+// Nobody joins at two landmarks, or passes one before the one where they joined.
+fn is_another_trip(direction: Direction, facts: [Fact], joining: Fact, other: Fact) -> Bool {
+  claim result == contradicts_joining(direction, facts, joining, other)
 
   :landmark(way_in, :joined, _) = joining else return false
   start = progress(way_in.km, direction)
-  match passing {
+  match other {
+    :landmark(landmark, :joined, _) => landmark != way_in
     :landmark(landmark, :passed, _) => progress(landmark.km, direction) < start
     :order(_, next, true) if progress(next.km, direction) < start => true
     :order(since, _, _) => progress(since.km, direction) < start
-      and not facts.any(fact => fact is :landmark(other, :joined, _) and other == since)
+      and not facts.any(fact => fact is :landmark(named, :joined, _) and named == since)
     _ => false
   }
 }
@@ -124,8 +125,8 @@ pub fn clashes(extent: Stretch, direction: Direction, facts: [Fact]) -> List<Cla
       }
 
       if not fit_together(extent, direction, facts[earlier], fact)
-          or is_too_early(direction, facts, facts[earlier], fact)
-          or is_too_early(direction, facts, fact, facts[earlier]) {
+          or is_another_trip(direction, facts, facts[earlier], fact)
+          or is_another_trip(direction, facts, fact, facts[earlier]) {
         found.push(:pair(earlier, at))
       }
     }
@@ -158,7 +159,7 @@ fn fit_together(extent: Stretch, direction: Direction, first: Fact, second: Fact
 }
 
 // On a line, stretches that overlap two by two all share a spot, so every conflict comes down to
-// single clues and pairs. Passing a landmark before joining takes just two clues as well.
+// single clues and pairs. Contradicting where they joined takes just two clues as well.
 proof fn pairs_decide(extent: Stretch, direction: Direction, facts: [Fact]) {
   require facts.size <= Size.max_items()
   claim (any spot: Int { is_possible(extent, direction, facts, spot) })
@@ -166,7 +167,7 @@ proof fn pairs_decide(extent: Stretch, direction: Direction, facts: [Fact]) {
 
   prove every i in 0..facts.size {
     every j in 0..facts.size {
-      if passes_before_joining(direction, facts, facts[i], facts[j]) {
+      if contradicts_joining(direction, facts, facts[i], facts[j]) {
         is_real_clash(extent, direction, facts, :alone(i))
           or is_real_clash(extent, direction, facts, :alone(j))
           or is_real_clash(extent, direction, facts, :pair(min(i, j), max(i, j)))

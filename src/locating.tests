@@ -72,10 +72,26 @@ test "nobody has passed a landmark before the one where they joined" {
 test "a clue about order has them passing its first landmark, unless they joined there" {
   since_exit_1 = in_order("exit-1", "bridge", each(true, false))
   expect clashes(a1.route.extent, :up, [joined_at("exit-2"), since_exit_1]) == [:pair(0, 1)]
-  expect on_a1(:up, [joined_at("exit-1"), joined_at("exit-2"), since_exit_1]) != "conflict"
+  expect clashes(a1.route.extent, :up, [joined_at("exit-1"), joined_at("exit-2"), since_exit_1])
+    == [:pair(0, 1)]
 
   too_early = [joined_at("exit-1"), joined_at("exit-4"), in_order("exit-1", "bridge", true)]
-  expect clashes(a1.route.extent, :up, too_early) == [:pair(1, 2)]
+  expect clashes(a1.route.extent, :up, too_early) == [:pair(0, 1), :pair(1, 2)]
+}
+
+test "nobody joins at two landmarks, even at one kilometer, but one may be given twice" {
+  direction = each(Direction.up, Direction.down)
+  twin = Fact.landmark(road.Landmark { name: "Gate", km: 18, entrance: :both }, :joined, none)
+  facts = [joined_at("exit-2"), :remark("Cows"), each(joined_at("exit-1"), twin)]
+  expect on_a1(direction, facts) == "conflict"
+  expect clashes(a1.route.extent, direction, each(facts, facts.reversed())) == [:pair(0, 2)]
+  expect on_a1(:up, [joined_at("exit-2"), joined_at("exit-2", 2)]) == "18.0 to 20.0"
+}
+
+test "a second place of joining is blamed alone on a side where it has no entrance" {
+  facts = [joined_at("exit-2"), joined_at("exit-3")]
+  expect clashes(a1.route.extent, :up, facts) == [:alone(1)]
+  expect clashes(a1.route.extent, :down, facts) == [:pair(0, 1)]
 }
 
 test "only the clues that clash are blamed" {

@@ -62,15 +62,17 @@ pub spec fn is_inside(stretch: Stretch, spot: Int) -> Bool {
   stretch.low.units * 100 < spot < stretch.high.units * 100
 }
 
-// Whether one clue says where they joined, and the other has them passing a landmark before that.
-// "Since X" only says that they passed X if no clue says that they joined there.
-pub spec fn passes_before_joining(
+// Whether one clue says where they joined, and the other has them joining somewhere else, or
+// passing a landmark before that. "Since X" only says that they passed X if no clue says they
+// joined there.
+pub spec fn contradicts_joining(
   direction: Direction,
   facts: [Fact],
   joining: Fact,
-  passing: Fact,
+  other: Fact,
 ) -> Bool {
-  joining is :landmark(way_in, :joined, _) and match passing {
+  joining is :landmark(way_in, :joined, _) and match other {
+    :landmark(landmark, :joined, _) => landmark != way_in
     :landmark(landmark, :passed, _) => comes_before(landmark, way_in, direction)
     :order(since, next, has_passed) => (has_passed and comes_before(next, way_in, direction))
       or (comes_before(since, way_in, direction) and not says_joined_at(facts, since))
@@ -85,9 +87,7 @@ spec fn says_joined_at(facts: [Fact], landmark: Landmark) -> Bool {
 // Whether one trip in this direction could have joined and passed all that the clues say.
 pub spec fn is_one_trip(direction: Direction, facts: [Fact]) -> Bool {
   every joining in facts {
-    every passing in facts {
-      not passes_before_joining(direction, facts, joining, passing)
-    }
+    every other in facts { not contradicts_joining(direction, facts, joining, other) }
   }
 }
 
@@ -162,8 +162,8 @@ pub spec fn are_at_odds(
   second: Fact,
 ) -> Bool {
   not can_agree(extent, direction, first, second)
-    or passes_before_joining(direction, facts, first, second)
-    or passes_before_joining(direction, facts, second, first)
+    or contradicts_joining(direction, facts, first, second)
+    or contradicts_joining(direction, facts, second, first)
 }
 
 // Whether a patrol that joins here has the whole stretch in front of it.
