@@ -107,6 +107,25 @@ test "one report of both sides brings the mark at once" with test_tabs {
   })
 }
 
+test "the labels under a searched side's drawing are each on one line, and apart" with test_tabs {
+  play(() => {
+    shift = at_post_33(each(some(Direction.up), none))
+    search(shift, :up)
+    tab = shift.cara.open_tab("/requests/1")
+    labels = css(".strip:has(.searches) .ends > span")
+    expect tab.texts(labels) == ["Saltmouth · km 0.0", "Searched in vain", "km 96.0 · Highmoor →"]
+    for width in [320, 360, 800, 1280] {
+      tab.resize(width, 800)
+      [first, middle, last] = tab.bounding_boxes(labels) else panic("there are three")
+
+      // A line of this text is about 17 pixels high.
+      expect [first, middle, last].all(it => it.height < 25.0)
+      expect not (first.overlaps(middle) or middle.overlaps(last) or first.overlaps(last))
+      expect not tab.overflows_horizontally(css(".strip:has(.searches) .ends"))
+    }
+  })
+}
+
 test "a side stays searched only while the clues, its stretch and its entrance stand" {
   play(() => {
     shift = at_post_33()

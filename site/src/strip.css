@@ -1,4 +1,4 @@
-.strip { display: grid; gap: 0.3rem; direction: ltr }
+.strip { container-type: inline-size; display: grid; gap: 0.3rem; direction: ltr }
 
 .marks { position: relative; height: 1.7rem; margin-bottom: -0.3rem; color: var(--muted-foreground) }
 .marks > span { position: absolute; top: 0; display: grid; translate: -50% }
@@ -39,6 +39,10 @@
 .searches { position: relative; height: 4px; margin-top: 2px }
 .searched { position: absolute; min-width: 4px; border-top: 4px dotted var(--destructive) }
 
-.ends { display: flex; justify-content: space-between; gap: 1rem; color: var(--muted-foreground); font-size: 0.8rem }
+/* A label that doesn't fit moves to the next line whole, and the last stays at its end of the road. */
+.ends { display: flex; flex-wrap: wrap; gap: 0 1rem; color: var(--muted-foreground); font-size: 0.8rem }
+.ends > :not(:first-child) { margin-left: auto }
+
+@container (width < 28rem) { .ends > .danger { order: -1; flex-basis: 100%; text-align: center } }
 
 @media (prefers-reduced-motion) { .shade, .way-in { transition: none } }
