@@ -78,7 +78,24 @@ pub fn Landmark.has_entrance(self, direction: Direction) -> Bool {
   @entrance is some(sides) and sides.serves(direction)
 }
 
-pub data Highway { route: Route, landmarks: List<Landmark> = [] }
+// When each closed entrance reopens, by its landmark's id. This is kept apart from the landmarks, so
+// that an edit can't undo a closure, and a clue isn't news just because its landmark has closed.
+pub data Closures { up: Map<Text, Moment> = Map(), down: Map<Text, Moment> = Map() }
+
+// Returns none if it isn't closed.
+pub fn Closures.until(self, id: Str, side: Direction) -> Moment? {
+  if side is :up { @up.get(id) } else { @down.get(id) }
+}
+
+pub fn Closures.close(edit self, id: Str, side: Direction, until: Moment) {
+  if side is :up { @up.set(id, until) } else { @down.set(id, until) }
+}
+
+pub fn Closures.reopen(edit self, id: Str, side: Direction) {
+  if side is :up { @up.swap_remove(id) } else { @down.swap_remove(id) }
+}
+
+pub data Highway { route: Route, landmarks: List<Landmark> = [], closures: Closures = Closures {} }
   where landmarks.all(landmark => route.extent.reaches(landmark.km))
 
 pub fn Highway.landmark(self, id: Str) -> Landmark? {

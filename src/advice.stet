@@ -1,7 +1,7 @@
 // What follows from a stretch: where the patrol should join, and what to ask the caller next.
 import ../share/clues { Fact }
 import ../share/finding { Briefing }
-import ../share/road { Direction, Landmark, Stretch, progress }
+import ../share/road { Direction, Highway, Landmark, Stretch, progress }
 import ./locating { have_place, locate }
 import ./request { Request }
 import ./meaning {
@@ -10,22 +10,27 @@ import ./meaning {
   meters_past, worst_case,
 }
 
-// Returns none if the driver's side has no entrance before the stretch.
-pub fn last_entrance(landmarks: [Landmark], direction: Direction, stretch: Stretch) -> Landmark? {
-  claim (result is none) == every it in landmarks { not leads_into(it, direction, stretch) }
+// Returns none if the driver's side has no open entrance before the stretch.
+pub fn last_entrance(highway: Highway, direction: Direction, stretch: Stretch) -> Landmark? {
+  claim (result is none)
+    == every it in highway.landmarks { not leads_into(it, highway.closures, direction, stretch) }
   claim if result is some(entrance) {
-    landmarks.has(entrance)
-      and leads_into(entrance, direction, stretch)
-      and every other in landmarks {
-        if leads_into(other, direction, stretch) {
+    highway.landmarks.has(entrance)
+      and leads_into(entrance, highway.closures, direction, stretch)
+      and every other in highway.landmarks {
+        if leads_into(other, highway.closures, direction, stretch) {
           meters_past(other.km, direction, entrance.km.units * 100) >= 0
         }
       }
   }
 
   start = progress(stretch.start(direction), direction)
-  usable =
-    landmarks.filter(it => it.has_entrance(direction) and progress(it.km, direction) <= start)
+  usable = highway.landmarks.filter(it => {
+    it.has_entrance(direction)
+      and progress(it.km, direction) <= start
+      and highway.closures.until(it.id, direction) is none
+  })
+
   usable.max_by(it => progress(it.km, direction))
 }
 
@@ -190,14 +195,14 @@ fn oldest_behind(facts: [Fact]) -> Landmark? {
 // A patrol can't turn round on a highway, so it must never join beyond the driver.
 pub proof fn patrol_never_overshoots(
   extent: Stretch,
-  landmarks: [Landmark],
+  highway: Highway,
   direction: Direction,
   facts: [Fact],
   spot: Int,
 ) {
   claim if is_possible(extent, direction, facts, spot)
       and locate(extent, direction, facts) is some(stretch)
-      and last_entrance(landmarks, direction, stretch) is some(entrance) {
+      and last_entrance(highway, direction, stretch) is some(entrance) {
     is_on_side(entrance, direction) and meters_past(entrance.km, direction, spot) > 0
   }
 }

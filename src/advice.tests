@@ -3,8 +3,15 @@ import ./briefing { brief }
 import ./fixtures { a1, maya }
 import ./sample { r7 }
 
-fn entrance(direction: Direction, low: road.Km, high: road.Km) -> Text {
-  last_entrance(a1.landmarks, direction, Stretch { low, high })?.id else "none"
+fn entrance(
+  direction: Direction,
+  low: road.Km,
+  high: road.Km,
+  closed: List<(Text, Direction)> = [],
+) -> Text {
+  var highway = a1
+  for (id, side) in closed { highway.closures.close(id, side, Moment.epoch()) }
+  last_entrance(highway, direction, Stretch { low, high })?.id else "none"
 }
 
 fn question(
@@ -34,6 +41,13 @@ test "an exit that can't be joined on the driver's side is passed over" {
 test "no entrance is named if they're all too late" {
   expect entrance(:up, 0, 18) == "none"
   expect entrance(:down, 30, 50) == "none"
+}
+
+test "an entrance is passed over on just the side where it's closed" {
+  expect entrance(:up, 24.5, 30, closed: [("exit-2", :up)]) == "exit-1"
+  expect entrance(:up, 24.5, 30, closed: [("exit-2", :down)]) == "exit-2"
+  expect entrance(:up, 24.5, 30, closed: [("exit-2", :up), ("exit-1", :up)]) == "none"
+  expect entrance(:down, 4, 18, closed: [("exit-2", :down)]) == "exit-3"
 }
 
 test "the question is about the landmark nearest the middle that the caller could have seen" {

@@ -22,7 +22,7 @@ pub fn brief(highway: Highway, direction: Direction?, saved: [SavedClue]) -> Bri
 
   claim every side: Direction {
     if result.finding(side) is some(:located(stretch, entrance)) {
-      identical(entrance, last_entrance(highway.landmarks, side, stretch))
+      identical(entrance, last_entrance(highway, side, stretch))
     }
   }
 
@@ -76,7 +76,7 @@ pub fn brief(highway: Highway, direction: Direction?, saved: [SavedClue]) -> Bri
 fn find(highway: Highway, side: Direction, facts: [Fact]) -> Finding {
   extent = highway.route.extent
   match locate(extent, side, facts) {
-    some(stretch) => :located(stretch, last_entrance(highway.landmarks, side, stretch))
+    some(stretch) => :located(stretch, last_entrance(highway, side, stretch))
     none => :conflict(clashes(extent, side, facts))
   }
 }

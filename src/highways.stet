@@ -54,7 +54,7 @@ export mutation change(edit db: State, edit tx: Tx, id: Text, change: Edit<Route
     }
   }
 
-  db.relist(edit tx, id, Highway { route, landmarks: saved.landmarks })
+  db.relist(edit tx, id, Highway { ..saved, route })
   route
 }
 

@@ -37,7 +37,12 @@ export mutation change(
 ) -> Landmark {
   highway = access.highway(db, tx.role, highway_id, :supervise)
   changed = Landmark { ..change.over(find(highway, id)), id }
-  db.relist(edit tx, highway_id, with_landmark(without_landmark(highway, id), changed))
+  var edited = with_landmark(without_landmark(highway, id), changed)
+  for side in Direction.all {
+    if not changed.has_entrance(side) { edited.closures.reopen(id, side) }
+  }
+
+  db.relist(edit tx, highway_id, edited)
   changed
 }
 
@@ -49,7 +54,9 @@ export mutation remove(edit db: State, edit tx: Tx, highway_id: Text, seen: Seen
     fail calls.invalid("A clue in request {number} names it. Remove it once that's closed.")
   }
 
-  db.relist(edit tx, highway_id, without_landmark(highway, id))
+  var edited = without_landmark(highway, id)
+  for side in Direction.all { edited.closures.reopen(id, side) }
+  db.relist(edit tx, highway_id, edited)
 }
 
 pub fn find(highway: Highway, id: Str) -> Landmark {
@@ -68,11 +75,11 @@ fn with_landmark(highway: Highway, landmark: Landmark) -> Highway {
     fail calls.invalid("{twin.name} is already listed on that side, at km {twin.km}.")
   }
 
-  Highway { route: highway.route, landmarks: highway.landmarks + [landmark] }
+  Highway { ..highway, landmarks: highway.landmarks + [landmark] }
 }
 
 fn without_landmark(highway: Highway, id: Str) -> Highway {
-  Highway { route: highway.route, landmarks: highway.landmarks.filter(it => it.id != id) }
+  Highway { ..highway, landmarks: highway.landmarks.filter(it => it.id != id) }
 }
 
 // A clue goes by a landmark's name, so a driver mustn't pass two that share one.

@@ -2,7 +2,7 @@
 // they share no code with the functions that they judge.
 import ../share/clues { Clue, Fact }
 import ../share/finding { Clash }
-import ../share/road { Direction, Km, Landmark, Stretch }
+import ../share/road { Closures, Direction, Km, Landmark, Stretch }
 
 // How many meters the car has driven since `km`. It's negative if that's still ahead.
 pub spec fn meters_past(km: Km, direction: Direction, spot: Int) -> Int {
@@ -166,9 +166,18 @@ pub spec fn are_at_odds(
     or contradicts_joining(direction, facts, second, first)
 }
 
-// Whether a patrol that joins here has the whole stretch in front of it.
-pub spec fn leads_into(landmark: Landmark, direction: Direction, stretch: Stretch) -> Bool {
+// When a landmark's entrance reopens, if it's closed on this side.
+pub spec fn closed_until(closures: Closures, id: Text, side: Direction) -> Moment? {
+  match side {
+    :up => closures.up.get(id)
+    :down => closures.down.get(id)
+  }
+}
+
+// Whether a patrol can join here now, with the whole stretch in front of it.
+pub spec fn leads_into(landmark: Landmark, closures: Closures, direction: Direction, stretch: Stretch) -> Bool {
   can_join(landmark, direction)
+    and closed_until(closures, landmark.id, direction) is none
     and (if direction is :up { landmark.km <= stretch.low } else { landmark.km >= stretch.high })
 }
 

@@ -5,7 +5,7 @@ import server/private_rows { Private }
 import server/saved_state
 import server/store
 import ../share/finding { Briefing }
-import ../share/road { Highway }
+import ../share/road { Direction, Highway }
 import ./briefing
 import ./request { Caller, Closing, LogEntry, Outcome, Request }
 import ./request_rules
@@ -94,8 +94,15 @@ pub fn State.revise(edit self, number: Int, saved: Request, revised: Request) {
   @requests.put(number, if was == now { revised } else { revised.rebriefed(was, now) })
 }
 
-// Saves a change to a highway, which is news for each patrol whose briefing it alters.
-pub fn State.relist(edit self, edit tx: saved_state.Tx, id: Str, highway: Highway) {
+// Saves a change to a highway, which is news for each patrol whose briefing it alters. Their
+// requests' logs are given `deed`.
+pub fn State.relist(
+  edit self,
+  edit tx: saved_state.Tx,
+  id: Str,
+  highway: Highway,
+  deed: Str = "corrected the highway",
+) {
   claim (old @highways).row(id) is some(listed)
     and every key: Int { is_relisted(old self, self, key, id, listed, highway) }
 
@@ -122,7 +129,7 @@ pub fn State.relist(edit self, edit tx: saved_state.Tx, id: Str, highway: Highwa
     now = briefing.brief(highway, saved.direction, saved.clues)
     if was == now { continue }
     @requests.put(number, saved.rebriefed(was, now))
-    @record(edit tx, number, "corrected the highway, so the patrol has to read again")
+    @record(edit tx, number, "{deed}, so the patrol has to read again")
   }
 }
 
@@ -349,5 +356,19 @@ pub State is saved_state.Stored {
       ids => Set.of(ids).size == ids.size,
     )
     checks.guard_rule("no two of a highway's landmarks share an id", ids_differ)
+
+    // Otherwise an entrance that's taken away and put back would still be closed.
+    only_entrances = highways.all_changes(before.highways, (_, _, now) => {
+      listed = now else return true
+      found = Direction.all.sum(side => {
+        listed.landmarks.count(
+          it => it.has_entrance(side) and listed.closures.until(it.id, side) is not none
+        )
+      })
+
+      found == listed.closures.up.size + listed.closures.down.size
+    })
+
+    checks.guard_rule("only a side that has an entrance is closed", only_entrances)
   }
 }

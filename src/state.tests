@@ -144,6 +144,14 @@ test "no two of a highway's landmarks share an id" {
   expect is_allowed("ann", :supervisor, db => db.highways.put("a1", longer)) == (id == "tower")
 }
 
+test "only a side that has an entrance is closed" {
+  (id, side) = (each("exit-3", "bridge", "tower"), each(Direction.up, Direction.down))
+  var closed = a1
+  closed.closures.close(id, side, Moment.epoch() + 1h)
+  expect is_allowed("ann", :supervisor, db => db.highways.put("a2", closed))
+    == (id == "exit-3" and side is :down)
+}
+
 test "a patrol takes only a free request, and for itself" {
   expect is_allowed("quin", :patrol, db => db.requests.put(1, held_by("quin")))
   expect not is_allowed("quin", :patrol, db => db.requests.put(2, held_by("quin")))
