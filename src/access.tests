@@ -15,6 +15,7 @@ import ./highways
 import ./interview
 import ./landmarks
 import ./requests
+import ./roadworks
 
 // The desk works on shared data, so this tests the roles. It finds each export by itself, and fails
 // if a role can use one that isn't listed for it below.
@@ -100,6 +101,7 @@ fn try_edits(outsiders: [TestClient], highway_id: Str) {
     expect outsider.send(Server.highways.change(highway_id, Edit.of(a1.route, a1.route))) fails _
     expect outsider.send(Server.interview.answer(1, asked, :passed)) fails _
     expect outsider.send(Server.landmarks.paste(highway_id, "3,bridge,Mill")) fails _
+    expect outsider.send(Server.roadworks.close(highway_id, "exit-2", :both, 6)) fails _
   }
 }
 
@@ -135,6 +137,10 @@ fn pass_through_a_request(name: Str, supervisor: TestClient, patrol: TestClient)
   _ = supervisor.send(Server.landmarks.paste(highway_id, "3,bridge,Mill"))
   number = supervisor.send(Server.desk.open(highway_id, maya, :up))
   listed = supervisor.send(Server.highways.one(highway_id)).landmarks
+  supervisor.send(Server.roadworks.close(highway_id, listed[1].id, :both, 6))
+  closures = supervisor.send(Server.highways.one(highway_id)).closures
+  until = closures.until(listed[1].id, :up) else panic("it has just been closed")
+  supervisor.send(Server.roadworks.reopen(highway_id, listed[1].id, :up, Seen.of(until)))
   in_order = clues.SavedClue.order(listed[0].id, listed[1].id, true)
   supervisor.send(Server.interview.add_clue(number, in_order))
   supervisor.send(Server.interview.withdraw_clue(number, in_order))

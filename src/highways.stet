@@ -2,16 +2,16 @@
 import calls { Edit, Seen }
 import unicode
 import server/backend { Tx, User }
-import ../share/road { Highway, Landmark, Route }
+import ../share/road { Closures, Highway, Landmark, Route }
 import ./access { has_role }
 import ./request { Request }
 import ./state { State }
 
 // The landmarks are in the order of their kilometers.
-pub data ListedHighway { key id: Text, route: Route, landmarks: List<Landmark> }
+pub data ListedHighway { key id: Text, route: Route, landmarks: List<Landmark>, closures: Closures }
 
 pub fn listed(id: Str, highway: Highway) -> ListedHighway {
-  ListedHighway { id, route: highway.route, landmarks: highway.landmarks.sorted_by(it => it.km) }
+  ListedHighway { id, route: highway.route, landmarks: highway.landmarks.sorted_by(it => it.km), closures: highway.closures }
 }
 
 export query list(user: User, db: State) -> List<ListedHighway> {

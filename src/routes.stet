@@ -12,6 +12,7 @@ import ./patrol
 import ./people
 import ./requests
 import ./reset
+import ./roadworks
 import ./sample
 import ./state { database }
 
@@ -34,6 +35,7 @@ pub fn add(edit router: backend.Router) {
   people.add_routes(edit router)
   requests.add_routes(edit router)
   reset.add_routes(edit router)
+  roadworks.add_routes(edit router)
   sample.add_routes(edit router)
   backend.add_sign_out(edit router, database)
   router.background(() => account_mail.send_codes(database))

@@ -1,0 +1,229 @@
+import calls { Edit }
+import tasks
+import server/scenarios { TestClient, wait }
+import ../share/road { Km, Landmark, Route }
+import ./fixtures { Shift, landmark_named, start_shift }
+import ./highways
+import ./interview
+import ./main { play }
+import ./patrol
+
+with scenarios
+
+const exit_3 = "Exit 3 Reedham"
+const exit_5 = "Exit 5 Thornbury"
+const summit = "Summit Services"
+
+// Returns the new request's number.
+fn open_at_post(shift: Shift, km: Km, direction: Direction? = some(:up)) -> Int {
+  number = shift.open(direction)
+  shift.cara.send(Server.interview.add_clue(number, :post(km)))
+  number
+}
+
+// The R7, with one request.
+fn at_post(km: Km, direction: Direction? = some(:up)) -> Shift {
+  shift = start_shift(:r7)
+  _ = open_at_post(shift, km, direction)
+  shift
+}
+
+fn close_entrance(shift: Shift, name: Str, sides: Sides, hours: Hours = 6) {
+  id = landmark_named(shift.cara, name).id
+  shift.supervisor.send(Server.roadworks.close(shift.highway_id, id, sides, hours))
+}
+
+fn reopens_at(shift: Shift, name: Str, side: Direction) -> Moment? {
+  id = landmark_named(shift.cara, name).id
+  shift.cara.send(Server.highways.one(shift.highway_id)).closures.until(id, side)
+}
+
+fn reopen_as(client: TestClient, shift: Shift, name: Str, side: Direction) {
+  seen = Seen.of(reopens_at(shift, name, side) else panic("it isn't closed"))
+  client.send(
+    Server.roadworks.reopen(shift.highway_id, landmark_named(client, name).id, side, seen)
+  )
+}
+
+// Each closed side, with the hour and minute in UTC that it reopens.
+fn closed_sides(shift: Shift) -> List<Text> {
+  listed = shift.cara.send(Server.highways.one(shift.highway_id))
+  listed.landmarks.flat_map(landmark => Direction.all.filter_map(side => {
+    until = "{try listed.closures.until(landmark.id, side)}"
+    some("{landmark.name} {side.name} {until[11..16]}")
+  }))
+}
+
+fn correct(shift: Shift, name: Str, corrected: fn(Landmark) -> Landmark) {
+  listed = landmark_named(shift.cara, name)
+  change = Edit.of(listed, corrected(listed))
+  _ = shift.supervisor.send(Server.landmarks.change(shift.highway_id, listed.id, change))
+}
+
+fn take_and_read(shift: Shift) {
+  shift.pat.send(Server.patrol.take_request(1))
+  shift.pat.send(Server.patrol.confirm_read(1, shift.briefing()))
+}
+
+fn last_line(shift: Shift) -> Text {
+  line = copy shift.detail().log[0]
+  "{line.author} {line.text}"
+}
+
+test "each side enters at its own last open entrance, if it has one" {
+  play(() => {
+    shift = at_post(80, none)
+    expect shift.finding() == "79.5 to 80.5 from {summit} or 79.5 to 80.5 from Exit 8 Highmoor"
+    close_entrance(shift, summit, :both)
+    expect shift.finding()
+      == "79.5 to 80.5 from Exit 6 Quarry Road or 79.5 to 80.5 from Exit 8 Highmoor"
+    close_entrance(shift, "Exit 8 Highmoor", :down)
+    expect shift.finding() == "79.5 to 80.5 from Exit 6 Quarry Road or 79.5 to 80.5 from nowhere"
+    reopen_as(shift.supervisor, shift, summit, :up)
+    expect shift.finding() == "79.5 to 80.5 from {summit} or 79.5 to 80.5 from nowhere"
+    expect closed_sides(shift) == ["{summit} down 15:00", "Exit 8 Highmoor down 15:00"]
+  })
+}
+
+test "a side that has no entrance can't be closed, and nor is the other closed with it" {
+  play(() => {
+    shift = start_shift(:r7)
+    for (name, sides, town) in [
+      ("Exit 4 Oxley", Sides.up, "Highmoor"),
+      ("Exit 4 Oxley", Sides.both, "Highmoor"),
+      ("Exit 7 Coldwell", Sides.both, "Saltmouth"),
+      ("Canal Aqueduct", Sides.up, "Highmoor"),
+      ("Canal Aqueduct", Sides.down, "Saltmouth"),
+    ] {
+      expect close_entrance(shift, name, sides) fails e
+        and e.message == "{name} has no entrance toward {town}."
+    }
+
+    expect closed_sides(shift).is_empty()
+  })
+}
+
+test "the server takes only a whole number of hours from 1 to 168" {
+  play(() => {
+    shift = start_shift(:r7)
+    id = landmark_named(shift.cara, exit_5).id
+    call = shift.supervisor.new_call(Server.roadworks.close(shift.highway_id, id, :up, 168))
+    for hours in ["0", "1.5", "169", "-1", "168"] {
+      expect closed_sides(shift).is_empty()
+      body = call.body.replace(":168", ":{hours}")
+      status = shift.supervisor.post("/_calls/roadworks/close", body).status()
+      expect status == if hours == "168" { 200 } else { 400 }
+    }
+
+    expect "{reopens_at(shift, exit_5, :up) else panic("it's closed")}".starts_with(
+      "2027-03-08T09:00"
+    )
+  })
+}
+
+test "a call taker or a patrol driver can neither close an entrance nor reopen one" {
+  play(() => {
+    shift = start_shift(:r7)
+    close_entrance(shift, exit_5, :up)
+    client = each(shift.cara, shift.pat)
+    closing = Server.roadworks.close(shift.highway_id, landmark_named(client, exit_3).id, :up, 6)
+    expect client.send(closing) fails e and e.kind is :forbidden
+    expect reopen_as(client, shift, exit_5, :up) fails e and e.kind is :forbidden
+    expect closed_sides(shift) == ["{exit_5} up 15:00"]
+  })
+}
+
+test "a closure outlasts every edit that leaves its side's entrance" {
+  play(() => {
+    shift = start_shift(:r7)
+    (admin, id) = (shift.supervisor, shift.highway_id)
+    close_entrance(shift, exit_5, :both)
+    route = admin.send(Server.highways.one(id)).route
+    _ = admin.send(Server.highways.change(id, Edit.of(route, Route { ..route, name: "R8" })))
+    admin.send(Server.landmarks.add(id, Landmark { name: "Gate", km: 1 }))
+    _ = admin.send(Server.landmarks.paste(id, "3,bridge,Mill"))
+    admin.send(Server.landmarks.remove(id, Seen.of(landmark_named(admin, "Gate"))))
+    correct(shift, exit_3, it => Landmark { ..it, entrance: none })
+    correct(shift, exit_5, it => Landmark { ..it, km: 47 })
+    expect closed_sides(shift) == ["{exit_5} up 15:00", "{exit_5} down 15:00"]
+
+    correct(shift, exit_5, it => Landmark { ..it, entrance: :down })
+    correct(shift, exit_5, it => Landmark { ..it, entrance: :both })
+    expect closed_sides(shift) == ["{exit_5} down 15:00"]
+
+    admin.send(Server.landmarks.remove(id, Seen.of(landmark_named(admin, exit_5))))
+    expect admin.send(Server.highways.one(id)).closures == road.Closures {}
+  })
+}
+
+test "an edit that began before a closure is saved, and doesn't undo it" {
+  play(() => {
+    shift = start_shift(:r7)
+    listed = landmark_named(shift.cara, exit_5)
+    close_entrance(shift, exit_5, :up)
+    change = Edit.of(listed, Landmark { ..listed, name: "Exit 5" })
+    _ = shift.supervisor.send(Server.landmarks.change(shift.highway_id, listed.id, change))
+    expect closed_sides(shift) == ["Exit 5 up 15:00"]
+  })
+}
+
+test "if a reopening and a longer closure race, the entrance ends up closed" {
+  play(() => {
+    simulate(only: [], () => {
+      shift = start_shift(:r7)
+      close_entrance(shift, exit_5, :up)
+      id = landmark_named(shift.cara, exit_5).id
+      seen = Seen.of(reopens_at(shift, exit_5, :up) else panic("it's closed"))
+      reopening = Server.roadworks.reopen(shift.highway_id, id, :up, seen)
+      sends = [reopening, Server.roadworks.close(shift.highway_id, id, :up, 8)]
+      _ = tasks.map_index(2, i => shift.supervisor.post_call(sends[i]))
+      expect shift.supervisor.send(reopening) fails e and e.code == "changed_elsewhere"
+      expect closed_sides(shift) == ["{exit_5} up 17:00"]
+    })
+  })
+}
+
+test "a closure is news only if it moves the patrol's entrance, and still is once it's reopened" {
+  play(() => {
+    shift = at_post(50)
+    shift.add_clue(:joined, exit_3)
+    take_and_read(shift)
+    close_entrance(shift, exit_3, :both)
+    close_entrance(shift, exit_5, :down)
+    expect not shift.detail().summary.has_unread
+    expect shift.finding() == "49.5 to 50.5 from {exit_5}"
+
+    close_entrance(shift, exit_5, :up)
+    expect shift.finding() == "49.5 to 50.5 from Exit 2 Airport"
+    expect last_line(shift)
+      == "Supervisor closed the entrance at {exit_5}, so the patrol has to read again"
+    reopen_as(shift.supervisor, shift, exit_5, :up)
+    expect last_line(shift)
+      == "Supervisor reopened the entrance at {exit_5}, so the patrol has to read again"
+    expect shift.pat.send(Server.patrol.report_not_found(1, shift.briefing(), none, "")) fails e
+      and e.message == "Something has changed. Read the latest news first."
+  })
+}
+
+test "a closed entrance is still offered as the place where they joined" {
+  play(() => {
+    shift = start_shift(:r7)
+    _ = shift.open(each(some(Direction.up), none))
+    asked = shift.detail().question
+    close_entrance(shift, exit_5, :both)
+    expect shift.detail().question == asked
+    expect asked is some(:where_joined(offered)) and offered.any(it => it.name == exit_5)
+  })
+}
+
+test "the mark for a call back is gone while the entrance that was used is closed" {
+  play(() => {
+    shift = at_post(50)
+    take_and_read(shift)
+    shift.pat.send(Server.patrol.report_not_found(1, shift.briefing(), none, ""))
+    close_entrance(shift, exit_5, :up)
+    expect not shift.detail().summary.needs_call_back
+    reopen_as(shift.supervisor, shift, exit_5, :up)
+    expect shift.detail().summary.needs_call_back
+  })
+}
