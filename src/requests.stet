@@ -232,6 +232,8 @@ fn fits_other_way(summary: Summary) -> Bool {
 
 fn log_of(db: State, number: Int) -> List<LogItem> {
   db.log.all().under(number).reversed().to_list().map((((_, id), entry)) => {
-    LogItem { id, at: entry.at, author: account.name_of(db, entry.author_id), text: entry.text }
+    // Nobody is signed in for the change that reopens an entrance on time.
+    author = if entry.author_id.is_empty() { "The app" } else { account.name_of(db, entry.author_id) }
+    LogItem { id, at: entry.at, author, text: entry.text }
   })
 }

@@ -47,3 +47,12 @@ export mutation reopen(
   highway.closures.reopen(landmark_id, side)
   db.relist(edit tx, highway_id, highway, deed: "reopened the entrance at {landmark.name}")
 }
+
+// This runs when a closure's time is up. It's saved as a change, and isn't left to each reader's
+// clock, so that a patrol whose entrance moves is given the news, and open screens follow.
+pub fn reopen_due(edit db: State, edit tx: Tx, highway_id: Str) {
+  var highway = db.highways.get(highway_id) else panic("a row that's due is there")
+  highway.closures.up.retain((_, until) => until > tx.now)
+  highway.closures.down.retain((_, until) => until > tx.now)
+  db.relist(edit tx, highway_id, highway, deed: "reopened an entrance when its time was up")
+}

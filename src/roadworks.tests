@@ -1,6 +1,6 @@
 import calls { Edit }
 import tasks
-import server/scenarios { TestClient, wait }
+import server/scenarios { TestClient, kill, start, wait }
 import ../share/road { Km, Landmark, Route }
 import ./fixtures { Shift, landmark_named, start_shift }
 import ./highways
@@ -225,5 +225,70 @@ test "the mark for a call back is gone while the entrance that was used is close
     expect not shift.detail().summary.needs_call_back
     reopen_as(shift.supervisor, shift, exit_5, :up)
     expect shift.detail().summary.needs_call_back
+  })
+}
+
+// ## When the time is up
+
+test "each side has its own time, which closing it again replaces" {
+  play(() => {
+    shift = start_shift(:r7)
+    close_entrance(shift, exit_5, :both)
+    wait(1h)
+    close_entrance(shift, exit_5, :up, hours: 1)
+    correct(shift, exit_5, it => Landmark { ..it, name: "Exit 5" })
+    wait(59m)
+    expect closed_sides(shift) == ["Exit 5 up 11:00", "Exit 5 down 15:00"]
+    wait(2m)
+    expect closed_sides(shift) == ["Exit 5 down 15:00"]
+    wait(59m)
+    correct(shift, "Exit 5", it => Landmark { ..it, entrance: none })
+    correct(shift, "Exit 5", it => Landmark { ..it, entrance: :both })
+    expect closed_sides(shift).is_empty()
+  })
+}
+
+test "a closure that's made longer isn't ended at its first time" {
+  play(() => {
+    shift = start_shift(:r7)
+    close_entrance(shift, exit_5, :both, hours: 1)
+    wait(30m)
+    close_entrance(shift, exit_5, :down, hours: 1)
+    wait(59m)
+    expect closed_sides(shift) == ["{exit_5} down 10:30"]
+    wait(2m)
+    expect closed_sides(shift).is_empty()
+  })
+}
+
+test "a reopening on time is news for the patrol, even if the server was down then" {
+  play(() => {
+    shift = at_post(50)
+    close_entrance(shift, exit_5, :up, hours: 1)
+    take_and_read(shift)
+    stale = shift.briefing()
+    is_down = each(false, true)
+    if is_down { kill() }
+    wait(2h)
+    if is_down { start([]) }
+    wait(1s)
+    expect shift.finding() == "49.5 to 50.5 from {exit_5}" and shift.detail().summary.has_unread
+    expect last_line(shift)
+      == "The app reopened an entrance when its time was up, so the patrol has to read again"
+    expect shift.pat.send(Server.patrol.report_not_found(1, stale, none, "")) fails e
+      and e.message == "Something has changed. Read the latest news first."
+  })
+}
+
+test "an entrance reopens once, even if the server crashes or its disk fails" {
+  play(() => {
+    shift = at_post(50)
+    close_entrance(shift, exit_5, :up, hours: 1)
+    take_and_read(shift)
+    wait(1h - 2s)
+    simulate(() => wait(4s))
+    wait(2m)
+    expect closed_sides(shift).is_empty()
+    expect shift.detail().log.count(it => it.author == "The app") == 1
   })
 }

@@ -18,7 +18,8 @@ pub type UserName = Text
 pub type State {
   // By user id. Show these to others, and not email addresses.
   pub names: store.Table<Text, UserName> = store.Table(),
-  pub highways: store.Table<Text, Highway> = store.Table(),  // by id
+  // by id
+  pub highways: store.Table<Text, Highway, store.InMemory, HighwayIndexes> = store.Table(),
 
   // These are by the request's number.
   pub requests: store.Table<Int, Request, store.InMemory, RequestIndexes> = store.Table(),
@@ -30,6 +31,14 @@ pub State is store.Tables
 
 // The owner of every private row. access.caller says who reads for it.
 pub const desk = "desk"
+
+pub data HighwayIndexes { reopens: store.Due }
+
+pub HighwayIndexes is store.Indexes<Text, Highway> {
+  fn add_keys(edit self, _id: Text, highway: Highway) {
+    @reopens.add((highway.closures.up.values() + highway.closures.down.values()).min())
+  }
+}
 
 pub data RequestIndexes {
   highway: store.Index<Text>,
@@ -174,6 +183,20 @@ fn logs(before: State, after: State, number: Int) -> Bool {
   after.log.count_under(number) > before.log.count_under(number)
 }
 
+// Whether all that has happened to a highway is that entrances whose time is up have reopened.
+fn only_reopens_on_time(was: Highway?, now: Highway?, at: Moment) -> Bool {
+  (some(earlier), some(listed)) = (was, now) else return false
+  listed.route == earlier.route
+    and listed.landmarks == earlier.landmarks
+    and loses_only_due(earlier.closures.up, listed.closures.up, at)
+    and loses_only_due(earlier.closures.down, listed.closures.down, at)
+}
+
+fn loses_only_due(was: Map<Text, Moment>, now: Map<Text, Moment>, at: Moment) -> Bool {
+  now.all((id, until) => was.get(id) == until)
+    and was.all((id, until) => until <= at or now.has(id))
+}
+
 pub const database = saved_state.Database<State>.new()
 
 // Users sign in with an email address that they've shown is theirs. Their session is in a cookie.
@@ -201,7 +224,10 @@ pub State is saved_state.Stored {
     only_own_name = names.all_changes(before.names, (member_id, _, _) => member_id == tx.user_id)
     tx.guard_rule("only a supervisor can set someone else's name", only_own_name or is_supervisor)
 
-    by_supervisor = highways.all_changes(before.highways, (_, _, _) => is_supervisor)
+    by_supervisor = highways.all_changes(before.highways, (_, was, now) => {
+      is_supervisor or only_reopens_on_time(was, now, tx.now)
+    })
+
     kept_highways = tx.keeps_rule("only a supervisor can change a highway", by_supervisor)
     proved require kept_highways
 

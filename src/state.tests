@@ -27,6 +27,17 @@ fn closed_as(outcome: Outcome, by_id: Str = "pat") -> Request {
 
 const opening = LogEntry { at: Moment.epoch(), author_id: "cara", text: "opened the request" }
 
+// Exit 1's time is just up on both sides, and Exit 2 has a moment to go.
+fn under_repair() -> Highway {
+  var highway = a1
+  for side in Direction.all {
+    highway.closures.close("exit-1", side, Moment.epoch())
+    highway.closures.close("exit-2", side, Moment.epoch() + 1ms)
+  }
+
+  highway
+}
+
 // Returns whether the rules let `user_id` make this edit, when request 1 is waiting, Pat holds
 // request 2, and request 3 is closed. The requests in `logged` each get a line in their log.
 fn is_allowed(
@@ -39,6 +50,7 @@ fn is_allowed(
   var before = State {}
   before.highways.insert("a1", a1)
   before.highways.insert("unused", Highway { route: a1.route })
+  before.highways.insert("works", under_repair())
   before.requests.insert(1, waiting)
   before.requests.insert(2, second)
   before.requests.insert(3, closed_as(:fixed))
@@ -61,6 +73,27 @@ test "only a supervisor can change a highway" {
   role = each(Role.newcomer, Role.patrol, Role.call_taker, Role.supervisor)
   expect is_allowed("ann", role, db => db.highways.put("a2", a1)) == (role is :supervisor)
   expect is_allowed("ann", role, db => db.highways.remove("unused")) == (role is :supervisor)
+}
+
+test "only a supervisor can close an entrance, change its time or reopen it early" {
+  role = each(Role.newcomer, Role.patrol, Role.call_taker, Role.supervisor)
+  side = each(Direction.up, Direction.down)
+  var changed = under_repair()
+  changed.closures.reopen("exit-1", side)
+  expect is_allowed("ann", role, db => db.highways.put("works", changed))
+
+  match each("close", "shorten", "reopen", "unlist", "rename") {
+    "close" => changed.closures.close("exit-4", side, Moment.epoch() + 1h)
+    "shorten" => changed.closures.close("exit-2", side, Moment.epoch())
+    "reopen" => changed.closures.reopen("exit-2", side)
+    "unlist" => changed = Highway {
+      ..changed,
+      landmarks: a1.landmarks.filter(it => it.id != "south"),
+    }
+    else => changed = Highway { ..changed, route: road.Route { ..a1.route, name: "A2" } }
+  }
+
+  expect is_allowed("ann", role, db => db.highways.put("works", changed)) == (role is :supervisor)
 }
 
 test "a town stays while a request is heading toward it" {
