@@ -40,6 +40,11 @@
 .me small { display: block; color: var(--muted-foreground) }
 
 .pair { display: grid; grid-template-columns: 1fr 1fr; gap: 1rem }
+/* On a phone the table lays out a row's cell for one button, and several would overlap. */
+.row-buttons { display: inline-flex }
+.row-buttons > button { margin-inline: 0 }
+.closures > li { align-items: center; overflow-wrap: anywhere }
+.closures button { flex: none }
 .pasted { min-height: 8rem; max-height: 40vh }
 .badge.side-left { max-width: 100%; height: auto; white-space: normal; overflow-wrap: anywhere }
 p.alert { max-width: none }

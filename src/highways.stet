@@ -11,7 +11,12 @@ import ./state { State }
 pub data ListedHighway { key id: Text, route: Route, landmarks: List<Landmark>, closures: Closures }
 
 pub fn listed(id: Str, highway: Highway) -> ListedHighway {
-  ListedHighway { id, route: highway.route, landmarks: highway.landmarks.sorted_by(it => it.km), closures: highway.closures }
+  ListedHighway {
+    id,
+    route: highway.route,
+    landmarks: highway.landmarks.sorted_by(it => it.km),
+    closures: highway.closures,
+  }
 }
 
 export query list(user: User, db: State) -> List<ListedHighway> {

@@ -1,6 +1,7 @@
 import calls { Edit }
 import tasks
-import server/scenarios { TestClient, kill, start, wait }
+import test_tabs { BrowserTab, css }
+import server/scenarios { TestClient, becomes_true, kill, start, wait }
 import ../share/road { Km, Landmark, Route }
 import ./fixtures { Shift, landmark_named, start_shift }
 import ./highways
@@ -290,5 +291,85 @@ test "an entrance reopens once, even if the server crashes or its disk fails" {
     wait(2m)
     expect closed_sides(shift).is_empty()
     expect shift.detail().log.count(it => it.author == "The app") == 1
+  })
+}
+
+// ## The highway's page
+
+// A browser may put a narrow space before AM or PM.
+fn closures_on(tab: BrowserTab) -> List<Text> {
+  tab.texts(css(".closures span, .closures small")).map(it => it.replace("\u{202f}", " "))
+}
+
+test "a supervisor closes an entrance for a whole number of hours, and reopens a side"
+    with test_tabs {
+  play(() => {
+    shift = start_shift(:r7)
+    tab = shift.supervisor.open_tab("/highways/{shift.highway_id}")
+    expect not tab.is_visible("Closed entrances")
+    tab.click("Close the entrance at {exit_5}")
+    for hours in ["0", "1.5", "169", ""] {
+      tab.type("Hours", hours)
+      tab.click("Close entrance")
+      expect tab.is_visible("Close entrance") and closed_sides(shift).is_empty()
+    }
+
+    tab.type("Hours", "168")
+    tab.click("Close entrance")
+    next_week = "Closed until Mar 8, 2027, 9:00 AM"
+    expect closures_on(tab)
+      == ["{exit_5} toward Highmoor", next_week, "{exit_5} toward Saltmouth", next_week]
+
+    wait(1s)
+    tab.click("Close the entrance at {exit_5}")
+    tab.type(css("dialog select"), "down")
+    tab.type("Hours", "2")
+    tab.click("Close entrance")
+    wait(1s)
+    tab.click("Reopen {exit_5} toward Highmoor")
+    expect closures_on(tab) == ["{exit_5} toward Saltmouth", "Closed until Mar 1, 2027, 11:00 AM"]
+  })
+}
+
+test "only a side that has an entrance is offered for closing" with test_tabs {
+  play(() => {
+    shift = start_shift(:r7)
+    tab = shift.supervisor.open_tab("/highways/{shift.highway_id}")
+    expect not tab.is_visible("Close the entrance at Canal Aqueduct")
+    tab.click("Close the entrance at Exit 4 Oxley")
+    expect tab.count(css("dialog option")) == 1
+    tab.type("Hours", "6")
+    tab.click("Close entrance")
+    expect closed_sides(shift) == ["Exit 4 Oxley down 15:00"]
+  })
+}
+
+test "on a phone, a landmark's buttons don't overlap" with test_tabs {
+  play(() => {
+    shift = start_shift(:r7)
+    tab = shift.supervisor.open_tab("/highways/{shift.highway_id}")
+    tab.resize(360, 800)
+    boxes =
+      ["Close the entrance at", "Edit", "Remove"].map(verb => tab.bounding_box("{verb} {exit_5}"))
+    expect not boxes[0].overlaps(boxes[1]) and not boxes[1].overlaps(boxes[2])
+  })
+}
+
+test "a closure outlasts a restart, and everyone sees it until its time is up" with test_tabs {
+  play(() => {
+    shift = start_shift(:r7)
+    close_entrance(shift, exit_5, :up)
+    kill()
+    start([])
+    wait(5h + 59m)
+    tab = each(shift.cara, shift.pat).open_tab("/highways/{shift.highway_id}")
+    expect closures_on(tab) == ["{exit_5} toward Highmoor", "Closed until Mar 1, 2027, 3:00 PM"]
+    expect not tab.is_visible("Reopen {exit_5} toward Highmoor")
+    expect not tab.is_visible("Close the entrance at {exit_3}")
+    expect shift.detail(open_at_post(shift, 50)).summary.briefing.entrance(:up)?.name == exit_3
+
+    wait(2m)
+    expect closures_on(tab).is_empty() and not tab.is_visible("Closed entrances")
+    expect shift.detail(open_at_post(shift, 50)).summary.briefing.entrance(:up)?.name == exit_5
   })
 }

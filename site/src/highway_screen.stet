@@ -9,6 +9,7 @@ import ../../share/road { Km, Landmark }
 import ../../src/account
 import ../../src/highways { ListedHighway }
 import ../../src/landmarks
+import ./closures { CloseEntranceDialog, ClosureList }
 import ./highway_forms { EditHighwayDialog }
 import ./highways_screen { Strips }
 import ./landmark_forms { EditLandmarkDialog, NewLandmarkDialog, PasteDialog }
@@ -31,6 +32,7 @@ view HighwayScreen(id: Text) at "/highways/{id}" in Shell {
     if @may_edit { <HighwayButtons highway={@highway} key={@highway.id}/> }
   </header>
   <div class="card stack"><Strips highway={@highway}/></div>
+  <ClosureList highway={@highway} may_edit={@may_edit}/>
   <LandmarkTable highway={@highway} may_edit={@may_edit}/>
 }
 
@@ -93,7 +95,7 @@ fn columns_for(may_edit: Bool) -> List<data_table.Column> {
     data_table.column("entrance", "Entrance", cell_class: "entrance"),
   ]
 
-  if may_edit { columns.push(data_table.actions_column("Change", width: 96)) }
+  if may_edit { columns.push(data_table.actions_column("Change", width: 128)) }
   columns
 }
 
@@ -124,6 +126,7 @@ view LandmarkName(landmark: Landmark) {
 view LandmarkButtons(highway: ListedHighway, landmark: Landmark) {
   live decision = calls.deciding_on(landmark)
   var is_editing = false
+  var is_closing = false
 
   action remove() {
     skip if running
@@ -133,13 +136,28 @@ view LandmarkButtons(highway: ListedHighway, landmark: Landmark) {
     }
   }
 
-  <button class="ghost icon small" aria-label="Edit {landmark.name}" on.click={@is_editing = true}>
-    <Icon name={icons.pencil}/>
-  </button>
-  <button class="ghost icon small" aria-label="Remove {landmark.name}" on.click={remove()}>
-    <Icon name={icons.trash_2}/>
-  </button>
+  <span class="row-buttons">
+    if landmark.entrance is not none {
+      <button
+        class="ghost icon small"
+        aria-label="Close the entrance at {landmark.name}"
+        data-tip="Close the entrance"
+        on.click={@is_closing = true}
+      >
+        <Icon name={icons.construction}/>
+      </button>
+    }
+    <button class="ghost icon small" aria-label="Edit {landmark.name}" on.click={@is_editing = true}>
+      <Icon name={icons.pencil}/>
+    </button>
+    <button class="ghost icon small" aria-label="Remove {landmark.name}" on.click={remove()}>
+      <Icon name={icons.trash_2}/>
+    </button>
+  </span>
   if @is_editing {
     <EditLandmarkDialog highway={highway} landmark={landmark} on.close={@is_editing = false}/>
+  }
+  if @is_closing {
+    <CloseEntranceDialog highway={highway} landmark={landmark} on.close={@is_closing = false}/>
   }
 }
