@@ -116,7 +116,7 @@ test "a call taker narrows the stretch by the suggested questions" with test_tab
     tab = shift.cara.open_tab("/requests/{shift.open()}")
     tab.click("Not sure, or none of these")
     wait(1s)
-    expect tab.is_visible("No entrance before it") and tab.is_visible("Red arch")
+    expect tab.is_visible("No open entrance before it") and tab.is_visible("Red arch")
     expect tab.is_visible("“Have you passed Iron Bridge?”")
     tab.click("Yes, passed it")
     expect tab.is_visible("“Have you passed North Services?”")

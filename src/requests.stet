@@ -2,7 +2,7 @@
 import server/backend { User }
 import server/private_rows { Private }
 import ../share/finding { Briefing }
-import ../share/road { Direction, Landmark, Route, Stretch }
+import ../share/road { Closures, Direction, Landmark, Route, Stretch }
 import ./access { has_role }
 import ./account
 import ./advice { Question }
@@ -84,6 +84,7 @@ pub data Detail {
   summary: Summary,
   caller: Caller?,  // This is none for someone who may not see it.
   landmarks: List<Landmark>,
+  closures: Closures,  // A closed request has none, since it may name an entrance that's closed now.
   question: Question?,
   // Whether a conflict would go away if the driver were heading the other way.
   fits_other_way: Bool,
@@ -159,7 +160,7 @@ export query one(user: User, db: State, number: Int) -> Detail {
 
   saved = access.request(db, user.role, number, :look)
   summary = summarize(db, user, number, saved)
-  landmarks = highways.listed(saved.highway_id, db.highway_of(saved)).landmarks
+  highways.ListedHighway { landmarks, closures, .. } = highways.listed(saved.highway_id, db.highway_of(saved))
   caller = access.caller(db, user, number)
   question = advice.suggest(landmarks, saved, summary.briefing)
   proof if saved.status is not :closed(_) {
@@ -188,6 +189,7 @@ export query one(user: User, db: State, number: Int) -> Detail {
     summary,
     question,
     landmarks,
+    closures: if saved.status is :closed(_) { Closures {} } else { closures },
     fits_other_way: fits_other_way(summary),
     read_by_patrol: saved.read_by_patrol(),
     changes: changes(saved, caller),

@@ -373,3 +373,63 @@ test "a closure outlasts a restart, and everyone sees it until its time is up" w
     expect shift.detail(open_at_post(shift, 50)).summary.briefing.entrance(:up)?.name == exit_5
   })
 }
+
+// ## A request's screens
+
+fn marked_on(tab: BrowserTab) -> List<Text> {
+  tab.texts(css(".road li:has(.badge.warning) .title"))
+}
+
+test "the board and the request pass over a closed entrance, which is marked on its side"
+    with test_tabs {
+  play(() => {
+    shift = at_post(50)
+    other = open_at_post(shift, 44, :down)
+    (board, tab) = (shift.pat.open_tab("/"), shift.cara.open_tab("/requests/1"))
+    expect tab.texts(css(".figure, .entrance strong")) == ["km 49.5 to 50.5", exit_5]
+
+    close_entrance(shift, exit_5, :up)
+    wait(1s)
+    expect board.texts(css(".where > *")) == [
+      "km 49.5 to 50.5 · 1.0 km to search", "Enter at {exit_3}",
+      "km 44.5 to 43.5 · 1.0 km to search", "Enter at {exit_5}",
+    ]
+    expect tab.texts(css(".figure, .entrance strong")) == ["km 49.5 to 50.5", exit_3]
+    expect tab.has_text(css(".entrance"), "Start looking after 26.5 km.")
+    expect marked_on(tab) == [exit_5] and tab.is_visible("Entrance closed")
+
+    tab.visit("/requests/{other}")
+    expect tab.texts(css(".entrance strong")) == [exit_5] and marked_on(tab).is_empty()
+  })
+}
+
+test "with no open entrance, the stretch is still shown, and the patrol is told" with test_tabs {
+  play(() => {
+    shift = at_post(80, none)
+    take_and_read(shift)
+    close_entrance(shift, summit, :both)
+    close_entrance(shift, "Exit 8 Highmoor", :down)
+    tab = shift.pat.open_tab("/requests/1")
+    expect tab.texts(css(".figure, .entrance strong"))
+      == ["km 79.5 to 80.5", "Exit 6 Quarry Road", "km 80.5 to 79.5", "No open entrance before it"]
+    expect tab.texts(css(".news li")) == [
+      "If toward Highmoor: search km 79.5 to 80.5, entering at Exit 6 Quarry Road (km 63.2).",
+      "If toward Saltmouth: search km 80.5 to 79.5, which has no open entrance before it.",
+    ]
+
+    tab.visit("/")
+    expect tab.texts(css(".where .aside"))
+      == ["Enter at Exit 6 Quarry Road", "No open entrance before it"]
+  })
+}
+
+test "a closed request keeps the entrance that it closed with, and marks none" with test_tabs {
+  play(() => {
+    shift = at_post(50)
+    take_and_read(shift)
+    shift.pat.send(Server.patrol.finish(1, :fixed, ""))
+    close_entrance(shift, exit_5, :up)
+    tab = shift.cara.open_tab("/requests/1")
+    expect tab.texts(css(".entrance strong")) == [exit_5] and marked_on(tab).is_empty()
+  })
+}

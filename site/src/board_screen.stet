@@ -95,7 +95,7 @@ view Whereabouts(route: Route, briefing: Briefing, side: Direction) {
         if briefing.entrance(side) is some(way_in) {
           "Enter at {way_in.name}"
         } else {
-          "No entrance before it"
+          "No open entrance before it"
         }
       </span>
     } else {

@@ -121,7 +121,7 @@ view EntranceSign(route: Route, side: Direction, stretch: Stretch, entrance: Lan
         if run_up == 0 { "Start looking at once." } else { "Start looking after {run_up} km." }
       </span>
     } else {
-      <strong>"No entrance before it"</strong>
+      <strong>"No open entrance before it"</strong>
       <span>
         "A patrol would have to come from the {route.toward(side.opposite())} end of the {route.name}."
       </span>

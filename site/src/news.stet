@@ -118,7 +118,7 @@ fn search_line(route: Route, briefing: Briefing, side: Direction, stretch: Stret
   way_in = if briefing.entrance(side) is some(landmark) {
     "entering at {landmark.name} (km {landmark.km})"
   } else {
-    "which has no entrance before it"
+    "which has no open entrance before it"
   }
 
   (town, place) = (route.toward(side), "{stretch.span(side)}, {way_in}")

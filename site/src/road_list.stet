@@ -31,6 +31,7 @@ pub view RoadList(detail: Detail, side: Direction, may_edit: Bool) {
       for at, stop in @all if @shows_all or first <= at <= last key stop.id() {
         <StopRow
           detail={detail}
+          side={side}
           stop={stop}
           entrance={@briefing.entrance(side)}
           is_shaded_before={at > 0 and @all[at - 1].is_shaded}
@@ -43,6 +44,7 @@ pub view RoadList(detail: Detail, side: Direction, may_edit: Bool) {
 
 view StopRow(
   detail: Detail,
+  side: Direction,
   stop: Stop,
   entrance: Landmark?,
   is_shaded_before: Bool,
@@ -59,6 +61,9 @@ view StopRow(
       <span class="title" class.muted={stop.landmark is none}>{stop.title}</span>
       if stop.landmark is some(landmark) {
         if landmark == entrance { <span class="badge primary">"Enter here"</span> }
+        if detail.closures.until(landmark.id, side) is not none {
+          <span class="badge warning">"Entrance closed"</span>
+        }
         <small class="aside">{landmark.looks}</small>
       }
       if stop.is_shaded {
