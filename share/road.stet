@@ -78,8 +78,8 @@ pub fn Landmark.has_entrance(self, direction: Direction) -> Bool {
   @entrance is some(sides) and sides.serves(direction)
 }
 
-// When each closed entrance reopens, by its landmark's id. This is kept apart from the landmarks, so
-// that an edit can't undo a closure, and a clue isn't news just because its landmark has closed.
+// When each closed entrance reopens, by its landmark's id. This is kept apart from the landmarks,
+// so that an edit can't undo a closure, and a clue isn't news just because its landmark has closed.
 pub data Closures { up: Map<Text, Moment> = Map(), down: Map<Text, Moment> = Map() }
 
 // Returns none if it isn't closed.

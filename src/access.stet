@@ -39,6 +39,7 @@ pub spec fn is_desk(rank: Int) -> Bool {
   rank == Role.call_taker.rank() or rank == Role.supervisor.rank()
 }
 
+pub spec fn is_supervisor(rank: Int) -> Bool { rank == Role.supervisor.rank() }
 pub spec fn has_role(rank: Int) -> Bool { is_desk(rank) or rank == Role.patrol.rank() }
 
 // ## Highways

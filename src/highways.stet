@@ -27,6 +27,7 @@ export query list(user: User, db: State) -> List<ListedHighway> {
 
 export query one(user: User, db: State, id: Text) -> ListedHighway {
   claim succeeds == (has_role(user.role) and db.highways.row(id) is not none)
+  claim if succeeds { db.highways.row(id)?.closures == result.closures }
 
   listed(id, access.highway(db, user.role, id, :look))
 }
@@ -41,6 +42,8 @@ export mutation add(edit db: State, edit tx: Tx, route: Route) -> Text {
 }
 
 export mutation change(edit db: State, edit tx: Tx, id: Text, change: Edit<Route>) -> Route {
+  claim if succeeds { db.keeps_closures(old db, id, but: none) }
+
   saved = access.highway(db, tx.role, id, :supervise)
   route = change.over(saved.route)
   check_names(db, id, route)

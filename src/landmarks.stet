@@ -4,10 +4,13 @@ import unicode
 import server/backend { Tx }
 import ../share/road { Direction, Highway, Landmark }
 import ./access
+import ./meaning { can_join }
 import ./pasting
 import ./state { State }
 
 export mutation add(edit db: State, edit tx: Tx, highway_id: Text, landmark: Landmark) {
+  claim if succeeds { db.keeps_closures(old db, highway_id, but: none) }
+
   highway = access.highway(db, tx.role, highway_id, :supervise)
   added = Landmark { ..landmark, id: tx.new_id() }
   db.relist(edit tx, highway_id, with_landmark(highway, added))
@@ -15,11 +18,13 @@ export mutation add(edit db: State, edit tx: Tx, highway_id: Text, landmark: Lan
 
 // Adds a spreadsheet's rows, or none of them if one has a mistake. Returns how many there were.
 export mutation paste(edit db: State, edit tx: Tx, highway_id: Text, rows: Text) -> Int {
+  claim if succeeds { db.keeps_closures(old db, highway_id, but: none) }
+
   var highway = access.highway(db, tx.role, highway_id, :supervise)
-  spec route = highway.route
+  spec start = highway
   pasted = pasting.read_landmarks(highway.route, rows)
   for landmark in pasted {
-    invariant highway.route == route
+    invariant highway.route == start.route and identical(highway.closures, start.closures)
 
     highway = with_landmark(highway, Landmark { ..landmark, id: tx.new_id() })
   }
@@ -35,6 +40,14 @@ export mutation change(
   id: Text,
   change: Edit<Landmark>,
 ) -> Landmark {
+  // A closure ends just if its side's entrance is taken away.
+  claim if succeeds {
+    db.keeps_closures(old db, highway_id, but: id) and every side: Direction {
+      db.closed_until(highway_id, id, side)
+        == if can_join(result, side) { (old db).closed_until(highway_id, id, side) } else { none }
+    }
+  }
+
   highway = access.highway(db, tx.role, highway_id, :supervise)
   changed = Landmark { ..change.over(find(highway, id)), id }
   var edited = with_landmark(without_landmark(highway, id), changed)
@@ -47,6 +60,8 @@ export mutation change(
 }
 
 export mutation remove(edit db: State, edit tx: Tx, highway_id: Text, seen: Seen<Landmark>) {
+  claim if succeeds { db.keeps_closures(old db, highway_id, but: seen.value.id) }
+
   highway = access.highway(db, tx.role, highway_id, :supervise)
   id = seen.value.id
   seen.check_unchanged(find(highway, id))

@@ -11,6 +11,15 @@ import ./meaning {
 pub fn locate(extent: Stretch, direction: Direction, facts: [Fact]) -> Stretch? {
   claim is_shading(result, extent, direction, facts)
 
+  // A slip about where they joined never hides the car.
+  claim every one in facts {
+    every other in facts {
+      if one is :landmark(first, :joined, _) and other is :landmark(second, :joined, _) {
+        first.id == second.id or result is none
+      }
+    }
+  }
+
   if facts.any(joining => facts.any(other => is_another_trip(direction, facts, joining, other))) {
     return none
   }

@@ -175,7 +175,12 @@ pub spec fn closed_until(closures: Closures, id: Text, side: Direction) -> Momen
 }
 
 // Whether a patrol can join here now, with the whole stretch in front of it.
-pub spec fn leads_into(landmark: Landmark, closures: Closures, direction: Direction, stretch: Stretch) -> Bool {
+pub spec fn leads_into(
+  landmark: Landmark,
+  closures: Closures,
+  direction: Direction,
+  stretch: Stretch,
+) -> Bool {
   can_join(landmark, direction)
     and closed_until(closures, landmark.id, direction) is none
     and (if direction is :up { landmark.km <= stretch.low } else { landmark.km >= stretch.high })

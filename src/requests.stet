@@ -14,8 +14,8 @@ import ./safe_answers
 import ./searches
 import ./state { State }
 import ./truthful {
-  has_answers_that_fit, has_its_briefing, has_its_hint, has_its_question, has_its_searches,
-  has_its_status, has_safe_answers, no_means_ahead,
+  has_answers_that_fit, has_its_briefing, has_its_closures, has_its_hint, has_its_question,
+  has_its_searches, has_its_status, has_safe_answers, names_no_closed_entrance, no_means_ahead,
 }
 
 pub type Standing =
@@ -84,7 +84,8 @@ pub data Detail {
   summary: Summary,
   caller: Caller?,  // This is none for someone who may not see it.
   landmarks: List<Landmark>,
-  closures: Closures,  // A closed request has none, since it may name an entrance that's closed now.
+  // A closed request has none, since it may name an entrance that's closed now.
+  closures: Closures,
   question: Question?,
   // Whether a conflict would go away if the driver were heading the other way.
   fits_other_way: Bool,
@@ -100,6 +101,10 @@ export query board(user: User, db: State) -> List<Summary> {
   claim succeeds == has_role(user.role)
   claim if succeeds {
     every it in result { has_its_briefing(db, it) and has_its_status(db, user.id, it) }
+  }
+
+  claim if succeeds {
+    every it in result { names_no_closed_entrance(db, it) }
   }
 
   // No member who is waiting is left off it.
@@ -137,6 +142,8 @@ export query one(user: User, db: State, number: Int) -> Detail {
   }
 
   claim if succeeds { has_its_status(db, user.id, result.summary) }
+  claim if succeeds { names_no_closed_entrance(db, result.summary) }
+  claim if succeeds { has_its_closures(db, result) }
   claim if succeeds { has_its_question(db, result) }
   claim if succeeds { no_means_ahead(result) }
   claim if succeeds { has_safe_answers(result) and has_answers_that_fit(result) }
@@ -160,7 +167,8 @@ export query one(user: User, db: State, number: Int) -> Detail {
 
   saved = access.request(db, user.role, number, :look)
   summary = summarize(db, user, number, saved)
-  highways.ListedHighway { landmarks, closures, .. } = highways.listed(saved.highway_id, db.highway_of(saved))
+  highways.ListedHighway { landmarks, closures, .. } =
+    highways.listed(saved.highway_id, db.highway_of(saved))
   caller = access.caller(db, user, number)
   question = advice.suggest(landmarks, saved, summary.briefing)
   proof if saved.status is not :closed(_) {
@@ -235,7 +243,12 @@ fn fits_other_way(summary: Summary) -> Bool {
 fn log_of(db: State, number: Int) -> List<LogItem> {
   db.log.all().under(number).reversed().to_list().map((((_, id), entry)) => {
     // Nobody is signed in for the change that reopens an entrance on time.
-    author = if entry.author_id.is_empty() { "The app" } else { account.name_of(db, entry.author_id) }
+    author = if entry.author_id.is_empty() {
+      "The app"
+    } else {
+      account.name_of(db, entry.author_id)
+    }
+
     LogItem { id, at: entry.at, author, text: entry.text }
   })
 }

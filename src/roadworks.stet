@@ -2,11 +2,16 @@
 import calls { Seen }
 import server/backend { Tx }
 import ../share/road { Direction, Sides }
-import ./access
+import ./access { is_supervisor }
 import ./landmarks
+import ./meaning { can_join }
 import ./state { State }
 
 pub type Hours = Int where 1 <= it <= 168, "Enter a whole number of hours from 1 to 168."
+
+spec fn is_among(side: Direction, sides: Sides) -> Bool {
+  sides != (if side is :up { :down } else { :up })
+}
 
 // A side that's already closed is given the new time in place of its own.
 export mutation close(
@@ -17,6 +22,22 @@ export mutation close(
   sides: Sides,
   hours: Hours,
 ) {
+  claim succeeds
+    == (is_supervisor(tx.role)
+      and (old db).highways.row(highway_id)?.landmark(landmark_id) is some(it)
+      and every side: Direction { can_join(it, side) or not is_among(side, sides) })
+
+  claim if succeeds {
+    db.keeps_closures(old db, highway_id, but: landmark_id) and every side: Direction {
+      until = db.closed_until(highway_id, landmark_id, side)
+      if is_among(side, sides) {
+        until == tx.now + 1h * hours
+      } else {
+        until == (old db).closed_until(highway_id, landmark_id, side)
+      }
+    }
+  }
+
   var highway = access.highway(db, tx.role, highway_id, :supervise)
   landmark = landmarks.find(highway, landmark_id)
   for side in Direction.all {
@@ -40,6 +61,18 @@ export mutation reopen(
   side: Direction,
   seen: Seen<Moment>,
 ) {
+  spec was = (old db).closed_until(highway_id, landmark_id, side)
+  claim if succeeds {
+    is_supervisor(tx.role) and (was is none or was == seen.value)
+  }
+
+  claim if succeeds {
+    db.keeps_closures(old db, highway_id, but: landmark_id) and every it: Direction {
+      db.closed_until(highway_id, landmark_id, it)
+        == if it == side { none } else { (old db).closed_until(highway_id, landmark_id, it) }
+    }
+  }
+
   var highway = access.highway(db, tx.role, highway_id, :supervise)
   until = highway.closures.until(landmark_id, side) else return
   seen.check_unchanged(until)
@@ -51,6 +84,14 @@ export mutation reopen(
 // This runs when a closure's time is up. It's saved as a change, and isn't left to each reader's
 // clock, so that a patrol whose entrance moves is given the news, and open screens follow.
 pub fn reopen_due(edit db: State, edit tx: Tx, highway_id: Str) {
+  claim every id: Text {
+    every side: Direction {
+      was = (old db).closed_until(highway_id, id, side)
+      db.closed_until(highway_id, id, side)
+        == if was is some(until) and until > tx.now { was } else { none }
+    }
+  }
+
   var highway = db.highways.get(highway_id) else panic("a row that's due is there")
   highway.closures.up.retain((_, until) => until > tx.now)
   highway.closures.down.retain((_, until) => until > tx.now)

@@ -7,6 +7,7 @@ import server/store
 import ../share/finding { Briefing }
 import ../share/road { Direction, Highway }
 import ./briefing
+import ./meaning
 import ./request { Caller, Closing, LogEntry, Outcome, Request }
 import ./request_rules
 import ./roles { Role }
@@ -85,6 +86,21 @@ pub fn State.briefing_of(self, saved: Request) -> Briefing {
 
   if saved.status is :closed(closing) { return closing.briefing }
   briefing.brief(@highway_of(saved), saved.direction, saved.clues)
+}
+
+// For claims: when this side of an entrance reopens, if it's closed.
+pub spec fn State.closed_until(self, highway_id: Text, id: Text, side: Direction) -> Moment? {
+  meaning.closed_until((try @highways.row(highway_id)).closures, id, side)
+}
+
+// For claims: whether a highway has the closures that it had in `earlier`, leaving aside those of
+// the landmark `but`.
+pub spec fn State.keeps_closures(self, earlier: State, highway_id: Text, but: Text?) -> Bool {
+  every id: Text {
+    every side: Direction {
+      but == id or @closed_until(highway_id, id, side) == earlier.closed_until(highway_id, id, side)
+    }
+  }
 }
 
 // Whether the patrol that holds it has something to read.

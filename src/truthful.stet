@@ -1,7 +1,7 @@
 // What the screens have to be sent, for the rows that are saved. Only claims use these.
 import ../share/clues { SavedClue }
 import ../share/finding { Briefing }
-import ../share/road { Direction }
+import ../share/road { Closures, Direction }
 import ./advice { next_on_either, next_question, ways_in, ways_into_either }
 import ./meaning {
   has_one_behind, is_oldest_behind, is_possible, is_safe_to_ask, is_safe_to_offer, joined_before,
@@ -17,6 +17,16 @@ pub spec fn has_its_briefing(db: State, summary: Summary) -> Bool {
     and db.highways.row(saved.highway_id) is some(highway)
     and summary.route == highway.route
     and identical(summary.briefing, db.briefing_of(saved))
+}
+
+// No patrol is sent to an entrance that's closed on that side.
+pub spec fn names_no_closed_entrance(db: State, summary: Summary) -> Bool {
+  saved = db.requests.row(summary.number) else return false
+  saved.status is :closed(_) or every side: Direction {
+    if summary.briefing.entrance(side) is some(it) {
+      db.closed_until(saved.highway_id, it.id, side) is none
+    }
+  }
 }
 
 // It also says what has broken down, who has the request, and what's left to do about it.
@@ -199,6 +209,13 @@ pub spec fn has_its_hint(detail: Detail) -> Bool {
     == (briefing.is_conflict() and briefing.direction() is some(chosen) and any spot: Int {
       is_possible(extent, if chosen is :up { :down } else { :up }, briefing.facts, spot)
     })
+}
+
+// An open request's list of the road is sent its highway's closures, and a closed one's none.
+pub spec fn has_its_closures(db: State, detail: Detail) -> Bool {
+  db.requests.row(detail.summary.number) is some(saved)
+    and db.highways.row(saved.highway_id) is some(highway)
+    and detail.closures == if saved.status is :closed(_) { Closures {} } else { highway.closures }
 }
 
 // A stretch is marked as searched in vain just if a patrol has reported that, on a side that's

@@ -18,14 +18,26 @@ pub view ClosureList(highway: ListedHighway, may_edit: Bool) {
       for landmark in highway.landmarks {
         for side in Direction.all {
           until = highway.closures.until(landmark.id, side) else continue
-          <ClosureRow highway={highway} landmark={landmark} side={side} until={until} may_edit={may_edit}/>
+          <ClosureRow
+            highway={highway}
+            landmark={landmark}
+            side={side}
+            until={until}
+            may_edit={may_edit}
+          />
         }
       }
     </ul>
   </div>
 }
 
-view ClosureRow(highway: ListedHighway, landmark: Landmark, side: Direction, until: Moment, may_edit: Bool) {
+view ClosureRow(
+  highway: ListedHighway,
+  landmark: Landmark,
+  side: Direction,
+  until: Moment,
+  may_edit: Bool,
+) {
   live decision = calls.deciding_on(until)
 
   title = "{landmark.name} toward {highway.route.toward(side)}"

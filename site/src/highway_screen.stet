@@ -95,7 +95,10 @@ fn columns_for(may_edit: Bool) -> List<data_table.Column> {
     data_table.column("entrance", "Entrance", cell_class: "entrance"),
   ]
 
-  if may_edit { columns.push(data_table.actions_column("Change", width: 128)) }
+  if may_edit {
+    columns.push(data_table.actions_column("Change", width: 128))
+  }
+
   columns
 }
 
@@ -147,7 +150,11 @@ view LandmarkButtons(highway: ListedHighway, landmark: Landmark) {
         <Icon name={icons.construction}/>
       </button>
     }
-    <button class="ghost icon small" aria-label="Edit {landmark.name}" on.click={@is_editing = true}>
+    <button
+      class="ghost icon small"
+      aria-label="Edit {landmark.name}"
+      on.click={@is_editing = true}
+    >
       <Icon name={icons.pencil}/>
     </button>
     <button class="ghost icon small" aria-label="Remove {landmark.name}" on.click={remove()}>
