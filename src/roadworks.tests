@@ -355,6 +355,18 @@ test "on a phone, a landmark's buttons don't overlap" with test_tabs {
   })
 }
 
+test "a highway that has a closure can be removed" with test_tabs {
+  play(() => {
+    shift = start_shift(:r7)
+    close_entrance(shift, exit_5, :both, hours: 1)
+    tab = shift.supervisor.open_tab("/highways/{shift.highway_id}")
+    tab.click("Remove highway")
+    tab.click("Remove")
+    wait(2h)
+    expect shift.cara.send(Server.highways.list()).is_empty()
+  })
+}
+
 test "a closure outlasts a restart, and everyone sees it until its time is up" with test_tabs {
   play(() => {
     shift = start_shift(:r7)
