@@ -10,20 +10,23 @@ The desk first asks where the driver joined the highway. If they can't say, and 
 
 If the caller doesn't know which way they were heading, choose "Not sure". Both sides are then worked out from the same clues, and the questions go by the order in which landmarks were passed. **Two stretches may remain at the end.** A driver who has passed nothing since joining can be on either side of that entrance, and a kilometer post narrows both without telling them apart. A patrol then searches one side or both, and says which.
 
-`stet prove` and `stet test --scripts` check it, and need Node 22.15 or later. NOTES.md has the rules.
+For roadworks, a supervisor closes an entrance on its highway's page, toward either town or both, for 1 to 168 hours. Requests then name the last open entrance, and a patrol whose entrance moves has to read that. It reopens by itself, or sooner by "Reopen".
+
+`stet prove` and `stet test --scripts` check it, and need Node 22.15 or later, and Chromium for the two tests of a phone's layout. NOTES.md has the rules.
 
 ## What's proved
 For every highway and every list of clues:
-- The stretch has each place that fits all the saved clues in the direction of travel, and no other. If there's no such place, the answer is a conflict, which has no stretch and no entrance. No place fits if the clues have them passing a landmark before they joined. A car that's exactly level with the Y of "Hasn't passed Y since X" is at the very end of its stretch.
+- The stretch has each place that fits all the saved clues in the direction of travel, and no other. If there's no such place, the answer is a conflict, which has no stretch and no entrance. No place fits if the clues have them joining at two landmarks, or passing one before they joined. A car that's exactly level with the Y of "Hasn't passed Y since X" is at the very end of its stretch.
 - While the direction is "Not sure", that holds for each side. It's marked as worked out just when one side fits and the other doesn't, and is a conflict just when neither does.
 - A conflict blames each clue that's true nowhere, and each pair of the others that can't both be true, for each direction that it could be. It always blames at least one, and blames nothing else.
-- The entrance is the last one on the driver's side that's at or before the stretch, so it's behind every place where the driver could be. None is named only if there's none.
+- The entrance is the last open one on the driver's side that's at or before the stretch, so it's behind every place where the driver could be. None is named only if there's none.
 - With a chosen direction, the suggested landmark is the one that best halves it, of those on the driver's side that the caller hasn't been unsure of. Either answer fits part of the stretch and rules out another part.
 - The entrances that are offered for "Where did you join the highway?" are just those on the driver's side that fit part of the stretch, so none causes a conflict. They come in driving order. While it's "Not sure", they're just those that fit either side, lowest kilometer first.
 - In "Since X, have you passed Y?", Y is inside a stretch and on its side, and isn't one that they've been unsure of. Of those, its worse answer leaves the fewest kilometers on both sides, by a formula for what each answer leaves. That the formula agrees with saving each answer is only tested.
 
 What the server sends, whatever is saved:
 - The board and a request's screen are sent those stretches and entrances, or that conflict, for the request's saved clues and its highway as it's listed now. A closed request is sent the briefing that it closed with.
+- An open request, on the board or on its own screen, never names an entrance for the patrol that's closed on that side. Its screen and the highway's page are sent the highway's closures, and a closed request is sent none.
 - The board has every open request once, and no other. Members in danger come first, and then the lowest numbers.
 - Both say truly who has the request, whether its patrol has news to read, whether it needs a call back, and which side is left to search. A side only counts as searched if a patrol's report named it, or it had the only stretch.
 - A request's screen is sent the question for its own stretches, and none in a conflict. With a chosen direction, that's where they joined, in place of a landmark, just when no clue has them joining at or passing one, they haven't said that they're unsure, and there's an entrance to offer.
@@ -38,10 +41,10 @@ What the server sends, whatever is saved:
 For every mutation, and checked again as each is saved:
 - A patrol can only take a request that nobody holds, only for itself, and only one at a time. Only that patrol can close it as fixed or towed, and only it or a supervisor can put it back in the queue.
 - A failed search is only saved for the patrol that holds the request, and only if it has marked as read the very clues, choice of direction, stretches and entrances that stand at that moment, and has no news.
-- Any change to a held request's clues, choice of direction, stretches, entrances, vehicle or plate is news, even one that comes from a highway's listing or undoes another. Nothing else is, and only that patrol can clear it.
+- Any change to a held request's clues, choice of direction, stretches, entrances, vehicle or plate is news, even one that comes from a highway's listing, a closure or a reopening, or undoes another. Nothing else is, and only that patrol can clear it.
 - A failed search is saved with that patrol, the time and that briefing, and puts the request back in the queue. It names one side or both if there were two stretches, and never a side that had none. No earlier search is changed or dropped.
 - A closing names who closed the request and when, and keeps the briefing that stood then.
-- Only call takers and supervisors change clues or cancel, and only supervisors change highways.
+- Only call takers and supervisors change clues or cancel, and only supervisors change highways. That includes closing an entrance, changing its time and reopening it early. The one change that needs no supervisor is reopening an entrance whose time is up.
 - A request keeps its opening time and its highway. Each change to it adds a line to its log, with who made it and when.
 - No change to a highway alters the town that an open request is heading toward, or either town if its direction is "Not sure".
 - A closed request never changes, no request is deleted, and no line of a log is changed or removed.
@@ -49,6 +52,9 @@ For every mutation, and checked again as each is saved:
 For these mutations:
 - A patrol's steps succeed just when the rules allow them: taking a request, marking it as read, reporting a failed search, handing it back and finishing. What's marked as read is the briefing that the page sent, the sides that are saved are those that it named, and a reading or a failed search is refused if there has been news since the page got that.
 - So do the desk's: opening a request, adding or withdrawing a clue, switching the direction and answering each kind of question. An entrance is only taken as the answer if it's offered for the clues that stand, and an answer to "Since X, have you passed Y?" only while that's the question. While it's "Not sure", no answer saves "still ahead". Each saves the clue or the direction that it was given, and loses no other clue. Nor is one lost when a request is corrected, handed back or released.
+- Closing an entrance succeeds just for a supervisor, when each side that's asked for has one. Those sides are then closed for that many hours from now. Reopening ends only the closure that the supervisor saw. Neither changes the highway's other closures.
+- The step that reopens entrances on time ends each of that highway's closures whose time is up, and no other. That it runs on time is only tested.
+- Editing a highway, and adding, pasting, editing or removing a landmark, keep each of its closures, unless that side's entrance is taken away. An edit that takes it away ends the closure.
 - A patrol that's disabled or given another role holds no request afterward. Only an account that's a patrol's at that moment can take one.
 
 On the page:
@@ -59,6 +65,7 @@ On the page:
 - They take Stet's store and its sign-in on trust. They end at what a query returns, and on the page at the two lists above, before anything is drawn.
 - They say nothing of a call that panics, as the board would if a clue's landmark were missing. The checks below are there to stop that.
 - A closed request is shown with its highway's name, towns and landmarks as they're listed now. Only its briefing is kept.
+- An entrance counts as closed until its reopening is saved. If the server is down or can't save when the time is up, it stays closed until then.
 - They take each saved clue to be true. They can't tell that a caller who was asked about a landmark, in spite of the warning, had joined after it.
 - The rules about changes don't cover rows that an earlier release saved.
 - The proof about a member's details doesn't cover timing, or a mutation that copies them elsewhere. What's typed in a note or a clue isn't private.
@@ -66,12 +73,14 @@ On the page:
 ## What's checked on every save, but not proved
 - A request's highway stays listed, and so does a landmark while an open request's clue names it.
 - No two of a highway's landmarks share an id.
+- Only a side that has an entrance is closed.
 - Only a supervisor sets someone else's name.
 
 ## What's only tested
 - All that the page draws, including the shading on the drawing, the wording of each clue, and that it shows a patrol the clues that it then marks as read. Nothing can show that a person really read them.
 - Which kinds of change a patrol's page is told of: that the vehicle or the plate was corrected, that it was changed back, or that the place to search moved meanwhile. That the board and the history don't give away a plate as it was before a correction.
 - That a caller who answers truthfully ends up inside the stretch, from every entrance of one highway to every tenth of a kilometer between its landmarks. With "Not sure", that whole calls do too, from every entrance of the sample highway to just before, level with and just after each landmark.
+- That a closure outlasts a restart, and ends when its time is up, even after a crash. That a supervisor can reopen one, and that hours other than a whole number from 1 to 168 are refused.
 - That a briefing which an earlier release saved is read with its direction as the desk's choice.
 - That each entrance on the screen is accepted as an answer, and that a saved answer is read back with the landmarks that were asked about.
 - That an answer is stopped if someone else has changed the suggested landmark or the entrances on offer, and that the landmark form saves the entrance that was chosen.
@@ -82,7 +91,7 @@ On the page:
 
 ## The code
 - share/ has the highways, clues and findings, which both sides use.
-- src/ is the server. Start with meaning.stet, which says what a clue means, and locating.stet and advice.stet, which are proved against it. safe_answers.stet has the lemmas about the questions, and searches.stet works out what's left to search. state.stet and request_rules.stet have the rules about saved data, and access.stet says who may do what. truthful.stet says what the screens have to be sent, and privacy.stet proves what they aren't.
+- src/ is the server. Start with meaning.stet, which says what a clue means, and locating.stet and advice.stet, which are proved against it. safe_answers.stet has the lemmas about the questions, searches.stet works out what's left to search, and roadworks.stet closes and reopens entrances. state.stet and request_rules.stet have the rules about saved data, and access.stet says who may do what. truthful.stet says what the screens have to be sent, and privacy.stet proves what they aren't.
 - site/ is the page. It uses Stet's look, data tables, dialogs, tabs, menus, combobox, toasts and tooltips. It leaves out extra/zoomable, since the list under the drawing already shows the stretch close up and needs no pinching in a van; extra/panes, since the columns have to stack on a phone; and shortcuts, since a call taker's focus is nearly always in a text field.
 
 ## Putting it online
@@ -95,4 +104,4 @@ For a hosting service, run `stet release --verify --target x86_64-linux-gnu` and
 - ADMIN_EMAIL and ADMIN_PASSWORD add the first supervisor. Use an address that's yours, since its mail can reset the password. If no supervisor can sign in, a new address adds another.
 - SMTP is the mail relay's HOST:PORT, and SMTP_LOGIN is user:password@HOST if it needs a login. MAIL_FROM is the sender's address, and SITE_URL is where a mail's links lead.
 
-A release from before the direction could be "Not sure" won't start on data that this one has opened, so take a backup before you upgrade.
+A release from before entrances could be closed won't start on data that this one has opened, so take a backup before you upgrade.
