@@ -71,6 +71,7 @@
 - Reading means pressing "I've read this", which covers only what was on the screen. If any news came while it was on its way, it's refused.
 - A failed search puts the request back in the queue. It isn't a clue, since a patrol can miss a car. With two stretches it has to say which side was searched, or both, and only that is logged and marked. It can't name a side that has no stretch.
 - The mark for a call back shows whenever the request is waiting, and each side that has a stretch has been searched on the clues, the stretch and the entrance that stand. In a conflict, it takes a search on that conflict. If the direction is chosen, and was at the last failed search too, only that search counts. Rewording a landmark doesn't clear the mark, and nor does correcting a detail or giving the same clues in another order.
+- A searched side still counts after the desk changes its choice of direction, or after only the other side's stretch or entrance changes.
 - When just one of two sides has been searched, the board and the request say which is left, even once another patrol has taken it.
 - A closed request keeps its kilometers, and is shown with its highway's name and towns as they're listed now.
 - The history names a direction only if it was chosen, or worked out from the clues, when the request was closed.
