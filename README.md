@@ -15,30 +15,34 @@ For roadworks, a supervisor closes an entrance on its highway's page, toward eit
 `stet prove` and `stet test --scripts` check it, and need Node 22.15 or later, and Chromium for the two tests of a phone's layout. NOTES.md has the rules.
 
 ## What's proved
+A request's *briefing* is its clues, its choice of direction, and the stretches and entrances that follow from them. *News* is a change that its patrol has yet to mark as read.
+
 For every highway and every list of clues:
-- The stretch has each place that fits all the saved clues in the direction of travel, and no other. If there's no such place, the answer is a conflict, which has no stretch and no entrance. No place fits if the clues have them joining at two landmarks, or passing one before they joined. A car that's exactly level with the Y of "Hasn't passed Y since X" is at the very end of its stretch.
+- The stretch has each place that fits all the saved clues in the direction of travel, and no other. If there's no such place, the answer is a conflict, which has no stretch and no entrance. No place fits if the clues have them joining at two landmarks, or passing one before they joined. With "Hasn't passed Y since X", a car that's exactly at Y is at the very end of the stretch.
 - While the direction is "Not sure", that holds for each side. It's marked as worked out just when one side fits and the other doesn't, and is a conflict just when neither does.
 - A conflict blames each clue that's true nowhere, and each pair of the others that can't both be true, for each direction that it could be. It always blames at least one, and blames nothing else.
 - The entrance is the last open one on the driver's side that's at or before the stretch, so it's behind every place where the driver could be. None is named only if there's none.
 - With a chosen direction, the suggested landmark is the one that best halves it, of those on the driver's side that the caller hasn't been unsure of. Either answer fits part of the stretch and rules out another part.
 - The entrances that are offered for "Where did you join the highway?" are just those on the driver's side that fit part of the stretch, so none causes a conflict. They come in driving order. While it's "Not sure", they're just those that fit either side, lowest kilometer first.
-- In "Since X, have you passed Y?", Y is inside a stretch and on its side, and isn't one that they've been unsure of. Of those, its worse answer leaves the fewest kilometers on both sides, by a formula for what each answer leaves. That the formula agrees with saving each answer is only tested.
+- In "Since X, have you passed Y?", Y is inside a stretch, on that side, and not one that the caller has been unsure of. Of those, it's the one whose less helpful answer leaves the fewest kilometers on both sides together. The formula that counts those kilometers is only tested.
 
 What the server sends, whatever is saved:
 - The board and a request's screen are sent those stretches and entrances, or that conflict, for the request's saved clues and its highway as it's listed now. A closed request is sent the briefing that it closed with.
 - An open request, on the board or on its own screen, never names an entrance for the patrol that's closed on that side. Its screen and the highway's page are sent the highway's closures, and a closed request is sent none.
 - The board has every open request once, and no other. Members in danger come first, and then the lowest numbers.
-- Both say truly who has the request, whether its patrol has news to read, whether it needs a call back, and which side is left to search. A side only counts as searched if a patrol's report named it, or it had the only stretch.
-- A request's screen is sent the question for its own stretches, and none in a conflict. With a chosen direction, that's where they joined, in place of a landmark, just when no clue has them joining at or passing one, they haven't said that they're unsure, and there's an entrance to offer.
-- With a chosen direction, an open request's suggested landmark comes with the warning, unless a clue has the driver on the highway before it.
+- The board and a request's screen are told who has the request, whether its patrol has news, which side is left to search, and whether every side has been searched, which is the mark for a call back.
+- A side only counts as searched if a patrol's report named it, or it had the only stretch. It stops counting if the clues, its stretch or its entrance change, so the mark can go before anyone has called the member.
+- A request's screen is sent the question for its own stretches, and none in a conflict.
+- With a chosen direction, "Where did you join the highway?" takes the place of a suggested landmark until a clue has them joining at or passing one, or they say that they aren't sure. It's skipped if there's no entrance to offer.
+- With a chosen direction, an open request's suggested landmark comes with a warning that someone who joined after it will also say no, unless a clue has the driver on the highway before it.
 - While it's "Not sure", they're asked where they joined or what they remember passing, until a clue has them joining at or passing a landmark. From then on they're asked "Since X, have you passed Y?", with X from the oldest such clue, for as long as there's a Y.
-- No answer that an open request's screen is sent causes a conflict. While it's "Not sure", a truthful one keeps every place where the driver could be, on either side, and one of yes and no is always truthful.
+- No answer that's offered for an open request causes a conflict. While it's "Not sure", a truthful answer keeps every place where the driver could be, on either side, and just one of yes and no is true. That doesn't hold for a name that's listed once for each side: see "Where the proofs stop".
 - A request's screen is told that the other direction would fit just when that would settle a conflict. It's sent each stretch that was reported as searched in vain on a side that it shows, and no other.
 - A newcomer is refused the board, the requests, the history and the highways.
-- A member's saved name, phone and plate make no difference to the board, any request's screen or the history, refusals included, except for the desk and the patrol that holds their request. One function can give them out, and gives them to nobody else. The only other code that can read them is the check on each save, which returns nothing.
-- A corrected plate is kept as it was until the patrol has read the news. That makes no difference to any request's screen either, except for the same people.
+- A member's saved name, phone and plate are only given to the desk and the patrol that holds their request. Anyone else gets the same board, request screens, history and refusals, whatever those details are.
+- A plate as it was before a correction, which is kept until the patrol has read the news, is hidden in the same way on a request's screen.
 
-For every mutation, and checked again as each is saved:
+For every change that's saved, and checked again each time:
 - A patrol can only take a request that nobody holds, only for itself, and only one at a time. Only that patrol can close it as fixed or towed, and only it or a supervisor can put it back in the queue.
 - A failed search is only saved for the patrol that holds the request, and only if it has marked as read the very clues, choice of direction, stretches and entrances that stand at that moment, and has no news.
 - Any change to a held request's clues, choice of direction, stretches, entrances, vehicle or plate is news, even one that comes from a highway's listing, a closure or a reopening, or undoes another. Nothing else is, and only that patrol can clear it.
@@ -49,9 +53,11 @@ For every mutation, and checked again as each is saved:
 - No change to a highway alters the town that an open request is heading toward, or either town if its direction is "Not sure".
 - A closed request never changes, no request is deleted, and no line of a log is changed or removed.
 
-For these mutations:
-- A patrol's steps succeed just when the rules allow them: taking a request, marking it as read, reporting a failed search, handing it back and finishing. What's marked as read is the briefing that the page sent, the sides that are saved are those that it named, and a reading or a failed search is refused if there has been news since the page got that.
-- So do the desk's: opening a request, adding or withdrawing a clue, switching the direction and answering each kind of question. An entrance is only taken as the answer if it's offered for the clues that stand, and an answer to "Since X, have you passed Y?" only while that's the question. While it's "Not sure", no answer saves "still ahead". Each saves the clue or the direction that it was given, and loses no other clue. Nor is one lost when a request is corrected, handed back or released.
+For particular steps:
+- A patrol's steps succeed just when the rules allow them: taking a request, marking it as read, reporting a failed search, handing it back and finishing.
+- What's marked as read is the briefing that the patrol's page had, and the sides saved as searched are those that it named. Both steps are refused if news has come since the page got that briefing.
+- The desk's steps also succeed just when the rules allow them: opening a request, adding or withdrawing a clue, switching the direction and answering a question. Each saves the clue or the direction that it was given, and loses no other clue. Nor is one lost when a request is corrected, handed back or taken off a patrol.
+- An entrance is only accepted as an answer while it's on offer, and an answer to "Since X, have you passed Y?" only while that's the question. While it's "Not sure", no new answer is saved as "still ahead".
 - Closing an entrance succeeds just for a supervisor, when each side that's asked for has one. Those sides are then closed for that many hours from now. Reopening ends only the closure that the supervisor saw. Neither changes the highway's other closures.
 - The step that reopens entrances on time ends each of that highway's closures whose time is up, and no other. That it runs on time is only tested.
 - Editing a highway, and adding, pasting, editing or removing a landmark, keep each of its closures, unless that side's entrance is taken away. An edit that takes it away ends the closure.
@@ -59,14 +65,18 @@ For these mutations:
 
 On the page:
 - The list of the road is worked out in driving order, with shading along the whole stretch and nowhere else. Its short form hides none of the shading, and doesn't begin after the entrance.
-- A patrol's news is never empty, and has a line for each clue that's new, corrected or withdrawn since it last read them. It also has one if the desk's choice of direction has changed, and one for each stretch if a stretch or an entrance has. It has a line for each corrected vehicle or plate that the page is sent. If all is as it was when it was read, it says that something was changed and changed back, and has the line for each stretch and its entrance. The rest of the wording is only tested.
+- A patrol's notice of news is never empty. It has a line for each clue that's new, corrected or withdrawn, for a changed choice of direction, and for each corrected vehicle or plate that the page is sent.
+- If a stretch or an entrance has changed, the notice has a line for each stretch. If all is as it was when it was read, it has those lines too, and says that something was changed and changed back.
+- Only that those lines are there is proved. That they give the right kilometers, entrance, town, clue, vehicle and plate is only tested.
 
 ### Where the proofs stop
 - They take Stet's store and its sign-in on trust. They end at what a query returns, and on the page at the two lists above, before anything is drawn.
 - They say nothing of a call that panics, as the board would if a clue's landmark were missing. The checks below are there to stop that.
 - A closed request is shown with its highway's name, towns and landmarks as they're listed now. Only its briefing is kept.
 - An entrance counts as closed until its reopening is saved. If the server is down or can't save when the time is up, it stays closed until then.
-- They take each saved clue to be true. They can't tell that a caller who was asked about a landmark, in spite of the warning, had joined after it.
+- They take each saved clue to be true. A no that was saved as "still ahead" hides a driver who joined after that landmark, or who was heading the other way. It's kept if the direction is switched to "Not sure".
+- They take an answer to be about the very landmark that the app meant. If each side lists its own landmark under one name, a caller can't tell them apart, and a truthful answer can rule out their side (REVIEWS.md, bug 1).
+- They can't tell which question was read out. If a colleague's change brings another, the page doesn't always stop the answer (REVIEWS.md, bug 2).
 - The rules about changes don't cover rows that an earlier release saved.
 - The proof about a member's details doesn't cover timing, or a mutation that copies them elsewhere. What's typed in a note or a clue isn't private.
 
@@ -83,7 +93,7 @@ On the page:
 - That a closure outlasts a restart, and ends when its time is up, even after a crash. That a supervisor can reopen one, and that hours other than a whole number from 1 to 168 are refused.
 - That a briefing which an earlier release saved is read with its direction as the desk's choice.
 - That each entrance on the screen is accepted as an answer, and that a saved answer is read back with the landmarks that were asked about.
-- That an answer is stopped if someone else has changed the suggested landmark or the entrances on offer, and that the landmark form saves the entrance that was chosen.
+- That an answer is stopped if one change by someone else brings another suggested landmark or other entrances to offer, and that the landmark form saves the entrance that was chosen.
 - That the right people succeed in correcting, canceling or releasing a request, and in changing highways and accounts. The tests include races, lost replies and crashes.
 - That visitors see nothing, and that only supervisors see accounts. That the desk and the holder are sent the member's details as they were typed, and that opening or correcting a request copies them nowhere that others can see.
 - That highways and landmarks have names of their own, and what each line of a log says.
