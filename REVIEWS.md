@@ -41,3 +41,50 @@ These follow the rules as they're written, and each could hurt a member.
 - In scenes: double clicks on Reopen, Withdraw and Ahead; odd numbers for hours and posts; typing over a chosen landmark; the road's list at the highway's end; and a patrol's news after a reopening on time, a closure that undid it, and several changes at once.
 - Pasted rows with a byte order mark, quotes and extra cells. A quoted cell after a comma and a space is refused, though the dialog's example puts spaces there.
 - A patrol's screen at 360 pixels. It overflowed with a town whose name is one word of 58 letters.
+
+## 2027-01-09, of be14dba
+A second review of the same code, which looked where the first didn't. Five more bugs, numbered on from its four. The first shades the wrong road without a warning. Each case starts from the sample highway, R7. Bugs 5 and 6 were seen in Chromium on the built server, and the rest in scenes.
+
+### Bugs, worst first
+
+**5. A press in "Along the road" is saved for the next landmark, if a colleague's clue has just moved the list.**
+- Input: toward Highmoor, give "Joined at Exit 3 Reedham". The driver is at km 30. In a window 1280 pixels wide, a call taker moves the mouse toward "Passed" beside Canal Aqueduct, from 120 pixels to its left. Meanwhile a supervisor adds "Passed Canal Aqueduct". The call taker clicks where they were aiming, 0.2 or 0.5 seconds after that.
+- Right answer: nothing is saved, and the call taker is told. That's what happens to a tap, or if the pointer was already resting on the button: "That changed just as you pressed it, so nothing was done."
+- It did: saved "Passed Exit 4 Oxley", which the caller never said, with no message. The stretch became km 34.5 to 96.0, which leaves the driver out.
+
+**6. If two people press the same "Passed" or "Ahead", the second withdraws the clue.**
+- Input: from the same start, a supervisor adds "Windmill Services is still ahead". A call taker, who has heard the same, presses "Ahead" beside Windmill Services 0.2 seconds later. A resting pointer, a moving one and a tap all do it.
+- Right answer: the clue stays, and the stretch is km 23.0 to 40.3. Both meant to add it, and nobody can notice in that time that the button now withdraws it. The clue form says "That clue is already recorded."
+- It did: logged that the call taker "withdrew a clue", with no message. The stretch went back to km 23.0 to 96.0.
+
+**7. A patrol isn't told that the stretch moved and moved back, if it hasn't yet pressed "I've read this".** So a stretch that it didn't search can be marked as searched.
+- Input: toward Highmoor, give "Passed Exit 3 Reedham" and "Windmill Services is still ahead". A patrol takes it, and sets off without pressing the button. The desk adds post 33, so the patrol's screen says to search km 32.5 to 33.5, and withdraws it ten minutes later. The patrol looks at the board, opens the request again, presses "I've read this" and reports a failed search.
+- Right answer: the notice says that something was changed and changed back. NOTES.md says that "It says so beside other news too, if the place to search has moved and moved back."
+- It did: showed the notice from when the request was taken, word for word, and saved "searched km 23.0 to 40.3 and found nobody". Only a patrol that stays on the request's screen has its first press stopped.
+
+**8. Swapping a highway's towns turns round a request that's being typed.**
+- Input: under "New request", a call taker chooses "Toward Highmoor". A supervisor swaps the R7's two towns. The call taker types the phone and the vehicle, and presses "Open the request".
+- Right answer: it's opened toward Highmoor, or the press is stopped. The town is all that the caller said, which is why it can't be swapped once the request is open.
+- It did: moved the choice to "Toward Saltmouth" and opened the request that way, with no message.
+
+**9. Two phone numbers can be dialed as one.** This one is small.
+- Input: give the phone as `555-0134 (555-0199)` or `555 0134 555 0199`.
+- Right answer: it's shown as it was typed. NOTES.md says that it's "a link only if it's one plain number".
+- It did: linked to `tel:55501345550199`. With a slash between them, there's rightly no link.
+
+### For the owner to decide
+No rule forbids these. The first four could hurt a member.
+- **A patrol that isn't looking at the board or its request hears of no news.** On the highway's page or the history, a switch of direction had brought no sign ten minutes later. In a hidden tab, as behind a map, the title still said "Request 1" five minutes after a new clue or a cancellation.
+- **An abandoned call fills in the next one.** Half fill "New request", leave by a link, and press "New request" 20 minutes later. It's all put back, with a notice but no button to clear it. Typing the next member's name, phone and vehicle over it saved the first caller's plate and direction.
+- **Swapping a highway's towns turns its closures round too.** Close Exit 5 toward Highmoor, and swap them. It's then closed toward Saltmouth, and a request toward Highmoor with post 44 enters at Exit 5.
+- **A short name can pick the wrong landmark.** Add "Exit 10" at km 90 and "Exit 11" at km 92. Toward Saltmouth, typing "Exit 1" and Enter in the clue form picks Exit 11. The field does show it.
+- **The history's figures don't follow a patrol or a highway exactly,** though its heading says that they do. If Pat's search fails and Quin then fixes the car, "pat" has no failed searches and "quin" has one. "R7" counts the R70's requests too, and a patrol called Ed matches every "fixed".
+
+### Tried, with no bug found
+- Upgrading: data from each of four earlier builds (04e10fd, 231a56a, 8a7bb3d and d68cd4a) opened with its clues, holders, searches and closings. A held request with two "Joined at" clues became a conflict, and news.
+- A closure of one hour, on the real clock. It ended on time, and a patrol's page that had been open all along showed the news.
+- Size, in Chromium: on a highway of 3,000 landmarks, a request took 5 s to load and an answer up to 2 s. With 200, it was 0.7 s and 0.2 s. On the server: 30 failed searches on 40 clashing clues with the longest names, and removing a highway of 5,000 landmarks.
+- Accounts: two supervisors demoting each other at once, 40 times; demoting or disabling someone whose page is open; and inviting an address that has an account.
+- A patrol's report that's late or offline while the request is taken off it or given a clue. A lost reply, a reload and Back on "New request". Two people editing one landmark, or one member's details.
+- Decimal commas in a German and a French browser, odd addresses, pasted rows with tabs, and six screens at 360 pixels, one with a long link in a clue.
+- `stet release` passed. Its `--verify` and `stet deploy docker` need tools that weren't installed, so backups weren't tried.
