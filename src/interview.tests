@@ -1,7 +1,7 @@
 import calls { Edit, Seen }
 import tasks
 import test_tabs { BrowserTab, css }
-import server/scenarios { becomes_true, wait }
+import server/scenarios { becomes_true, kill, start, wait }
 import ../share/road { Landmark }
 import ./fixtures { a1, landmark_named, start_shift }
 import ./highways
@@ -769,5 +769,102 @@ test "of a yes and a no at the same moment one is saved, so they cause no confli
 
     expect replies.count(reply => reply.status() == 200) == 1
     expect not shift.detail().summary.briefing.is_conflict()
+  })
+}
+
+// ## A wrong guess at the direction
+
+const exit_5 = "Exit 5 Thornbury"
+const not_sure = "Switch to “Not sure”"
+
+const both_from_exit_5: List<Text> = [
+  "Toward Highmoor", "km 46.8 to 96.0", exit_5,
+  "Toward Saltmouth", "km 46.8 to 0.0", exit_5,
+]
+
+test "a no is withdrawn by a switch of direction, even after a restart" with test_tabs {
+  play(() => {
+    shift = start_shift(:r7)
+    tab = shift.cara.open_tab("/requests/{shift.open()}")
+    press(tab, exit_5)
+    press(tab, "No, not yet")
+    expect finding_on(tab)[0] == "km 46.8 to 70.9"
+    kill()
+    start([])
+    tab.reload()
+
+    if each(true, false) {
+      press(tab, not_sure)
+      expect sides_on(tab) == both_from_exit_5
+      expect question_on(tab) == ["“Since {exit_5}, have you passed Red Kite Footbridge?”"]
+    } else {
+      press(tab, "Switch to Saltmouth")
+      expect sides_on(tab) == ["km 46.8 to 0.0", exit_5]
+    }
+
+    expect tab.texts(css(".log p"))[0] == "cara withdrew a clue: Blackwater Viaduct is still ahead"
+  })
+}
+
+test "a switch keeps a still ahead that was given another way, even if it was once a no"
+    with test_tabs {
+  play(() => {
+    shift = start_shift(:r7)
+    tab = shift.cara.open_tab("/requests/{shift.open()}")
+    press(tab, exit_5)
+    if each(false, true) {
+      press(tab, "No, not yet")
+      press(tab, "Withdraw: Blackwater Viaduct is still ahead")
+    }
+
+    if each(true, false) {
+      tab.type("Which landmark?", "blackwater")
+      tab.press("enter")
+      tab.click("Still ahead")
+      press(tab, "Add clue")
+    } else {
+      press(tab, "Ahead: Blackwater Viaduct")
+    }
+
+    press(tab, not_sure)
+    expect sides_on(tab) == [worked_out, "km 46.8 to 70.9", exit_5]
+  })
+}
+
+test "a switch withdraws only the no, and the patrol is told" with test_tabs {
+  play(() => {
+    shift = start_shift(:r7)
+    tab = shift.cara.open_tab("/requests/{shift.open()}")
+    for button in [exit_5, yes, "No, not yet"] { press(tab, button) }
+    expect finding_on(tab)[0] == "km 70.9 to 83.0"
+    shift.pat.send(Server.patrol.take_request(1))
+    shift.pat.send(Server.patrol.confirm_read(1, shift.briefing()))
+
+    wait(2s)
+    press(tab, not_sure)
+    expect tab.texts(css(".clue")) == ["Joined at {exit_5}", "Passed Blackwater Viaduct"]
+    expect sides_on(tab) == [worked_out, "km 70.9 to 96.0", "Exit 6 Quarry Road"]
+    expect shift.pat.open_tab("/requests/1").texts(css(".news li")) == [
+      "The desk is no longer sure which way the driver was heading.",
+      "Withdrawn: Exit 7 Coldwell is still ahead",
+      "Worked out from the clues: toward Highmoor. Search km 70.9 to 96.0, entering at Exit 6 Quarry Road (km 63.2).",
+    ]
+  })
+}
+
+test "the log names each no that's withdrawn, and choosing the same direction withdraws none"
+    with test_tabs {
+  play(() => {
+    shift = start_shift(:r7)
+    tab = shift.cara.open_tab("/requests/{shift.open()}")
+    for button in [exit_5, "No, not yet", "No, not yet"] { press(tab, button) }
+    shift.supervisor.send(Server.interview.set_direction(1, :up))
+    expect shift.finding() == "46.8 to 63.2 from {exit_5}"
+    shift.supervisor.send(Server.interview.set_direction(1, none))
+    expect shift.detail().log[..3].map(it => "{it.author} {it.text}") == [
+      "Supervisor withdrew a clue: Exit 6 Quarry Road is still ahead",
+      "Supervisor withdrew a clue: Blackwater Viaduct is still ahead",
+      "Supervisor changed the direction: not sure",
+    ]
   })
 }
