@@ -27,6 +27,7 @@
 - The suggested landmark is inside the stretch and on the driver's side, so either answer narrows the stretch, and neither causes a conflict.
 - No entrance that's offered as the place where they joined causes a conflict.
 - While the direction is "Not sure", no offered answer causes a conflict, and a truthful one never rules out where the driver really is.
+- After a switch to "Not sure", a caller who has answered every question truthfully is inside the shading.
 
 ### Sending a patrol
 - Only one patrol holds a request, and no patrol can take it from another.
@@ -53,7 +54,8 @@
 - "Passed Y after X" is true where both have been passed, in a direction where X comes before Y. "Hasn't passed Y since X" is true where X has been passed and that is false, which includes Y's own spot, at the very end of the stretch. Each names two different landmarks, and the clue form gives only the first.
 - "Joined at X" and "Passed Y" conflict in a direction where Y comes before X. A clue about order counts as passing its X, unless a clue says that they joined there, and "Passed Y after X" counts as passing Y.
 - A clue about a landmark that's only on the other side is a conflict, unless it's the Y of "Hasn't passed Y since X". If the other direction would fit every clue, the desk is told, and nothing is switched for them.
-- A request has at most 40 clues, and none twice. Its direction can be switched among the two towns and "Not sure", and its clues are kept. If its highway is wrong, it's canceled and opened again.
+- A request has at most 40 clues, and none twice. Its direction can be switched among the two towns and "Not sure". If its highway is wrong, it's canceled and opened again.
+- Switching away from a chosen direction withdraws every clue that came from "No, not yet", and the log names each. Switching back doesn't bring them back. Every other clue is kept, including a "still ahead" that was given another way, or saved by a release that didn't note where it came from.
 - If the direction is "Not sure" and both sides fit, they're shown alike, each with its town and entrance. If only one fits, it's marked "Worked out from the clues", and the choice stays "Not sure".
 - With a chosen direction, where a landmark would be suggested, and no clue says that they joined at or passed one, the desk is asked "Where did you join the highway?" It offers, in driving order, each entrance on their side that fits the clues, and is skipped if there's none.
 - "Not sure, or none of these" is logged, and that question isn't asked again, even if the direction is switched.

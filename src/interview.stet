@@ -3,7 +3,7 @@
 import calls { Seen }
 import server/backend { Tx }
 import ../share/clues { SavedClue }
-import ../share/road { Direction, Landmark }
+import ../share/road { Direction, Highway, Landmark }
 import ./access { editable }
 import ./advice { Question }
 import ./briefing
@@ -60,15 +60,33 @@ export mutation withdraw_clue(edit db: State, edit tx: Tx, number: Int, clue: Sa
   claim succeeds == (found is not none)
   claim if found is some(was) {
     db.requests.row(number) is some(now)
-      and now.is_same_but_for_news(Request { ..was, clues: now.clues })
+      and now.is_same_but_for_news(Request { ..was, clues: now.clues, not_yets: now.not_yets })
       and every it: SavedClue { now.clues.has(it) == (was.clues.has(it) and it != clue) }
+  }
+
+  // If it's given again in another way, it doesn't count as a no.
+  claim if found is some(was) and was.clues.has(clue) {
+    db.requests.row(number) is some(now) and every it: SavedClue {
+      now.not_yets.has(it) == (was.not_yets.has(it) and it != clue)
+    }
   }
 
   saved = access.open_request(db, tx.role, number, :take_calls)
   if not saved.clues.has(clue) { return }
-  fact = briefing.look_up(db.highway_of(saved), clue)
-  db.revise(number, saved, Request { ..saved, clues: saved.clues.filter(it => it != clue) })
-  db.record(edit tx, number, "withdrew a clue: {clues.wording(fact)}")
+  db.revise(number, saved, without(saved, [clue]))
+  db.record(edit tx, number, withdrawal(db.highway_of(saved), clue))
+}
+
+fn without(saved: Request, withdrawn: [SavedClue]) -> Request {
+  Request {
+    ..saved,
+    clues: saved.clues.filter(it => not withdrawn.has(it)),
+    not_yets: saved.not_yets.filter(it => not withdrawn.has(it)),
+  }
+}
+
+fn withdrawal(highway: Highway, clue: SavedClue) -> Text {
+  "withdrew a clue: {clues.wording(briefing.look_up(highway, clue))}"
 }
 
 pub type Answer = passed | not_passed | unsure
@@ -107,8 +125,10 @@ export mutation answer(edit db: State, edit tx: Tx, number: Int, asked: Seen<Ask
       and if said is :unsure {
         now == Request { ..was, unsure_ids: now.unsure_ids } and now.unsure_ids.has(next_id)
       } else {
-        now.is_same_but_for_news(Request { ..was, clues: now.clues })
+        now.is_same_but_for_news(Request { ..was, clues: now.clues, not_yets: now.not_yets })
           and now.clues == was.clues + [clue]
+          and now.not_yets
+            == if clue is :landmark(_, :ahead, _) { was.not_yets + [clue] } else { was.not_yets }
       }
   }
 
@@ -126,7 +146,12 @@ export mutation answer(edit db: State, edit tx: Tx, number: Int, asked: Seen<Ask
     (:unsure, _) => mark_unsure(edit db, edit tx, number, id)
     (_, some(since)) => add_clue(edit db, edit tx, number, :order(since.id, id, said is :passed))
     (:passed, none) => add_clue(edit db, edit tx, number, :landmark(id, :passed, none))
-    (:not_passed, none) => add_clue(edit db, edit tx, number, :landmark(id, :ahead, none))
+    (:not_passed, none) => {
+      ahead = SavedClue.landmark(id, :ahead, none)
+      add_clue(edit db, edit tx, number, ahead)
+      added = db.requests.get(number) else panic("it has just been saved")
+      db.requests.put(number, Request { ..added, not_yets: added.not_yets + [ahead] })
+    }
   }
 }
 
@@ -212,17 +237,28 @@ fn entrances_to_offer(db: State, saved: Request) -> List<Landmark> {
   if question_for(db, saved) is some(:where_joined(entrances)) { entrances } else { [] }
 }
 
+// A caller who is heading away from a landmark also says "No, not yet", so those answers go with
+// the direction that they were given for.
 export mutation set_direction(edit db: State, edit tx: Tx, number: Int, direction: Direction?) {
   spec found = editable(old db, (old tx).role, number)
   claim succeeds == (found is not none)
   claim if found is some(was) {
-    db.requests.row(number) is some(now) and now.is_same_but_for_news(Request { ..was, direction })
+    db.requests.row(number) is some(now)
+      and if was.direction == direction {
+        now == was
+      } else {
+        now.is_same_but_for_news(Request { ..was, direction, clues: now.clues, not_yets: [] })
+          and every it: SavedClue {
+            now.clues.has(it) == (was.clues.has(it) and not was.not_yets.has(it))
+          }
+      }
   }
 
   saved = access.open_request(db, tx.role, number, :take_calls)
   if saved.direction == direction { return }
-  db.revise(number, saved, Request { ..saved, direction })
-  route = db.highway_of(saved).route
-  choice = if direction is some(side) { "toward {route.toward(side)}" } else { "not sure" }
+  db.revise(number, saved, Request { ..without(saved, saved.not_yets), direction })
+  highway = db.highway_of(saved)
+  choice = if direction is some(side) { "toward {highway.route.toward(side)}" } else { "not sure" }
   db.record(edit tx, number, "changed the direction: {choice}")
+  for clue in saved.not_yets { db.record(edit tx, number, withdrawal(highway, clue)) }
 }

@@ -67,6 +67,10 @@ pub data Request {
   highway_id: Text,
   direction: Direction?,  // This is none if the desk isn't sure.
   clues: List<SavedClue> = [],
+
+  // The clues that came from "No, not yet". A no only means "still ahead" if the direction is
+  // right.
+  not_yets: List<SavedClue> = [],
   unsure_ids: List<Text> = [],  // The landmarks that the caller couldn't answer for.
   is_unsure_where_joined: Bool = false,
   status: Status = :waiting,

@@ -269,6 +269,7 @@ pub State is saved_state.Stored {
           it.highway_id,
           it.direction,
           it.clues,
+          it.not_yets,
           it.unsure_ids,
           it.is_unsure_where_joined,
         ),

@@ -112,6 +112,7 @@ test "only the desk records what a caller says" {
   is_desk = role is :call_taker | :supervisor
   changed = each(
     Request { ..waiting, clues: [] },
+    Request { ..waiting, not_yets: waiting.clues },
     Request { ..waiting, direction: :down },
     Request { ..waiting, direction: none },
     Request { ..waiting, is_unsure_where_joined: true },
