@@ -75,6 +75,16 @@ pub fn start_shift(highway: Road = :a1) -> Shift {
   }
 }
 
+// Each of these names is listed once for each side of the R7.
+pub const fenby_rows = "30.0,exit,Exit 3a Fenby,Highmoor\n30.6,exit,Exit 3a Fenby,Saltmouth"
+
+pub const rest_area_rows =
+  "50,service area,Rest Area,Highmoor\n35,service area,Rest Area,Saltmouth"
+
+pub fn Shift.paste(self, rows: Str) {
+  _ = @supervisor.send(Server.landmarks.paste(@highway_id, rows))
+}
+
 // Returns the request's number.
 pub fn Shift.open(self, direction: Direction? = some(:up), details: Details = maya) -> Int {
   @cara.send(Server.desk.open(@highway_id, details, direction))

@@ -106,7 +106,7 @@ test "a stretch follows a landmark that's corrected, which can't be removed mean
 // ## Through the page
 
 // The stretch, its length and the three lines of the entrance's sign.
-fn finding_on(tab: BrowserTab) -> List<Text> {
+pub fn finding_on(tab: BrowserTab) -> List<Text> {
   tab.texts(css(".figure, .length mark, .entrance > *"))
 }
 
@@ -303,10 +303,10 @@ test "the clue form gives where they joined, which conflicts if that side has no
 
 const where_joined = "“Where did you join the highway?”"
 
-fn question_on(tab: BrowserTab) -> List<Text> { tab.texts(css(".question h2, .question .warning")) }
+pub fn question_on(tab: BrowserTab) -> List<Text> { tab.texts(css(".question h2, .question .warning")) }
 
 // The first two words of each entrance that's offered.
-fn offers_on(tab: BrowserTab) -> Text {
+pub fn offers_on(tab: BrowserTab) -> Text {
   names = tab.texts(css(".question button:not(.ghost)"))
   names.map(name => name.split(' ').list()[..2].join(" ")).join(", ")
 }
@@ -497,11 +497,11 @@ test "passing a landmark before the one where they joined is a conflict" with te
 // ## A direction that isn't sure
 
 // Each side's town, its stretch and its entrance, or else why its clues conflict.
-fn sides_on(tab: BrowserTab) -> List<Text> {
+pub fn sides_on(tab: BrowserTab) -> List<Text> {
   tab.texts(css(".side h3, .finding .badge, .figure, .entrance strong, .conflict li"))
 }
 
-const worked_out = "Worked out from the clues"
+pub const worked_out = "Worked out from the clues"
 
 test "passing a landmark after joining tells the direction, and choosing the other is a conflict"
     with test_tabs {
@@ -598,11 +598,11 @@ test "each side has its own drawing and list, and a clue isn't blamed while eith
   })
 }
 
-const yes = "Yes, passed it"
-const no = "No, haven't passed it"
+pub const yes = "Yes, passed it"
+pub const no = "No, haven't passed it"
 
 // Presses a button, and waits until the next press wouldn't be taken for a double click.
-fn press(tab: BrowserTab, button: Str) {
+pub fn press(tab: BrowserTab, button: Str) {
   tab.click(button)
   wait(1s)
 }
@@ -774,8 +774,8 @@ test "of a yes and a no at the same moment one is saved, so they cause no confli
 
 // ## A wrong guess at the direction
 
-const exit_5 = "Exit 5 Thornbury"
-const not_sure = "Switch to “Not sure”"
+pub const exit_5 = "Exit 5 Thornbury"
+pub const not_sure = "Switch to “Not sure”"
 
 const both_from_exit_5: List<Text> = [
   "Toward Highmoor", "km 46.8 to 96.0", exit_5,
