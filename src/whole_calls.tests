@@ -9,9 +9,8 @@ import ./main { play }
 
 with scenarios
 
-// `seen` is what they've come by, from where they joined. `car` counts tenths of a kilometer as
-// it's driven.
-data Trip { direction: Direction, seen: List<Landmark>, car: Int }
+// `seen` is what they've come by, from where they joined. The car is just after the last of those.
+data Trip { direction: Direction, way_in: Landmark, seen: List<Landmark> }
 
 // From each entrance to just after each landmark, since the answers only change at one.
 fn trips(shift: Shift, direction: Direction) -> List<Trip> {
@@ -20,19 +19,21 @@ fn trips(shift: Shift, direction: Direction) -> List<Trip> {
     .filter(it => it.sides.serves(direction) and it.km != listed.route.extent.end(direction))
     .sorted_by(it => progress(it.km, direction))
   var found = List<Trip>()
-  for first, way_in in road {
-    if not way_in.has_entrance(direction) { continue }
-    for last in first..road.size {
-      car = progress(road[last].km, direction) + 1
-      found.push(Trip { direction, seen: road[first..=last], car })
+  for way_in in road.filter(it => it.has_entrance(direction)) {
+    onward = road.filter(it => progress(it.km, direction) >= progress(way_in.km, direction))
+    for last in onward {
+      seen = onward.filter(it => progress(it.km, direction) <= progress(last.km, direction))
+      found.push(Trip { direction, way_in, seen })
     }
   }
 
   found
 }
 
-// A caller knows a landmark by its name alone.
-fn Trip.position_of(self, name: Str) -> Int? { @seen.find_where(it => it.name == name) }
+// How far along they came by it, if they did. A caller knows a landmark by its name alone.
+fn Trip.position_of(self, name: Str) -> Int? {
+  progress((try @seen.first_where(it => it.name == name)).km, @direction)
+}
 
 fn yes_if(is_true: Bool) -> Answer {
   if is_true { :passed } else { :not_passed }
@@ -43,7 +44,8 @@ fn answer_all(shift: Shift, number: Int, trip: Trip) {
   loop {
     match shift.detail(number).question {
       some(:where_joined(offered)) => {
-        chosen = offered.first_where(it => it.name == trip.seen[0].name)
+        expect Set.of(offered.map(it => copy it.name)).size == offered.size
+        chosen = offered.first_where(it => it.name == trip.way_in.name)
         shift.cara.send(Server.interview.answer_where_joined(number, Seen.of(offered), chosen?.id))
       }
       some(:whether_passed(landmark, _)) => {
@@ -63,8 +65,9 @@ fn answer_all(shift: Shift, number: Int, trip: Trip) {
 
 fn is_shaded(shift: Shift, number: Int, trip: Trip) -> Bool {
   side = trip.direction
+  last = progress(trip.seen[trip.seen.size - 1].km, side)
   shift.detail(number).summary.briefing.stretch(side) is some(it)
-    and progress(it.start(side), side) < trip.car < progress(it.end(side), side)
+    and progress(it.start(side), side) <= last < progress(it.end(side), side)
 }
 
 test "after a switch to Not sure, a truthful caller is shaded, whatever was guessed before" {
@@ -82,6 +85,37 @@ test "after a switch to Not sure, a truthful caller is shaded, whatever was gues
 
       shift.cara.send(Server.interview.set_direction(number, none))
       expect is_shaded(shift, number, trip)
+      answer_all(shift, number, trip)
+      expect is_shaded(shift, number, trip)
+    }
+  })
+}
+
+// A name's two listings, which may be far apart, and may each have an entrance or not.
+data Pair { up_km: u8, down_km: u8, joins_up: Bool, joins_down: Bool }
+
+fn Pair.rows(self, name: Str) -> Text {
+  [(@up_km, "Highmoor", @joins_up), (@down_km, "Saltmouth", @joins_down)]
+    .map(((km, town, joins)) => "{km % 97},exit,{name},{town},{if joins { town } else { "none" }}")
+    .join("\n")
+}
+
+test "a truthful caller is shaded, wherever a name is listed once for each side" (
+  pairs: [Pair; 3],
+  direction: Direction,
+  guess: Direction?,
+  picks: [u16; 4],
+) {
+  set_time_limit(120s)
+  play(() => {
+    shift = start_shift(:r7)
+    for at, pair in pairs { shift.paste(pair.rows("Pair {at}")) }
+    possible = trips(shift, direction)
+    for pick in picks {
+      (trip, number) = (possible[Int(pick) % possible.size], shift.open(guess))
+      answer_all(shift, number, trip)
+      if guess != direction.opposite() { expect is_shaded(shift, number, trip) }
+      shift.cara.send(Server.interview.set_direction(number, none))
       answer_all(shift, number, trip)
       expect is_shaded(shift, number, trip)
     }
