@@ -3,6 +3,7 @@
 ## Open questions
 - Should a failed search still count while a closure gives its side another entrance? A side counts as searched only while its entrance stands, so for now it doesn't. The mark for a call back, or for the side that's left, goes when that entrance closes and comes back when it reopens.
 - Should "Where did you join the highway?" offer an entrance that's closed? The driver may have joined before it closed, so for now it does, and "Joined at" it is no conflict. A closure only bears on where the patrol enters.
+- Should renaming one half of a pair be refused while an open request's clue names it, as removing it is? For now it's allowed. They're then two landmarks, and the clue stays with the listing that it was given for: the driver's side if that was known, the one that was pressed in "Along the road", or else the side where the kilometers count up. With "Not sure" that rules out the other side, until both have one name again.
 
 ## Rules that must always hold
 
@@ -47,6 +48,8 @@
 ## Other rules
 - Kilometers go to a tenth, from 0 to 9999.9. A driver is taken to be between a highway's first and last.
 - An exit's entrance is at the exit's kilometer. Where the on-ramp is well past the off-ramp, a supervisor can list it as a landmark of its own.
+- A name that's listed once for each side is a pair, whatever its capitals, and counts as one landmark in every clue and question, with any choice of direction. On each side it has that side's kilometer and entrance. It's offered once, and a clue about one half is the same clue as about the other. Neither half can be removed while an open request's clue names it.
+- A pair's clue and question show the kilometer and the looks of each side that's shown. The clue form finds it by either's looks. Among the entrances for "Not sure", it goes by its lower kilometer.
 - "Passed" and "ahead" both rule out the landmark's own spot, so clues that only touch are a conflict.
 - A clue may limit the distance to its landmark. A kilometer post in sight puts the driver within 0.5 km. A remark narrows nothing, but counts as a clue that the patrol has to read.
 - "Joined at" narrows as "Passed" does, and may limit the distance too. It's true nowhere if the landmark has no entrance on the driver's side.

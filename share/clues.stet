@@ -1,5 +1,5 @@
 // What a caller remembers or can see.
-import ./road { Km, Landmark, Tenths }
+import ./road { Direction, Km, Landmark, Tenths, Waypoint }
 
 // `joined` says that they came onto the highway at the landmark.
 pub type Relation = passed | ahead | joined
@@ -9,8 +9,9 @@ pub type Remark = Text
   where not it.is_blank() and it.char_count() <= 300, "Enter up to 300 characters."
 
 // A saved clue has its landmark's id, so that it follows a supervisor's corrections. A `Fact` has
-// the landmark itself. `within` is the farthest that the landmark can be from the driver. `order`
-// says whether they've passed `next` since they were at `since`, which can tell their direction.
+// the landmark itself, with its twin if it has one. `within` is the farthest that the landmark can
+// be from the driver. `order` says whether they've passed `next` since they were at `since`, which
+// can tell their direction.
 pub type Clue<L> =
   | landmark(landmark: L, relation: Relation, within: Distance?)
   | post(km: Km)          // a kilometer post that's in sight
@@ -18,17 +19,31 @@ pub type Clue<L> =
   | order(since: L, next: L, has_passed: Bool)
 
 pub type SavedClue = Clue<Text>
-pub type Fact = Clue<Landmark>
+pub type Fact = Clue<Waypoint>
 
 // How far away a kilometer post can be, for a driver who can see it.
 pub const post_reach: Tenths = 0.5
 
-pub fn saved(fact: Fact) -> SavedClue {
-  match fact {
-    :landmark(landmark, relation, within) => :landmark(landmark.id, relation, within)
+// The same clue, with something else standing for each of its landmarks.
+pub fn recast<A, B>(clue: Clue<A>, replace: fn(A) -> B) -> Clue<B> {
+  match clue {
+    :landmark(landmark, relation, within) => :landmark(replace(landmark), relation, within)
     :post(km) => :post(km)
     :remark(text) => :remark(text)
-    :order(since, next, has_passed) => :order(since.id, next.id, has_passed)
+    :order(since, next, has_passed) => :order(replace(since), replace(next), has_passed)
+  }
+}
+
+pub fn saved(fact: Fact) -> SavedClue { recast(fact, it => copy it.listed.id) }
+
+// Whether they say the same thing. `are_one` tells whether they name the same landmark.
+pub fn are_alike<L: Equal>(one: Clue<L>, other: Clue<L>, are_one: fn(L, L) -> Bool) -> Bool {
+  match (one, other) {
+    (:landmark(a, relation, within), :landmark(b, other_relation, other_within)) =>
+      relation == other_relation and within == other_within and are_one(a, b)
+    (:order(a, next_a, has_passed), :order(b, next_b, other_has_passed)) =>
+      has_passed == other_has_passed and are_one(a, b) and are_one(next_a, next_b)
+    _ => one == other
   }
 }
 
@@ -41,26 +56,30 @@ pub fn named<L: Copy>(clue: Clue<L>) -> List<L> {
   }
 }
 
-// The kilometers of the landmarks that a clue names.
-pub fn places(fact: Fact) -> Text { named(fact).map(it => "km {it.km}").join(", ") }
+// The kilometers of the landmarks that a clue names, on these sides.
+pub fn places(fact: Fact, sides: [Direction]) -> Text {
+  named(fact)
+    .map(it => "km {Set.of(sides.map(side => "{it.listing(side).km}")).keys().join(" or ")}")
+    .join(", ")
+}
 
 pub fn wording(fact: Fact) -> Text {
-  match fact {
-    :landmark(landmark, :passed, none) => "Passed {landmark.name}"
-    :landmark(landmark, :passed, some(km)) => "Passed {landmark.name}, less than {km} km back"
-    :landmark(landmark, :ahead, none) => "{landmark.name} is still ahead"
-    :landmark(landmark, :ahead, some(km)) => "{landmark.name} is less than {km} km ahead"
-    :landmark(landmark, :joined, none) => "Joined at {landmark.name}"
-    :landmark(landmark, :joined, some(km)) => "Joined at {landmark.name}, less than {km} km back"
+  match recast(fact, it => copy it.listed.name) {
+    :landmark(name, :passed, none) => "Passed {name}"
+    :landmark(name, :passed, some(km)) => "Passed {name}, less than {km} km back"
+    :landmark(name, :ahead, none) => "{name} is still ahead"
+    :landmark(name, :ahead, some(km)) => "{name} is less than {km} km ahead"
+    :landmark(name, :joined, none) => "Joined at {name}"
+    :landmark(name, :joined, some(km)) => "Joined at {name}, less than {km} km back"
     :post(km) => "Can see kilometer post {km}"
     :remark(text) => "“{text}”"
-    :order(since, next, true) => "Passed {next.name} after {since.name}"
-    :order(since, next, false) => "Hasn't passed {next.name} since {since.name}"
+    :order(since, next, true) => "Passed {next} after {since}"
+    :order(since, next, false) => "Hasn't passed {next} since {since}"
   }
 }
 
-const mill = Landmark { name: "Mill", km: 7 }
-const ford = Landmark { name: "Ford", km: 9 }
+const mill = Waypoint { listed: Landmark { name: "Mill", km: 7 } }
+const ford = Waypoint { listed: Landmark { name: "Ford", km: 9 } }
 
 test wording {
   :landmark(mill, :passed, none) => "Passed Mill"

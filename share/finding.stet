@@ -1,7 +1,7 @@
 // All that a patrol is told about where to look.
 import bytes { Bytes }
-import ./clues { Fact, saved }
-import ./road { Direction, Landmark, Sides, Stretch }
+import ./clues { Clue, Fact }
+import ./road { Direction, Landmark, Sides, Stretch, Waypoint }
 
 // Clues that can't be true, by their positions in the list.
 pub type Clash = alone(Int) | pair(Int, Int)
@@ -36,15 +36,27 @@ pub type Findings =
 pub data Briefing { facts: List<Fact>, findings: Findings }
 
 pub Briefing is Bytes {
+  version = 3
+
+  fn upgrade(take old: BriefingV2) -> Briefing {
+    facts = old.facts.map(fact => clues.recast(fact, listed => Waypoint { listed }))
+    Briefing { facts, findings: old.findings }
+  }
+}
+
+// A briefing as it was saved when a clue named just one listing.
+data BriefingV2 { facts: List<Clue<Landmark>>, findings: Findings }
+
+pub BriefingV2 is Bytes {
   version = 2
 
-  fn upgrade(take old: BriefingV1) -> Briefing {
-    Briefing { facts: old.facts, findings: :chosen(old.direction, old.finding) }
+  fn upgrade(take old: BriefingV1) -> BriefingV2 {
+    BriefingV2 { facts: old.facts, findings: :chosen(old.direction, old.finding) }
   }
 }
 
 // A briefing as it was saved when every request had a direction.
-data BriefingV1 { direction: Direction, facts: List<Fact>, finding: Finding }
+data BriefingV1 { direction: Direction, facts: List<Clue<Landmark>>, finding: Finding }
 
 pub BriefingV1 is Bytes
 
@@ -90,5 +102,5 @@ pub fn Briefing.blames(self, at: Int) -> Bool {
 
 // Whether it has this clue, however its landmark was listed at the time.
 pub fn Briefing.has_clue(self, fact: Fact) -> Bool {
-  @facts.any(other => saved(other) == saved(fact))
+  @facts.any(other => clues.are_alike(other, fact, (a, b) => a.is_same(b)))
 }

@@ -78,6 +78,24 @@ pub fn Landmark.has_entrance(self, direction: Direction) -> Bool {
   @entrance is some(sides) and sides.serves(direction)
 }
 
+// A landmark as a caller knows it, which is by its name. If each side lists its own under that
+// name, `twin` is the other listing, and the two count as one.
+pub data Waypoint { listed: Landmark, twin: Landmark? = none }
+
+// The listing that has this side's kilometer and entrance. With no twin, it may be on the other
+// side.
+pub fn Waypoint.listing(self, side: Direction) -> read Landmark {
+  if @twin is some(twin) and twin.sides.serves(side) { twin } else { @listed }
+}
+
+pub fn Waypoint.serves(self, side: Direction) -> Bool { @listing(side).sides.serves(side) }
+pub fn Waypoint.progress(self, side: Direction) -> Int { progress(@listing(side).km, side) }
+
+// Whether they share a listing, whichever each goes by, and however it's worded.
+pub fn Waypoint.is_same(self, other: Waypoint) -> Bool {
+  @listing(:up).id == other.listing(:up).id or @listing(:down).id == other.listing(:down).id
+}
+
 // When each closed entrance reopens, by its landmark's id. This is kept apart from the landmarks,
 // so that an edit can't undo a closure, and a clue isn't news just because its landmark has closed.
 pub data Closures { up: Map<Text, Moment> = Map(), down: Map<Text, Moment> = Map() }

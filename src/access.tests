@@ -3,7 +3,7 @@ import server/access_test { Customer }
 import server/scenarios { TestClient, anonymous }
 import server/two_worlds
 import ../share/clues
-import ../share/road { Route }
+import ../share/road { Route, Waypoint }
 import ./account { joined, signed_in }
 import ./desk { Details }
 import ./fixtures { Shift, a1, maya, start_shift }
@@ -95,7 +95,7 @@ fn open_and_correct(shift: Shift, first: Details, corrected: Details) -> scenari
 
 // two_worlds can't make up these calls by itself.
 fn try_edits(outsiders: [TestClient], highway_id: Str) {
-  asked = Seen.of(interview.Asked { landmark: a1.landmarks[0] })
+  asked = Seen.of(interview.Asked { landmark: Waypoint { listed: a1.landmarks[0] } })
   for outsider in outsiders {
     expect outsider.send(Server.desk.correct(1, Edit.of(maya, maya))) fails _
     expect outsider.send(Server.highways.change(highway_id, Edit.of(a1.route, a1.route))) fails _
@@ -144,7 +144,7 @@ fn pass_through_a_request(name: Str, supervisor: TestClient, patrol: TestClient)
   in_order = clues.SavedClue.order(listed[0].id, listed[1].id, true)
   supervisor.send(Server.interview.add_clue(number, in_order))
   supervisor.send(Server.interview.withdraw_clue(number, in_order))
-  asked = Seen.of(interview.Asked { landmark: listed[0] })
+  asked = Seen.of(interview.Asked { landmark: Waypoint { listed: listed[0] } })
   for said in interview.Answer.all {
     supervisor.send(Server.interview.answer(number, asked, said))
   }

@@ -1,13 +1,13 @@
 // What follows from a stretch: where the patrol should join, and what to ask the caller next.
 import ../share/clues { Fact }
 import ../share/finding { Briefing }
-import ../share/road { Direction, Highway, Landmark, Stretch, progress }
+import ../share/road { Direction, Highway, Landmark, Stretch, Waypoint, progress }
 import ./locating { have_place, locate }
 import ./request { Request }
 import ./meaning {
   could_have_joined, could_have_joined_either, has_one_behind, is_oldest_behind, is_open_on_either,
   worst_case_of_both, is_inside, is_true_at, is_on_side, is_open_question, is_possible, leads_into,
-  meters_past, worst_case,
+  comes_before, is_unsure_of, lowest_km, meant, meters_past, worst_case,
 }
 
 // Returns none if the driver's side has no open entrance before the stretch.
@@ -37,122 +37,132 @@ pub fn last_entrance(highway: Highway, direction: Direction, stretch: Stretch) -
 // The landmark that comes nearest to halving the stretch. `unsure_ids` has those that the caller
 // couldn't answer for.
 pub fn next_question(
-  landmarks: [Landmark],
+  landmarks: [Waypoint],
   direction: Direction,
   stretch: Stretch,
   unsure_ids: [Text],
-) -> Landmark? {
+) -> Waypoint? {
   claim (result is none) == every it in landmarks {
-    unsure_ids.has(it.id) or not is_open_question(it, direction, stretch)
+    is_unsure_of(it, unsure_ids) or not is_open_question(it, direction, stretch)
   }
 
   claim if result is some(chosen) {
     landmarks.has(chosen)
       and is_open_question(chosen, direction, stretch)
-      and not unsure_ids.has(chosen.id)
+      and not is_unsure_of(chosen, unsure_ids)
       and every other in landmarks {
-        if is_open_question(other, direction, stretch) and not unsure_ids.has(other.id) {
-          worst_case(chosen, stretch) <= worst_case(other, stretch)
+        if is_open_question(other, direction, stretch) and not is_unsure_of(other, unsure_ids) {
+          worst_case(chosen, direction, stretch) <= worst_case(other, direction, stretch)
         }
       }
   }
 
-  inside = landmarks.filter(it => {
-    it.sides.serves(direction) and stretch.low < it.km < stretch.high and not unsure_ids.has(it.id)
+  inside = landmarks.filter(it => splits(it, direction, stretch) and not is_among(it, unsure_ids))
+  inside.min_by(it => {
+    km = it.listing(direction).km
+    max(km.units - stretch.low.units, stretch.high.units - km.units)
   })
+}
 
-  inside.min_by(it => max(it.km.units - stretch.low.units, stretch.high.units - it.km.units))
+// Whether it's inside this side's stretch.
+fn splits(waypoint: Waypoint, side: Direction, shaded: Stretch?) -> Bool {
+  shaded is some(it) and waypoint.serves(side) and it.low < waypoint.listing(side).km < it.high
+}
+
+fn is_among(waypoint: Waypoint, ids: [Text]) -> Bool {
+  claim result == is_unsure_of(waypoint, ids)
+
+  ids.has(waypoint.listed.id) or (waypoint.twin is some(twin) and ids.has(twin.id))
 }
 
 // The entrances where the driver could have joined, in driving order.
-pub fn ways_in(landmarks: [Landmark], direction: Direction, stretch: Stretch) -> List<Landmark> {
-  claim every it: Landmark {
+pub fn ways_in(landmarks: [Waypoint], direction: Direction, stretch: Stretch) -> List<Waypoint> {
+  claim every it: Waypoint {
     result.has(it) == (landmarks.has(it) and could_have_joined(it, direction, stretch))
   }
 
-  claim every i in 1..result.size {
-    meters_past(result[i - 1].km, direction, result[i].km.units * 100) >= 0
-  }
+  claim every i in 1..result.size { not comes_before(result[i], result[i - 1], direction) }
 
-  landmarks
-    .filter(it => is_way_in(it, direction, stretch))
-    .sorted_by(it => progress(it.km, direction))
+  landmarks.filter(it => is_way_in(it, direction, stretch)).sorted_by(it => it.progress(direction))
 }
 
-fn is_way_in(landmark: Landmark, direction: Direction, stretch: Stretch) -> Bool {
+fn is_way_in(landmark: Waypoint, direction: Direction, stretch: Stretch) -> Bool {
   claim result == could_have_joined(landmark, direction, stretch)
 
   have_place(stretch, direction, [Fact.landmark(landmark, :joined, none)])
 }
 
 // The same for a driver who may be on either side, with the lowest kilometer first.
-pub fn ways_into_either(landmarks: [Landmark], up: Stretch?, down: Stretch?) -> List<Landmark> {
-  claim every it: Landmark {
+pub fn ways_into_either(landmarks: [Waypoint], up: Stretch?, down: Stretch?) -> List<Waypoint> {
+  claim every it: Waypoint {
     result.has(it) == (landmarks.has(it) and could_have_joined_either(it, up, down))
   }
 
-  claim every i in 1..result.size { result[i - 1].km <= result[i].km }
+  claim every i in 1..result.size { lowest_km(result[i - 1]) <= lowest_km(result[i]) }
 
   landmarks
     .filter(
       it => (up is some(stretch) and is_way_in(it, :up, stretch))
         or (down is some(other) and is_way_in(it, :down, other))
     )
-    .sorted_by(it => it.km)
+    .sorted_by(it => min(it.listing(:up).km.units, it.listing(:down).km.units))
 }
 
 // The landmark whose worse answer leaves the least to search, on both sides together.
 pub fn next_on_either(
-  landmarks: [Landmark],
+  landmarks: [Waypoint],
+  since: Waypoint,
   up: Stretch?,
   down: Stretch?,
   unsure_ids: [Text],
-) -> Landmark? {
-  claim (result is none)
-    == every it in landmarks { unsure_ids.has(it.id) or not is_open_on_either(it, up, down) }
+) -> Waypoint? {
+  claim (result is none) == every it in landmarks {
+    is_unsure_of(it, unsure_ids) or not is_open_on_either(it, up, down)
+  }
 
   claim if result is some(chosen) {
     landmarks.has(chosen)
       and is_open_on_either(chosen, up, down)
-      and not unsure_ids.has(chosen.id)
+      and not is_unsure_of(chosen, unsure_ids)
       and every other in landmarks {
-        if is_open_on_either(other, up, down) and not unsure_ids.has(other.id) {
-          worst_case_of_both(chosen, up, down) <= worst_case_of_both(other, up, down)
+        if is_open_on_either(other, up, down) and not is_unsure_of(other, unsure_ids) {
+          worst_case_of_both(since, chosen, up, down) <= worst_case_of_both(since, other, up, down)
         }
       }
   }
 
   total = (up?.length().units else 0) + (down?.length().units else 0)
-  inside = landmarks.filter(it => left_by_yes(it, up, down) > 0 and not unsure_ids.has(it.id))
-  inside.min_by(it => max(left_by_yes(it, up, down), total - left_by_yes(it, up, down)))
+  inside = landmarks.filter(it => {
+    (splits(it, :up, up) or splits(it, :down, down)) and not is_among(it, unsure_ids)
+  })
+
+  inside.min_by(it => {
+    left = left_by_yes(since, it, :up, up) + left_by_yes(since, it, :down, down)
+    max(left, total - left)
+  })
 }
 
-// How many tenths of a kilometer lie beyond a landmark, in a stretch that it's inside.
-fn left_by_yes(landmark: Landmark, up: Stretch?, down: Stretch?) -> Int {
-  km = landmark.km
-  var left = 0
-  if up is some(it) and landmark.sides.serves(:up) and it.low < km < it.high {
-    left += it.high.units - km.units
-  }
+// How many tenths of a kilometer of a stretch lie beyond `next`, if that comes after `since`. A
+// pair can do so on both sides, and can be inside one stretch and before the other.
+fn left_by_yes(since: Waypoint, next: Waypoint, side: Direction, shaded: Stretch?) -> Int {
+  stretch = shaded else return 0
+  if not next.serves(side) or next.progress(side) <= since.progress(side) { return 0 }
 
-  if down is some(it) and landmark.sides.serves(:down) and it.low < km < it.high {
-    left += km.units - it.low.units
-  }
-
-  left
+  start = max(next.progress(side), progress(stretch.start(side), side))
+  max(progress(stretch.end(side), side) - start, 0)
 }
 
 // A driver who joined after a landmark also says that they haven't passed it. So the desk asks
 // where they joined, and is warned for as long as that's still possible. So does one who is heading
 // away from it, so the last two are asked in place of `whether_passed` if the direction isn't sure.
 pub type Question =
-  | where_joined(entrances: List<Landmark>)
-  | whether_passed(landmark: Landmark, may_have_joined_after: Bool)
+  | where_joined(entrances: List<Waypoint>)
+  | whether_passed(landmark: Waypoint, may_have_joined_after: Bool)
   | what_passed
-  | whether_passed_since(since: Landmark, next: Landmark)
+  | whether_passed_since(since: Waypoint, next: Waypoint)
 
 // What to ask the caller next, given the request's briefing.
-pub fn suggest(landmarks: [Landmark], saved: Request, briefing: Briefing) -> Question? {
+pub fn suggest(landmarks: [Waypoint], saved: Request, briefing: Briefing) -> Question? {
   direction = saved.direction else return suggest_for_either(landmarks, saved, briefing)
   stretch = try briefing.stretch(direction)
   landmark = try next_question(landmarks, direction, stretch, saved.unsure_ids)
@@ -165,11 +175,14 @@ pub fn suggest(landmarks: [Landmark], saved: Request, briefing: Briefing) -> Que
   :whether_passed(landmark, may_have_joined_after)
 }
 
-fn suggest_for_either(landmarks: [Landmark], saved: Request, briefing: Briefing) -> Question? {
+fn suggest_for_either(landmarks: [Waypoint], saved: Request, briefing: Briefing) -> Question? {
   if briefing.is_conflict() { return none }
   (up, down) = (briefing.stretch(:up), briefing.stretch(:down))
   if oldest_behind(briefing.facts) is some(since) {
-    return :whether_passed_since(since, try next_on_either(landmarks, up, down, saved.unsure_ids))
+    return :whether_passed_since(
+      since,
+      try next_on_either(landmarks, since, up, down, saved.unsure_ids),
+    )
   }
 
   if saved.is_unsure_where_joined { return :what_passed }
@@ -178,7 +191,7 @@ fn suggest_for_either(landmarks: [Landmark], saved: Request, briefing: Briefing)
 }
 
 // The landmark from the oldest clue that says they joined at or passed one.
-fn oldest_behind(facts: [Fact]) -> Landmark? {
+fn oldest_behind(facts: [Fact]) -> Waypoint? {
   claim if result is some(it) { is_oldest_behind(it, facts) } else { not has_one_behind(facts) }
 
   for at, fact in facts {
@@ -209,7 +222,7 @@ pub proof fn patrol_never_overshoots(
 
 // Either answer to the suggested question fits part of the stretch, and rules out another part.
 pub proof fn answers_help(
-  landmarks: [Landmark],
+  landmarks: [Waypoint],
   direction: Direction,
   stretch: Stretch,
   unsure_ids: [Text],
@@ -228,7 +241,8 @@ pub proof fn answers_help(
   // A meter to one side of the landmark fits the answer, and a meter to the other doesn't.
   if next_question(landmarks, direction, stretch, unsure_ids) is some(asked) {
     answer = Fact.landmark(asked, if is_yes { :passed } else { :ahead }, none)
-    (below, above) = (asked.km.units * 100 - 1, asked.km.units * 100 + 1)
+    level = meant(asked, direction).km.units * 100
+    (below, above) = (level - 1, level + 1)
     prove is_inside(stretch, below) and is_inside(stretch, above)
     prove is_true_at(answer, direction, below) != is_true_at(answer, direction, above)
   }

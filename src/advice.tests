@@ -2,6 +2,7 @@ import ../share/clues { SavedClue }
 import ./briefing { brief }
 import ./fixtures { a1, maya }
 import ./sample { r7 }
+import ./waypoints
 
 fn entrance(
   direction: Direction,
@@ -20,7 +21,12 @@ fn question(
   high: road.Km,
   unsure_ids: List<Text> = [],
 ) -> Text {
-  next_question(a1.landmarks, direction, Stretch { low, high }, unsure_ids)?.id else "none"
+  next_question(
+    waypoints.all(a1, direction),
+    direction,
+    Stretch { low, high },
+    unsure_ids,
+  )?.listed.id else "none"
 }
 
 test "the entrance is the last one before the stretch, in the direction of travel" {
@@ -63,7 +69,7 @@ test "either answer to a question shortens the stretch, and causes no conflict" 
 ) {
   var facts = List<Fact>(), stretch = a1.route.extent
   for is_yes in answers {
-    landmark = next_question(a1.landmarks, direction, stretch, []) else return
+    landmark = next_question(waypoints.all(a1, direction), direction, stretch, []) else return
     facts.push(:landmark(landmark, if is_yes { :passed } else { :ahead }, none))
     narrower = locate(a1.route.extent, direction, facts) else panic("that's a conflict")
     expect narrower.length() < stretch.length()
@@ -80,11 +86,11 @@ fn asked(direction: Direction?, said: List<SavedClue>, highway: road.Highway = a
     clues: said,
   }
 
-  suggest(highway.landmarks, saved, brief(highway, direction, said))
+  suggest(waypoints.all(highway, direction), saved, brief(highway, direction, said))
 }
 
 test "where they joined isn't asked with no entrance to offer, or no landmark to ask about" {
-  expect asked(:up, [:post(4)]) is some(:where_joined([only])) and only.id == "exit-1"
+  expect asked(:up, [:post(4)]) is some(:where_joined([only])) and only.listed.id == "exit-1"
   expect asked(:up, [:post(20)]) is none
 
   no_way_in = road.Highway { ..a1, landmarks: a1.landmarks.filter(it => it.entrance is none) }
@@ -103,12 +109,12 @@ test "a caller who answers truthfully is inside the stretch, wherever they joine
       while asked(direction, said) is some(next) {
         said.push(match next {
           :where_joined(entrances) => {
-            expect entrances.has(way_in)
+            expect entrances.has(Waypoint { listed: way_in })
             :landmark(way_in.id, :joined, none)
           }
           :whether_passed(landmark, _) => {
-            has_passed = joined <= progress(landmark.km, direction) < car
-            :landmark(landmark.id, if has_passed { :passed } else { :ahead }, none)
+            has_passed = joined <= progress(landmark.listed.km, direction) < car
+            :landmark(landmark.listed.id, if has_passed { :passed } else { :ahead }, none)
           }
           :what_passed | :whether_passed_since(_, _) => panic("the direction is chosen")
         })
@@ -124,9 +130,9 @@ test "a caller who answers truthfully is inside the stretch, wherever they joine
 
 test "where they joined is asked with no landmark inside a stretch, unless no entrance fits" {
   expect asked(none, [:post(20)]) is some(:where_joined(offered))
-    and offered.map(it => it.id) == ["exit-1", "exit-2", "exit-3", "exit-4"]
+    and offered.map(it => it.listed.id) == ["exit-1", "exit-2", "exit-3", "exit-4"]
   expect asked(none, [:landmark("north", :ahead, none)]) is some(:where_joined(offered))
-    and offered.map(it => it.id) == ["exit-1", "exit-2"]
+    and offered.map(it => it.listed.id) == ["exit-1", "exit-2"]
 
   no_way_in = road.Highway { ..a1, landmarks: a1.landmarks.filter(it => it.entrance is none) }
   expect asked(none, [], highway: no_way_in) is some(:what_passed)
@@ -137,13 +143,14 @@ test "the question is since the oldest clue that has a landmark behind them" {
     :landmark("exit-4", :ahead, none), :landmark("exit-2", :passed, none),
     :landmark("exit-1", :joined, none),
   ]
-  expect asked(none, said) is some(:whether_passed_since(since, _)) and since.id == "exit-2"
+  expect asked(none, said) is some(:whether_passed_since(since, _)) and since.listed.id == "exit-2"
 }
 
 test "neither answer causes a conflict, even if two clues say where they joined" {
   said: List<SavedClue> = [:landmark("exit-1", :joined, none), :landmark("exit-1", :joined, 30)]
   some(:whether_passed_since(since, next)) = asked(none, said) else panic("there's a question")
-  expect brief(a1, none, said + [:order(since.id, next.id, each(true, false))]).stretch(:up)
+  expect brief(a1, none, said + [:order(since.listed.id, next.listed.id, each(true, false))])
+      .stretch(:up)
     is not none
 }
 
@@ -156,11 +163,11 @@ test "nothing is asked while two clues have them joining at different landmarks"
 fn left_by_worse_answer(
   highway: road.Highway,
   said: List<SavedClue>,
-  since: Landmark,
-  next: Landmark,
+  since: Waypoint,
+  next: Waypoint,
 ) -> Int {
   left = [true, false].map(has_passed => {
-    briefing = brief(highway, none, said + [:order(since.id, next.id, has_passed)])
+    briefing = brief(highway, none, said + [:order(since.listed.id, next.listed.id, has_passed)])
     Direction.all.sum(side => briefing.stretch(side)?.length().units else 0)
   })
 
@@ -175,9 +182,44 @@ test "no landmark would leave less to search than the one that's asked about" (
   var said: List<SavedClue> = [:landmark(highway.landmarks[Int(start) % 17].id, :passed, none)]
   for has_passed in answers {
     some(:whether_passed_since(since, next)) = asked(none, said, highway: highway) else return
-    least = highway.landmarks.map(it => left_by_worse_answer(highway, said, since, it)).min()
+    least =
+      waypoints.all(highway, none).map(it => left_by_worse_answer(highway, said, since, it)).min()
     expect left_by_worse_answer(highway, said, since, next) == least
-    said.push(:order(since.id, next.id, has_passed))
+    said.push(:order(since.listed.id, next.listed.id, has_passed))
+    expect not brief(highway, none, said).is_conflict()
+  }
+}
+
+// A pair can be inside one side's stretch and behind the other's, so that a yes keeps all of that.
+test "nor would any that's inside a stretch, wherever pairs are listed" (
+  kms: [(u8, u8); 4],
+  start: u8,
+  answers: List<Bool>,
+) {
+  var highway = r7()
+  for at, (up_km, down_km) in kms {
+    for (sides, km) in [(road.Sides.up, up_km), (road.Sides.down, down_km)] {
+      place = road.Tenths.units(Int(km) % 97 * 10)
+      highway.landmarks.push(Landmark {
+        id: "{at} {sides.name}",
+        name: "Pair {at}",
+        km: place,
+        sides,
+      })
+    }
+  }
+
+  var said: List<SavedClue> = [:landmark(highway.landmarks[Int(start) % 25].id, :passed, none)]
+  for has_passed in answers {
+    some(:whether_passed_since(since, next)) = asked(none, said, highway: highway) else return
+    latest = brief(highway, none, said)
+    inside = waypoints.all(highway, none).filter(it => {
+      Direction.all.any(side => splits(it, side, latest.stretch(side)))
+    })
+
+    least = inside.map(it => left_by_worse_answer(highway, said, since, it)).min()
+    expect left_by_worse_answer(highway, said, since, next) == least
+    said.push(:order(since.listed.id, next.listed.id, has_passed))
     expect not brief(highway, none, said).is_conflict()
   }
 }
@@ -199,8 +241,8 @@ fn follow(highway: road.Highway, trip: Trip, first: SavedClue) {
     expect progress(start, trip.direction) < trip.car <= progress(end, trip.direction)
     question_now = asked(none, said, highway: highway) else return
     :whether_passed_since(since, next) = question_now else panic("a landmark is behind them")
-    is_later = progress(next.km, trip.direction) > progress(since.km, trip.direction)
-    said.push(:order(since.id, next.id, is_later and trip.has_passed(next)))
+    is_later = progress(next.listed.km, trip.direction) > progress(since.listed.km, trip.direction)
+    said.push(:order(since.listed.id, next.listed.id, is_later and trip.has_passed(next.listed)))
   }
 }
 
@@ -215,7 +257,7 @@ test "a truthful caller who doesn't know their direction is always inside their 
     joined = progress(way_in.km, direction)
     for car in places.flat_map(at => [at - 1, at, at + 1]).filter(at => joined < at < last) {
       trip = Trip { direction, joined, car }
-      expect offered.has(way_in)
+      expect offered.has(Waypoint { listed: way_in })
       follow(highway, trip, :landmark(way_in.id, :joined, none))
 
       // They may not know where they joined, and only remember the last landmark.

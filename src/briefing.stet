@@ -2,10 +2,11 @@
 // a change to either.
 import ../share/clues { Fact, SavedClue }
 import ../share/finding { Briefing, Clash, Finding, Findings }
-import ../share/road { Direction, Highway, Landmark }
+import ../share/road { Direction, Highway, Waypoint }
 import ./advice { last_entrance }
 import ./locating { clashes, locate }
-import ./meaning { is_real_clash, is_shading, names }
+import ./meaning { is_real_clash, is_shading, is_whole, names }
+import ./waypoints
 
 // `direction` is none if the desk isn't sure of it.
 pub fn brief(highway: Highway, direction: Direction?, saved: [SavedClue]) -> Briefing {
@@ -53,8 +54,8 @@ pub fn brief(highway: Highway, direction: Direction?, saved: [SavedClue]) -> Bri
   claim result.facts.size == saved.size
   claim every i in 0..saved.size { clues.saved(result.facts[i]) == saved[i] }
   claim every fact in result.facts {
-    every it: Landmark {
-      if names(fact, it) { highway.landmarks.has(it) }
+    every it: Waypoint {
+      if names(fact, it) { is_whole(it, highway.landmarks) }
     }
   }
 
@@ -83,19 +84,12 @@ fn find(highway: Highway, side: Direction, facts: [Fact]) -> Finding {
 
 pub fn look_up(highway: Highway, clue: SavedClue) -> Fact {
   claim clues.saved(result) == clue
-  claim every it: Landmark {
-    if names(result, it) { highway.landmarks.has(it) }
+  claim every it: Waypoint {
+    if names(result, it) { is_whole(it, highway.landmarks) }
   }
 
-  match clue {
-    :landmark(id, relation, within) => :landmark(listed(highway, id), relation, within)
-    :post(km) => :post(km)
-    :remark(text) => :remark(text)
-    :order(since_id, next_id, has_passed) =>
-      :order(listed(highway, since_id), listed(highway, next_id), has_passed)
-  }
-}
-
-fn listed(highway: Highway, id: Str) -> Landmark {
-  highway.landmark(id) else panic("a landmark stays listed while a clue names it")
+  clues.recast(clue, id => {
+    listed = highway.landmark(id) else panic("a landmark stays listed while a clue names it")
+    waypoints.of(highway.landmarks, listed)
+  })
 }

@@ -78,8 +78,7 @@ pub fn start_shift(highway: Road = :a1) -> Shift {
 // Each of these names is listed once for each side of the R7.
 pub const fenby_rows = "30.0,exit,Exit 3a Fenby,Highmoor\n30.6,exit,Exit 3a Fenby,Saltmouth"
 
-pub const rest_area_rows =
-  "50,service area,Rest Area,Highmoor\n35,service area,Rest Area,Saltmouth"
+pub const rest_area_rows = "50,service area,Rest Area,Highmoor\n35,service area,Rest Area,Saltmouth"
 
 pub fn Shift.paste(self, rows: Str) {
   _ = @supervisor.send(Server.landmarks.paste(@highway_id, rows))
@@ -132,15 +131,15 @@ pub fn Shift.finding(self) -> Text {
 // ## Clues about the A1, for tests that need no server
 
 pub fn passed(id: Str, within: Distance? = none) -> Fact {
-  :landmark(a1.landmark(id) else panic("no such landmark"), :passed, within)
+  briefing.look_up(a1, :landmark(id, :passed, within))
 }
 
 pub fn ahead(id: Str, within: Distance? = none) -> Fact {
-  :landmark(a1.landmark(id) else panic("no such landmark"), :ahead, within)
+  briefing.look_up(a1, :landmark(id, :ahead, within))
 }
 
 pub fn joined_at(id: Str, within: Distance? = none) -> Fact {
-  :landmark(a1.landmark(id) else panic("no such landmark"), :joined, within)
+  briefing.look_up(a1, :landmark(id, :joined, within))
 }
 
 pub fn in_order(since_id: Str, next_id: Str, has_passed: Bool) -> Fact {

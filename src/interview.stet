@@ -3,15 +3,15 @@
 import calls { Seen }
 import server/backend { Tx }
 import ../share/clues { SavedClue }
-import ../share/road { Direction, Highway, Landmark }
+import ../share/road { Direction, Highway, Waypoint }
 import ./access { editable }
 import ./advice { Question }
 import ./briefing
-import ./highways
 import ./landmarks
-import ./meaning { could_have_joined }
+import ./meaning { could_have_joined, is_one_landmark, is_whole, names, say_the_same }
 import ./request { Request }
 import ./state { State }
+import ./waypoints
 
 // This is far more than a call needs. It's here because a conflict is explained pair by pair.
 const max_clues = 40
@@ -21,16 +21,24 @@ spec fn is_listed(db: State, saved: Request, landmark_id: Str) -> Bool {
     and any it in highway.landmarks { it.id == landmark_id }
 }
 
+// Whether no clue says it already, and it doesn't put a landmark after itself.
+spec fn adds_something(db: State, saved: Request, clue: SavedClue) -> Bool {
+  highway = db.highways.row(saved.highway_id) else return false
+  (every it in saved.clues {
+    not say_the_same(it, clue, (a, b) => is_one_landmark(highway, a, b))
+  }) and if clue is :order(since_id, next_id, _) { not is_one_landmark(highway, since_id, next_id) }
+}
+
 // A clue that contradicts the others is saved too, since nobody yet knows which of them is wrong.
 export mutation add_clue(edit db: State, edit tx: Tx, number: Int, clue: SavedClue) {
   spec found = editable(old db, (old tx).role, number)
   claim succeeds
     == (found is some(was)
-      and not was.clues.has(clue)
+      and adds_something(old db, was, clue)
       and was.clues.size < 40
       and (if clue is :landmark(id, _, _) { is_listed(old db, was, id) })
       and if clue is :order(since_id, next_id, _) {
-        since_id != next_id and is_listed(old db, was, since_id) and is_listed(old db, was, next_id)
+        is_listed(old db, was, since_id) and is_listed(old db, was, next_id)
       })
 
   claim if succeeds and found is some(was) {
@@ -42,11 +50,14 @@ export mutation add_clue(edit db: State, edit tx: Tx, number: Int, clue: SavedCl
   saved = access.open_request(db, tx.role, number, :take_calls)
   highway = db.highway_of(saved)
   for id in clues.named(clue) { _ = landmarks.find(highway, id) }
-  if clue is :order(since_id, next_id, _) and since_id == next_id {
+  if clue is :order(since_id, next_id, _) and waypoints.are_one(highway, since_id, next_id) {
     fail calls.invalid("Choose two different landmarks.")
   }
 
-  if saved.clues.has(clue) { fail calls.invalid("That clue is already recorded.") }
+  if saved.clues.any(it => clues.are_alike(it, clue, (a, b) => waypoints.are_one(highway, a, b))) {
+    fail calls.invalid("That clue is already recorded.")
+  }
+
   if saved.clues.size >= max_clues {
     fail calls.invalid("A request can have {max_clues} clues. Withdraw one first.")
   }
@@ -92,7 +103,7 @@ fn withdrawal(highway: Highway, clue: SavedClue) -> Text {
 pub type Answer = passed | not_passed | unsure
 
 // The landmarks that a question named: "Have you passed it?", or "Since then, have you passed it?"
-pub data Asked { landmark: Landmark, since: Landmark? = none }
+pub data Asked { landmark: Waypoint, since: Waypoint? = none }
 
 // Without a direction, a no doesn't mean that the landmark is ahead. So a question with no `since`
 // needs one, and a question that has one must still be the one to ask.
@@ -101,16 +112,18 @@ spec fn can_be_answered(db: State, saved: Request, asked: Asked) -> Bool {
     question_for(db, saved) == Question.whether_passed_since(since, asked.landmark)
   } else {
     saved.direction is not none
-      and db.highways.row(saved.highway_id)?.landmark(asked.landmark.id) == asked.landmark
+      and db.highways.row(saved.highway_id) is some(highway)
+      and highway.landmark(asked.landmark.listed.id) is some(listed)
+      and waypoints.of(highway.landmarks, listed) == asked.landmark
   }
 }
 
 // The caller's answer to whether they've passed a landmark.
 export mutation answer(edit db: State, edit tx: Tx, number: Int, asked: Seen<Asked>, said: Answer) {
   spec found = editable(old db, (old tx).role, number)
-  spec next_id = asked.value.landmark.id
+  spec next_id = asked.value.landmark.listed.id
   spec clue = if asked.value.since is some(it) {
-    SavedClue.order(it.id, next_id, said is :passed)
+    SavedClue.order(it.listed.id, next_id, said is :passed)
   } else {
     SavedClue.landmark(next_id, if said is :passed { :passed } else { :ahead }, none)
   }
@@ -118,8 +131,7 @@ export mutation answer(edit db: State, edit tx: Tx, number: Int, asked: Seen<Ask
   claim succeeds
     == (found is some(was)
       and can_be_answered(old db, was, asked.value)
-      and (said is :unsure
-        or (not was.clues.has(clue) and was.clues.size < 40 and asked.value.since?.id != next_id)))
+      and (said is :unsure or (adds_something(old db, was, clue) and was.clues.size < 40)))
   claim if succeeds and found is some(was) {
     db.requests.row(number) is some(now)
       and if said is :unsure {
@@ -133,9 +145,12 @@ export mutation answer(edit db: State, edit tx: Tx, number: Int, asked: Seen<Ask
   }
 
   saved = access.open_request(db, tx.role, number, :take_calls)
-  id = asked.value.landmark.id
+  id = asked.value.landmark.listed.id
   if saved.direction is not none {
-    asked.check_unchanged(Asked { landmark: landmarks.find(db.highway_of(saved), id) })
+    highway = db.highway_of(saved)
+    asked.check_unchanged(Asked {
+      landmark: waypoints.of(highway.landmarks, landmarks.find(highway, id)),
+    })
   } else if question_for(db, saved) is some(:whether_passed_since(since, next)) {
     asked.check_unchanged(Asked { landmark: next, since })
   } else {
@@ -144,7 +159,8 @@ export mutation answer(edit db: State, edit tx: Tx, number: Int, asked: Seen<Ask
 
   match (said, asked.value.since) {
     (:unsure, _) => mark_unsure(edit db, edit tx, number, id)
-    (_, some(since)) => add_clue(edit db, edit tx, number, :order(since.id, id, said is :passed))
+    (_, some(since)) =>
+      add_clue(edit db, edit tx, number, :order(since.listed.id, id, said is :passed))
     (:passed, none) => add_clue(edit db, edit tx, number, :landmark(id, :passed, none))
     (:not_passed, none) => {
       ahead = SavedClue.landmark(id, :ahead, none)
@@ -157,11 +173,21 @@ export mutation answer(edit db: State, edit tx: Tx, number: Int, asked: Seen<Ask
 
 fn question_for(db: State, saved: Request) -> Question? {
   claim if saved.status is not :closed(_) and result is some(:whether_passed_since(since, next)) {
-    saved.direction is none and is_listed(db, saved, since.id) and is_listed(db, saved, next.id)
+    saved.direction is none
+      and is_listed(db, saved, since.listed.id)
+      and is_listed(db, saved, next.listed.id)
   }
 
-  listed = highways.listed(saved.highway_id, db.highway_of(saved))
-  advice.suggest(listed.landmarks, saved, db.briefing_of(saved))
+  latest = db.briefing_of(saved)
+  highway = db.highway_of(saved)
+  question = advice.suggest(waypoints.all(highway, latest.known_direction()), saved, latest)
+  prove if saved.status is not :closed(_) and question is some(:whether_passed_since(since, next)) {
+    (any fact in latest.facts { names(fact, since) })
+      and is_whole(since, highway.landmarks)
+      and is_whole(next, highway.landmarks)
+  }
+
+  question
 }
 
 // The caller can't say whether they've passed this landmark, so it isn't suggested again.
@@ -189,7 +215,7 @@ export mutation answer_where_joined(
   edit db: State,
   edit tx: Tx,
   number: Int,
-  offered: Seen<List<Landmark>>,
+  offered: Seen<List<Waypoint>>,
   chosen_id: Text?,
 ) {
   spec found = editable(old db, (old tx).role, number)
@@ -197,7 +223,7 @@ export mutation answer_where_joined(
     == (found is some(was)
       and offered.value == entrances_to_offer(old db, was)
       and if chosen_id is some(id) {
-        (any it in offered.value { it.id == id }) and was.clues.size < 40
+        (any it in offered.value { it.listed.id == id }) and was.clues.size < 40
       })
 
   claim if succeeds {
@@ -212,7 +238,10 @@ export mutation answer_where_joined(
   entrances = entrances_to_offer(db, saved)
   offered.check_unchanged(entrances)
   if chosen_id is some(id) {
-    if not entrances.any(it => it.id == id) { fail calls.invalid("That entrance wasn't offered.") }
+    if not entrances.any(it => it.listed.id == id) {
+      fail calls.invalid("That entrance wasn't offered.")
+    }
+
     add_clue(edit db, edit tx, number, :landmark(id, :joined, none))
   } else if not saved.is_unsure_where_joined {
     db.requests.put(number, Request { ..saved, is_unsure_where_joined: true })
@@ -221,7 +250,7 @@ export mutation answer_where_joined(
 }
 
 // It's empty if that isn't the question now.
-fn entrances_to_offer(db: State, saved: Request) -> List<Landmark> {
+fn entrances_to_offer(db: State, saved: Request) -> List<Waypoint> {
   // Each fits the clues that stand now, whatever was on the screen.
   claim every it in result {
     any side: Direction {
@@ -229,7 +258,7 @@ fn entrances_to_offer(db: State, saved: Request) -> List<Landmark> {
     }
   }
 
-  claim every it in result { is_listed(db, saved, it.id) }
+  claim every it in result { is_listed(db, saved, it.listed.id) }
   claim if saved.status is not :closed(_) and not result.is_empty() {
     every clue in saved.clues { clue is not :landmark(_, :joined, _) }
   }

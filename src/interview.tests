@@ -303,7 +303,9 @@ test "the clue form gives where they joined, which conflicts if that side has no
 
 const where_joined = "“Where did you join the highway?”"
 
-pub fn question_on(tab: BrowserTab) -> List<Text> { tab.texts(css(".question h2, .question .warning")) }
+pub fn question_on(tab: BrowserTab) -> List<Text> {
+  tab.texts(css(".question h2, .question .warning"))
+}
 
 // The first two words of each entrance that's offered.
 pub fn offers_on(tab: BrowserTab) -> Text {
@@ -418,7 +420,9 @@ test "of two answers at the same moment one is saved, and only an offered entran
 
     takers = [shift.cara, shift.supervisor]
     replies = simulate(only: [], () => tasks.map_index(2, i => {
-      takers[i].post_call(Server.interview.answer_where_joined(number, offered, entrances[i].id))
+      takers[i].post_call(
+        Server.interview.answer_where_joined(number, offered, entrances[i].listed.id)
+      )
     }))
 
     expect replies.count(reply => reply.status() == 200) == 1
@@ -747,7 +751,10 @@ test "a no that comes late isn't saved as still ahead, once the direction isn't 
     shift = start_shift(:r7)
     number = shift.open()
     if each(true, false) { shift.add_clue(:joined, "Exit 6 Quarry Road") }
-    asked = Seen.of(Asked { landmark: landmark_named(shift.cara, "Exit 5 Thornbury") })
+    asked = Seen.of(Asked {
+      landmark: Waypoint { listed: landmark_named(shift.cara, "Exit 5 Thornbury") },
+    })
+
     shift.supervisor.send(Server.interview.set_direction(number, none))
     expect shift.cara.send(Server.interview.answer(number, asked, :not_passed)) fails _
     expect shift.detail().log[0].text == "changed the direction: not sure"

@@ -7,6 +7,7 @@ import ./access
 import ./meaning { can_join }
 import ./pasting
 import ./state { State }
+import ./waypoints
 
 export mutation add(edit db: State, edit tx: Tx, highway_id: Text, landmark: Landmark) {
   claim if succeeds { db.keeps_closures(old db, highway_id, but: none) }
@@ -65,13 +66,18 @@ export mutation remove(edit db: State, edit tx: Tx, highway_id: Text, seen: Seen
   highway = access.highway(db, tx.role, highway_id, :supervise)
   id = seen.value.id
   seen.check_unchanged(find(highway, id))
-  if db.requests.all_with_key(it => it.landmark, id).keys().first() is some(number) {
-    fail calls.invalid("A clue in request {number} names it. Remove it once that's closed.")
-  }
+  check_unnamed(db, id)
+  if waypoints.of(highway.landmarks, seen.value).twin is some(twin) { check_unnamed(db, twin.id) }
 
   var edited = without_landmark(highway, id)
   for side in Direction.all { edited.closures.reopen(id, side) }
   db.relist(edit tx, highway_id, edited)
+}
+
+fn check_unnamed(db: State, id: Str) {
+  if db.requests.all_with_key(it => it.landmark, id).keys().first() is some(number) {
+    fail calls.invalid("A clue in request {number} names it. Remove it once that's closed.")
+  }
 }
 
 pub fn find(highway: Highway, id: Str) -> Landmark {

@@ -4,7 +4,7 @@ import ../share/finding { Clash }
 import ../share/road { Direction, Km, Stretch, Tenths, progress }
 import ./meaning {
   are_at_odds, can_agree, fits_each, is_inside, is_one_trip, contradicts_joining,
-  is_level_with_next, is_plausible, is_possible, is_real_clash, is_shading, is_true_at,
+  is_level_with_next, is_plausible, is_possible, is_real_clash, is_shading, is_true_at, meant,
 }
 
 // Returns none if the clues contradict each other.
@@ -15,7 +15,7 @@ pub fn locate(extent: Stretch, direction: Direction, facts: [Fact]) -> Stretch? 
   claim every one in facts {
     every other in facts {
       if one is :landmark(first, :joined, _) and other is :landmark(second, :joined, _) {
-        first.id == second.id or result is none
+        meant(first, direction).id == meant(second, direction).id or result is none
       }
     }
   }
@@ -33,7 +33,7 @@ pub fn locate(extent: Stretch, direction: Direction, facts: [Fact]) -> Stretch? 
       } else if fits_each(extent, direction, facts[..done], spot) {
         low < high
           and spot == (if direction is :up { high } else { low }).units * 100
-          and any it in facts[..done] { is_level_with_next(it, spot) }
+          and any it in facts[..done] { is_level_with_next(it, direction, spot) }
       }
     }
 
@@ -58,22 +58,36 @@ pub fn have_place(extent: Stretch, direction: Direction, facts: [Fact]) -> Bool 
 fn is_another_trip(direction: Direction, facts: [Fact], joining: Fact, other: Fact) -> Bool {
   claim result == contradicts_joining(direction, facts, joining, other)
 
-  :landmark(way_in, :joined, _) = joining else return false
+  :landmark(joined_at, :joined, _) = joining else return false
+  way_in = joined_at.listing(direction)
   start = progress(way_in.km, direction)
   match other {
-    :landmark(landmark, :joined, _) => landmark != way_in
-    :landmark(landmark, :passed, _) => progress(landmark.km, direction) < start
-    :order(_, next, true) if progress(next.km, direction) < start => true
-    :order(since, _, _) => progress(since.km, direction) < start
-      and not facts.any(fact => fact is :landmark(named, :joined, _) and named == since)
+    :landmark(it, :joined, _) => it.listing(direction) != way_in
+    :landmark(it, :passed, _) => it.progress(direction) < start
+    :order(_, next, true) if next.progress(direction) < start => true
+    :order(since, _, _) => since.progress(direction) < start and not facts.any(fact => {
+      fact is :landmark(it, :joined, _) and it.listing(direction) == since.listing(direction)
+    })
     _ => false
   }
 }
 
 // The kilometers between which one clue puts the car. They may lie beyond the highway's ends.
 fn limits(extent: Stretch, direction: Direction, fact: Fact) -> (Tenths, Tenths) {
+  claim every spot: Int {
+    (least, most) = (result.0.units * 100, result.1.units * 100)
+    if is_inside(extent, spot) and least < spot < most {
+      is_true_at(fact, direction, spot)
+    } else if is_inside(extent, spot) and is_true_at(fact, direction, spot) {
+      least < most
+        and spot == (if direction is :up { most } else { least })
+        and is_level_with_next(fact, direction, spot)
+    }
+  }
+
   match fact {
-    :landmark(landmark, relation, within) => {
+    :landmark(waypoint, relation, within) => {
+      landmark = waypoint.listing(direction)
       km: Tenths = landmark.km
       reach: Tenths = within else 9999.9
       if not landmark.sides.serves(direction) { return (km, km) }
@@ -83,7 +97,8 @@ fn limits(extent: Stretch, direction: Direction, fact: Fact) -> (Tenths, Tenths)
     }
     :post(km) => (Tenths(km) - post_reach, Tenths(km) + post_reach)
     :remark(_) => (extent.low, extent.high)
-    :order(since, next, has_passed) => {
+    :order(earlier, later, has_passed) => {
+      (since, next) = (earlier.listing(direction), later.listing(direction))
       (first, second): (Tenths, Tenths) = (since.km, next.km)
       last: Tenths = extent.end(direction)
       is_on_the_way = next.sides.serves(direction)

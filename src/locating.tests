@@ -57,7 +57,8 @@ test "not passing a landmark since another only limits a driver who would come t
 }
 
 test "of two landmarks at one kilometer, neither comes after the other" {
-  (mill, ford) = (road.Landmark { name: "Mill", km: 7 }, road.Landmark { name: "Ford", km: 7 })
+  mill = road.Waypoint { listed: road.Landmark { name: "Mill", km: 7 } }
+  ford = road.Waypoint { listed: road.Landmark { name: "Ford", km: 7 } }
   expect on_a1(each(:up, :down), [:order(mill, ford, true)]) == "conflict"
   expect on_a1(:up, [:order(mill, ford, false)]) == "7.0 to 50.0"
 }
@@ -81,8 +82,12 @@ test "a clue about order has them passing its first landmark, unless they joined
 
 test "nobody joins at two landmarks, even at one kilometer, but one may be given twice" {
   direction = each(Direction.up, Direction.down)
-  twin = Fact.landmark(road.Landmark { name: "Gate", km: 18, entrance: :both }, :joined, none)
-  facts = [joined_at("exit-2"), :remark("Cows"), each(joined_at("exit-1"), twin)]
+  gate = road.Waypoint { listed: road.Landmark { name: "Gate", km: 18, entrance: :both } }
+  facts = [
+    joined_at("exit-2"),
+    :remark("Cows"),
+    each(joined_at("exit-1"), Fact.landmark(gate, :joined, none)),
+  ]
   expect on_a1(direction, facts) == "conflict"
   expect clashes(a1.route.extent, direction, each(facts, facts.reversed())) == [:pair(0, 2)]
   expect on_a1(:up, [joined_at("exit-2"), joined_at("exit-2", 2)]) == "18.0 to 20.0"
@@ -110,7 +115,7 @@ test "something is blamed exactly when there's a conflict" (
 ) {
   facts = picks.map(((which, relation, tenths)) => {
     within = clues.Distance.of(Tenths.units(Int(tenths)))
-    Fact.landmark(a1.landmarks[Int(which) % 7], relation, within)
+    Fact.landmark(road.Waypoint { listed: a1.landmarks[Int(which) % 7] }, relation, within)
   })
 
   for count in 0..=min(facts.size, 6) {

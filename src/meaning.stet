@@ -1,8 +1,9 @@
 // What the clues mean, for a car that's `spot` meters from kilometer 0. Only claims use these, and
 // they share no code with the functions that they judge.
+import unicode
 import ../share/clues { Clue, Fact }
 import ../share/finding { Clash }
-import ../share/road { Closures, Direction, Km, Landmark, Stretch }
+import ../share/road { Closures, Direction, Highway, Km, Landmark, Stretch, Waypoint }
 
 // How many meters the car has driven since `km`. It's negative if that's still ahead.
 pub spec fn meters_past(km: Km, direction: Direction, spot: Int) -> Int {
@@ -17,17 +18,61 @@ pub spec fn can_join(landmark: Landmark, direction: Direction) -> Bool {
   landmark.entrance is some(sides) and sides != (if direction is :up { :down } else { :up })
 }
 
-pub spec fn comes_before(first: Landmark, second: Landmark, direction: Direction) -> Bool {
-  meters_past(first.km, direction, second.km.units * 100) > 0
+// Whether these are one name's listings on the two sides.
+pub spec fn are_twins(one: Landmark, other: Landmark) -> Bool {
+  (one.sides, other.sides) is (:up, :down) | (:down, :up)
+    and unicode.name_key(one.name) == unicode.name_key(other.name)
 }
 
-pub spec fn is_passed(landmark: Landmark, direction: Direction, spot: Int) -> Bool {
+pub spec fn is_one_landmark(highway: Highway, id: Text, other_id: Text) -> Bool {
+  id == other_id
+    or (highway.landmark(id) is some(one)
+      and highway.landmark(other_id) is some(other)
+      and are_twins(one, other))
+}
+
+// Whether it's listed, and has its twin just if that's listed too.
+pub spec fn is_whole(waypoint: Waypoint, landmarks: [Landmark]) -> Bool {
+  landmarks.has(waypoint.listed)
+    and if waypoint.twin is some(twin) {
+      landmarks.has(twin) and are_twins(waypoint.listed, twin)
+    } else {
+      every other in landmarks { not are_twins(waypoint.listed, other) }
+    }
+}
+
+// Whether these are the landmarks as a caller knows them, with none left out or given twice.
+pub spec fn has_each_once(waypoints: [Waypoint], landmarks: [Landmark]) -> Bool {
+  (every it in waypoints { is_whole(it, landmarks) })
+    and (every it in landmarks {
+      any waypoint in waypoints { waypoint.listed == it or are_twins(waypoint.listed, it) }
+    })
+    and (every one in waypoints {
+      every other in waypoints { not are_twins(one.listed, other.listed) }
+    })
+    and every landmark: Landmark {
+      waypoints.count(it => it.listed == landmark) <= landmarks.count(it => it == landmark)
+    }
+}
+
+// The landmark that a driver on this side means by the name.
+pub spec fn meant(waypoint: Waypoint, direction: Direction) -> Landmark {
+  if waypoint.twin is some(twin) and is_on_side(twin, direction) { twin } else { waypoint.listed }
+}
+
+pub spec fn comes_before(first: Waypoint, second: Waypoint, direction: Direction) -> Bool {
+  meters_past(meant(first, direction).km, direction, meant(second, direction).km.units * 100) > 0
+}
+
+pub spec fn is_passed(waypoint: Waypoint, direction: Direction, spot: Int) -> Bool {
+  landmark = meant(waypoint, direction)
   is_on_side(landmark, direction) and meters_past(landmark.km, direction, spot) > 0
 }
 
 pub spec fn is_true_at(fact: Fact, direction: Direction, spot: Int) -> Bool {
   match fact {
-    :landmark(landmark, relation, within) => {
+    :landmark(waypoint, relation, within) => {
+      landmark = meant(waypoint, direction)
       past = meters_past(landmark.km, direction, spot)
       gap = if relation is :ahead { -past } else { past }
       is_near = if within is some(limit) { gap < limit.units * 100 } else { true }
@@ -58,6 +103,24 @@ pub spec fn names<L: Equal>(clue: Clue<L>, landmark: L) -> Bool {
   }
 }
 
+// Whether two clues say the same thing, given which landmarks count as one.
+pub spec fn say_the_same<L: Equal>(
+  one: Clue<L>,
+  other: Clue<L>,
+  are_one: fn(L, L) -> Bool,
+) -> Bool {
+  match one {
+    :landmark(named, relation, within) => other is :landmark(it, _, _)
+      and other == Clue.landmark(it, relation, within)
+      and are_one(named, it)
+    :order(since, next, has_passed) => other is :order(first, second, answer)
+      and answer == has_passed
+      and are_one(since, first)
+      and are_one(next, second)
+    _ => other == one
+  }
+}
+
 pub spec fn is_inside(stretch: Stretch, spot: Int) -> Bool {
   stretch.low.units * 100 < spot < stretch.high.units * 100
 }
@@ -72,16 +135,18 @@ pub spec fn contradicts_joining(
   other: Fact,
 ) -> Bool {
   joining is :landmark(way_in, :joined, _) and match other {
-    :landmark(landmark, :joined, _) => landmark != way_in
+    :landmark(landmark, :joined, _) => meant(landmark, direction) != meant(way_in, direction)
     :landmark(landmark, :passed, _) => comes_before(landmark, way_in, direction)
     :order(since, next, has_passed) => (has_passed and comes_before(next, way_in, direction))
-      or (comes_before(since, way_in, direction) and not says_joined_at(facts, since))
+      or (comes_before(since, way_in, direction) and not says_joined_at(direction, facts, since))
     _ => false
   }
 }
 
-spec fn says_joined_at(facts: [Fact], landmark: Landmark) -> Bool {
-  any fact in facts { fact is :landmark(way_in, :joined, _) and way_in == landmark }
+spec fn says_joined_at(direction: Direction, facts: [Fact], landmark: Waypoint) -> Bool {
+  any fact in facts {
+    fact is :landmark(way_in, :joined, _) and meant(way_in, direction) == meant(landmark, direction)
+  }
 }
 
 // Whether one trip in this direction could have joined and passed all that the clues say.
@@ -116,13 +181,13 @@ pub spec fn is_shading(
     } else if is_possible(extent, direction, facts, spot) {
       shaded is some(stretch)
         and spot == (if direction is :up { stretch.high } else { stretch.low }).units * 100
-        and any fact in facts { is_level_with_next(fact, spot) }
+        and any fact in facts { is_level_with_next(fact, direction, spot) }
     }
   }
 }
 
-pub spec fn is_level_with_next(fact: Fact, spot: Int) -> Bool {
-  fact is :order(_, next, false) and spot == next.km.units * 100
+pub spec fn is_level_with_next(fact: Fact, direction: Direction, spot: Int) -> Bool {
+  fact is :order(_, next, false) and spot == meant(next, direction).km.units * 100
 }
 
 // Whether both clues are true at some spot on the highway.
@@ -187,12 +252,13 @@ pub spec fn leads_into(
 }
 
 // Whether the answer to "Have you passed it?" isn't known yet, and the caller could give one.
-pub spec fn is_open_question(landmark: Landmark, direction: Direction, stretch: Stretch) -> Bool {
+pub spec fn is_open_question(waypoint: Waypoint, direction: Direction, stretch: Stretch) -> Bool {
+  landmark = meant(waypoint, direction)
   is_on_side(landmark, direction) and is_inside(stretch, landmark.km.units * 100)
 }
 
 // Whether the driver could have joined here, and now be somewhere in the stretch.
-pub spec fn could_have_joined(landmark: Landmark, direction: Direction, stretch: Stretch) -> Bool {
+pub spec fn could_have_joined(landmark: Waypoint, direction: Direction, stretch: Stretch) -> Bool {
   any spot: Int {
     is_inside(stretch, spot) and is_true_at(Fact.landmark(landmark, :joined, none), direction, spot)
   }
@@ -205,46 +271,70 @@ pub spec fn has_one_behind(facts: [Fact]) -> Bool {
 
 // Whether a clue has the driver on the highway before this landmark. If none does, they may have
 // joined after it, and then they haven't passed it, though it isn't ahead of them.
-pub spec fn joined_before(landmark: Landmark, direction: Direction, facts: [Fact]) -> Bool {
+pub spec fn joined_before(landmark: Waypoint, direction: Direction, facts: [Fact]) -> Bool {
   any fact in facts {
     fact is :landmark(earlier, :joined | :passed, _) | :order(earlier, _, _)
       and comes_before(earlier, landmark, direction)
   }
 }
 
+// Whether the caller couldn't answer for it, under either of its listings.
+pub spec fn is_unsure_of(waypoint: Waypoint, unsure_ids: [Text]) -> Bool {
+  any id in unsure_ids { waypoint.listed.id == id or waypoint.twin?.id == id }
+}
+
+pub spec fn lowest_km(waypoint: Waypoint) -> Int {
+  min(meant(waypoint, :up).km.units, meant(waypoint, :down).km.units)
+}
+
 // How many tenths of a kilometer are left after the less helpful answer.
-pub spec fn worst_case(landmark: Landmark, stretch: Stretch) -> Int {
-  max(landmark.km.units - stretch.low.units, stretch.high.units - landmark.km.units)
+pub spec fn worst_case(waypoint: Waypoint, direction: Direction, stretch: Stretch) -> Int {
+  km = meant(waypoint, direction).km.units
+  max(km - stretch.low.units, stretch.high.units - km)
 }
 
 // The same for "Since X, have you passed it?", on both sides together. X is behind both stretches.
-// A yes leaves just what's beyond the landmark, on the side where it's an open question, and a no
+// A yes leaves just what's beyond the landmark, on each side where it comes after X, and a no
 // leaves all the rest.
-pub spec fn worst_case_of_both(landmark: Landmark, up: Stretch?, down: Stretch?) -> Int {
-  (after_yes_up, after_no_up) = split_at(landmark, :up, up)
-  (after_yes_down, after_no_down) = split_at(landmark, :down, down)
+pub spec fn worst_case_of_both(
+  since: Waypoint,
+  next: Waypoint,
+  up: Stretch?,
+  down: Stretch?,
+) -> Int {
+  (after_yes_up, after_no_up) = split_at(since, next, :up, up)
+  (after_yes_down, after_no_down) = split_at(since, next, :down, down)
   max(after_yes_up + after_yes_down, after_no_up + after_no_down)
 }
 
-spec fn split_at(landmark: Landmark, direction: Direction, shaded: Stretch?) -> (Int, Int) {
+spec fn split_at(
+  since: Waypoint,
+  next: Waypoint,
+  direction: Direction,
+  shaded: Stretch?,
+) -> (Int, Int) {
   stretch = shaded else return (0, 0)
-  (low, km, high) = (stretch.low.units, landmark.km.units, stretch.high.units)
-  if not is_open_question(landmark, direction, stretch) { return (0, high - low) }
+  (low, high, landmark) = (stretch.low.units, stretch.high.units, meant(next, direction))
+  if not is_on_side(landmark, direction) or not comes_before(since, next, direction) {
+    return (0, high - low)
+  }
+
+  km = min(max(landmark.km.units, low), high)
   if direction is :up { (high - km, km - low) } else { (km - low, high - km) }
 }
 
-pub spec fn is_open_on_either(landmark: Landmark, up: Stretch?, down: Stretch?) -> Bool {
+pub spec fn is_open_on_either(landmark: Waypoint, up: Stretch?, down: Stretch?) -> Bool {
   (up is some(stretch) and is_open_question(landmark, :up, stretch))
     or (down is some(other) and is_open_question(landmark, :down, other))
 }
 
-pub spec fn could_have_joined_either(landmark: Landmark, up: Stretch?, down: Stretch?) -> Bool {
+pub spec fn could_have_joined_either(landmark: Waypoint, up: Stretch?, down: Stretch?) -> Bool {
   (up is some(stretch) and could_have_joined(landmark, :up, stretch))
     or (down is some(other) and could_have_joined(landmark, :down, other))
 }
 
 // Whether it's from the oldest clue that says they joined at or passed a landmark.
-pub spec fn is_oldest_behind(landmark: Landmark, facts: [Fact]) -> Bool {
+pub spec fn is_oldest_behind(landmark: Waypoint, facts: [Fact]) -> Bool {
   any at in 0..facts.size {
     facts[at] is :landmark(named, :joined | :passed, _) | :order(named, _, _)
       and named == landmark
@@ -277,8 +367,8 @@ pub spec fn loses_no_driver(extent: Stretch, facts: [Fact], answer: Fact) -> Boo
 pub spec fn is_safe_to_ask(
   extent: Stretch,
   facts: [Fact],
-  since: Landmark,
-  next: Landmark,
+  since: Waypoint,
+  next: Waypoint,
 ) -> Bool {
   (yes, no) = (Fact.order(since, next, true), Fact.order(since, next, false))
   (every side: Direction {
@@ -294,7 +384,7 @@ pub spec fn is_safe_to_ask(
     and leaves_a_place(extent, facts, no)
 }
 
-pub spec fn is_safe_to_offer(extent: Stretch, facts: [Fact], entrance: Landmark) -> Bool {
+pub spec fn is_safe_to_offer(extent: Stretch, facts: [Fact], entrance: Waypoint) -> Bool {
   answer = Fact.landmark(entrance, :joined, none)
   loses_no_driver(extent, facts, answer) and leaves_a_place(extent, facts, answer)
 }

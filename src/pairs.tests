@@ -1,10 +1,15 @@
 // A name that's listed once for each side.
+import calls { Edit, Seen }
 import test_tabs { BrowserTab, css }
 import server/scenarios
-import ../share/road
-import ./fixtures { fenby_rows, rest_area_rows, start_shift }
-import ./interview { exit_5, not_sure, press, question_on, sides_on }
+import ../share/clues { SavedClue }
+import ../share/road { Direction, Landmark }
+import ./fixtures { Shift, fenby_rows, rest_area_rows, start_shift }
+import ./highways
+import ./interview { exit_5, not_sure, press, question_on, sides_on, worked_out }
+import ./landmarks
 import ./main { play }
+import ./patrol
 
 with scenarios
 
@@ -19,7 +24,7 @@ test "a pair of entrances is offered once, and each side has its own kilometer" 
   play(() => {
     shift = start_shift(:r7)
     shift.paste(fenby_rows)
-    direction = each(none, some(road.Direction.up), some(road.Direction.down))
+    direction = each(none, some(Direction.up), some(Direction.down))
     tab = shift.cara.open_tab("/requests/{shift.open(direction)}")
     expect tab.count(css(".question button", text: fenby)) == 1
     press(tab, css(".question button", text: fenby))
@@ -55,5 +60,133 @@ test "passing a pair fits both sides, so it isn't taken for the best question" w
       "Toward Highmoor", "km 50.0 to 96.0", exit_5,
       "Toward Saltmouth", "km 35.0 to 0.0", exit_5,
     ]
+  })
+}
+
+// The pair's listings toward Highmoor and toward Saltmouth.
+fn listings(shift: Shift, name: Str) -> (Landmark, Landmark) {
+  named =
+    shift.cara.send(Server.highways.one(shift.highway_id)).landmarks.filter(it => it.name == name)
+  [up, down] = named.sorted_by(it => it.sides is :down) else panic("{name} isn't a pair")
+  (up, down)
+}
+
+fn give(shift: Shift, clue: SavedClue) { shift.cara.send(Server.interview.add_clue(1, clue)) }
+
+// The R7 with Exit 3a Fenby, and one request.
+fn with_fenby(direction: Direction? = none) -> Shift {
+  shift = start_shift(:r7)
+  shift.paste(fenby_rows)
+  _ = shift.open(direction)
+  shift
+}
+
+test "a clue about one listing is a clue about the other" {
+  play(() => {
+    shift = with_fenby()
+    (up, down) = listings(shift, fenby)
+    (one, other) = each((up, down), (down, up))
+    give(shift, :landmark(one.id, :joined, none))
+    expect give(shift, :landmark(other.id, :joined, none)) fails e
+      and e.message == "That clue is already recorded."
+    expect give(shift, :order(one.id, other.id, true)) fails e
+      and e.message == "Choose two different landmarks."
+    expect shift.supervisor.send(Server.landmarks.remove(shift.highway_id, Seen.of(other))) fails e
+      and e.message == "A clue in request 1 names it. Remove it once that's closed."
+
+    give(shift, :landmark(other.id, :joined, 2))
+    expect shift.finding() == "30.0 to 32.0 from {fenby} or 28.6 to 30.6 from {fenby}"
+  })
+}
+
+test "a side where a pair has no entrance is ruled out by joining there, and says so"
+    with test_tabs {
+  play(() => {
+    shift = start_shift(:r7)
+    shift.paste("30.0,exit,{fenby},Highmoor,none\n30.6,exit,{fenby},Saltmouth")
+    tab = shift.cara.open_tab("/requests/{shift.open(none)}")
+    press(tab, fenby)
+    expect sides_on(tab) == [worked_out, "km 30.6 to 0.0", fenby]
+    press(tab, "Choose Highmoor")
+    expect tab.texts(css(".conflict li"))
+      == ["“Joined at {fenby}” can't be true, since it has no entrance toward Highmoor."]
+  })
+}
+
+test "a pair's buttons on the two sides give and withdraw one clue" with test_tabs {
+  play(() => {
+    tab = with_fenby().cara.open_tab("/requests/1")
+    beside = "[aria-label='Passed: {fenby}']"
+    press(tab, css(".card:first-child .road {beside}"))
+    expect tab.count(css("{beside}[aria-pressed=true]")) == 2
+    expect tab.texts(css(".clue, .clues small")) == ["Passed {fenby}", "km 30.0 or 30.6"]
+    expect tab.texts(css(".road li:has({beside}) .km")) == ["30.0", "30.6"]
+    press(tab, "Choose Saltmouth")
+    expect tab.texts(css(".clues small")) == ["km 30.6"]
+    press(tab, "Passed: {fenby}")
+    expect tab.count(css(".clue")) == 0
+  })
+}
+
+test "a pair is asked about by each side's looks, and not again if the caller isn't sure"
+    with test_tabs {
+  play(() => {
+    shift = start_shift(:r7)
+    shift.paste("49,bridge,Arch,Highmoor,,Stone\n48,bridge,Arch,Saltmouth,,Steel")
+    tab = shift.cara.open_tab("/requests/{shift.open()}")
+    press(tab, "Not sure, or none of these")
+    expect tab.texts(css(".question h2, .question .muted")) == ["“Have you passed Arch?”", "Stone"]
+    tab.type("Which landmark?", "steel")
+    expect tab.texts(test_tabs.role(:option))
+      == ["Arch · Stone / Steel", "Red Kite Footbridge · Red steel arch"]
+    tab.press("escape")
+    press(tab, "Not sure")
+    press(tab, "Switch to Saltmouth")
+    expect question_on(tab)[0] == "“Have you passed {exit_5}?”"
+  })
+}
+
+test "a searched side stays searched if its clue is given again by the other listing" {
+  play(() => {
+    shift = with_fenby(some(:down))
+    (up, down) = listings(shift, fenby)
+    give(shift, :landmark(up.id, :passed, none))
+    shift.pat.send(Server.patrol.take_request(1))
+    shift.pat.send(Server.patrol.confirm_read(1, shift.briefing()))
+    shift.pat.send(Server.patrol.report_not_found(1, shift.briefing(), none, ""))
+    shift.cara.send(Server.interview.withdraw_clue(1, :landmark(up.id, :passed, none)))
+    expect not shift.detail().summary.needs_call_back
+    give(shift, :landmark(down.id, :passed, none))
+    expect shift.detail().summary.needs_call_back
+  })
+}
+
+test "listing the other side's half later widens a clue, which is news for the patrol"
+    with test_tabs {
+  play(() => {
+    shift = start_shift(:r7)
+    _ = shift.open(none)
+    shift.add_clue(:passed, "Pinewood Rest Area")
+    shift.pat.send(Server.patrol.take_request(1))
+    shift.pat.send(Server.patrol.confirm_read(1, shift.briefing()))
+    shift.paste("58,service area,PINEWOOD rest area,Highmoor")
+    expect shift.pat.open_tab("/requests/1").texts(css(".news li")) == [
+      "Corrected: Passed Pinewood Rest Area (km 58.0 or 57.7)",
+      "If toward Highmoor: search km 58.0 to 96.0, entering at {exit_5} (km 46.8).",
+      "If toward Saltmouth: search km 57.7 to 0.0, entering at Exit 6 Quarry Road (km 63.2).",
+    ]
+  })
+}
+
+test "an answer in a chosen direction stays with that side's listing, if either is renamed"
+    with test_tabs {
+  play(() => {
+    shift = with_fenby(some(:down))
+    press(shift.cara.open_tab("/requests/1"), fenby)
+    (up, down) = listings(shift, fenby)
+    was = each(up, down)
+    change = Edit.of(was, Landmark { ..was, name: "Exit 3b Fenby" })
+    _ = shift.supervisor.send(Server.landmarks.change(shift.highway_id, was.id, change))
+    expect shift.detail().summary.briefing.stretch(:down) == road.Stretch { low: 0, high: 30.6 }
   })
 }

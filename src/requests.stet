@@ -2,11 +2,10 @@
 import server/backend { User }
 import server/private_rows { Private }
 import ../share/finding { Briefing }
-import ../share/road { Closures, Direction, Landmark, Route, Stretch }
+import ../share/road { Closures, Direction, Route, Stretch, Waypoint }
 import ./access { has_role }
 import ./account
 import ./advice { Question }
-import ./highways
 import ./locating { have_place }
 import ./meaning
 import ./request { Breakdown, Caller, Outcome, Request }
@@ -17,6 +16,7 @@ import ./truthful {
   has_answers_that_fit, has_its_briefing, has_its_closures, has_its_hint, has_its_question,
   has_its_searches, has_its_status, has_safe_answers, names_no_closed_entrance, no_means_ahead,
 }
+import ./waypoints
 
 pub type Standing =
   | waiting
@@ -83,7 +83,7 @@ pub data Covered { side: Direction, stretch: Stretch }
 pub data Detail {
   summary: Summary,
   caller: Caller?,  // This is none for someone who may not see it.
-  landmarks: List<Landmark>,
+  landmarks: List<Waypoint>,
   // A closed request has none, since it may name an entrance that's closed now.
   closures: Closures,
   question: Question?,
@@ -167,8 +167,8 @@ export query one(user: User, db: State, number: Int) -> Detail {
 
   saved = access.request(db, user.role, number, :look)
   summary = summarize(db, user, number, saved)
-  highways.ListedHighway { landmarks, closures, .. } =
-    highways.listed(saved.highway_id, db.highway_of(saved))
+  highway = db.highway_of(saved)
+  landmarks = waypoints.all(highway, summary.briefing.known_direction())
   caller = access.caller(db, user, number)
   question = advice.suggest(landmarks, saved, summary.briefing)
   proof if saved.status is not :closed(_) {
@@ -197,7 +197,7 @@ export query one(user: User, db: State, number: Int) -> Detail {
     summary,
     question,
     landmarks,
-    closures: if saved.status is :closed(_) { Closures {} } else { closures },
+    closures: if saved.status is :closed(_) { Closures {} } else { highway.closures },
     fits_other_way: fits_other_way(summary),
     read_by_patrol: saved.read_by_patrol(),
     changes: changes(saved, caller),

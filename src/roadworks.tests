@@ -213,7 +213,7 @@ test "a closed entrance is still offered as the place where they joined" {
     asked = shift.detail().question
     close_entrance(shift, exit_5, :both)
     expect shift.detail().question == asked
-    expect asked is some(:where_joined(offered)) and offered.any(it => it.name == exit_5)
+    expect asked is some(:where_joined(offered)) and offered.any(it => it.listed.name == exit_5)
   })
 }
 

@@ -1,11 +1,11 @@
 // Lemmas for the claims that no answer on offer does any harm. `up`, `down` and `stretch` are the
 // stretches that fit the clues.
 import ../share/clues { Fact }
-import ../share/road { Direction, Landmark, Stretch }
+import ../share/road { Direction, Stretch, Waypoint }
 import ./meaning {
   could_have_joined, still_fits, could_have_joined_either, has_one_behind, is_inside,
   is_oldest_behind, is_one_trip, is_open_on_either, is_open_question, is_passed, is_possible,
-  is_safe_to_ask, is_safe_to_offer, is_shading, is_true_at, loses_no_driver, comes_before,
+  is_safe_to_ask, is_safe_to_offer, is_shading, is_true_at, loses_no_driver, comes_before, meant,
 }
 
 pub proof fn since_is_safe(
@@ -13,8 +13,8 @@ pub proof fn since_is_safe(
   facts: [Fact],
   up: Stretch?,
   down: Stretch?,
-  since: Landmark,
-  next: Landmark,
+  since: Waypoint,
+  next: Waypoint,
 ) {
   require is_shading(up, extent, :up, facts) and is_shading(down, extent, :down, facts)
   require is_oldest_behind(since, facts) and is_open_on_either(next, up, down)
@@ -34,7 +34,7 @@ pub proof fn since_is_safe(
     Direction.down
   }
 
-  (level, beyond) = (next.km.units * 100, if side is :up { 1 } else { -1 })
+  (level, beyond) = (meant(next, side).km.units * 100, if side is :up { 1 } else { -1 })
   prove is_possible(extent, side, facts, level)
   prove is_possible(extent, side, facts, level + beyond)
   prove comes_before(since, next, side)
@@ -54,7 +54,7 @@ pub proof fn entrance_is_safe(
   facts: [Fact],
   up: Stretch?,
   down: Stretch?,
-  entrance: Landmark,
+  entrance: Waypoint,
 ) {
   require is_shading(up, extent, :up, facts) and is_shading(down, extent, :down, facts)
   require not has_one_behind(facts) and could_have_joined_either(entrance, up, down)
@@ -72,13 +72,13 @@ pub proof fn yes_and_no_fit(
   facts: [Fact],
   side: Direction,
   stretch: Stretch,
-  landmark: Landmark,
+  landmark: Waypoint,
 ) {
   require is_shading(stretch, extent, side, facts) and is_open_question(landmark, side, stretch)
   claim still_fits(extent, side, facts, :landmark(landmark, :passed, none))
   claim still_fits(extent, side, facts, :landmark(landmark, :ahead, none))
 
-  (level, beyond) = (landmark.km.units * 100, if side is :up { 1 } else { -1 })
+  (level, beyond) = (meant(landmark, side).km.units * 100, if side is :up { 1 } else { -1 })
   prove is_possible(extent, side, facts, level - beyond)
     and is_possible(extent, side, facts, level + beyond)
   prove is_possible(extent, side, facts + [Fact.landmark(landmark, :passed, none)], level + beyond)
@@ -90,7 +90,7 @@ pub proof fn entrance_fits(
   facts: [Fact],
   side: Direction,
   stretch: Stretch,
-  entrance: Landmark,
+  entrance: Waypoint,
 ) {
   require is_shading(stretch, extent, side, facts)
   require not has_one_behind(facts) and could_have_joined(entrance, side, stretch)

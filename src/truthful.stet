@@ -1,11 +1,11 @@
 // What the screens have to be sent, for the rows that are saved. Only claims use these.
-import ../share/clues { SavedClue }
+import ../share/clues { Fact }
 import ../share/finding { Briefing }
 import ../share/road { Closures, Direction }
 import ./advice { next_on_either, next_question, ways_in, ways_into_either }
 import ./meaning {
   has_one_behind, is_oldest_behind, is_possible, is_safe_to_ask, is_safe_to_offer, joined_before,
-  still_fits,
+  has_each_once, is_open_on_either, is_unsure_of, meant, say_the_same, still_fits,
 }
 import ./request { FailedSearch, Request }
 import ./requests { Covered, Detail, Standing, Summary }
@@ -104,13 +104,19 @@ pub spec fn is_left(searches: [FailedSearch], next: Briefing, side: Direction) -
     and is_searched(searches, next, if side is :up { :down } else { :up })
 }
 
-// How a landmark is worded, and the order of the clues, give nobody more to go on.
+// How a landmark is worded, which of a pair's listings was picked, and the order of the clues, give
+// nobody more to go on.
 pub spec fn rest_on_same_clues(failed: Briefing, next: Briefing) -> Bool {
-  every clue: SavedClue { rests_on(failed, clue) == rests_on(next, clue) }
+  (every fact in failed.facts { rests_on(next, fact) })
+    and every fact in next.facts { rests_on(failed, fact) }
 }
 
-spec fn rests_on(briefing: Briefing, clue: SavedClue) -> Bool {
-  any fact in briefing.facts { clues.saved(fact) == clue }
+spec fn rests_on(briefing: Briefing, clue: Fact) -> Bool {
+  any fact in briefing.facts {
+    say_the_same(fact, clue, (a, b) => any side: Direction {
+      meant(a, side).id == meant(b, side).id
+    })
+  }
 }
 
 // The question is about this highway's landmarks, and is chosen for the stretch that's sent with
@@ -119,7 +125,7 @@ pub spec fn has_its_question(db: State, detail: Detail) -> Bool {
   briefing = detail.summary.briefing
   saved = db.requests.row(detail.summary.number) else return false
   highway = db.highways.row(saved.highway_id) else return false
-  if not is_permutation(detail.landmarks, highway.landmarks) { return false }
+  if not has_each_once(detail.landmarks, highway.landmarks) { return false }
   direction = saved.direction else return has_question_for_either(saved, detail)
   stretch = briefing.stretch(direction) else return detail.question is none
   best = next_question(detail.landmarks, direction, stretch, saved.unsure_ids)
@@ -141,17 +147,18 @@ spec fn has_question_for_either(saved: Request, detail: Detail) -> Bool {
   briefing = detail.summary.briefing
   (up, down) = (briefing.stretch(:up), briefing.stretch(:down))
   if up is none and down is none { return detail.question is none }
-  best = next_on_either(detail.landmarks, up, down, saved.unsure_ids)
   entrances = ways_into_either(detail.landmarks, up, down)
   is_unsettled = not has_one_behind(briefing.facts)
   asks_where = is_unsettled and not saved.is_unsure_where_joined and not entrances.is_empty()
   match detail.question {
     some(:where_joined(offered)) => asks_where and identical(offered, entrances)
     some(:what_passed) => is_unsettled and not asks_where
-    some(:whether_passed_since(since, next)) =>
-      is_oldest_behind(since, briefing.facts) and best == next
+    some(:whether_passed_since(since, next)) => is_oldest_behind(since, briefing.facts)
+      and next_on_either(detail.landmarks, since, up, down, saved.unsure_ids) == next
     some(:whether_passed(_, _)) => false
-    none => not is_unsettled and best is none
+    none => not is_unsettled and every it in detail.landmarks {
+      is_unsure_of(it, saved.unsure_ids) or not is_open_on_either(it, up, down)
+    }
   }
 }
 

@@ -44,17 +44,20 @@ fn answer_all(shift: Shift, number: Int, trip: Trip) {
   loop {
     match shift.detail(number).question {
       some(:where_joined(offered)) => {
-        expect Set.of(offered.map(it => copy it.name)).size == offered.size
-        chosen = offered.first_where(it => it.name == trip.way_in.name)
-        shift.cara.send(Server.interview.answer_where_joined(number, Seen.of(offered), chosen?.id))
+        expect Set.of(offered.map(it => copy it.listed.name)).size == offered.size
+        chosen = offered.first_where(it => it.listed.name == trip.way_in.name)
+        shift.cara.send(
+          Server.interview.answer_where_joined(number, Seen.of(offered), chosen?.listed.id)
+        )
       }
       some(:whether_passed(landmark, _)) => {
-        said = yes_if(trip.position_of(landmark.name) is not none)
+        said = yes_if(trip.position_of(landmark.listed.name) is not none)
         shift.cara.send(Server.interview.answer(number, Seen.of(Asked { landmark }), said))
       }
       some(:whether_passed_since(since, next)) => {
-        start = trip.position_of(since.name) else panic("they never came by {since.name}")
-        said = yes_if(trip.position_of(next.name) is some(at) and at > start)
+        start =
+          trip.position_of(since.listed.name) else panic("they never came by {since.listed.name}")
+        said = yes_if(trip.position_of(next.listed.name) is some(at) and at > start)
         asked = Seen.of(Asked { landmark: next, since })
         shift.cara.send(Server.interview.answer(number, asked, said))
       }

@@ -4,7 +4,7 @@ import text_search
 import widgets/combobox { Option, SearchableSelect }
 import widgets/tabs
 import ../../share/clues { Distance, Relation, Remark }
-import ../../share/road { Km, Landmark, progress }
+import ../../share/road { Direction, Km, Waypoint }
 import ../../src/interview { Answer, Asked }
 import ../../src/requests { Detail }
 import ./layout { Field }
@@ -20,6 +20,7 @@ pub view Question(detail: Detail) {
     <LandmarkQuestion
       number={number}
       asked={asked}
+      looks={words.looks(asked.landmark, detail.summary.briefing.sides())}
       may_have_joined_after={detail.question is some(:whether_passed(_, true))}
     />
   } else if detail.question is some(:what_passed) {
@@ -52,7 +53,7 @@ fn asked_in(detail: Detail) -> Asked? {
   }
 }
 
-view JoiningQuestion(number: Int, entrances: List<Landmark>) {
+view JoiningQuestion(number: Int, entrances: List<Waypoint>) {
   live decision = calls.deciding_on(entrances)
 
   fn answer(chosen_id: Text?) {
@@ -63,32 +64,32 @@ view JoiningQuestion(number: Int, entrances: List<Landmark>) {
     <small>"Ask next"</small>
     <h2>"“Where did you join the highway?”"</h2>
     <div class="row">
-      for entrance in entrances {
-        <button on.click={await answer(entrance.id)}>{entrance.name}</button>
+      for entrance in entrances key entrance.listed.id {
+        <button on.click={await answer(entrance.listed.id)}>{entrance.listed.name}</button>
       }
       <button class="ghost" on.click={await answer(none)}>"Not sure, or none of these"</button>
     </div>
   </div>
 }
 
-view LandmarkQuestion(number: Int, asked: Asked, may_have_joined_after: Bool) {
+view LandmarkQuestion(number: Int, asked: Asked, looks: Str, may_have_joined_after: Bool) {
   // Someone else's change can bring another question while the caller is thinking about this one.
   // The next press is then stopped.
   live decision = calls.deciding_on(asked)
 
   fn answer(said: Answer) { await Server.interview.answer(number, @decision.seen, said) }
 
-  landmark = asked.landmark
+  landmark = asked.landmark.listed
 
   // The key gives each question its own buttons, so that a double click can't answer the next.
   <div class="card question" key={landmark.id}>
     <small>"Ask next"</small>
     if asked.since is some(since) {
-      <h2>"“Since {since.name}, have you passed {landmark.name}?”"</h2>
+      <h2>"“Since {since.listed.name}, have you passed {landmark.name}?”"</h2>
     } else {
       <h2>"“Have you passed {landmark.name}?”"</h2>
     }
-    if not landmark.looks.is_blank() { <p class="muted">{landmark.looks}</p> }
+    if not looks.is_empty() { <p class="muted">{looks}</p> }
     if may_have_joined_after {
       <p class="warning">"Someone who joined after {landmark.name} will also say no."</p>
     }
@@ -216,22 +217,26 @@ fn landmark_options(detail: Detail) -> List<Option> {
   direction = detail.summary.briefing.known_direction() else return detail.landmarks.map(it => {
     option_for(
       it,
-      if it.sides is :both {
+      if it.listed.sides is :both or it.twin is not none {
         ""
       } else {
-        " ({words.sides_title(detail.summary.route, it.sides)} only)"
+        " ({words.sides_title(detail.summary.route, it.listed.sides)} only)"
       },
     )
   })
 
-  in_order =
-    detail.landmarks.sorted_by(it => (not it.sides.serves(direction), progress(it.km, direction)))
-  in_order.map(it => option_for(it, if it.sides.serves(direction) { "" } else { " (other side)" }))
+  detail.landmarks
+    .sorted_by(it => (not it.serves(direction), it.progress(direction)))
+    .map(it => option_for(it, if it.serves(direction) { "" } else { " (other side)" }))
 }
 
-fn option_for(landmark: Landmark, side_note: Str) -> Option {
-  looks = if landmark.looks.is_blank() { "" } else { " · {landmark.looks}" }
-  Option { value: landmark.id, label: "{landmark.name}{side_note}{looks}" }
+fn option_for(landmark: Waypoint, side_note: Str) -> Option {
+  looks = words.looks(landmark, Direction.all)
+  label = "{landmark.listed.name}{side_note}"
+  Option {
+    value: landmark.listed.id,
+    label: if looks.is_empty() { label } else { "{label} · {looks}" },
+  }
 }
 
 fn matches(option: Option, typed: Str) -> Bool {

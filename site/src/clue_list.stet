@@ -15,7 +15,9 @@ pub view ClueList(detail: Detail, may_edit: Bool) {
         <FactIcon fact={fact}/>
         <div>
           <span class="clue">{clues.wording(fact)}</span>
-          if not clues.named(fact).is_empty() { <small>{clues.places(fact)}</small> }
+          if not clues.named(fact).is_empty() {
+            <small>{clues.places(fact, briefing.sides())}</small>
+          }
         </div>
         if briefing.blames(at) { <span class="badge danger">"In conflict"</span> }
         if may_edit {
@@ -36,7 +38,7 @@ pub view ClueList(detail: Detail, may_edit: Bool) {
 
 view FactIcon(fact: Fact) {
   match fact {
-    :landmark(landmark, _, _) => <KindIcon kind={landmark.kind}/>
+    :landmark(landmark, _, _) => <KindIcon kind={landmark.listed.kind}/>
     :post(_) => <Icon name={icons.milestone}/>
     :remark(_) => <Icon name={icons.message_square_quote}/>
     :order(_, _, _) => <Icon name={icons.route}/>

@@ -95,7 +95,7 @@ view SideFinding(detail: Detail, side: Direction, children: view()) {
   <Strip
     route={route}
     direction={side}
-    landmarks={detail.landmarks}
+    landmarks={detail.landmarks.map(it => copy it.listing(side))}
     stretch={found.stretch()}
     entrance={found.entrance()}
     searched={detail.searched.filter(it => it.side == side).map(it => it.stretch)}
@@ -153,18 +153,19 @@ fn explain(clash: Clash, facts: [Fact], side: Direction, route: Route) -> Text {
     :pair(first, second) =>
       "“{clues.wording(facts[first])}” and “{clues.wording(facts[second])}” can't both be true."
     :alone(at) => {
+      clue = clues.recast(facts[at], it => copy it.listing(side))
+
       // They may truly not have passed a landmark that's on the other side.
-      needed = if facts[at] is :order(since, _, false) { [since] } else { clues.named(facts[at]) }
+      needed = if clue is :order(since, _, false) { [since] } else { clues.named(clue) }
       if needed.first_where(it => not it.sides.serves(side)) is some(landmark) {
         return "{landmark.name} is only on the side toward {route.toward(side.opposite())}."
       }
 
-      if facts[at] is :order(since, next, true)
-          and progress(next.km, side) <= progress(since.km, side) {
+      if clue is :order(since, next, true) and progress(next.km, side) <= progress(since.km, side) {
         return "“{clues.wording(facts[at])}” can't be true, since {since.name} doesn't come first toward {route.toward(side)}."
       }
 
-      if facts[at] is :landmark(landmark, :joined, _) and not landmark.has_entrance(side) {
+      if clue is :landmark(landmark, :joined, _) and not landmark.has_entrance(side) {
         return "“{clues.wording(facts[at])}” can't be true, since it has no entrance toward {route.toward(side)}."
       }
 

@@ -1,5 +1,5 @@
 // What a patrol has yet to read.
-import ../../share/clues { Fact, saved, wording }
+import ../../share/clues { Fact, wording }
 import ../../share/finding { Briefing }
 import ../../share/road { Direction, Route, Stretch }
 import ../../src/requests { Changes, Correction }
@@ -14,7 +14,9 @@ pub fn news(route: Route, read: Briefing?, latest: Briefing, changes: Changes) -
   claim not result.is_empty()
   claim every fact in latest.facts {
     if read is some(earlier) {
-      earlier.facts.has(fact) or result.has("New: {wording(fact)}") or result.has(correction(fact))
+      earlier.facts.has(fact)
+        or result.has("New: {wording(fact)}")
+        or result.has(correction(fact, latest))
     } else {
       result.has(wording(fact))
     }
@@ -22,8 +24,7 @@ pub fn news(route: Route, read: Briefing?, latest: Briefing, changes: Changes) -
 
   claim if read is some(earlier) {
     every fact in earlier.facts {
-      (any other in latest.facts { saved(other) == saved(fact) })
-        or result.has("Withdrawn: {wording(fact)}")
+      latest.has_clue(fact) or result.has("Withdrawn: {wording(fact)}")
     }
   }
 
@@ -54,10 +55,16 @@ pub fn news(route: Route, read: Briefing?, latest: Briefing, changes: Changes) -
 
   for fact in latest.facts {
     if earlier.facts.has(fact) { continue }
-    lines.push(if earlier.has_clue(fact) { correction(fact) } else { "New: {wording(fact)}" })
+    lines.push(
+      if earlier.has_clue(fact) { correction(fact, latest) } else { "New: {wording(fact)}" }
+    )
   }
 
-  for fact in earlier.facts {
+  for done, fact in earlier.facts {
+    invariant every it in earlier.facts[..done] {
+      latest.has_clue(it) or lines.has("Withdrawn: {wording(it)}")
+    }
+
     if not latest.has_clue(fact) { lines.push("Withdrawn: {wording(fact)}") }
   }
 
@@ -103,7 +110,9 @@ fn detail_line(field: Str, change: Correction) -> Text {
 }
 
 // Only a landmark can change under a clue that stands.
-fn correction(fact: Fact) -> Text { "Corrected: {wording(fact)} ({clues.places(fact)})" }
+fn correction(fact: Fact, latest: Briefing) -> Text {
+  "Corrected: {wording(fact)} ({clues.places(fact, latest.sides())})"
+}
 
 fn whereabouts(route: Route, briefing: Briefing) -> List<Text> {
   claim says_where(result, route, briefing) and not result.is_empty()

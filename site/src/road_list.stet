@@ -1,7 +1,7 @@
 // The road from top to bottom as it's driven, with the stretch shaded. It isn't to scale, so that
 // every landmark has room for its name.
 import ../../share/clues { Relation }
-import ../../share/road { Direction, Landmark }
+import ../../share/road { Direction, Landmark, Waypoint }
 import ../../src/interview
 import ../../src/requests { Detail }
 import ./layout { KindIcon }
@@ -9,7 +9,8 @@ import ./stops { Stop, nearby, stops }
 
 pub view RoadList(detail: Detail, side: Direction, may_edit: Bool) {
   live briefing = detail.summary.briefing
-  live all = stops(detail.summary.route, detail.landmarks, side, @briefing.stretch(side))
+  live listings = detail.landmarks.map(it => copy it.listing(side))
+  live all = stops(detail.summary.route, @listings, side, @briefing.stretch(side))
   live near = nearby(@all, @briefing.entrance(side))
   var shows_all = false
 
@@ -83,7 +84,9 @@ view StopRow(
 // Pressing it again withdraws the clue.
 view ClueButton(detail: Detail, landmark: Landmark, relation: Relation) {
   live given = detail.summary.briefing.facts.first_where(fact => {
-    fact is :landmark(named, said, _) and named.id == landmark.id and said == relation
+    fact is :landmark(named, said, _)
+      and named.is_same(Waypoint { listed: landmark })
+      and said == relation
   })
 
   fn toggle() {

@@ -1,6 +1,6 @@
 // What the page calls things.
 import ../../share/finding { Briefing }
-import ../../share/road { Kind, Landmark, Route, Sides }
+import ../../share/road { Direction, Kind, Landmark, Route, Sides, Waypoint }
 import ../../src/request { Outcome, Trouble }
 import ../../src/roles { Role }
 
@@ -24,6 +24,12 @@ pub fn sides_title(route: Route, sides: Sides?) -> Text {
     some(:down) => "Toward {route.toward(:down)}"
     none => "None"
   }
+}
+
+// What a driver on one of these sides would remember of it.
+pub fn looks(landmark: Waypoint, sides: [Direction]) -> Text {
+  described = sides.map(side => copy landmark.listing(side).looks).filter(it => not it.is_blank())
+  Set.of(described).keys().join(" / ")
 }
 
 pub fn heading(route: Route, briefing: Briefing) -> Text {
