@@ -1,6 +1,6 @@
 // A call taker's press, when a colleague is working on the same request.
 import test_tabs { BrowserTab, css }
-import server/scenarios { wait }
+import server/scenarios { TestClient, wait }
 import ../share/clues { Relation }
 import ../share/road { Direction }
 import ./fixtures { Shift, start_shift }
@@ -91,5 +91,57 @@ test "an answer is stopped once if the page hadn't yet heard of the new question
     expect saved_clues(shift) == ["Joined at {exit_5}"] and is_told(tab)
     tab.click(not_yet)
     expect saved_clues(shift) == ["Joined at {exit_5}", "{exit_3} is still ahead"]
+  })
+}
+
+type Change = join | pass | withdraw_oldest | withdraw_newest | turn | doubt | post | remark
+
+// One that's refused, as a repeated clue is, changes nothing.
+fn make(shift: Shift, client: TestClient, number: Int, change: Change) {
+  given = shift.detail(number).summary.briefing.facts.map(clues.saved)
+  _ = client.post_call(match change {
+    :join => Server.interview.add_clue(number, shift.clue(:joined, exit_3))
+    :pass => Server.interview.add_clue(number, shift.clue(:passed, "Exit 6 Quarry Road"))
+    :withdraw_oldest => Server.interview.withdraw_clue(number, given.first() else return)
+    :withdraw_newest => Server.interview.withdraw_clue(number, given.last() else return)
+    :turn => Server.interview.set_direction(number, :down)
+    :doubt => Server.interview.set_direction(number, none)
+    :post => Server.interview.add_clue(number, :post(70.9))
+    :remark => Server.interview.add_clue(number, :remark("Cows"))
+  })
+}
+
+// The question as it would be read out, and its answers.
+fn read_out(tab: BrowserTab) -> List<Text> { tab.texts(css(".question h2, .question button")) }
+
+// The call taker's own account counts as a colleague when it's used on another screen.
+test "after any two changes by others, an answer is stopped just if another question has come"
+    with test_tabs {
+  set_time_limit(120s)
+  play(() => {
+    shift = start_shift(:r7)
+    (first, tab) = (each(Change.all), shift.cara.open_tab("/"))
+    for second in Change.all {
+      number = shift.open()
+      shift.cara.send(Server.interview.add_clue(number, shift.clue(:joined, exit_5)))
+      tab.visit("/requests/{number}")
+      asked = read_out(tab)
+      var has_changed = false
+      for (client, change) in [(shift.supervisor, first), (shift.cara, second)] {
+        make(shift, client, number, change)
+        wait(2s)
+        has_changed = has_changed or read_out(tab) != asked
+      }
+
+      answer = read_out(tab).get(1) else continue
+      logged = shift.detail(number).log.size
+      press(tab, answer)
+      if has_changed {
+        expect is_told(tab) and shift.detail(number).log.size == logged
+        press(tab, answer)
+      }
+
+      expect not is_told(tab) and shift.detail(number).log.size == logged + 1
+    }
   })
 }
