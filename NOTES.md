@@ -65,8 +65,8 @@
 - With a chosen direction, until a clue says that they joined at or passed a landmark, a suggested one comes with a warning that someone who joined after it will also say no. Both clues about order say that they passed one.
 - With "Not sure", until a clue says that, the desk is asked where they joined, even if no landmark is inside a stretch. It offers each entrance that fits either direction, lowest kilometer first. If they aren't sure, or there's none, it asks "What do you remember passing?", and suggests no landmark.
 - Then it asks "Since X, have you passed Y?", whether one side fits or two. X is from the oldest such clue, and is its X if that's a clue about order. Y is the landmark, inside a stretch and on its side, whose worse answer leaves the fewest kilometers on both sides together. Yes and no save the two clues about order. With no landmark left, it asks for a kilometer post.
-- An answer to "Since X, have you passed Y?" is refused if that's no longer the question. One to "Have you passed Y?" is refused if the direction has become "Not sure".
-- If someone else's change brings another suggested landmark, or other entrances to offer, the next press on an answer is stopped, and the call taker is told.
+- An answer is refused if that's no longer the question.
+- Once someone else's changes have brought another question, or other entrances to offer, the next press on an answer is stopped, and the call taker is told. That's however many changes it took, and whatever was shown in between, even if the first question has come back. A change is someone else's unless it was made on that very screen.
 - A landmark that the caller isn't sure of isn't suggested again, though it can still be given as a clue.
 - A patrol may take a request that has no clues or a conflict. Taking it doesn't count as reading it.
 - A patrol has to read again after any change to the clues, the direction, the stretch or the entrance, even one that comes from a supervisor's correction, or from an entrance that closes or reopens. That then gets a line in the request's log, which names "The app" if a closure's time was up. Finding the driver or handing the request back needs no reading.

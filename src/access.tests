@@ -134,7 +134,9 @@ fn set_up_users(name: Str) -> Customer {
 fn pass_through_a_request(name: Str, supervisor: TestClient, patrol: TestClient) {
   highway_id = supervisor.send(Server.highways.add(Route { ..a1.route, name: "A1 {name}" }))
   supervisor.send(Server.landmarks.add(highway_id, a1.landmarks[0]))
-  _ = supervisor.send(Server.landmarks.paste(highway_id, "3,bridge,Mill"))
+  _ = supervisor.send(
+    Server.landmarks.paste(highway_id, "3,bridge,Mill\n30,bridge,Ford\n40,bridge,Weir")
+  )
   number = supervisor.send(Server.desk.open(highway_id, maya, :up))
   listed = supervisor.send(Server.highways.one(highway_id)).landmarks
   supervisor.send(Server.roadworks.close(highway_id, listed[1].id, :both, 6))
@@ -144,9 +146,11 @@ fn pass_through_a_request(name: Str, supervisor: TestClient, patrol: TestClient)
   in_order = clues.SavedClue.order(listed[0].id, listed[1].id, true)
   supervisor.send(Server.interview.add_clue(number, in_order))
   supervisor.send(Server.interview.withdraw_clue(number, in_order))
-  asked = Seen.of(interview.Asked { landmark: Waypoint { listed: listed[0] } })
-  for said in interview.Answer.all {
-    supervisor.send(Server.interview.answer(number, asked, said))
+  supervisor.send(Server.interview.add_clue(number, :landmark(listed[0].id, :passed, none)))
+  for said in [interview.Answer.unsure, :passed, :not_passed] {
+    some(:whether_passed(landmark, _)) = supervisor.send(Server.requests.one(number)).question
+      else panic("there's a landmark for each answer")
+    supervisor.send(Server.interview.answer(number, Seen.of(interview.Asked { landmark }), said))
   }
 
   var details = maya

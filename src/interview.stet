@@ -105,16 +105,12 @@ pub type Answer = passed | not_passed | unsure
 // The landmarks that a question named: "Have you passed it?", or "Since then, have you passed it?"
 pub data Asked { landmark: Waypoint, since: Waypoint? = none }
 
-// Without a direction, a no doesn't mean that the landmark is ahead. So a question with no `since`
-// needs one, and a question that has one must still be the one to ask.
+// Whether it's still the question to ask.
 spec fn can_be_answered(db: State, saved: Request, asked: Asked) -> Bool {
   if asked.since is some(since) {
     question_for(db, saved) == Question.whether_passed_since(since, asked.landmark)
   } else {
-    saved.direction is not none
-      and db.highways.row(saved.highway_id) is some(highway)
-      and highway.landmark(asked.landmark.listed.id) is some(listed)
-      and waypoints.of(highway.landmarks, listed) == asked.landmark
+    question_for(db, saved) is some(:whether_passed(landmark, _)) and landmark == asked.landmark
   }
 }
 
@@ -144,17 +140,19 @@ export mutation answer(edit db: State, edit tx: Tx, number: Int, asked: Seen<Ask
       }
   }
 
+  // Without a direction, a no doesn't mean that the landmark is ahead.
+  claim if succeeds and asked.value.since is none { found?.direction is not none }
+
   saved = access.open_request(db, tx.role, number, :take_calls)
   id = asked.value.landmark.listed.id
-  if saved.direction is not none {
-    highway = db.highway_of(saved)
-    asked.check_unchanged(Asked {
-      landmark: waypoints.of(highway.landmarks, landmarks.find(highway, id)),
-    })
-  } else if question_for(db, saved) is some(:whether_passed_since(since, next)) {
-    asked.check_unchanged(Asked { landmark: next, since })
-  } else {
-    fail calls.invalid("That's no longer the question, so the answer wasn't saved.")
+  match question_for(db, saved) {
+    some(:whether_passed(landmark, _)) => asked.check_unchanged(Asked { landmark })
+    some(:whether_passed_since(since, next)) =>
+      asked.check_unchanged(Asked { landmark: next, since })
+    _ => {
+      refusal = calls.invalid("The question has changed, so the answer wasn't saved.")
+      fail refusal.with_code("changed_elsewhere")
+    }
   }
 
   match (said, asked.value.since) {
@@ -176,6 +174,10 @@ fn question_for(db: State, saved: Request) -> Question? {
     saved.direction is none
       and is_listed(db, saved, since.listed.id)
       and is_listed(db, saved, next.listed.id)
+  }
+
+  claim if result is some(:whether_passed(it, _)) {
+    saved.direction is not none and is_listed(db, saved, it.listed.id)
   }
 
   latest = db.briefing_of(saved)

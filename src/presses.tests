@@ -94,6 +94,41 @@ test "an answer is stopped once if the page hadn't yet heard of the new question
   })
 }
 
+test "an answer is stopped if a colleague's change came with one of the call taker's own"
+    with test_tabs {
+  play(() => {
+    shift = joined_at(exit_5)
+    tab = shift.cara.open_tab("/requests/1")
+    tab.click("Other")
+    tab.type("What else can they see?", "Cows")
+    tab.set_network(:late_reply(2s))
+    tab.click("Add clue")
+    if each(true, false) {
+      colleague_adds(shift, :passed, "Exit 6 Quarry Road")
+    } else {
+      shift.paste("71.4,bridge,Mill Bridge")
+    }
+
+    wait(5s)
+    given = saved_clues(shift)
+    tab.click(not_yet)
+    expect saved_clues(shift) == given and is_told(tab)
+  })
+}
+
+test "neither a change of one's own nor a double click gets an answer past the stop"
+    with test_tabs {
+  play(() => {
+    shift = joined_at(exit_5)
+    tab = shift.cara.open_tab("/requests/1")
+    colleague_adds(shift, :passed, "Exit 6 Quarry Road")
+    wait(2s)
+    press(tab, "Ahead: Exit 8 Highmoor")
+    tab.double_click(not_yet)
+    expect saved_clues(shift).size == 3 and is_told(tab)
+  })
+}
+
 type Change = join | pass | withdraw_oldest | withdraw_newest | turn | doubt | post | remark
 
 // One that's refused, as a repeated clue is, changes nothing.

@@ -45,7 +45,7 @@ pub data Summary {
   side_left: Direction?,  // The side that's still to be searched, if the other has been.
 }
 
-pub data LogItem { key id: Text, at: Moment, author: Text, text: Text }
+pub data LogItem { key id: Text, at: Moment, author: Text, is_mine: Bool, text: Text }
 
 // What a patrol marks as read, and reports on. It differs after every change, so a press that comes
 // late can't cover one that was undone meanwhile.
@@ -205,7 +205,7 @@ export query one(user: User, db: State, number: Int) -> Detail {
     caller,
     searched: searched_on(saved, summary.briefing, :up)
       + searched_on(saved, summary.briefing, :down),
-    log: log_of(db, number),
+    log: log_of(db, user, number),
   }
 }
 
@@ -240,7 +240,7 @@ fn fits_other_way(summary: Summary) -> Bool {
     and have_place(summary.route.extent, side.opposite(), summary.briefing.facts)
 }
 
-fn log_of(db: State, number: Int) -> List<LogItem> {
+fn log_of(db: State, user: User, number: Int) -> List<LogItem> {
   db.log.all().under(number).reversed().to_list().map((((_, id), entry)) => {
     // Nobody is signed in for the change that reopens an entrance on time.
     author = if entry.author_id.is_empty() {
@@ -249,6 +249,6 @@ fn log_of(db: State, number: Int) -> List<LogItem> {
       account.name_of(db, entry.author_id)
     }
 
-    LogItem { id, at: entry.at, author, text: entry.text }
+    LogItem { id, at: entry.at, author, is_mine: entry.author_id == user.id, text: entry.text }
   })
 }

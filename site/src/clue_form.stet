@@ -1,5 +1,5 @@
 // The two ways to add a clue: by answering the suggested question, or from what the caller offers.
-import calls
+import calls { Seen }
 import text_search
 import widgets/combobox { Option, SearchableSelect }
 import widgets/tabs
@@ -8,20 +8,21 @@ import ../../share/road { Direction, Km, Waypoint }
 import ../../src/interview { Answer, Asked }
 import ../../src/requests { Detail }
 import ./layout { Field }
+import ./presses { press_guard }
 import ./words
 
-pub view Question(detail: Detail) {
+pub view Question(detail: Detail, guard: press_guard) {
   number = detail.summary.number
 
   if detail.question is some(:where_joined(entrances)) {
-    <JoiningQuestion number={number} entrances={entrances}/>
+    <JoiningQuestion number={number} entrances={entrances} guard={guard}/>
   } else if asked_in(detail) is some(asked) {
-    // One view asks both kinds, so that a press is stopped when one takes the other's place.
     <LandmarkQuestion
       number={number}
       asked={asked}
       looks={words.looks(asked.landmark, detail.summary.briefing.sides())}
       may_have_joined_after={detail.question is some(:whether_passed(_, true))}
+      guard={guard}
     />
   } else if detail.question is some(:what_passed) {
     <div class="card question">
@@ -53,11 +54,12 @@ fn asked_in(detail: Detail) -> Asked? {
   }
 }
 
-view JoiningQuestion(number: Int, entrances: List<Waypoint>) {
-  live decision = calls.deciding_on(entrances)
-
+view JoiningQuestion(number: Int, entrances: List<Waypoint>, guard: press_guard) {
   fn answer(chosen_id: Text?) {
-    await Server.interview.answer_where_joined(number, @decision.seen, chosen_id)
+    // allow(unchecked-edit): the guard stops the press if someone else has changed the question.
+    await guard.answer(
+      () => await Server.interview.answer_where_joined(number, Seen.of(entrances), chosen_id)
+    )
   }
 
   <div class="card question">
@@ -72,12 +74,17 @@ view JoiningQuestion(number: Int, entrances: List<Waypoint>) {
   </div>
 }
 
-view LandmarkQuestion(number: Int, asked: Asked, looks: Str, may_have_joined_after: Bool) {
-  // Someone else's change can bring another question while the caller is thinking about this one.
-  // The next press is then stopped.
-  live decision = calls.deciding_on(asked)
-
-  fn answer(said: Answer) { await Server.interview.answer(number, @decision.seen, said) }
+view LandmarkQuestion(
+  number: Int,
+  asked: Asked,
+  looks: Str,
+  may_have_joined_after: Bool,
+  guard: press_guard,
+) {
+  fn answer(said: Answer) {
+    // allow(unchecked-edit): as for JoiningQuestion.
+    await guard.answer(() => await Server.interview.answer(number, Seen.of(asked), said))
+  }
 
   landmark = asked.landmark.listed
 

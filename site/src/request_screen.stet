@@ -8,6 +8,7 @@ import ./finding_card { FindingCard }
 import ./layout { Shell }
 import ./member_card { MemberCard }
 import ./patrol_panel { ReportButtons, Unread }
+import ./presses { press_guard }
 import ./road_list { RoadList }
 import ./standing { Badges, StandingAlert, StandingButtons }
 import ./words
@@ -19,6 +20,7 @@ view RequestScreen(number: Int) at "/requests/{number}" in Shell {
   live is_open = @summary.standing is not :closed(_, _, _)
   live has_news = @summary.is_mine and @summary.has_unread
   live may_edit = @is_open and @me.duties.has(:take_calls)
+  live guard = press_guard(@detail)
 
   <title>
     if @has_news { "New clues: Request {number}" } else { "Request {number}" }
@@ -34,7 +36,7 @@ view RequestScreen(number: Int) at "/requests/{number}" in Shell {
   <FindingCard detail={@detail} may_edit={@may_edit}/>
   <div class="workspace">
     <div class="stack">
-      if @may_edit { <Question detail={@detail}/> }
+      if @may_edit { <Question detail={@detail} guard={@guard}/> }
       if @summary.is_mine {
         <MemberCard detail={@detail} may_edit={false}/>
         <ReportButtons detail={@detail} key={number}/>

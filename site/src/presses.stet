@@ -1,0 +1,88 @@
+// Stops a call taker's press if someone else's change may have altered what it would do.
+import calls
+import ../../share/road { Landmark }
+import ../../src/advice { Question }
+import ../../src/desk
+import ../../src/interview
+import ../../src/requests { Detail }
+
+const double_click = 500ms
+
+const new_question = "Nothing was saved, because this has changed: someone else's change brought another question. Check that the answer is for this one, and press again."
+
+// This belongs to the whole screen, so that it outlasts whatever is shown in between.
+pub helper press_guard(detail: Detail) {
+  var shown = detail
+  var was_saving = false
+  var has_new_question = false
+
+  // A mutation that's left out of this is taken for someone else's change.
+  live is_saving = not (Server.interview.add_clue.pending.is_empty()
+    and Server.interview.withdraw_clue.pending.is_empty()
+    and Server.interview.answer.pending.is_empty()
+    and Server.interview.answer_where_joined.pending.is_empty()
+    and Server.interview.set_direction.pending.is_empty()
+    and Server.desk.correct.pending.is_empty()
+    and Server.desk.release.pending.is_empty())
+
+  task watch {
+    restart on detail, @is_saving
+
+    // What this screen saves is shown as the save ends, along with whatever others did meanwhile.
+    is_by_others = detail != @shown and (not @was_saving or has_others_work(@shown, detail))
+    if is_by_others and read_out(detail) != read_out(@shown) {
+      forgive.stop()
+      @has_new_question = true
+    }
+
+    (@shown, @was_saving) = (detail, @is_saving)
+  }
+
+  // The person has been told, so their next press counts.
+  action forgive() {
+    skip if running
+
+    await sleep(double_click)
+    @has_new_question = false
+  }
+
+  pub fn answer(send: fn() fails calls.CallError) {
+    if @has_new_question {
+      forgive()
+      fail calls.invalid(new_question)
+    }
+
+    await send() catch refusal {
+      // The server got there first, and they needn't be told twice.
+      if refusal.code == "changed_elsewhere" {
+        await next_draw()
+        forgive()
+      }
+
+      fail refusal
+    }
+  }
+}
+
+// The question, apart from a warning that the caller doesn't hear.
+fn read_out(detail: Detail) -> Question? {
+  if detail.question is some(:whether_passed(landmark, _)) {
+    :whether_passed(landmark, false)
+  } else {
+    detail.question
+  }
+}
+
+// Each change to a request has a line in its log, but one to its highway may not.
+fn has_others_work(was: Detail, now: Detail) -> Bool {
+  now.log[..max(now.log.size - was.log.size, 0)].any(line => not line.is_mine)
+    or now.summary.route != was.summary.route
+    or now.closures != was.closures
+    or listings(now) != listings(was)
+}
+
+// By id, since a switch of direction changes which half of a pair comes first.
+fn listings(detail: Detail) -> Map<Text, Landmark> {
+  halves = detail.landmarks.flat_map(it => [it.listing(:up), it.listing(:down)])
+  Map.of(halves, it => (it.id, it))
+}
