@@ -180,3 +180,70 @@ test "after any two changes by others, an answer is stopped just if another ques
     }
   })
 }
+
+// ## A press where a button was
+
+// The middle of a button, from the page's top left corner.
+fn aim_at(tab: BrowserTab, button: Str) -> (F64, F64) {
+  box = tab.bounding_box(button)
+  (box.x + box.width / 2.0, box.y + box.height / 2.0)
+}
+
+fn click_at(tab: BrowserTab, spot: (F64, F64)) {
+  tab.point_at(css("html"), spot.0, spot.1)
+  tab.pointer_down()
+  tab.pointer_up()
+}
+
+// The window is so tall that nothing has to be scrolled to.
+fn open_wide(shift: Shift, width: Int = 1280, number: Int = 1) -> BrowserTab {
+  tab = shift.cara.open_tab("/requests/{number}")
+  tab.resize(width, 3000)
+  tab
+}
+
+test "a press in the road's list is stopped just after a colleague's clue has moved it"
+    with test_tabs {
+  play(() => {
+    shift = joined_at(exit_3)
+    tab = open_wide(shift)
+    spot = aim_at(tab, "Passed: Canal Aqueduct")
+    tab.point_at(css("html"), spot.0 - 120.0, spot.1)
+    colleague_adds(shift, :passed, "Canal Aqueduct")
+    delay = each(200ms, 500ms, 950ms)
+    wait(delay)
+    click_at(tab, spot)
+    expect tab.texts(css(".figure")) == ["km 28.6 to 96.0"] and is_told(tab)
+
+    wait(3s - delay)
+    tab.click("Passed: Exit 4 Oxley")
+    expect tab.texts(css(".figure")) == ["km 34.5 to 96.0"]
+  })
+}
+
+test "if two people press the same button a moment apart, the second doesn't withdraw the clue"
+    with test_tabs {
+  play(() => {
+    shift = joined_at(exit_3)
+    tab = open_wide(shift)
+    colleague_adds(shift, :ahead, "Windmill Services")
+    wait(200ms)
+    tab.click("Ahead: Windmill Services")
+    expect tab.texts(css(".figure")) == ["km 23.0 to 40.3"] and is_told(tab)
+  })
+}
+
+test "a press on Withdraw isn't taken for the clue that has just moved into its place"
+    with test_tabs {
+  play(() => {
+    shift = joined_at(exit_3)
+    for text in ["Cows", "Sheep"] { shift.cara.send(Server.interview.add_clue(1, :remark(text))) }
+    tab = open_wide(shift)
+    spot = aim_at(tab, "Withdraw: “Cows”")
+    tab.point_at(css("html"), spot.0 - 120.0, spot.1)
+    shift.supervisor.send(Server.interview.withdraw_clue(1, :remark("Cows")))
+    wait(500ms)
+    click_at(tab, spot)
+    expect saved_clues(shift) == ["Joined at {exit_3}", "“Sheep”"] and is_told(tab)
+  })
+}
