@@ -1,5 +1,5 @@
 // A call taker's press, when a colleague is working on the same request.
-import test_tabs { BrowserTab, css }
+import test_tabs { BoundingBox, BrowserTab, css }
 import server/scenarios { TestClient, wait }
 import ../share/clues { Relation }
 import ../share/road { Direction }
@@ -196,9 +196,9 @@ fn click_at(tab: BrowserTab, spot: (F64, F64)) {
 }
 
 // The window is so tall that nothing has to be scrolled to.
-fn open_wide(shift: Shift, width: Int = 1280, number: Int = 1) -> BrowserTab {
-  tab = shift.cara.open_tab("/requests/{number}")
-  tab.resize(width, 3000)
+fn open_wide(shift: Shift) -> BrowserTab {
+  tab = shift.cara.open_tab("/requests/1")
+  tab.resize(1280, 3000)
   tab
 }
 
@@ -245,5 +245,42 @@ test "a press on Withdraw isn't taken for the clue that has just moved into its 
     wait(500ms)
     click_at(tab, spot)
     expect saved_clues(shift) == ["Joined at {exit_3}", "“Sheep”"] and is_told(tab)
+  })
+}
+
+// Each part of the screen whose buttons give or withdraw a clue.
+const parts = [".road", ".clues", ".question", ".directions"]
+
+// What a part shows, and where its buttons are.
+fn look_at(tab: BrowserTab, part: Str) -> (List<Text>, Int, List<BoundingBox>) {
+  (
+    tab.texts(css(part)),
+    tab.count(css("{part} [aria-pressed=true]")),
+    tab.bounding_boxes(css("{part} button")),
+  )
+}
+
+// The wait is longer than the time for which Stet drops a click by itself.
+test "a press is stopped just if a colleague's change has altered or moved its part of the screen"
+    with test_tabs {
+  set_time_limit(120s)
+  play(() => {
+    shift = start_shift(:r7)
+    (part, tab) = (each(parts), shift.cara.open_tab("/"))
+    tab.resize(each(1280, 390), 3000)
+    for change in [Change.pass, :turn, :post, :remark] {
+      number = shift.open()
+      shift.cara.send(Server.interview.add_clue(number, shift.clue(:joined, exit_5)))
+      tab.visit("/requests/{number}")
+      before = look_at(tab, part)
+      make(shift, shift.supervisor, number, change)
+      wait(800ms)
+      after = look_at(tab, part)
+      box = after.2.first() else continue
+      logged = shift.detail(number).log.size
+      click_at(tab, (box.x + 5.0, box.y + 5.0))
+      expect is_told(tab) == (after != before)
+      expect shift.detail(number).log.size == logged + if after != before { 0 } else { 1 }
+    }
   })
 }
