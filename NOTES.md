@@ -29,6 +29,7 @@
 - No entrance that's offered as the place where they joined causes a conflict.
 - While the direction is "Not sure", no offered answer causes a conflict, and a truthful one never rules out where the driver really is.
 - After a switch to "Not sure", a caller who has answered every question truthfully is inside the shading.
+- A colleague's change never turns a press on a request into a clue that wasn't meant to be given or withdrawn.
 
 ### Sending a patrol
 - Only one patrol holds a request, and no patrol can take it from another.
@@ -67,6 +68,7 @@
 - Then it asks "Since X, have you passed Y?", whether one side fits or two. X is from the oldest such clue, and is its X if that's a clue about order. Y is the landmark, inside a stretch and on its side, whose worse answer leaves the fewest kilometers on both sides together. Yes and no save the two clues about order. With no landmark left, it asks for a kilometer post.
 - An answer is refused if that's no longer the question.
 - Once someone else's changes have brought another question, or other entrances to offer, the next press on an answer is stopped, and the call taker is told. That's however many changes it took, and whatever was shown in between, even if the first question has come back. A change is someone else's unless it was made on that very screen.
+- For one second after someone else's change alters a list "Along the road", or moves it in the window, a press on its "Passed" or "Ahead" is stopped in the same way. So it is for the list of clues, the question's card and the direction's buttons, each by itself.
 - A landmark that the caller isn't sure of isn't suggested again, though it can still be given as a clue.
 - A patrol may take a request that has no clues or a conflict. Taking it doesn't count as reading it.
 - A patrol has to read again after any change to the clues, the direction, the stretch or the entrance, even one that comes from a supervisor's correction, or from an entrance that closes or reopens. That then gets a line in the request's log, which names "The app" if a closure's time was up. Finding the driver or handing the request back needs no reading.

@@ -284,3 +284,23 @@ test "a press is stopped just if a colleague's change has altered or moved its p
     }
   })
 }
+
+// A browser may scroll so that what's in sight stays put, and then the press is still the one
+// meant.
+test "on a phone that's scrolled to the road's list, a press is stopped just if the list has moved"
+    with test_tabs {
+  play(() => {
+    shift = joined_at(exit_3)
+    tab = shift.cara.open_tab("/requests/1")
+    tab.resize(390, each(500, 1400))
+    button = "Passed: Exit 4 Oxley"
+    tab.hover(button)
+    spot = aim_at(tab, button)
+    make(shift, shift.supervisor, 1, :remark)
+    wait(800ms)
+    has_moved = aim_at(tab, button) != spot
+    tab.click(button)
+    expect is_told(tab) == has_moved
+    expect saved_clues(shift).has("Passed Exit 4 Oxley") == not has_moved
+  })
+}

@@ -2,6 +2,7 @@
 // import that file here.
 import calls { CallError }
 import site
+import ../../src/interview
 import ./layout { Doorway, Layout }
 import ./account_screen
 import ./board_screen
@@ -10,9 +11,14 @@ import ./highways_screen
 import ./history_screen
 import ./new_request_screen
 import ./people_screen
+import ./presses { press_guard }
 import ./request_screen
 import ./reset_screens
 import ./sign_in { SignInForm }
+
+// Whichever button withdraws a clue, it first asks whether a colleague's change has just moved it.
+claim before Server.interview.withdraw_clue(_) { press_guard.check returned _ }
+claim before Server.interview.set_direction(_) { press_guard.check returned _ }
 
 // The page's settings, which an ordinary app leaves as they are.
 const config = site.Config {}

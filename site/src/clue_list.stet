@@ -4,8 +4,9 @@ import ../../share/clues { Fact }
 import ../../src/interview
 import ../../src/requests { Detail }
 import ./layout { KindIcon }
+import ./presses { press_guard }
 
-pub view ClueList(detail: Detail, may_edit: Bool) {
+pub view ClueList(detail: Detail, may_edit: Bool, guard: press_guard) {
   briefing = detail.summary.briefing
 
   if briefing.facts.is_empty() { <p class="muted">"There are no clues yet."</p> }
@@ -25,6 +26,7 @@ pub view ClueList(detail: Detail, may_edit: Bool) {
             class="ghost small"
             aria-label="Withdraw: {clues.wording(fact)}"
             on.click={
+              guard.check(:clues)
               await Server.interview.withdraw_clue(detail.summary.number, clues.saved(fact))
             }
           >

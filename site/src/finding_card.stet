@@ -6,17 +6,18 @@ import ../../share/road { Direction, Landmark, Route, Stretch, progress }
 import ../../src/interview
 import ../../src/requests { Detail }
 import ./layout { Shield }
+import ./presses { press_guard }
 import ./strip { Strip }
 import ./words
 
-pub view FindingCard(detail: Detail, may_edit: Bool) {
+pub view FindingCard(detail: Detail, may_edit: Bool, guard: press_guard) {
   <div class="card stack">
     if detail.summary.briefing.known_direction() is some(side) {
       <SideFinding detail={detail} side={side}>
-        <Heading detail={detail} may_edit={may_edit}/>
+        <Heading detail={detail} may_edit={may_edit} guard={guard}/>
       </SideFinding>
     } else {
-      <Heading detail={detail} may_edit={may_edit}/>
+      <Heading detail={detail} may_edit={may_edit} guard={guard}/>
       <div class="sides">
         for side in Direction.all {
           <div class="side stack">
@@ -30,18 +31,18 @@ pub view FindingCard(detail: Detail, may_edit: Bool) {
   </div>
 }
 
-view Heading(detail: Detail, may_edit: Bool) {
+view Heading(detail: Detail, may_edit: Bool, guard: press_guard) {
   (route, briefing) = (detail.summary.route, detail.summary.briefing)
 
   <div class="row">
     <h2 class="titled"><Shield name={route.name}/>{words.heading(route, briefing)}</h2>
     <WorkedOut briefing={briefing}/>
-    if may_edit { <DirectionButtons detail={detail}/> }
+    if may_edit { <DirectionButtons detail={detail} guard={guard}/> }
   </div>
 }
 
 // These wrap together, so that neither town is left beside the heading as if it were likelier.
-view DirectionButtons(detail: Detail) {
+view DirectionButtons(detail: Detail, guard: press_guard) {
   (route, chosen) = (detail.summary.route, detail.summary.briefing.direction())
   choices: List<Direction?> = [some(:up), some(:down), none]
 
@@ -50,7 +51,10 @@ view DirectionButtons(detail: Detail) {
       <button
         class="small"
         class.ghost={choice is none or not detail.fits_other_way}
-        on.click={await Server.interview.set_direction(detail.summary.number, choice)}
+        on.click={
+          guard.check(:directions)
+          await Server.interview.set_direction(detail.summary.number, choice)
+        }
       >
         if choice is some(side) {
           <Icon name={icons.arrow_left_right}/>

@@ -1,17 +1,32 @@
 // Stops a call taker's press if someone else's change may have altered what it would do.
+import browser
 import calls
+import page { Rect }
 import ../../share/road { Landmark }
 import ../../src/advice { Question }
 import ../../src/desk
 import ../../src/interview
 import ../../src/requests { Detail }
 
+// The parts of a request's screen whose buttons give or withdraw a clue.
+pub table Part | selector: Str {
+  directions   | ".directions"
+  question     | ".question"
+  clues        | ".clues"
+  road_up      | ".road.up"
+  road_down    | ".road.down"
+}
+
+const time_to_notice = 1s
 const double_click = 500ms
+
+const just_changed =
+  "Nothing was saved, because this has changed just as you pressed it. Check it, and press again."
 
 const new_question = "Nothing was saved, because this has changed: someone else's change brought another question. Check that the answer is for this one, and press again."
 
 // This belongs to the whole screen, so that it outlasts whatever is shown in between.
-pub helper press_guard(detail: Detail) {
+pub helper press_guard(detail: Detail, may_edit: Bool) {
   var shown = detail
   var was_saving = false
   var has_new_question = false
@@ -25,17 +40,42 @@ pub helper press_guard(detail: Detail) {
     and Server.desk.correct.pending.is_empty()
     and Server.desk.release.pending.is_empty())
 
+  // This runs just before the screen is drawn again.
   task watch {
+    run while may_edit
     restart on detail, @is_saving
 
     // What this screen saves is shown as the save ends, along with whatever others did meanwhile.
     is_by_others = detail != @shown and (not @was_saving or has_others_work(@shown, detail))
+    if is_by_others {
+      for part in Part.all { compare(part) }
+    }
+
     if is_by_others and read_out(detail) != read_out(@shown) {
       forgive.stop()
       @has_new_question = true
     }
 
     (@shown, @was_saving) = (detail, @is_saving)
+  }
+
+  action compare(part: Part) {
+    overlap if running
+
+    before = appearance(part)
+    await next_draw()
+    if appearance(part) != before { unsettle(part) }
+  }
+
+  action unsettle(part: Part) {
+    restart if running for part
+
+    await sleep(time_to_notice)
+  }
+
+  // Fails if the press may have been meant for what was there a moment ago.
+  pub fn check(part: Part) {
+    if unsettle.running_for(part) { fail calls.invalid(just_changed) }
   }
 
   // The person has been told, so their next press counts.
@@ -52,6 +92,7 @@ pub helper press_guard(detail: Detail) {
       fail calls.invalid(new_question)
     }
 
+    check(:question)
     await send() catch refusal {
       // The server got there first, and they needn't be told twice.
       if refusal.code == "changed_elsewhere" {
@@ -62,6 +103,12 @@ pub helper press_guard(detail: Detail) {
       fail refusal
     }
   }
+}
+
+// What a part shows, and where it is in the window. Anything above it can move it, so this
+// measures.
+fn appearance(part: Part) -> (Text, Rect)? {
+  ((try document.query_selector(part.selector)).outer_html, try page.rect(part.selector))
 }
 
 // The question, apart from a warning that the caller doesn't hear.

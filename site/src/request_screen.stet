@@ -20,7 +20,7 @@ view RequestScreen(number: Int) at "/requests/{number}" in Shell {
   live is_open = @summary.standing is not :closed(_, _, _)
   live has_news = @summary.is_mine and @summary.has_unread
   live may_edit = @is_open and @me.duties.has(:take_calls)
-  live guard = press_guard(@detail)
+  live guard = press_guard(@detail, @may_edit)
 
   <title>
     if @has_news { "New clues: Request {number}" } else { "Request {number}" }
@@ -33,7 +33,7 @@ view RequestScreen(number: Int) at "/requests/{number}" in Shell {
   </header>
   <StandingAlert summary={@summary}/>
   if @has_news { <Unread detail={@detail}/> }
-  <FindingCard detail={@detail} may_edit={@may_edit}/>
+  <FindingCard detail={@detail} may_edit={@may_edit} guard={@guard}/>
   <div class="workspace">
     <div class="stack">
       if @may_edit { <Question detail={@detail} guard={@guard}/> }
@@ -43,13 +43,13 @@ view RequestScreen(number: Int) at "/requests/{number}" in Shell {
       }
       <div class="card stack">
         <h2>"Clues"</h2>
-        <ClueList detail={@detail} may_edit={@may_edit}/>
+        <ClueList detail={@detail} may_edit={@may_edit} guard={@guard}/>
         if @may_edit { <ClueForm detail={@detail}/> }
       </div>
     </div>
     <div class="stack">
       for side in @summary.briefing.sides() {
-        <RoadList detail={@detail} side={side} may_edit={@may_edit}/>
+        <RoadList detail={@detail} side={side} may_edit={@may_edit} guard={@guard}/>
       }
     </div>
     <div class="stack">

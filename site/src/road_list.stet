@@ -5,9 +5,10 @@ import ../../share/road { Direction, Landmark, Waypoint }
 import ../../src/interview
 import ../../src/requests { Detail }
 import ./layout { KindIcon }
+import ./presses { press_guard }
 import ./stops { Stop, nearby, stops }
 
-pub view RoadList(detail: Detail, side: Direction, may_edit: Bool) {
+pub view RoadList(detail: Detail, side: Direction, may_edit: Bool, guard: press_guard) {
   live briefing = detail.summary.briefing
   live listings = detail.landmarks.map(it => copy it.listing(side))
   live all = stops(detail.summary.route, @listings, side, @briefing.stretch(side))
@@ -28,7 +29,7 @@ pub view RoadList(detail: Detail, side: Direction, may_edit: Bool) {
         </button>
       }
     </div>
-    <ol class="road">
+    <ol class="road {side.name}">
       for at, stop in @all if @shows_all or first <= at <= last key stop.id() {
         <StopRow
           detail={detail}
@@ -37,6 +38,7 @@ pub view RoadList(detail: Detail, side: Direction, may_edit: Bool) {
           entrance={@briefing.entrance(side)}
           is_shaded_before={at > 0 and @all[at - 1].is_shaded}
           may_edit={may_edit}
+          guard={guard}
         />
       }
     </ol>
@@ -50,6 +52,7 @@ view StopRow(
   entrance: Landmark?,
   is_shaded_before: Bool,
   may_edit: Bool,
+  guard: press_guard,
 ) {
   <li class.shaded-before={is_shaded_before} class.shaded-after={stop.is_shaded}>
     <span class="km">"{stop.km}"</span>
@@ -74,7 +77,13 @@ view StopRow(
     if may_edit and stop.landmark is some(landmark) {
       <div class="segmented">
         for relation in [Relation.passed, Relation.ahead] {
-          <ClueButton detail={detail} landmark={landmark} relation={relation}/>
+          <ClueButton
+            detail={detail}
+            side={side}
+            landmark={landmark}
+            relation={relation}
+            guard={guard}
+          />
         }
       </div>
     }
@@ -82,7 +91,13 @@ view StopRow(
 }
 
 // Pressing it again withdraws the clue.
-view ClueButton(detail: Detail, landmark: Landmark, relation: Relation) {
+view ClueButton(
+  detail: Detail,
+  side: Direction,
+  landmark: Landmark,
+  relation: Relation,
+  guard: press_guard,
+) {
   live given = detail.summary.briefing.facts.first_where(fact => {
     fact is :landmark(named, said, _)
       and named.is_same(Waypoint { listed: landmark })
@@ -90,6 +105,7 @@ view ClueButton(detail: Detail, landmark: Landmark, relation: Relation) {
   })
 
   fn toggle() {
+    guard.check(if side is :up { :road_up } else { :road_down })
     number = detail.summary.number
     match @given {
       some(fact) => await Server.interview.withdraw_clue(number, clues.saved(fact))
