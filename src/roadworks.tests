@@ -217,15 +217,48 @@ test "a closed entrance is still offered as the place where they joined" {
   })
 }
 
-test "the mark for a call back is gone while the entrance that was used is closed" {
+test "the mark for a call back stays while the entrance that was used is closed" {
   play(() => {
     shift = at_post(50)
     take_and_read(shift)
     shift.pat.send(Server.patrol.report_not_found(1, shift.briefing(), none, ""))
     close_entrance(shift, exit_5, :up)
-    expect not shift.detail().summary.needs_call_back
+    expect shift.detail().summary.needs_call_back
     reopen_as(shift.supervisor, shift, exit_5, :up)
     expect shift.detail().summary.needs_call_back
+  })
+}
+
+test "the mark stays when a nearer entrance reopens, and goes with a new clue" with test_tabs {
+  play(() => {
+    shift = at_post(50)
+    close_entrance(shift, exit_5, :up, hours: 1)
+    take_and_read(shift)
+    expect shift.finding() == "49.5 to 50.5 from {exit_3}"
+    shift.pat.send(Server.patrol.report_not_found(1, shift.briefing(), none, ""))
+    wait(2h)
+    expect shift.finding() == "49.5 to 50.5 from {exit_5}"
+    tab = shift.cara.open_tab(each("/", "/requests/1"))
+    expect tab.is_visible("Not found: call back")
+    shift.cara.send(Server.interview.add_clue(1, :remark("Cows")))
+    wait(1s)
+    expect not tab.is_visible("Not found: call back")
+  })
+}
+
+test "the side that's left is still left when the searched side's entrance closes" with test_tabs {
+  play(() => {
+    shift = at_post(33, none)
+    take_and_read(shift)
+    shift.pat.send(Server.patrol.report_not_found(1, shift.briefing(), :up, ""))
+    close_entrance(shift, exit_3, :up)
+    tab = shift.cara.open_tab("/requests/1")
+    expect tab.texts(css(".entrance strong")) == ["Exit 2 Airport", "Exit 4 Oxley"]
+    expect tab.is_visible("Left to search: toward Saltmouth")
+    take_and_read(shift)
+    shift.pat.send(Server.patrol.report_not_found(1, shift.briefing(), :down, ""))
+    wait(1s)
+    expect tab.is_visible("Not found: call back")
   })
 }
 

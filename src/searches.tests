@@ -126,7 +126,7 @@ test "the labels under a searched side's drawing are each on one line, and apart
   })
 }
 
-test "a side stays searched only while the clues, its stretch and its entrance stand" {
+test "a side stays searched while the clues and its stretch stand, whatever its entrance" {
   play(() => {
     shift = at_post_33()
     search(shift, :up)
@@ -141,7 +141,14 @@ test "a side stays searched only while the clues, its stretch and its entrance s
     search(shift, :down)
     expect outlook(shift) == "call back"
     take_away_entrance(shift, "Exit 4 Oxley")
-    expect outlook(shift) == "down is left"
+    expect outlook(shift) == "call back"
+    listed = landmark_named(shift.cara, "Exit 4 Oxley")
+    shift.add_clue(:ahead, listed.name)
+    search(shift, none)
+    expect outlook(shift) == "call back"
+    moving = Edit.of(listed, Landmark { ..listed, km: 33.4 })
+    _ = shift.supervisor.send(Server.landmarks.change(shift.highway_id, listed.id, moving))
+    expect outlook(shift) == "unsearched"
   })
 }
 
