@@ -1,4 +1,5 @@
 // What the failed searches add up to, for the briefing that stands.
+import ../share/clues { Clue, Fact }
 import ../share/finding { Briefing }
 import ../share/road { Direction }
 import ./request { FailedSearch }
@@ -54,4 +55,20 @@ fn has_same_clues(searched: Briefing, latest: Briefing) -> Bool {
 
   latest.facts.all(fact => searched.has_clue(fact))
     and searched.facts.all(fact => latest.has_clue(fact))
+}
+
+// Roadworks never make the desk forget a member. Whatever the entrances are, the same clues and
+// stretches leave the same to do.
+pub proof fn entrances_change_nothing(searches: [FailedSearch], was: Briefing, now: Briefing) {
+  require was.direction() == now.direction()
+  require every side: Direction { was.stretch(side) == now.stretch(side) }
+  require was.facts.size == now.facts.size
+  require every i in 0..was.facts.size { by_ids(was.facts[i]) == by_ids(now.facts[i]) }
+  claim leave_nothing(searches, was) == leave_nothing(searches, now)
+  claim side_left(searches, was) == side_left(searches, now)
+}
+
+// A clue, without what's listed about its landmarks, such as their entrances.
+spec fn by_ids(fact: Fact) -> Clue<(Text, Text)> {
+  clues.recast(fact, it => (copy it.listing(:up).id, copy it.listing(:down).id))
 }
