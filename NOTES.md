@@ -1,8 +1,6 @@
 # Notes
 
 ## Open questions
-- Should a failed search still count while a closure gives its side another entrance? A side counts as searched only while its entrance stands, so for now it doesn't. The mark for a call back, or for the side that's left, goes when that entrance closes and comes back when it reopens.
-- Should "Where did you join the highway?" offer an entrance that's closed? The driver may have joined before it closed, so for now it does, and "Joined at" it is no conflict. A closure only bears on where the patrol enters.
 - Should renaming one half of a pair be refused while an open request's clue names it, as removing it is? For now it's allowed. They're then two landmarks, and the clue stays with the listing that it was given for: the driver's side if that was known, the one that was pressed in "Along the road", or else the side where the kilometers count up. With "Not sure" that rules out the other side, until both have one name again.
 
 ## Rules that must always hold
@@ -36,6 +34,7 @@
 - Only the patrol that holds a request can record what came of it.
 - A patrol can't report a failed search if its clues, the desk's choice of direction, either stretch or entrance, the vehicle or the plate have changed since it last read them, even if they've changed back.
 - A side counts as searched only if a patrol reported searching it.
+- A change of entrance alone never changes what counts as searched.
 - A patrol holds one request at a time.
 - Only a patrol driver holds a request. It goes back in the queue if they're disabled or given another role.
 
@@ -77,8 +76,8 @@
 - If nothing differs any longer, the notice says that something was changed and changed back, and gives the stretch and the entrance. It says so beside other news too, if the place to search has moved and moved back.
 - Reading means pressing "I've read this", which covers only what was on the screen. If any news came while it was on its way, it's refused.
 - A failed search puts the request back in the queue. It isn't a clue, since a patrol can miss a car. With two stretches it has to say which side was searched, or both, and only that is logged and marked. It can't name a side that has no stretch.
-- The mark for a call back shows whenever the request is waiting, and each side that has a stretch has been searched on the clues, the stretch and the entrance that stand. In a conflict, it takes a search on that conflict. If the direction is chosen, and was at the last failed search too, only that search counts. Rewording a landmark doesn't clear the mark, and nor does correcting a detail or giving the same clues in another order.
-- A searched side still counts after the desk changes its choice of direction, or after only the other side's stretch or entrance changes.
+- The mark for a call back shows whenever the request is waiting, and each side that has a stretch has been searched on the clues and the stretch that stand, whatever its entrance. In a conflict, it takes a search on that conflict. If the direction is chosen, and was at the last failed search too, only that search counts. Rewording a landmark doesn't clear the mark, and nor does correcting a detail or giving the same clues in another order.
+- A searched side still counts after the desk changes its choice of direction, or after only the other side's stretch changes.
 - When just one of two sides has been searched, the board and the request say which is left, even once another patrol has taken it.
 - A closed request keeps its kilometers, and is shown with its highway's name and towns as they're listed now.
 - The history names a direction only if it was chosen, or worked out from the clues, when the request was closed.
@@ -90,6 +89,7 @@
 - A side reopens when its time is up, or as soon as the server starts if it was down then. Reopening one early is refused if its time has changed since the supervisor saw it.
 - A closure outlasts a restart, and any edit to its highway or its landmark that leaves that side's entrance. If the entrance is taken away and put back, it's open.
 - The highway's page shows each closed side to everyone who can see it, with its time in the reader's own zone. An open request's list of the road marks the entrances that are closed on its side. A closed request marks none, and keeps the entrance that it closed with.
+- "Where did you join the highway?" still offers an entrance that's closed, and "Joined at" it is no conflict, since the driver may have joined before it closed.
 - With no open entrance at or before a stretch, the stretch is still shown, with "No open entrance before it". That's said too where none is listed.
 - A pasted list is added whole, or not at all. A kilometer such as 1,200 or 1.200 is read as 1.2, unless the highway has a km 1200, and then it's refused.
 - The history's median is of the whole minutes from opening to closing, and leaves out canceled requests.

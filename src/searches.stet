@@ -3,7 +3,7 @@ import ../share/clues { Clue, Fact }
 import ../share/finding { Briefing }
 import ../share/road { Direction }
 import ./request { FailedSearch }
-import ./truthful { is_all_searched, is_left, is_searched }
+import ./truthful { is_all_searched, is_left, is_same_clue, is_searched, rest_on_same_clues }
 
 // Whether a patrol could only repeat a search that has failed.
 pub fn leave_nothing(searches: [FailedSearch], latest: Briefing) -> Bool {
@@ -38,9 +38,7 @@ fn cover(searches: [FailedSearch], latest: Briefing, side: Direction) -> Bool {
 
   stretch = latest.stretch(side) else return false
   counted(searches, latest).any(it => {
-    it.covered(side) == stretch
-      and it.briefing.entrance(side)?.id == latest.entrance(side)?.id
-      and has_same_clues(it.briefing, latest)
+    it.covered(side) == stretch and has_same_clues(it.briefing, latest)
   })
 }
 
@@ -51,7 +49,7 @@ fn counted(searches: [FailedSearch], latest: Briefing) -> [FailedSearch] {
 }
 
 fn has_same_clues(searched: Briefing, latest: Briefing) -> Bool {
-  claim result == truthful.rest_on_same_clues(searched, latest)
+  claim result == rest_on_same_clues(searched, latest)
 
   latest.facts.all(fact => searched.has_clue(fact))
     and searched.facts.all(fact => latest.has_clue(fact))
@@ -66,6 +64,28 @@ pub proof fn entrances_change_nothing(searches: [FailedSearch], was: Briefing, n
   require every i in 0..was.facts.size { by_ids(was.facts[i]) == by_ids(now.facts[i]) }
   claim leave_nothing(searches, was) == leave_nothing(searches, now)
   claim side_left(searches, was) == side_left(searches, now)
+
+  prove every it in searches {
+    rest_on_same_clues(it.briefing, was) == rest_on_same_clues(it.briefing, now)
+  } by {
+    same_ids_same_clues(it.briefing, was, now)
+  }
+
+  prove is_searched(searches, was, :up) == is_searched(searches, now, :up)
+  prove is_searched(searches, was, :down) == is_searched(searches, now, :down)
+}
+
+proof fn same_ids_same_clues(failed: Briefing, was: Briefing, now: Briefing) {
+  require was.facts.size == now.facts.size
+  require every i in 0..was.facts.size { by_ids(was.facts[i]) == by_ids(now.facts[i]) }
+  claim rest_on_same_clues(failed, was) == rest_on_same_clues(failed, now)
+
+  prove every i in 0..was.facts.size {
+    every fact in failed.facts {
+      is_same_clue(fact, was.facts[i]) == is_same_clue(fact, now.facts[i])
+        and is_same_clue(was.facts[i], fact) == is_same_clue(now.facts[i], fact)
+    }
+  }
 }
 
 // A clue, without what's listed about its landmarks, such as their entrances.

@@ -69,7 +69,7 @@ spec fn counts(searches: [FailedSearch], at: Int, next: Briefing) -> Bool {
 }
 
 // A patrol has reported searching this side, the caller has said nothing more or less since, and
-// another would be sent the same way to the same place.
+// another would be sent to the same place.
 pub spec fn is_searched(searches: [FailedSearch], next: Briefing, side: Direction) -> Bool {
   next.stretch(side) is not none and any at in 0..searches.size {
     failed = searches[at].briefing
@@ -77,7 +77,6 @@ pub spec fn is_searched(searches: [FailedSearch], next: Briefing, side: Directio
       and reports(searches[at], side)
       and rest_on_same_clues(failed, next)
       and failed.stretch(side) == next.stretch(side)
-      and failed.entrance(side)?.id == next.entrance(side)?.id
   }
 }
 
@@ -112,11 +111,11 @@ pub spec fn rest_on_same_clues(failed: Briefing, next: Briefing) -> Bool {
 }
 
 spec fn rests_on(briefing: Briefing, clue: Fact) -> Bool {
-  any fact in briefing.facts {
-    say_the_same(fact, clue, (a, b) => any side: Direction {
-      meant(a, side).id == meant(b, side).id
-    })
-  }
+  any fact in briefing.facts { is_same_clue(fact, clue) }
+}
+
+pub spec fn is_same_clue(one: Fact, other: Fact) -> Bool {
+  say_the_same(one, other, (a, b) => any side: Direction { meant(a, side).id == meant(b, side).id })
 }
 
 // The question is about this highway's landmarks, and is chosen for the stretch that's sent with
