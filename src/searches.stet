@@ -3,7 +3,9 @@ import ../share/clues { Clue, Fact }
 import ../share/finding { Briefing }
 import ../share/road { Direction }
 import ./request { FailedSearch }
-import ./truthful { is_all_searched, is_left, is_same_clue, is_searched, rest_on_same_clues }
+import ./truthful {
+  is_all_searched, is_left, is_same_clue, is_searched, rest_on_same_clues, rests_on,
+}
 
 // Whether a patrol could only repeat a search that has failed.
 pub fn leave_nothing(searches: [FailedSearch], latest: Briefing) -> Bool {
@@ -50,6 +52,9 @@ fn counted(searches: [FailedSearch], latest: Briefing) -> [FailedSearch] {
 
 fn has_same_clues(searched: Briefing, latest: Briefing) -> Bool {
   claim result == rest_on_same_clues(searched, latest)
+
+  // The claims about a patrol's notice go by `has_clue`, so only this would notice a slip in it.
+  claim every fact in latest.facts { searched.has_clue(fact) == rests_on(searched, fact) }
 
   latest.facts.all(fact => searched.has_clue(fact))
     and searched.facts.all(fact => latest.has_clue(fact))

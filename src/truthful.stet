@@ -110,7 +110,7 @@ pub spec fn rest_on_same_clues(failed: Briefing, next: Briefing) -> Bool {
     and every fact in next.facts { rests_on(failed, fact) }
 }
 
-spec fn rests_on(briefing: Briefing, clue: Fact) -> Bool {
+pub spec fn rests_on(briefing: Briefing, clue: Fact) -> Bool {
   any fact in briefing.facts { is_same_clue(fact, clue) }
 }
 
