@@ -1,5 +1,7 @@
 # Reviews
 
+Bugs 1, 2, 5 and 6 have since been fixed, and so has the lost mark in bug 3. So have the first two cases for the owner in the first review.
+
 ## 2027-01-09, of 609aedd
 Four bugs. The first two shade the wrong road without a warning. Each case starts from the sample highway, R7, and was seen in a scene.
 
