@@ -177,6 +177,7 @@ export query one(user: User, db: State, number: Int) -> Detail {
     if saved.direction is some(side) and summary.briefing.stretch(side) is some(stretch) {
       if question is some(:whether_passed(landmark, _)) {
         safe_answers.yes_and_no_fit(extent, facts, side, stretch, landmark)
+        safe_answers.joined_before_it(extent, facts, side, stretch, landmark)
       } else if question is some(:where_joined(offered)) {
         prove every it in offered {
           meaning.still_fits(extent, side, facts, :landmark(it, :joined, none))

@@ -6,6 +6,7 @@ import ./meaning {
   could_have_joined, still_fits, could_have_joined_either, has_one_behind, is_inside,
   is_oldest_behind, is_one_trip, is_open_on_either, is_open_question, is_passed, is_possible,
   is_safe_to_ask, is_safe_to_offer, is_shading, is_true_at, loses_no_driver, comes_before, meant,
+  joined_before,
 }
 
 pub proof fn since_is_safe(
@@ -83,6 +84,19 @@ pub proof fn yes_and_no_fit(
     and is_possible(extent, side, facts, level + beyond)
   prove is_possible(extent, side, facts + [Fact.landmark(landmark, :passed, none)], level + beyond)
   prove is_possible(extent, side, facts + [Fact.landmark(landmark, :ahead, none)], level - beyond)
+}
+
+pub proof fn joined_before_it(
+  extent: Stretch,
+  facts: [Fact],
+  side: Direction,
+  stretch: Stretch,
+  landmark: Waypoint,
+) {
+  require is_shading(stretch, extent, side, facts) and is_open_question(landmark, side, stretch)
+  claim if has_one_behind(facts) { joined_before(landmark, side, facts) }
+
+  prove is_possible(extent, side, facts, meant(landmark, side).km.units * 100)
 }
 
 pub proof fn entrance_fits(

@@ -60,6 +60,7 @@ pub fn news(route: Route, read: Briefing?, latest: Briefing, changes: Changes) -
     )
   }
 
+  prove every fact in latest.facts { latest.has_clue(fact) }
   for done, fact in earlier.facts {
     invariant every it in earlier.facts[..done] {
       latest.has_clue(it) or lines.has("Withdrawn: {wording(it)}")
