@@ -53,7 +53,10 @@ pub fn news(route: Route, read: Briefing?, latest: Briefing, changes: Changes) -
     lines.push(turn(route, earlier.direction(), latest.direction()))
   }
 
+  spec detail_lines = lines.size
   for fact in latest.facts {
+    invariant if earlier == latest { lines.size == detail_lines }
+
     if earlier.facts.has(fact) { continue }
     lines.push(
       if earlier.has_clue(fact) { correction(fact, latest) } else { "New: {wording(fact)}" }
@@ -62,6 +65,7 @@ pub fn news(route: Route, read: Briefing?, latest: Briefing, changes: Changes) -
 
   prove every fact in latest.facts { latest.has_clue(fact) }
   for done, fact in earlier.facts {
+    invariant if earlier == latest { lines.size == detail_lines }
     invariant every it in earlier.facts[..done] {
       latest.has_clue(it) or lines.has("Withdrawn: {wording(it)}")
     }
