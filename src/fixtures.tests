@@ -1,10 +1,10 @@
-// The highway that most tests use, and the steps that they share.
-import calls { Seen }
+// The highways that the tests use, and the steps that they share. Those on the page are in
+// page_steps.tests.
+import calls { Edit, Seen }
 import server/scenarios { TestClient }
-import ../share/clues { Distance, Fact, Relation, SavedClue }
-import ../share/road { Direction, Highway, Landmark, Route, Stretch }
+import ../share/clues { Relation, SavedClue }
+import ../share/road { Direction, Highway, Km, Landmark, Route, Sides, Stretch }
 import ./account { signed_in }
-import ./briefing
 import ./desk { Details }
 import ./highways
 import ./interview
@@ -13,6 +13,7 @@ import ./patrol
 import ./people { invited }
 import ./request { Breakdown, Caller }
 import ./requests { Detail, Edition }
+import ./roadworks { Hours }
 import ./sample
 
 // The landmarks are out of order on purpose. Exit 3 can only be joined toward Ash, and the two
@@ -75,14 +76,52 @@ pub fn start_shift(highway: Road = :a1) -> Shift {
   }
 }
 
-// Each of these names is listed once for each side of the R7.
-pub const fenby_rows = "30.0,exit,Exit 3a Fenby,Highmoor\n30.6,exit,Exit 3a Fenby,Saltmouth"
+pub const exit_3 = "Exit 3 Reedham"
+pub const exit_5 = "Exit 5 Thornbury"
+pub const fenby = "Exit 3a Fenby"
 
-pub const rest_area_rows = "50,service area,Rest Area,Highmoor\n35,service area,Rest Area,Saltmouth"
+// These list one name for each side of the R7.
+pub const fenby_rows = "30.0,exit,{fenby},Highmoor\n30.6,exit,{fenby},Saltmouth"
+
+// A shift on the R7 with one request, whose caller may have given a post or where they joined. The
+// rows in `pasted` are listed first.
+pub fn call_on_r7(
+  direction: Direction?,
+  post: Km? = none,
+  joined_at: Str? = none,
+  pasted: Str? = none,
+) -> Shift {
+  shift = start_shift(:r7)
+  if pasted is some(rows) { shift.paste(rows) }
+  _ = shift.open(direction)
+  if post is some(km) { shift.give(:post(km)) }
+  if joined_at is some(name) { shift.add_clue(:joined, name) }
+  shift
+}
+
+// ## The supervisor's steps
 
 pub fn Shift.paste(self, rows: Str) {
   _ = @supervisor.send(Server.landmarks.paste(@highway_id, rows))
 }
+
+pub fn Shift.correct(self, name: Str, corrected: fn(Landmark) -> Landmark) {
+  listed = landmark_named(@cara, name)
+  change = Edit.of(listed, corrected(listed))
+  _ = @supervisor.send(Server.landmarks.change(@highway_id, listed.id, change))
+}
+
+// The landmark stays, and has no entrance for good. That isn't a closure.
+pub fn Shift.take_away_entrance(self, name: Str) {
+  @correct(name, it => Landmark { ..it, entrance: none })
+}
+
+pub fn Shift.close_entrance(self, name: Str, sides: Sides, hours: Hours = 6) {
+  id = landmark_named(@cara, name).id
+  @supervisor.send(Server.roadworks.close(@highway_id, id, sides, hours))
+}
+
+// ## The call taker's steps, which are for the first request unless they're given a number
 
 // Returns the request's number.
 pub fn Shift.open(self, direction: Direction? = some(:up), details: Details = maya) -> Int {
@@ -95,29 +134,30 @@ pub fn Shift.clue(self, relation: Relation, name: Str) -> SavedClue {
   :landmark(landmark_named(@cara, name).id, relation, none)
 }
 
-// Adds a clue to the first request.
-pub fn Shift.add_clue(self, relation: Relation, name: Str) {
-  @cara.send(Server.interview.add_clue(1, @clue(relation, name)))
-}
-
 // The clue "Passed `next` after `since`".
 pub fn Shift.passed_after(self, next: Str, since: Str) -> SavedClue {
   :order(landmark_named(@cara, since).id, landmark_named(@cara, next).id, true)
 }
 
-// The first request's briefing, as it would be on Pat's screen now.
-pub fn Shift.briefing(self) -> Seen<Edition> { Seen.of(@pat.send(Server.requests.one(1)).edition) }
+pub fn Shift.give(self, clue: SavedClue) { @cara.send(Server.interview.add_clue(1, clue)) }
+pub fn Shift.add_clue(self, relation: Relation, name: Str) { @give(@clue(relation, name)) }
+pub fn Shift.withdraw(self, clue: SavedClue) { @cara.send(Server.interview.withdraw_clue(1, clue)) }
 
-// Opens the first request, between Exit 2 and North Services, and has Pat take it and read it.
-pub fn Shift.send_pat(self) {
-  number = @open()
-  @add_clue(:passed, "Exit 2 Birch")
-  @add_clue(:ahead, "North Services")
-  @pat.send(Server.patrol.take_request(number))
-  @pat.send(Server.patrol.confirm_read(number, @briefing()))
+pub fn Shift.add_and_withdraw(self, clue: SavedClue) {
+  @give(clue)
+  @withdraw(clue)
 }
 
-// What the server makes of the first request's clues, for each side that's shown.
+pub fn Shift.correct_details(self, corrected: fn(edit Details)) {
+  detail = @detail()
+  caller = detail.caller else panic("the desk can see every caller")
+  earlier = Details { caller, breakdown: detail.summary.breakdown }
+  var details = copy earlier
+  corrected(edit details)
+  _ = @cara.send(Server.desk.correct(1, Edit.of(earlier, details)))
+}
+
+// What the server makes of the clues, for each side that's shown.
 pub fn Shift.finding(self) -> Text {
   shown = @detail().summary.briefing
   shown.sides()
@@ -128,20 +168,37 @@ pub fn Shift.finding(self) -> Text {
     .join(" or ")
 }
 
-// ## Clues about the A1, for tests that need no server
-
-pub fn passed(id: Str, within: Distance? = none) -> Fact {
-  briefing.look_up(a1, :landmark(id, :passed, within))
+// The newest line of the log, with its author.
+pub fn Shift.last_line(self) -> Text {
+  line = copy @detail().log[0]
+  "{line.author} {line.text}"
 }
 
-pub fn ahead(id: Str, within: Distance? = none) -> Fact {
-  briefing.look_up(a1, :landmark(id, :ahead, within))
+// ## A patrol's steps
+
+// What would be on the patrol's screen now, to mark as read or to report on.
+pub fn edition_for(van: TestClient, number: Int = 1) -> Seen<Edition> {
+  Seen.of(van.send(Server.requests.one(number)).edition)
 }
 
-pub fn joined_at(id: Str, within: Distance? = none) -> Fact {
-  briefing.look_up(a1, :landmark(id, :joined, within))
+pub fn take_and_read(van: TestClient, number: Int = 1) {
+  van.send(Server.patrol.take_request(number))
+  van.send(Server.patrol.confirm_read(number, edition_for(van, number)))
 }
 
-pub fn in_order(since_id: Str, next_id: Str, has_passed: Bool) -> Fact {
-  briefing.look_up(a1, :order(since_id, next_id, has_passed))
+pub fn report_failure(van: TestClient, number: Int = 1, sides: Sides? = none) {
+  van.send(Server.patrol.report_not_found(number, edition_for(van, number), sides, ""))
+}
+
+pub fn search_in_vain(van: TestClient, number: Int = 1, sides: Sides? = none) {
+  take_and_read(van, number)
+  report_failure(van, number, sides)
+}
+
+// Opens a request on the A1, between Exit 2 and North Services, and has Pat take it and read it.
+pub fn Shift.send_pat(self) {
+  _ = @open()
+  @add_clue(:passed, "Exit 2 Birch")
+  @add_clue(:ahead, "North Services")
+  take_and_read(@pat)
 }

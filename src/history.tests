@@ -3,7 +3,7 @@ import test_tabs { css }
 import server/scenarios { TestClient, wait }
 import ./briefing { brief }
 import ./desk
-import ./fixtures { a1, maya, start_shift }
+import ./fixtures { a1, maya, report_failure, search_in_vain, start_shift }
 import ./interview
 import ./main { play }
 import ./patrol
@@ -22,7 +22,7 @@ test "the history lists closed requests, and its figures follow the search"
     // canceled, and 4 stays open.
     shift.send_pat()
     _ = (shift.open(:down), shift.open(), shift.open())
-    shift.pat.send(Server.patrol.report_not_found(1, shift.briefing(), none, ""))
+    report_failure(shift.pat)
     for step in [(2, 10m, patrol.Help.fixed), (1, 30m, patrol.Help.towed)] {
       (number, delay, help) = step
       wait(delay)
@@ -44,13 +44,6 @@ test "the history lists closed requests, and its figures follow the search"
     later.click("Blue hatchback")
     expect later.address() == "/requests/2" and later.is_visible("Fixed by pat")
   })
-}
-
-fn search_in_vain(van: TestClient, number: Int) {
-  van.send(Server.patrol.take_request(number))
-  seen = Seen.of(van.send(Server.requests.one(number)).edition)
-  van.send(Server.patrol.confirm_read(number, seen))
-  van.send(Server.patrol.report_not_found(number, seen, none, ""))
 }
 
 fn help_after(delay: Duration, van: TestClient, number: Int) {

@@ -1,12 +1,16 @@
-import calls { Edit, Seen }
+import calls { Edit }
 import tasks
-import test_tabs { BrowserTab, css }
+import test_tabs { css }
 import server/scenarios { becomes_true, kill, start, wait }
 import ../share/road { Landmark }
-import ./fixtures { a1, landmark_named, start_shift }
+import ./desk
+import ./fixtures { a1, exit_5, landmark_named, start_shift, take_and_read }
 import ./highways
 import ./main { play }
-import ./desk
+import ./page_steps {
+  finding_on, no, not_sure, not_yet, offers_on, press, question_on, sides_on, where_joined,
+  worked_out, yes,
+}
 import ./patrol
 
 with scenarios
@@ -105,11 +109,6 @@ test "a stretch follows a landmark that's corrected, which can't be removed mean
 
 // ## Through the page
 
-// The stretch, its length and the three lines of the entrance's sign.
-pub fn finding_on(tab: BrowserTab) -> List<Text> {
-  tab.texts(css(".figure, .length mark, .entrance > *"))
-}
-
 test "a call taker narrows the stretch by the suggested questions" with test_tabs {
   play(() => {
     shift = start_shift()
@@ -124,7 +123,7 @@ test "a call taker narrows the stretch by the suggested questions" with test_tab
     tab.click("Not sure")
     expect tab.is_visible("“Have you passed Exit 3 Cedar?”")
     wait(1s)
-    tab.click("No, not yet")
+    tab.click(not_yet)
     expect finding_on(tab) == [
       "km 24.5 to 30.0",
       "5.5 km to search",
@@ -161,7 +160,7 @@ test "an answer isn't recorded for a question that came while the caller was thi
 
     (button, logged) = each(
       ("Yes, passed it", "added a clue: Passed North Services"),
-      ("No, not yet", "added a clue: North Services is still ahead"),
+      (not_yet, "added a clue: North Services is still ahead"),
       ("Not sure", "asked about North Services, and the caller wasn't sure"),
     )
     tab.click(button)
@@ -273,7 +272,7 @@ test "a caller who joined at Exit 6, and is at km 72.5, is found by truthful ans
         "“Can you see a kilometer post?”" => break
         "“Where did you join the highway?”" => "Exit 6 Quarry Road"
         "“Have you passed Blackwater Viaduct?”" => "Yes, passed it"
-        else => "No, not yet"
+        else => not_yet
       })
 
       wait(1s)
@@ -299,18 +298,6 @@ test "the clue form gives where they joined, which conflicts if that side has no
     tab.click("Switch to Saltmouth")
     expect finding_on(tab) == ["The clues conflict"]
   })
-}
-
-const where_joined = "“Where did you join the highway?”"
-
-pub fn question_on(tab: BrowserTab) -> List<Text> {
-  tab.texts(css(".question h2, .question .warning"))
-}
-
-// The first two words of each entrance that's offered.
-pub fn offers_on(tab: BrowserTab) -> Text {
-  names = tab.texts(css(".question button:not(.ghost)"))
-  names.map(name => name.split(' ').list()[..2].join(" ")).join(", ")
 }
 
 test "the desk first asks where they joined, and goes on from there" with test_tabs {
@@ -500,13 +487,6 @@ test "passing a landmark before the one where they joined is a conflict" with te
 
 // ## A direction that isn't sure
 
-// Each side's town, its stretch and its entrance, or else why its clues conflict.
-pub fn sides_on(tab: BrowserTab) -> List<Text> {
-  tab.texts(css(".side h3, .finding .badge, .figure, .entrance strong, .conflict li"))
-}
-
-pub const worked_out = "Worked out from the clues"
-
 test "passing a landmark after joining tells the direction, and choosing the other is a conflict"
     with test_tabs {
   play(() => {
@@ -600,15 +580,6 @@ test "each side has its own drawing and list, and a clue isn't blamed while eith
     expect tab.texts(css(".shaded-after .km")) == ["20.5"] and tab.count(css(".shade")) == 1
     expect tab.count(css(".clues .badge")) == 0
   })
-}
-
-pub const yes = "Yes, passed it"
-pub const no = "No, haven't passed it"
-
-// Presses a button, and waits until the next press wouldn't be taken for a double click.
-pub fn press(tab: BrowserTab, button: Str) {
-  tab.click(button)
-  wait(1s)
 }
 
 test "the desk asks where they joined on either side, which can tell the direction" with test_tabs {
@@ -781,9 +752,6 @@ test "of a yes and a no at the same moment one is saved, so they cause no confli
 
 // ## A wrong guess at the direction
 
-pub const exit_5 = "Exit 5 Thornbury"
-pub const not_sure = "Switch to “Not sure”"
-
 const both_from_exit_5: List<Text> = [
   "Toward Highmoor", "km 46.8 to 96.0", exit_5,
   "Toward Saltmouth", "km 46.8 to 0.0", exit_5,
@@ -794,7 +762,7 @@ test "a no is withdrawn by a switch of direction, even after a restart" with tes
     shift = start_shift(:r7)
     tab = shift.cara.open_tab("/requests/{shift.open()}")
     press(tab, exit_5)
-    press(tab, "No, not yet")
+    press(tab, not_yet)
     expect finding_on(tab)[0] == "km 46.8 to 70.9"
     kill()
     start([])
@@ -820,7 +788,7 @@ test "a switch keeps a still ahead that was given another way, even if it was on
     tab = shift.cara.open_tab("/requests/{shift.open()}")
     press(tab, exit_5)
     if each(false, true) {
-      press(tab, "No, not yet")
+      press(tab, not_yet)
       press(tab, "Withdraw: Blackwater Viaduct is still ahead")
     }
 
@@ -842,10 +810,9 @@ test "a switch withdraws only the no, and the patrol is told" with test_tabs {
   play(() => {
     shift = start_shift(:r7)
     tab = shift.cara.open_tab("/requests/{shift.open()}")
-    for button in [exit_5, yes, "No, not yet"] { press(tab, button) }
+    for button in [exit_5, yes, not_yet] { press(tab, button) }
     expect finding_on(tab)[0] == "km 70.9 to 83.0"
-    shift.pat.send(Server.patrol.take_request(1))
-    shift.pat.send(Server.patrol.confirm_read(1, shift.briefing()))
+    take_and_read(shift.pat)
 
     wait(2s)
     press(tab, not_sure)
@@ -864,7 +831,7 @@ test "the log names each no that's withdrawn, and choosing the same direction wi
   play(() => {
     shift = start_shift(:r7)
     tab = shift.cara.open_tab("/requests/{shift.open()}")
-    for button in [exit_5, "No, not yet", "No, not yet"] { press(tab, button) }
+    for button in [exit_5, not_yet, not_yet] { press(tab, button) }
     shift.supervisor.send(Server.interview.set_direction(1, :up))
     expect shift.finding() == "46.8 to 63.2 from {exit_5}"
     shift.supervisor.send(Server.interview.set_direction(1, none))

@@ -1,5 +1,22 @@
-import ../share/clues { Relation }
-import ./fixtures { a1, ahead, in_order, joined_at, passed }
+import ../share/clues { Distance, Relation }
+import ./briefing
+import ./fixtures { a1 }
+
+fn passed(id: Str, within: Distance? = none) -> Fact {
+  briefing.look_up(a1, :landmark(id, :passed, within))
+}
+
+fn ahead(id: Str, within: Distance? = none) -> Fact {
+  briefing.look_up(a1, :landmark(id, :ahead, within))
+}
+
+fn joined_at(id: Str, within: Distance? = none) -> Fact {
+  briefing.look_up(a1, :landmark(id, :joined, within))
+}
+
+fn in_order(since_id: Str, next_id: Str, has_passed: Bool) -> Fact {
+  briefing.look_up(a1, :order(since_id, next_id, has_passed))
+}
 
 fn on_a1(direction: Direction, facts: [Fact]) -> Text {
   stretch = locate(a1.route.extent, direction, facts) else return "conflict"
@@ -7,6 +24,7 @@ fn on_a1(direction: Direction, facts: [Fact]) -> Text {
 }
 
 expect on_a1(:up, []) == "0.0 to 50.0"
+
 expect on_a1(:up, [:remark("Cows")]) == "0.0 to 50.0"
 
 test "the same clues mean opposite things in the two directions" {

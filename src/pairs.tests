@@ -2,18 +2,16 @@
 import calls { Edit, Seen }
 import test_tabs { BrowserTab, css }
 import server/scenarios
-import ../share/clues { SavedClue }
 import ../share/road { Direction, Landmark }
-import ./fixtures { Shift, fenby_rows, rest_area_rows, start_shift }
+import ./fixtures {
+  Shift, call_on_r7, exit_5, fenby, fenby_rows, search_in_vain, start_shift, take_and_read,
+}
 import ./highways
-import ./interview { exit_5, not_sure, press, question_on, sides_on, worked_out }
 import ./landmarks
 import ./main { play }
-import ./patrol
+import ./page_steps { not_sure, press, question_on, sides_on, worked_out }
 
 with scenarios
-
-const fenby = "Exit 3a Fenby"
 
 // Each side's stretch, and the kilometer where a patrol enters.
 fn stretches_on(tab: BrowserTab) -> List<Text> {
@@ -42,7 +40,7 @@ test "a pair of entrances is offered once, and each side has its own kilometer" 
 test "passing a pair fits both sides, so it isn't taken for the best question" with test_tabs {
   play(() => {
     shift = start_shift(:r7)
-    shift.paste(rest_area_rows)
+    shift.paste("50,service area,Rest Area,Highmoor\n35,service area,Rest Area,Saltmouth")
     tab = shift.cara.open_tab("/requests/{shift.open(none)}")
     press(tab, exit_5)
     expect question_on(tab) == ["“Since {exit_5}, have you passed Red Kite Footbridge?”"]
@@ -71,30 +69,20 @@ fn listings(shift: Shift, name: Str) -> (Landmark, Landmark) {
   (up, down)
 }
 
-fn give(shift: Shift, clue: SavedClue) { shift.cara.send(Server.interview.add_clue(1, clue)) }
-
-// The R7 with Exit 3a Fenby, and one request.
-fn with_fenby(direction: Direction? = none) -> Shift {
-  shift = start_shift(:r7)
-  shift.paste(fenby_rows)
-  _ = shift.open(direction)
-  shift
-}
-
 test "a clue about one listing is a clue about the other" {
   play(() => {
-    shift = with_fenby()
+    shift = call_on_r7(none, pasted: fenby_rows)
     (up, down) = listings(shift, fenby)
     (one, other) = each((up, down), (down, up))
-    give(shift, :landmark(one.id, :joined, none))
-    expect give(shift, :landmark(other.id, :joined, none)) fails e
+    shift.give(:landmark(one.id, :joined, none))
+    expect shift.give(:landmark(other.id, :joined, none)) fails e
       and e.message == "That clue is already recorded."
-    expect give(shift, :order(one.id, other.id, true)) fails e
+    expect shift.give(:order(one.id, other.id, true)) fails e
       and e.message == "Choose two different landmarks."
     expect shift.supervisor.send(Server.landmarks.remove(shift.highway_id, Seen.of(other))) fails e
       and e.message == "A clue in request 1 names it. Remove it once that's closed."
 
-    give(shift, :landmark(other.id, :joined, 2))
+    shift.give(:landmark(other.id, :joined, 2))
     expect shift.finding() == "30.0 to 32.0 from {fenby} or 28.6 to 30.6 from {fenby}"
   })
 }
@@ -115,7 +103,7 @@ test "a side where a pair has no entrance is ruled out by joining there, and say
 
 test "a pair's buttons on the two sides give and withdraw one clue" with test_tabs {
   play(() => {
-    tab = with_fenby().cara.open_tab("/requests/1")
+    tab = call_on_r7(none, pasted: fenby_rows).cara.open_tab("/requests/1")
     beside = "[aria-label='Passed: {fenby}']"
     press(tab, css(".card:first-child .road {beside}"))
     expect tab.count(css("{beside}[aria-pressed=true]")) == 2
@@ -148,15 +136,13 @@ test "a pair is asked about by each side's looks, and not again if the caller is
 
 test "a searched side stays searched if its clue is given again by the other listing" {
   play(() => {
-    shift = with_fenby(some(:down))
+    shift = call_on_r7(:down, pasted: fenby_rows)
     (up, down) = listings(shift, fenby)
-    give(shift, :landmark(up.id, :passed, none))
-    shift.pat.send(Server.patrol.take_request(1))
-    shift.pat.send(Server.patrol.confirm_read(1, shift.briefing()))
-    shift.pat.send(Server.patrol.report_not_found(1, shift.briefing(), none, ""))
-    shift.cara.send(Server.interview.withdraw_clue(1, :landmark(up.id, :passed, none)))
+    shift.give(:landmark(up.id, :passed, none))
+    search_in_vain(shift.pat)
+    shift.withdraw(:landmark(up.id, :passed, none))
     expect not shift.detail().summary.needs_call_back
-    give(shift, :landmark(down.id, :passed, none))
+    shift.give(:landmark(down.id, :passed, none))
     expect shift.detail().summary.needs_call_back
   })
 }
@@ -167,8 +153,7 @@ test "listing the other side's half later widens a clue, which is news for the p
     shift = start_shift(:r7)
     _ = shift.open(none)
     shift.add_clue(:passed, "Pinewood Rest Area")
-    shift.pat.send(Server.patrol.take_request(1))
-    shift.pat.send(Server.patrol.confirm_read(1, shift.briefing()))
+    take_and_read(shift.pat)
     shift.paste("58,service area,PINEWOOD rest area,Highmoor")
     expect shift.pat.open_tab("/requests/1").texts(css(".news li")) == [
       "Corrected: Passed Pinewood Rest Area (km 58.0 or 57.7)",
@@ -181,7 +166,7 @@ test "listing the other side's half later widens a clue, which is news for the p
 test "an answer in a chosen direction stays with that side's listing, if either is renamed"
     with test_tabs {
   play(() => {
-    shift = with_fenby(some(:down))
+    shift = call_on_r7(:down, pasted: fenby_rows)
     press(shift.cara.open_tab("/requests/1"), fenby)
     (up, down) = listings(shift, fenby)
     was = each(up, down)

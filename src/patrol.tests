@@ -1,16 +1,17 @@
-import calls { Edit, Seen }
 import tasks
-import test_tabs { BrowserTab, css }
+import test_tabs { css }
 import server/scenarios { becomes_true, kill, start, wait }
-import ../share/road { Km, Landmark }
+import ../share/road { Landmark }
 import ./desk { Details }
-import ./fixtures { Shift, landmark_named, maya, start_shift }
+import ./fixtures {
+  Shift, edition_for, landmark_named, maya, report_failure, start_shift, take_and_read,
+}
 import ./interview
 import ./landmarks
 import ./main { play }
+import ./page_steps { news_on }
 import ./people { invited }
 import ./request { Caller }
-import ./requests
 
 with scenarios
 
@@ -176,7 +177,7 @@ test "a failed search puts the request back, for a call back until there's a new
   play(() => {
     shift = start_shift()
     shift.send_pat()
-    shift.pat.send(Server.patrol.report_not_found(1, shift.briefing(), none, "Thick fog"))
+    shift.pat.send(Server.patrol.report_not_found(1, edition_for(shift.pat), none, "Thick fog"))
     detail = shift.detail()
     expect detail.summary.standing is :waiting and detail.summary.needs_call_back
     expect detail.log[0].text == "searched km 18.0 to 36.0 and found nobody: “Thick fog”"
@@ -197,41 +198,33 @@ test "taking a request doesn't count as reading it, and nor does an earlier hold
     shift.send_pat()
     shift.pat.send(Server.patrol.hand_back(1, ""))
     shift.pat.send(Server.patrol.take_request(1))
-    expect shift.pat.send(Server.patrol.report_not_found(1, shift.briefing(), none, "")) fails e
-      and e.message == changed_since
+    expect report_failure(shift.pat) fails e and e.message == changed_since
   })
 }
 
-type News = new_clue | remark | withdrawal | turned_round | landmark_moved | entrance_closed
+type News = new_clue | remark | withdrawal | turned_round | landmark_moved | entrance_taken_away
 
 fn bring(shift: Shift, news: News) {
   match news {
     :new_clue => shift.add_clue(:passed, "Exit 1 Alder")  // This leaves the stretch as it was.
-    :remark => shift.cara.send(Server.interview.add_clue(1, :remark("Behind a hedge")))
-    :withdrawal =>
-      shift.cara.send(Server.interview.withdraw_clue(1, shift.clue(:ahead, "North Services")))
+    :remark => shift.give(:remark("Behind a hedge"))
+    :withdrawal => shift.withdraw(shift.clue(:ahead, "North Services"))
     :turned_round => shift.cara.send(Server.interview.set_direction(1, :down))
-    :landmark_moved => correct(shift, "North Services", it => Landmark { ..it, km: 38 })
-    :entrance_closed => correct(shift, "Exit 2 Birch", it => Landmark { ..it, entrance: none })
+    :landmark_moved => shift.correct("North Services", it => Landmark { ..it, km: 38 })
+    :entrance_taken_away => shift.take_away_entrance("Exit 2 Birch")
   }
-}
-
-fn correct(shift: Shift, name: Str, corrected: fn(Landmark) -> Landmark) {
-  listed = landmark_named(shift.cara, name)
-  change = Edit.of(listed, corrected(listed))
-  _ = shift.supervisor.send(Server.landmarks.change(shift.highway_id, listed.id, change))
 }
 
 test "after any news, a failed search is refused until the patrol has read it" {
   play(() => {
     shift = start_shift()
     shift.send_pat()
-    stale = shift.briefing()
+    stale = edition_for(shift.pat)
     bring(
       shift,
-      each(:new_clue, :remark, :withdrawal, :turned_round, :landmark_moved, :entrance_closed),
+      each(:new_clue, :remark, :withdrawal, :turned_round, :landmark_moved, :entrance_taken_away),
     )
-    fresh = shift.briefing()
+    fresh = edition_for(shift.pat)
     expect shift.detail().summary.has_unread
     for refused in [
       Server.patrol.report_not_found(1, stale, none, ""),
@@ -252,8 +245,8 @@ test "a change that's undone leaves the mark for a call back" {
   play(() => {
     shift = start_shift()
     shift.send_pat()
-    shift.pat.send(Server.patrol.report_not_found(1, shift.briefing(), none, ""))
-    add_and_withdraw(shift, 20)
+    report_failure(shift.pat)
+    shift.add_and_withdraw(:post(20))
     expect shift.detail().summary.needs_call_back
   })
 }
@@ -262,11 +255,11 @@ test "the mark for a call back stays when a landmark is reworded, or a clue is g
   play(() => {
     shift = start_shift()
     shift.send_pat()
-    shift.pat.send(Server.patrol.report_not_found(1, shift.briefing(), none, ""))
+    report_failure(shift.pat)
     if each(true, false) {
-      correct(shift, "Exit 2 Birch", it => Landmark { ..it, looks: "Water tower" })
+      shift.correct("Exit 2 Birch", it => Landmark { ..it, looks: "Water tower" })
     } else {
-      shift.cara.send(Server.interview.withdraw_clue(1, shift.clue(:passed, "Exit 2 Birch")))
+      shift.withdraw(shift.clue(:passed, "Exit 2 Birch"))
       shift.add_clue(:passed, "Exit 2 Birch")
     }
 
@@ -274,16 +267,11 @@ test "the mark for a call back stays when a landmark is reworded, or a clue is g
   })
 }
 
-fn add_and_withdraw(shift: Shift, km: Km) {
-  shift.cara.send(Server.interview.add_clue(1, :post(km)))
-  shift.cara.send(Server.interview.withdraw_clue(1, :post(km)))
-}
-
 test "a change that doesn't bear on the search needs no reading, and nor does finding the driver" {
   play(() => {
     shift = start_shift()
     shift.send_pat()
-    correct(shift, "Exit 4 Dale", it => Landmark { ..it, km: 47 })
+    shift.correct("Exit 4 Dale", it => Landmark { ..it, km: 47 })
     expect not shift.detail().summary.has_unread
     bring(shift, :remark)
     shift.pat.send(Server.patrol.finish(1, :fixed, ""))
@@ -297,7 +285,7 @@ test "if a clue and a failed search race, the search is saved only if it came fi
       shift.send_pat()
       sends = [
         (shift.cara, Server.interview.add_clue(1, :post(20))),
-        (shift.pat, Server.patrol.report_not_found(1, shift.briefing(), none, "")),
+        (shift.pat, Server.patrol.report_not_found(1, edition_for(shift.pat), none, "")),
       ]
       replies = tasks.map_index(2, i => sends[i].0.post_call(sends[i].1))
       expect shift.detail().log[0].text == "added a clue: Can see kilometer post 20.0"
@@ -307,8 +295,6 @@ test "if a clue and a failed search race, the search is saved only if it came fi
 }
 
 // ## Through the page
-
-fn news_on(tab: BrowserTab) -> List<Text> { tab.texts(css(".news li")) }
 
 test "a patrol takes a request from the board, reads it and records the outcome" with test_tabs {
   play(() => {
@@ -372,7 +358,7 @@ test "a patrol is told just what has changed since it last read the clues" with 
         "Corrected: North Services is still ahead (km 38.0)|Search km 18.0 to 38.0, entering at Exit 2 Birch (km 18.0).",
       ),
       (
-        News.entrance_closed,
+        News.entrance_taken_away,
         "Corrected: Passed Exit 2 Birch (km 18.0)|Search km 18.0 to 36.0, entering at Exit 1 Alder (km 4.0).",
       ),
     )
@@ -387,11 +373,10 @@ test "a patrol is told just what has changed since it last read the clues" with 
 test "a patrol is told that its entrance has moved, even if a clue came too" with test_tabs {
   play(() => {
     shift = start_shift()
-    number = shift.open()
+    _ = shift.open()
     shift.add_clue(:passed, "Iron Bridge")
-    shift.pat.send(Server.patrol.take_request(number))
-    shift.pat.send(Server.patrol.confirm_read(number, shift.briefing()))
-    correct(shift, "Exit 2 Birch", it => Landmark { ..it, km: 8 })
+    take_and_read(shift.pat)
+    shift.correct("Exit 2 Birch", it => Landmark { ..it, km: 8 })
     bring(shift, :remark)
     expect news_on(shift.pat.open_tab("/requests/1"))
       == ["New: “Behind a hedge”", "Search km 24.5 to 50.0, entering at Exit 2 Birch (km 8.0)."]
@@ -403,13 +388,11 @@ test "a clue about order has to be read, and so does a correction to either of i
   play(() => {
     shift = start_shift()
     shift.send_pat()
-    shift.cara.send(
-      Server.interview.add_clue(1, shift.passed_after("Exit 2 Birch", "Exit 1 Alder"))
-    )
+    shift.give(shift.passed_after("Exit 2 Birch", "Exit 1 Alder"))
     tab = shift.pat.open_tab("/requests/1")
     expect news_on(tab) == ["New: Passed Exit 2 Birch after Exit 1 Alder"]
     tab.click("I've read this")
-    correct(shift, "Exit 1 Alder", it => Landmark { ..it, km: 5 })
+    shift.correct("Exit 1 Alder", it => Landmark { ..it, km: 5 })
     wait(3s)
     expect news_on(tab) == ["Corrected: Passed Exit 2 Birch after Exit 1 Alder (km 18.0, km 5.0)"]
   })
@@ -524,12 +507,10 @@ test "a patrol's board has its own request apart from the others" with test_tabs
 // Pat holds a request on the R7, between Exit 3 and Windmill Services, and has read it.
 fn pat_on_r7() -> Shift {
   shift = start_shift(:r7)
-  number =
-    shift.open(details: Details { ..maya, caller: Caller { ..maya.caller, plate: "AB 123" } })
+  _ = shift.open(details: Details { ..maya, caller: Caller { ..maya.caller, plate: "AB 123" } })
   shift.add_clue(:passed, "Exit 3 Reedham")
   shift.add_clue(:ahead, "Windmill Services")
-  shift.pat.send(Server.patrol.take_request(number))
-  shift.pat.send(Server.patrol.confirm_read(number, shift.briefing()))
+  take_and_read(shift.pat)
   shift
 }
 
@@ -538,8 +519,7 @@ const from_exit_3 = "Search km 23.0 to 40.3, entering at Exit 3 Reedham (km 23.0
 
 // Pat's failed search is refused, and is saved once Pat has read this notice.
 fn expect_notice(shift: Shift, lines: List<Text>) {
-  expect shift.pat.send(Server.patrol.report_not_found(1, shift.briefing(), none, "")) fails e
-    and e.message == changed_since
+  expect report_failure(shift.pat) fails e and e.message == changed_since
   tab = shift.pat.open_tab("/requests/1")
   expect news_on(tab) == lines and tab.is_disabled("Couldn't find them")
   tab.click("I've read this")
@@ -552,7 +532,7 @@ fn expect_notice(shift: Shift, lines: List<Text>) {
 test "a post that's added and withdrawn has to be read, even after a restart" with test_tabs {
   play(() => {
     shift = pat_on_r7()
-    add_and_withdraw(shift, 33)
+    shift.add_and_withdraw(:post(33))
     if each(false, true) {
       kill()
       start([])
@@ -566,10 +546,10 @@ test "a landmark that's moved and moved back has to be read, if it bore on the s
     with test_tabs {
   play(() => {
     shift = pat_on_r7()
-    correct(shift, "Deer Crossing", it => Landmark { ..it, km: 90 })
+    shift.correct("Deer Crossing", it => Landmark { ..it, km: 90 })
     expect not shift.detail().summary.has_unread
-    correct(shift, "Windmill Services", it => Landmark { ..it, km: 30 })
-    correct(shift, "Windmill Services", it => Landmark { ..it, km: 40.3 })
+    shift.correct("Windmill Services", it => Landmark { ..it, km: 30 })
+    shift.correct("Windmill Services", it => Landmark { ..it, km: 40.3 })
     expect_notice(shift, [changed_back, from_exit_3])
   })
 }
@@ -578,7 +558,7 @@ test "a patrol is told that its stretch has moved and moved back, even if a clue
     with test_tabs {
   play(() => {
     shift = pat_on_r7()
-    add_and_withdraw(shift, 33)
+    shift.add_and_withdraw(:post(33))
     bring(shift, :remark)
     expect_notice(shift, ["New: “Behind a hedge”", changed_back, from_exit_3])
   })
@@ -590,7 +570,7 @@ test "every way of undoing news leaves it to be read, and the log says who made 
     match each("remark", "direction", "looks", "entrance") {
       "remark" => {
         bring(shift, :remark)
-        shift.cara.send(Server.interview.withdraw_clue(1, :remark("Behind a hedge")))
+        shift.withdraw(:remark("Behind a hedge"))
       }
       "direction" => {
         bring(shift, :turned_round)
@@ -598,14 +578,13 @@ test "every way of undoing news leaves it to be read, and the log says who made 
       }
       "looks" => {
         looks = landmark_named(shift.cara, "Windmill Services").looks
-        correct(shift, "Windmill Services", it => Landmark { ..it, looks: "No sails" })
-        correct(shift, "Windmill Services", it => Landmark { ..it, looks })
+        shift.correct("Windmill Services", it => Landmark { ..it, looks: "No sails" })
+        shift.correct("Windmill Services", it => Landmark { ..it, looks })
       }
       else => {
-        correct(shift, "Exit 3 Reedham", it => Landmark { ..it, entrance: none })
-        correct(shift, "Exit 3 Reedham", it => Landmark { ..it, entrance: :both })
-        line = copy shift.detail().log[0]
-        expect "{line.author} {line.text}"
+        shift.take_away_entrance("Exit 3 Reedham")
+        shift.correct("Exit 3 Reedham", it => Landmark { ..it, entrance: :both })
+        expect shift.last_line()
           == "Supervisor corrected the highway, so the patrol has to read again"
       }
     }
@@ -619,8 +598,7 @@ test "an entrance that's listed and removed is news, for just the patrols that i
     shift = start_shift()
     (served, other) = (shift.open(:up), shift.open(:down))
     for (number, van) in [(served, shift.pat), (other, invited("quin", :patrol).0)] {
-      van.send(Server.patrol.take_request(number))
-      van.send(Server.patrol.confirm_read(number, Seen.of(shift.detail(number).edition)))
+      take_and_read(van, number)
     }
 
     gate = Landmark { name: "Gate", km: 0, entrance: :up }
@@ -636,11 +614,11 @@ test "a press that comes late doesn't cover a change that was undone meanwhile" 
   play(() => {
     shift = pat_on_r7()
     bring(shift, :remark)
-    stale = shift.briefing()
-    add_and_withdraw(shift, 33)
+    stale = edition_for(shift.pat)
+    shift.add_and_withdraw(:post(33))
     expect shift.pat.send(Server.patrol.confirm_read(1, stale)) fails e
       and e.message == changed_since
-    shift.pat.send(Server.patrol.confirm_read(1, shift.briefing()))
+    shift.pat.send(Server.patrol.confirm_read(1, edition_for(shift.pat)))
     expect shift.pat.send(Server.patrol.report_not_found(1, stale, none, "")) fails e
       and e.message == changed_since
   })
@@ -649,7 +627,7 @@ test "a press that comes late doesn't cover a change that was undone meanwhile" 
 test "a press from an earlier hold doesn't count as reading" {
   play(() => {
     shift = pat_on_r7()
-    stale = shift.briefing()
+    stale = edition_for(shift.pat)
     shift.pat.send(Server.patrol.hand_back(1, ""))
     wait(1s)
     shift.pat.send(Server.patrol.take_request(1))
@@ -660,20 +638,11 @@ test "a press from an earlier hold doesn't count as reading" {
 
 // ## Corrected details
 
-fn correct_details(shift: Shift, corrected: fn(edit Details)) {
-  detail = shift.detail()
-  caller = detail.caller else panic("the desk can see every caller")
-  earlier = Details { caller, breakdown: detail.summary.breakdown }
-  var details = copy earlier
-  corrected(edit details)
-  _ = shift.cara.send(Server.desk.correct(1, Edit.of(earlier, details)))
-}
-
 test "a corrected vehicle has to be read before a failed search, and the log names both"
     with test_tabs {
   play(() => {
     shift = pat_on_r7()
-    correct_details(shift, it => { it.breakdown.vehicle = "Red van" })
+    shift.correct_details(it => { it.breakdown.vehicle = "Red van" })
     expect_notice(shift, ["The vehicle has been corrected. It's now Red van."])
     expect shift.detail().log[2].text == "corrected the vehicle from “Blue hatchback” to “Red van”"
   })
@@ -682,7 +651,7 @@ test "a corrected vehicle has to be read before a failed search, and the log nam
 test "a corrected plate has to be read, and no patrol is sent either one afterward" with test_tabs {
   play(() => {
     shift = pat_on_r7()
-    correct_details(shift, it => { it.caller.plate = "XY 987" })
+    shift.correct_details(it => { it.caller.plate = "XY 987" })
     expect_notice(shift, ["The plate has been corrected. It's now XY 987."])
     expect shift.detail().log[2].text == "corrected the plate"
     for i, van in [shift.pat, invited("quin", :patrol).0] {
@@ -699,9 +668,9 @@ test "a corrected plate has to be read, and no patrol is sent either one afterwa
 test "correcting any other detail isn't news" {
   play(() => {
     shift = pat_on_r7()
-    seen = shift.briefing()
-    correct_details(shift, it => { it.caller.phone = "555 0199" })
-    correct_details(shift, it => {
+    seen = edition_for(shift.pat)
+    shift.correct_details(it => { it.caller.phone = "555 0199" })
+    shift.correct_details(it => {
       it.caller.name = "Maja Lind"
       it.breakdown.trouble = :collision
       it.breakdown.is_urgent = true
@@ -721,13 +690,13 @@ test "a vehicle or a plate that's changed and changed back has to be read" with 
     shift = pat_on_r7()
     line = if each(true, false) {
       for vehicle in ["Red van", "Red bus", "Blue hatchback"] {
-        correct_details(shift, it => { it.breakdown.vehicle = vehicle })
+        shift.correct_details(it => { it.breakdown.vehicle = vehicle })
       }
 
       "The vehicle is Blue hatchback again."
     } else {
       for plate in ["XY 987", "", "AB 123"] {
-        correct_details(shift, it => { it.caller.plate = plate })
+        shift.correct_details(it => { it.caller.plate = plate })
       }
 
       "The plate is AB 123 again."
@@ -741,11 +710,11 @@ test "corrections come with the other news, and each is measured from the last r
     with test_tabs {
   play(() => {
     shift = pat_on_r7()
-    correct_details(shift, it => { it.breakdown.vehicle = "Red van" })
-    shift.pat.send(Server.patrol.confirm_read(1, shift.briefing()))
-    correct_details(shift, it => { it.caller.plate = "" })
+    shift.correct_details(it => { it.breakdown.vehicle = "Red van" })
+    shift.pat.send(Server.patrol.confirm_read(1, edition_for(shift.pat)))
+    shift.correct_details(it => { it.caller.plate = "" })
     bring(shift, :remark)
-    correct_details(shift, it => { it.breakdown.vehicle = "Blue hatchback" })
+    shift.correct_details(it => { it.breakdown.vehicle = "Blue hatchback" })
     expect_notice(shift, [
       "The vehicle has been corrected. It's now Blue hatchback.",
       "The plate has been corrected. It's now unknown.",
@@ -757,11 +726,11 @@ test "corrections come with the other news, and each is measured from the last r
 test "a press on I've read this doesn't cover a plate that wasn't on the screen" with test_tabs {
   play(() => {
     shift = pat_on_r7()
-    correct_details(shift, it => { it.caller.plate = "XY 987" })
+    shift.correct_details(it => { it.caller.plate = "XY 987" })
     tab = shift.pat.open_tab("/requests/1")
     tab.set_network(:late_request(2s))
     tab.click("I've read this")
-    correct_details(shift, it => { it.caller.plate = "XY 978" })
+    shift.correct_details(it => { it.caller.plate = "XY 978" })
     tab.set_network(:ok)
     wait(10s)
     expect tab.is_visible("Check which vehicle to look for")
@@ -773,8 +742,8 @@ test "a press on I've read this doesn't cover a plate that wasn't on the screen"
 test "a corrected vehicle leaves the mark for a call back" {
   play(() => {
     shift = pat_on_r7()
-    shift.pat.send(Server.patrol.report_not_found(1, shift.briefing(), none, ""))
-    correct_details(shift, it => { it.breakdown.vehicle = "Red van" })
+    report_failure(shift.pat)
+    shift.correct_details(it => { it.breakdown.vehicle = "Red van" })
     expect shift.detail().summary.needs_call_back
   })
 }

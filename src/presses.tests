@@ -2,23 +2,12 @@
 import test_tabs { BoundingBox, BrowserTab, css }
 import server/scenarios { TestClient, wait }
 import ../share/clues { Relation }
-import ../share/road { Direction }
-import ./fixtures { Shift, start_shift }
-import ./interview { exit_5, press, question_on, yes }
+import ./fixtures { Shift, call_on_r7, exit_3, exit_5, start_shift }
+import ./interview
 import ./main { play }
+import ./page_steps { not_yet, press, question_on, yes }
 
 with scenarios
-
-const exit_3 = "Exit 3 Reedham"
-const not_yet = "No, not yet"
-
-// The R7 with one request, and where they joined.
-fn joined_at(name: Str, direction: Direction? = some(:up)) -> Shift {
-  shift = start_shift(:r7)
-  _ = shift.open(direction)
-  shift.add_clue(:joined, name)
-  shift
-}
 
 fn colleague_adds(shift: Shift, relation: Relation, name: Str) {
   shift.supervisor.send(Server.interview.add_clue(1, shift.clue(relation, name)))
@@ -40,7 +29,7 @@ fn is_told(tab: BrowserTab) -> Bool {
 
 test "an answer is stopped once, after a colleague has corrected where they joined" with test_tabs {
   play(() => {
-    shift = joined_at(exit_5)
+    shift = call_on_r7(:up, joined_at: exit_5)
     tab = shift.cara.open_tab("/requests/1")
     expect question_on(tab) == ["“Have you passed Blackwater Viaduct?”"]
     colleague_withdraws(shift, :joined, exit_5)
@@ -60,7 +49,7 @@ test "an answer is stopped once, after a colleague has corrected where they join
 
 test "so it is if a conflict was shown in between" with test_tabs {
   play(() => {
-    shift = joined_at(exit_5, none)
+    shift = call_on_r7(none, joined_at: exit_5)
     tab = shift.cara.open_tab("/requests/1")
     colleague_adds(shift, :joined, "Exit 2 Airport")
     wait(2s)
@@ -73,7 +62,7 @@ test "so it is if a conflict was shown in between" with test_tabs {
 
 test "it isn't stopped if the call taker made both changes on their own screen" with test_tabs {
   play(() => {
-    shift = joined_at(exit_5)
+    shift = call_on_r7(:up, joined_at: exit_5)
     tab = shift.cara.open_tab("/requests/1")
     for button in ["Withdraw: Joined at {exit_5}", exit_3, not_yet] { press(tab, button) }
     expect saved_clues(shift) == ["Joined at {exit_3}", "Exit 6 Quarry Road is still ahead"]
@@ -82,7 +71,7 @@ test "it isn't stopped if the call taker made both changes on their own screen" 
 
 test "an answer is stopped once if the page hadn't yet heard of the new question" with test_tabs {
   play(() => {
-    shift = joined_at(exit_5)
+    shift = call_on_r7(:up, joined_at: exit_5)
     tab = shift.cara.open_tab("/requests/1")
     tab.set_network(:late_request(2s))
     tab.click(not_yet)
@@ -97,7 +86,7 @@ test "an answer is stopped once if the page hadn't yet heard of the new question
 test "an answer is stopped if a colleague's change came with one of the call taker's own"
     with test_tabs {
   play(() => {
-    shift = joined_at(exit_5)
+    shift = call_on_r7(:up, joined_at: exit_5)
     tab = shift.cara.open_tab("/requests/1")
     tab.click("Other")
     tab.type("What else can they see?", "Cows")
@@ -119,7 +108,7 @@ test "an answer is stopped if a colleague's change came with one of the call tak
 test "neither a change of one's own nor a double click gets an answer past the stop"
     with test_tabs {
   play(() => {
-    shift = joined_at(exit_5)
+    shift = call_on_r7(:up, joined_at: exit_5)
     tab = shift.cara.open_tab("/requests/1")
     colleague_adds(shift, :passed, "Exit 6 Quarry Road")
     wait(2s)
@@ -205,7 +194,7 @@ fn open_wide(shift: Shift) -> BrowserTab {
 test "a press in the road's list is stopped just after a colleague's clue has moved it"
     with test_tabs {
   play(() => {
-    shift = joined_at(exit_3)
+    shift = call_on_r7(:up, joined_at: exit_3)
     tab = open_wide(shift)
     spot = aim_at(tab, "Passed: Canal Aqueduct")
     tab.point_at(css("html"), spot.0 - 120.0, spot.1)
@@ -224,7 +213,7 @@ test "a press in the road's list is stopped just after a colleague's clue has mo
 test "if two people press the same button a moment apart, the second doesn't withdraw the clue"
     with test_tabs {
   play(() => {
-    shift = joined_at(exit_3)
+    shift = call_on_r7(:up, joined_at: exit_3)
     tab = open_wide(shift)
     colleague_adds(shift, :ahead, "Windmill Services")
     wait(200ms)
@@ -236,8 +225,8 @@ test "if two people press the same button a moment apart, the second doesn't wit
 test "a press on Withdraw isn't taken for the clue that has just moved into its place"
     with test_tabs {
   play(() => {
-    shift = joined_at(exit_3)
-    for text in ["Cows", "Sheep"] { shift.cara.send(Server.interview.add_clue(1, :remark(text))) }
+    shift = call_on_r7(:up, joined_at: exit_3)
+    for text in ["Cows", "Sheep"] { shift.give(:remark(text)) }
     tab = open_wide(shift)
     spot = aim_at(tab, "Withdraw: “Cows”")
     tab.point_at(css("html"), spot.0 - 120.0, spot.1)
@@ -290,7 +279,7 @@ test "a press is stopped just if a colleague's change has altered or moved its p
 test "on a phone that's scrolled to the road's list, a press is stopped just if the list has moved"
     with test_tabs {
   play(() => {
-    shift = joined_at(exit_3)
+    shift = call_on_r7(:up, joined_at: exit_3)
     tab = shift.cara.open_tab("/requests/1")
     tab.resize(390, each(500, 1400))
     button = "Passed: Exit 4 Oxley"

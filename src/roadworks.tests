@@ -1,9 +1,12 @@
 import calls { Edit }
 import tasks
 import test_tabs { BrowserTab, css }
-import server/scenarios { TestClient, becomes_true, kill, start, wait }
+import server/scenarios { TestClient, kill, start, wait }
 import ../share/road { Km, Landmark, Route }
-import ./fixtures { Shift, landmark_named, start_shift }
+import ./fixtures {
+  Shift, call_on_r7, edition_for, exit_3, exit_5, landmark_named, report_failure, search_in_vain,
+  start_shift, take_and_read,
+}
 import ./highways
 import ./interview
 import ./main { play }
@@ -11,8 +14,6 @@ import ./patrol
 
 with scenarios
 
-const exit_3 = "Exit 3 Reedham"
-const exit_5 = "Exit 5 Thornbury"
 const summit = "Summit Services"
 
 // Returns the new request's number.
@@ -20,18 +21,6 @@ fn open_at_post(shift: Shift, km: Km, direction: Direction? = some(:up)) -> Int 
   number = shift.open(direction)
   shift.cara.send(Server.interview.add_clue(number, :post(km)))
   number
-}
-
-// The R7, with one request.
-fn at_post(km: Km, direction: Direction? = some(:up)) -> Shift {
-  shift = start_shift(:r7)
-  _ = open_at_post(shift, km, direction)
-  shift
-}
-
-fn close_entrance(shift: Shift, name: Str, sides: Sides, hours: Hours = 6) {
-  id = landmark_named(shift.cara, name).id
-  shift.supervisor.send(Server.roadworks.close(shift.highway_id, id, sides, hours))
 }
 
 fn reopens_at(shift: Shift, name: Str, side: Direction) -> Moment? {
@@ -55,30 +44,14 @@ fn closed_sides(shift: Shift) -> List<Text> {
   }))
 }
 
-fn correct(shift: Shift, name: Str, corrected: fn(Landmark) -> Landmark) {
-  listed = landmark_named(shift.cara, name)
-  change = Edit.of(listed, corrected(listed))
-  _ = shift.supervisor.send(Server.landmarks.change(shift.highway_id, listed.id, change))
-}
-
-fn take_and_read(shift: Shift) {
-  shift.pat.send(Server.patrol.take_request(1))
-  shift.pat.send(Server.patrol.confirm_read(1, shift.briefing()))
-}
-
-fn last_line(shift: Shift) -> Text {
-  line = copy shift.detail().log[0]
-  "{line.author} {line.text}"
-}
-
 test "each side enters at its own last open entrance, if it has one" {
   play(() => {
-    shift = at_post(80, none)
+    shift = call_on_r7(none, post: 80)
     expect shift.finding() == "79.5 to 80.5 from {summit} or 79.5 to 80.5 from Exit 8 Highmoor"
-    close_entrance(shift, summit, :both)
+    shift.close_entrance(summit, :both)
     expect shift.finding()
       == "79.5 to 80.5 from Exit 6 Quarry Road or 79.5 to 80.5 from Exit 8 Highmoor"
-    close_entrance(shift, "Exit 8 Highmoor", :down)
+    shift.close_entrance("Exit 8 Highmoor", :down)
     expect shift.finding() == "79.5 to 80.5 from Exit 6 Quarry Road or 79.5 to 80.5 from nowhere"
     reopen_as(shift.supervisor, shift, summit, :up)
     expect shift.finding() == "79.5 to 80.5 from {summit} or 79.5 to 80.5 from nowhere"
@@ -96,7 +69,7 @@ test "a side that has no entrance can't be closed, and nor is the other closed w
       ("Canal Aqueduct", Sides.up, "Highmoor"),
       ("Canal Aqueduct", Sides.down, "Saltmouth"),
     ] {
-      expect close_entrance(shift, name, sides) fails e
+      expect shift.close_entrance(name, sides) fails e
         and e.message == "{name} has no entrance toward {town}."
     }
 
@@ -125,7 +98,7 @@ test "the server takes only a whole number of hours from 1 to 168" {
 test "a call taker or a patrol driver can neither close an entrance nor reopen one" {
   play(() => {
     shift = start_shift(:r7)
-    close_entrance(shift, exit_5, :up)
+    shift.close_entrance(exit_5, :up)
     client = each(shift.cara, shift.pat)
     closing = Server.roadworks.close(shift.highway_id, landmark_named(client, exit_3).id, :up, 6)
     expect client.send(closing) fails e and e.kind is :forbidden
@@ -138,18 +111,18 @@ test "a closure outlasts every edit that leaves its side's entrance" {
   play(() => {
     shift = start_shift(:r7)
     (admin, id) = (shift.supervisor, shift.highway_id)
-    close_entrance(shift, exit_5, :both)
+    shift.close_entrance(exit_5, :both)
     route = admin.send(Server.highways.one(id)).route
     _ = admin.send(Server.highways.change(id, Edit.of(route, Route { ..route, name: "R8" })))
     admin.send(Server.landmarks.add(id, Landmark { name: "Gate", km: 1 }))
     _ = admin.send(Server.landmarks.paste(id, "3,bridge,Mill"))
     admin.send(Server.landmarks.remove(id, Seen.of(landmark_named(admin, "Gate"))))
-    correct(shift, exit_3, it => Landmark { ..it, entrance: none })
-    correct(shift, exit_5, it => Landmark { ..it, km: 47 })
+    shift.take_away_entrance(exit_3)
+    shift.correct(exit_5, it => Landmark { ..it, km: 47 })
     expect closed_sides(shift) == ["{exit_5} up 15:00", "{exit_5} down 15:00"]
 
-    correct(shift, exit_5, it => Landmark { ..it, entrance: :down })
-    correct(shift, exit_5, it => Landmark { ..it, entrance: :both })
+    shift.correct(exit_5, it => Landmark { ..it, entrance: :down })
+    shift.correct(exit_5, it => Landmark { ..it, entrance: :both })
     expect closed_sides(shift) == ["{exit_5} down 15:00"]
 
     admin.send(Server.landmarks.remove(id, Seen.of(landmark_named(admin, exit_5))))
@@ -161,7 +134,7 @@ test "an edit that began before a closure is saved, and doesn't undo it" {
   play(() => {
     shift = start_shift(:r7)
     listed = landmark_named(shift.cara, exit_5)
-    close_entrance(shift, exit_5, :up)
+    shift.close_entrance(exit_5, :up)
     change = Edit.of(listed, Landmark { ..listed, name: "Exit 5" })
     _ = shift.supervisor.send(Server.landmarks.change(shift.highway_id, listed.id, change))
     expect closed_sides(shift) == ["Exit 5 up 15:00"]
@@ -172,7 +145,7 @@ test "if a reopening and a longer closure race, the entrance ends up closed" {
   play(() => {
     simulate(only: [], () => {
       shift = start_shift(:r7)
-      close_entrance(shift, exit_5, :up)
+      shift.close_entrance(exit_5, :up)
       id = landmark_named(shift.cara, exit_5).id
       seen = Seen.of(reopens_at(shift, exit_5, :up) else panic("it's closed"))
       reopening = Server.roadworks.reopen(shift.highway_id, id, :up, seen)
@@ -186,22 +159,22 @@ test "if a reopening and a longer closure race, the entrance ends up closed" {
 
 test "a closure is news only if it moves the patrol's entrance, and still is once it's reopened" {
   play(() => {
-    shift = at_post(50)
+    shift = call_on_r7(:up, post: 50)
     shift.add_clue(:joined, exit_3)
-    take_and_read(shift)
-    close_entrance(shift, exit_3, :both)
-    close_entrance(shift, exit_5, :down)
+    take_and_read(shift.pat)
+    shift.close_entrance(exit_3, :both)
+    shift.close_entrance(exit_5, :down)
     expect not shift.detail().summary.has_unread
     expect shift.finding() == "49.5 to 50.5 from {exit_5}"
 
-    close_entrance(shift, exit_5, :up)
+    shift.close_entrance(exit_5, :up)
     expect shift.finding() == "49.5 to 50.5 from Exit 2 Airport"
-    expect last_line(shift)
+    expect shift.last_line()
       == "Supervisor closed the entrance at {exit_5}, so the patrol has to read again"
     reopen_as(shift.supervisor, shift, exit_5, :up)
-    expect last_line(shift)
+    expect shift.last_line()
       == "Supervisor reopened the entrance at {exit_5}, so the patrol has to read again"
-    expect shift.pat.send(Server.patrol.report_not_found(1, shift.briefing(), none, "")) fails e
+    expect report_failure(shift.pat) fails e
       and e.message == "Something has changed. Read the latest news first."
   })
 }
@@ -211,7 +184,7 @@ test "a closed entrance is still offered as the place where they joined" {
     shift = start_shift(:r7)
     _ = shift.open(each(some(Direction.up), none))
     asked = shift.detail().question
-    close_entrance(shift, exit_5, :both)
+    shift.close_entrance(exit_5, :both)
     expect shift.detail().question == asked
     expect asked is some(:where_joined(offered)) and offered.any(it => it.listed.name == exit_5)
   })
@@ -219,10 +192,9 @@ test "a closed entrance is still offered as the place where they joined" {
 
 test "the mark for a call back stays while the entrance that was used is closed" {
   play(() => {
-    shift = at_post(50)
-    take_and_read(shift)
-    shift.pat.send(Server.patrol.report_not_found(1, shift.briefing(), none, ""))
-    close_entrance(shift, exit_5, :up)
+    shift = call_on_r7(:up, post: 50)
+    search_in_vain(shift.pat)
+    shift.close_entrance(exit_5, :up)
     expect shift.detail().summary.needs_call_back
     reopen_as(shift.supervisor, shift, exit_5, :up)
     expect shift.detail().summary.needs_call_back
@@ -231,16 +203,16 @@ test "the mark for a call back stays while the entrance that was used is closed"
 
 test "the mark stays when a nearer entrance reopens, and goes with a new clue" with test_tabs {
   play(() => {
-    shift = at_post(50)
-    close_entrance(shift, exit_5, :up, hours: 1)
-    take_and_read(shift)
+    shift = call_on_r7(:up, post: 50)
+    shift.close_entrance(exit_5, :up, hours: 1)
+    take_and_read(shift.pat)
     expect shift.finding() == "49.5 to 50.5 from {exit_3}"
-    shift.pat.send(Server.patrol.report_not_found(1, shift.briefing(), none, ""))
+    report_failure(shift.pat)
     wait(2h)
     expect shift.finding() == "49.5 to 50.5 from {exit_5}"
     tab = shift.cara.open_tab(each("/", "/requests/1"))
     expect tab.is_visible("Not found: call back")
-    shift.cara.send(Server.interview.add_clue(1, :remark("Cows")))
+    shift.give(:remark("Cows"))
     wait(1s)
     expect not tab.is_visible("Not found: call back")
   })
@@ -248,15 +220,13 @@ test "the mark stays when a nearer entrance reopens, and goes with a new clue" w
 
 test "the side that's left is still left when the searched side's entrance closes" with test_tabs {
   play(() => {
-    shift = at_post(33, none)
-    take_and_read(shift)
-    shift.pat.send(Server.patrol.report_not_found(1, shift.briefing(), :up, ""))
-    close_entrance(shift, exit_3, :up)
+    shift = call_on_r7(none, post: 33)
+    search_in_vain(shift.pat, sides: :up)
+    shift.close_entrance(exit_3, :up)
     tab = shift.cara.open_tab("/requests/1")
     expect tab.texts(css(".entrance strong")) == ["Exit 2 Airport", "Exit 4 Oxley"]
     expect tab.is_visible("Left to search: toward Saltmouth")
-    take_and_read(shift)
-    shift.pat.send(Server.patrol.report_not_found(1, shift.briefing(), :down, ""))
+    search_in_vain(shift.pat, sides: :down)
     wait(1s)
     expect tab.is_visible("Not found: call back")
   })
@@ -267,17 +237,17 @@ test "the side that's left is still left when the searched side's entrance close
 test "each side has its own time, which closing it again replaces" {
   play(() => {
     shift = start_shift(:r7)
-    close_entrance(shift, exit_5, :both)
+    shift.close_entrance(exit_5, :both)
     wait(1h)
-    close_entrance(shift, exit_5, :up, hours: 1)
-    correct(shift, exit_5, it => Landmark { ..it, name: "Exit 5" })
+    shift.close_entrance(exit_5, :up, hours: 1)
+    shift.correct(exit_5, it => Landmark { ..it, name: "Exit 5" })
     wait(59m)
     expect closed_sides(shift) == ["Exit 5 up 11:00", "Exit 5 down 15:00"]
     wait(2m)
     expect closed_sides(shift) == ["Exit 5 down 15:00"]
     wait(59m)
-    correct(shift, "Exit 5", it => Landmark { ..it, entrance: none })
-    correct(shift, "Exit 5", it => Landmark { ..it, entrance: :both })
+    shift.take_away_entrance("Exit 5")
+    shift.correct("Exit 5", it => Landmark { ..it, entrance: :both })
     expect closed_sides(shift).is_empty()
   })
 }
@@ -285,9 +255,9 @@ test "each side has its own time, which closing it again replaces" {
 test "a closure that's made longer isn't ended at its first time" {
   play(() => {
     shift = start_shift(:r7)
-    close_entrance(shift, exit_5, :both, hours: 1)
+    shift.close_entrance(exit_5, :both, hours: 1)
     wait(30m)
-    close_entrance(shift, exit_5, :down, hours: 1)
+    shift.close_entrance(exit_5, :down, hours: 1)
     wait(59m)
     expect closed_sides(shift) == ["{exit_5} down 10:30"]
     wait(2m)
@@ -297,17 +267,17 @@ test "a closure that's made longer isn't ended at its first time" {
 
 test "a reopening on time is news for the patrol, even if the server was down then" {
   play(() => {
-    shift = at_post(50)
-    close_entrance(shift, exit_5, :up, hours: 1)
-    take_and_read(shift)
-    stale = shift.briefing()
+    shift = call_on_r7(:up, post: 50)
+    shift.close_entrance(exit_5, :up, hours: 1)
+    take_and_read(shift.pat)
+    stale = edition_for(shift.pat)
     is_down = each(false, true)
     if is_down { kill() }
     wait(2h)
     if is_down { start([]) }
     wait(1s)
     expect shift.finding() == "49.5 to 50.5 from {exit_5}" and shift.detail().summary.has_unread
-    expect last_line(shift)
+    expect shift.last_line()
       == "The app reopened an entrance when its time was up, so the patrol has to read again"
     expect shift.pat.send(Server.patrol.report_not_found(1, stale, none, "")) fails e
       and e.message == "Something has changed. Read the latest news first."
@@ -316,9 +286,9 @@ test "a reopening on time is news for the patrol, even if the server was down th
 
 test "an entrance reopens once, even if the server crashes or its disk fails" {
   play(() => {
-    shift = at_post(50)
-    close_entrance(shift, exit_5, :up, hours: 1)
-    take_and_read(shift)
+    shift = call_on_r7(:up, post: 50)
+    shift.close_entrance(exit_5, :up, hours: 1)
+    take_and_read(shift.pat)
     wait(1h - 2s)
     simulate(() => wait(4s))
     wait(2m)
@@ -391,7 +361,7 @@ test "on a phone, a landmark's buttons don't overlap" with test_tabs {
 test "a highway that has a closure can be removed" with test_tabs {
   play(() => {
     shift = start_shift(:r7)
-    close_entrance(shift, exit_5, :both, hours: 1)
+    shift.close_entrance(exit_5, :both, hours: 1)
     tab = shift.supervisor.open_tab("/highways/{shift.highway_id}")
     tab.click("Remove highway")
     tab.click("Remove")
@@ -403,7 +373,7 @@ test "a highway that has a closure can be removed" with test_tabs {
 test "a closure outlasts a restart, and everyone sees it until its time is up" with test_tabs {
   play(() => {
     shift = start_shift(:r7)
-    close_entrance(shift, exit_5, :up)
+    shift.close_entrance(exit_5, :up)
     kill()
     start([])
     wait(5h + 59m)
@@ -428,12 +398,12 @@ fn marked_on(tab: BrowserTab) -> List<Text> {
 test "the board and the request pass over a closed entrance, which is marked on its side"
     with test_tabs {
   play(() => {
-    shift = at_post(50)
+    shift = call_on_r7(:up, post: 50)
     other = open_at_post(shift, 44, :down)
     (board, tab) = (shift.pat.open_tab("/"), shift.cara.open_tab("/requests/1"))
     expect tab.texts(css(".figure, .entrance strong")) == ["km 49.5 to 50.5", exit_5]
 
-    close_entrance(shift, exit_5, :up)
+    shift.close_entrance(exit_5, :up)
     wait(1s)
     expect board.texts(css(".where > *")) == [
       "km 49.5 to 50.5 · 1.0 km to search", "Enter at {exit_3}",
@@ -450,10 +420,10 @@ test "the board and the request pass over a closed entrance, which is marked on 
 
 test "with no open entrance, the stretch is still shown, and the patrol is told" with test_tabs {
   play(() => {
-    shift = at_post(80, none)
-    take_and_read(shift)
-    close_entrance(shift, summit, :both)
-    close_entrance(shift, "Exit 8 Highmoor", :down)
+    shift = call_on_r7(none, post: 80)
+    take_and_read(shift.pat)
+    shift.close_entrance(summit, :both)
+    shift.close_entrance("Exit 8 Highmoor", :down)
     tab = shift.pat.open_tab("/requests/1")
     expect tab.texts(css(".figure, .entrance strong"))
       == ["km 79.5 to 80.5", "Exit 6 Quarry Road", "km 80.5 to 79.5", "No open entrance before it"]
@@ -470,10 +440,10 @@ test "with no open entrance, the stretch is still shown, and the patrol is told"
 
 test "a closed request keeps the entrance that it closed with, and marks none" with test_tabs {
   play(() => {
-    shift = at_post(50)
-    take_and_read(shift)
+    shift = call_on_r7(:up, post: 50)
+    take_and_read(shift.pat)
     shift.pat.send(Server.patrol.finish(1, :fixed, ""))
-    close_entrance(shift, exit_5, :up)
+    shift.close_entrance(exit_5, :up)
     tab = shift.cara.open_tab("/requests/1")
     expect tab.texts(css(".entrance strong")) == [exit_5] and marked_on(tab).is_empty()
   })

@@ -1,34 +1,17 @@
 // Searching for a driver who may be on either side.
-import calls { Edit, Seen }
+import calls { Edit }
 import test_tabs { BrowserTab, css }
-import server/scenarios { TestClient, kill, start, wait }
+import server/scenarios { kill, start, wait }
 import ../share/road { Landmark, Route, Sides }
-import ./fixtures { Shift, landmark_named, start_shift }
+import ./fixtures { Shift, call_on_r7, report_failure, search_in_vain, take_and_read }
 import ./highways
 import ./interview
-import ./landmarks
 import ./main { play }
+import ./page_steps { news_on }
 import ./patrol
 import ./people { invited }
 
 with scenarios
-
-// The first request is on the R7, by kilometer post 33.
-fn at_post_33(direction: Direction? = none) -> Shift {
-  shift = start_shift(:r7)
-  shift.cara.send(Server.interview.add_clue(shift.open(direction), :post(33)))
-  shift
-}
-
-fn take_and_read(shift: Shift, van: TestClient) {
-  van.send(Server.patrol.take_request(1))
-  van.send(Server.patrol.confirm_read(1, shift.briefing()))
-}
-
-fn search(shift: Shift, sides: Sides?) {
-  take_and_read(shift, shift.pat)
-  shift.pat.send(Server.patrol.report_not_found(1, shift.briefing(), sides, ""))
-}
 
 fn outlook(shift: Shift) -> Text {
   summary = shift.detail().summary
@@ -40,26 +23,18 @@ fn outlook(shift: Shift) -> Text {
   }
 }
 
-fn take_away_entrance(shift: Shift, name: Str) {
-  listed = landmark_named(shift.cara, name)
-  change = Edit.of(listed, Landmark { ..listed, entrance: none })
-  _ = shift.supervisor.send(Server.landmarks.change(shift.highway_id, listed.id, change))
-}
-
 fn report_on(tab: BrowserTab, choice: Str) {
   tab.click("Couldn't find them")
   tab.click(choice)
   tab.click("Send report")
 }
 
-fn news_on(tab: BrowserTab) -> List<Text> { tab.texts(css(".news li")) }
-
 const toward_highmoor =
   "If toward Highmoor: search km 32.5 to 33.5, entering at Exit 3 Reedham (km 23.0)."
 
 test "the mark for a call back waits until two patrols have searched a side each" with test_tabs {
   play(() => {
-    shift = at_post_33()
+    shift = call_on_r7(none, post: 33)
     van = shift.pat.open_tab("/requests/1")
     van.click("Take this request")
     expect news_on(van) == [
@@ -69,8 +44,7 @@ test "the mark for a call back waits until two patrols have searched a side each
     ]
     wait(1s)
     van.click("I've read this")
-    expect shift.pat.send(Server.patrol.report_not_found(1, shift.briefing(), none, "")) fails e
-      and e.message == "Say which side you searched."
+    expect report_failure(shift.pat) fails e and e.message == "Say which side you searched."
     van.click("Couldn't find them")
     van.click("Send report")
     expect shift.detail().summary.standing is :held(_, _)
@@ -98,8 +72,8 @@ test "the mark for a call back waits until two patrols have searched a side each
 
 test "one report of both sides brings the mark at once" with test_tabs {
   play(() => {
-    shift = at_post_33()
-    take_and_read(shift, shift.pat)
+    shift = call_on_r7(none, post: 33)
+    take_and_read(shift.pat)
     report_on(shift.pat.open_tab("/requests/1"), "Both sides")
     expect outlook(shift) == "call back" and shift.detail().searched.size == 2
     expect shift.detail().log[0].text
@@ -109,8 +83,8 @@ test "one report of both sides brings the mark at once" with test_tabs {
 
 test "the labels under a searched side's drawing are each on one line, and apart" with test_tabs {
   play(() => {
-    shift = at_post_33(each(some(Direction.up), none))
-    search(shift, :up)
+    shift = call_on_r7(each(some(Direction.up), none), post: 33)
+    search_in_vain(shift.pat, sides: :up)
     tab = shift.cara.open_tab("/requests/1")
     labels = css(".strip:has(.searches) .ends > span")
     expect tab.texts(labels) == ["Saltmouth · km 0.0", "Searched in vain", "km 96.0 · Highmoor →"]
@@ -128,34 +102,32 @@ test "the labels under a searched side's drawing are each on one line, and apart
 
 test "a side stays searched while the clues and its stretch stand, whatever its entrance" {
   play(() => {
-    shift = at_post_33()
-    search(shift, :up)
-    search(shift, :up)
+    shift = call_on_r7(none, post: 33)
+    search_in_vain(shift.pat, sides: :up)
+    search_in_vain(shift.pat, sides: :up)
     expect outlook(shift) == "down is left"
-    shift.cara.send(Server.interview.add_clue(1, :remark("Cows")))
+    shift.give(:remark("Cows"))
     expect outlook(shift) == "unsearched"
-    search(shift, :down)
+    search_in_vain(shift.pat, sides: :down)
     expect outlook(shift) == "up is left"
-    shift.cara.send(Server.interview.withdraw_clue(1, :remark("Cows")))
+    shift.withdraw(:remark("Cows"))
     expect outlook(shift) == "down is left"
-    search(shift, :down)
+    search_in_vain(shift.pat, sides: :down)
     expect outlook(shift) == "call back"
-    take_away_entrance(shift, "Exit 4 Oxley")
+    shift.take_away_entrance("Exit 4 Oxley")
     expect outlook(shift) == "call back"
-    listed = landmark_named(shift.cara, "Exit 4 Oxley")
-    shift.add_clue(:ahead, listed.name)
-    search(shift, none)
+    shift.add_clue(:ahead, "Exit 4 Oxley")
+    search_in_vain(shift.pat)
     expect outlook(shift) == "call back"
-    moving = Edit.of(listed, Landmark { ..listed, km: 33.4 })
-    _ = shift.supervisor.send(Server.landmarks.change(shift.highway_id, listed.id, moving))
+    shift.correct("Exit 4 Oxley", it => Landmark { ..it, km: 33.4 })
     expect outlook(shift) == "unsearched"
   })
 }
 
 test "choosing a side that nobody searched doesn't bring the mark, or show a search" {
   play(() => {
-    shift = at_post_33()
-    search(shift, :up)
+    shift = call_on_r7(none, post: 33)
+    search_in_vain(shift.pat, sides: :up)
     shift.cara.send(Server.interview.set_direction(1, :down))
     expect outlook(shift) == "unsearched" and shift.detail().searched.is_empty()
     shift.cara.send(Server.interview.set_direction(1, :up))
@@ -165,12 +137,12 @@ test "choosing a side that nobody searched doesn't bring the mark, or show a sea
 
 test "a search in a chosen direction leaves the other side, once the desk isn't sure" {
   play(() => {
-    shift = at_post_33(some(:down))
-    search(shift, none)
+    shift = call_on_r7(:down, post: 33)
+    search_in_vain(shift.pat)
     shift.cara.send(Server.interview.set_direction(1, none))
     expect outlook(shift) == "up is left"
     shift.cara.send(Server.interview.set_direction(1, :up))
-    search(shift, none)
+    search_in_vain(shift.pat)
 
     // With a chosen direction, only the last search counts.
     shift.cara.send(Server.interview.set_direction(1, :down))
@@ -180,7 +152,7 @@ test "a search in a chosen direction leaves the other side, once the desk isn't 
 
 test "with one side worked out, a search needn't name it, and can't name the other" with test_tabs {
   play(() => {
-    shift = at_post_33()
+    shift = call_on_r7(none, post: 33)
     shift.add_clue(:passed, "Exit 4 Oxley")
     shift.pat.send(Server.patrol.take_request(1))
     van = shift.pat.open_tab("/requests/1")
@@ -189,24 +161,24 @@ test "with one side worked out, a search needn't name it, and can't name the oth
     ]
     van.click("I've read this")
     for sides in [Sides.up, Sides.both] {
-      expect shift.pat.send(Server.patrol.report_not_found(1, shift.briefing(), sides, "")) fails e
+      expect report_failure(shift.pat, sides: sides) fails e
         and e.message == "That side has no stretch to search."
     }
 
     van.click("Couldn't find them")
     van.click("Send report")
     expect outlook(shift) == "call back"
-    shift.cara.send(Server.interview.withdraw_clue(1, shift.clue(:passed, "Exit 4 Oxley")))
+    shift.withdraw(shift.clue(:passed, "Exit 4 Oxley"))
     expect outlook(shift) == "unsearched" and shift.detail().searched.map(it => it.side) == [:down]
   })
 }
 
 test "a search on a conflict brings the mark, and marks neither side" {
   play(() => {
-    shift = at_post_33(each(none, some(Direction.up)))
-    shift.cara.send(Server.interview.add_clue(1, :post(60)))
+    shift = call_on_r7(each(none, some(Direction.up)), post: 33)
+    shift.give(:post(60))
     expect outlook(shift) == "unsearched"
-    search(shift, none)
+    search_in_vain(shift.pat)
     expect outlook(shift) == "call back" and shift.detail().searched.is_empty()
     expect shift.detail().log[0].text == "searched and found nobody"
   })
@@ -215,8 +187,8 @@ test "a search on a conflict brings the mark, and marks neither side" {
 test "either entrance and the desk's choice are news, and a closing keeps both stretches"
     with test_tabs {
   play(() => {
-    shift = at_post_33()
-    take_and_read(shift, shift.pat)
+    shift = call_on_r7(none, post: 33)
+    take_and_read(shift.pat)
     route = shift.detail().summary.route
     for renamed in [Route { ..route, low_end: "Oak" }, Route { ..route, high_end: "Yew" }] {
       expect shift.supervisor.send(
@@ -224,7 +196,7 @@ test "either entrance and the desk's choice are news, and a closing keeps both s
       ) fails e and e.message.contains("may be heading toward")
     }
 
-    take_away_entrance(shift, "Exit 4 Oxley")
+    shift.take_away_entrance("Exit 4 Oxley")
     van = shift.pat.open_tab("/requests/1")
     both: List<Text> = [
       toward_highmoor,
@@ -246,7 +218,7 @@ test "either entrance and the desk's choice are news, and a closing keeps both s
     expect_unread(shift)
 
     shift.pat.send(Server.patrol.finish(1, :fixed, ""))
-    take_away_entrance(shift, "Exit 3 Reedham")
+    shift.take_away_entrance("Exit 3 Reedham")
     expect shift.cara.open_tab("/requests/1").texts(css(".figure, .entrance strong"))
       == ["km 32.5 to 33.5", "Exit 3 Reedham", "km 33.5 to 32.5", "Exit 5 Thornbury"]
   })
@@ -254,7 +226,7 @@ test "either entrance and the desk's choice are news, and a closing keeps both s
 
 fn expect_unread(shift: Shift) {
   for sides in Sides.all {
-    expect shift.pat.send(Server.patrol.report_not_found(1, shift.briefing(), sides, "")) fails e
+    expect report_failure(shift.pat, sides: sides) fails e
       and e.message == "Something has changed. Read the latest news first."
   }
 }
@@ -262,9 +234,9 @@ fn expect_unread(shift: Shift) {
 test "a patrol is told that the desk is no longer sure, even if its stretch is the same"
     with test_tabs {
   play(() => {
-    shift = at_post_33(some(:up))
+    shift = call_on_r7(:up, post: 33)
     shift.add_clue(:passed, "Exit 3 Reedham")
-    take_and_read(shift, shift.pat)
+    take_and_read(shift.pat)
     shift.cara.send(Server.interview.set_direction(1, none))
     expect news_on(shift.pat.open_tab("/requests/1")) == [
       "The desk is no longer sure which way the driver was heading.",
