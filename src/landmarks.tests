@@ -1,10 +1,12 @@
 import test_tabs { css }
 import server/scenarios { wait }
 import ./account { signed_in }
-import ./fixtures { add_a1, landmark_named }
-import ./main { play }
-import ./people { invited }
+import ./fixtures { add_a1, landmark_named, start_shift }
 import ./highways
+import ./interview
+import ./main { play }
+import ./patrol
+import ./people { invited }
 
 with scenarios
 
@@ -188,5 +190,47 @@ test "a landmark isn't changed or removed from a screen that's out of date" {
     expect admin.send(moving) fails e and e.code == "changed_elsewhere"
     expect admin.send(Server.landmarks.remove(id, Seen.of(bridge))) fails e
       and e.code == "changed_elsewhere"
+  })
+}
+
+// ## While an open request's clue names it
+
+test "a stretch follows a landmark that's corrected, which can't be removed meanwhile" {
+  play(() => {
+    shift = start_shift()
+    _ = shift.open()
+    shift.add_clue(:passed, "Iron Bridge")
+    if each(false, true) { shift.pat.send(Server.patrol.take_request(1)) }
+    bridge = landmark_named(shift.cara, "Iron Bridge")
+    change = Edit.of(bridge, Landmark { ..bridge, km: 17 })
+    moved = shift.supervisor.send(Server.landmarks.change(shift.highway_id, bridge.id, change))
+    expect shift.finding() == "17.0 to 50.0 from Exit 1 Alder"
+    expect shift.supervisor.send(Server.landmarks.remove(shift.highway_id, Seen.of(moved))) fails e
+      and e.message == "A clue in request 1 names it. Remove it once that's closed."
+  })
+}
+
+test "an order names two different landmarks that are listed, and neither can then be removed" {
+  play(() => {
+    shift = start_shift()
+    number = shift.open()
+    (birch, bridge) =
+      (landmark_named(shift.cara, "Exit 2 Birch"), landmark_named(shift.cara, "Iron Bridge"))
+    has_passed = each(true, false)
+    expect shift.cara.send(
+      Server.interview.add_clue(number, :order(birch.id, birch.id, has_passed))
+    ) fails e and e.message == "Choose two different landmarks."
+    for (since_id, next_id) in [(birch.id, "tower"), ("tower", birch.id)] {
+      expect shift.cara.send(
+        Server.interview.add_clue(number, :order(since_id, next_id, has_passed))
+      ) fails e and e.kind is :not_found
+    }
+
+    shift.cara.send(Server.interview.add_clue(number, :order(birch.id, bridge.id, has_passed)))
+    for named in [birch, bridge] {
+      expect shift.supervisor.send(
+        Server.landmarks.remove(shift.highway_id, Seen.of(named))
+      ) fails e and e.message == "A clue in request 1 names it. Remove it once that's closed."
+    }
   })
 }

@@ -2,10 +2,11 @@
 import test_tabs { BoundingBox, BrowserTab, css }
 import server/scenarios { TestClient, wait }
 import ../share/clues { Relation }
+import ../share/road { Direction }
 import ./fixtures { Shift, call_on_r7, exit_3, exit_5, start_shift }
 import ./interview
 import ./main { play }
-import ./page_steps { not_yet, press, question_on, yes }
+import ./page_steps { finding_on, not_yet, press, question_on, yes }
 
 with scenarios
 
@@ -25,7 +26,70 @@ fn is_told(tab: BrowserTab) -> Bool {
   tab.texts(css("[role=alert]")).any(it => it.contains("changed"))
 }
 
-// ## An answer
+// ## An answer is stopped once a colleague has brought another question
+
+test "an answer isn't recorded for a question that came while the caller was thinking"
+    with test_tabs {
+  play(() => {
+    shift = start_shift()
+    tab = shift.cara.open_tab("/requests/{shift.open()}")
+    tab.click("Not sure, or none of these")
+    expect tab.is_visible("“Have you passed Iron Bridge?”")
+    shift.supervisor.send(Server.interview.add_clue(1, shift.clue(:passed, "Exit 2 Birch")))
+    wait(3s)
+    expect tab.is_visible("“Have you passed North Services?”")
+
+    (button, logged) = each(
+      ("Yes, passed it", "added a clue: Passed North Services"),
+      (not_yet, "added a clue: North Services is still ahead"),
+      ("Not sure", "asked about North Services, and the caller wasn't sure"),
+    )
+    tab.click(button)
+    expect shift.detail().log[0].text == "added a clue: Passed Exit 2 Birch"
+    expect tab.screen().contains("this has changed")
+
+    wait(1s)
+    tab.click(button)
+    expect shift.detail().log[0].text == logged
+  })
+}
+
+test "a press is stopped once if someone else's clue has changed the entrances on offer"
+    with test_tabs {
+  play(() => {
+    shift = start_shift(:r7)
+    tab = shift.cara.open_tab("/requests/{shift.open()}")
+    shift.supervisor.send(Server.interview.add_clue(1, shift.clue(:ahead, "Windmill Services")))
+    wait(3s)
+    tab.click("Exit 2 Airport")
+    expect tab.screen().contains("this has changed") and tab.count(css(".clue")) == 1
+    wait(1s)
+    tab.click("Exit 2 Airport")
+    expect finding_on(tab)[0] == "km 11.4 to 40.3"
+  })
+}
+
+test "a press is stopped once if someone else's choice of direction has changed the question"
+    with test_tabs {
+  play(() => {
+    shift = start_shift(:r7)
+    (first, second) = each<(Direction?, Direction?)>((some(:up), none), (none, some(:up)))
+    number = shift.open(first)
+    shift.add_clue(:joined, "Exit 7 Coldwell")
+    tab = shift.cara.open_tab("/requests/{number}")
+    shift.supervisor.send(Server.interview.set_direction(number, second))
+    wait(3s)
+    press(tab, yes)
+    expect tab.screen().contains("this has changed") and tab.count(css(".clue")) == 1
+    press(tab, yes)
+    expect tab.texts(css(".clue"))[1]
+      == if second is none {
+        "Passed Deer Crossing after Exit 7 Coldwell"
+      } else {
+        "Passed Deer Crossing"
+      }
+  })
+}
 
 test "an answer is stopped once, after a colleague has corrected where they joined" with test_tabs {
   play(() => {
@@ -83,6 +147,20 @@ test "an answer is stopped once if the page hadn't yet heard of the new question
   })
 }
 
+test "an entrance isn't saved if someone else's clue has just ruled it out" with test_tabs {
+  play(() => {
+    shift = start_shift(:r7)
+    tab = shift.cara.open_tab("/requests/{shift.open()}")
+    tab.set_network(:late_request(2s))
+    tab.click("Exit 6 Quarry Road")
+    shift.supervisor.send(Server.interview.add_clue(1, shift.clue(:ahead, "Windmill Services")))
+    tab.set_network(:ok)
+    wait(10s)
+    expect tab.texts(css(".clue")) == ["Windmill Services is still ahead"]
+    expect tab.screen().contains("changed")
+  })
+}
+
 test "an answer is stopped if a colleague's change came with one of the call taker's own"
     with test_tabs {
   play(() => {
@@ -102,6 +180,17 @@ test "an answer is stopped if a colleague's change came with one of the call tak
     given = saved_clues(shift)
     tab.click(not_yet)
     expect saved_clues(shift) == given and is_told(tab)
+  })
+}
+
+test "a double click doesn't answer the next question too" with test_tabs {
+  play(() => {
+    shift = start_shift()
+    tab = shift.cara.open_tab("/requests/{shift.open()}")
+    tab.double_click("Exit 1 Alder")
+    wait(1s)
+    tab.double_click("Yes, passed it")
+    expect tab.texts(css(".clue")) == ["Joined at Exit 1 Alder", "Passed Iron Bridge"]
   })
 }
 
@@ -170,7 +259,7 @@ test "after any two changes by others, an answer is stopped just if another ques
   })
 }
 
-// ## A press where a button was
+// ## A press is stopped for a second after its part of the screen has changed
 
 // The middle of a button, from the page's top left corner.
 fn aim_at(tab: BrowserTab, button: Str) -> (F64, F64) {
