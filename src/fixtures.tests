@@ -99,6 +99,13 @@ pub fn call_on_r7(
   shift
 }
 
+// A pair's landmarks toward Highmoor and toward Saltmouth.
+pub fn Shift.pair(self, name: Str) -> (Landmark, Landmark) {
+  named = @cara.send(Server.highways.one(@highway_id)).landmarks.filter(it => it.name == name)
+  [up, down] = named.sorted_by(it => it.sides is :down) else panic("{name} isn't a pair")
+  (up, down)
+}
+
 // ## The supervisor's steps
 
 pub fn Shift.paste(self, rows: Str) {
@@ -121,6 +128,16 @@ pub fn Shift.close_entrance(self, name: Str, sides: Sides, hours: Hours = 6) {
   @supervisor.send(Server.roadworks.close(@highway_id, id, sides, hours))
 }
 
+pub fn Shift.reopens_at(self, name: Str, side: Direction) -> Moment? {
+  id = landmark_named(@cara, name).id
+  @cara.send(Server.highways.one(@highway_id)).closures.until(id, side)
+}
+
+pub fn Shift.reopen_as(self, client: TestClient, name: Str, side: Direction) {
+  seen = Seen.of(@reopens_at(name, side) else panic("it isn't closed"))
+  client.send(Server.roadworks.reopen(@highway_id, landmark_named(client, name).id, side, seen))
+}
+
 // ## The call taker's steps, which are for the first request unless they're given a number
 
 // Returns the request's number.
@@ -140,7 +157,9 @@ pub fn Shift.passed_after(self, next: Str, since: Str) -> SavedClue {
 }
 
 pub fn Shift.give(self, clue: SavedClue) { @cara.send(Server.interview.add_clue(1, clue)) }
+
 pub fn Shift.add_clue(self, relation: Relation, name: Str) { @give(@clue(relation, name)) }
+
 pub fn Shift.withdraw(self, clue: SavedClue) { @cara.send(Server.interview.withdraw_clue(1, clue)) }
 
 pub fn Shift.add_and_withdraw(self, clue: SavedClue) {

@@ -3,10 +3,7 @@ import calls { Edit, Seen }
 import test_tabs { BrowserTab, css }
 import server/scenarios
 import ../share/road { Direction, Landmark }
-import ./fixtures {
-  Shift, call_on_r7, exit_5, fenby, fenby_rows, search_in_vain, start_shift, take_and_read,
-}
-import ./highways
+import ./fixtures { call_on_r7, exit_5, fenby, fenby_rows, start_shift }
 import ./landmarks
 import ./main { play }
 import ./page_steps { not_sure, press, question_on, sides_on, worked_out }
@@ -61,18 +58,10 @@ test "passing a pair fits both sides, so it isn't taken for the best question" w
   })
 }
 
-// The pair's listings toward Highmoor and toward Saltmouth.
-fn listings(shift: Shift, name: Str) -> (Landmark, Landmark) {
-  named =
-    shift.cara.send(Server.highways.one(shift.highway_id)).landmarks.filter(it => it.name == name)
-  [up, down] = named.sorted_by(it => it.sides is :down) else panic("{name} isn't a pair")
-  (up, down)
-}
-
 test "a clue about one listing is a clue about the other" {
   play(() => {
     shift = call_on_r7(none, pasted: fenby_rows)
-    (up, down) = listings(shift, fenby)
+    (up, down) = shift.pair(fenby)
     (one, other) = each((up, down), (down, up))
     shift.give(:landmark(one.id, :joined, none))
     expect shift.give(:landmark(other.id, :joined, none)) fails e
@@ -134,41 +123,12 @@ test "a pair is asked about by each side's looks, and not again if the caller is
   })
 }
 
-test "a searched side stays searched if its clue is given again by the other listing" {
-  play(() => {
-    shift = call_on_r7(:down, pasted: fenby_rows)
-    (up, down) = listings(shift, fenby)
-    shift.give(:landmark(up.id, :passed, none))
-    search_in_vain(shift.pat)
-    shift.withdraw(:landmark(up.id, :passed, none))
-    expect not shift.detail().summary.needs_call_back
-    shift.give(:landmark(down.id, :passed, none))
-    expect shift.detail().summary.needs_call_back
-  })
-}
-
-test "listing the other side's half later widens a clue, which is news for the patrol"
-    with test_tabs {
-  play(() => {
-    shift = start_shift(:r7)
-    _ = shift.open(none)
-    shift.add_clue(:passed, "Pinewood Rest Area")
-    take_and_read(shift.pat)
-    shift.paste("58,service area,PINEWOOD rest area,Highmoor")
-    expect shift.pat.open_tab("/requests/1").texts(css(".news li")) == [
-      "Corrected: Passed Pinewood Rest Area (km 58.0 or 57.7)",
-      "If toward Highmoor: search km 58.0 to 96.0, entering at {exit_5} (km 46.8).",
-      "If toward Saltmouth: search km 57.7 to 0.0, entering at Exit 6 Quarry Road (km 63.2).",
-    ]
-  })
-}
-
 test "an answer in a chosen direction stays with that side's listing, if either is renamed"
     with test_tabs {
   play(() => {
     shift = call_on_r7(:down, pasted: fenby_rows)
     press(shift.cara.open_tab("/requests/1"), fenby)
-    (up, down) = listings(shift, fenby)
+    (up, down) = shift.pair(fenby)
     was = each(up, down)
     change = Edit.of(was, Landmark { ..was, name: "Exit 3b Fenby" })
     _ = shift.supervisor.send(Server.landmarks.change(shift.highway_id, was.id, change))

@@ -1,12 +1,10 @@
+// Closing and reopening entrances. news.tests and searches.tests have what that means for a patrol.
 import calls { Edit }
 import tasks
 import test_tabs { BrowserTab, css }
-import server/scenarios { TestClient, kill, start, wait }
+import server/scenarios { kill, start, wait }
 import ../share/road { Km, Landmark, Route }
-import ./fixtures {
-  Shift, call_on_r7, edition_for, exit_3, exit_5, landmark_named, report_failure, search_in_vain,
-  start_shift, take_and_read,
-}
+import ./fixtures { Shift, call_on_r7, exit_3, exit_5, landmark_named, start_shift, take_and_read }
 import ./highways
 import ./interview
 import ./main { play }
@@ -21,18 +19,6 @@ fn open_at_post(shift: Shift, km: Km, direction: Direction? = some(:up)) -> Int 
   number = shift.open(direction)
   shift.cara.send(Server.interview.add_clue(number, :post(km)))
   number
-}
-
-fn reopens_at(shift: Shift, name: Str, side: Direction) -> Moment? {
-  id = landmark_named(shift.cara, name).id
-  shift.cara.send(Server.highways.one(shift.highway_id)).closures.until(id, side)
-}
-
-fn reopen_as(client: TestClient, shift: Shift, name: Str, side: Direction) {
-  seen = Seen.of(reopens_at(shift, name, side) else panic("it isn't closed"))
-  client.send(
-    Server.roadworks.reopen(shift.highway_id, landmark_named(client, name).id, side, seen)
-  )
 }
 
 // Each closed side, with the hour and minute in UTC that it reopens.
@@ -53,7 +39,7 @@ test "each side enters at its own last open entrance, if it has one" {
       == "79.5 to 80.5 from Exit 6 Quarry Road or 79.5 to 80.5 from Exit 8 Highmoor"
     shift.close_entrance("Exit 8 Highmoor", :down)
     expect shift.finding() == "79.5 to 80.5 from Exit 6 Quarry Road or 79.5 to 80.5 from nowhere"
-    reopen_as(shift.supervisor, shift, summit, :up)
+    shift.reopen_as(shift.supervisor, summit, :up)
     expect shift.finding() == "79.5 to 80.5 from {summit} or 79.5 to 80.5 from nowhere"
     expect closed_sides(shift) == ["{summit} down 15:00", "Exit 8 Highmoor down 15:00"]
   })
@@ -89,7 +75,7 @@ test "the server takes only a whole number of hours from 1 to 168" {
       expect status == if hours == "168" { 200 } else { 400 }
     }
 
-    expect "{reopens_at(shift, exit_5, :up) else panic("it's closed")}".starts_with(
+    expect "{shift.reopens_at(exit_5, :up) else panic("it's closed")}".starts_with(
       "2027-03-08T09:00"
     )
   })
@@ -102,7 +88,7 @@ test "a call taker or a patrol driver can neither close an entrance nor reopen o
     client = each(shift.cara, shift.pat)
     closing = Server.roadworks.close(shift.highway_id, landmark_named(client, exit_3).id, :up, 6)
     expect client.send(closing) fails e and e.kind is :forbidden
-    expect reopen_as(client, shift, exit_5, :up) fails e and e.kind is :forbidden
+    expect shift.reopen_as(client, exit_5, :up) fails e and e.kind is :forbidden
     expect closed_sides(shift) == ["{exit_5} up 15:00"]
   })
 }
@@ -147,35 +133,13 @@ test "if a reopening and a longer closure race, the entrance ends up closed" {
       shift = start_shift(:r7)
       shift.close_entrance(exit_5, :up)
       id = landmark_named(shift.cara, exit_5).id
-      seen = Seen.of(reopens_at(shift, exit_5, :up) else panic("it's closed"))
+      seen = Seen.of(shift.reopens_at(exit_5, :up) else panic("it's closed"))
       reopening = Server.roadworks.reopen(shift.highway_id, id, :up, seen)
       sends = [reopening, Server.roadworks.close(shift.highway_id, id, :up, 8)]
       _ = tasks.map_index(2, i => shift.supervisor.post_call(sends[i]))
       expect shift.supervisor.send(reopening) fails e and e.code == "changed_elsewhere"
       expect closed_sides(shift) == ["{exit_5} up 17:00"]
     })
-  })
-}
-
-test "a closure is news only if it moves the patrol's entrance, and still is once it's reopened" {
-  play(() => {
-    shift = call_on_r7(:up, post: 50)
-    shift.add_clue(:joined, exit_3)
-    take_and_read(shift.pat)
-    shift.close_entrance(exit_3, :both)
-    shift.close_entrance(exit_5, :down)
-    expect not shift.detail().summary.has_unread
-    expect shift.finding() == "49.5 to 50.5 from {exit_5}"
-
-    shift.close_entrance(exit_5, :up)
-    expect shift.finding() == "49.5 to 50.5 from Exit 2 Airport"
-    expect shift.last_line()
-      == "Supervisor closed the entrance at {exit_5}, so the patrol has to read again"
-    reopen_as(shift.supervisor, shift, exit_5, :up)
-    expect shift.last_line()
-      == "Supervisor reopened the entrance at {exit_5}, so the patrol has to read again"
-    expect report_failure(shift.pat) fails e
-      and e.message == "Something has changed. Read the latest news first."
   })
 }
 
@@ -187,48 +151,6 @@ test "a closed entrance is still offered as the place where they joined" {
     shift.close_entrance(exit_5, :both)
     expect shift.detail().question == asked
     expect asked is some(:where_joined(offered)) and offered.any(it => it.listed.name == exit_5)
-  })
-}
-
-test "the mark for a call back stays while the entrance that was used is closed" {
-  play(() => {
-    shift = call_on_r7(:up, post: 50)
-    search_in_vain(shift.pat)
-    shift.close_entrance(exit_5, :up)
-    expect shift.detail().summary.needs_call_back
-    reopen_as(shift.supervisor, shift, exit_5, :up)
-    expect shift.detail().summary.needs_call_back
-  })
-}
-
-test "the mark stays when a nearer entrance reopens, and goes with a new clue" with test_tabs {
-  play(() => {
-    shift = call_on_r7(:up, post: 50)
-    shift.close_entrance(exit_5, :up, hours: 1)
-    take_and_read(shift.pat)
-    expect shift.finding() == "49.5 to 50.5 from {exit_3}"
-    report_failure(shift.pat)
-    wait(2h)
-    expect shift.finding() == "49.5 to 50.5 from {exit_5}"
-    tab = shift.cara.open_tab(each("/", "/requests/1"))
-    expect tab.is_visible("Not found: call back")
-    shift.give(:remark("Cows"))
-    wait(1s)
-    expect not tab.is_visible("Not found: call back")
-  })
-}
-
-test "the side that's left is still left when the searched side's entrance closes" with test_tabs {
-  play(() => {
-    shift = call_on_r7(none, post: 33)
-    search_in_vain(shift.pat, sides: :up)
-    shift.close_entrance(exit_3, :up)
-    tab = shift.cara.open_tab("/requests/1")
-    expect tab.texts(css(".entrance strong")) == ["Exit 2 Airport", "Exit 4 Oxley"]
-    expect tab.is_visible("Left to search: toward Saltmouth")
-    search_in_vain(shift.pat, sides: :down)
-    wait(1s)
-    expect tab.is_visible("Not found: call back")
   })
 }
 
@@ -262,25 +184,6 @@ test "a closure that's made longer isn't ended at its first time" {
     expect closed_sides(shift) == ["{exit_5} down 10:30"]
     wait(2m)
     expect closed_sides(shift).is_empty()
-  })
-}
-
-test "a reopening on time is news for the patrol, even if the server was down then" {
-  play(() => {
-    shift = call_on_r7(:up, post: 50)
-    shift.close_entrance(exit_5, :up, hours: 1)
-    take_and_read(shift.pat)
-    stale = edition_for(shift.pat)
-    is_down = each(false, true)
-    if is_down { kill() }
-    wait(2h)
-    if is_down { start([]) }
-    wait(1s)
-    expect shift.finding() == "49.5 to 50.5 from {exit_5}" and shift.detail().summary.has_unread
-    expect shift.last_line()
-      == "The app reopened an entrance when its time was up, so the patrol has to read again"
-    expect shift.pat.send(Server.patrol.report_not_found(1, stale, none, "")) fails e
-      and e.message == "Something has changed. Read the latest news first."
   })
 }
 

@@ -1,10 +1,11 @@
-// Searching for a driver who may be on either side.
-import calls { Edit }
+// What failed searches add up to: the side that's left, and the mark for a call back.
 import test_tabs { BrowserTab, css }
 import server/scenarios { kill, start, wait }
-import ../share/road { Landmark, Route, Sides }
-import ./fixtures { Shift, call_on_r7, report_failure, search_in_vain, take_and_read }
-import ./highways
+import ../share/road { Landmark, Sides }
+import ./fixtures {
+  Shift, call_on_r7, edition_for, exit_3, exit_5, fenby, fenby_rows, report_failure, search_in_vain,
+  start_shift, take_and_read,
+}
 import ./interview
 import ./main { play }
 import ./page_steps { news_on }
@@ -29,8 +30,26 @@ fn report_on(tab: BrowserTab, choice: Str) {
   tab.click("Send report")
 }
 
-const toward_highmoor =
-  "If toward Highmoor: search km 32.5 to 33.5, entering at Exit 3 Reedham (km 23.0)."
+// ## What a search covers
+
+test "a failed search puts the request back, for a call back until there's a new clue" {
+  play(() => {
+    shift = start_shift()
+    shift.send_pat()
+    shift.pat.send(Server.patrol.report_not_found(1, edition_for(shift.pat), none, "Thick fog"))
+    detail = shift.detail()
+    expect detail.summary.standing is :waiting and detail.summary.needs_call_back
+    expect detail.log[0].text == "searched km 18.0 to 36.0 and found nobody: “Thick fog”"
+    expect shift.finding() == "18.0 to 36.0 from Exit 2 Birch"
+    shift.add_clue(:passed, "Iron Bridge")
+    expect not shift.detail().summary.needs_call_back
+
+    // The other side hasn't been searched.
+    expect shift.detail().searched.size == 1
+    shift.cara.send(Server.interview.set_direction(1, :down))
+    expect shift.detail().searched.is_empty()
+  })
+}
 
 test "the mark for a call back waits until two patrols have searched a side each" with test_tabs {
   play(() => {
@@ -39,7 +58,7 @@ test "the mark for a call back waits until two patrols have searched a side each
     van.click("Take this request")
     expect news_on(van) == [
       "Can see kilometer post 33.0",
-      toward_highmoor,
+      "If toward Highmoor: search km 32.5 to 33.5, entering at Exit 3 Reedham (km 23.0).",
       "If toward Saltmouth: search km 33.5 to 32.5, entering at Exit 4 Oxley (km 34.5).",
     ]
     wait(1s)
@@ -81,75 +100,6 @@ test "one report of both sides brings the mark at once" with test_tabs {
   })
 }
 
-test "the labels under a searched side's drawing are each on one line, and apart" with test_tabs {
-  play(() => {
-    shift = call_on_r7(each(some(Direction.up), none), post: 33)
-    search_in_vain(shift.pat, sides: :up)
-    tab = shift.cara.open_tab("/requests/1")
-    labels = css(".strip:has(.searches) .ends > span")
-    expect tab.texts(labels) == ["Saltmouth · km 0.0", "Searched in vain", "km 96.0 · Highmoor →"]
-    for width in [320, 360, 800, 1280] {
-      tab.resize(width, 800)
-      [first, middle, last] = tab.bounding_boxes(labels) else panic("there are three")
-
-      // A line of this text is about 17 pixels high.
-      expect [first, middle, last].all(it => it.height < 25.0)
-      expect not (first.overlaps(middle) or middle.overlaps(last) or first.overlaps(last))
-      expect not tab.overflows_horizontally(css(".strip:has(.searches) .ends"))
-    }
-  })
-}
-
-test "a side stays searched while the clues and its stretch stand, whatever its entrance" {
-  play(() => {
-    shift = call_on_r7(none, post: 33)
-    search_in_vain(shift.pat, sides: :up)
-    search_in_vain(shift.pat, sides: :up)
-    expect outlook(shift) == "down is left"
-    shift.give(:remark("Cows"))
-    expect outlook(shift) == "unsearched"
-    search_in_vain(shift.pat, sides: :down)
-    expect outlook(shift) == "up is left"
-    shift.withdraw(:remark("Cows"))
-    expect outlook(shift) == "down is left"
-    search_in_vain(shift.pat, sides: :down)
-    expect outlook(shift) == "call back"
-    shift.take_away_entrance("Exit 4 Oxley")
-    expect outlook(shift) == "call back"
-    shift.add_clue(:ahead, "Exit 4 Oxley")
-    search_in_vain(shift.pat)
-    expect outlook(shift) == "call back"
-    shift.correct("Exit 4 Oxley", it => Landmark { ..it, km: 33.4 })
-    expect outlook(shift) == "unsearched"
-  })
-}
-
-test "choosing a side that nobody searched doesn't bring the mark, or show a search" {
-  play(() => {
-    shift = call_on_r7(none, post: 33)
-    search_in_vain(shift.pat, sides: :up)
-    shift.cara.send(Server.interview.set_direction(1, :down))
-    expect outlook(shift) == "unsearched" and shift.detail().searched.is_empty()
-    shift.cara.send(Server.interview.set_direction(1, :up))
-    expect outlook(shift) == "call back"
-  })
-}
-
-test "a search in a chosen direction leaves the other side, once the desk isn't sure" {
-  play(() => {
-    shift = call_on_r7(:down, post: 33)
-    search_in_vain(shift.pat)
-    shift.cara.send(Server.interview.set_direction(1, none))
-    expect outlook(shift) == "up is left"
-    shift.cara.send(Server.interview.set_direction(1, :up))
-    search_in_vain(shift.pat)
-
-    // With a chosen direction, only the last search counts.
-    shift.cara.send(Server.interview.set_direction(1, :down))
-    expect outlook(shift) == "unsearched"
-  })
-}
-
 test "with one side worked out, a search needn't name it, and can't name the other" with test_tabs {
   play(() => {
     shift = call_on_r7(none, post: 33)
@@ -184,63 +134,167 @@ test "a search on a conflict brings the mark, and marks neither side" {
   })
 }
 
-test "either entrance and the desk's choice are news, and a closing keeps both stretches"
-    with test_tabs {
+test "the labels under a searched side's drawing are each on one line, and apart" with test_tabs {
   play(() => {
-    shift = call_on_r7(none, post: 33)
-    take_and_read(shift.pat)
-    route = shift.detail().summary.route
-    for renamed in [Route { ..route, low_end: "Oak" }, Route { ..route, high_end: "Yew" }] {
-      expect shift.supervisor.send(
-        Server.highways.change(shift.highway_id, Edit.of(route, renamed))
-      ) fails e and e.message.contains("may be heading toward")
+    shift = call_on_r7(each(some(Direction.up), none), post: 33)
+    search_in_vain(shift.pat, sides: :up)
+    tab = shift.cara.open_tab("/requests/1")
+    labels = css(".strip:has(.searches) .ends > span")
+    expect tab.texts(labels) == ["Saltmouth · km 0.0", "Searched in vain", "km 96.0 · Highmoor →"]
+    for width in [320, 360, 800, 1280] {
+      tab.resize(width, 800)
+      [first, middle, last] = tab.bounding_boxes(labels) else panic("there are three")
+
+      // A line of this text is about 17 pixels high.
+      expect [first, middle, last].all(it => it.height < 25.0)
+      expect not (first.overlaps(middle) or middle.overlaps(last) or first.overlaps(last))
+      expect not tab.overflows_horizontally(css(".strip:has(.searches) .ends"))
     }
-
-    shift.take_away_entrance("Exit 4 Oxley")
-    van = shift.pat.open_tab("/requests/1")
-    both: List<Text> = [
-      toward_highmoor,
-      "If toward Saltmouth: search km 33.5 to 32.5, entering at Exit 5 Thornbury (km 46.8).",
-    ]
-    expect news_on(van) == both
-    expect_unread(shift)
-    van.click("I've read this")
-
-    shift.cara.send(Server.interview.set_direction(1, :up))
-    wait(3s)
-    expect news_on(van) == [
-      "The desk now says that the driver was heading toward Highmoor.",
-      "Search km 32.5 to 33.5, entering at Exit 3 Reedham (km 23.0).",
-    ]
-    shift.cara.send(Server.interview.set_direction(1, none))
-    wait(3s)
-    expect news_on(van) == ["Something was changed and changed back."] + both
-    expect_unread(shift)
-
-    shift.pat.send(Server.patrol.finish(1, :fixed, ""))
-    shift.take_away_entrance("Exit 3 Reedham")
-    expect shift.cara.open_tab("/requests/1").texts(css(".figure, .entrance strong"))
-      == ["km 32.5 to 33.5", "Exit 3 Reedham", "km 33.5 to 32.5", "Exit 5 Thornbury"]
   })
 }
 
-fn expect_unread(shift: Shift) {
-  for sides in Sides.all {
-    expect report_failure(shift.pat, sides: sides) fails e
-      and e.message == "Something has changed. Read the latest news first."
-  }
+// ## When the clues or the direction change
+
+test "a side stays searched while the clues and its stretch stand, whatever its entrance" {
+  play(() => {
+    shift = call_on_r7(none, post: 33)
+    search_in_vain(shift.pat, sides: :up)
+    search_in_vain(shift.pat, sides: :up)
+    expect outlook(shift) == "down is left"
+    shift.give(:remark("Cows"))
+    expect outlook(shift) == "unsearched"
+    search_in_vain(shift.pat, sides: :down)
+    expect outlook(shift) == "up is left"
+    shift.withdraw(:remark("Cows"))
+    expect outlook(shift) == "down is left"
+    search_in_vain(shift.pat, sides: :down)
+    expect outlook(shift) == "call back"
+    shift.take_away_entrance("Exit 4 Oxley")
+    expect outlook(shift) == "call back"
+    shift.add_clue(:ahead, "Exit 4 Oxley")
+    search_in_vain(shift.pat)
+    expect outlook(shift) == "call back"
+    shift.correct("Exit 4 Oxley", it => Landmark { ..it, km: 33.4 })
+    expect outlook(shift) == "unsearched"
+  })
 }
 
-test "a patrol is told that the desk is no longer sure, even if its stretch is the same"
-    with test_tabs {
+test "a change that's undone leaves the mark for a call back" {
   play(() => {
-    shift = call_on_r7(:up, post: 33)
-    shift.add_clue(:passed, "Exit 3 Reedham")
-    take_and_read(shift.pat)
+    shift = start_shift()
+    shift.send_pat()
+    report_failure(shift.pat)
+    shift.add_and_withdraw(:post(20))
+    expect shift.detail().summary.needs_call_back
+  })
+}
+
+test "the mark for a call back stays when a landmark is reworded, or a clue is given again" {
+  play(() => {
+    shift = start_shift()
+    shift.send_pat()
+    report_failure(shift.pat)
+    if each(true, false) {
+      shift.correct("Exit 2 Birch", it => Landmark { ..it, looks: "Water tower" })
+    } else {
+      shift.withdraw(shift.clue(:passed, "Exit 2 Birch"))
+      shift.add_clue(:passed, "Exit 2 Birch")
+    }
+
+    expect shift.detail().summary.needs_call_back
+  })
+}
+
+test "a searched side stays searched if its clue is given again by the other listing" {
+  play(() => {
+    shift = call_on_r7(:down, pasted: fenby_rows)
+    (up, down) = shift.pair(fenby)
+    shift.give(:landmark(up.id, :passed, none))
+    search_in_vain(shift.pat)
+    shift.withdraw(:landmark(up.id, :passed, none))
+    expect not shift.detail().summary.needs_call_back
+    shift.give(:landmark(down.id, :passed, none))
+    expect shift.detail().summary.needs_call_back
+  })
+}
+
+test "a corrected vehicle leaves the mark for a call back" {
+  play(() => {
+    shift = call_on_r7(:up)
+    shift.add_clue(:passed, exit_3)
+    shift.add_clue(:ahead, "Windmill Services")
+    search_in_vain(shift.pat)
+    shift.correct_details(it => { it.breakdown.vehicle = "Red van" })
+    expect shift.detail().summary.needs_call_back
+  })
+}
+
+test "choosing a side that nobody searched doesn't bring the mark, or show a search" {
+  play(() => {
+    shift = call_on_r7(none, post: 33)
+    search_in_vain(shift.pat, sides: :up)
+    shift.cara.send(Server.interview.set_direction(1, :down))
+    expect outlook(shift) == "unsearched" and shift.detail().searched.is_empty()
+    shift.cara.send(Server.interview.set_direction(1, :up))
+    expect outlook(shift) == "call back"
+  })
+}
+
+test "a search in a chosen direction leaves the other side, once the desk isn't sure" {
+  play(() => {
+    shift = call_on_r7(:down, post: 33)
+    search_in_vain(shift.pat)
     shift.cara.send(Server.interview.set_direction(1, none))
-    expect news_on(shift.pat.open_tab("/requests/1")) == [
-      "The desk is no longer sure which way the driver was heading.",
-      "Worked out from the clues: toward Highmoor. Search km 32.5 to 33.5, entering at Exit 3 Reedham (km 23.0).",
-    ]
+    expect outlook(shift) == "up is left"
+    shift.cara.send(Server.interview.set_direction(1, :up))
+    search_in_vain(shift.pat)
+
+    // With a chosen direction, only the last search counts.
+    shift.cara.send(Server.interview.set_direction(1, :down))
+    expect outlook(shift) == "unsearched"
+  })
+}
+
+// ## When an entrance closes or reopens
+
+test "the mark for a call back stays while the entrance that was used is closed" {
+  play(() => {
+    shift = call_on_r7(:up, post: 50)
+    search_in_vain(shift.pat)
+    shift.close_entrance(exit_5, :up)
+    expect shift.detail().summary.needs_call_back
+    shift.reopen_as(shift.supervisor, exit_5, :up)
+    expect shift.detail().summary.needs_call_back
+  })
+}
+
+test "the mark stays when a nearer entrance reopens, and goes with a new clue" with test_tabs {
+  play(() => {
+    shift = call_on_r7(:up, post: 50)
+    shift.close_entrance(exit_5, :up, hours: 1)
+    take_and_read(shift.pat)
+    expect shift.finding() == "49.5 to 50.5 from {exit_3}"
+    report_failure(shift.pat)
+    wait(2h)
+    expect shift.finding() == "49.5 to 50.5 from {exit_5}"
+    tab = shift.cara.open_tab(each("/", "/requests/1"))
+    expect tab.is_visible("Not found: call back")
+    shift.give(:remark("Cows"))
+    wait(1s)
+    expect not tab.is_visible("Not found: call back")
+  })
+}
+
+test "the side that's left is still left when the searched side's entrance closes" with test_tabs {
+  play(() => {
+    shift = call_on_r7(none, post: 33)
+    search_in_vain(shift.pat, sides: :up)
+    shift.close_entrance(exit_3, :up)
+    tab = shift.cara.open_tab("/requests/1")
+    expect tab.texts(css(".entrance strong")) == ["Exit 2 Airport", "Exit 4 Oxley"]
+    expect tab.is_visible("Left to search: toward Saltmouth")
+    search_in_vain(shift.pat, sides: :down)
+    wait(1s)
+    expect tab.is_visible("Not found: call back")
   })
 }
