@@ -1,10 +1,12 @@
 // Working out the direction, and switching it.
 import test_tabs { css }
 import server/scenarios { kill, start, wait }
-import ./fixtures { exit_5, start_shift, take_and_read }
+import ./fixtures { call_on_r7, exit_5, start_shift, take_and_read }
 import ./interview
 import ./main { play }
-import ./page_steps { finding_on, not_sure, not_yet, press, question_on, sides_on, worked_out, yes }
+import ./page_steps {
+  add_by_form, finding_on, not_sure, not_yet, press, question_on, sides_on, worked_out, yes,
+}
 
 with scenarios
 
@@ -80,10 +82,7 @@ test "a switch keeps a still ahead that was given another way, even if it was on
     }
 
     if each(true, false) {
-      tab.type("Which landmark?", "blackwater")
-      tab.press("enter")
-      tab.click("Still ahead")
-      press(tab, "Add clue")
+      add_by_form(tab, "blackwater", "Still ahead")
     } else {
       press(tab, "Ahead: Blackwater Viaduct")
     }
@@ -127,5 +126,23 @@ test "the log names each no that's withdrawn, and choosing the same direction wi
       "Supervisor withdrew a clue: Blackwater Viaduct is still ahead",
       "Supervisor changed the direction: not sure",
     ]
+  })
+}
+
+test "the hint to switch counts the no that a switch would withdraw" with test_tabs {
+  play(() => {
+    tab = call_on_r7(:up).cara.open_tab("/requests/1")
+    for button in [exit_5, not_yet] { press(tab, button) }
+    add_by_form(tab, "windmill", "Already passed")
+    expect finding_on(tab) == ["The clues conflict"] and not tab.screen().contains("would all fit")
+
+    press(tab, "Switch to Saltmouth")
+    expect sides_on(tab) == ["km 40.3 to 0.0", exit_5]
+    press(tab, "Switch to Highmoor")
+    expect tab.texts(css(".clue")) == ["Joined at {exit_5}", "Passed Windmill Services"]
+    expect tab.has_text(
+      css(".conflict"),
+      "would all fit if the driver were heading toward Saltmouth",
+    )
   })
 }

@@ -15,6 +15,14 @@ pub fn press(tab: BrowserTab, button: Str) {
   wait(1s)
 }
 
+// Gives a clue about the first landmark that fits what's typed. `relation` is a choice's label.
+pub fn add_by_form(tab: BrowserTab, typed: Str, relation: Str) {
+  tab.type("Which landmark?", typed)
+  tab.press("enter")
+  tab.click(relation)
+  press(tab, "Add clue")
+}
+
 // The stretch, its length and the three lines of the entrance's sign.
 pub fn finding_on(tab: BrowserTab) -> List<Text> {
   tab.texts(css(".figure, .length mark, .entrance > *"))

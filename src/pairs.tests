@@ -1,12 +1,15 @@
 // A name that's listed once for each side.
 import calls { Edit, Seen }
 import test_tabs { BrowserTab, css }
-import server/scenarios
+import server/scenarios { wait }
 import ../share/road { Direction, Landmark }
-import ./fixtures { call_on_r7, exit_5, fenby, fenby_rows, start_shift }
+import ./fixtures {
+  Shift, call_on_r7, exit_3, exit_5, fenby, fenby_rows, landmark_named, start_shift,
+}
 import ./landmarks
 import ./main { play }
-import ./page_steps { not_sure, press, question_on, sides_on, worked_out }
+import ./page_steps { not_sure, offers_on, press, question_on, sides_on, worked_out }
+import ./roadworks
 
 with scenarios
 
@@ -123,15 +126,52 @@ test "a pair is asked about by each side's looks, and not again if the caller is
   })
 }
 
+// `Shift.correct` goes by a name, so it can't tell a pair's halves apart.
+fn rename(shift: Shift, was: Landmark, name: Str) {
+  change = Edit.of(was, Landmark { ..was, name })
+  _ = shift.supervisor.send(Server.landmarks.change(shift.highway_id, was.id, change))
+}
+
 test "an answer in a chosen direction stays with that side's listing, if either is renamed"
     with test_tabs {
   play(() => {
     shift = call_on_r7(:down, pasted: fenby_rows)
     press(shift.cara.open_tab("/requests/1"), fenby)
     (up, down) = shift.pair(fenby)
-    was = each(up, down)
-    change = Edit.of(was, Landmark { ..was, name: "Exit 3b Fenby" })
-    _ = shift.supervisor.send(Server.landmarks.change(shift.highway_id, was.id, change))
+    rename(shift, each(up, down), "Exit 3b Fenby")
     expect shift.detail().summary.briefing.stretch(:down) == road.Stretch { low: 0, high: 30.6 }
+  })
+}
+
+test "with Not sure, renaming one half leaves only the other's side, until it's renamed back"
+    with test_tabs {
+  play(() => {
+    shift = call_on_r7(none, pasted: fenby_rows)
+    tab = shift.cara.open_tab("/requests/1")
+    press(tab, fenby)
+    rename(shift, shift.pair(fenby).1, "Exit 3b Fenby")
+    wait(2s)
+    expect sides_on(tab) == [worked_out, "km 30.0 to 96.0", fenby]
+    rename(shift, landmark_named(shift.cara, "Exit 3b Fenby"), fenby)
+    wait(2s)
+    expect tab.texts(css(".figure")) == ["km 30.0 to 96.0", "km 30.6 to 0.0"]
+  })
+}
+
+test "closing one half leaves the other open, and the pair is still offered once" with test_tabs {
+  play(() => {
+    shift = call_on_r7(none, pasted: fenby_rows)
+    tab = shift.cara.open_tab("/requests/1")
+    press(tab, fenby)
+    shift.supervisor.send(Server.roadworks.close(shift.highway_id, shift.pair(fenby).0.id, :up, 6))
+    wait(2s)
+    expect sides_on(tab) == [
+      "Toward Highmoor", "km 30.0 to 96.0", exit_3,
+      "Toward Saltmouth", "km 30.6 to 0.0", fenby,
+    ]
+
+    tab.visit("/requests/{shift.open(none)}")
+    expect offers_on(tab)
+      == "Exit 1, Exit 2, Exit 3, Exit 3a, Exit 4, Exit 5, Exit 6, Summit Services, Exit 7, Exit 8"
   })
 }

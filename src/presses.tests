@@ -6,7 +6,8 @@ import ../share/road { Direction }
 import ./fixtures { Shift, call_on_r7, exit_3, exit_5, start_shift }
 import ./interview
 import ./main { play }
-import ./page_steps { finding_on, not_yet, press, question_on, yes }
+import ./page_steps { finding_on, not_yet, press, question_on, sides_on, worked_out, yes }
+import ./patrol
 
 with scenarios
 
@@ -323,6 +324,62 @@ test "a press on Withdraw isn't taken for the clue that has just moved into its 
     wait(500ms)
     click_at(tab, spot)
     expect saved_clues(shift) == ["Joined at {exit_3}", "“Sheep”"] and is_told(tab)
+  })
+}
+
+test "a press is stopped just after a colleague's clue has ruled out the other side"
+    with test_tabs {
+  play(() => {
+    shift = call_on_r7(none, joined_at: exit_5)
+    tab = open_wide(shift)
+    colleague_adds(shift, :ahead, "Canal Aqueduct")
+    wait(800ms)
+    tab.click("Passed: Windmill Services")
+    expect sides_on(tab) == [worked_out, "km 46.8 to 28.6", exit_5] and is_told(tab)
+    wait(2s)
+    tab.click("Passed: Windmill Services")
+    expect tab.texts(css(".figure")) == ["km 40.3 to 28.6"]
+  })
+}
+
+test "a closure stops a press in the road's list, and not the next answer to the same question"
+    with test_tabs {
+  play(() => {
+    shift = call_on_r7(:up, joined_at: exit_3)
+    tab = open_wide(shift)
+    shift.close_entrance(exit_3, :up)
+    wait(800ms)
+    tab.click("Passed: Canal Aqueduct")
+    expect saved_clues(shift) == ["Joined at {exit_3}"] and is_told(tab)
+    expect question_on(tab) == ["“Have you passed Exit 6 Quarry Road?”"]
+    wait(2s)
+    tab.click(not_yet)
+    expect sides_on(tab) == ["km 23.0 to 63.2", "Exit 2 Airport"]
+  })
+}
+
+test "a correction or a release that moves the list stops no press on the screen that made it"
+    with test_tabs {
+  play(() => {
+    (shift, is_release) = (call_on_r7(:up, joined_at: exit_5), each(false, true))
+    if is_release { shift.pat.send(Server.patrol.take_request(1)) }
+    tab = (if is_release { shift.supervisor } else { shift.cara }).open_tab("/requests/1")
+    tab.resize(390, 3000)
+    button = "Passed: Red Kite Footbridge"
+    spot = aim_at(tab, button)
+    if is_release {
+      tab.click("Take it off pat")
+      tab.click("Take it off them")
+    } else {
+      tab.click("Edit details")
+      tab.type("Vehicle", "Dark blue hatchback with a roof box and a bike rack")
+      tab.click("Save details")
+    }
+
+    wait(800ms)
+    expect aim_at(tab, button) != spot
+    tab.click(button)
+    expect tab.texts(css(".figure")) == ["km 52.1 to 96.0"] and not is_told(tab)
   })
 }
 

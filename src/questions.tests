@@ -3,13 +3,15 @@ import calls { Seen }
 import tasks
 import test_tabs { css }
 import server/scenarios { wait }
-import ../share/road { Waypoint }
-import ./fixtures { landmark_named, start_shift }
+import ../share/clues { Relation }
+import ../share/road { Direction, Waypoint }
+import ./fixtures { call_on_r7, exit_5, landmark_named, start_shift }
 import ./interview { Answer, Asked }
 import ./landmarks
 import ./main { play }
 import ./page_steps {
-  finding_on, no, not_yet, offers_on, press, question_on, sides_on, where_joined, worked_out, yes,
+  add_by_form, finding_on, no, not_sure, not_yet, offers_on, press, question_on, sides_on,
+  where_joined, worked_out, yes,
 }
 
 with scenarios
@@ -174,10 +176,7 @@ test "a caller who isn't sure where they joined is asked what they remember pass
     press(tab, "Not sure, or none of these")
     expect question_on(tab) == ["“What do you remember passing?”"]
       and tab.count(css(".question button")) == 0
-    tab.type("Which landmark?", "windmill")
-    tab.press("enter")
-    tab.click("Already passed")
-    press(tab, "Add clue")
+    add_by_form(tab, "windmill", "Already passed")
     expect sides_on(tab) == [
       "Toward Highmoor", "km 40.3 to 96.0", "Exit 3 Reedham",
       "Toward Saltmouth", "km 40.3 to 0.0", "Exit 5 Thornbury",
@@ -220,6 +219,52 @@ test "a caller who joined at Exit 6, and is at km 65, ends with two stretches" w
     while tab.is_visible(no) { press(tab, no) }
     expect tab.texts(css(".figure")) == ["km 63.2 to 70.9", "km 63.2 to 57.7"]
     expect question_on(tab) == ["“Can you see a kilometer post?”"]
+  })
+}
+
+// ## With any choice of direction
+
+const red_kite = "Red Kite Footbridge"
+
+// Either arch would leave 3.3 km at worst. The higher one is listed first, and is the first that a
+// driver toward Saltmouth comes to.
+test "of two landmarks that tie, the lower is asked about" with test_tabs {
+  play(() => {
+    (direction, first, second) = each(
+      (Direction.up, (Relation.joined, exit_5), (Relation.ahead, red_kite)),
+      (Direction.down, (Relation.passed, red_kite), (Relation.ahead, exit_5)),
+    )
+    shift = call_on_r7(direction, pasted: "50.1,bridge,Upper Arch\n48.8,bridge,Lower Arch")
+    for (relation, name) in [first, second] { shift.add_clue(relation, name) }
+    tab = shift.cara.open_tab("/requests/1")
+    expect question_on(tab) == ["“Have you passed Lower Arch?”"]
+    if direction is :up { return }
+
+    press(tab, not_sure)
+    expect question_on(tab) == ["“Since {red_kite}, have you passed Lower Arch?”"]
+    press(tab, "Not sure")
+    expect question_on(tab) == ["“Since {red_kite}, have you passed Upper Arch?”"]
+  })
+}
+
+test "at 40 clues a no is refused and leaves no trace, and Not sure is still accepted"
+    with test_tabs {
+  play(() => {
+    shift = call_on_r7(:up, joined_at: exit_5)
+    for count in 1..=39 { shift.give(:remark("Cow {count}")) }
+    tab = shift.cara.open_tab("/requests/1")
+    expect question_on(tab) == ["“Have you passed Blackwater Viaduct?”"]
+    press(tab, not_yet)
+    expect tab.is_visible("A request can have 40 clues. Withdraw one first.")
+
+    press(tab, "Withdraw: “Cow 1”")
+    add_by_form(tab, "blackwater", "Still ahead")
+    expect tab.count(css(".clue")) == 40
+    expect question_on(tab) == ["“Have you passed Exit 6 Quarry Road?”"]
+    press(tab, "Not sure")
+    expect question_on(tab) == ["“Have you passed {red_kite}?”"]
+    press(tab, not_sure)
+    expect sides_on(tab) == [worked_out, "km 46.8 to 70.9", exit_5]
   })
 }
 
