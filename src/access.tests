@@ -3,6 +3,7 @@ import server/access_test { Customer }
 import server/scenarios { TestClient, anonymous }
 import server/two_worlds
 import ../share/clues
+import ../share/questions { Asked }
 import ../share/road { Route, Waypoint }
 import ./account { joined, signed_in }
 import ./desk { Details }
@@ -95,7 +96,7 @@ fn open_and_correct(shift: Shift, first: Details, corrected: Details) -> scenari
 
 // two_worlds can't make up these calls by itself.
 fn try_edits(outsiders: [TestClient], highway_id: Str) {
-  asked = Seen.of(interview.Asked { landmark: Waypoint { listed: a1.landmarks[0] } })
+  asked = Seen.of(Asked { landmark: Waypoint { listed: a1.landmarks[0] } })
   for outsider in outsiders {
     expect outsider.send(Server.desk.correct(1, Edit.of(maya, maya))) fails _
     expect outsider.send(Server.highways.change(highway_id, Edit.of(a1.route, a1.route))) fails _
@@ -150,7 +151,7 @@ fn pass_through_a_request(name: Str, supervisor: TestClient, patrol: TestClient)
   for said in [interview.Answer.unsure, :passed, :not_passed] {
     some(:whether_passed(landmark, _)) = supervisor.send(Server.requests.one(number)).question
       else panic("there's a landmark for each answer")
-    supervisor.send(Server.interview.answer(number, Seen.of(interview.Asked { landmark }), said))
+    supervisor.send(Server.interview.answer(number, Seen.of(Asked { landmark }), said))
   }
 
   var details = maya

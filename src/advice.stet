@@ -1,6 +1,7 @@
 // What follows from a stretch: where the patrol should join, and what to ask the caller next.
 import ../share/clues { Fact }
 import ../share/finding { Briefing }
+import ../share/questions { Question }
 import ../share/road { Direction, Highway, Landmark, Stretch, Waypoint, progress }
 import ./locating { have_place, locate }
 import ./request { Request }
@@ -151,15 +152,6 @@ fn left_by_yes(since: Waypoint, next: Waypoint, side: Direction, shaded: Stretch
   start = max(next.progress(side), progress(stretch.start(side), side))
   max(progress(stretch.end(side), side) - start, 0)
 }
-
-// A driver who joined after a landmark also says that they haven't passed it. So the desk asks
-// where they joined, and is warned for as long as that's still possible. So does one who is heading
-// away from it, so the last two are asked in place of `whether_passed` if the direction isn't sure.
-pub type Question =
-  | where_joined(entrances: List<Waypoint>)
-  | whether_passed(landmark: Waypoint, may_have_joined_after: Bool)
-  | what_passed
-  | whether_passed_since(since: Waypoint, next: Waypoint)
 
 // What to ask the caller next, given the request's briefing.
 pub fn suggest(landmarks: [Waypoint], saved: Request, briefing: Briefing) -> Question? {

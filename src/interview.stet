@@ -3,9 +3,10 @@
 import calls { Seen }
 import server/backend { Tx }
 import ../share/clues { SavedClue }
+import ../share/questions { Asked, Question }
 import ../share/road { Direction, Highway, Waypoint }
 import ./access { editable }
-import ./advice { Question }
+import ./advice
 import ./briefing
 import ./landmarks
 import ./meaning { could_have_joined, is_one_landmark, is_whole, names, say_the_same }
@@ -48,6 +49,18 @@ export mutation add_clue(edit db: State, edit tx: Tx, number: Int, clue: SavedCl
   }
 
   saved = access.open_request(db, tx.role, number, :take_calls)
+  save_clue(edit db, edit tx, number, saved, clue)
+}
+
+// `is_not_yet` says that it came from "No, not yet", so that a switch of direction withdraws it.
+fn save_clue(
+  edit db: State,
+  edit tx: Tx,
+  number: Int,
+  saved: Request,
+  clue: SavedClue,
+  is_not_yet: Bool = false,
+) {
   highway = db.highway_of(saved)
   for id in clues.named(clue) { _ = landmarks.find(highway, id) }
   if clue is :order(since_id, next_id, _) and waypoints.are_one(highway, since_id, next_id) {
@@ -62,7 +75,9 @@ export mutation add_clue(edit db: State, edit tx: Tx, number: Int, clue: SavedCl
     fail calls.invalid("A request can have {max_clues} clues. Withdraw one first.")
   }
 
-  db.revise(number, saved, Request { ..saved, clues: saved.clues + [clue] })
+  var revised = Request { ..saved, clues: saved.clues + [clue] }
+  if is_not_yet { revised.not_yets.push(clue) }
+  db.revise(number, saved, revised)
   db.record(edit tx, number, "added a clue: {clues.wording(briefing.look_up(highway, clue))}")
 }
 
@@ -101,9 +116,6 @@ fn withdrawal(highway: Highway, clue: SavedClue) -> Text {
 }
 
 pub type Answer = passed | not_passed | unsure
-
-// The landmarks that a question named: "Have you passed it?", or "Since then, have you passed it?"
-pub data Asked { landmark: Waypoint, since: Waypoint? = none }
 
 // Whether it's still the question to ask.
 spec fn can_be_answered(db: State, saved: Request, asked: Asked) -> Bool {
@@ -144,28 +156,20 @@ export mutation answer(edit db: State, edit tx: Tx, number: Int, asked: Seen<Ask
   claim if succeeds and asked.value.since is none { found?.direction is not none }
 
   saved = access.open_request(db, tx.role, number, :take_calls)
-  id = asked.value.landmark.listed.id
-  match question_for(db, saved) {
-    some(:whether_passed(landmark, _)) => asked.check_unchanged(Asked { landmark })
-    some(:whether_passed_since(since, next)) =>
-      asked.check_unchanged(Asked { landmark: next, since })
-    _ => {
-      refusal = calls.invalid("The question has changed, so the answer wasn't saved.")
-      fail refusal.with_code("changed_elsewhere")
-    }
+  standing = question_for(db, saved)?.asked() else {
+    refusal = calls.invalid("The question has changed, so the answer wasn't saved.")
+    fail refusal.with_code("changed_elsewhere")
   }
 
-  match (said, asked.value.since) {
+  asked.check_unchanged(standing)
+  id = standing.landmark.listed.id
+  match (said, standing.since) {
     (:unsure, _) => mark_unsure(edit db, edit tx, number, id)
     (_, some(since)) =>
-      add_clue(edit db, edit tx, number, :order(since.listed.id, id, said is :passed))
-    (:passed, none) => add_clue(edit db, edit tx, number, :landmark(id, :passed, none))
-    (:not_passed, none) => {
-      ahead = SavedClue.landmark(id, :ahead, none)
-      add_clue(edit db, edit tx, number, ahead)
-      added = db.requests.get(number) else panic("it has just been saved")
-      db.requests.put(number, Request { ..added, not_yets: added.not_yets + [ahead] })
-    }
+      save_clue(edit db, edit tx, number, saved, :order(since.listed.id, id, said is :passed))
+    (:passed, none) => save_clue(edit db, edit tx, number, saved, :landmark(id, :passed, none))
+    (:not_passed, none) =>
+      save_clue(edit db, edit tx, number, saved, :landmark(id, :ahead, none), is_not_yet: true)
   }
 }
 

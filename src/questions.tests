@@ -4,9 +4,10 @@ import tasks
 import test_tabs { css }
 import server/scenarios { wait }
 import ../share/clues { Relation }
+import ../share/questions { Asked }
 import ../share/road { Direction, Waypoint }
 import ./fixtures { call_on_r7, exit_5, landmark_named, start_shift }
-import ./interview { Answer, Asked }
+import ./interview { Answer }
 import ./landmarks
 import ./main { play }
 import ./page_steps {

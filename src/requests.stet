@@ -2,10 +2,11 @@
 import server/backend { User }
 import server/private_rows { Private }
 import ../share/finding { Briefing }
+import ../share/questions { Question }
 import ../share/road { Closures, Direction, Route, Stretch, Waypoint }
 import ./access { has_role }
 import ./account
-import ./advice { Question }
+import ./advice
 import ./locating { have_place }
 import ./meaning
 import ./request { Breakdown, Caller, Outcome, Request }

@@ -1,10 +1,11 @@
 // Whole calls through the server, from callers who know only their own trip and never lie.
 import calls { Seen }
 import server/scenarios
+import ../share/questions { Asked }
 import ../share/road { Direction, Landmark, progress }
 import ./fixtures { Shift, start_shift }
 import ./highways
-import ./interview { Answer, Asked }
+import ./interview { Answer }
 import ./main { play }
 
 with scenarios

@@ -4,8 +4,9 @@ import text_search
 import widgets/combobox { Option, SearchableSelect }
 import widgets/tabs
 import ../../share/clues { Distance, Relation, Remark }
+import ../../share/questions { Asked }
 import ../../share/road { Direction, Km, Waypoint }
-import ../../src/interview { Answer, Asked }
+import ../../src/interview { Answer }
 import ../../src/requests { Detail }
 import ./layout { Field }
 import ./presses { press_guard }
@@ -16,7 +17,7 @@ pub view Question(detail: Detail, guard: press_guard) {
 
   if detail.question is some(:where_joined(entrances)) {
     <JoiningQuestion number={number} entrances={entrances} guard={guard}/>
-  } else if asked_in(detail) is some(asked) {
+  } else if detail.question?.asked() is some(asked) {
     <LandmarkQuestion
       number={number}
       asked={asked}
@@ -43,14 +44,6 @@ pub view Question(detail: Detail, guard: press_guard) {
       }
       <p class="muted">"There's no landmark left to ask about in {where_left}."</p>
     </div>
-  }
-}
-
-fn asked_in(detail: Detail) -> Asked? {
-  match detail.question {
-    some(:whether_passed(landmark, _)) => Asked { landmark }
-    some(:whether_passed_since(since, next)) => Asked { landmark: next, since }
-    _ => none
   }
 }
 

@@ -2,8 +2,8 @@
 import browser
 import calls
 import page { Rect }
+import ../../share/questions { Question }
 import ../../share/road { Landmark }
-import ../../src/advice { Question }
 import ../../src/desk
 import ../../src/interview
 import ../../src/requests { Detail }
