@@ -11,6 +11,8 @@ import ./meaning {
   comes_before, is_unsure_of, lowest_km, meant, meters_past, worst_case,
 }
 
+// ## The entrance
+
 // Returns none if the driver's side has no open entrance before the stretch.
 pub fn last_entrance(highway: Highway, direction: Direction, stretch: Stretch) -> Landmark? {
   claim (result is none)
@@ -35,151 +37,42 @@ pub fn last_entrance(highway: Highway, direction: Direction, stretch: Stretch) -
   usable.max_by(it => progress(it.km, direction))
 }
 
-// The landmark that comes nearest to halving the stretch. `unsure_ids` has those that the caller
-// couldn't answer for.
-pub fn next_question(
-  landmarks: [Waypoint],
+// A patrol can't turn round on a highway, so it must never join beyond the driver.
+pub proof fn patrol_never_overshoots(
+  extent: Stretch,
+  highway: Highway,
   direction: Direction,
-  stretch: Stretch,
-  unsure_ids: [Text],
-) -> Waypoint? {
-  claim (result is none) == every it in landmarks {
-    is_unsure_of(it, unsure_ids) or not is_open_question(it, direction, stretch)
+  facts: [Fact],
+  spot: Int,
+) {
+  claim if is_possible(extent, direction, facts, spot)
+      and locate(extent, direction, facts) is some(stretch)
+      and last_entrance(highway, direction, stretch) is some(entrance) {
+    is_on_side(entrance, direction) and meters_past(entrance.km, direction, spot) > 0
   }
-
-  claim if result is some(chosen) {
-    landmarks.has(chosen)
-      and is_open_question(chosen, direction, stretch)
-      and not is_unsure_of(chosen, unsure_ids)
-      and every other in landmarks {
-        if is_open_question(other, direction, stretch) and not is_unsure_of(other, unsure_ids) {
-          worst_case(chosen, direction, stretch) <= worst_case(other, direction, stretch)
-        }
-      }
-  }
-
-  inside = landmarks.filter(it => splits(it, direction, stretch) and not is_among(it, unsure_ids))
-  inside.min_by(it => {
-    km = it.listing(direction).km
-    max(km.units - stretch.low.units, stretch.high.units - km.units)
-  })
 }
 
-// Whether it's inside this side's stretch.
-fn splits(waypoint: Waypoint, side: Direction, shaded: Stretch?) -> Bool {
-  shaded is some(it) and waypoint.serves(side) and it.low < waypoint.listing(side).km < it.high
-}
-
-fn is_among(waypoint: Waypoint, ids: [Text]) -> Bool {
-  claim result == is_unsure_of(waypoint, ids)
-
-  ids.has(waypoint.listed.id) or (waypoint.twin is some(twin) and ids.has(twin.id))
-}
-
-// The entrances where the driver could have joined, in driving order.
-pub fn ways_in(landmarks: [Waypoint], direction: Direction, stretch: Stretch) -> List<Waypoint> {
-  claim every it: Waypoint {
-    result.has(it) == (landmarks.has(it) and could_have_joined(it, direction, stretch))
-  }
-
-  claim every i in 1..result.size { not comes_before(result[i], result[i - 1], direction) }
-
-  landmarks.filter(it => is_way_in(it, direction, stretch)).sorted_by(it => it.progress(direction))
-}
-
-fn is_way_in(landmark: Waypoint, direction: Direction, stretch: Stretch) -> Bool {
-  claim result == could_have_joined(landmark, direction, stretch)
-
-  have_place(stretch, direction, [Fact.landmark(landmark, :joined, none)])
-}
-
-// The same for a driver who may be on either side, with the lowest kilometer first.
-pub fn ways_into_either(landmarks: [Waypoint], up: Stretch?, down: Stretch?) -> List<Waypoint> {
-  claim every it: Waypoint {
-    result.has(it) == (landmarks.has(it) and could_have_joined_either(it, up, down))
-  }
-
-  claim every i in 1..result.size { lowest_km(result[i - 1]) <= lowest_km(result[i]) }
-
-  landmarks
-    .filter(
-      it => (up is some(stretch) and is_way_in(it, :up, stretch))
-        or (down is some(other) and is_way_in(it, :down, other))
-    )
-    .sorted_by(it => min(it.listing(:up).km.units, it.listing(:down).km.units))
-}
-
-// The landmark whose worse answer leaves the least to search, on both sides together.
-pub fn next_on_either(
-  landmarks: [Waypoint],
-  since: Waypoint,
-  up: Stretch?,
-  down: Stretch?,
-  unsure_ids: [Text],
-) -> Waypoint? {
-  claim (result is none) == every it in landmarks {
-    is_unsure_of(it, unsure_ids) or not is_open_on_either(it, up, down)
-  }
-
-  claim if result is some(chosen) {
-    landmarks.has(chosen)
-      and is_open_on_either(chosen, up, down)
-      and not is_unsure_of(chosen, unsure_ids)
-      and every other in landmarks {
-        if is_open_on_either(other, up, down) and not is_unsure_of(other, unsure_ids) {
-          worst_case_of_both(since, chosen, up, down) <= worst_case_of_both(since, other, up, down)
-        }
-      }
-  }
-
-  total = (up?.length().units else 0) + (down?.length().units else 0)
-  inside = landmarks.filter(it => {
-    (splits(it, :up, up) or splits(it, :down, down)) and not is_among(it, unsure_ids)
-  })
-
-  inside.min_by(it => {
-    left = left_by_yes(since, it, :up, up) + left_by_yes(since, it, :down, down)
-    max(left, total - left)
-  })
-}
-
-// How many tenths of a kilometer of a stretch lie beyond `next`, if that comes after `since`. A
-// pair can do so on both sides, and can be inside one stretch and before the other.
-fn left_by_yes(since: Waypoint, next: Waypoint, side: Direction, shaded: Stretch?) -> Int {
-  stretch = shaded else return 0
-  if not next.serves(side) or next.progress(side) <= since.progress(side) { return 0 }
-
-  start = max(next.progress(side), progress(stretch.start(side), side))
-  max(progress(stretch.end(side), side) - start, 0)
-}
+// ## The question
 
 // What to ask the caller next, given the request's briefing.
 pub fn suggest(landmarks: [Waypoint], saved: Request, briefing: Briefing) -> Question? {
-  direction = saved.direction else return suggest_for_either(landmarks, saved, briefing)
-  stretch = try briefing.stretch(direction)
-  landmark = try next_question(landmarks, direction, stretch, saved.unsure_ids)
-  may_have_joined_after = oldest_behind(briefing.facts) is none
-  if may_have_joined_after and not saved.is_unsure_where_joined {
-    entrances = ways_in(landmarks, direction, stretch)
-    if not entrances.is_empty() { return :where_joined(entrances) }
-  }
-
-  :whether_passed(landmark, may_have_joined_after)
-}
-
-fn suggest_for_either(landmarks: [Waypoint], saved: Request, briefing: Briefing) -> Question? {
   if briefing.is_conflict() { return none }
-  (up, down) = (briefing.stretch(:up), briefing.stretch(:down))
-  if oldest_behind(briefing.facts) is some(since) {
-    return :whether_passed_since(
-      since,
-      try next_on_either(landmarks, since, up, down, saved.unsure_ids),
-    )
+  behind = oldest_behind(briefing.facts)
+
+  // A chosen direction can ask about a landmark outright. "Not sure" can only ask about the order
+  // of two, so it first needs one that's behind them. With no landmark left, nothing is asked.
+  question: Question = if briefing.direction() is not none {
+    :whether_passed(try best_to_ask(landmarks, briefing, none, saved.unsure_ids), behind is none)
+  } else if behind is some(since) {
+    :whether_passed_since(since, try best_to_ask(landmarks, briefing, behind, saved.unsure_ids))
+  } else {
+    :what_passed
   }
 
-  if saved.is_unsure_where_joined { return :what_passed }
-  entrances = ways_into_either(landmarks, up, down)
-  if entrances.is_empty() { :what_passed } else { :where_joined(entrances) }
+  // Where they joined comes first, until a clue or the caller's "Not sure" settles that.
+  if behind is not none or saved.is_unsure_where_joined { return question }
+  entrances = ways_in(landmarks, briefing)
+  if entrances.is_empty() { question } else { :where_joined(entrances) }
 }
 
 // The landmark from the oldest clue that says they joined at or passed one.
@@ -197,30 +90,117 @@ fn oldest_behind(facts: [Fact]) -> Waypoint? {
   none
 }
 
-// A patrol can't turn round on a highway, so it must never join beyond the driver.
-pub proof fn patrol_never_overshoots(
-  extent: Stretch,
-  highway: Highway,
-  direction: Direction,
-  facts: [Fact],
-  spot: Int,
-) {
-  claim if is_possible(extent, direction, facts, spot)
-      and locate(extent, direction, facts) is some(stretch)
-      and last_entrance(highway, direction, stretch) is some(entrance) {
-    is_on_side(entrance, direction) and meters_past(entrance.km, direction, spot) > 0
+// The landmark whose worse answer leaves the least to search, on both sides together. A chosen
+// direction has one stretch and no `since`, so that's the one which comes nearest to halving it.
+// `unsure_ids` has those that the caller couldn't answer for.
+pub fn best_to_ask(
+  landmarks: [Waypoint],
+  briefing: Briefing,
+  since: Waypoint?,
+  unsure_ids: [Text],
+) -> Waypoint? {
+  spec shaded_up = briefing.stretch(:up)
+  spec shaded_down = briefing.stretch(:down)
+  claim (result is none) == every it in landmarks {
+    is_unsure_of(it, unsure_ids) or not is_open_on_either(it, shaded_up, shaded_down)
   }
+
+  claim if result is some(best) {
+    landmarks.has(best)
+      and is_open_on_either(best, shaded_up, shaded_down)
+      and not is_unsure_of(best, unsure_ids)
+  }
+
+  claim if result is some(best) and since is none and briefing.direction() is some(side) {
+    briefing.stretch(side) is some(stretch) and every it in landmarks {
+      if is_open_question(it, side, stretch) and not is_unsure_of(it, unsure_ids) {
+        worst_case(best, side, stretch) <= worst_case(it, side, stretch)
+      }
+    }
+  }
+
+  claim if result is some(best) and since is some(earlier) {
+    least = worst_case_of_both(earlier, best, shaded_up, shaded_down)
+    every it in landmarks {
+      if is_open_on_either(it, shaded_up, shaded_down) and not is_unsure_of(it, unsure_ids) {
+        least <= worst_case_of_both(earlier, it, shaded_up, shaded_down)
+      }
+    }
+  }
+
+  (up, down) = (briefing.stretch(:up), briefing.stretch(:down))
+  total = (up?.length().units else 0) + (down?.length().units else 0)
+  inside = landmarks.filter(it => {
+    (splits(it, :up, up) or splits(it, :down, down)) and not is_among(it, unsure_ids)
+  })
+
+  inside.min_by(it => {
+    left = left_by_yes(since, it, :up, up) + left_by_yes(since, it, :down, down)
+    max(left, total - left)
+  })
 }
 
-// Either answer to the suggested question fits part of the stretch, and rules out another part.
+// Whether it's inside this side's stretch.
+fn splits(waypoint: Waypoint, side: Direction, shaded: Stretch?) -> Bool {
+  shaded is some(it) and waypoint.serves(side) and it.low < waypoint.listing(side).km < it.high
+}
+
+fn is_among(waypoint: Waypoint, ids: [Text]) -> Bool {
+  claim result == is_unsure_of(waypoint, ids)
+
+  ids.has(waypoint.listed.id) or (waypoint.twin is some(twin) and ids.has(twin.id))
+}
+
+// How many tenths of a kilometer of a stretch lie beyond `next`, if that comes after any `since`. A
+// pair can do so on both sides, and can be inside one stretch and before the other.
+fn left_by_yes(since: Waypoint?, next: Waypoint, side: Direction, shaded: Stretch?) -> Int {
+  stretch = shaded else return 0
+  if not next.serves(side) { return 0 }
+  at = next.progress(side)
+  if since is some(earlier) and at <= earlier.progress(side) { return 0 }
+
+  start = max(at, progress(stretch.start(side), side))
+  max(progress(stretch.end(side), side) - start, 0)
+}
+
+// The entrances where the driver could have joined. They're in driving order if the direction is
+// chosen, and otherwise the lowest kilometer is first.
+pub fn ways_in(landmarks: [Waypoint], briefing: Briefing) -> List<Waypoint> {
+  claim every it: Waypoint {
+    result.has(it)
+      == (landmarks.has(it)
+        and could_have_joined_either(it, briefing.stretch(:up), briefing.stretch(:down)))
+  }
+
+  claim if briefing.direction() is some(side) {
+    every i in 1..result.size { not comes_before(result[i], result[i - 1], side) }
+  } else {
+    every i in 1..result.size { lowest_km(result[i - 1]) <= lowest_km(result[i]) }
+  }
+
+  (up, down) = (briefing.stretch(:up), briefing.stretch(:down))
+  found = landmarks.filter(it => is_way_in(it, :up, up) or is_way_in(it, :down, down))
+  if briefing.direction() is some(side) { return found.sorted_by(it => it.progress(side)) }
+  found.sorted_by(it => min(it.listing(:up).km.units, it.listing(:down).km.units))
+}
+
+fn is_way_in(landmark: Waypoint, side: Direction, shaded: Stretch?) -> Bool {
+  claim result == (shaded is some(it) and could_have_joined(landmark, side, it))
+
+  shaded is some(stretch) and have_place(stretch, side, [Fact.landmark(landmark, :joined, none)])
+}
+
+// With a chosen direction, either answer fits part of the stretch, and rules out another part.
 pub proof fn answers_help(
   landmarks: [Waypoint],
+  briefing: Briefing,
   direction: Direction,
   stretch: Stretch,
   unsure_ids: [Text],
   is_yes: Bool,
 ) {
-  claim if next_question(landmarks, direction, stretch, unsure_ids) is some(asked) {
+  require briefing.direction() == direction and briefing.stretch(direction) == stretch
+  claim if best_to_ask(landmarks, briefing, none, unsure_ids) is some(asked) {
     answer = Fact.landmark(asked, if is_yes { :passed } else { :ahead }, none)
     (any spot: Int {
       is_inside(stretch, spot) and is_true_at(answer, direction, spot)
@@ -231,7 +211,7 @@ pub proof fn answers_help(
   }
 
   // A meter to one side of the landmark fits the answer, and a meter to the other doesn't.
-  if next_question(landmarks, direction, stretch, unsure_ids) is some(asked) {
+  if best_to_ask(landmarks, briefing, none, unsure_ids) is some(asked) {
     answer = Fact.landmark(asked, if is_yes { :passed } else { :ahead }, none)
     level = meant(asked, direction).km.units * 100
     (below, above) = (level - 1, level + 1)

@@ -21,12 +21,12 @@ fn question(
   high: road.Km,
   unsure_ids: List<Text> = [],
 ) -> Text {
-  next_question(
-    waypoints.all(a1, direction),
-    direction,
-    Stretch { low, high },
-    unsure_ids,
-  )?.listed.id else "none"
+  best_in(direction, Stretch { low, high }, unsure_ids)?.listed.id else "none"
+}
+
+fn best_in(direction: Direction, stretch: Stretch, unsure_ids: [Text]) -> Waypoint? {
+  shaded = Briefing { facts: [], findings: :chosen(direction, :located(stretch, none)) }
+  best_to_ask(waypoints.all(a1, direction), shaded, none, unsure_ids)
 }
 
 test "the entrance is the last one before the stretch, in the direction of travel" {
@@ -69,7 +69,7 @@ test "either answer to a question shortens the stretch, and causes no conflict" 
 ) {
   var facts = List<Fact>(), stretch = a1.route.extent
   for is_yes in answers {
-    landmark = next_question(waypoints.all(a1, direction), direction, stretch, []) else return
+    landmark = best_in(direction, stretch, []) else return
     facts.push(:landmark(landmark, if is_yes { :passed } else { :ahead }, none))
     narrower = locate(a1.route.extent, direction, facts) else panic("that's a conflict")
     expect narrower.length() < stretch.length()

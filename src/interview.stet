@@ -181,7 +181,7 @@ fn question_for(db: State, saved: Request) -> Question? {
   }
 
   claim if result is some(:whether_passed(it, _)) {
-    saved.direction is not none and is_listed(db, saved, it.listed.id)
+    db.briefing_of(saved).direction() is not none and is_listed(db, saved, it.listed.id)
   }
 
   latest = db.briefing_of(saved)

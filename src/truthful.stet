@@ -2,7 +2,7 @@
 import ../share/clues { Fact }
 import ../share/finding { Briefing }
 import ../share/road { Closures, Direction }
-import ./advice { next_on_either, next_question, ways_in, ways_into_either }
+import ./advice { best_to_ask, ways_in }
 import ./meaning {
   has_one_behind, is_oldest_behind, is_possible, is_safe_to_ask, is_safe_to_offer, joined_before,
   has_each_once, is_open_on_either, is_unsure_of, meant, say_the_same, still_fits,
@@ -125,10 +125,11 @@ pub spec fn has_its_question(db: State, detail: Detail) -> Bool {
   saved = db.requests.row(detail.summary.number) else return false
   highway = db.highways.row(saved.highway_id) else return false
   if not has_each_once(detail.landmarks, highway.landmarks) { return false }
-  direction = saved.direction else return has_question_for_either(saved, detail)
-  stretch = briefing.stretch(direction) else return detail.question is none
-  best = next_question(detail.landmarks, direction, stretch, saved.unsure_ids)
-  entrances = ways_in(detail.landmarks, direction, stretch)
+  if saved.status is not :closed(_) and briefing.direction() != saved.direction { return false }
+  direction = briefing.direction() else return has_question_for_either(saved, detail)
+  if briefing.stretch(direction) is none { return detail.question is none }
+  best = best_to_ask(detail.landmarks, briefing, none, saved.unsure_ids)
+  entrances = ways_in(detail.landmarks, briefing)
   is_unsettled = not has_one_behind(briefing.facts)
   asks_where = is_unsettled and not saved.is_unsure_where_joined and not entrances.is_empty()
   match detail.question {
@@ -146,14 +147,14 @@ spec fn has_question_for_either(saved: Request, detail: Detail) -> Bool {
   briefing = detail.summary.briefing
   (up, down) = (briefing.stretch(:up), briefing.stretch(:down))
   if up is none and down is none { return detail.question is none }
-  entrances = ways_into_either(detail.landmarks, up, down)
+  entrances = ways_in(detail.landmarks, briefing)
   is_unsettled = not has_one_behind(briefing.facts)
   asks_where = is_unsettled and not saved.is_unsure_where_joined and not entrances.is_empty()
   match detail.question {
     some(:where_joined(offered)) => asks_where and identical(offered, entrances)
     some(:what_passed) => is_unsettled and not asks_where
     some(:whether_passed_since(since, next)) => is_oldest_behind(since, briefing.facts)
-      and next_on_either(detail.landmarks, since, up, down, saved.unsure_ids) == next
+      and best_to_ask(detail.landmarks, briefing, since, saved.unsure_ids) == next
     some(:whether_passed(_, _)) => false
     none => not is_unsettled and every it in detail.landmarks {
       is_unsure_of(it, saved.unsure_ids) or not is_open_on_either(it, up, down)
