@@ -1,17 +1,17 @@
 // What a caller remembers or can see.
 import ./road { Direction, Km, Landmark, Tenths, Waypoint }
 
-// `joined` says that they came onto the highway at the landmark.
+// `joined` says that they came onto the highway at the waypoint.
 pub type Relation = passed | ahead | joined
 pub type Distance = Tenths where 0 < it <= 999.9, "Enter a distance from 0.1 to 999.9 km."
 
 pub type Remark = Text
   where not it.is_blank() and it.char_count() <= 300, "Enter up to 300 characters."
 
-// A saved clue has its landmark's id, so that it follows a supervisor's corrections. A `Fact` has
-// the landmark itself, with its twin if it has one. `within` is the farthest that the landmark can
-// be from the driver. `order` says whether they've passed `next` since they were at `since`, which
-// can tell their direction.
+// A clue names a waypoint. A saved clue does so by a landmark's id, so that it follows a
+// supervisor's corrections, and a `Fact` has the waypoint itself. `within` is the farthest that it
+// can be from the driver. `order` says whether they've passed `next` since they were at `since`,
+// which can tell their direction.
 pub type Clue<L> =
   | landmark(landmark: L, relation: Relation, within: Distance?)
   | post(km: Km)          // a kilometer post that's in sight
@@ -24,7 +24,7 @@ pub type Fact = Clue<Waypoint>
 // How far away a kilometer post can be, for a driver who can see it.
 pub const post_reach: Tenths = 0.5
 
-// The same clue, with something else standing for each of its landmarks.
+// The same clue, with something else standing for each of its waypoints.
 pub fn recast<A, B>(clue: Clue<A>, replace: fn(A) -> B) -> Clue<B> {
   match clue {
     :landmark(landmark, relation, within) => :landmark(replace(landmark), relation, within)
@@ -36,18 +36,18 @@ pub fn recast<A, B>(clue: Clue<A>, replace: fn(A) -> B) -> Clue<B> {
 
 pub fn saved(fact: Fact) -> SavedClue { recast(fact, it => copy it.listed.id) }
 
-// Whether they say the same thing. `are_one` tells whether they name the same landmark.
-pub fn are_alike<L: Equal>(one: Clue<L>, other: Clue<L>, are_one: fn(L, L) -> Bool) -> Bool {
+// Whether they say the same thing. `is_same` tells whether they name the same waypoint.
+pub fn are_alike<L: Equal>(one: Clue<L>, other: Clue<L>, is_same: fn(L, L) -> Bool) -> Bool {
   match (one, other) {
     (:landmark(a, relation, within), :landmark(b, other_relation, other_within)) =>
-      relation == other_relation and within == other_within and are_one(a, b)
+      relation == other_relation and within == other_within and is_same(a, b)
     (:order(a, next_a, has_passed), :order(b, next_b, other_has_passed)) =>
-      has_passed == other_has_passed and are_one(a, b) and are_one(next_a, next_b)
+      has_passed == other_has_passed and is_same(a, b) and is_same(next_a, next_b)
     _ => one == other
   }
 }
 
-// The landmarks that a clue names, in the order of its wording.
+// The waypoints that a clue names, in the order of its wording.
 pub fn named<L: Copy>(clue: Clue<L>) -> List<L> {
   match clue {
     :landmark(landmark, _, _) => [landmark]
@@ -56,10 +56,10 @@ pub fn named<L: Copy>(clue: Clue<L>) -> List<L> {
   }
 }
 
-// The kilometers of the landmarks that a clue names, on these sides.
+// The kilometers of the waypoints that a clue names, on these sides.
 pub fn places(fact: Fact, sides: [Direction]) -> Text {
   named(fact)
-    .map(it => "km {Set.of(sides.map(side => "{it.listing(side).km}")).keys().join(" or ")}")
+    .map(it => "km {Set.of(sides.map(side => "{it.landmark_on(side).km}")).keys().join(" or ")}")
     .join(", ")
 }
 

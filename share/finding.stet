@@ -44,7 +44,7 @@ pub Briefing is Bytes {
   }
 }
 
-// A briefing as it was saved when a clue named just one listing.
+// A briefing as it was saved when a clue named a landmark, and not a waypoint.
 data BriefingV2 { facts: List<Clue<Landmark>>, findings: Findings }
 
 pub BriefingV2 is Bytes {
@@ -100,7 +100,7 @@ pub fn Briefing.blames(self, at: Int) -> Bool {
   Direction.all.any(side => @finding(side)?.blames(at) == true)
 }
 
-// Whether it has this clue, however its landmark was listed at the time.
+// Whether it has this clue, however its waypoints were listed at the time.
 pub fn Briefing.has_clue(self, fact: Fact) -> Bool {
   @facts.any(other => clues.are_alike(other, fact, (a, b) => a.is_same(b)))
 }

@@ -7,7 +7,7 @@ test "a briefing that was stored before has its direction as the desk's choice" 
     == Briefing { facts: [:post(3)], findings: :chosen(direction, found) }
 }
 
-test "a briefing that was stored before pairs keeps the listings that its clues named" {
+test "a briefing that was stored before pairs keeps the landmarks that its clues named" {
   (mill, ford) = (Landmark { name: "Mill", km: 2, sides: :up }, Landmark { name: "Ford", km: 3 })
   findings = Findings.worked_out(:up, :located(Stretch { low: 2, high: 3 }, none))
   var stored = List<u8>()

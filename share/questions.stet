@@ -1,7 +1,7 @@
 // What the desk is told to ask the caller.
 import ./road { Waypoint }
 
-// A driver who joined after a landmark also says that they haven't passed it. So the desk asks
+// A driver who joined after a waypoint also says that they haven't passed it. So the desk asks
 // where they joined, and is warned for as long as that's still possible. So does one who is heading
 // away from it, so the last two are asked in place of `whether_passed` if the direction isn't sure.
 pub type Question =
@@ -18,7 +18,7 @@ pub data Asked { landmark: Waypoint, since: Waypoint? = none }
 // Returns none if the question doesn't take a yes or a no.
 pub fn Question.asked(self) -> Asked? {
   match self {
-    :whether_passed(landmark, _) => Asked { landmark }
+    :whether_passed(next, _) => Asked { landmark: next }
     :whether_passed_since(since, next) => Asked { landmark: next, since }
     :where_joined(_) | :what_passed => none
   }

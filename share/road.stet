@@ -78,22 +78,43 @@ pub fn Landmark.has_entrance(self, direction: Direction) -> Bool {
   @entrance is some(sides) and sides.serves(direction)
 }
 
-// A landmark as a caller knows it, which is by its name. If each side lists its own under that
-// name, `twin` is the other listing, and the two count as one.
+// The code has one word for each of these ideas:
+// - A *landmark* is one row of a highway's list, with one id and one kilometer. It's what a
+//   supervisor edits, and where a patrol enters.
+// - A *pair* is two landmarks that have one name, with one on each side. Each half of it is the
+//   other's *twin*. Pairs aren't saved, but worked out from the highway as it's listed now, in
+//   src/waypoints.stet.
+// - A *waypoint* is what a caller means by a name, which is a landmark or a whole pair. Clues and
+//   questions are about waypoints. A call or a saved clue gives one by either landmark's id.
+//
+// The screens say "landmark" for a waypoint too. So do four names that are saved or sent, and so
+// have to stay: `Clue.landmark`, `Question.whether_passed`'s `landmark`, `Asked.landmark` and
+// `Detail.landmarks`.
+//
+// `listed` is the landmark whose id stands for the waypoint. That may be either of a pair, so `==`
+// doesn't tell whether two are the same. `Waypoint.is_same` does, and needs no highway, so it
+// serves on the page and for an old briefing. `waypoints.is_same_by_id` is for when there are only
+// ids, and asks the highway.
 pub data Waypoint { listed: Landmark, twin: Landmark? = none }
 
-// The listing that has this side's kilometer and entrance. With no twin, it may be on the other
+// The landmark that has this side's kilometer and entrance. With no twin, it may be on the other
 // side.
-pub fn Waypoint.listing(self, side: Direction) -> read Landmark {
+pub fn Waypoint.landmark_on(self, side: Direction) -> read Landmark {
   if @twin is some(twin) and twin.sides.serves(side) { twin } else { @listed }
 }
 
-pub fn Waypoint.serves(self, side: Direction) -> Bool { @listing(side).sides.serves(side) }
-pub fn Waypoint.progress(self, side: Direction) -> Int { progress(@listing(side).km, side) }
+// Every id by which a saved clue may name it.
+pub fn Waypoint.ids(self) -> List<Text> {
+  if @twin is some(twin) { [@listed.id, twin.id] } else { [@listed.id] }
+}
 
-// Whether they share a listing, whichever each goes by, and however it's worded.
+pub fn Waypoint.serves(self, side: Direction) -> Bool { @landmark_on(side).sides.serves(side) }
+pub fn Waypoint.progress(self, side: Direction) -> Int { progress(@landmark_on(side).km, side) }
+
+// Whether they share a landmark, whichever each goes by, and however it's worded.
 pub fn Waypoint.is_same(self, other: Waypoint) -> Bool {
-  @listing(:up).id == other.listing(:up).id or @listing(:down).id == other.listing(:down).id
+  @landmark_on(:up).id == other.landmark_on(:up).id
+    or @landmark_on(:down).id == other.landmark_on(:down).id
 }
 
 // When each closed entrance reopens, by its landmark's id. This is kept apart from the landmarks,

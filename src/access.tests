@@ -149,9 +149,9 @@ fn pass_through_a_request(name: Str, supervisor: TestClient, patrol: TestClient)
   supervisor.send(Server.interview.withdraw_clue(number, in_order))
   supervisor.send(Server.interview.add_clue(number, :landmark(listed[0].id, :passed, none)))
   for said in [interview.Answer.unsure, :passed, :not_passed] {
-    some(:whether_passed(landmark, _)) = supervisor.send(Server.requests.one(number)).question
+    some(:whether_passed(waypoint, _)) = supervisor.send(Server.requests.one(number)).question
       else panic("there's a landmark for each answer")
-    supervisor.send(Server.interview.answer(number, Seen.of(Asked { landmark }), said))
+    supervisor.send(Server.interview.answer(number, Seen.of(Asked { landmark: waypoint }), said))
   }
 
   var details = maya

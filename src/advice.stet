@@ -55,64 +55,64 @@ pub proof fn patrol_never_overshoots(
 // ## The question
 
 // What to ask the caller next, given the request's briefing.
-pub fn suggest(landmarks: [Waypoint], saved: Request, briefing: Briefing) -> Question? {
+pub fn suggest(waypoints: [Waypoint], saved: Request, briefing: Briefing) -> Question? {
   if briefing.is_conflict() { return none }
   behind = oldest_behind(briefing.facts)
 
-  // A chosen direction can ask about a landmark outright. "Not sure" can only ask about the order
-  // of two, so it first needs one that's behind them. With no landmark left, nothing is asked.
+  // A chosen direction can ask about a waypoint outright. "Not sure" can only ask about the order
+  // of two, so it first needs one that's behind them. With no waypoint left, nothing is asked.
   question: Question = if briefing.direction() is not none {
-    :whether_passed(try best_to_ask(landmarks, briefing, none, saved.unsure_ids), behind is none)
+    :whether_passed(try best_to_ask(waypoints, briefing, none, saved.unsure_ids), behind is none)
   } else if behind is some(since) {
-    :whether_passed_since(since, try best_to_ask(landmarks, briefing, behind, saved.unsure_ids))
+    :whether_passed_since(since, try best_to_ask(waypoints, briefing, behind, saved.unsure_ids))
   } else {
     :what_passed
   }
 
   // Where they joined comes first, until a clue or the caller's "Not sure" settles that.
   if behind is not none or saved.is_unsure_where_joined { return question }
-  entrances = ways_in(landmarks, briefing)
+  entrances = ways_in(waypoints, briefing)
   if entrances.is_empty() { question } else { :where_joined(entrances) }
 }
 
-// The landmark from the oldest clue that says they joined at or passed one.
+// The waypoint from the oldest clue that says they joined at or passed one.
 fn oldest_behind(facts: [Fact]) -> Waypoint? {
   claim if result is some(it) { is_oldest_behind(it, facts) } else { not has_one_behind(facts) }
 
   for at, fact in facts {
     invariant not has_one_behind(facts[..at])
 
-    if fact is :landmark(landmark, :joined | :passed, _) | :order(landmark, _, _) {
-      return landmark
+    if fact is :landmark(waypoint, :joined | :passed, _) | :order(waypoint, _, _) {
+      return waypoint
     }
   }
 
   none
 }
 
-// The landmark whose worse answer leaves the least to search, on both sides together. A chosen
+// The waypoint whose worse answer leaves the least to search, on both sides together. A chosen
 // direction has one stretch and no `since`, so that's the one which comes nearest to halving it.
 // `unsure_ids` has those that the caller couldn't answer for.
 pub fn best_to_ask(
-  landmarks: [Waypoint],
+  waypoints: [Waypoint],
   briefing: Briefing,
   since: Waypoint?,
   unsure_ids: [Text],
 ) -> Waypoint? {
   spec shaded_up = briefing.stretch(:up)
   spec shaded_down = briefing.stretch(:down)
-  claim (result is none) == every it in landmarks {
+  claim (result is none) == every it in waypoints {
     is_unsure_of(it, unsure_ids) or not is_open_on_either(it, shaded_up, shaded_down)
   }
 
   claim if result is some(best) {
-    landmarks.has(best)
+    waypoints.has(best)
       and is_open_on_either(best, shaded_up, shaded_down)
       and not is_unsure_of(best, unsure_ids)
   }
 
   claim if result is some(best) and since is none and briefing.direction() is some(side) {
-    briefing.stretch(side) is some(stretch) and every it in landmarks {
+    briefing.stretch(side) is some(stretch) and every it in waypoints {
       if is_open_question(it, side, stretch) and not is_unsure_of(it, unsure_ids) {
         worst_case(best, side, stretch) <= worst_case(it, side, stretch)
       }
@@ -121,7 +121,7 @@ pub fn best_to_ask(
 
   claim if result is some(best) and since is some(earlier) {
     least = worst_case_of_both(earlier, best, shaded_up, shaded_down)
-    every it in landmarks {
+    every it in waypoints {
       if is_open_on_either(it, shaded_up, shaded_down) and not is_unsure_of(it, unsure_ids) {
         least <= worst_case_of_both(earlier, it, shaded_up, shaded_down)
       }
@@ -130,7 +130,7 @@ pub fn best_to_ask(
 
   (up, down) = (briefing.stretch(:up), briefing.stretch(:down))
   total = (up?.length().units else 0) + (down?.length().units else 0)
-  inside = landmarks.filter(it => {
+  inside = waypoints.filter(it => {
     (splits(it, :up, up) or splits(it, :down, down)) and not is_among(it, unsure_ids)
   })
 
@@ -142,7 +142,7 @@ pub fn best_to_ask(
 
 // Whether it's inside this side's stretch.
 fn splits(waypoint: Waypoint, side: Direction, shaded: Stretch?) -> Bool {
-  shaded is some(it) and waypoint.serves(side) and it.low < waypoint.listing(side).km < it.high
+  shaded is some(it) and waypoint.serves(side) and it.low < waypoint.landmark_on(side).km < it.high
 }
 
 fn is_among(waypoint: Waypoint, ids: [Text]) -> Bool {
@@ -165,10 +165,10 @@ fn left_by_yes(since: Waypoint?, next: Waypoint, side: Direction, shaded: Stretc
 
 // The entrances where the driver could have joined. They're in driving order if the direction is
 // chosen, and otherwise the lowest kilometer is first.
-pub fn ways_in(landmarks: [Waypoint], briefing: Briefing) -> List<Waypoint> {
+pub fn ways_in(waypoints: [Waypoint], briefing: Briefing) -> List<Waypoint> {
   claim every it: Waypoint {
     result.has(it)
-      == (landmarks.has(it)
+      == (waypoints.has(it)
         and could_have_joined_either(it, briefing.stretch(:up), briefing.stretch(:down)))
   }
 
@@ -179,20 +179,20 @@ pub fn ways_in(landmarks: [Waypoint], briefing: Briefing) -> List<Waypoint> {
   }
 
   (up, down) = (briefing.stretch(:up), briefing.stretch(:down))
-  found = landmarks.filter(it => is_way_in(it, :up, up) or is_way_in(it, :down, down))
+  found = waypoints.filter(it => is_way_in(it, :up, up) or is_way_in(it, :down, down))
   if briefing.direction() is some(side) { return found.sorted_by(it => it.progress(side)) }
-  found.sorted_by(it => min(it.listing(:up).km.units, it.listing(:down).km.units))
+  found.sorted_by(it => min(it.landmark_on(:up).km.units, it.landmark_on(:down).km.units))
 }
 
-fn is_way_in(landmark: Waypoint, side: Direction, shaded: Stretch?) -> Bool {
-  claim result == (shaded is some(it) and could_have_joined(landmark, side, it))
+fn is_way_in(waypoint: Waypoint, side: Direction, shaded: Stretch?) -> Bool {
+  claim result == (shaded is some(it) and could_have_joined(waypoint, side, it))
 
-  shaded is some(stretch) and have_place(stretch, side, [Fact.landmark(landmark, :joined, none)])
+  shaded is some(stretch) and have_place(stretch, side, [Fact.landmark(waypoint, :joined, none)])
 }
 
 // With a chosen direction, either answer fits part of the stretch, and rules out another part.
 pub proof fn answers_help(
-  landmarks: [Waypoint],
+  waypoints: [Waypoint],
   briefing: Briefing,
   direction: Direction,
   stretch: Stretch,
@@ -200,7 +200,7 @@ pub proof fn answers_help(
   is_yes: Bool,
 ) {
   require briefing.direction() == direction and briefing.stretch(direction) == stretch
-  claim if best_to_ask(landmarks, briefing, none, unsure_ids) is some(asked) {
+  claim if best_to_ask(waypoints, briefing, none, unsure_ids) is some(asked) {
     answer = Fact.landmark(asked, if is_yes { :passed } else { :ahead }, none)
     (any spot: Int {
       is_inside(stretch, spot) and is_true_at(answer, direction, spot)
@@ -210,8 +210,8 @@ pub proof fn answers_help(
       })
   }
 
-  // A meter to one side of the landmark fits the answer, and a meter to the other doesn't.
-  if best_to_ask(landmarks, briefing, none, unsure_ids) is some(asked) {
+  // A meter to one side of the waypoint fits the answer, and a meter to the other doesn't.
+  if best_to_ask(waypoints, briefing, none, unsure_ids) is some(asked) {
     answer = Fact.landmark(asked, if is_yes { :passed } else { :ahead }, none)
     level = meant(asked, direction).km.units * 100
     (below, above) = (level - 1, level + 1)

@@ -69,8 +69,8 @@ test "either answer to a question shortens the stretch, and causes no conflict" 
 ) {
   var facts = List<Fact>(), stretch = a1.route.extent
   for is_yes in answers {
-    landmark = best_in(direction, stretch, []) else return
-    facts.push(:landmark(landmark, if is_yes { :passed } else { :ahead }, none))
+    waypoint = best_in(direction, stretch, []) else return
+    facts.push(:landmark(waypoint, if is_yes { :passed } else { :ahead }, none))
     narrower = locate(a1.route.extent, direction, facts) else panic("that's a conflict")
     expect narrower.length() < stretch.length()
     stretch = narrower
@@ -112,9 +112,9 @@ test "a caller who answers truthfully is inside the stretch, wherever they joine
             expect entrances.has(Waypoint { listed: way_in })
             :landmark(way_in.id, :joined, none)
           }
-          :whether_passed(landmark, _) => {
-            has_passed = joined <= progress(landmark.listed.km, direction) < car
-            :landmark(landmark.listed.id, if has_passed { :passed } else { :ahead }, none)
+          :whether_passed(waypoint, _) => {
+            has_passed = joined <= progress(waypoint.listed.km, direction) < car
+            :landmark(waypoint.listed.id, if has_passed { :passed } else { :ahead }, none)
           }
           :what_passed | :whether_passed_since(_, _) => panic("the direction is chosen")
         })

@@ -9,7 +9,7 @@ import ./access { editable }
 import ./advice
 import ./briefing
 import ./landmarks
-import ./meaning { could_have_joined, is_one_landmark, is_whole, names, say_the_same }
+import ./meaning { could_have_joined, is_one_waypoint, is_whole, names, say_the_same }
 import ./request { Request }
 import ./state { State }
 import ./waypoints
@@ -22,12 +22,12 @@ spec fn is_listed(db: State, saved: Request, landmark_id: Str) -> Bool {
     and any it in highway.landmarks { it.id == landmark_id }
 }
 
-// Whether no clue says it already, and it doesn't put a landmark after itself.
+// Whether no clue says it already, and it doesn't put a waypoint after itself.
 spec fn adds_something(db: State, saved: Request, clue: SavedClue) -> Bool {
   highway = db.highways.row(saved.highway_id) else return false
   (every it in saved.clues {
-    not say_the_same(it, clue, (a, b) => is_one_landmark(highway, a, b))
-  }) and if clue is :order(since_id, next_id, _) { not is_one_landmark(highway, since_id, next_id) }
+    not say_the_same(it, clue, (a, b) => is_one_waypoint(highway, a, b))
+  }) and if clue is :order(since_id, next_id, _) { not is_one_waypoint(highway, since_id, next_id) }
 }
 
 // A clue that contradicts the others is saved too, since nobody yet knows which of them is wrong.
@@ -63,11 +63,13 @@ fn save_clue(
 ) {
   highway = db.highway_of(saved)
   for id in clues.named(clue) { _ = landmarks.find(highway, id) }
-  if clue is :order(since_id, next_id, _) and waypoints.are_one(highway, since_id, next_id) {
+  if clue is :order(since_id, next_id, _) and waypoints.is_same_by_id(highway, since_id, next_id) {
     fail calls.invalid("Choose two different landmarks.")
   }
 
-  if saved.clues.any(it => clues.are_alike(it, clue, (a, b) => waypoints.are_one(highway, a, b))) {
+  if saved.clues.any(
+    it => clues.are_alike(it, clue, (a, b) => waypoints.is_same_by_id(highway, a, b))
+  ) {
     fail calls.invalid("That clue is already recorded.")
   }
 
@@ -122,11 +124,11 @@ spec fn can_be_answered(db: State, saved: Request, asked: Asked) -> Bool {
   if asked.since is some(since) {
     question_for(db, saved) == Question.whether_passed_since(since, asked.landmark)
   } else {
-    question_for(db, saved) is some(:whether_passed(landmark, _)) and landmark == asked.landmark
+    question_for(db, saved) is some(:whether_passed(waypoint, _)) and waypoint == asked.landmark
   }
 }
 
-// The caller's answer to whether they've passed a landmark.
+// The caller's answer to whether they've passed a waypoint.
 export mutation answer(edit db: State, edit tx: Tx, number: Int, asked: Seen<Asked>, said: Answer) {
   spec found = editable(old db, (old tx).role, number)
   spec next_id = asked.value.landmark.listed.id
@@ -152,7 +154,7 @@ export mutation answer(edit db: State, edit tx: Tx, number: Int, asked: Seen<Ask
       }
   }
 
-  // Without a direction, a no doesn't mean that the landmark is ahead.
+  // Without a direction, a no doesn't mean that the waypoint is ahead.
   claim if succeeds and asked.value.since is none { found?.direction is not none }
 
   saved = access.open_request(db, tx.role, number, :take_calls)
@@ -196,7 +198,7 @@ fn question_for(db: State, saved: Request) -> Question? {
   question
 }
 
-// The caller can't say whether they've passed this landmark, so it isn't suggested again.
+// The caller can't say whether they've passed this waypoint, so it isn't suggested again.
 fn mark_unsure(edit db: State, edit tx: Tx, number: Int, landmark_id: Text) {
   spec found = editable(old db, (old tx).role, number)
   claim succeeds == (found is some(was) and is_listed(old db, was, landmark_id))
@@ -272,7 +274,7 @@ fn entrances_to_offer(db: State, saved: Request) -> List<Waypoint> {
   if question_for(db, saved) is some(:where_joined(entrances)) { entrances } else { [] }
 }
 
-// A caller who is heading away from a landmark also says "No, not yet", so those answers go with
+// A caller who is heading away from a waypoint also says "No, not yet", so those answers go with
 // the direction that they were given for.
 export mutation set_direction(edit db: State, edit tx: Tx, number: Int, direction: Direction?) {
   spec found = editable(old db, (old tx).role, number)

@@ -2,7 +2,7 @@
 import calls { Edit, Seen }
 import unicode
 import server/backend { Tx }
-import ../share/road { Direction, Highway, Landmark }
+import ../share/road { Direction, Highway, Landmark, Waypoint }
 import ./access
 import ./meaning { can_join }
 import ./pasting
@@ -66,17 +66,19 @@ export mutation remove(edit db: State, edit tx: Tx, highway_id: Text, seen: Seen
   highway = access.highway(db, tx.role, highway_id, :supervise)
   id = seen.value.id
   seen.check_unchanged(find(highway, id))
-  check_unnamed(db, id)
-  if waypoints.of(highway.landmarks, seen.value).twin is some(twin) { check_unnamed(db, twin.id) }
+  check_unnamed(db, waypoints.of(highway.landmarks, seen.value))
 
   var edited = without_landmark(highway, id)
   for side in Direction.all { edited.closures.reopen(id, side) }
   db.relist(edit tx, highway_id, edited)
 }
 
-fn check_unnamed(db: State, id: Str) {
-  if db.requests.all_with_key(it => it.landmark, id).keys().first() is some(number) {
-    fail calls.invalid("A clue in request {number} names it. Remove it once that's closed.")
+// A clue about a pair needs both of its landmarks, whichever id it was saved with.
+fn check_unnamed(db: State, waypoint: Waypoint) {
+  for id in waypoint.ids() {
+    if db.requests.all_with_key(it => it.landmark, id).keys().first() is some(number) {
+      fail calls.invalid("A clue in request {number} names it. Remove it once that's closed.")
+    }
   }
 }
 
@@ -92,8 +94,8 @@ fn with_landmark(highway: Highway, landmark: Landmark) -> Highway {
     )
   }
 
-  if highway.landmarks.first_where(other => are_confusable(other, landmark)) is some(twin) {
-    fail calls.invalid("{twin.name} is already listed on that side, at km {twin.km}.")
+  if highway.landmarks.first_where(other => are_confusable(other, landmark)) is some(namesake) {
+    fail calls.invalid("{namesake.name} is already listed on that side, at km {namesake.km}.")
   }
 
   Highway { ..highway, landmarks: highway.landmarks + [landmark] }

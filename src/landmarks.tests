@@ -139,10 +139,10 @@ test "two landmarks can share a name only if they're on opposite sides" {
   play(() => {
     admin = signed_in("admin")
     id = add_a1(admin)
-    twin = Landmark { name: "north services", km: 35, sides: each(:up, :both) }
-    expect admin.send(Server.landmarks.add(id, twin)) fails e
+    namesake = Landmark { name: "north services", km: 35, sides: each(:up, :both) }
+    expect admin.send(Server.landmarks.add(id, namesake)) fails e
       and e.message == "North Services is already listed on that side, at km 36.0."
-    admin.send(Server.landmarks.add(id, Landmark { ..twin, sides: :down }))
+    admin.send(Server.landmarks.add(id, Landmark { ..namesake, sides: :down }))
   })
 }
 

@@ -54,19 +54,20 @@ pub fn have_place(extent: Stretch, direction: Direction, facts: [Fact]) -> Bool 
   true
 }
 
-// Nobody joins at two landmarks, or passes one before the one where they joined.
+// Nobody joins at two waypoints, or passes one before the one where they joined.
 fn is_another_trip(direction: Direction, facts: [Fact], joining: Fact, other: Fact) -> Bool {
   claim result == contradicts_joining(direction, facts, joining, other)
 
   :landmark(joined_at, :joined, _) = joining else return false
-  way_in = joined_at.listing(direction)
+  way_in = joined_at.landmark_on(direction)
   start = progress(way_in.km, direction)
   match other {
-    :landmark(it, :joined, _) => it.listing(direction) != way_in
+    :landmark(it, :joined, _) => it.landmark_on(direction) != way_in
     :landmark(it, :passed, _) => it.progress(direction) < start
     :order(_, next, true) if next.progress(direction) < start => true
     :order(since, _, _) => since.progress(direction) < start and not facts.any(fact => {
-      fact is :landmark(it, :joined, _) and it.listing(direction) == since.listing(direction)
+      fact is :landmark(it, :joined, _)
+        and it.landmark_on(direction) == since.landmark_on(direction)
     })
     _ => false
   }
@@ -87,7 +88,7 @@ fn limits(extent: Stretch, direction: Direction, fact: Fact) -> (Tenths, Tenths)
 
   match fact {
     :landmark(waypoint, relation, within) => {
-      landmark = waypoint.listing(direction)
+      landmark = waypoint.landmark_on(direction)
       km: Tenths = landmark.km
       reach: Tenths = within else 9999.9
       if not landmark.sides.serves(direction) { return (km, km) }
@@ -98,7 +99,7 @@ fn limits(extent: Stretch, direction: Direction, fact: Fact) -> (Tenths, Tenths)
     :post(km) => (Tenths(km) - post_reach, Tenths(km) + post_reach)
     :remark(_) => (extent.low, extent.high)
     :order(earlier, later, has_passed) => {
-      (since, next) = (earlier.listing(direction), later.listing(direction))
+      (since, next) = (earlier.landmark_on(direction), later.landmark_on(direction))
       (first, second): (Tenths, Tenths) = (since.km, next.km)
       last: Tenths = extent.end(direction)
       is_on_the_way = next.sides.serves(direction)

@@ -18,13 +18,13 @@ pub spec fn can_join(landmark: Landmark, direction: Direction) -> Bool {
   landmark.entrance is some(sides) and sides != (if direction is :up { :down } else { :up })
 }
 
-// Whether these are one name's listings on the two sides.
+// Whether these two are a pair.
 pub spec fn are_twins(one: Landmark, other: Landmark) -> Bool {
   (one.sides, other.sides) is (:up, :down) | (:down, :up)
     and unicode.name_key(one.name) == unicode.name_key(other.name)
 }
 
-pub spec fn is_one_landmark(highway: Highway, id: Text, other_id: Text) -> Bool {
+pub spec fn is_one_waypoint(highway: Highway, id: Text, other_id: Text) -> Bool {
   id == other_id
     or (highway.landmark(id) is some(one)
       and highway.landmark(other_id) is some(other)
@@ -41,7 +41,7 @@ pub spec fn is_whole(waypoint: Waypoint, landmarks: [Landmark]) -> Bool {
     }
 }
 
-// Whether these are the landmarks as a caller knows them, with none left out or given twice.
+// Whether these are the landmarks' waypoints, with none left out or given twice.
 pub spec fn has_each_once(waypoints: [Waypoint], landmarks: [Landmark]) -> Bool {
   (every it in waypoints { is_whole(it, landmarks) })
     and (every it in landmarks {
@@ -94,29 +94,29 @@ pub spec fn is_true_at(fact: Fact, direction: Direction, spot: Int) -> Bool {
   }
 }
 
-// Whether a clue names this landmark, or for a saved clue, this id.
-pub spec fn names<L: Equal>(clue: Clue<L>, landmark: L) -> Bool {
+// Whether a clue names this waypoint, or for a saved clue, this id.
+pub spec fn names<L: Equal>(clue: Clue<L>, it: L) -> Bool {
   match clue {
-    :landmark(named, _, _) => named == landmark
-    :order(since, next, _) => since == landmark or next == landmark
+    :landmark(named, _, _) => named == it
+    :order(since, next, _) => since == it or next == it
     _ => false
   }
 }
 
-// Whether two clues say the same thing, given which landmarks count as one.
+// Whether two clues say the same thing, given which waypoints count as one.
 pub spec fn say_the_same<L: Equal>(
   one: Clue<L>,
   other: Clue<L>,
-  are_one: fn(L, L) -> Bool,
+  is_same: fn(L, L) -> Bool,
 ) -> Bool {
   match one {
     :landmark(named, relation, within) => other is :landmark(it, _, _)
       and other == Clue.landmark(it, relation, within)
-      and are_one(named, it)
+      and is_same(named, it)
     :order(since, next, has_passed) => other is :order(first, second, answer)
       and answer == has_passed
-      and are_one(since, first)
-      and are_one(next, second)
+      and is_same(since, first)
+      and is_same(next, second)
     _ => other == one
   }
 }
@@ -126,7 +126,7 @@ pub spec fn is_inside(stretch: Stretch, spot: Int) -> Bool {
 }
 
 // Whether one clue says where they joined, and the other has them joining somewhere else, or
-// passing a landmark before that. "Since X" only says that they passed X if no clue says they
+// passing a waypoint before that. "Since X" only says that they passed X if no clue says they
 // joined there.
 pub spec fn contradicts_joining(
   direction: Direction,
@@ -135,17 +135,17 @@ pub spec fn contradicts_joining(
   other: Fact,
 ) -> Bool {
   joining is :landmark(way_in, :joined, _) and match other {
-    :landmark(landmark, :joined, _) => meant(landmark, direction) != meant(way_in, direction)
-    :landmark(landmark, :passed, _) => comes_before(landmark, way_in, direction)
+    :landmark(waypoint, :joined, _) => meant(waypoint, direction) != meant(way_in, direction)
+    :landmark(waypoint, :passed, _) => comes_before(waypoint, way_in, direction)
     :order(since, next, has_passed) => (has_passed and comes_before(next, way_in, direction))
       or (comes_before(since, way_in, direction) and not says_joined_at(direction, facts, since))
     _ => false
   }
 }
 
-spec fn says_joined_at(direction: Direction, facts: [Fact], landmark: Waypoint) -> Bool {
+spec fn says_joined_at(direction: Direction, facts: [Fact], waypoint: Waypoint) -> Bool {
   any fact in facts {
-    fact is :landmark(way_in, :joined, _) and meant(way_in, direction) == meant(landmark, direction)
+    fact is :landmark(way_in, :joined, _) and meant(way_in, direction) == meant(waypoint, direction)
   }
 }
 
@@ -168,7 +168,7 @@ pub spec fn is_possible(extent: Stretch, direction: Direction, facts: [Fact], sp
 
 // Whether this has every spot where the car could be, and no other. A Stretch is never empty, so
 // it's none exactly when there's no such spot. Its ends are ruled out, with one exception: a car
-// that's level with a landmark hasn't passed it, and is then at the very end of the stretch.
+// that's level with a waypoint hasn't passed it, and is then at the very end of the stretch.
 pub spec fn is_shading(
   shaded: Stretch?,
   extent: Stretch,
@@ -258,27 +258,27 @@ pub spec fn is_open_question(waypoint: Waypoint, direction: Direction, stretch: 
 }
 
 // Whether the driver could have joined here, and now be somewhere in the stretch.
-pub spec fn could_have_joined(landmark: Waypoint, direction: Direction, stretch: Stretch) -> Bool {
+pub spec fn could_have_joined(waypoint: Waypoint, direction: Direction, stretch: Stretch) -> Bool {
   any spot: Int {
-    is_inside(stretch, spot) and is_true_at(Fact.landmark(landmark, :joined, none), direction, spot)
+    is_inside(stretch, spot) and is_true_at(Fact.landmark(waypoint, :joined, none), direction, spot)
   }
 }
 
-// Whether a clue says that they joined at or passed a landmark.
+// Whether a clue says that they joined at or passed a waypoint.
 pub spec fn has_one_behind(facts: [Fact]) -> Bool {
   any fact in facts { fact is :landmark(_, :joined | :passed, _) | :order(_, _, _) }
 }
 
-// Whether a clue has the driver on the highway before this landmark. If none does, they may have
+// Whether a clue has the driver on the highway before this waypoint. If none does, they may have
 // joined after it, and then they haven't passed it, though it isn't ahead of them.
-pub spec fn joined_before(landmark: Waypoint, direction: Direction, facts: [Fact]) -> Bool {
+pub spec fn joined_before(waypoint: Waypoint, direction: Direction, facts: [Fact]) -> Bool {
   any fact in facts {
     fact is :landmark(earlier, :joined | :passed, _) | :order(earlier, _, _)
-      and comes_before(earlier, landmark, direction)
+      and comes_before(earlier, waypoint, direction)
   }
 }
 
-// Whether the caller couldn't answer for it, under either of its listings.
+// Whether the caller couldn't answer for it, under either of a pair's ids.
 pub spec fn is_unsure_of(waypoint: Waypoint, unsure_ids: [Text]) -> Bool {
   any id in unsure_ids { waypoint.listed.id == id or waypoint.twin?.id == id }
 }
@@ -294,7 +294,7 @@ pub spec fn worst_case(waypoint: Waypoint, direction: Direction, stretch: Stretc
 }
 
 // The same for "Since X, have you passed it?", on both sides together. X is behind both stretches.
-// A yes leaves just what's beyond the landmark, on each side where it comes after X, and a no
+// A yes leaves just what's beyond the waypoint, on each side where it comes after X, and a no
 // leaves all the rest.
 pub spec fn worst_case_of_both(
   since: Waypoint,
@@ -323,21 +323,21 @@ spec fn split_at(
   if direction is :up { (high - km, km - low) } else { (km - low, high - km) }
 }
 
-pub spec fn is_open_on_either(landmark: Waypoint, up: Stretch?, down: Stretch?) -> Bool {
-  (up is some(stretch) and is_open_question(landmark, :up, stretch))
-    or (down is some(other) and is_open_question(landmark, :down, other))
+pub spec fn is_open_on_either(waypoint: Waypoint, up: Stretch?, down: Stretch?) -> Bool {
+  (up is some(stretch) and is_open_question(waypoint, :up, stretch))
+    or (down is some(other) and is_open_question(waypoint, :down, other))
 }
 
-pub spec fn could_have_joined_either(landmark: Waypoint, up: Stretch?, down: Stretch?) -> Bool {
-  (up is some(stretch) and could_have_joined(landmark, :up, stretch))
-    or (down is some(other) and could_have_joined(landmark, :down, other))
+pub spec fn could_have_joined_either(waypoint: Waypoint, up: Stretch?, down: Stretch?) -> Bool {
+  (up is some(stretch) and could_have_joined(waypoint, :up, stretch))
+    or (down is some(other) and could_have_joined(waypoint, :down, other))
 }
 
-// Whether it's from the oldest clue that says they joined at or passed a landmark.
-pub spec fn is_oldest_behind(landmark: Waypoint, facts: [Fact]) -> Bool {
+// Whether it's from the oldest clue that says they joined at or passed a waypoint.
+pub spec fn is_oldest_behind(waypoint: Waypoint, facts: [Fact]) -> Bool {
   any at in 0..facts.size {
     facts[at] is :landmark(named, :joined | :passed, _) | :order(named, _, _)
-      and named == landmark
+      and named == waypoint
       and not has_one_behind(facts[..at])
   }
 }

@@ -61,7 +61,7 @@ test "passing a pair fits both sides, so it isn't taken for the best question" w
   })
 }
 
-test "a clue about one listing is a clue about the other" {
+test "a clue about one of a pair is a clue about its twin" {
   play(() => {
     shift = call_on_r7(none, pasted: fenby_rows)
     (up, down) = shift.pair(fenby)
@@ -132,7 +132,7 @@ fn rename(shift: Shift, was: Landmark, name: Str) {
   _ = shift.supervisor.send(Server.landmarks.change(shift.highway_id, was.id, change))
 }
 
-test "an answer in a chosen direction stays with that side's listing, if either is renamed"
+test "an answer in a chosen direction stays with that side's landmark, if either is renamed"
     with test_tabs {
   play(() => {
     shift = call_on_r7(:down, pasted: fenby_rows)

@@ -71,7 +71,7 @@ pub data Request {
   // The clues that came from "No, not yet". A no only means "still ahead" if the direction is
   // right.
   not_yets: List<SavedClue> = [],
-  unsure_ids: List<Text> = [],  // The landmarks that the caller couldn't answer for.
+  unsure_ids: List<Text> = [],  // The waypoints that the caller couldn't answer for.
   is_unsure_where_joined: Bool = false,
   status: Status = :waiting,
   searches: List<FailedSearch> = [],
@@ -123,7 +123,8 @@ pub spec fn Request.has_more_news_than(self, earlier: Request) -> Bool {
   })
 }
 
-// The landmarks that have to stay listed for its clues to be read.
+// The ids in its clues, while it's open. A clue about a pair has just one landmark's id, so to find
+// the clues about a waypoint, look for each of `Waypoint.ids`.
 pub fn Request.landmark_ids(self) -> List<Text> {
   // The check on every save and the refusal both go by this, so only this claim would notice a
   // slip.

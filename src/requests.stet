@@ -169,16 +169,16 @@ export query one(user: User, db: State, number: Int) -> Detail {
   saved = access.request(db, user.role, number, :look)
   summary = summarize(db, user, number, saved)
   highway = db.highway_of(saved)
-  landmarks = waypoints.all(highway, summary.briefing.known_direction())
+  all_waypoints = waypoints.all(highway, summary.briefing.known_direction())
   caller = access.caller(db, user, number)
-  question = advice.suggest(landmarks, saved, summary.briefing)
+  question = advice.suggest(all_waypoints, saved, summary.briefing)
   proof if saved.status is not :closed(_) {
     (extent, facts) = (summary.route.extent, summary.briefing.facts)
     (up, down) = (summary.briefing.stretch(:up), summary.briefing.stretch(:down))
     if saved.direction is some(side) and summary.briefing.stretch(side) is some(stretch) {
-      if question is some(:whether_passed(landmark, _)) {
-        safe_answers.yes_and_no_fit(extent, facts, side, stretch, landmark)
-        safe_answers.joined_before_it(extent, facts, side, stretch, landmark)
+      if question is some(:whether_passed(waypoint, _)) {
+        safe_answers.yes_and_no_fit(extent, facts, side, stretch, waypoint)
+        safe_answers.joined_before_it(extent, facts, side, stretch, waypoint)
       } else if question is some(:where_joined(offered)) {
         prove every it in offered {
           meaning.still_fits(extent, side, facts, :landmark(it, :joined, none))
@@ -198,7 +198,7 @@ export query one(user: User, db: State, number: Int) -> Detail {
   Detail {
     summary,
     question,
-    landmarks,
+    landmarks: all_waypoints,
     closures: if saved.status is :closed(_) { Closures {} } else { highway.closures },
     fits_other_way: fits_other_way(summary),
     read_by_patrol: saved.read_by_patrol(),

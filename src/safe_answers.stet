@@ -28,7 +28,7 @@ pub proof fn since_is_safe(
     }
   }
 
-  // The landmark is beyond every place where they joined, or else on the side that a yes rules out.
+  // The waypoint is beyond every place where they joined, or else on the side that a yes rules out.
   side = if up is some(stretch) and is_open_question(next, :up, stretch) {
     Direction.up
   } else {
@@ -73,17 +73,17 @@ pub proof fn yes_and_no_fit(
   facts: [Fact],
   side: Direction,
   stretch: Stretch,
-  landmark: Waypoint,
+  waypoint: Waypoint,
 ) {
-  require is_shading(stretch, extent, side, facts) and is_open_question(landmark, side, stretch)
-  claim still_fits(extent, side, facts, :landmark(landmark, :passed, none))
-  claim still_fits(extent, side, facts, :landmark(landmark, :ahead, none))
+  require is_shading(stretch, extent, side, facts) and is_open_question(waypoint, side, stretch)
+  claim still_fits(extent, side, facts, :landmark(waypoint, :passed, none))
+  claim still_fits(extent, side, facts, :landmark(waypoint, :ahead, none))
 
-  (level, beyond) = (meant(landmark, side).km.units * 100, if side is :up { 1 } else { -1 })
+  (level, beyond) = (meant(waypoint, side).km.units * 100, if side is :up { 1 } else { -1 })
   prove is_possible(extent, side, facts, level - beyond)
     and is_possible(extent, side, facts, level + beyond)
-  prove is_possible(extent, side, facts + [Fact.landmark(landmark, :passed, none)], level + beyond)
-  prove is_possible(extent, side, facts + [Fact.landmark(landmark, :ahead, none)], level - beyond)
+  prove is_possible(extent, side, facts + [Fact.landmark(waypoint, :passed, none)], level + beyond)
+  prove is_possible(extent, side, facts + [Fact.landmark(waypoint, :ahead, none)], level - beyond)
 }
 
 pub proof fn joined_before_it(
@@ -91,12 +91,12 @@ pub proof fn joined_before_it(
   facts: [Fact],
   side: Direction,
   stretch: Stretch,
-  landmark: Waypoint,
+  waypoint: Waypoint,
 ) {
-  require is_shading(stretch, extent, side, facts) and is_open_question(landmark, side, stretch)
-  claim if has_one_behind(facts) { joined_before(landmark, side, facts) }
+  require is_shading(stretch, extent, side, facts) and is_open_question(waypoint, side, stretch)
+  claim if has_one_behind(facts) { joined_before(waypoint, side, facts) }
 
-  prove is_possible(extent, side, facts, meant(landmark, side).km.units * 100)
+  prove is_possible(extent, side, facts, meant(waypoint, side).km.units * 100)
 }
 
 pub proof fn entrance_fits(

@@ -95,5 +95,5 @@ proof fn same_ids_same_clues(failed: Briefing, was: Briefing, now: Briefing) {
 
 // A clue, without what's listed about its landmarks, such as their entrances.
 spec fn by_ids(fact: Fact) -> Clue<(Text, Text)> {
-  clues.recast(fact, it => (copy it.listing(:up).id, copy it.listing(:down).id))
+  clues.recast(fact, it => (copy it.landmark_on(:up).id, copy it.landmark_on(:down).id))
 }

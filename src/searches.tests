@@ -205,7 +205,7 @@ test "the mark for a call back stays when a landmark is reworded, or a clue is g
   })
 }
 
-test "a searched side stays searched if its clue is given again by the other listing" {
+test "a searched side stays searched if its clue is given again by a pair's other half" {
   play(() => {
     shift = call_on_r7(:down, pasted: fenby_rows)
     (up, down) = shift.pair(fenby)

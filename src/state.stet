@@ -338,14 +338,14 @@ pub State is saved_state.Stored {
         (number, _, _) => actor.keeps_news(before, after, number, reader),
       )
 
-    listings_are_news = highways.all_changes(before.highways, (id, was, now) => {
+    relistings_are_news = highways.all_changes(before.highways, (id, was, now) => {
       (some(earlier), some(listed)) = (was, now) else return true
       request_rules.leaves_no_patrol_out(before, after, id, earlier, listed)
     })
 
     kept_news = tx.keeps_rule(
       "a change is news until the patrol has read it",
-      edits_are_news and listings_are_news,
+      edits_are_news and relistings_are_news,
     )
     proved require kept_news
 

@@ -103,7 +103,7 @@ pub spec fn is_left(searches: [FailedSearch], next: Briefing, side: Direction) -
     and is_searched(searches, next, if side is :up { :down } else { :up })
 }
 
-// How a landmark is worded, which of a pair's listings was picked, and the order of the clues, give
+// How a landmark is worded, which of a pair was picked, and the order of the clues, give
 // nobody more to go on.
 pub spec fn rest_on_same_clues(failed: Briefing, next: Briefing) -> Bool {
   (every fact in failed.facts { rests_on(next, fact) })
@@ -118,8 +118,8 @@ pub spec fn is_same_clue(one: Fact, other: Fact) -> Bool {
   say_the_same(one, other, (a, b) => any side: Direction { meant(a, side).id == meant(b, side).id })
 }
 
-// The question is about this highway's landmarks, and is chosen for the stretch that's sent with
-// it. Where they joined is asked in place of a landmark, until a clue or a "Not sure" settles that.
+// The question is about this highway's waypoints, and is chosen for the stretch that's sent with
+// it. Where they joined is asked in place of a waypoint, until a clue or a "Not sure" settles that.
 pub spec fn has_its_question(db: State, detail: Detail) -> Bool {
   briefing = detail.summary.briefing
   saved = db.requests.row(detail.summary.number) else return false
@@ -135,14 +135,14 @@ pub spec fn has_its_question(db: State, detail: Detail) -> Bool {
   match detail.question {
     some(:where_joined(offered)) =>
       best is not none and asks_where and identical(offered, entrances)
-    some(:whether_passed(landmark, is_warned)) =>
-      best == landmark and not asks_where and is_warned == is_unsettled
+    some(:whether_passed(waypoint, is_warned)) =>
+      best == waypoint and not asks_where and is_warned == is_unsettled
     some(:what_passed | :whether_passed_since(_, _)) => false
     none => best is none
   }
 }
 
-// If the direction isn't sure, no landmark is suggested until there's one to ask "since".
+// If the direction isn't sure, no waypoint is suggested until there's one to ask "since".
 spec fn has_question_for_either(saved: Request, detail: Detail) -> Bool {
   briefing = detail.summary.briefing
   (up, down) = (briefing.stretch(:up), briefing.stretch(:down))
@@ -167,9 +167,9 @@ spec fn has_question_for_either(saved: Request, detail: Detail) -> Bool {
 pub spec fn no_means_ahead(detail: Detail) -> Bool {
   briefing = detail.summary.briefing
   if detail.summary.standing is not :closed(_, _, _)
-      and detail.question is some(:whether_passed(landmark, is_warned)) {
+      and detail.question is some(:whether_passed(waypoint, is_warned)) {
     briefing.direction() is some(chosen)
-      and (is_warned or joined_before(landmark, chosen, briefing.facts))
+      and (is_warned or joined_before(waypoint, chosen, briefing.facts))
   }
 }
 

@@ -1,8 +1,8 @@
-// Joins the two listings of a name that's listed once for each side, since no caller can tell them
-// apart. That's done afresh each time, so it follows a supervisor's corrections.
+// Makes a highway's landmarks into waypoints, by joining each pair. That's done afresh each time,
+// so it follows a supervisor's corrections. share/road.stet explains these words.
 import unicode
 import ../share/road { Direction, Highway, Landmark, Sides, Waypoint }
-import ./meaning { are_twins, has_each_once, is_one_landmark, is_whole }
+import ./meaning { are_twins, has_each_once, is_one_waypoint, is_whole }
 
 pub fn of(landmarks: [Landmark], listed: Landmark) -> Waypoint {
   claim result.listed == listed
@@ -13,7 +13,7 @@ pub fn of(landmarks: [Landmark], listed: Landmark) -> Waypoint {
   Waypoint { listed, twin }
 }
 
-// Each landmark once, lowest kilometer first. A pair goes by its listing on the driver's side, if
+// Each waypoint once, lowest kilometer first. A pair goes by its landmark on the driver's side, if
 // that's known, so that a clue stays with that one if the other is renamed.
 pub fn all(highway: Highway, direction: Direction?) -> List<Waypoint> {
   claim has_each_once(result, highway.landmarks)
@@ -46,9 +46,9 @@ fn each_with_twin(landmarks: [Landmark]) -> List<Waypoint> {
   })
 }
 
-// Whether two ids are those of one landmark, or of a pair.
-pub fn are_one(highway: Highway, id: Text, other_id: Text) -> Bool {
-  claim result == is_one_landmark(highway, id, other_id)
+// Whether two ids stand for the same waypoint. It doesn't search for their twins, as `of` would.
+pub fn is_same_by_id(highway: Highway, id: Text, other_id: Text) -> Bool {
+  claim result == is_one_waypoint(highway, id, other_id)
 
   if id == other_id { return true }
   (some(one), some(other)) = (highway.landmark(id), highway.landmark(other_id)) else return false

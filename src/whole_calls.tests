@@ -51,9 +51,11 @@ fn answer_all(shift: Shift, number: Int, trip: Trip) {
           Server.interview.answer_where_joined(number, Seen.of(offered), chosen?.listed.id)
         )
       }
-      some(:whether_passed(landmark, _)) => {
-        said = yes_if(trip.position_of(landmark.listed.name) is not none)
-        shift.cara.send(Server.interview.answer(number, Seen.of(Asked { landmark }), said))
+      some(:whether_passed(waypoint, _)) => {
+        said = yes_if(trip.position_of(waypoint.listed.name) is not none)
+        shift.cara.send(
+          Server.interview.answer(number, Seen.of(Asked { landmark: waypoint }), said)
+        )
       }
       some(:whether_passed_since(since, next)) => {
         start =
@@ -95,7 +97,7 @@ test "after a switch to Not sure, a truthful caller is shaded, whatever was gues
   })
 }
 
-// A name's two listings, which may be far apart, and may each have an entrance or not.
+// A pair's two landmarks, which may be far apart, and may each have an entrance or not.
 data Pair { up_km: u8, down_km: u8, joins_up: Bool, joins_down: Bool }
 
 fn Pair.rows(self, name: Str) -> Text {

@@ -195,7 +195,7 @@ view OrderForm(detail: Detail) {
 }
 
 view LandmarkChoice(detail: Detail, label: Str, name: Literal, edit typed: Text) {
-  live options = landmark_options(detail).filter(option => matches(option, @typed))
+  live options = waypoint_options(detail).filter(option => matches(option, @typed))
 
   <label>
     {label}
@@ -211,9 +211,9 @@ view LandmarkChoice(detail: Detail, label: Str, name: Literal, edit typed: Text)
   </label>
 }
 
-// The other side's landmarks come last. They're offered because a caller who remembers one may be
+// The other side's waypoints come last. They're offered because a caller who remembers one may be
 // wrong about their direction. If that isn't known, they all go by their kilometers.
-fn landmark_options(detail: Detail) -> List<Option> {
+fn waypoint_options(detail: Detail) -> List<Option> {
   direction = detail.summary.briefing.known_direction() else return detail.landmarks.map(it => {
     option_for(
       it,
@@ -230,11 +230,11 @@ fn landmark_options(detail: Detail) -> List<Option> {
     .map(it => option_for(it, if it.serves(direction) { "" } else { " (other side)" }))
 }
 
-fn option_for(landmark: Waypoint, side_note: Str) -> Option {
-  looks = words.looks(landmark, Direction.all)
-  label = "{landmark.listed.name}{side_note}"
+fn option_for(waypoint: Waypoint, side_note: Str) -> Option {
+  looks = words.looks(waypoint, Direction.all)
+  label = "{waypoint.listed.name}{side_note}"
   Option {
-    value: landmark.listed.id,
+    value: waypoint.listed.id,
     label: if looks.is_empty() { label } else { "{label} · {looks}" },
   }
 }

@@ -40,7 +40,7 @@ pub view ClueList(detail: Detail, may_edit: Bool, guard: press_guard) {
 
 view FactIcon(fact: Fact) {
   match fact {
-    :landmark(landmark, _, _) => <KindIcon kind={landmark.listed.kind}/>
+    :landmark(waypoint, _, _) => <KindIcon kind={waypoint.listed.kind}/>
     :post(_) => <Icon name={icons.milestone}/>
     :remark(_) => <Icon name={icons.message_square_quote}/>
     :order(_, _, _) => <Icon name={icons.route}/>

@@ -99,7 +99,7 @@ view SideFinding(detail: Detail, side: Direction, children: view()) {
   <Strip
     route={route}
     direction={side}
-    landmarks={detail.landmarks.map(it => copy it.listing(side))}
+    landmarks={detail.landmarks.map(it => copy it.landmark_on(side))}
     stretch={found.stretch()}
     entrance={found.entrance()}
     searched={detail.searched.filter(it => it.side == side).map(it => it.stretch)}
@@ -157,7 +157,7 @@ fn explain(clash: Clash, facts: [Fact], side: Direction, route: Route) -> Text {
     :pair(first, second) =>
       "“{clues.wording(facts[first])}” and “{clues.wording(facts[second])}” can't both be true."
     :alone(at) => {
-      clue = clues.recast(facts[at], it => copy it.listing(side))
+      clue = clues.recast(facts[at], it => copy it.landmark_on(side))
 
       // They may truly not have passed a landmark that's on the other side.
       needed = if clue is :order(since, _, false) { [since] } else { clues.named(clue) }

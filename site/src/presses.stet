@@ -113,8 +113,8 @@ fn appearance(part: Part) -> (Text, Rect)? {
 
 // The question, apart from a warning that the caller doesn't hear.
 fn read_out(detail: Detail) -> Question? {
-  if detail.question is some(:whether_passed(landmark, _)) {
-    :whether_passed(landmark, false)
+  if detail.question is some(:whether_passed(waypoint, _)) {
+    :whether_passed(waypoint, false)
   } else {
     detail.question
   }
@@ -125,11 +125,11 @@ fn has_others_work(was: Detail, now: Detail) -> Bool {
   now.log[..max(now.log.size - was.log.size, 0)].any(line => not line.is_mine)
     or now.summary.route != was.summary.route
     or now.closures != was.closures
-    or listings(now) != listings(was)
+    or landmarks_by_id(now) != landmarks_by_id(was)
 }
 
-// By id, since a switch of direction changes which half of a pair comes first.
-fn listings(detail: Detail) -> Map<Text, Landmark> {
-  halves = detail.landmarks.flat_map(it => [it.listing(:up), it.listing(:down)])
-  Map.of(halves, it => (it.id, it))
+// A switch of direction changes which of a pair is `listed`, so the waypoints can't be compared.
+fn landmarks_by_id(detail: Detail) -> Map<Text, Landmark> {
+  landmarks = detail.landmarks.flat_map(it => [it.landmark_on(:up), it.landmark_on(:down)])
+  Map.of(landmarks, it => (it.id, it))
 }

@@ -10,8 +10,8 @@ import ./stops { Stop, nearby, stops }
 
 pub view RoadList(detail: Detail, side: Direction, may_edit: Bool, guard: press_guard) {
   live briefing = detail.summary.briefing
-  live listings = detail.landmarks.map(it => copy it.listing(side))
-  live all = stops(detail.summary.route, @listings, side, @briefing.stretch(side))
+  live landmarks = detail.landmarks.map(it => copy it.landmark_on(side))
+  live all = stops(detail.summary.route, @landmarks, side, @briefing.stretch(side))
   live near = nearby(@all, @briefing.entrance(side))
   var shows_all = false
 

@@ -27,8 +27,9 @@ pub fn sides_title(route: Route, sides: Sides?) -> Text {
 }
 
 // What a driver on one of these sides would remember of it.
-pub fn looks(landmark: Waypoint, sides: [Direction]) -> Text {
-  described = sides.map(side => copy landmark.listing(side).looks).filter(it => not it.is_blank())
+pub fn looks(waypoint: Waypoint, sides: [Direction]) -> Text {
+  described =
+    sides.map(side => copy waypoint.landmark_on(side).looks).filter(it => not it.is_blank())
   Set.of(described).keys().join(" / ")
 }
 
