@@ -9,8 +9,8 @@ import ../share/road { Direction, Highway }
 import ./briefing
 import ./meaning
 import ./request { Caller, Closing, LogEntry, Outcome, Request }
-import ./request_rules
 import ./roles { Role }
+import ./rules { Change }
 
 // A form shows the message that follows each `where`.
 pub type UserName = Text
@@ -194,25 +194,6 @@ pub fn State.record(edit self, edit tx: saved_state.Tx, number: Int, text: Str) 
   @log.insert((number, tx.new_id()), LogEntry { at: tx.now, author_id: tx.user_id, text })
 }
 
-// Whether a change adds to this request's log.
-fn logs(before: State, after: State, number: Int) -> Bool {
-  after.log.count_under(number) > before.log.count_under(number)
-}
-
-// Whether all that has happened to a highway is that entrances whose time is up have reopened.
-fn only_reopens_on_time(was: Highway?, now: Highway?, at: Moment) -> Bool {
-  (some(earlier), some(listed)) = (was, now) else return false
-  listed.route == earlier.route
-    and listed.landmarks == earlier.landmarks
-    and loses_only_due(earlier.closures.up, listed.closures.up, at)
-    and loses_only_due(earlier.closures.down, listed.closures.down, at)
-}
-
-fn loses_only_due(was: Map<Text, Moment>, now: Map<Text, Moment>, at: Moment) -> Bool {
-  now.all((id, until) => was.get(id) == until)
-    and was.all((id, until) => until <= at or now.has(id))
-}
-
 pub const database = saved_state.Database<State>.new()
 
 // Users sign in with an email address that they've shown is theirs. Their session is in a cookie.
@@ -232,186 +213,84 @@ pub State is saved_state.Stored {
 
   // This runs after every change, whichever mutation made it. If a rule is broken, nothing is
   // saved. Each `proved require` has `stet prove` show that no mutation ever breaks that rule.
+  // rules.stet says what each one means.
   fn rules(before: State, after: State, edit tx: saved_state.Tx) {
-    State { names, highways, requests, callers, log } = after
-    is_supervisor = tx.role == Role.supervisor.rank()
-    takes_calls = is_supervisor or tx.role == Role.call_taker.rank()
+    // A new table won't compile until it's listed here, so that its rules aren't forgotten.
+    State { names: _, highways: _, requests: _, callers: _, log: _ } = after
+    change = Change { before, after, user_id: tx.user_id, rank: tx.role, at: tx.now }
+    reader = private_rows.read_as(desk)
 
-    only_own_name = names.all_changes(before.names, (member_id, _, _) => member_id == tx.user_id)
-    tx.guard_rule("only a supervisor can set someone else's name", only_own_name or is_supervisor)
+    tx.guard_rule("only a supervisor can set someone else's name", change.may_set_names())
 
-    by_supervisor = highways.all_changes(before.highways, (_, was, now) => {
-      is_supervisor or only_reopens_on_time(was, now, tx.now)
-    })
-
-    kept_highways = tx.keeps_rule("only a supervisor can change a highway", by_supervisor)
+    kept_highways =
+      tx.keeps_rule("only a supervisor can change a highway", change.may_edit_highways())
     proved require kept_highways
 
-    // Callers and patrols know a direction only by its town, so changing that would turn them
-    // round. A request with no direction may be heading toward either.
-    same_towns = highways.all_changes(before.highways, (id, was, now) => {
-      (some(earlier), some(listed)) = (was, now) else return true
-      requests.all_with_key(it => it.is_open, true).values().all(saved => {
-        saved.highway_id != id
-          or ((saved.direction is some(:up) or listed.route.low_end == earlier.route.low_end)
-            and (saved.direction is some(:down) or listed.route.high_end == earlier.route.high_end))
-      })
-    })
-
-    kept_towns = tx.keeps_rule("a town stays while a request is heading toward it", same_towns)
+    kept_towns =
+      tx.keeps_rule("a town stays while a request is heading toward it", change.keeps_towns())
     proved require kept_towns
 
-    from_the_desk = callers.all_changes(before.callers, (_, _, _) => takes_calls)
-      and requests.all_new_values(
-        before.requests,
-        it => (
-          it.breakdown,
-          it.highway_id,
-          it.direction,
-          it.clues,
-          it.not_yets,
-          it.unsure_ids,
-          it.is_unsure_where_joined,
-        ),
-        _ => takes_calls,
-      )
-    kept_desk = tx.keeps_rule("only the desk records what a caller says", from_the_desk)
+    kept_desk = tx.keeps_rule("only the desk records what a caller says", change.may_record_call())
     proved require kept_desk
 
-    nothing_lost = requests.all_changes(before.requests, (_, _, now) => now is not none)
-      and callers.all_changes(before.callers, (_, _, now) => now is not none)
-      and log.all_old_rows(before.log, _ => false)
-    kept_record = tx.keeps_rule("no request is deleted, and its log is only added to", nothing_lost)
+    kept_record =
+      tx.keeps_rule("no request is deleted, and its log is only added to", change.loses_nothing())
     proved require kept_record
 
-    is_logged = requests.all_changes(before.requests, (number, _, _) => logs(before, after, number))
-      and callers.all_changes(before.callers, (number, _, _) => logs(before, after, number))
-    is_signed = log.all_new_values(before.log, it => it.author_id, id => id == tx.user_id)
-      and log.all_new_values(before.log, it => it.at, at => at == tx.now)
     kept_log =
-      tx.keeps_rule("a request's log says who made each change, and when", is_logged and is_signed)
+      tx.keeps_rule("a request's log says who made each change, and when", change.is_logged())
     proved require kept_log
 
-    actor = request_rules.Actor { id: tx.user_id, rank: tx.role, at: tx.now }
-    same_origin =
-      requests.all_changes(before.requests, (_, was, now) => actor.keeps_origin(was, now))
-    kept_origin = tx.keeps_rule("a request keeps its opening time and its highway", same_origin)
+    kept_origin =
+      tx.keeps_rule("a request keeps its opening time and its highway", change.keeps_origins())
     proved require kept_origin
 
-    fairly_held = requests.all_changes(before.requests, (_, was, now) => actor.may_take(was, now))
-    kept_holds = tx.keeps_rule("a patrol takes only a free request, and for itself", fairly_held)
+    kept_holds =
+      tx.keeps_rule("a patrol takes only a free request, and for itself", change.may_take())
     proved require kept_holds
 
-    one_each = requests.all_new_values(
-      before.requests,
-      it => it.holder(),
-      holder => {
-        holder is not some(id) or requests.count_by(it => it.patrol, id) <= 1
-      },
-    )
-    kept_one_each = tx.keeps_rule("a patrol holds one request at a time", one_each)
+    kept_one_each = tx.keeps_rule("a patrol holds one request at a time", change.leaves_one_each())
     proved require kept_one_each
 
-    fairly_ended = requests.all_changes(before.requests, (_, was, now) => actor.may_end(was, now))
-    kept_endings = tx.keeps_rule("only the right person closes or frees a request", fairly_ended)
+    kept_endings =
+      tx.keeps_rule("only the right person closes or frees a request", change.may_end())
     proved require kept_endings
 
-    closings_are_true =
-      requests.all_changes(before.requests, (_, was, now) => actor.signs_closing(before, was, now))
-    kept_closings = tx.keeps_rule("a closing is saved as it happened", closings_are_true)
+    kept_closings = tx.keeps_rule("a closing is saved as it happened", change.signs_closings())
     proved require kept_closings
 
-    clues_were_seen = requests.all_changes(before.requests, (_, was, now) => {
-      actor.may_mark_read(before, was, now) and actor.may_report(before, was, now)
-    })
-
-    kept_searches = tx.keeps_rule("no failed search is reported on old clues", clues_were_seen)
-    proved require kept_searches
-
-    reader = private_rows.read_as(desk)
-    edits_are_news = requests.all_changes(
-      before.requests,
-      (number, _, _) => actor.keeps_news(before, after, number, reader),
+    kept_readings = tx.keeps_rule(
+      "only the patrol marks a briefing as read, and only the latest one",
+      change.may_mark_read(),
     )
-      and callers.all_changes(
-        before.callers,
-        (number, _, _) => actor.keeps_news(before, after, number, reader),
-      )
+    proved require kept_readings
 
-    relistings_are_news = highways.all_changes(before.highways, (id, was, now) => {
-      (some(earlier), some(listed)) = (was, now) else return true
-      request_rules.leaves_no_patrol_out(before, after, id, earlier, listed)
-    })
+    kept_reports = tx.keeps_rule("no failed search is reported on old clues", change.may_report())
+    proved require kept_reports
 
-    kept_news = tx.keeps_rule(
-      "a change is news until the patrol has read it",
-      edits_are_news and relistings_are_news,
-    )
+    kept_news =
+      tx.keeps_rule("a change is news until the patrol has read it", change.keeps_news(reader))
     proved require kept_news
 
-    searches_are_true =
-      requests.all_changes(before.requests, (_, was, now) => actor.keeps_searches(before, was, now))
-    kept_search_record =
-      tx.keeps_rule("a failed search is saved as it happened, and stays", searches_are_true)
-    proved require kept_search_record
+    kept_searches =
+      tx.keeps_rule("a failed search is saved as it happened, and stays", change.keeps_searches())
+    proved require kept_searches
 
-    stays_closed = requests.all_old_rows(before.requests, it => it.status is not :closed(_))
-      and callers.all_changes(before.callers, (number, _, _) => {
-        before.requests.get(number)?.status is not some(:closed(_))
-      })
-
-    kept_closed = tx.keeps_rule("a closed request never changes", stays_closed)
+    kept_closed = tx.keeps_rule("a closed request never changes", change.leaves_closed_alone())
     proved require kept_closed
   }
 
   // A release also tests these on the rows that it starts with.
   fn invariants(before: State, after: State, edit checks: saved_state.Checks) {
-    State { highways, requests, .. } = after
-    highway_exists = requests.all_new_values(
-      before.requests,
-      it => it.highway_id,
-      id => highways.has(id),
+    checks.guard_rule("a request's highway is listed", rules.highways_stay_listed(before, after))
+    checks.guard_rule("a clue's landmark is listed", rules.landmarks_stay_listed(before, after))
+    checks.guard_rule(
+      "no two of a highway's landmarks share an id",
+      rules.landmark_ids_differ(before, after),
     )
-      and highways.all_changes(before.highways, (id, _, now) => {
-        now is not none or requests.count_by(it => it.highway, id) == 0
-      })
-
-    checks.guard_rule("a request's highway is listed", highway_exists)
-
-    clues_name_landmarks = requests.all_changes(before.requests, (_, _, now) => {
-      saved = now else return true
-      saved.landmark_ids().all(id => highways.get(saved.highway_id)?.landmark(id) is not none)
-    })
-
-    named_landmarks_stay = highways.all_changes(before.highways, (_, earlier, now) => {
-      listed = earlier else return true
-      listed.landmarks.all(it => {
-        now?.landmark(it.id) is not none or requests.count_by(index => index.landmark, it.id) == 0
-      })
-    })
-
-    checks.guard_rule("a clue's landmark is listed", clues_name_landmarks and named_landmarks_stay)
-
-    // Otherwise a clue about one landmark could be read as a clue about another.
-    ids_differ = highways.all_new_values(
-      before.highways,
-      it => it.landmarks.map(landmark => copy landmark.id),
-      ids => Set.of(ids).size == ids.size,
+    checks.guard_rule(
+      "only a side that has an entrance is closed",
+      rules.only_entrances_close(before, after),
     )
-    checks.guard_rule("no two of a highway's landmarks share an id", ids_differ)
-
-    // Otherwise an entrance that's taken away and put back would still be closed.
-    only_entrances = highways.all_changes(before.highways, (_, _, now) => {
-      listed = now else return true
-      found = Direction.all.sum(side => {
-        listed.landmarks.count(
-          it => it.has_entrance(side) and listed.closures.until(it.id, side) is not none
-        )
-      })
-
-      found == listed.closures.up.size + listed.closures.down.size
-    })
-
-    checks.guard_rule("only a side that has an entrance is closed", only_entrances)
   }
 }
