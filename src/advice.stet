@@ -4,12 +4,14 @@ import ../share/finding { Briefing }
 import ../share/questions { Question }
 import ../share/road { Direction, Highway, Landmark, Stretch, Waypoint, progress }
 import ./locating { have_place, locate }
-import ./request { Request }
 import ./meaning {
-  could_have_joined, could_have_joined_either, has_one_behind, is_oldest_behind, is_open_on_either,
-  worst_case_of_both, is_inside, is_true_at, is_on_side, is_open_question, is_possible, leads_into,
-  comes_before, is_unsure_of, lowest_km, meant, meters_past, worst_case,
+  comes_before, is_inside, is_on_side, is_possible, is_true_at, leads_into, meant, meters_past,
 }
+import ./question_specs {
+  could_have_joined, could_have_joined_either, has_one_behind, is_oldest_behind, is_open_on_either,
+  is_open_question, is_unsure_of, lowest_km, worst_case, worst_case_of_both,
+}
+import ./request { Request }
 
 // ## The entrance
 

@@ -9,7 +9,8 @@ import ./access { editable }
 import ./advice
 import ./briefing
 import ./landmarks
-import ./meaning { could_have_joined, is_one_waypoint, is_whole, names, say_the_same }
+import ./meaning { is_one_waypoint, is_whole, names, say_the_same }
+import ./question_specs { could_have_joined }
 import ./request { Request }
 import ./state { State }
 import ./waypoints

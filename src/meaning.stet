@@ -1,13 +1,20 @@
 // What the clues mean, for a car that's `spot` meters from kilometer 0. Only claims use these, and
-// they share no code with the functions that they judge.
+// they share no code with the functions that they judge. Read `is_true_at` first, and then
+// `is_shading`. question_specs.stet goes on to what makes a good question.
 import unicode
 import ../share/clues { Clue, Fact }
 import ../share/finding { Clash }
 import ../share/road { Closures, Direction, Highway, Km, Landmark, Stretch, Waypoint }
 
+// ## Places and sides
+
 // How many meters the car has driven since `km`. It's negative if that's still ahead.
 pub spec fn meters_past(km: Km, direction: Direction, spot: Int) -> Int {
   if direction is :up { spot - km.units * 100 } else { km.units * 100 - spot }
+}
+
+pub spec fn is_inside(stretch: Stretch, spot: Int) -> Bool {
+  stretch.low.units * 100 < spot < stretch.high.units * 100
 }
 
 pub spec fn is_on_side(landmark: Landmark, direction: Direction) -> Bool {
@@ -16,6 +23,13 @@ pub spec fn is_on_side(landmark: Landmark, direction: Direction) -> Bool {
 
 pub spec fn can_join(landmark: Landmark, direction: Direction) -> Bool {
   landmark.entrance is some(sides) and sides != (if direction is :up { :down } else { :up })
+}
+
+// ## Pairs, which share/road.stet explains
+
+// The landmark that a driver on this side means by the name.
+pub spec fn meant(waypoint: Waypoint, direction: Direction) -> Landmark {
+  if waypoint.twin is some(twin) and is_on_side(twin, direction) { twin } else { waypoint.listed }
 }
 
 // Whether these two are a pair.
@@ -55,19 +69,7 @@ pub spec fn has_each_once(waypoints: [Waypoint], landmarks: [Landmark]) -> Bool 
     }
 }
 
-// The landmark that a driver on this side means by the name.
-pub spec fn meant(waypoint: Waypoint, direction: Direction) -> Landmark {
-  if waypoint.twin is some(twin) and is_on_side(twin, direction) { twin } else { waypoint.listed }
-}
-
-pub spec fn comes_before(first: Waypoint, second: Waypoint, direction: Direction) -> Bool {
-  meters_past(meant(first, direction).km, direction, meant(second, direction).km.units * 100) > 0
-}
-
-pub spec fn is_passed(waypoint: Waypoint, direction: Direction, spot: Int) -> Bool {
-  landmark = meant(waypoint, direction)
-  is_on_side(landmark, direction) and meters_past(landmark.km, direction, spot) > 0
-}
+// ## One clue
 
 pub spec fn is_true_at(fact: Fact, direction: Direction, spot: Int) -> Bool {
   match fact {
@@ -92,6 +94,15 @@ pub spec fn is_true_at(fact: Fact, direction: Direction, spot: Int) -> Bool {
       }
     }
   }
+}
+
+pub spec fn is_passed(waypoint: Waypoint, direction: Direction, spot: Int) -> Bool {
+  landmark = meant(waypoint, direction)
+  is_on_side(landmark, direction) and meters_past(landmark.km, direction, spot) > 0
+}
+
+pub spec fn comes_before(first: Waypoint, second: Waypoint, direction: Direction) -> Bool {
+  meters_past(meant(first, direction).km, direction, meant(second, direction).km.units * 100) > 0
 }
 
 // Whether a clue names this waypoint, or for a saved clue, this id.
@@ -121,8 +132,47 @@ pub spec fn say_the_same<L: Equal>(
   }
 }
 
-pub spec fn is_inside(stretch: Stretch, spot: Int) -> Bool {
-  stretch.low.units * 100 < spot < stretch.high.units * 100
+// ## All the clues together, and the stretch that fits them
+
+// Whether this has every spot where the car could be, and no other. A Stretch is never empty, so
+// it's none exactly when there's no such spot. Its ends are ruled out, with one exception: a car
+// that's level with a waypoint hasn't passed it, and is then at the very end of the stretch.
+pub spec fn is_shading(
+  shaded: Stretch?,
+  extent: Stretch,
+  direction: Direction,
+  facts: [Fact],
+) -> Bool {
+  every spot: Int {
+    if shaded is some(stretch) and is_inside(stretch, spot) {
+      is_possible(extent, direction, facts, spot)
+    } else if is_possible(extent, direction, facts, spot) {
+      shaded is some(stretch)
+        and spot == (if direction is :up { stretch.high } else { stretch.low }).units * 100
+        and any fact in facts { is_level_with_next(fact, direction, spot) }
+    }
+  }
+}
+
+pub spec fn is_level_with_next(fact: Fact, direction: Direction, spot: Int) -> Bool {
+  fact is :order(_, next, false) and spot == meant(next, direction).km.units * 100
+}
+
+// Whether the car could be there.
+pub spec fn is_possible(extent: Stretch, direction: Direction, facts: [Fact], spot: Int) -> Bool {
+  is_one_trip(direction, facts) and fits_each(extent, direction, facts, spot)
+}
+
+// Whether the spot is on the highway, with every clue true there.
+pub spec fn fits_each(extent: Stretch, direction: Direction, facts: [Fact], spot: Int) -> Bool {
+  is_inside(extent, spot) and every fact in facts { is_true_at(fact, direction, spot) }
+}
+
+// Whether one trip in this direction could have joined and passed all that the clues say.
+pub spec fn is_one_trip(direction: Direction, facts: [Fact]) -> Bool {
+  every joining in facts {
+    every other in facts { not contradicts_joining(direction, facts, joining, other) }
+  }
 }
 
 // Whether one clue says where they joined, and the other has them joining somewhere else, or
@@ -149,59 +199,7 @@ spec fn says_joined_at(direction: Direction, facts: [Fact], waypoint: Waypoint) 
   }
 }
 
-// Whether one trip in this direction could have joined and passed all that the clues say.
-pub spec fn is_one_trip(direction: Direction, facts: [Fact]) -> Bool {
-  every joining in facts {
-    every other in facts { not contradicts_joining(direction, facts, joining, other) }
-  }
-}
-
-// Whether the spot is on the highway, with every clue true there.
-pub spec fn fits_each(extent: Stretch, direction: Direction, facts: [Fact], spot: Int) -> Bool {
-  is_inside(extent, spot) and every fact in facts { is_true_at(fact, direction, spot) }
-}
-
-// Whether the car could be there.
-pub spec fn is_possible(extent: Stretch, direction: Direction, facts: [Fact], spot: Int) -> Bool {
-  is_one_trip(direction, facts) and fits_each(extent, direction, facts, spot)
-}
-
-// Whether this has every spot where the car could be, and no other. A Stretch is never empty, so
-// it's none exactly when there's no such spot. Its ends are ruled out, with one exception: a car
-// that's level with a waypoint hasn't passed it, and is then at the very end of the stretch.
-pub spec fn is_shading(
-  shaded: Stretch?,
-  extent: Stretch,
-  direction: Direction,
-  facts: [Fact],
-) -> Bool {
-  every spot: Int {
-    if shaded is some(stretch) and is_inside(stretch, spot) {
-      is_possible(extent, direction, facts, spot)
-    } else if is_possible(extent, direction, facts, spot) {
-      shaded is some(stretch)
-        and spot == (if direction is :up { stretch.high } else { stretch.low }).units * 100
-        and any fact in facts { is_level_with_next(fact, direction, spot) }
-    }
-  }
-}
-
-pub spec fn is_level_with_next(fact: Fact, direction: Direction, spot: Int) -> Bool {
-  fact is :order(_, next, false) and spot == meant(next, direction).km.units * 100
-}
-
-// Whether both clues are true at some spot on the highway.
-pub spec fn can_agree(extent: Stretch, direction: Direction, first: Fact, second: Fact) -> Bool {
-  any spot: Int {
-    is_inside(extent, spot)
-      and is_true_at(first, direction, spot)
-      and is_true_at(second, direction, spot)
-  }
-}
-
-pub spec fn is_plausible(extent: Stretch, direction: Direction, fact: Fact) -> Bool {
-  can_agree(extent, direction, fact, fact)
-}
+// ## Conflicts
 
 // A clue that's true nowhere is blamed alone, so that it doesn't cast doubt on every other clue.
 pub spec fn is_real_clash(
@@ -219,6 +217,10 @@ pub spec fn is_real_clash(
   }
 }
 
+pub spec fn is_plausible(extent: Stretch, direction: Direction, fact: Fact) -> Bool {
+  can_agree(extent, direction, fact, fact)
+}
+
 pub spec fn are_at_odds(
   extent: Stretch,
   direction: Direction,
@@ -230,6 +232,17 @@ pub spec fn are_at_odds(
     or contradicts_joining(direction, facts, first, second)
     or contradicts_joining(direction, facts, second, first)
 }
+
+// Whether both clues are true at some spot on the highway.
+pub spec fn can_agree(extent: Stretch, direction: Direction, first: Fact, second: Fact) -> Bool {
+  any spot: Int {
+    is_inside(extent, spot)
+      and is_true_at(first, direction, spot)
+      and is_true_at(second, direction, spot)
+  }
+}
+
+// ## Closures, and where a patrol enters
 
 // When a landmark's entrance reopens, if it's closed on this side.
 pub spec fn closed_until(closures: Closures, id: Text, side: Direction) -> Moment? {
@@ -249,142 +262,4 @@ pub spec fn leads_into(
   can_join(landmark, direction)
     and closed_until(closures, landmark.id, direction) is none
     and (if direction is :up { landmark.km <= stretch.low } else { landmark.km >= stretch.high })
-}
-
-// Whether the answer to "Have you passed it?" isn't known yet, and the caller could give one.
-pub spec fn is_open_question(waypoint: Waypoint, direction: Direction, stretch: Stretch) -> Bool {
-  landmark = meant(waypoint, direction)
-  is_on_side(landmark, direction) and is_inside(stretch, landmark.km.units * 100)
-}
-
-// Whether the driver could have joined here, and now be somewhere in the stretch.
-pub spec fn could_have_joined(waypoint: Waypoint, direction: Direction, stretch: Stretch) -> Bool {
-  any spot: Int {
-    is_inside(stretch, spot) and is_true_at(Fact.landmark(waypoint, :joined, none), direction, spot)
-  }
-}
-
-// Whether a clue says that they joined at or passed a waypoint.
-pub spec fn has_one_behind(facts: [Fact]) -> Bool {
-  any fact in facts { fact is :landmark(_, :joined | :passed, _) | :order(_, _, _) }
-}
-
-// Whether a clue has the driver on the highway before this waypoint. If none does, they may have
-// joined after it, and then they haven't passed it, though it isn't ahead of them.
-pub spec fn joined_before(waypoint: Waypoint, direction: Direction, facts: [Fact]) -> Bool {
-  any fact in facts {
-    fact is :landmark(earlier, :joined | :passed, _) | :order(earlier, _, _)
-      and comes_before(earlier, waypoint, direction)
-  }
-}
-
-// Whether the caller couldn't answer for it, under either of a pair's ids.
-pub spec fn is_unsure_of(waypoint: Waypoint, unsure_ids: [Text]) -> Bool {
-  any id in unsure_ids { waypoint.listed.id == id or waypoint.twin?.id == id }
-}
-
-pub spec fn lowest_km(waypoint: Waypoint) -> Int {
-  min(meant(waypoint, :up).km.units, meant(waypoint, :down).km.units)
-}
-
-// How many tenths of a kilometer are left after the less helpful answer.
-pub spec fn worst_case(waypoint: Waypoint, direction: Direction, stretch: Stretch) -> Int {
-  km = meant(waypoint, direction).km.units
-  max(km - stretch.low.units, stretch.high.units - km)
-}
-
-// The same for "Since X, have you passed it?", on both sides together. X is behind both stretches.
-// A yes leaves just what's beyond the waypoint, on each side where it comes after X, and a no
-// leaves all the rest.
-pub spec fn worst_case_of_both(
-  since: Waypoint,
-  next: Waypoint,
-  up: Stretch?,
-  down: Stretch?,
-) -> Int {
-  (after_yes_up, after_no_up) = split_at(since, next, :up, up)
-  (after_yes_down, after_no_down) = split_at(since, next, :down, down)
-  max(after_yes_up + after_yes_down, after_no_up + after_no_down)
-}
-
-spec fn split_at(
-  since: Waypoint,
-  next: Waypoint,
-  direction: Direction,
-  shaded: Stretch?,
-) -> (Int, Int) {
-  stretch = shaded else return (0, 0)
-  (low, high, landmark) = (stretch.low.units, stretch.high.units, meant(next, direction))
-  if not is_on_side(landmark, direction) or not comes_before(since, next, direction) {
-    return (0, high - low)
-  }
-
-  km = min(max(landmark.km.units, low), high)
-  if direction is :up { (high - km, km - low) } else { (km - low, high - km) }
-}
-
-pub spec fn is_open_on_either(waypoint: Waypoint, up: Stretch?, down: Stretch?) -> Bool {
-  (up is some(stretch) and is_open_question(waypoint, :up, stretch))
-    or (down is some(other) and is_open_question(waypoint, :down, other))
-}
-
-pub spec fn could_have_joined_either(waypoint: Waypoint, up: Stretch?, down: Stretch?) -> Bool {
-  (up is some(stretch) and could_have_joined(waypoint, :up, stretch))
-    or (down is some(other) and could_have_joined(waypoint, :down, other))
-}
-
-// Whether it's from the oldest clue that says they joined at or passed a waypoint.
-pub spec fn is_oldest_behind(waypoint: Waypoint, facts: [Fact]) -> Bool {
-  any at in 0..facts.size {
-    facts[at] is :landmark(named, :joined | :passed, _) | :order(named, _, _)
-      and named == waypoint
-      and not has_one_behind(facts[..at])
-  }
-}
-
-// Whether some spot on this side would still fit, if this answer were added to the clues.
-pub spec fn still_fits(extent: Stretch, side: Direction, facts: [Fact], answer: Fact) -> Bool {
-  any spot: Int { is_possible(extent, side, facts + [answer], spot) }
-}
-
-pub spec fn leaves_a_place(extent: Stretch, facts: [Fact], answer: Fact) -> Bool {
-  still_fits(extent, :up, facts, answer) or still_fits(extent, :down, facts, answer)
-}
-
-// Whether this answer keeps every spot, on either side, from which it would be given truthfully.
-pub spec fn loses_no_driver(extent: Stretch, facts: [Fact], answer: Fact) -> Bool {
-  every side: Direction {
-    every spot: Int {
-      if is_possible(extent, side, facts, spot) and is_true_at(answer, side, spot) {
-        is_possible(extent, side, facts + [answer], spot)
-      }
-    }
-  }
-}
-
-// Wherever the driver is, just one of yes and no is true, and giving it keeps them shaded. Neither
-// causes a conflict.
-pub spec fn is_safe_to_ask(
-  extent: Stretch,
-  facts: [Fact],
-  since: Waypoint,
-  next: Waypoint,
-) -> Bool {
-  (yes, no) = (Fact.order(since, next, true), Fact.order(since, next, false))
-  (every side: Direction {
-    every spot: Int {
-      if is_possible(extent, side, facts, spot) {
-        is_true_at(yes, side, spot) != is_true_at(no, side, spot)
-      }
-    }
-  })
-    and loses_no_driver(extent, facts, yes)
-    and loses_no_driver(extent, facts, no)
-    and leaves_a_place(extent, facts, yes)
-    and leaves_a_place(extent, facts, no)
-}
-
-pub spec fn is_safe_to_offer(extent: Stretch, facts: [Fact], entrance: Waypoint) -> Bool {
-  answer = Fact.landmark(entrance, :joined, none)
-  loses_no_driver(extent, facts, answer) and leaves_a_place(extent, facts, answer)
 }

@@ -8,16 +8,17 @@ import ./access { has_role }
 import ./account
 import ./advice
 import ./locating { have_place }
-import ./meaning
 import ./request { Breakdown, Caller, Outcome, Request }
 import ./safe_answers
 import ./searches
 import ./state { State }
-import ./truthful {
-  has_answers_that_fit, has_its_briefing, has_its_closures, has_its_hint, has_its_question,
-  has_its_searches, has_its_status, has_safe_answers, names_no_closed_entrance, no_means_ahead,
+import ./screen_specs {
+  has_safe_answers_if_chosen, has_its_briefing, has_its_closures, has_its_hint, has_its_question,
+  has_its_searches, has_its_status, has_safe_answers_if_not_sure, names_no_closed_entrance,
+  no_means_ahead,
 }
 import ./waypoints
+import ./question_specs
 
 pub type Standing =
   | waiting
@@ -147,7 +148,10 @@ export query one(user: User, db: State, number: Int) -> Detail {
   claim if succeeds { has_its_closures(db, result) }
   claim if succeeds { has_its_question(db, result) }
   claim if succeeds { no_means_ahead(result) }
-  claim if succeeds { has_safe_answers(result) and has_answers_that_fit(result) }
+  claim if succeeds {
+    has_safe_answers_if_not_sure(result) and has_safe_answers_if_chosen(result)
+  }
+
   claim if succeeds { has_its_hint(result) }
   claim if succeeds { has_its_searches(db, result) }
 
@@ -181,7 +185,7 @@ export query one(user: User, db: State, number: Int) -> Detail {
         safe_answers.joined_before_it(extent, facts, side, stretch, waypoint)
       } else if question is some(:where_joined(offered)) {
         prove every it in offered {
-          meaning.still_fits(extent, side, facts, :landmark(it, :joined, none))
+          question_specs.still_fits(extent, side, facts, :landmark(it, :joined, none))
         } by {
           safe_answers.entrance_fits(extent, facts, side, stretch, it)
         }
@@ -189,7 +193,7 @@ export query one(user: User, db: State, number: Int) -> Detail {
     } else if question is some(:whether_passed_since(since, next)) {
       safe_answers.since_is_safe(extent, facts, up, down, since, next)
     } else if question is some(:where_joined(offered)) {
-      prove every it in offered { meaning.is_safe_to_offer(extent, facts, it) } by {
+      prove every it in offered { question_specs.is_safe_to_offer(extent, facts, it) } by {
         safe_answers.entrance_is_safe(extent, facts, up, down, it)
       }
     }

@@ -2,11 +2,10 @@
 // stretches that fit the clues.
 import ../share/clues { Fact }
 import ../share/road { Direction, Stretch, Waypoint }
-import ./meaning {
-  could_have_joined, still_fits, could_have_joined_either, has_one_behind, is_inside,
-  is_oldest_behind, is_one_trip, is_open_on_either, is_open_question, is_passed, is_possible,
-  is_safe_to_ask, is_safe_to_offer, is_shading, is_true_at, loses_no_driver, comes_before, meant,
-  joined_before,
+import ./meaning { comes_before, is_one_trip, is_passed, is_possible, is_shading, meant }
+import ./question_specs {
+  could_have_joined, could_have_joined_either, has_one_behind, is_oldest_behind, is_open_on_either,
+  is_open_question, is_safe_to_ask, is_safe_to_offer, joined_before, loses_no_driver, still_fits,
 }
 
 pub proof fn since_is_safe(

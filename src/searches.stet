@@ -3,7 +3,7 @@ import ../share/clues { Clue, Fact }
 import ../share/finding { Briefing }
 import ../share/road { Direction }
 import ./request { FailedSearch }
-import ./truthful {
+import ./screen_specs {
   is_all_searched, is_left, is_same_clue, is_searched, rest_on_same_clues, rests_on,
 }
 

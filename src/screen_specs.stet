@@ -3,13 +3,16 @@ import ../share/clues { Fact }
 import ../share/finding { Briefing }
 import ../share/road { Closures, Direction }
 import ./advice { best_to_ask, ways_in }
-import ./meaning {
-  has_one_behind, is_oldest_behind, is_possible, is_safe_to_ask, is_safe_to_offer, joined_before,
-  has_each_once, is_open_on_either, is_unsure_of, meant, say_the_same, still_fits,
+import ./meaning { has_each_once, is_possible, meant, say_the_same }
+import ./question_specs {
+  has_one_behind, is_oldest_behind, is_open_on_either, is_safe_to_ask, is_safe_to_offer,
+  is_unsure_of, joined_before, still_fits,
 }
 import ./request { FailedSearch, Request }
 import ./requests { Covered, Detail, Standing, Summary }
 import ./state { State }
+
+// ## A summary, on the board and on a request's screen
 
 // A summary has the briefing of the request that it names, and the road to draw that on.
 pub spec fn has_its_briefing(db: State, summary: Summary) -> Bool {
@@ -48,6 +51,8 @@ pub spec fn has_its_status(db: State, user_id: Str, summary: Summary) -> Bool {
         and flags == (false, false, false)
     }
 }
+
+// ## What has been searched
 
 // Whether the patrol said that it had searched this side. With one stretch that goes without
 // saying.
@@ -118,6 +123,8 @@ pub spec fn is_same_clue(one: Fact, other: Fact) -> Bool {
   say_the_same(one, other, (a, b) => any side: Direction { meant(a, side).id == meant(b, side).id })
 }
 
+// ## The question
+
 // The question is about this highway's waypoints, and is chosen for the stretch that's sent with
 // it. Where they joined is asked in place of a waypoint, until a clue or a "Not sure" settles that.
 pub spec fn has_its_question(db: State, detail: Detail) -> Bool {
@@ -126,7 +133,7 @@ pub spec fn has_its_question(db: State, detail: Detail) -> Bool {
   highway = db.highways.row(saved.highway_id) else return false
   if not has_each_once(detail.landmarks, highway.landmarks) { return false }
   if saved.status is not :closed(_) and briefing.direction() != saved.direction { return false }
-  direction = briefing.direction() else return has_question_for_either(saved, detail)
+  direction = briefing.direction() else return has_question_if_not_sure(saved, detail)
   if briefing.stretch(direction) is none { return detail.question is none }
   best = best_to_ask(detail.landmarks, briefing, none, saved.unsure_ids)
   entrances = ways_in(detail.landmarks, briefing)
@@ -143,7 +150,7 @@ pub spec fn has_its_question(db: State, detail: Detail) -> Bool {
 }
 
 // If the direction isn't sure, no waypoint is suggested until there's one to ask "since".
-spec fn has_question_for_either(saved: Request, detail: Detail) -> Bool {
+spec fn has_question_if_not_sure(saved: Request, detail: Detail) -> Bool {
   briefing = detail.summary.briefing
   (up, down) = (briefing.stretch(:up), briefing.stretch(:down))
   if up is none and down is none { return detail.question is none }
@@ -162,6 +169,8 @@ spec fn has_question_for_either(saved: Request, detail: Detail) -> Bool {
   }
 }
 
+// ## Its answers, which safe_answers.stet proves to be safe
+
 // A no to "Have you passed it?" is saved as "still ahead". So it has to mean that, unless the desk
 // is warned that it may not. A closed request takes no answer.
 pub spec fn no_means_ahead(detail: Detail) -> Bool {
@@ -173,25 +182,8 @@ pub spec fn no_means_ahead(detail: Detail) -> Bool {
   }
 }
 
-// While the direction isn't sure, no answer on offer causes a conflict, and a truthful one never
-// rules out where the driver really is.
-pub spec fn has_safe_answers(detail: Detail) -> Bool {
-  (extent, briefing) = (detail.summary.route.extent, detail.summary.briefing)
-  if detail.summary.standing is not :closed(_, _, _) and briefing.direction() is none {
-    match detail.question {
-      some(:where_joined(offered)) => every it in offered {
-        is_safe_to_offer(extent, briefing.facts, it)
-      }
-      some(:whether_passed_since(since, next)) =>
-        is_safe_to_ask(extent, briefing.facts, since, next)
-      some(:whether_passed(_, _)) => false
-      some(:what_passed) | none => true
-    }
-  }
-}
-
-// Nor does one cause a conflict in a chosen direction.
-pub spec fn has_answers_that_fit(detail: Detail) -> Bool {
+// With a chosen direction, no answer on offer causes a conflict.
+pub spec fn has_safe_answers_if_chosen(detail: Detail) -> Bool {
   (extent, briefing) = (detail.summary.route.extent, detail.summary.briefing)
   if detail.summary.standing is not :closed(_, _, _) and briefing.direction() is some(side) {
     match detail.question {
@@ -208,6 +200,25 @@ pub spec fn has_answers_that_fit(detail: Detail) -> Bool {
     }
   }
 }
+
+// While the direction isn't sure, no answer on offer causes a conflict, and a truthful one never
+// rules out where the driver really is.
+pub spec fn has_safe_answers_if_not_sure(detail: Detail) -> Bool {
+  (extent, briefing) = (detail.summary.route.extent, detail.summary.briefing)
+  if detail.summary.standing is not :closed(_, _, _) and briefing.direction() is none {
+    match detail.question {
+      some(:where_joined(offered)) => every it in offered {
+        is_safe_to_offer(extent, briefing.facts, it)
+      }
+      some(:whether_passed_since(since, next)) =>
+        is_safe_to_ask(extent, briefing.facts, since, next)
+      some(:whether_passed(_, _)) => false
+      some(:what_passed) | none => true
+    }
+  }
+}
+
+// ## The rest of a request's screen
 
 // The hint to turn round is given just when that would settle a conflict.
 pub spec fn has_its_hint(detail: Detail) -> Bool {
