@@ -298,5 +298,10 @@ export mutation set_direction(edit db: State, edit tx: Tx, number: Int, directio
   highway = db.highway_of(saved)
   choice = if direction is some(side) { "toward {highway.route.toward(side)}" } else { "not sure" }
   db.record(edit tx, number, "changed the direction: {choice}")
-  for clue in saved.not_yets { db.record(edit tx, number, withdrawal(highway, clue)) }
+  spec logged = db.log.count_in(:under(number))
+  for clue in saved.not_yets {
+    invariant db.log.count_in(:under(number)) >= logged
+
+    db.record(edit tx, number, withdrawal(highway, clue))
+  }
 }

@@ -11,6 +11,7 @@ import ./state { State }
 pub data Change { before: read State, after: read State, user_id: Text, rank: Int, at: Moment }
 
 fn Change.is_by(self, role: Role) -> Bool { @rank == role.rank() }
+
 fn Change.is_by_desk(self) -> Bool { @is_by(:call_taker) or @is_by(:supervisor) }
 
 fn Change.is_by_holder(self, saved: Request?) -> Bool {
@@ -21,12 +22,6 @@ fn Change.is_by_holder(self, saved: Request?) -> Bool {
 // after it's removed.
 fn Change.each_request(self, is_allowed: fn(Request?, Request?) -> Bool) -> Bool {
   @after.requests.all_changes(@before.requests, (_, was, now) => is_allowed(was, now))
-}
-
-// Tests the number of each request that changed, or whose caller did.
-fn Change.each_number(self, is_allowed: fn(Int) -> Bool) -> Bool {
-  @after.requests.all_changes(@before.requests, (number, _, _) => is_allowed(number))
-    and @after.callers.all_changes(@before.callers, (number, _, _) => is_allowed(number))
 }
 
 // ## Names and highways
@@ -95,9 +90,17 @@ pub fn Change.loses_nothing(self) -> Bool {
 }
 
 pub fn Change.is_logged(self) -> Bool {
-  @each_number(number => @after.log.count_under(number) > @before.log.count_under(number))
-    and @after.log.all_new_values(@before.log, it => it.author_id, id => id == @user_id)
-    and @after.log.all_new_values(@before.log, it => it.at, at => at == @at)
+  State { requests, callers, log, .. } = @after
+  has_lines = requests.all_changes(@before.requests, (number, _, _) => @logs(number))
+    and callers.all_changes(@before.callers, (number, _, _) => @logs(number))
+  is_signed = log.all_new_values(@before.log, it => it.author_id, id => id == @user_id)
+    and log.all_new_values(@before.log, it => it.at, at => at == @at)
+  has_lines and is_signed
+}
+
+// Whether it adds to this request's log.
+fn Change.logs(self, number: Int) -> Bool {
+  @after.log.count_under(number) > @before.log.count_under(number)
 }
 
 // A request is dated when it's opened, and keeps that date and its highway. The board and the
@@ -183,11 +186,17 @@ pub fn Change.may_report(self) -> Bool {
 // After any change to what a patrol goes by, it has news, whatever it last read. Nothing else
 // brings news, and only that patrol can be done with it. `reader` is for looking at the plate.
 pub fn Change.keeps_news(self, reader: Reader) -> Bool {
-  @each_number(number => @keeps_news_of(number, reader))
-    and @after.highways.all_changes(@before.highways, (id, was, now) => {
-      (some(earlier), some(listed)) = (was, now) else return true
-      leaves_no_patrol_out(@before, @after, id, earlier, listed)
-    })
+  State { highways, requests, callers, .. } = @after
+  edits_are_news = requests.all_changes(
+    @before.requests,
+    (number, _, _) => @keeps_news_of(number, reader),
+  ) and callers.all_changes(@before.callers, (number, _, _) => @keeps_news_of(number, reader))
+  relistings_are_news = highways.all_changes(@before.highways, (id, was, now) => {
+    (some(earlier), some(listed)) = (was, now) else return true
+    leaves_no_patrol_out(@before, @after, id, earlier, listed)
+  })
+
+  edits_are_news and relistings_are_news
 }
 
 fn Change.keeps_news_of(self, number: Int, reader: Reader) -> Bool {
