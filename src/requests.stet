@@ -10,15 +10,14 @@ import ./advice
 import ./locating { have_place }
 import ./request { Breakdown, Caller, Outcome, Request }
 import ./safe_answers
+import ./screen_specs {
+  has_its_briefing, has_its_closures, has_its_hint, has_its_question, has_its_searches,
+  has_its_status, has_safe_answers_if_chosen, has_safe_answers_if_not_sure,
+  names_no_closed_entrance, no_means_ahead,
+}
 import ./searches
 import ./state { State }
-import ./screen_specs {
-  has_safe_answers_if_chosen, has_its_briefing, has_its_closures, has_its_hint, has_its_question,
-  has_its_searches, has_its_status, has_safe_answers_if_not_sure, names_no_closed_entrance,
-  no_means_ahead,
-}
 import ./waypoints
-import ./question_specs
 
 pub type Standing =
   | waiting
@@ -148,10 +147,8 @@ export query one(user: User, db: State, number: Int) -> Detail {
   claim if succeeds { has_its_closures(db, result) }
   claim if succeeds { has_its_question(db, result) }
   claim if succeeds { no_means_ahead(result) }
-  claim if succeeds {
-    has_safe_answers_if_not_sure(result) and has_safe_answers_if_chosen(result)
-  }
-
+  claim if succeeds { has_safe_answers_if_chosen(result) }
+  claim if succeeds { has_safe_answers_if_not_sure(result) }
   claim if succeeds { has_its_hint(result) }
   claim if succeeds { has_its_searches(db, result) }
 
@@ -176,30 +173,7 @@ export query one(user: User, db: State, number: Int) -> Detail {
   all_waypoints = waypoints.all(highway, summary.briefing.known_direction())
   caller = access.caller(db, user, number)
   question = advice.suggest(all_waypoints, saved, summary.briefing)
-  proof if saved.status is not :closed(_) {
-    (extent, facts) = (summary.route.extent, summary.briefing.facts)
-    (up, down) = (summary.briefing.stretch(:up), summary.briefing.stretch(:down))
-    if saved.direction is some(side) and summary.briefing.stretch(side) is some(stretch) {
-      if question is some(:whether_passed(waypoint, _)) {
-        safe_answers.yes_and_no_fit(extent, facts, side, stretch, waypoint)
-        safe_answers.joined_before_it(extent, facts, side, stretch, waypoint)
-      } else if question is some(:where_joined(offered)) {
-        prove every it in offered {
-          question_specs.still_fits(extent, side, facts, :landmark(it, :joined, none))
-        } by {
-          safe_answers.entrance_fits(extent, facts, side, stretch, it)
-        }
-      }
-    } else if question is some(:whether_passed_since(since, next)) {
-      safe_answers.since_is_safe(extent, facts, up, down, since, next)
-    } else if question is some(:where_joined(offered)) {
-      prove every it in offered { question_specs.is_safe_to_offer(extent, facts, it) } by {
-        safe_answers.entrance_is_safe(extent, facts, up, down, it)
-      }
-    }
-  }
-
-  Detail {
+  detail = Detail {
     summary,
     question,
     landmarks: all_waypoints,
@@ -213,6 +187,9 @@ export query one(user: User, db: State, number: Int) -> Detail {
       + searched_on(saved, summary.briefing, :down),
     log: log_of(db, user, number),
   }
+
+  proof if saved.status is not :closed(_) { safe_answers.all_are_safe(saved, detail) }
+  detail
 }
 
 fn summarize(db: State, user: User, number: Int, saved: Request) -> Summary {
