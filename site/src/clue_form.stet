@@ -9,7 +9,7 @@ import ../../share/road { Direction, Km, Waypoint }
 import ../../src/interview { Answer }
 import ../../src/requests { Detail }
 import ./layout { Field }
-import ./presses { press_guard }
+import ./presses { Part, press_guard }
 import ./words
 
 pub view Question(detail: Detail, guard: press_guard) {
@@ -26,7 +26,7 @@ pub view Question(detail: Detail, guard: press_guard) {
       guard={guard}
     />
   } else if detail.question is some(:what_passed) {
-    <div class="card question">
+    <div class="card {Part.question.class}">
       <small>"Ask next"</small>
       <h2>"“What do you remember passing?”"</h2>
       <p class="muted">
@@ -34,7 +34,7 @@ pub view Question(detail: Detail, guard: press_guard) {
       </p>
     </div>
   } else if not detail.summary.briefing.is_conflict() {
-    <div class="card question">
+    <div class="card {Part.question.class}">
       <small>"Ask next"</small>
       <h2>"“Can you see a kilometer post?”"</h2>
       where_left = if detail.summary.briefing.has_two_stretches() {
@@ -55,7 +55,7 @@ view JoiningQuestion(number: Int, entrances: List<Waypoint>, guard: press_guard)
     )
   }
 
-  <div class="card question">
+  <div class="card {Part.question.class}">
     <small>"Ask next"</small>
     <h2>"“Where did you join the highway?”"</h2>
     <div class="row">
@@ -82,7 +82,7 @@ view LandmarkQuestion(
   landmark = asked.landmark.listed
 
   // The key gives each question its own buttons, so that a double click can't answer the next.
-  <div class="card question" key={landmark.id}>
+  <div class="card {Part.question.class}" key={landmark.id}>
     <small>"Ask next"</small>
     if asked.since is some(since) {
       <h2>"“Since {since.listed.name}, have you passed {landmark.name}?”"</h2>

@@ -4,13 +4,13 @@ import ../../share/clues { Fact }
 import ../../src/interview
 import ../../src/requests { Detail }
 import ./layout { KindIcon }
-import ./presses { press_guard }
+import ./presses { Part, press_guard }
 
 pub view ClueList(detail: Detail, may_edit: Bool, guard: press_guard) {
   briefing = detail.summary.briefing
 
   if briefing.facts.is_empty() { <p class="muted">"There are no clues yet."</p> }
-  <ul class="list clues" tabindex="-1">
+  <ul class="list {Part.clues.class}" tabindex="-1">
     for at, fact in briefing.facts key clues.saved(fact) {
       <li>
         <FactIcon fact={fact}/>

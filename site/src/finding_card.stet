@@ -6,7 +6,7 @@ import ../../share/road { Direction, Landmark, Route, Stretch, progress }
 import ../../src/interview
 import ../../src/requests { Detail }
 import ./layout { Shield }
-import ./presses { press_guard }
+import ./presses { Part, press_guard }
 import ./strip { Strip }
 import ./words
 
@@ -46,7 +46,7 @@ view DirectionButtons(detail: Detail, guard: press_guard) {
   (route, chosen) = (detail.summary.route, detail.summary.briefing.direction())
   choices: List<Direction?> = [some(:up), some(:down), none]
 
-  <div class="row directions">
+  <div class="row {Part.directions.class}">
     for i, choice in choices if choice != chosen key i {
       <button
         class="small"

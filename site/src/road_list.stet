@@ -5,7 +5,7 @@ import ../../share/road { Direction, Landmark, Waypoint }
 import ../../src/interview
 import ../../src/requests { Detail }
 import ./layout { KindIcon }
-import ./presses { press_guard }
+import ./presses { press_guard, road_part }
 import ./stops { Stop, nearby, stops }
 
 pub view RoadList(detail: Detail, side: Direction, may_edit: Bool, guard: press_guard) {
@@ -29,7 +29,7 @@ pub view RoadList(detail: Detail, side: Direction, may_edit: Bool, guard: press_
         </button>
       }
     </div>
-    <ol class="road {side.name}">
+    <ol class={road_part(side).class}>
       for at, stop in @all if @shows_all or first <= at <= last key stop.id() {
         <StopRow
           detail={detail}
@@ -105,7 +105,7 @@ view ClueButton(
   })
 
   fn toggle() {
-    guard.check(if side is :up { :road_up } else { :road_down })
+    guard.check(road_part(side))
     number = detail.summary.number
     match @given {
       some(fact) => await Server.interview.withdraw_clue(number, clues.saved(fact))
