@@ -157,8 +157,9 @@ fn is_among(waypoint: Waypoint, ids: [Text]) -> Bool {
 // pair can do so on both sides, and can be inside one stretch and before the other.
 fn left_by_yes(since: Waypoint?, next: Waypoint, side: Direction, shaded: Stretch?) -> Int {
   stretch = shaded else return 0
-  if not next.serves(side) { return 0 }
-  at = next.progress(side)
+  landmark = next.landmark_on(side)
+  at = progress(landmark.km, side)
+  if not landmark.sides.serves(side) { return 0 }
   if since is some(earlier) and at <= earlier.progress(side) { return 0 }
 
   start = max(at, progress(stretch.start(side), side))
