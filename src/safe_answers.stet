@@ -52,7 +52,7 @@ pub proof fn all_are_safe(saved: Request, detail: Detail) {
 
 // ## With a chosen direction
 
-proof fn yes_and_no_fit(
+pub proof fn yes_and_no_fit(
   extent: Stretch,
   facts: [Fact],
   side: Direction,
@@ -70,7 +70,7 @@ proof fn yes_and_no_fit(
   prove is_possible(extent, side, facts + [Fact.landmark(waypoint, :ahead, none)], level - beyond)
 }
 
-proof fn joined_before_it(
+pub proof fn joined_before_it(
   extent: Stretch,
   facts: [Fact],
   side: Direction,
@@ -83,7 +83,7 @@ proof fn joined_before_it(
   prove is_possible(extent, side, facts, meant(waypoint, side).km.units * 100)
 }
 
-proof fn entrance_fits(
+pub proof fn entrance_fits(
   extent: Stretch,
   facts: [Fact],
   side: Direction,
@@ -99,7 +99,7 @@ proof fn entrance_fits(
 
 // ## With "Not sure"
 
-proof fn since_is_safe(
+pub proof fn since_is_safe(
   extent: Stretch,
   facts: [Fact],
   up: Stretch?,
@@ -140,7 +140,7 @@ proof fn since_is_safe(
   prove is_possible(extent, side, facts + [no], level)
 }
 
-proof fn entrance_is_safe(
+pub proof fn entrance_is_safe(
   extent: Stretch,
   facts: [Fact],
   up: Stretch?,
